@@ -1,0 +1,35 @@
+# Notes
+
+## Open questions
+Each has the answer that the app goes by today.
+
+- **Is a paper still good on the day that it expires?** Yes. The teacher enters the last day on which the office accepts it. It's also good on the day that it's ready.
+- **Which country is the school in?** "Today" is the date in Peru, Ecuador and Colombia (UTC−5). A school in Bolivia changes one constant, in src/calendar.stet.
+- **Who says that a parent belongs to a family?** The teacher does. Anyone can make an account, but it shows nothing until the teacher has put it in a family.
+- **What if the office accepts a paper that had expired?** The app won't record that delivery until the teacher has corrected the paper's dates.
+
+## Rules that always hold
+
+### Who may see and do what
+- A **visitor**, or someone who isn't in a family yet, sees no family, request or trip.
+- A **parent** sees their own family's requests, and the days of the planned trips. They learn nothing about another family's requests.
+- A parent can ask for something for their own family, correct it until its papers are listed, withdraw it until it's delivered, and write messages on it.
+- Only a **teacher** lists papers, plans, moves, cancels and records trips, keeps the families, and reopens or deletes a request. A teacher sees every request, and can enter one for any family, even one that has no account.
+- The **head teacher** is a teacher who also gives out roles.
+
+### Trips and papers
+- A request is proposed for a trip only if every one of its papers is ready and unexpired on that day.
+- It's proposed for the first such trip, and never for one whose day has passed.
+- A request whose papers haven't been listed isn't proposed for any trip.
+- If no trip works, the app says what's in the way: the papers to renew, the papers that have no date yet, or that no trip is planned.
+- Nobody is told to renew a paper that would last until the first trip that the others are ready for.
+- Planning, moving or canceling a trip rechecks every request that's still open, and leaves the delivered ones alone.
+- A request is delivered only on a trip that has been made, and on whose day all of its papers were valid.
+- A trip isn't recorded as made before its day. Once it's recorded, it never changes.
+- A delivered or withdrawn request doesn't change, unless a teacher reopens it.
+- A request never moves to another family, and a family that has requests or parents isn't removed.
+- A request's history is never rewritten, and nobody writes in it under another's name.
+
+## Other rules that a user would notice
+- There's at most one trip on a day.
+- A paper can't expire before it's ready. With no ready date it isn't ready, and with no expiry date it never expires.
