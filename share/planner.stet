@@ -1,0 +1,100 @@
+// Finds the trip for a request, or what's in its way. A trip is known here only by its day. The
+// page uses this too, to show what an edit would do before it's saved.
+import time { Date }
+import ./papers { Paper, can_go, is_accepted }
+
+pub type Plan = proposed(Date) | held(Holdup)
+
+// What it would take for a request to go.
+pub data Holdup {
+  ready_on: Date,         // when the last paper that has a date is ready, or today if that's later
+  trip: Date?,            // the first trip from then on, if one is planned
+  to_renew: List<Paper>,  // those that expire before `aim`
+  undated: List<Paper>,   // those that have no ready date
+}
+
+// The day that the papers have to last until.
+pub fn Holdup.aim(self) -> Date { @trip else @ready_on }
+
+// The trips may be in any order.
+pub fn plan(papers: [Paper], trips: [Date], today: Date) -> Plan {
+  // A request gets the first coming trip that works, and is only held if none does.
+  claim match result {
+    :proposed(day) => trips.has(day)
+      and today <= day
+      and can_go(papers, day)
+      and every other in trips {
+        if today <= other and other < day { not can_go(papers, other) }
+      }
+    :held(_) => every day in trips {
+      if today <= day { not can_go(papers, day) }
+    }
+  }
+
+  // The teacher is never sent to the office with a paper that it would turn down, or with none.
+  claim if result is :proposed(day) {
+    papers.size > 0 and every paper in papers { is_accepted(paper, day) }
+  }
+
+  // A family is never left waiting with no reason.
+  claim if result is :held(holdup) and papers.size > 0 {
+    holdup.trip is none or holdup.to_renew.size > 0 or holdup.undated.size > 0
+  }
+
+  match trips.filter(day => today <= day and can_go(papers, day)).min() {
+    some(day) => :proposed(day)
+    none => :held(find_holdup(papers, trips, today))
+  }
+}
+
+fn find_holdup(papers: [Paper], trips: [Date], today: Date) -> Holdup {
+  // Seeing to the papers that are named is enough, since the rest are good on that day.
+  claim every paper in papers {
+    result.to_renew.has(paper) or result.undated.has(paper) or is_accepted(paper, result.aim())
+  }
+
+  // Nobody renews a paper for nothing. It's no good on any trip that the others are ready for.
+  claim every day in trips {
+    if today <= day and are_ready(papers, day) {
+      result.trip is some(first)
+        and first <= day
+        and every paper in result.to_renew { not is_accepted(paper, day) }
+    }
+  }
+
+  claim if result.trip is some(day) { trips.has(day) and today <= day }
+
+  ready_on = all_ready_on(papers, today)
+  trip = trips.filter(day => ready_on <= day).min()
+  aim = trip else ready_on
+  Holdup {
+    ready_on,
+    trip,
+    to_renew: papers.filter(paper => paper.expires_before(aim)),
+    undated: papers.filter(paper => paper.ready_on is none),
+  }
+}
+
+// Whether every paper that has a ready date is ready by that day.
+spec fn are_ready(papers: [Paper], day: Date) -> Bool {
+  every paper in papers {
+    if paper.ready_on is some(ready) { ready <= day }
+  }
+}
+
+fn all_ready_on(papers: [Paper], today: Date) -> Date {
+  claim today <= result and are_ready(papers, result)
+  claim result == today or any paper in papers { paper.ready_on == result }
+
+  var latest = today
+  for paper in papers {
+    if paper.ready_on is some(ready) and latest < ready { latest = ready }
+  }
+
+  latest
+}
+
+// The last day on which none of these papers has expired, or none if they never do.
+pub fn last_good_day(papers: [Paper]) -> Date? {
+  papers.filter_map(paper => paper.expires_on).min()
+}
