@@ -7,7 +7,7 @@ pub type PaperName = Text
 pub data Paper {
   key id: Int,
   name: PaperName,
-  ready_on: Date? = none,  // none until someone knows
+  ready_on: Date? = none,    // none until someone knows
   expires_on: Date? = none,  // the last day that it's accepted, or none if it never expires
 }
 

@@ -19,6 +19,11 @@ h2 { font-size: 1.35rem }
 .shell > header { background: var(--woven) top / 100% 5px no-repeat, var(--background) }
 .account-link { display: flex; align-items: center; gap: 0.5rem; margin-inline-start: auto; color: inherit; text-decoration: none }
 
+.cards { display: grid; grid-template-columns: repeat(auto-fill, minmax(min(100%, 20rem), 1fr)); gap: 1rem }
+.cards > * { align-content: start }
+.wraps { flex-wrap: wrap }
+footer > .apart { margin-inline-end: auto }
+
 .sign-in { width: 100%; max-width: 24rem; margin-inline: auto }
 .signed-out { visibility: hidden }
 .sign-in-again { width: 26rem; border: 0; background: none; box-shadow: none }

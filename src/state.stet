@@ -1,6 +1,7 @@
 // What the server saves, and the rules that every change has to follow.
 import time { Date }
 import server/members
+import server/private_rows { Private }
 import server/saved_state
 import server/store
 import ./roles { Role }
@@ -8,6 +9,19 @@ import ./roles { Role }
 // A form shows the message that follows each `where`.
 pub type UserName = Text
   where not it.is_blank() and it.char_count() <= 100, "Enter a name of up to 100 characters."
+
+pub type FamilyName = Text
+  where not it.is_blank() and it.char_count() <= 60, "Enter surnames of up to 60 characters."
+
+pub type Contact = Text where it.char_count() <= 200, "Keep this to 200 characters."
+
+pub data Family { name: FamilyName, contact: Contact }
+
+pub data ParentIndexes { family: store.Index<Text> }
+
+pub ParentIndexes is store.Indexes<Text, Text> {
+  fn add_keys(edit self, _account_id: Text, family_id: Text) { @family.add(family_id) }
+}
 
 // A trip to the district office. It's planned until the teacher records that it was made.
 pub data Trip { day: Date, is_made: Bool = false }
@@ -18,12 +32,19 @@ pub TripIndexes is store.Indexes<Text, Trip> {
   fn add_keys(edit self, _id: Text, trip: Trip) { @day.add_unique(trip.day) }
 }
 
+// The owner of each private row is a family's id.
 pub type State {
   pub names: store.Table<Text, UserName> = store.Table(),  // by account id
+  pub families: store.Table<Text, Private<Family>> = store.Table(),
+
+  // The id of each parent's family, by their account's id.
+  pub parents: store.Table<Text, Text, store.InMemory, ParentIndexes> = store.Table(),
   pub trips: store.Table<Text, Trip, store.InMemory, TripIndexes> = store.Table(),
 }
 
 pub State is store.Tables
+
+pub fn State.is_family_in_use(self, id: Str) -> Bool { @parents.count_by(it => it.family, id) > 0 }
 
 pub const database = saved_state.Database<State>.new()
 
@@ -44,15 +65,34 @@ pub State is saved_state.Stored {
 
   // These are checked after every change, and `stet prove` shows that no mutation breaks one.
   fn rules(before: State, after: State, edit tx: saved_state.Tx) {
-    State { names, trips } = after
+    State { names, families, parents, trips } = after
     is_teacher = roles.is_teacher(tx.role)
 
     only_own_name = names.all_changes(before.names, (id, _, _) => id == tx.user_id)
     kept_names = tx.keeps_rule("only a teacher sets another's name", is_teacher or only_own_name)
     proved require kept_names
 
+    same_families = families.all_changes(before.families, (_, _, _) => false)
+      and parents.all_changes(before.parents, (_, _, _) => false)
+    kept_families =
+      tx.keeps_rule("only a teacher changes the families", is_teacher or same_families)
+    proved require kept_families
+
     same_trips = trips.all_changes(before.trips, (_, _, _) => false)
     kept_trips = tx.keeps_rule("only a teacher changes the trips", is_teacher or same_trips)
     proved require kept_trips
+  }
+
+  // These are proved too, and a release also tests them on the rows that it starts with.
+  fn invariants(before: State, after: State, edit checks: saved_state.Checks) {
+    State { families, parents, .. } = after
+
+    has_family = parents.all_new_values(before.parents, id => id, id => families.has(id))
+      and families.all_changes(
+        before.families,
+        (id, _, _) => families.has(id) or not after.is_family_in_use(id),
+      )
+    kept_has_family = checks.keeps_rule("every parent and request has a family", has_family)
+    proved require kept_has_family
   }
 }

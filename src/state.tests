@@ -2,11 +2,17 @@
 // one were weakened.
 import ./village { march }
 
+// Rosa is a Quispe and Juan is a Mamani. The Condoris have no account.
 fn sample_state() -> State {
   var db = State {}
+  for id in ["quispe", "mamani", "condori"] { db.families.insert(id, family(id)) }
+  db.parents.insert("rosa", "quispe")
+  db.parents.insert("juan", "mamani")
   db.trips.insert("planned", Trip { day: march(20) })
   db
 }
+
+fn family(id: Str) -> Private<Family> { Private(id, Family { name: id, contact: "" }) }
 
 // Returns whether the rules let this person make this edit to the sample, on March 15.
 fn is_allowed(user_id: Str, make_edit: fn(edit State)) -> Bool {
@@ -28,4 +34,16 @@ test "only a teacher changes the trips" {
   expect is_allowed("teacher", db => db.trips.put("planned", Trip { day: march(21) }))
   expect not is_allowed("rosa", db => db.trips.put(each("planned", "new"), Trip { day: march(21) }))
   expect not is_allowed("rosa", db => db.trips.remove("planned"))
+}
+
+test "only a teacher changes the families" {
+  expect is_allowed("teacher", db => db.parents.put("juan", "quispe"))
+  expect not is_allowed(each("juan", "rosa"), db => db.parents.put("juan", "quispe"))
+  expect not is_allowed("rosa", db => db.families.put("new", family("new")))
+}
+
+test "every parent has a family" {
+  expect is_allowed("teacher", db => db.families.remove("condori"))
+  expect not is_allowed("teacher", db => db.families.remove("mamani"))
+  expect not is_allowed("teacher", db => db.parents.put("juan", "unknown"))
 }

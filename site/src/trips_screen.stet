@@ -3,7 +3,8 @@ import locale
 import messages
 import time { Date }
 import ../../src/trips { Trip }
-import ./layout { Field, Shell }
+import ./form_parts { Field }
+import ./layout { Shell }
 import ./leaf { Leaf }
 
 table Say      | text: Literal? {

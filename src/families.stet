@@ -1,0 +1,92 @@
+// The school's families, and the accounts that belong to each.
+import calls { Edit, Seen }
+import unicode
+import server/backend { Staff, Tx }
+import server/private_rows { Private }
+import ./access { Viewer }
+import ./state { State }
+
+pub type FamilyName = state.FamilyName
+pub type Contact = state.Contact
+
+pub data FamilyDetails { name: FamilyName, contact: Contact = "" }
+pub data Family { key id: Text, details: FamilyDetails, parent_ids: List<Text> }
+
+fn shown(db: State, viewer: Viewer, id: Str) -> Family {
+  saved = access.family(db, viewer, id)
+  Family {
+    id,
+    details: FamilyDetails { name: saved.name, contact: saved.contact },
+    parent_ids: db.parents.all_with_key(it => it.family, id).keys(),
+  }
+}
+
+export query list(staff: Staff, db: State) -> List<Family> {
+  db.families.all().keys().map(id => shown(db, access.teacher(staff), id))
+}
+
+export mutation add(staff: Staff, edit db: State, edit tx: Tx, details: FamilyDetails) -> Text {
+  id = tx.new_id()
+  save(edit db, access.teacher(staff), id, details)
+  id
+}
+
+export mutation change(
+  staff: Staff,
+  edit db: State,
+  id: Text,
+  typed: Edit<FamilyDetails>,
+) -> FamilyDetails {
+  viewer = access.teacher(staff)
+  details = typed.over(shown(db, viewer, id).details)
+  save(edit db, viewer, id, details)
+  details
+}
+
+// The teacher picks a family by its name, so two with one name would soon see each other's
+// requests.
+fn save(edit db: State, viewer: Viewer, id: Str, details: FamilyDetails) {
+  FamilyDetails { name, contact } = details
+  for other in db.families.all().keys() {
+    if other != id
+        and unicode.name_key(access.family(db, viewer, other).name) == unicode.name_key(name) {
+      fail calls.invalid(
+        "Another family has that name. Add a second surname or a place.",
+        field: "name",
+      )
+    }
+  }
+
+  db.families.put(id, Private(id, state.Family { name, contact }))
+}
+
+export mutation remove(staff: Staff, edit db: State, seen: Seen<Family>) {
+  id = seen.value.id
+  seen.check_unchanged(shown(db, access.teacher(staff), id))
+  if db.is_family_in_use(id) {
+    fail calls.invalid("A family that has requests or parents can't be removed.")
+  }
+
+  db.families.remove(id)
+}
+
+export mutation add_parent(
+  staff: Staff,
+  edit db: State,
+  edit tx: Tx,
+  account_id: Text,
+  family_id: Text,
+) {
+  _ = access.family(db, access.teacher(staff), family_id)
+  if tx.members.get(account_id) is none { fail calls.not_found("That account no longer exists.") }
+  if db.parents.get(account_id) is some(current) and current != family_id {
+    fail calls.invalid("They're already in another family. Take them out of that one first.")
+  }
+
+  db.parents.put(account_id, family_id)
+}
+
+// This names the family too, so that a screen that's out of date can't undo a later move.
+export mutation remove_parent(_: Staff, edit db: State, account_id: Text, family_id: Text) {
+  if db.parents.get(account_id) == family_id { db.parents.remove(account_id) }
+}

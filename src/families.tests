@@ -1,0 +1,98 @@
+import test_tabs { css, in_row }
+import server/scenarios { becomes_true, wait }
+import ./account { joined }
+import ./main { play }
+import ./people { id_of, invited }
+import ./village { add_family, head_teacher, with_parent }
+
+with scenarios
+
+test "the teacher adds families, renames one and removes it" with test_tabs {
+  play(() => {
+    tab = head_teacher().open_tab("/families")
+    for name in ["Quispe", "Álvarez", "Mamani"] {
+      tab.click("Add a family")
+      tab.type("Surnames", name)
+      tab.click("Add the family")
+    }
+
+    expect tab.texts(css("article h2")) == ["Álvarez", "Mamani", "Quispe"]
+    tab.click(in_row("Mamani", "Edit"))
+    tab.type("Surnames", "Yupanqui")
+    tab.click("Save")
+    expect tab.texts(css("article h2")) == ["Álvarez", "Quispe", "Yupanqui"]
+    tab.click(in_row("Yupanqui", "Edit"))
+    tab.click("Remove the family")
+    tab.click("Remove")
+    expect tab.texts(css("article h2")) == ["Álvarez", "Quispe"]
+  })
+}
+
+test "two families can't have one name" with test_tabs {
+  play(() => {
+    teacher = head_teacher()
+    _ = add_family(teacher, "Quispe")
+    tab = teacher.open_tab("/families")
+    tab.click("Add a family")
+    tab.type("Surnames", " QUISPE ")
+    tab.click("Add the family")
+    expect tab.is_visible("Another family has that name. Add a second surname or a place.")
+  })
+}
+
+test "a newcomer waits until the teacher puts them in a family" with test_tabs {
+  play(() => {
+    teacher = head_teacher()
+    _ = add_family(teacher, "Quispe")
+    _ = with_parent(teacher, "Mamani", "juan")
+    tab = teacher.open_tab("/families")
+    expect not tab.is_visible(css("#waiting"))
+
+    _ = joined("rosa")
+    expect becomes_true(5s, () => tab.texts(css("#waiting strong")) == ["rosa"])
+    wait(1s)
+    tab.type("Family of rosa@example.com", "Quispe")
+    tab.click("Let in")
+    expect tab.has_text(css("article", showing: "Quispe"), "rosa@example.com")
+    expect not tab.is_visible(css("#waiting"))
+
+    tab.click(in_row("juan@example.com", "Take out"))
+    tab.click(css("dialog button", text: "Take out"))
+    expect tab.texts(css("#waiting strong")) == ["juan"]
+  })
+}
+
+test "a screen that's out of date can't move a parent, or remove a family that has one" {
+  play(() => {
+    teacher = head_teacher()
+    (_, mamani) = (with_parent(teacher, "Quispe", "rosa"), add_family(teacher, "Mamani"))
+    rosa_id = id_of(teacher, "rosa")
+    expect teacher.send(Server.families.add_parent(rosa_id, mamani)) fails e
+      and e.message.contains("already in another family")
+    teacher.send(Server.families.remove_parent(rosa_id, mamani))
+
+    quispe = copy teacher.send(Server.families.list())[0]
+    expect quispe.parent_ids == [rosa_id]
+    expect teacher.send(Server.families.remove(Seen.of(quispe))) fails e
+      and e.message == "A family that has requests or parents can't be removed."
+  })
+}
+
+test "nobody lets themselves into a family" {
+  play(() => {
+    (quispe, (stranger, id)) = (add_family(head_teacher(), "Quispe"), invited("mal"))
+    expect stranger.send(Server.families.add_parent(id, quispe)) fails e and e.kind is :forbidden
+    expect stranger.send(Server.families.list()) fails e and e.kind is :forbidden
+  })
+}
+
+test "a withdrawn invitation leaves nobody behind in its family" {
+  play(() => {
+    teacher = head_teacher()
+    teacher.send(Server.people.invite("rosa", "rosa@example.com", :parent))
+    id = id_of(teacher, "rosa")
+    teacher.send(Server.families.add_parent(id, add_family(teacher, "Quispe")))
+    teacher.send(Server.people.withdraw(id))
+    expect teacher.send(Server.families.list())[0].parent_ids.is_empty()
+  })
+}
