@@ -3,6 +3,7 @@
 import calls
 import server/backend { Staff, User }
 import server/private_rows { Private }
+import ./paperwork { Request, Stage }
 import ./roles
 import ./state { Family, State }
 
@@ -40,6 +41,63 @@ pub fn open<T>(reader: Viewer, stored: Private<T>) -> read T? {
 
 // Another family gets the same answer as one that doesn't exist.
 pub fn family(db: State, reader: Viewer, id: Str) -> Family {
-  if db.families.get(id) is some(stored) and open(reader, stored) is some(found) { return found }
+  if db.families.get(id) is some(stored)
+      and stored.owner == id
+      and open(reader, stored) is some(found) {
+    return found
+  }
+
   fail calls.not_found("That family isn't on the school's list.")
+}
+
+// A request that has been taken out of its private row.
+pub data Opened { id: Text, family_id: Text, request: Request }
+
+fn find_request(db: State, reader: Viewer, id: Str) -> Opened? {
+  stored = try db.requests.get(id)
+  Opened { id, family_id: stored.owner, request: try open(reader, stored) }
+}
+
+// Another family's request gets the same answer as one that doesn't exist.
+pub fn request(db: State, reader: Viewer, id: Str) -> Opened {
+  find_request(db, reader, id) else fail calls.not_found("That request can't be found.")
+}
+
+// All the requests that the reader may see, oldest first.
+pub fn requests(db: State, reader: Viewer) -> List<Opened> {
+  ids = if not reader.is_teacher and reader.family_id is some(family_id) {
+    db.requests.all_with_key(it => it.family, family_id).keys()
+  } else {
+    db.requests.all().keys()
+  }
+
+  ids.filter_map(id => find_request(db, reader, id))
+}
+
+pub type Action = correct | list_papers | withdraw | reopen | delete
+
+// Returns the request if the reader may do this to it, and otherwise tells them why not.
+pub fn request_to(db: State, reader: Viewer, id: Str, action: Action) -> Opened {
+  found = request(db, reader, id)
+  if refusal(reader, found.request, action) is some(reason) { fail calls.forbidden(reason) }
+  found
+}
+
+// The page is sent these answers too, so it only offers what the server would allow.
+pub fn refusal(reader: Viewer, saved: Request, action: Action) -> Str? {
+  refusals(action, saved.stage, reader.is_teacher, has_papers: not saved.papers.is_empty())
+}
+
+// The first row that matches wins.
+table refusals(action: Action, stage: Stage, is_teacher: Bool, has_papers: Bool) -> Str? {
+  :list_papers | _             | false | _    => "Only a teacher can list the papers."
+  :reopen      | _             | false | _    => "Only a teacher can reopen a request."
+  :delete      | _             | false | _    => "Only a teacher can delete a request."
+  :reopen      | :open         | _     | _    => "This request is already open."
+  :reopen      | _             | _     | _    => none
+  _            | :delivered(_) | _     | _    => "This request has already been delivered."
+  :delete      | _             | _     | _    => none
+  _            | :withdrawn    | _     | _    => "This request has been withdrawn."
+  :correct     | _             | false | true => "Its papers are listed, so ask the teacher."
+  _            | _             | _     | _    => none
 }

@@ -4,21 +4,22 @@ import server/two_worlds
 import ./account { joined, signed_in }
 import ./main { play }
 import ./people { invited }
+import ./village { ask, head_teacher, paper, plan_trip, seen_by, set_papers, with_parent }
+import ./requests
 
 // This fails if a user can see or change what's another's, or use what's only for staff. It finds
-// each export by itself, so keep it when you replace the example. If the app is meant to share
-// something, list that here.
+// each export by itself.
 test "each route keeps users apart" with scenarios {
   set_time_limit(5m)
   access_test.run(play, set_up_users, [
     :shared("/_calls/account/join"),
     :shared("/_calls/reset/*"),
+    :shared_reply("/_calls/requests/schedule"),  // Every family is told the days of the trips.
   ])
 }
 
-// The test above lets a `:shared` route send anything. This one plays a scene twice, changing only
-// a secret, and fails if any route then sends an outsider something different. Copy it for each
-// thing that your app hides, such as a private title or a bid.
+// The test above lets a `:shared` route send anything. The next two play a scene twice, changing
+// only a secret, and fail if any route then sends an outsider something different.
 test "only staff can tell what a member's email address is" with scenarios {
   set_time_limit(5m)
   two_worlds.run(play, worlds => {
@@ -32,6 +33,25 @@ test "only staff can tell what a member's email address is" with scenarios {
   })
 }
 
+test "nothing that one family reads or does tells them of another's request" with scenarios {
+  set_time_limit(5m)
+  two_worlds.run(play, worlds => {
+    teacher = head_teacher()
+    (quispe, mamani) =
+      (with_parent(teacher, "Quispe", "rosa"), with_parent(teacher, "Mamani", "juan"))
+    _ = (plan_trip(teacher, 10), ask(mamani.parent, mamani.id, "Inti"))
+    _ = worlds.secretly(
+      owner: quispe.parent,
+      outsiders: [mamani.parent, joined("mal"), anonymous()],
+      () => {
+        id = ask(quispe.parent, quispe.id, "Killa")
+        set_papers(teacher, id, [paper("Health card", 1, 15)])
+        quispe.parent.post_call(Server.requests.one(id))
+      },
+    )
+  })
+}
+
 // List what a lower role may use after `except`, so that a route that's added later is refused too.
 const only_for_admins = """
   /_calls/people/* except /_calls/people/list /_calls/people/invite /_calls/people/withdraw
@@ -41,14 +61,21 @@ const only_for_admins = """
 // This is called for each of two users, on one server. If the test can't make an export work, it
 // prints a line to add here, and a release waits for that.
 fn set_up_users(name: Str) -> Customer {
-  (user, signed_out, admin) = (joined(name), joined("old-{name}"), signed_in("admin"))
+  (signed_out, admin) = (joined("old-{name}"), head_teacher())
+  family = with_parent(admin, "Family {name}", name)
+  _ = ask(family.parent, family.id, "Child of {name}")
   expect signed_out.post("/_calls/sign_out", "").status() == 204
   ((clerk, _), (leaver, leaver_id)) =
     (invited("clerk-{name}", :teacher), invited("left-{name}", :teacher))
+  unwanted = ask(family.parent, family.id, "Other child of {name}")
+  family.parent.send(Server.requests.withdraw(seen_by(family.parent, unwanted)))
   Customer {
-    people: [user],
+    people: [family.parent],
     staff: [copy admin, copy clerk],  // They may see every user's data.
-    staff_only: ["/_calls/people/*", "/_calls/families/*", "/_calls/trips/*"],
+    staff_only: [
+      "/_calls/people/*", "/_calls/families/*", "/_calls/trips/*", "/_calls/requests/list_papers",
+      "/_calls/requests/reopen", "/_calls/requests/delete",
+    ],
     refused: [(signed_out, "/_calls/account/my_name"), (clerk, only_for_admins)],
     leavers: [(leaver, admin.new_call(Server.people.set_disabled(leaver_id, true)))],
   }

@@ -4,6 +4,7 @@ import server/members
 import server/private_rows { Private }
 import server/saved_state
 import server/store
+import ./paperwork { Request }
 import ./roles { Role }
 
 // A form shows the message that follows each `where`.
@@ -32,6 +33,12 @@ pub TripIndexes is store.Indexes<Text, Trip> {
   fn add_keys(edit self, _id: Text, trip: Trip) { @day.add_unique(trip.day) }
 }
 
+pub data RequestIndexes { family: store.Index<Text> }
+
+pub RequestIndexes is store.Indexes<Text, Private<Request>> {
+  fn add_keys(edit self, _id: Text, request: Private<Request>) { @family.add(request.owner) }
+}
+
 // The owner of each private row is a family's id.
 pub type State {
   pub names: store.Table<Text, UserName> = store.Table(),  // by account id
@@ -40,11 +47,14 @@ pub type State {
   // The id of each parent's family, by their account's id.
   pub parents: store.Table<Text, Text, store.InMemory, ParentIndexes> = store.Table(),
   pub trips: store.Table<Text, Trip, store.InMemory, TripIndexes> = store.Table(),
+  pub requests: store.Table<Text, Private<Request>, store.InMemory, RequestIndexes> = store.Table(),
 }
 
 pub State is store.Tables
 
-pub fn State.is_family_in_use(self, id: Str) -> Bool { @parents.count_by(it => it.family, id) > 0 }
+pub fn State.is_family_in_use(self, id: Str) -> Bool {
+  @parents.count_by(it => it.family, id) > 0 or @requests.count_by(it => it.family, id) > 0
+}
 
 pub const database = saved_state.Database<State>.new()
 
@@ -65,7 +75,7 @@ pub State is saved_state.Stored {
 
   // These are checked after every change, and `stet prove` shows that no mutation breaks one.
   fn rules(before: State, after: State, edit tx: saved_state.Tx) {
-    State { names, families, parents, trips } = after
+    State { names, families, parents, trips, requests } = after
     is_teacher = roles.is_teacher(tx.role)
 
     only_own_name = names.all_changes(before.names, (id, _, _) => id == tx.user_id)
@@ -81,13 +91,39 @@ pub State is saved_state.Stored {
     same_trips = trips.all_changes(before.trips, (_, _, _) => false)
     kept_trips = tx.keeps_rule("only a teacher changes the trips", is_teacher or same_trips)
     proved require kept_trips
+
+    own_family = before.parents.get(tx.user_id)
+    as_parent = requests.all_changes(before.requests, (_, was, now) => {
+      now?.owner == own_family and paperwork.is_for_a_parent(inside(was), inside(now))
+    })
+
+    kept_parents = tx.keeps_rule(
+      "a parent only asks, corrects or withdraws for their own family",
+      is_teacher or as_parent,
+    )
+    proved require kept_parents
+
+    same_owner = requests.all_changes(before.requests, (_, was, now) => {
+      was is none or now is none or was?.owner == now?.owner
+    })
+
+    kept_owner = tx.keeps_rule("a request never moves to another family", same_owner)
+    proved require kept_owner
+
+    stays_closed = requests.all_changes(before.requests, (_, was, now) => {
+      paperwork.respects_closing(inside(was), inside(now))
+    })
+
+    kept_closed = tx.keeps_rule("a closed request doesn't change until it's reopened", stays_closed)
+    proved require kept_closed
   }
 
   // These are proved too, and a release also tests them on the rows that it starts with.
   fn invariants(before: State, after: State, edit checks: saved_state.Checks) {
-    State { families, parents, .. } = after
+    State { families, parents, requests, .. } = after
 
     has_family = parents.all_new_values(before.parents, id => id, id => families.has(id))
+      and requests.all_new_values(before.requests, row => row.owner, id => families.has(id))
       and families.all_changes(
         before.families,
         (id, _, _) => families.has(id) or not after.is_family_in_use(id),
@@ -95,4 +131,10 @@ pub State is saved_state.Stored {
     kept_has_family = checks.keeps_rule("every parent and request has a family", has_family)
     proved require kept_has_family
   }
+}
+
+// The claim in main.stet lets only the rules call this.
+fn inside<T: Copy + Owned>(row: Private<T>?) -> T? {
+  stored = try row
+  stored.read(private_rows.read_as(stored.owner))
 }

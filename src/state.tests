@@ -1,6 +1,7 @@
 // These tests break each rule on purpose. The mutations never do, so nothing else would notice if
 // one were weakened.
-import ./village { march }
+import ./paperwork { Details, Stage }
+import ./village { march, paper }
 
 // Rosa is a Quispe and Juan is a Mamani. The Condoris have no account.
 fn sample_state() -> State {
@@ -9,7 +10,27 @@ fn sample_state() -> State {
   db.parents.insert("rosa", "quispe")
   db.parents.insert("juan", "mamani")
   db.trips.insert("planned", Trip { day: march(20) })
+  db.trips.insert("made", Trip { day: march(10), is_made: true })
+  put(edit db, "unlisted", unlisted("Killa"))
+  put(edit db, "open", transfer(:open))
+  put(edit db, "delivered", transfer(:delivered("made")))
+  put(edit db, "withdrawn", transfer(:withdrawn))
   db
+}
+
+fn transfer(stage: Stage, child: Str = "Killa") -> Request {
+  Request {
+    details: Details { child, kind: :transfer },
+    asked_on: march(1),
+    papers: [paper("Photo", 5, 25)],
+    stage,
+  }
+}
+
+fn unlisted(child: Str) -> Request { Request { ..transfer(:open, child), papers: [] } }
+
+fn put(edit db: State, id: Str, request: Request) {
+  db.requests.put(id, Private("quispe", request))
 }
 
 fn family(id: Str) -> Private<Family> { Private(id, Family { name: id, contact: "" }) }
@@ -42,8 +63,46 @@ test "only a teacher changes the families" {
   expect not is_allowed("rosa", db => db.families.put("new", family("new")))
 }
 
-test "every parent has a family" {
+test "every parent and request has a family" {
+  expect not is_allowed(
+    "teacher",
+    db => db.requests.put("new", Private("unknown", unlisted("Inti"))),
+  )
+  expect not is_allowed("teacher", db => {
+    db.parents.remove("rosa")
+    db.families.remove("quispe")
+  })
+
   expect is_allowed("teacher", db => db.families.remove("condori"))
   expect not is_allowed("teacher", db => db.families.remove("mamani"))
   expect not is_allowed("teacher", db => db.parents.put("juan", "unknown"))
+}
+
+test "a parent only asks, corrects or withdraws for their own family" {
+  expect is_allowed("rosa", db => put(edit db, each("new", "unlisted"), unlisted("Inti")))
+  expect is_allowed("rosa", db => put(edit db, "open", transfer(:withdrawn)))
+  expect not is_allowed("juan", db => put(edit db, each("new", "unlisted"), unlisted("Inti")))
+  expect not is_allowed("juan", db => put(edit db, "open", transfer(:withdrawn)))
+  expect not is_allowed(
+    "rosa",
+    db => put(edit db, each("new", "unlisted", "withdrawn"), transfer(:open)),
+  )
+  expect not is_allowed("rosa", db => put(edit db, "open", transfer(:open, "Inti")))
+  expect not is_allowed("rosa", db => put(edit db, "open", transfer(:delivered("made"))))
+  expect not is_allowed("rosa", db => db.requests.remove("open"))
+}
+
+test "a request never moves to another family" {
+  expect not is_allowed(
+    "teacher",
+    db => db.requests.put("open", Private("mamani", transfer(:open))),
+  )
+}
+
+test "a closed request doesn't change until it's reopened" {
+  expect is_allowed("teacher", db => put(edit db, each("delivered", "withdrawn"), transfer(:open)))
+  expect is_allowed("teacher", db => db.requests.remove("withdrawn"))
+  expect not is_allowed("teacher", db => db.requests.remove("delivered"))
+  expect not is_allowed("teacher", db => put(edit db, "delivered", transfer(:withdrawn)))
+  expect not is_allowed("teacher", db => put(edit db, "withdrawn", transfer(:withdrawn, "Inti")))
 }

@@ -1,9 +1,14 @@
 // Helpers that set the scene for the other tests.
+import calls { Edit, Seen }
 import time { Date }
 import server/scenarios { TestClient }
+import ../share/papers { Paper }
 import ./account { joined, signed_in }
 import ./families { FamilyDetails }
+import ./outlook { Outlook }
+import ./paperwork { Details, Kind }
 import ./people { id_of }
+import ./requests { Request }
 import ./trips
 
 // Every scene starts on March 1, 2027.
@@ -27,3 +32,30 @@ pub fn with_parent(teacher: TestClient, family: Str, name: Str) -> Household {
   teacher.send(Server.families.add_parent(id_of(teacher, name), id))
   Household { id, parent }
 }
+
+pub fn ask(asker: TestClient, family_id: Str, child: Str, kind: Kind = :transfer) -> Text {
+  asker.send(Server.requests.ask(family_id, Details { child, kind }))
+}
+
+// Its dates are days in March.
+pub fn paper(name: Str, ready: Int?, expires: Int? = none) -> Paper {
+  Paper {
+    id: 0,
+    name,
+    ready_on: ready.map(day => march(day)),
+    expires_on: expires.map(day => march(day)),
+  }
+}
+
+pub fn set_papers(teacher: TestClient, id: Str, take listed: List<Paper>) {
+  for i in 0..listed.size { listed[i].id = i }
+  _ = teacher.send(
+    Server.requests.list_papers(id, Edit.of(seen_by(teacher, id).value.papers, listed))
+  )
+}
+
+pub fn seen_by(reader: TestClient, id: Str) -> Seen<Request> {
+  Seen.of(reader.send(Server.requests.one(id)))
+}
+
+pub fn outlook_of(reader: TestClient, id: Str) -> Outlook { seen_by(reader, id).value.outlook }

@@ -1,0 +1,44 @@
+// A family's request as it's saved, and the ways in which one may change. `State.rules` holds every
+// mutation to these.
+import time { Date }
+import ../share/papers { Paper }
+
+pub type Kind = transfer | study_certificate | enrollment_certificate | other
+
+pub type ChildName = Text
+  where not it.is_blank() and it.char_count() <= 80,
+    "Enter the child's name, in up to 80 characters."
+
+pub type Reason = Text where it.char_count() <= 500, "Keep this to 500 characters."
+
+// What's being asked for.
+pub data Details { child: ChildName, kind: Kind, reason: Reason = "" }
+
+pub type Stage = open | delivered(trip_id: Text) | withdrawn
+
+// A request's trip isn't saved. It's worked out at each reading, so it can't fall out of date.
+pub data Request {
+  details: Details,
+  asked_on: Date,
+  papers: List<Paper> = [],
+  stage: Stage = :open,
+}
+
+// A parent may ask, correct what they asked until its papers are listed, and withdraw it. In this
+// and the next, a request is none before it's added and after it's deleted.
+pub fn is_for_a_parent(before: Request?, after: Request?) -> Bool {
+  now = after else return false
+  was = before else return now.papers.is_empty() and now.stage is :open
+  was.stage is :open
+    and now.stage is not :delivered(_)
+    and now.papers == was.papers
+    and now.asked_on == was.asked_on
+    and (now.details == was.details or was.papers.is_empty())
+}
+
+// A closed request can only be reopened, or deleted if it was withdrawn.
+pub fn respects_closing(before: Request?, after: Request?) -> Bool {
+  was = before else return true
+  now = after else return was.stage is not :delivered(_)
+  was.stage is :open or now == Request { ..was, stage: :open }
+}

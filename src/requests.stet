@@ -1,0 +1,140 @@
+// Asking for a transfer or a certificate, and listing the papers that it needs.
+import calls { Edit, Seen }
+import time { Date }
+import server/backend { Now, Staff, Tx, User }
+import server/private_rows { Private }
+import ../share/papers { Paper }
+import ./access { Action, Opened, Viewer }
+import ./calendar
+import ./outlook { Outlook, Schedule }
+import ./paperwork { Details }
+import ./state { State }
+
+// A request as it's shown. `actions` has what this person may do with it now.
+pub data Request {
+  key id: Text,
+  family: Text,
+  contact: Text,
+  details: Details,
+  asked_on: Date,
+  papers: List<Paper>,
+  outlook: Outlook,
+  actions: List<Action>,
+}
+
+pub fn shown(db: State, viewer: Viewer, found: Opened, planned: Schedule) -> Request {
+  family = access.family(db, viewer, found.family_id)
+  Request {
+    id: found.id,
+    family: family.name,
+    contact: family.contact,
+    details: found.request.details,
+    asked_on: found.request.asked_on,
+    papers: found.request.papers,
+    outlook: outlook.of(db, found.request, planned),
+    actions: Action.all.filter(action => access.refusal(viewer, found.request, action) is none),
+  }
+}
+
+// Gives a teacher every request, and a parent their family's. The oldest comes first.
+export query list(user: User, db: State, now: Now) -> List<Request> {
+  (viewer, planned) = (access.viewer(db, user), outlook.schedule(db, now))
+  access.requests(db, viewer).map(found => shown(db, viewer, found, planned))
+}
+
+export query one(user: User, db: State, now: Now, id: Text) -> Request {
+  viewer = access.viewer(db, user)
+  shown(db, viewer, access.request(db, viewer, id), outlook.schedule(db, now))
+}
+
+// All that a family is told about the trips.
+export query schedule(user: User, db: State, now: Now) -> Schedule {
+  _ = access.viewer(db, user)
+  outlook.schedule(db, now)
+}
+
+// A parent asks for their own family, and a teacher for any.
+export mutation ask(
+  user: User,
+  edit db: State,
+  edit tx: Tx,
+  family_id: Text,
+  details: Details,
+) -> Text {
+  _ = access.family(db, access.viewer(db, user), family_id)
+  id = tx.new_id()
+  request = paperwork.Request { details, asked_on: calendar.today(tx.now) }
+  db.requests.insert(id, Private(family_id, request))
+  id
+}
+
+export mutation correct(user: User, edit db: State, id: Text, typed: Edit<Details>) -> Details {
+  var found = access.request_to(db, access.viewer(db, user), id, :correct)
+  found.request.details = typed.over(found.request.details)
+  save(edit db, found)
+  found.request.details
+}
+
+// The list is saved whole, so that a request isn't proposed when only its first paper has been
+// typed.
+export mutation list_papers(
+  staff: Staff,
+  edit db: State,
+  id: Text,
+  typed: Edit<List<Paper>>,
+) -> List<Paper> {
+  var found = access.request_to(db, access.teacher(staff), id, :list_papers)
+  listed = typed.over(found.request.papers)
+  check_papers(listed)
+  found.request.papers = listed
+  save(edit db, found)
+  listed
+}
+
+fn check_papers(listed: [Paper]) {
+  if Set.of(listed.map(paper => paper.id)).size < listed.size {
+    fail calls.invalid("The same paper is on the list twice.")
+  }
+
+  for i, paper in listed {
+    if paper.ready_on is some(ready) and paper.expires_before(ready) {
+      fail calls.invalid("A paper can't expire before it's ready.", field: "[{i}].expires_on")
+    }
+  }
+}
+
+export mutation withdraw(user: User, edit db: State, edit tx: Tx, seen: Seen<Request>) {
+  var found = decided_on(db, access.viewer(db, user), tx.now, seen, :withdraw)
+  found.request.stage = :withdrawn
+  save(edit db, found)
+}
+
+// For a request that the office has sent back, or that was closed by mistake.
+export mutation reopen(staff: Staff, edit db: State, edit tx: Tx, seen: Seen<Request>) {
+  var found = decided_on(db, access.teacher(staff), tx.now, seen, :reopen)
+  found.request.stage = :open
+  save(edit db, found)
+}
+
+// For a request that was entered under the wrong family, who would still see a withdrawn one.
+export mutation delete(staff: Staff, edit db: State, edit tx: Tx, seen: Seen<Request>) {
+  found = decided_on(db, access.teacher(staff), tx.now, seen, :delete)
+  db.requests.remove(found.id)
+}
+
+// Returns the request if the viewer may do this to it, and it's still as they saw it.
+fn decided_on(
+  db: State,
+  viewer: Viewer,
+  now: Moment,
+  seen: Seen<Request>,
+  action: Action,
+) -> Opened {
+  found = access.request_to(db, viewer, seen.value.id, action)
+  seen.check_unchanged(shown(db, viewer, found, outlook.schedule(db, now)))
+  found
+}
+
+pub fn save(edit db: State, changed: Opened) {
+  db.requests.put(changed.id, Private(changed.family_id, changed.request))
+}

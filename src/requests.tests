@@ -1,0 +1,105 @@
+// These call the server directly, as anyone could.
+import server/scenarios { anonymous, kill, start, wait }
+import ./account { joined }
+import ./main { play }
+import ./people { id_of }
+import ./village {
+  ask, head_teacher, march, outlook_of, paper, plan_trip, seen_by, set_papers, with_parent,
+}
+import ./families
+
+with scenarios
+
+test "a request gets its trip once its papers are listed, and a sooner one if that's planned" {
+  play(() => {
+    teacher = head_teacher()
+    quispe = with_parent(teacher, "Quispe", "rosa")
+    (id, _) = (ask(quispe.parent, quispe.id, "Killa"), plan_trip(teacher, 20))
+    expect outlook_of(quispe.parent, id) == :unlisted
+    set_papers(teacher, id, [paper("Photo", 8), paper("Health card", 1, 25)])
+    expect outlook_of(quispe.parent, id) == :proposed(march(20))
+    _ = (plan_trip(teacher, 7), plan_trip(teacher, 8))
+    expect outlook_of(quispe.parent, id) == :proposed(march(8))
+  })
+}
+
+test "another family's request is answered as if it didn't exist" {
+  play(() => {
+    teacher = head_teacher()
+    (quispe, juan) =
+      (with_parent(teacher, "Quispe", "rosa"), with_parent(teacher, "Mamani", "juan").parent)
+    id = ask(teacher, quispe.id, "Killa")
+    seen = seen_by(quispe.parent, id)
+    change = Edit.of(seen.value.details, Details { child: "Inti", kind: :other })
+
+    expect juan.send(Server.requests.list()).is_empty()
+    expect juan.send(Server.requests.one(id)) fails e and e.kind is :not_found
+    expect juan.send(Server.requests.correct(id, change)) fails e and e.kind is :not_found
+    expect juan.send(Server.requests.withdraw(seen)) fails e and e.kind is :not_found
+    expect ask(juan, quispe.id, "Inti") fails e and e.kind is :not_found
+  })
+}
+
+test "visitors, newcomers and a parent who was taken out of the family see nothing" {
+  play(() => {
+    teacher = head_teacher()
+    quispe = with_parent(teacher, "Quispe", "rosa")
+    id = ask(quispe.parent, quispe.id, "Killa")
+    teacher.send(Server.families.remove_parent(id_of(teacher, "rosa"), quispe.id))
+
+    expect anonymous().send(Server.requests.one(id)) fails e and e.kind is :signed_out
+    for outsider in [quispe.parent, joined("mal")] {
+      expect outsider.send(Server.requests.one(id)) fails e and e.kind is :forbidden
+      expect outsider.send(Server.requests.list()) fails e and e.kind is :forbidden
+      expect outsider.send(Server.requests.schedule()) fails e and e.kind is :forbidden
+      expect ask(outsider, quispe.id, "Inti") fails e and e.kind is :forbidden
+    }
+  })
+}
+
+test "a parent is refused whatever they aren't offered" {
+  play(() => {
+    teacher = head_teacher()
+    quispe = with_parent(teacher, "Quispe", "rosa")
+    (rosa, id) = (quispe.parent, ask(quispe.parent, quispe.id, "Killa"))
+    expect seen_by(rosa, id).value.actions == [:correct, :withdraw]
+    expect set_papers(rosa, id, [paper("Photo", 1)]) fails e and e.kind is :forbidden
+    expect rosa.send(Server.requests.delete(seen_by(rosa, id))) fails e and e.kind is :forbidden
+
+    set_papers(teacher, id, [paper("Photo", 1)])
+    seen = seen_by(rosa, id)
+    expect seen.value.actions == [:withdraw]
+    change = Edit.of(seen.value.details, Details { child: "Inti", kind: :other })
+    expect rosa.send(Server.requests.correct(id, change)) fails e
+      and e.message.contains("ask the teacher")
+
+    rosa.send(Server.requests.withdraw(seen))
+    expect seen_by(rosa, id).value.actions.is_empty()
+    expect rosa.send(Server.requests.reopen(seen_by(rosa, id))) fails e and e.kind is :forbidden
+    expect set_papers(teacher, id, []) fails e and e.message == "This request has been withdrawn."
+  })
+}
+
+test "a list of papers that makes no sense is refused" {
+  play(() => {
+    teacher = head_teacher()
+    id = ask(teacher, village.add_family(teacher, "Quispe"), "Killa")
+    expect set_papers(teacher, id, [paper("Photo", 10, 9)]) fails e
+      and e.message == "A paper can't expire before it's ready."
+    twice = Edit<List<Paper>>.of([], [paper("Photo", 1), paper("Photo", 1)])
+    expect teacher.send(Server.requests.list_papers(id, twice)) fails e
+      and e.message == "The same paper is on the list twice."
+  })
+}
+
+test "a request is saved once, even if it's sent again after the server is killed" {
+  play(() => {
+    quispe = with_parent(head_teacher(), "Quispe", "rosa")
+    same_call = quispe.parent.with_header("idempotency-key", "first-request")
+    id = ask(same_call, quispe.id, "Killa")
+    kill()
+    start([])
+    expect ask(same_call, quispe.id, "Killa") == id
+    expect quispe.parent.send(Server.requests.list()).size == 1
+  })
+}
