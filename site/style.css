@@ -1,7 +1,7 @@
 @import "stet/look";
 
-/* The red is cochineal, as in the highlands' weaving. */
-@palette { color: #a3283c; gray: warm }
+/* The colors are those of highland weaving. Indigo leads, so that red only ever means "renew". */
+@palette { color: #35458f; gray: warm }
 
 :root {
   --font-size: 16px;
@@ -15,6 +15,7 @@
 
 h1 { font-size: clamp(1.6rem, 4vw, 2.1rem) }
 h2 { font-size: 1.35rem }
+h3 { font-size: 1.2rem }
 
 .shell > header { background: var(--woven) top / 100% 5px no-repeat, var(--background) }
 .account-link { display: flex; align-items: center; gap: 0.5rem; margin-inline-start: auto; color: inherit; text-decoration: none }
@@ -22,6 +23,7 @@ h2 { font-size: 1.35rem }
 .cards { display: grid; grid-template-columns: repeat(auto-fill, minmax(min(100%, 20rem), 1fr)); gap: 1rem }
 .cards > * { align-content: start }
 .wraps { flex-wrap: wrap }
+.as-typed { white-space: pre-line; overflow-wrap: anywhere }
 footer > .apart { margin-inline-end: auto }
 
 .sign-in { width: 100%; max-width: 24rem; margin-inline: auto }
@@ -31,3 +33,7 @@ footer > .apart { margin-inline-end: auto }
 .sign-in-again > .row { order: -1 }
 .sign-in-again::backdrop { background: var(--background) }
 fieldset[name=code] { display: contents }
+
+@media print {
+  .screen-only { display: none }
+}

@@ -37,9 +37,12 @@ pub fn shown(db: State, viewer: Viewer, found: Opened, planned: Schedule) -> Req
 }
 
 // Gives a teacher every request, and a parent their family's. The oldest comes first.
-export query list(user: User, db: State, now: Now) -> List<Request> {
-  (viewer, planned) = (access.viewer(db, user), outlook.schedule(db, now))
+pub fn all_shown(db: State, viewer: Viewer, planned: Schedule) -> List<Request> {
   access.requests(db, viewer).map(found => shown(db, viewer, found, planned))
+}
+
+export query list(user: User, db: State, now: Now) -> List<Request> {
+  all_shown(db, access.viewer(db, user), outlook.schedule(db, now))
 }
 
 export query one(user: User, db: State, now: Now, id: Text) -> Request {

@@ -6,7 +6,7 @@ import ./village { head_teacher, march, plan_trip }
 
 test "the teacher plans trips, which are listed by their days" with scenarios, test_tabs {
   play(() => {
-    tab = head_teacher().open_tab("/")
+    tab = head_teacher().open_tab("/trips")
     expect tab.is_visible("No trip is planned yet.")
     for day in ["2027-03-24", "2027-03-01", "2027-03-10"] {
       tab.type("Day at the office", day)
@@ -22,7 +22,7 @@ test "a trip isn't planned for a day that has passed, or that has one" with scen
   play(() => {
     teacher = head_teacher()
     _ = plan_trip(teacher, 10)
-    tab = teacher.open_tab("/")
+    tab = teacher.open_tab("/trips")
     tab.type("Day at the office", "2027-02-28")
     tab.click("Add the trip")
     expect tab.is_visible("That day has already passed.")

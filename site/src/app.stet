@@ -3,8 +3,10 @@ import calls { CallError }
 import site
 import ./account_screen
 import ./families_screen
+import ./home_screen
 import ./layout { Layout }
 import ./people_screen
+import ./request_screen
 import ./reset_screens
 import ./sign_in { SignInForm }
 import ./trips_screen

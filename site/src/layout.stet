@@ -13,6 +13,8 @@ table Say       | text: Literal? {
   sign_in_again | `Sign in again`
   trips         | `Trips`
   your_account  | `Your account`
+  desk          | `Desk`
+  families      | `Families`
 }
 
 Say is translated
@@ -56,7 +58,13 @@ view TeacherNav() {
 
   <nav>
     <a href="/" aria-current={if @section == "" { "page" }}>
+      <Icon name={icons.lamp_desk}/>{say(:desk)}
+    </a>
+    <a href="/trips" aria-current={if @section == "trips" { "page" }}>
       <Icon name={icons.bus}/>{say(:trips)}
+    </a>
+    <a href="/families" aria-current={if @section is "families" | "people" { "page" }}>
+      <Icon name={icons.users}/>{say(:families)}
     </a>
   </nav>
 }

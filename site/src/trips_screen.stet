@@ -18,7 +18,7 @@ table Say      | text: Literal? {
 
 Say is translated
 
-view TripsScreen() at "/" in Shell {
+view TripsScreen() at "/trips" in Shell {
   live list = await Server.trips.list()
   live planned = @list.trips.filter(trip => not trip.is_made)
 

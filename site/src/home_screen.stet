@@ -1,0 +1,28 @@
+// The first screen, which depends on who is looking.
+import icons { Icon }
+import messages
+import ../../src/home
+import ./family_home { FamilyHome }
+import ./layout { Shell }
+import ./request_forms { NewRequestButton }
+
+table Say         | text: Literal? {
+  almost_there    | `You're almost in`
+  ask_the_teacher | `Tell the teacher that you've made an account. Once you've been put in your family, its requests will appear here.`
+}
+
+Say is translated
+
+view HomeScreen() at "/" in Shell {
+  live mine = await Server.home.mine()
+
+  match @mine {
+    :teacher(_) => <header><NewRequestButton/></header>
+    :parent(household) => <FamilyHome household={household}/>
+    :newcomer => <div class="empty">
+      <Icon name={icons.door_open}/>
+      <h1>{say(:almost_there)}</h1>
+      <p>{say(:ask_the_teacher)}</p>
+    </div>
+  }
+}

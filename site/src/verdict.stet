@@ -1,0 +1,136 @@
+// Puts a request's outlook into words.
+import icons { Icon }
+import locale
+import messages
+import time { Date }
+import ../../share/papers { Paper }
+import ../../share/planner { Holdup }
+import ../../src/outlook { Outlook }
+
+table Say                         | text: Literal? {
+  to_list                         | `Papers not listed`
+  to_renew                        | `Needs renewing`
+  to_date                         | `Waiting for a paper`
+  to_plan                         | `Needs a trip`
+  ready                           | `Has a trip`
+  delivered                       | `Delivered`
+  withdrawn                       | `Withdrawn`
+  not_listed                      | `The teacher has yet to list the papers`
+  goes_on(day: Date)              | `Goes on {day, date, full}`
+  renew(names: Text)              | `Renew: {names}`
+  waiting_for(names: Text)        | `Waiting for: {names}`
+  needs_trip                      | `Waiting for a trip to be planned`
+  delivered_on(day: Date)         | `Delivered on {day, date, full}`
+  was_withdrawn                   | `This request was withdrawn`
+  all_valid                       | `Every paper will be ready and unexpired that day.`
+  expires(name: Text, day: Date)  | `{name}: expires on {day, date, long}.`
+  expired(name: Text, day: Date)  | `{name}: expired on {day, date, long}.`
+  undated(name: Text)             | `{name}: nobody knows yet when it will be ready.`
+  first_chance(day: Date)         | `The first trip that it could then take is on {day, date, long}.`
+  no_trip(day: Date)              | `No trip is planned on or after {day, date, long}.`
+  window(first: Date, last: Date) | `A trip between {first, date, long} and {last, date, long} would work with the papers as they are.`
+  one_day(day: Date)              | `Only a trip on {day, date, long} would work with the papers as they are.`
+}
+
+Say is translated
+
+// The most pressing comes first.
+pub table Status | tone: Literal {
+  to_renew       | "danger"
+  to_list        | "warning"
+  to_plan        | "warning"
+  to_date        | "warning"
+  ready          | "success"
+  delivered      | "settled"
+  withdrawn      | "settled"
+}
+
+pub table status_of(outlook: Outlook) -> Status {
+  :unlisted     => :to_list
+  :proposed(_)  => :ready
+  :held(holdup) => holdup_status(holdup)
+  :delivered(_) => :delivered
+  :withdrawn    => :withdrawn
+}
+
+fn holdup_status(holdup: Holdup) -> Status {
+  if not holdup.to_renew.is_empty() { return :to_renew }
+  if holdup.undated.is_empty() { :to_plan } else { :to_date }
+}
+
+pub fn Status.is_closed(self) -> Bool { self is :delivered | :withdrawn }
+
+pub table Status.label(self) -> Text {
+  :to_renew  => say(:to_renew)
+  :to_list   => say(:to_list)
+  :to_plan   => say(:to_plan)
+  :to_date   => say(:to_date)
+  :ready     => say(:ready)
+  :delivered => say(:delivered)
+  :withdrawn => say(:withdrawn)
+}
+
+pub fn headline(outlook: Outlook) -> Text {
+  match outlook {
+    :unlisted => say(:not_listed)
+    :proposed(day) => say(:goes_on(day))
+    :held(holdup) => match holdup_status(holdup) {
+      :to_renew => say(:renew(names_of(holdup.to_renew)))
+      :to_date => say(:waiting_for(names_of(holdup.undated)))
+      else => say(:needs_trip)
+    }
+    :delivered(day) => say(:delivered_on(day))
+    :withdrawn => say(:was_withdrawn)
+  }
+}
+
+fn names_of(listed: [Paper]) -> Text { locale.list(listed.map(paper => Text(paper.name))) }
+
+fn reasons(holdup: Holdup, listed: [Paper], today: Date) -> List<Text> {
+  var sentences = List<Text>()
+  for paper in holdup.to_renew {
+    last = paper.expires_on else continue
+    sentences.push(
+      say(if last < today { :expired(paper.name, last) } else { :expires(paper.name, last) })
+    )
+  }
+
+  for paper in holdup.undated { sentences.push(say(:undated(paper.name))) }
+  sentences.push(
+    say(if holdup.trip is some(day) { :first_chance(day) } else { :no_trip(holdup.ready_on) })
+  )
+
+  first = holdup.ready_on
+  if holdup.undated.is_empty() and planner.last_good_day(listed) is some(last) and first <= last {
+    sentences.push(say(if first == last { :one_day(first) } else { :window(first, last) }))
+  }
+
+  sentences
+}
+
+pub view StatusBadge(status: Status) { <span class="badge {status.tone}">{status.label()}</span> }
+
+// The trip that a request gets, or all that's in its way.
+pub view Verdict(outlook: Outlook, listed: List<Paper>, today: Date) {
+  live status = status_of(outlook)
+
+  <div class="verdict is-{@status.tone}">
+    <Icon
+      name={match @status {
+        :to_renew => icons.refresh_cw
+        :to_list | :to_date => icons.hourglass
+        :to_plan => icons.calendar_clock
+        :ready => icons.bus
+        :delivered => icons.stamp
+        :withdrawn => icons.undo_2
+      }}
+    />
+    <div>
+      <strong>{headline(outlook)}</strong>
+      if outlook is :proposed(_) { <p>{say(:all_valid)}</p> }
+      if outlook is :held(holdup) {
+        for i, sentence in reasons(holdup, listed, today) key i { <p>{sentence}</p> }
+      }
+    </div>
+  </div>
+}
