@@ -22,6 +22,7 @@ h3 { font-size: 1.2rem }
 
 .cards { display: grid; grid-template-columns: repeat(auto-fill, minmax(min(100%, 20rem), 1fr)); gap: 1rem }
 .cards > * { align-content: start }
+.paper-label { display: grid; overflow-wrap: anywhere }
 .wraps { flex-wrap: wrap }
 .as-typed { white-space: pre-line; overflow-wrap: anywhere }
 footer > .apart { margin-inline-end: auto }

@@ -101,7 +101,7 @@ fn check_papers(listed: [Paper]) {
 
   for i, paper in listed {
     if paper.ready_on is some(ready) and paper.expires_before(ready) {
-      fail calls.invalid("A paper can't expire before it's ready.", field: "[{i}].expires_on")
+      fail calls.invalid("A paper can't expire before it's ready.", field: "typed[{i}].expires_on")
     }
   }
 }

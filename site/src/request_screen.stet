@@ -1,14 +1,21 @@
 // One request, as its family and the teacher see it.
 import messages
 import time { Date }
-import ../../src/requests
+import ../../src/outlook { Schedule }
+import ../../src/requests { Request }
 import ./layout { Shell }
+import ./paper_list { PaperList }
+import ./papers_editor { PapersEditor }
 import ./request_actions { RequestActions }
 import ./request_forms { kind_name }
 import ./verdict { Verdict }
 
 table Say                                      | text: Literal? {
   summary(kind: Text, family: Text, day: Date) | `{kind} · {family} family · asked on {day, date, long}`
+  papers                                       | `Papers`
+  list_papers                                  | `List the papers`
+  change_papers                                | `Change the papers`
+  no_papers                                    | `No papers are listed.`
 }
 
 Say is translated
@@ -30,4 +37,28 @@ view RequestScreen(id: Text) at "/requests/{id}" in Shell {
     <blockquote class="as-typed">{@details.reason}</blockquote>
   }
   <Verdict outlook={@request.outlook} listed={@request.papers} today={@schedule.today}/>
+  <Papers request={@request} schedule={@schedule}/>
+}
+
+view Papers(request: Request, schedule: Schedule) {
+  live is_unlisted = request.papers.is_empty()
+  var is_editing = false
+
+  <section>
+    <header>
+      <h2>{say(:papers)}</h2>
+      if request.actions.has(:list_papers) and not @is_editing {
+        <button class="screen-only" class.primary={@is_unlisted} on.click={@is_editing = true}>
+          {say(if @is_unlisted { :list_papers } else { :change_papers })}
+        </button>
+      }
+    </header>
+    if @is_editing {
+      <PapersEditor request={request} schedule={schedule} on.close={@is_editing = false}/>
+    } else if @is_unlisted {
+      <p class="empty">{say(:no_papers)}</p>
+    } else {
+      <PaperList request={request}/>
+    }
+  </section>
 }

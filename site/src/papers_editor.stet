@@ -1,0 +1,115 @@
+// The form in which the teacher lists a request's papers. It shows which trip they'd get as they're
+// typed.
+import editing { Draft }
+import icons { Icon }
+import messages
+import ../../share/papers { Paper }
+import ../../share/planner
+import ../../src/outlook { Outlook, Schedule }
+import ../../src/paperwork { Kind }
+import ../../src/requests { Request }
+import ./form_parts { CancelButton, Field }
+import ./verdict { Verdict }
+
+table Say               | text: Literal? {
+  hint                  | `Leave “Ready on” blank until you know it, and “Expires on” blank if the paper never expires. A paper is still good on the day that it expires.`
+  numbered(number: Int) | `Paper {number}`
+  paper                 | `Paper`
+  ready_on              | `Ready on`
+  expires_on            | `Expires on`
+  remove(number: Int)   | `Remove paper {number}`
+  add                   | `Add a paper`
+  another               | `Another paper`
+  if_saved              | `If you save this list`
+  save                  | `Save the papers`
+  child_id              | `Copy of the child's ID`
+  parent_id             | `Copy of a parent's ID`
+  vacancy_letter        | `Letter of vacancy`
+  report_card           | `Report card`
+  birth_certificate     | `Birth certificate`
+  photo                 | `Photo`
+  receipt               | `Fee receipt`
+}
+
+Say is translated
+
+// These only save typing. The teacher knows what the office really asks for.
+table usual_papers(kind: Kind) -> List<Say> {
+  :transfer               => [:child_id, :vacancy_letter, :report_card, :birth_certificate]
+  :study_certificate      => [:child_id, :photo, :receipt]
+  :enrollment_certificate => [:child_id, :parent_id]
+  :other                  => [:child_id, :parent_id, :birth_certificate]
+}
+
+pub view PapersEditor(request: Request, schedule: Schedule, on.close) {
+  var draft = Draft.of(request.papers)
+  live suggestions = usual_papers(request.details.kind)
+    .map(paper => say(paper))
+    .filter(name => not @draft.any(paper => paper.name.text() == name))
+
+  fn add(name: Str) {
+    edit paper = @draft.add()
+    paper.id.set(Random.below(1 << 50))
+    if papers.PaperName.of(name) is some(given) { paper.name.set(given) }
+  }
+
+  <form
+    class="card"
+    edits={edit @draft}
+    key={request.id}
+    on.submit={
+      await Server.requests.list_papers(request.id, form)
+      on.close()
+    }
+  >
+    <p class="muted">{say(:hint)}</p>
+    for i, _paper in @draft {
+      <PaperFields paper={edit @draft[i]} number={i + 1} on.remove={_ = @draft.remove(i)}/>
+    }
+    <div class="row" role="group" aria-label={say(:add)}>
+      for name in @suggestions {
+        <button type="button" class="small" on.click={add(name)}>
+          <Icon name={icons.plus}/>{name}
+        </button>
+      }
+      <button type="button" class="small" on.click={add("")}>
+        <Icon name={icons.plus}/>{say(:another)}
+      </button>
+    </div>
+    if @draft.value() is some(listed) and not listed.is_empty() {
+      <Preview listed={listed} schedule={schedule}/>
+    }
+    <footer>
+      <CancelButton on.click={on.close()}/>
+      <button class="primary">{say(:save)}</button>
+    </footer>
+  </form>
+}
+
+view PaperFields(edit paper: Draft<Paper>, number: Int, on.remove) {
+  <div class="paper-fields" role="group" aria-label={say(:numbered(number))}>
+    <Field label={say(:paper)} value={edit @paper.name} required/>
+    <Field label={say(:ready_on)} type="date" value={edit @paper.ready_on}/>
+    <Field label={say(:expires_on)} type="date" value={edit @paper.expires_on}/>
+    <button
+      type="button"
+      class="ghost icon"
+      aria-label={say(:remove(number))}
+      on.click={on.remove()}
+    >
+      <Icon name={icons.trash_2}/>
+    </button>
+  </div>
+}
+
+view Preview(listed: List<Paper>, schedule: Schedule) {
+  live outlook: Outlook = match planner.plan(listed, schedule.trips, schedule.today) {
+    :proposed(day) => :proposed(day)
+    :held(holdup) => :held(holdup)
+  }
+
+  <div class="stack" id="preview" role="status">
+    <h3>{say(:if_saved)}</h3>
+    <Verdict outlook={@outlook} listed={listed} today={schedule.today}/>
+  </div>
+}

@@ -1,0 +1,82 @@
+// Listing a request's papers, through the page.
+import test_tabs { BrowserTab, css }
+import server/scenarios { wait }
+import ./main { play }
+import ./village {
+  add_family, ask, head_teacher, march, outlook_of, paper, plan_trip, seen_by, set_papers,
+  with_parent,
+}
+
+with scenarios, test_tabs
+
+// The fields of a row are its name, its ready date and its expiry date.
+fn fill(tab: BrowserTab, row: Int, field: Int, text: Str) {
+  tab.type(css("[aria-label='Paper {row}'] > :nth-child({field}) input"), text)
+}
+
+test "the teacher sees the trip while typing, and the family only once it's saved" {
+  play(() => {
+    teacher = head_teacher()
+    quispe = with_parent(teacher, "Quispe", "rosa")
+    (id, _, _) = (ask(teacher, quispe.id, "Killa"), plan_trip(teacher, 10), plan_trip(teacher, 20))
+    tab = teacher.open_tab("/requests/{id}")
+    tab.click("List the papers")
+    tab.click("Report card")
+    expect tab.texts(css("#preview strong")) == ["Waiting for: Report card"]
+    fill(tab, 1, 2, "2027-03-02")
+    expect tab.texts(css("#preview strong")) == ["Goes on Wednesday, March 10, 2027"]
+    tab.click("Another paper")
+    fill(tab, 2, 1, "Health card")
+    fill(tab, 2, 2, "2027-03-11")
+    fill(tab, 2, 3, "2027-03-20")
+    expect outlook_of(quispe.parent, id) == :unlisted
+    tab.click("Save the papers")
+
+    phone = quispe.parent.open_tab("/requests/{id}")
+    expect phone.texts(css(".verdict strong")) == ["Goes on Saturday, March 20, 2027"]
+    expect phone.texts(css(".paper-label small"))
+      == ["Valid from Mar 2, 2027, and doesn't expire", "Valid from Mar 11, 2027 to Mar 20, 2027"]
+    expect not phone.is_visible("Change the papers")
+  })
+}
+
+test "renewing the paper that was named gets the request its trip" {
+  play(() => {
+    teacher = head_teacher()
+    (id, _) = (ask(teacher, add_family(teacher, "Quispe"), "Killa"), plan_trip(teacher, 20))
+    set_papers(teacher, id, [
+      paper("Photo", 12), paper("Health card", 5, 15), paper("Letter", none),
+    ])
+    tab = teacher.open_tab("/requests/{id}")
+    expect tab.is_visible("Renew: Health card")
+    tab.click("Change the papers")
+    tab.click("Remove paper 3")
+    fill(tab, 2, 3, "2027-03-04")
+    tab.click("Save the papers")
+    expect tab.has_text(css("[aria-label='Paper 2']"), "A paper can't expire before it's ready.")
+    fill(tab, 2, 3, "2027-06-30")
+    tab.click("Save the papers")
+    expect tab.texts(css(".verdict strong")) == ["Goes on Saturday, March 20, 2027"]
+  })
+}
+
+test "two devices that each change a different paper keep both changes" {
+  play(() => {
+    teacher = head_teacher()
+    id = ask(teacher, add_family(teacher, "Quispe"), "Killa")
+    set_papers(teacher, id, [paper("Photo", none), paper("Letter", none)])
+    (laptop, phone) =
+      (teacher.open_tab("/requests/{id}"), teacher.open_tab("/requests/{id}", browser: "phone"))
+    for row, tab in [copy laptop, copy phone] {
+      tab.click("Change the papers")
+      fill(tab, row + 1, 2, "2027-03-0{row + 5}")
+    }
+
+    laptop.click("Save the papers")
+    wait(3s)
+    phone.click("Save the papers")  // The first press only points out the other's change.
+    phone.click("Save the papers")
+    expect seen_by(teacher, id).value.papers.map(it => it.ready_on)
+      == [some(march(5)), some(march(6))]
+  })
+}
