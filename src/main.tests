@@ -1,7 +1,7 @@
 // Scenes run the real main on a simulated network, disk and clock. Each starts on Monday, March 1,
 // 2027, at four in the morning in the village.
 import server/scenarios
-import ./account { joined }  // so that stet eval has it
+import ./village  // so that stet eval has it
 
 // Starts the server and runs a scene.
 pub fn play(scene: fn()) {

@@ -80,3 +80,35 @@ test "two devices that each change a different paper keep both changes" {
       == [some(march(5)), some(march(6))]
   })
 }
+
+test "the chart draws each paper's days, and marks it on each trip" {
+  play(() => {
+    teacher = head_teacher()
+    id = ask(teacher, add_family(teacher, "Quispe"), "Killa")
+    for day in [3, 10, 16, 30] { _ = plan_trip(teacher, day) }
+    set_papers(teacher, id, [paper("Card", 5, 10), paper("Photo", 2)])
+    tab = teacher.open_tab("/requests/{id}")
+
+    // Three trips take 16 days, and a quarter more makes 20, so each day is 5% wide.
+    expect tab.texts(css(".heads b")) == ["Mar 3", "Mar 10", "Mar 16"]
+    expect tab.texts(css(".heads .chosen")) == ["Mar 10"]
+    expect tab.attribute(css(".heads .chosen"), "style") == "left: 47.5%;"
+    expect tab.attribute(css("[aria-label=Card] .bar"), "style") == "left: 20%; width: 30%;"
+    expect tab.attribute(css("[aria-label=Photo] .bar"), "style") == "left: 5%; width: 95%;"
+    expect [2, 3, 4].map(
+      place => tab.name_of(css("[aria-label=Card] .trip:nth-child({place}) .mark"))
+    ) == ["Not ready on Mar 3, 2027", "Valid on Mar 10, 2027", "Expired by Mar 16, 2027"]
+  })
+}
+
+test "the chart reaches a trip that's far off, and has no bar for a paper with no date" {
+  play(() => {
+    teacher = head_teacher()
+    id = ask(teacher, add_family(teacher, "Quispe"), "Killa")
+    for day in [2, 3, 4, 30] { _ = plan_trip(teacher, day) }
+    set_papers(teacher, id, [paper("Card", 5), paper("Photo", none)])
+    tab = teacher.open_tab("/requests/{id}")
+    expect tab.texts(css(".heads b")) == ["Mar 2", "Mar 3", "Mar 4", "Mar 30"]
+    expect tab.count(css(".bar")) == 1 and tab.count(css(".chosen")) == 0
+  })
+}

@@ -4,11 +4,12 @@ import time { Date }
 import ../../src/outlook { Schedule }
 import ../../src/requests { Request }
 import ./layout { Shell }
+import ./paper_chart { PaperChart }
 import ./paper_list { PaperList }
 import ./papers_editor { PapersEditor }
 import ./request_actions { RequestActions }
 import ./request_forms { kind_name }
-import ./verdict { Verdict }
+import ./verdict { Verdict, status_of }
 
 table Say                                      | text: Literal? {
   summary(kind: Text, family: Text, day: Date) | `{kind} · {family} family · asked on {day, date, long}`
@@ -57,8 +58,10 @@ view Papers(request: Request, schedule: Schedule) {
       <PapersEditor request={request} schedule={schedule} on.close={@is_editing = false}/>
     } else if @is_unlisted {
       <p class="empty">{say(:no_papers)}</p>
-    } else {
+    } else if status_of(request.outlook).is_closed() {
       <PaperList request={request}/>
+    } else {
+      <PaperChart listed={request.papers} schedule={schedule}/>
     }
   </section>
 }

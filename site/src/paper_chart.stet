@@ -1,0 +1,69 @@
+// Draws each paper as a bar over the days that it's valid, and each trip as a line. A trip works if
+// its line crosses every bar.
+import icons { Icon }
+import locale
+import messages
+import time { Date }
+import ../../share/papers { Paper, can_go }
+import ../../src/outlook { Schedule }
+import ./day_scale { DayScale }
+import ./paper_list { PaperLabel }
+
+table Say              | text: Literal? {
+  legend               | `Each bar shows when a paper is valid, from today on. Each line is a trip.`
+  valid(day: Date)     | `Valid on {day, date, medium}`
+  not_ready(day: Date) | `Not ready on {day, date, medium}`
+  expired(day: Date)   | `Expired by {day, date, medium}`
+}
+
+Say is translated
+
+pub view PaperChart(listed: List<Paper>, schedule: Schedule) {
+  live scale = day_scale.fit(listed, schedule.trips, schedule.today)
+  live trips = schedule.trips.filter(day => @scale.has(day))
+  live chosen = @trips.first_where(day => can_go(listed, day))
+
+  <div class="chart">
+    <div class="chart-row">
+      <small class="muted">{say(:legend)}</small>
+      <div class="track heads">
+        for day in @trips key day {
+          <span class="trip" class.chosen={@chosen == day} style.left="{@scale.middle_of(day)}%">
+            <b>{locale.date(day, :month_and_day)}</b>
+          </span>
+        }
+      </div>
+    </div>
+    for paper in listed {
+      <div class="chart-row" role="group" aria-label={paper.name}>
+        <PaperLabel paper={paper}/>
+        <div class="track">
+          if @scale.bar(paper) is some(bar) {
+            <span class="bar" style.left="{bar.left}%" style.width="{bar.width}%"></span>
+          }
+          for day in @trips key day {
+            <span class="trip" class.chosen={@chosen == day} style.left="{@scale.middle_of(day)}%">
+              <Mark paper={paper} day={day}/>
+            </span>
+          }
+        </div>
+      </div>
+    }
+  </div>
+}
+
+view Mark(paper: Paper, day: Date) {
+  if paper.expires_before(day) {
+    <span class="mark expired" role="img" aria-label={say(:expired(day))}>
+      <Icon name={icons.x}/>
+    </span>
+  } else if paper.is_ready_by(day) {
+    <span class="mark valid" role="img" aria-label={say(:valid(day))}>
+      <Icon name={icons.check}/>
+    </span>
+  } else {
+    <span class="mark" role="img" aria-label={say(:not_ready(day))}>
+      <Icon name={icons.hourglass}/>
+    </span>
+  }
+}
