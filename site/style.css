@@ -5,6 +5,7 @@
 
 :root {
   --font-size: 16px;
+  --spacing: 4.5px;
   --font-heading: "Iowan Old Style", Charter, "Noto Serif", "Liberation Serif", serif;
   --woven: repeating-linear-gradient(
     90deg,
@@ -14,8 +15,8 @@
 }
 
 h1 { font-size: clamp(1.6rem, 4vw, 2.1rem) }
-h2 { font-size: 1.35rem }
-h3 { font-size: 1.2rem }
+h2 { font-family: var(--font-heading); font-size: 1.4rem }
+h3 { font-size: 1.1rem }
 
 .shell > header { background: var(--woven) top / 100% 5px no-repeat, var(--background) }
 .account-link { display: flex; align-items: center; gap: 0.5rem; margin-inline-start: auto; color: inherit; text-decoration: none }

@@ -42,11 +42,9 @@ pub view FamilyHome(household: Household) {
 
 view RequestCard(request: Request, today: Date) {
   <article class="card stack">
-    <header class="row">
-      <hgroup><h3>{request.details.child}</h3><p>{kind_name(request.details.kind)}</p></hgroup>
-      <a class="end" href="/requests/{request.id}">{say(:see_more)}</a>
-    </header>
+    <hgroup><h3>{request.details.child}</h3><p>{kind_name(request.details.kind)}</p></hgroup>
     <Verdict outlook={request.outlook} listed={request.papers} today={today}/>
+    <div><a class="button" href="/requests/{request.id}">{say(:see_more)}</a></div>
   </article>
 }
 

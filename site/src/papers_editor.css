@@ -1,3 +1,5 @@
+form { max-width: 54rem }
+
 .paper-fields {
   display: grid;
   grid-template-columns: minmax(0, 2fr) minmax(0, 1fr) minmax(0, 1fr) auto;

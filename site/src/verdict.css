@@ -15,3 +15,4 @@
 .verdict > :global(svg) { flex: none; width: 1.5rem; height: 1.5rem; margin-top: 0.1rem; color: var(--tone) }
 .verdict > div { display: grid; gap: 0.2rem; min-width: 0; overflow-wrap: anywhere }
 .verdict strong { font-size: 1.1rem }
+.verdict p { margin: 0 }
