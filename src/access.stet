@@ -3,7 +3,7 @@
 import calls
 import server/backend { Staff, User }
 import server/private_rows { Private }
-import ./paperwork { Request, Stage }
+import ./paperwork { Entry, Request, Stage }
 import ./roles
 import ./state { Family, State }
 
@@ -72,6 +72,10 @@ pub fn requests(db: State, reader: Viewer) -> List<Opened> {
   }
 
   ids.filter_map(id => find_request(db, reader, id))
+}
+
+pub fn history(db: State, reader: Viewer, request_id: Str) -> List<Entry> {
+  db.history.all().under(request_id).values().filter_map(stored => copy open(reader, stored))
 }
 
 pub type Action = correct | list_papers | withdraw | reopen | delete

@@ -24,6 +24,14 @@ pub data Request {
   stage: Stage = :open,
 }
 
+pub type MessageText = Text
+  where not it.is_blank() and it.char_count() <= 1_000, "Write a message of up to 1,000 characters."
+
+pub type Event = asked | corrected | papers_changed | withdrawn | reopened | message(MessageText)
+
+// One line of a request's history.
+pub data Entry { day: Date, author_id: Text, is_by_teacher: Bool, event: Event }
+
 // A parent may ask, correct what they asked until its papers are listed, and withdraw it. In this
 // and the next, a request is none before it's added and after it's deleted.
 pub fn is_for_a_parent(before: Request?, after: Request?) -> Bool {

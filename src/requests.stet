@@ -6,8 +6,9 @@ import server/private_rows { Private }
 import ../share/papers { Paper }
 import ./access { Action, Opened, Viewer }
 import ./calendar
+import ./history
 import ./outlook { Outlook, Schedule }
-import ./paperwork { Details }
+import ./paperwork { Details, Event }
 import ./state { State }
 
 // A request as it's shown. `actions` has what this person may do with it now.
@@ -68,14 +69,25 @@ export mutation ask(
   id = tx.new_id()
   request = paperwork.Request { details, asked_on: calendar.today(tx.now) }
   db.requests.insert(id, Private(family_id, request))
+  history.record(edit db, edit tx, Opened { id, family_id, request }, :asked)
   id
 }
 
-export mutation correct(user: User, edit db: State, id: Text, typed: Edit<Details>) -> Details {
+export mutation correct(
+  user: User,
+  edit db: State,
+  edit tx: Tx,
+  id: Text,
+  typed: Edit<Details>,
+) -> Details {
   var found = access.request_to(db, access.viewer(db, user), id, :correct)
-  found.request.details = typed.over(found.request.details)
-  save(edit db, found)
-  found.request.details
+  details = typed.over(found.request.details)
+  if details != found.request.details {
+    found.request.details = details
+    save(edit db, edit tx, found, :corrected)
+  }
+
+  details
 }
 
 // The list is saved whole, so that a request isn't proposed when only its first paper has been
@@ -83,14 +95,18 @@ export mutation correct(user: User, edit db: State, id: Text, typed: Edit<Detail
 export mutation list_papers(
   staff: Staff,
   edit db: State,
+  edit tx: Tx,
   id: Text,
   typed: Edit<List<Paper>>,
 ) -> List<Paper> {
   var found = access.request_to(db, access.teacher(staff), id, :list_papers)
   listed = typed.over(found.request.papers)
   check_papers(listed)
-  found.request.papers = listed
-  save(edit db, found)
+  if listed != found.request.papers {
+    found.request.papers = listed
+    save(edit db, edit tx, found, :papers_changed)
+  }
+
   listed
 }
 
@@ -109,20 +125,21 @@ fn check_papers(listed: [Paper]) {
 export mutation withdraw(user: User, edit db: State, edit tx: Tx, seen: Seen<Request>) {
   var found = decided_on(db, access.viewer(db, user), tx.now, seen, :withdraw)
   found.request.stage = :withdrawn
-  save(edit db, found)
+  save(edit db, edit tx, found, :withdrawn)
 }
 
 // For a request that the office has sent back, or that was closed by mistake.
 export mutation reopen(staff: Staff, edit db: State, edit tx: Tx, seen: Seen<Request>) {
   var found = decided_on(db, access.teacher(staff), tx.now, seen, :reopen)
   found.request.stage = :open
-  save(edit db, found)
+  save(edit db, edit tx, found, :reopened)
 }
 
 // For a request that was entered under the wrong family, who would still see a withdrawn one.
 export mutation delete(staff: Staff, edit db: State, edit tx: Tx, seen: Seen<Request>) {
   found = decided_on(db, access.teacher(staff), tx.now, seen, :delete)
   db.requests.remove(found.id)
+  for key in db.history.all().under(found.id).keys() { db.history.remove((found.id, key.1)) }
 }
 
 // Returns the request if the viewer may do this to it, and it's still as they saw it.
@@ -138,6 +155,7 @@ fn decided_on(
   found
 }
 
-pub fn save(edit db: State, changed: Opened) {
+pub fn save(edit db: State, edit tx: Tx, changed: Opened, event: Event) {
   db.requests.put(changed.id, Private(changed.family_id, changed.request))
+  history.record(edit db, edit tx, changed, event)
 }

@@ -4,6 +4,7 @@ import server/http
 import ./account
 import ./account_mail
 import ./families
+import ./history
 import ./home
 import ./people
 import ./requests
@@ -21,6 +22,7 @@ pub fn config() -> http.Config {
 pub fn add(edit router: backend.Router) {
   account.add_routes(edit router)
   families.add_routes(edit router)
+  history.add_routes(edit router)
   home.add_routes(edit router)
   people.add_routes(edit router)
   requests.add_routes(edit router)

@@ -4,7 +4,7 @@ import server/members
 import server/private_rows { Private }
 import server/saved_state
 import server/store
-import ./paperwork { Request }
+import ./paperwork { Entry, Request }
 import ./roles { Role }
 
 // A form shows the message that follows each `where`.
@@ -48,6 +48,7 @@ pub type State {
   pub parents: store.Table<Text, Text, store.InMemory, ParentIndexes> = store.Table(),
   pub trips: store.Table<Text, Trip, store.InMemory, TripIndexes> = store.Table(),
   pub requests: store.Table<Text, Private<Request>, store.InMemory, RequestIndexes> = store.Table(),
+  pub history: store.Table<(Text, Text), Private<Entry>> = store.Table(),  // by request, then id
 }
 
 pub State is store.Tables
@@ -75,7 +76,7 @@ pub State is saved_state.Stored {
 
   // These are checked after every change, and `stet prove` shows that no mutation breaks one.
   fn rules(before: State, after: State, edit tx: saved_state.Tx) {
-    State { names, families, parents, trips, requests } = after
+    State { names, families, parents, trips, requests, history } = after
     is_teacher = roles.is_teacher(tx.role)
 
     only_own_name = names.all_changes(before.names, (id, _, _) => id == tx.user_id)
@@ -116,6 +117,25 @@ pub State is saved_state.Stored {
 
     kept_closed = tx.keeps_rule("a closed request doesn't change until it's reopened", stays_closed)
     proved require kept_closed
+
+    only_grows = history.all_changes(before.history, (key, was, now) => {
+      was is none or (now is none and not requests.has(key.0))
+    })
+
+    kept_history = tx.keeps_rule("a request's history is never rewritten", only_grows)
+    proved require kept_history
+
+    is_signed = history.all_changes(before.history, (key, _, now) => {
+      entry = inside(now) else return true
+      entry.author_id == tx.user_id
+        and entry.is_by_teacher == is_teacher
+        and now?.owner == requests.get(key.0)?.owner
+        and (is_teacher or now?.owner == own_family)
+    })
+
+    kept_signed =
+      tx.keeps_rule("only its family and teachers write in a history, as themselves", is_signed)
+    proved require kept_signed
   }
 
   // These are proved too, and a release also tests them on the rows that it starts with.

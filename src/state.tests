@@ -15,7 +15,12 @@ fn sample_state() -> State {
   put(edit db, "open", transfer(:open))
   put(edit db, "delivered", transfer(:delivered("made")))
   put(edit db, "withdrawn", transfer(:withdrawn))
+  db.history.insert(("open", "1"), entry("quispe", "rosa"))
   db
+}
+
+fn entry(owner: Str, author_id: Str, is_by_teacher: Bool = false) -> Private<Entry> {
+  Private(owner, Entry { day: march(1), author_id, is_by_teacher, event: :asked })
 }
 
 fn transfer(stage: Stage, child: Str = "Killa") -> Request {
@@ -105,4 +110,26 @@ test "a closed request doesn't change until it's reopened" {
   expect not is_allowed("teacher", db => db.requests.remove("delivered"))
   expect not is_allowed("teacher", db => put(edit db, "delivered", transfer(:withdrawn)))
   expect not is_allowed("teacher", db => put(edit db, "withdrawn", transfer(:withdrawn, "Inti")))
+}
+
+test "a request's history is never rewritten" {
+  expect not is_allowed(
+    "teacher",
+    db => db.history.put(("open", "1"), entry("quispe", "teacher", true)),
+  )
+  expect not is_allowed(each("teacher", "rosa"), db => db.history.remove(("open", "1")))
+  expect is_allowed("teacher", db => {
+    db.history.remove(("open", "1"))
+    db.requests.remove("open")
+  })
+}
+
+test "only its family and teachers write in a history, as themselves" {
+  expect is_allowed("rosa", db => db.history.put(("open", "2"), entry("quispe", "rosa")))
+  expect not is_allowed("rosa", db => db.history.put(("open", "2"), entry("quispe", "juan")))
+  expect not is_allowed("rosa", db => db.history.put(("open", "2"), entry("quispe", "rosa", true)))
+  expect not is_allowed(
+    "juan",
+    db => db.history.put(("open", "2"), entry(each("quispe", "mamani"), "juan")),
+  )
 }

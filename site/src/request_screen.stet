@@ -1,8 +1,10 @@
 // One request, as its family and the teacher see it.
 import messages
 import time { Date }
+import ../../src/history
 import ../../src/outlook { Schedule }
 import ../../src/requests { Request }
+import ./history_section { HistorySection }
 import ./layout { Shell }
 import ./paper_chart { PaperChart }
 import ./paper_list { PaperList }
@@ -24,6 +26,7 @@ Say is translated
 view RequestScreen(id: Text) at "/requests/{id}" in Shell {
   live request = await Server.requests.one(id)
   live schedule = await Server.requests.schedule()
+  live entries = await Server.history.of(id)
   live details = @request.details
 
   <title>{@details.child}</title>
@@ -39,6 +42,7 @@ view RequestScreen(id: Text) at "/requests/{id}" in Shell {
   }
   <Verdict outlook={@request.outlook} listed={@request.papers} today={@schedule.today}/>
   <Papers request={@request} schedule={@schedule}/>
+  <HistorySection request_id={id} entries={@entries}/>
 }
 
 view Papers(request: Request, schedule: Schedule) {

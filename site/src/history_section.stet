@@ -1,0 +1,59 @@
+// A request's history, with the messages that have been written on it.
+import locale
+import messages
+import ../../src/history { Entry }
+import ../../src/paperwork { Event }
+
+table Say             | text: Literal? {
+  title               | `History and messages`
+  asked               | `The request was made.`
+  corrected           | `The request was corrected.`
+  papers_changed      | `The list of papers was updated.`
+  withdrawn           | `The request was withdrawn.`
+  reopened            | `The request was reopened.`
+  teacher(name: Text) | `{name} (teacher)`
+  write               | `Write a message`
+  who_reads           | `The teacher and this family can read it.`
+  send                | `Send`
+}
+
+Say is translated
+
+table describe(event: Event) -> Text {
+  :asked          => say(:asked)
+  :corrected      => say(:corrected)
+  :papers_changed => say(:papers_changed)
+  :withdrawn      => say(:withdrawn)
+  :reopened       => say(:reopened)
+  :message(text)  => text
+}
+
+pub view HistorySection(request_id: Text, entries: List<Entry>) {
+  <section>
+    <h2>{say(:title)}</h2>
+    <ol class="history">
+      for i, entry in entries key i { <EntryRow entry={entry}/> }
+    </ol>
+    <form
+      class="screen-only"
+      on.submit={
+        await Server.history.write(request_id, form)
+        form.reset()
+      }
+    >
+      <div><label>{say(:write)} <textarea name="text" required></textarea></label></div>
+      <div class="row">
+        <button>{say(:send)}</button><small class="muted">{say(:who_reads)}</small>
+      </div>
+    </form>
+  </section>
+}
+
+view EntryRow(entry: Entry) {
+  live author = if entry.is_by_teacher { say(:teacher(entry.author)) } else { entry.author }
+
+  <li class.message={entry.event is :message(_)}>
+    <p class="as-typed">{describe(entry.event)}</p>
+    <small class="muted">"{locale.date(entry.day)} · {@author}"</small>
+  </li>
+}

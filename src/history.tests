@@ -1,0 +1,41 @@
+import calls { Seen }
+import test_tabs { css }
+import server/scenarios { becomes_true, wait }
+import ./main { play }
+import ./village { ask, head_teacher, paper, seen_by, set_papers, with_parent }
+
+with scenarios
+
+test "a family and the teacher read one history, and each other's messages" with test_tabs {
+  play(() => {
+    teacher = head_teacher()
+    quispe = with_parent(teacher, "Quispe", "rosa")
+    id = ask(quispe.parent, quispe.id, "Killa")
+    wait(24h)
+    for _ in 0..2 { set_papers(teacher, id, [paper("Photo", none)]) }
+    (phone, desk) = (quispe.parent.open_tab("/requests/{id}"), teacher.open_tab("/requests/{id}"))
+    phone.type("Write a message", "We'll have the photo on Friday.")
+    phone.set_network(:lost_reply(1))
+    phone.click("Send")
+    wait(45s)
+
+    expect phone.value("Write a message") == ""
+    expect desk.texts(css(".history p")) == [
+      "The request was made.",
+      "The list of papers was updated.",
+      "We'll have the photo on Friday.",
+    ]
+    expect phone.texts(css(".history small"))
+      == ["Mar 1, 2027 · rosa", "Mar 2, 2027 · Admin (teacher)", "Mar 2, 2027 · rosa"]
+  })
+}
+
+test "another family can't read a history or write in it" {
+  play(() => {
+    teacher = head_teacher()
+    id = ask(teacher, with_parent(teacher, "Quispe", "rosa").id, "Killa")
+    juan = with_parent(teacher, "Mamani", "juan").parent
+    expect juan.send(Server.history.of(id)) fails e and e.kind is :not_found
+    expect juan.send(Server.history.write(id, "Hello")) fails e and e.kind is :not_found
+  })
+}
