@@ -38,4 +38,5 @@ fieldset[name=code] { display: contents }
 
 @media print {
   .screen-only { display: none }
+  .folder { break-inside: avoid }
 }

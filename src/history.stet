@@ -36,10 +36,10 @@ export mutation write(
   text: MessageText,
 ) {
   found = access.request(db, access.viewer(db, user), request_id)
-  record(edit db, edit tx, found, :message(text))
+  record(edit db, tx, found, :message(text))
 }
 
-pub fn record(edit db: State, edit tx: Tx, about: Opened, event: Event) {
+pub fn record(edit db: State, tx: Tx, about: Opened, event: Event) {
   entry = paperwork.Entry {
     day: calendar.today(tx.now),
     author_id: tx.user_id,
@@ -47,5 +47,5 @@ pub fn record(edit db: State, edit tx: Tx, about: Opened, event: Event) {
     event,
   }
 
-  db.history.insert((about.id, tx.new_id()), Private(about.family_id, entry))
+  db.history.insert((about.id, db.history.count_under(about.id)), Private(about.family_id, entry))
 }

@@ -12,6 +12,13 @@ pub type Outlook =
   | delivered(Date)
   | withdrawn
 
+pub fn Outlook.trip(self) -> Date? {
+  match self {
+    :proposed(day) | :delivered(day) => day
+    :unlisted | :held(_) | :withdrawn => none
+  }
+}
+
 // The days of the trips that haven't been recorded as made, earliest first.
 pub data Schedule { today: Date, trips: List<Date> }
 

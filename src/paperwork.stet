@@ -27,7 +27,14 @@ pub data Request {
 pub type MessageText = Text
   where not it.is_blank() and it.char_count() <= 1_000, "Write a message of up to 1,000 characters."
 
-pub type Event = asked | corrected | papers_changed | withdrawn | reopened | message(MessageText)
+pub type Event =
+  | asked
+  | corrected
+  | papers_changed
+  | rechecked(trip: Date?)
+  | withdrawn
+  | reopened
+  | message(MessageText)
 
 // One line of a request's history.
 pub data Entry { day: Date, author_id: Text, is_by_teacher: Bool, event: Event }

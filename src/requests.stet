@@ -69,7 +69,7 @@ export mutation ask(
   id = tx.new_id()
   request = paperwork.Request { details, asked_on: calendar.today(tx.now) }
   db.requests.insert(id, Private(family_id, request))
-  history.record(edit db, edit tx, Opened { id, family_id, request }, :asked)
+  history.record(edit db, tx, Opened { id, family_id, request }, :asked)
   id
 }
 
@@ -84,7 +84,7 @@ export mutation correct(
   details = typed.over(found.request.details)
   if details != found.request.details {
     found.request.details = details
-    save(edit db, edit tx, found, :corrected)
+    save(edit db, tx, found, :corrected)
   }
 
   details
@@ -104,7 +104,7 @@ export mutation list_papers(
   check_papers(listed)
   if listed != found.request.papers {
     found.request.papers = listed
-    save(edit db, edit tx, found, :papers_changed)
+    save(edit db, tx, found, :papers_changed)
   }
 
   listed
@@ -125,14 +125,14 @@ fn check_papers(listed: [Paper]) {
 export mutation withdraw(user: User, edit db: State, edit tx: Tx, seen: Seen<Request>) {
   var found = decided_on(db, access.viewer(db, user), tx.now, seen, :withdraw)
   found.request.stage = :withdrawn
-  save(edit db, edit tx, found, :withdrawn)
+  save(edit db, tx, found, :withdrawn)
 }
 
 // For a request that the office has sent back, or that was closed by mistake.
 export mutation reopen(staff: Staff, edit db: State, edit tx: Tx, seen: Seen<Request>) {
   var found = decided_on(db, access.teacher(staff), tx.now, seen, :reopen)
   found.request.stage = :open
-  save(edit db, edit tx, found, :reopened)
+  save(edit db, tx, found, :reopened)
 }
 
 // For a request that was entered under the wrong family, who would still see a withdrawn one.
@@ -155,7 +155,7 @@ fn decided_on(
   found
 }
 
-pub fn save(edit db: State, edit tx: Tx, changed: Opened, event: Event) {
+pub fn save(edit db: State, tx: Tx, changed: Opened, event: Event) {
   db.requests.put(changed.id, Private(changed.family_id, changed.request))
-  history.record(edit db, edit tx, changed, event)
+  history.record(edit db, tx, changed, event)
 }

@@ -48,7 +48,9 @@ pub type State {
   pub parents: store.Table<Text, Text, store.InMemory, ParentIndexes> = store.Table(),
   pub trips: store.Table<Text, Trip, store.InMemory, TripIndexes> = store.Table(),
   pub requests: store.Table<Text, Private<Request>, store.InMemory, RequestIndexes> = store.Table(),
-  pub history: store.Table<(Text, Text), Private<Entry>> = store.Table(),  // by request, then id
+
+  // By the id of a request, and the place in its history.
+  pub history: store.Table<(Text, Int), Private<Entry>> = store.Table(),
 }
 
 pub State is store.Tables

@@ -15,7 +15,7 @@ fn sample_state() -> State {
   put(edit db, "open", transfer(:open))
   put(edit db, "delivered", transfer(:delivered("made")))
   put(edit db, "withdrawn", transfer(:withdrawn))
-  db.history.insert(("open", "1"), entry("quispe", "rosa"))
+  db.history.insert(("open", 0), entry("quispe", "rosa"))
   db
 }
 
@@ -115,21 +115,21 @@ test "a closed request doesn't change until it's reopened" {
 test "a request's history is never rewritten" {
   expect not is_allowed(
     "teacher",
-    db => db.history.put(("open", "1"), entry("quispe", "teacher", true)),
+    db => db.history.put(("open", 0), entry("quispe", "teacher", true)),
   )
-  expect not is_allowed(each("teacher", "rosa"), db => db.history.remove(("open", "1")))
+  expect not is_allowed(each("teacher", "rosa"), db => db.history.remove(("open", 0)))
   expect is_allowed("teacher", db => {
-    db.history.remove(("open", "1"))
+    db.history.remove(("open", 0))
     db.requests.remove("open")
   })
 }
 
 test "only its family and teachers write in a history, as themselves" {
-  expect is_allowed("rosa", db => db.history.put(("open", "2"), entry("quispe", "rosa")))
-  expect not is_allowed("rosa", db => db.history.put(("open", "2"), entry("quispe", "juan")))
-  expect not is_allowed("rosa", db => db.history.put(("open", "2"), entry("quispe", "rosa", true)))
+  expect is_allowed("rosa", db => db.history.put(("open", 1), entry("quispe", "rosa")))
+  expect not is_allowed("rosa", db => db.history.put(("open", 1), entry("quispe", "juan")))
+  expect not is_allowed("rosa", db => db.history.put(("open", 1), entry("quispe", "rosa", true)))
   expect not is_allowed(
     "juan",
-    db => db.history.put(("open", "2"), entry(each("quispe", "mamani"), "juan")),
+    db => db.history.put(("open", 1), entry(each("quispe", "mamani"), "juan")),
   )
 }

@@ -1,33 +1,95 @@
 // The teacher's trips to the district office.
-import calls
+import calls { Seen }
 import time { Date }
 import server/backend { Now, Staff, Tx }
-import ./calendar
+import ./access { Viewer }
+import ./outlook { Schedule }
+import ./recheck { Effect }
+import ./requests { Request }
 import ./state { State }
 
 pub data Trip { key id: Text, day: Date, is_made: Bool }
 
-pub fn Trip.new(id: Str, saved: state.Trip) -> Trip {
+fn Trip.new(id: Str, saved: state.Trip) -> Trip {
   Trip { id, day: saved.day, is_made: saved.is_made }
 }
 
-pub data TripList { today: Date, trips: List<Trip> }
-
-// Gives the earliest trip first.
-export query list(_: Staff, db: State, now: Now) -> TripList {
-  trips = db.trips.all_by(it => it.day).map(row => Trip(row.key(), row.value()))
-  TripList { today: calendar.today(now), trips }
+pub fn find(db: State, id: Str) -> Trip {
+  Trip(id, db.trips.get(id) else fail calls.not_found("That trip has been canceled."))
 }
 
-export mutation plan(_: Staff, edit db: State, edit tx: Tx, day: Date) -> Text {
-  if day < calendar.today(tx.now) {
+// A trip, with the requests that go on it.
+pub data Load { trip: Trip, requests: List<Request> }
+
+fn Load.new(trip: Trip, every_request: [Request]) -> Load {
+  Load { trip, requests: every_request.filter(request => request.outlook.trip() == trip.day) }
+}
+
+// Gives the earliest trip first.
+pub fn loads(db: State, every_request: [Request]) -> List<Load> {
+  db.trips.all_by(it => it.day).map(row => Load(Trip(row.key(), row.value()), every_request))
+}
+
+export query list(staff: Staff, db: State, now: Now) -> List<Load> {
+  loads(db, requests.all_shown(db, access.teacher(staff), outlook.schedule(db, now)))
+}
+
+export query one(staff: Staff, db: State, now: Now, id: Text) -> Load {
+  Load(find(db, id), requests.all_shown(db, access.teacher(staff), outlook.schedule(db, now)))
+}
+
+export mutation plan(staff: Staff, edit db: State, edit tx: Tx, day: Date) -> Text {
+  before = outlook.schedule(db, tx.now)
+  if day < before.today {
     fail calls.invalid("That day has already passed.", field: "day")
   }
 
   check_is_free(db, day)
   id = tx.new_id()
   db.trips.insert(id, state.Trip { day })
+  _ = recheck.tell_families(edit db, tx, access.teacher(staff), before)
   id
+}
+
+export query preview_move(staff: Staff, db: State, now: Now, id: Text, day: Date) -> List<Effect> {
+  (trip, before) = (find(db, id), outlook.schedule(db, now))
+  moved = before.trips.map(other => if other == trip.day { day } else { other })
+  recheck.effects(db, access.teacher(staff), before, Schedule { ..before, trips: moved.sorted() })
+}
+
+// This and `cancel` return how many requests were affected.
+export mutation move(
+  staff: Staff,
+  edit db: State,
+  edit tx: Tx,
+  seen: Seen<Trip>,
+  day: Date,
+) -> Int {
+  (trip, before) = (still_planned(db, seen), outlook.schedule(db, tx.now))
+  if day == trip.day { fail calls.invalid("Choose another day.", field: "day") }
+  if day < before.today {
+    fail calls.invalid("That day has already passed.", field: "day")
+  }
+
+  check_is_free(db, day)
+  db.trips.put(trip.id, state.Trip { day })
+  recheck.tell_families(edit db, tx, access.teacher(staff), before)
+}
+
+export mutation cancel(staff: Staff, edit db: State, edit tx: Tx, seen: Seen<Trip>) -> Int {
+  (trip, before) = (still_planned(db, seen), outlook.schedule(db, tx.now))
+  db.trips.remove(trip.id)
+  recheck.tell_families(edit db, tx, access.teacher(staff), before)
+}
+
+pub fn still_planned(db: State, seen: Seen<Trip>) -> Trip {
+  trip = find(db, seen.value.id)
+  if trip.is_made {
+    fail calls.invalid("That trip has already been recorded as made.")
+  }
+
+  seen.check_unchanged(trip)
+  trip
 }
 
 fn check_is_free(db: State, day: Date) {

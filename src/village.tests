@@ -9,7 +9,7 @@ import ./outlook { Outlook }
 import ./paperwork { Details, Kind }
 import ./people { id_of }
 import ./requests { Request }
-import ./trips
+import ./trips { Trip }
 
 // Every scene starts on March 1, 2027.
 pub fn march(day: Int) -> Date { Date.of(2027, 3, day) else panic("March has no such day") }
@@ -18,6 +18,10 @@ pub fn head_teacher() -> TestClient { signed_in("admin") }
 
 pub fn plan_trip(teacher: TestClient, day: Int) -> Text {
   teacher.send(Server.trips.plan(march(day)))
+}
+
+pub fn seen_trip(teacher: TestClient, id: Str) -> Seen<Trip> {
+  Seen.of(teacher.send(Server.trips.one(id)).trip)
 }
 
 pub fn add_family(teacher: TestClient, name: Str) -> Text {

@@ -9,6 +9,7 @@ import ./people_screen
 import ./request_screen
 import ./reset_screens
 import ./sign_in { SignInForm }
+import ./trip_screen
 import ./trips_screen
 
 const config = site.Config {}

@@ -1,31 +1,36 @@
 // A request's history, with the messages that have been written on it.
 import locale
 import messages
+import time { Date }
 import ../../src/history { Entry }
 import ../../src/paperwork { Event }
 
-table Say             | text: Literal? {
-  title               | `History and messages`
-  asked               | `The request was made.`
-  corrected           | `The request was corrected.`
-  papers_changed      | `The list of papers was updated.`
-  withdrawn           | `The request was withdrawn.`
-  reopened            | `The request was reopened.`
-  teacher(name: Text) | `{name} (teacher)`
-  write               | `Write a message`
-  who_reads           | `The teacher and this family can read it.`
-  send                | `Send`
+table Say               | text: Literal? {
+  title                 | `History and messages`
+  asked                 | `The request was made.`
+  corrected             | `The request was corrected.`
+  papers_changed        | `The list of papers was updated.`
+  withdrawn             | `The request was withdrawn.`
+  reopened              | `The request was reopened.`
+  teacher(name: Text)   | `{name} (teacher)`
+  write                 | `Write a message`
+  who_reads             | `The teacher and this family can read it.`
+  send                  | `Send`
+  given_trip(day: Date) | `The trips changed, and this request was given the one on {day, date, long}.`
+  given_none            | `The trips changed, and none of them works for this request.`
 }
 
 Say is translated
 
 table describe(event: Event) -> Text {
-  :asked          => say(:asked)
-  :corrected      => say(:corrected)
-  :papers_changed => say(:papers_changed)
-  :withdrawn      => say(:withdrawn)
-  :reopened       => say(:reopened)
-  :message(text)  => text
+  :asked                => say(:asked)
+  :corrected            => say(:corrected)
+  :papers_changed       => say(:papers_changed)
+  :rechecked(some(day)) => say(:given_trip(day))
+  :rechecked(none)      => say(:given_none)
+  :withdrawn            => say(:withdrawn)
+  :reopened             => say(:reopened)
+  :message(text)        => text
 }
 
 pub view HistorySection(request_id: Text, entries: List<Entry>) {

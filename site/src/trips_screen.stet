@@ -2,25 +2,28 @@
 import locale
 import messages
 import time { Date }
-import ../../src/trips { Trip }
+import ../../src/requests
+import ../../src/trips { Load }
 import ./form_parts { Field }
 import ./layout { Shell }
 import ./leaf { Leaf }
 
-table Say      | text: Literal? {
-  title        | `Trips to the district office`
-  planned      | `Planned`
-  none_planned | `No trip is planned yet.`
-  plan_a_trip  | `Plan a trip`
-  day          | `Day at the office`
-  add          | `Add the trip`
+table Say          | text: Literal? {
+  title            | `Trips to the district office`
+  planned          | `Planned`
+  none_planned     | `No trip is planned yet.`
+  plan_a_trip      | `Plan a trip`
+  day              | `Day at the office`
+  add              | `Add the trip`
+  load(count: Int) | `{count, plural, =0 {No requests} one {# request} other {# requests}}`
 }
 
 Say is translated
 
 view TripsScreen() at "/trips" in Shell {
-  live list = await Server.trips.list()
-  live planned = @list.trips.filter(trip => not trip.is_made)
+  live loads = await Server.trips.list()
+  live schedule = await Server.requests.schedule()
+  live planned = @loads.filter(load => not load.trip.is_made)
 
   <title>{say(:title)}</title>
   <header><h1>{say(:title)}</h1></header>
@@ -29,7 +32,7 @@ view TripsScreen() at "/trips" in Shell {
       <h2>{say(:planned)}</h2>
       if @planned.is_empty() { <p class="empty">{say(:none_planned)}</p> }
       <ul class="list">
-        for trip in @planned { <TripRow trip={trip} today={@list.today}/> }
+        for load in @planned key load.trip.id { <TripRow load={load} today={@schedule.today}/> }
       </ul>
     </section>
     <section>
@@ -48,12 +51,15 @@ view TripsScreen() at "/trips" in Shell {
   </div>
 }
 
-view TripRow(trip: Trip, today: Date) {
+view TripRow(load: Load, today: Date) {
+  live trip = load.trip
+
   <li>
-    <Leaf day={trip.day}/>
+    <Leaf day={@trip.day}/>
     <div>
-      <strong>{locale.date(trip.day, :full)}</strong>
-      <small>{locale.relative_date(trip.day, today)}</small>
+      <strong><a href="/trips/{@trip.id}">{locale.date(@trip.day, :full)}</a></strong>
+      <small>{locale.relative_date(@trip.day, today)}</small>
     </div>
+    <span class="badge">{say(:load(load.requests.size))}</span>
   </li>
 }

@@ -1,0 +1,72 @@
+// One trip, with the list of what to carry. There may be no signal on the road, so it's made to be
+// printed.
+import icons { Icon }
+import locale
+import messages
+import ../../src/requests { Request }
+import ../../src/trips
+import ./layout { Shell }
+import ./paper_list { PaperLabel }
+import ./request_forms { kind_name }
+import ./trip_changes { TripChanges }
+
+table Say                              | text: Literal? {
+  planned(when: Text)                  | `Trip to the district office · {when}`
+  print                                | `Print the list`
+  to_carry(requests: Int, papers: Int) | `To carry: {requests, plural, one {# request} other {# requests}} and {papers, plural, one {# paper} other {# papers}}`
+  nothing                              | `No request is proposed for this trip.`
+  family(name: Text)                   | `{name} family`
+}
+
+Say is translated
+
+view TripScreen(id: Text) at "/trips/{id}" in Shell {
+  live load = await Server.trips.one(id)
+  live schedule = await Server.requests.schedule()
+  live trip = @load.trip
+
+  <title>{locale.date(@trip.day, :long)}</title>
+  <header>
+    <hgroup>
+      <h1>{locale.date(@trip.day, :full)}</h1>
+      <p>{say(:planned(locale.relative_date(@trip.day, @schedule.today)))}</p>
+    </hgroup>
+    <div class="row screen-only">
+      <button on.click={Window.print()}><Icon name={icons.printer}/>{say(:print)}</button>
+      <TripChanges load={@load}/>
+    </div>
+  </header>
+  <PackingList carried={@load.requests}/>
+}
+
+view PackingList(carried: List<Request>) {
+  if carried.is_empty() {
+    <p class="empty">{say(:nothing)}</p>
+  } else {
+    <section id="packing">
+      <h2>{say(:to_carry(carried.size, carried.sum(request => request.papers.size)))}</h2>
+      <div class="cards">
+        for request in carried { <Folder request={request}/> }
+      </div>
+    </section>
+  }
+}
+
+view Folder(request: Request) {
+  <article class="card stack folder">
+    <hgroup>
+      <h3><a href="/requests/{request.id}">{request.details.child}</a></h3>
+      <p>{kind_name(request.details.kind)}</p>
+    </hgroup>
+    if not request.details.reason.is_blank() { <p class="as-typed">{request.details.reason}</p> }
+    <ul class="list">
+      for paper in request.papers {
+        <li><Icon name={icons.square}/><PaperLabel paper={paper}/></li>
+      }
+    </ul>
+    <small class="muted">
+      {say(:family(request.family))}
+      if not request.contact.is_blank() { " · {request.contact}" }
+    </small>
+  </article>
+}
