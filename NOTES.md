@@ -33,3 +33,8 @@ Each has the answer that the app goes by today.
 ## Other rules that a user would notice
 - There's at most one trip on a day.
 - A paper can't expire before it's ready. With no ready date it isn't ready, and with no expiry date it never expires.
+- A trip can't be planned for a day that has passed. It can be moved to one only if the teacher says that they already went.
+- Once a trip's day has passed, and until the teacher records, moves or cancels it, each open request that had been made by then and whose papers were valid reads "Was to go on…". It isn't proposed for another trip, and nobody is told to renew its papers.
+- A request that wasn't handed in stays open, and gets the next trip that works. If it was only overlooked, it can be added to the recorded trip later, unless it was made after that day.
+- A teacher can delete a request that hasn't been delivered, with its history, as when it was entered under the wrong family.
+- No two families have the same name, and an account is in at most one family.

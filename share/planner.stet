@@ -20,15 +20,8 @@ pub fn Holdup.aim(self) -> Date { @trip else @ready_on }
 pub fn plan(papers: [Paper], trips: [Date], today: Date) -> Plan {
   // A request gets the first coming trip that works, and is only held if none does.
   claim match result {
-    :proposed(day) => trips.has(day)
-      and today <= day
-      and can_go(papers, day)
-      and every other in trips {
-        if today <= other and other < day { not can_go(papers, other) }
-      }
-    :held(_) => every day in trips {
-      if today <= day { not can_go(papers, day) }
-    }
+    :proposed(day) => is_first_trip(day, papers, trips, today)
+    :held(_) => has_no_trip(papers, trips, today)
   }
 
   // The teacher is never sent to the office with a paper that it would turn down, or with none.
@@ -44,6 +37,18 @@ pub fn plan(papers: [Paper], trips: [Date], today: Date) -> Plan {
   match trips.filter(day => today <= day and can_go(papers, day)).min() {
     some(day) => :proposed(day)
     none => :held(find_holdup(papers, trips, today))
+  }
+}
+
+pub spec fn is_first_trip(day: Date, papers: [Paper], trips: [Date], today: Date) -> Bool {
+  trips.has(day) and today <= day and can_go(papers, day) and every other in trips {
+    if today <= other and other < day { not can_go(papers, other) }
+  }
+}
+
+pub spec fn has_no_trip(papers: [Paper], trips: [Date], today: Date) -> Bool {
+  every day in trips {
+    if today <= day { not can_go(papers, day) }
   }
 }
 

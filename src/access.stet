@@ -78,7 +78,7 @@ pub fn history(db: State, reader: Viewer, request_id: Str) -> List<Entry> {
   db.history.all().under(request_id).values().filter_map(stored => copy open(reader, stored))
 }
 
-pub type Action = correct | list_papers | withdraw | reopen | delete
+pub type Action = correct | list_papers | deliver | withdraw | reopen | delete
 
 // Returns the request if the reader may do this to it, and otherwise tells them why not.
 pub fn request_to(db: State, reader: Viewer, id: Str, action: Action) -> Opened {
@@ -95,6 +95,7 @@ pub fn refusal(reader: Viewer, saved: Request, action: Action) -> Str? {
 // The first row that matches wins.
 table refusals(action: Action, stage: Stage, is_teacher: Bool, has_papers: Bool) -> Str? {
   :list_papers | _             | false | _    => "Only a teacher can list the papers."
+  :deliver     | _             | false | _    => "Only a teacher can deliver a request."
   :reopen      | _             | false | _    => "Only a teacher can reopen a request."
   :delete      | _             | false | _    => "Only a teacher can delete a request."
   :reopen      | :open         | _     | _    => "This request is already open."

@@ -1,11 +1,14 @@
+import calls { Seen }
 import server/access_test { Customer }
-import server/scenarios { anonymous }
+import server/scenarios { TestClient, anonymous, wait }
 import server/two_worlds
 import ./account { joined, signed_in }
 import ./main { play }
 import ./people { invited }
 import ./village { ask, head_teacher, paper, plan_trip, seen_by, set_papers, with_parent }
 import ./requests
+import ./trips
+import ./deliveries
 
 // This fails if a user can see or change what's another's, or use what's only for staff. It finds
 // each export by itself.
@@ -63,20 +66,32 @@ const only_for_admins = """
 fn set_up_users(name: Str) -> Customer {
   (signed_out, admin) = (joined("old-{name}"), head_teacher())
   family = with_parent(admin, "Family {name}", name)
+  _ = village.add_family(admin, "Neighbors of {name}")
   _ = ask(family.parent, family.id, "Child of {name}")
   expect signed_out.post("/_calls/sign_out", "").status() == 204
   ((clerk, _), (leaver, leaver_id)) =
     (invited("clerk-{name}", :teacher), invited("left-{name}", :teacher))
   unwanted = ask(family.parent, family.id, "Other child of {name}")
   family.parent.send(Server.requests.withdraw(seen_by(family.parent, unwanted)))
+  deliver_one(admin, family.id, name)
   Customer {
     people: [family.parent],
     staff: [copy admin, copy clerk],  // They may see every user's data.
     staff_only: [
-      "/_calls/people/*", "/_calls/families/*", "/_calls/trips/*", "/_calls/requests/list_papers",
-      "/_calls/requests/reopen", "/_calls/requests/delete",
+      "/_calls/people/*", "/_calls/families/*", "/_calls/trips/*", "/_calls/deliveries/*",
+      "/_calls/requests/list_papers", "/_calls/requests/reopen", "/_calls/requests/delete",
     ],
     refused: [(signed_out, "/_calls/account/my_name"), (clerk, only_for_admins)],
     leavers: [(leaver, admin.new_call(Server.people.set_disabled(leaver_id, true)))],
   }
+}
+
+// The test can't find these steps by itself. Each customer's trip needs a day of its own.
+fn deliver_one(teacher: TestClient, family_id: Str, name: Str) {
+  wait(24h)
+  trip = teacher.send(Server.trips.plan(teacher.send(Server.requests.schedule()).today))
+  id = ask(teacher, family_id, "Eldest child of {name}")
+  set_papers(teacher, id, [paper("Photo of {name}", 1, 31)])
+  teacher.send(Server.deliveries.record(Seen.of(teacher.send(Server.trips.one(trip))), Set()))
+  teacher.send(Server.deliveries.add_overlooked(trip, seen_by(teacher, id)))
 }

@@ -49,3 +49,19 @@ pub fn record(edit db: State, tx: Tx, about: Opened, event: Event) {
 
   db.history.insert((about.id, db.history.count_under(about.id)), Private(about.family_id, entry))
 }
+
+// A loop that calls `record` keeps this true, which the proof of the rules needs to know.
+pub spec fn has_only_signed_additions(before: State, after: State, tx: Tx) -> Bool {
+  every key: (Text, Int) {
+    identical(after.history.row(key), before.history.row(key)) or is_signed(after, key, tx)
+  }
+}
+
+// Whether this entry is in the caller's name, and belongs to its request's family.
+spec fn is_signed(db: State, key: (Text, Int), tx: Tx) -> Bool {
+  db.history.row(key) is some(row)
+    and db.requests.row(key.0)?.owner == row.owner
+    and row.read(private_rows.read_as(row.owner)) is some(entry)
+    and entry.author_id == tx.user_id
+    and entry.is_by_teacher == roles.is_teacher(tx.role)
+}

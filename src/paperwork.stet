@@ -32,6 +32,8 @@ pub type Event =
   | corrected
   | papers_changed
   | rechecked(trip: Date?)
+  | delivered(Date)
+  | left_behind(Date)
   | withdrawn
   | reopened
   | message(MessageText)

@@ -3,13 +3,14 @@ import calls { Edit, Seen }
 import time { Date }
 import server/backend { Now, Staff, Tx, User }
 import server/private_rows { Private }
+import ../share/outlook { Outlook, Schedule }
 import ../share/papers { Paper }
 import ./access { Action, Opened, Viewer }
 import ./calendar
 import ./history
-import ./outlook { Outlook, Schedule }
 import ./paperwork { Details, Event }
 import ./state { State }
+import ./timetable
 
 // A request as it's shown. `actions` has what this person may do with it now.
 pub data Request {
@@ -32,7 +33,7 @@ pub fn shown(db: State, viewer: Viewer, found: Opened, planned: Schedule) -> Req
     details: found.request.details,
     asked_on: found.request.asked_on,
     papers: found.request.papers,
-    outlook: outlook.of(db, found.request, planned),
+    outlook: timetable.outlook_of(db, found.request, planned),
     actions: Action.all.filter(action => access.refusal(viewer, found.request, action) is none),
   }
 }
@@ -43,18 +44,18 @@ pub fn all_shown(db: State, viewer: Viewer, planned: Schedule) -> List<Request> 
 }
 
 export query list(user: User, db: State, now: Now) -> List<Request> {
-  all_shown(db, access.viewer(db, user), outlook.schedule(db, now))
+  all_shown(db, access.viewer(db, user), timetable.schedule(db, now))
 }
 
 export query one(user: User, db: State, now: Now, id: Text) -> Request {
   viewer = access.viewer(db, user)
-  shown(db, viewer, access.request(db, viewer, id), outlook.schedule(db, now))
+  shown(db, viewer, access.request(db, viewer, id), timetable.schedule(db, now))
 }
 
 // All that a family is told about the trips.
 export query schedule(user: User, db: State, now: Now) -> Schedule {
   _ = access.viewer(db, user)
-  outlook.schedule(db, now)
+  timetable.schedule(db, now)
 }
 
 // A parent asks for their own family, and a teacher for any.
@@ -143,7 +144,7 @@ export mutation delete(staff: Staff, edit db: State, edit tx: Tx, seen: Seen<Req
 }
 
 // Returns the request if the viewer may do this to it, and it's still as they saw it.
-fn decided_on(
+pub fn decided_on(
   db: State,
   viewer: Viewer,
   now: Moment,
@@ -151,7 +152,7 @@ fn decided_on(
   action: Action,
 ) -> Opened {
   found = access.request_to(db, viewer, seen.value.id, action)
-  seen.check_unchanged(shown(db, viewer, found, outlook.schedule(db, now)))
+  seen.check_unchanged(shown(db, viewer, found, timetable.schedule(db, now)))
   found
 }
 

@@ -3,6 +3,7 @@ import server/backend
 import server/http
 import ./account
 import ./account_mail
+import ./deliveries
 import ./families
 import ./history
 import ./home
@@ -21,6 +22,7 @@ pub fn config() -> http.Config {
 // A file's add_routes serves its queries and mutations.
 pub fn add(edit router: backend.Router) {
   account.add_routes(edit router)
+  deliveries.add_routes(edit router)
   families.add_routes(edit router)
   history.add_routes(edit router)
   home.add_routes(edit router)

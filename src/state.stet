@@ -4,6 +4,8 @@ import server/members
 import server/private_rows { Private }
 import server/saved_state
 import server/store
+import ../share/papers { can_go }
+import ./calendar
 import ./paperwork { Entry, Request }
 import ./roles { Role }
 
@@ -94,6 +96,27 @@ pub State is saved_state.Stored {
     same_trips = trips.all_changes(before.trips, (_, _, _) => false)
     kept_trips = tx.keeps_rule("only a teacher changes the trips", is_teacher or same_trips)
     proved require kept_trips
+
+    made_in_time = trips.all_changes(before.trips, (_, was, now) => {
+      was?.is_made != true
+        and not (now is some(trip) and trip.is_made and trip.day > calendar.today(tx.now))
+    })
+
+    kept_made =
+      tx.keeps_rule("a trip is recorded once its day has come, and for good", made_in_time)
+    proved require kept_made
+
+    papers_were_valid = requests.all_changes(before.requests, (_, _, now) => {
+      request = inside(now) else return true
+      :delivered(trip_id) = request.stage else return true
+      trips.get(trip_id) is some(trip) and trip.is_made and can_go(request.papers, trip.day)
+    })
+
+    kept_valid = tx.keeps_rule(
+      "a request is delivered with valid papers, on a trip that was made",
+      papers_were_valid,
+    )
+    proved require kept_valid
 
     own_family = before.parents.get(tx.user_id)
     as_parent = requests.all_changes(before.requests, (_, was, now) => {

@@ -133,3 +133,36 @@ test "only its family and teachers write in a history, as themselves" {
     db => db.history.put(("open", 1), entry(each("quispe", "mamani"), "juan")),
   )
 }
+
+test "a trip is recorded once its day has come, and for good" {
+  expect is_allowed("teacher", db => db.trips.put("planned", Trip {
+    day: march(15),
+    is_made: true,
+  }))
+
+  expect not is_allowed("teacher", db => db.trips.put("planned", Trip {
+    day: march(16),
+    is_made: true,
+  }))
+
+  expect not is_allowed("teacher", db => db.trips.put("made", Trip {
+    day: march(9),
+    is_made: true,
+  }))
+
+  expect not is_allowed("teacher", db => db.trips.remove("made"))
+}
+
+test "a request is delivered with valid papers, on a trip that was made" {
+  delivered = transfer(:delivered("made"))
+  expect is_allowed("teacher", db => put(edit db, "open", delivered))
+  expect not is_allowed(
+    "teacher",
+    db => put(edit db, "open", transfer(:delivered(each("planned", "unknown")))),
+  )
+  expect not is_allowed("teacher", db => put(edit db, "open", Request { ..delivered, papers: [] }))
+
+  bad_paper = each(paper("Expired", 1, 9), paper("Late", 11), paper("Undated", none))
+  spoiled = Request { ..delivered, papers: [paper("Photo", 1), bad_paper] }
+  expect not is_allowed("teacher", db => put(edit db, "open", spoiled))
+}

@@ -2,11 +2,12 @@
 import calls { Seen }
 import time { Date }
 import server/backend { Now, Staff, Tx }
+import ../share/outlook { Schedule }
 import ./access { Viewer }
-import ./outlook { Schedule }
 import ./recheck { Effect }
 import ./requests { Request }
 import ./state { State }
+import ./timetable
 
 pub data Trip { key id: Text, day: Date, is_made: Bool }
 
@@ -21,7 +22,7 @@ pub fn find(db: State, id: Str) -> Trip {
 // A trip, with the requests that go on it.
 pub data Load { trip: Trip, requests: List<Request> }
 
-fn Load.new(trip: Trip, every_request: [Request]) -> Load {
+pub fn Load.new(trip: Trip, every_request: [Request]) -> Load {
   Load { trip, requests: every_request.filter(request => request.outlook.trip() == trip.day) }
 }
 
@@ -31,15 +32,15 @@ pub fn loads(db: State, every_request: [Request]) -> List<Load> {
 }
 
 export query list(staff: Staff, db: State, now: Now) -> List<Load> {
-  loads(db, requests.all_shown(db, access.teacher(staff), outlook.schedule(db, now)))
+  loads(db, requests.all_shown(db, access.teacher(staff), timetable.schedule(db, now)))
 }
 
 export query one(staff: Staff, db: State, now: Now, id: Text) -> Load {
-  Load(find(db, id), requests.all_shown(db, access.teacher(staff), outlook.schedule(db, now)))
+  Load(find(db, id), requests.all_shown(db, access.teacher(staff), timetable.schedule(db, now)))
 }
 
 export mutation plan(staff: Staff, edit db: State, edit tx: Tx, day: Date) -> Text {
-  before = outlook.schedule(db, tx.now)
+  before = timetable.schedule(db, tx.now)
   if day < before.today {
     fail calls.invalid("That day has already passed.", field: "day")
   }
@@ -52,22 +53,24 @@ export mutation plan(staff: Staff, edit db: State, edit tx: Tx, day: Date) -> Te
 }
 
 export query preview_move(staff: Staff, db: State, now: Now, id: Text, day: Date) -> List<Effect> {
-  (trip, before) = (find(db, id), outlook.schedule(db, now))
+  (trip, before) = (find(db, id), timetable.schedule(db, now))
   moved = before.trips.map(other => if other == trip.day { day } else { other })
   recheck.effects(db, access.teacher(staff), before, Schedule { ..before, trips: moved.sorted() })
 }
 
-// This and `cancel` return how many requests were affected.
+// This and `cancel` return how many requests were affected. A day that has passed is more often a
+// slip than not, so it's only taken if the teacher says that they've gone.
 export mutation move(
   staff: Staff,
   edit db: State,
   edit tx: Tx,
   seen: Seen<Trip>,
   day: Date,
+  has_gone: Bool = false,
 ) -> Int {
-  (trip, before) = (still_planned(db, seen), outlook.schedule(db, tx.now))
+  (trip, before) = (still_planned(db, seen), timetable.schedule(db, tx.now))
   if day == trip.day { fail calls.invalid("Choose another day.", field: "day") }
-  if day < before.today {
+  if day < before.today and not has_gone {
     fail calls.invalid("That day has already passed.", field: "day")
   }
 
@@ -77,7 +80,7 @@ export mutation move(
 }
 
 export mutation cancel(staff: Staff, edit db: State, edit tx: Tx, seen: Seen<Trip>) -> Int {
-  (trip, before) = (still_planned(db, seen), outlook.schedule(db, tx.now))
+  (trip, before) = (still_planned(db, seen), timetable.schedule(db, tx.now))
   db.trips.remove(trip.id)
   recheck.tell_families(edit db, tx, access.teacher(staff), before)
 }

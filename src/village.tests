@@ -2,10 +2,10 @@
 import calls { Edit, Seen }
 import time { Date }
 import server/scenarios { TestClient }
+import ../share/outlook { Outlook }
 import ../share/papers { Paper }
 import ./account { joined, signed_in }
 import ./families { FamilyDetails }
-import ./outlook { Outlook }
 import ./paperwork { Details, Kind }
 import ./people { id_of }
 import ./requests { Request }

@@ -2,8 +2,8 @@
 import locale
 import messages
 import time { Date }
+import ../../share/outlook { Schedule }
 import ../../src/home { Household }
-import ../../src/outlook { Schedule }
 import ../../src/requests { Request }
 import ./leaf { Leaf }
 import ./request_forms { NewRequestButton, kind_name }

@@ -5,19 +5,21 @@ import time { Date }
 import ../../src/history { Entry }
 import ../../src/paperwork { Event }
 
-table Say               | text: Literal? {
-  title                 | `History and messages`
-  asked                 | `The request was made.`
-  corrected             | `The request was corrected.`
-  papers_changed        | `The list of papers was updated.`
-  withdrawn             | `The request was withdrawn.`
-  reopened              | `The request was reopened.`
-  teacher(name: Text)   | `{name} (teacher)`
-  write                 | `Write a message`
-  who_reads             | `The teacher and this family can read it.`
-  send                  | `Send`
-  given_trip(day: Date) | `The trips changed, and this request was given the one on {day, date, long}.`
-  given_none            | `The trips changed, and none of them works for this request.`
+table Say                | text: Literal? {
+  title                  | `History and messages`
+  asked                  | `The request was made.`
+  corrected              | `The request was corrected.`
+  papers_changed         | `The list of papers was updated.`
+  withdrawn              | `The request was withdrawn.`
+  reopened               | `The request was reopened.`
+  teacher(name: Text)    | `{name} (teacher)`
+  write                  | `Write a message`
+  who_reads              | `The teacher and this family can read it.`
+  send                   | `Send`
+  given_trip(day: Date)  | `The trips changed, and this request was given the one on {day, date, long}.`
+  given_none             | `The trips changed, and none of them works for this request.`
+  delivered(day: Date)   | `It was handed in at the district office on {day, date, long}.`
+  left_behind(day: Date) | `It wasn't handed in on the trip of {day, date, long}.`
 }
 
 Say is translated
@@ -28,6 +30,8 @@ table describe(event: Event) -> Text {
   :papers_changed       => say(:papers_changed)
   :rechecked(some(day)) => say(:given_trip(day))
   :rechecked(none)      => say(:given_none)
+  :delivered(day)       => say(:delivered(day))
+  :left_behind(day)     => say(:left_behind(day))
   :withdrawn            => say(:withdrawn)
   :reopened             => say(:reopened)
   :message(text)        => text

@@ -4,8 +4,8 @@ import icons { Icon }
 import locale
 import messages
 import time { Date }
+import ../../share/outlook { Schedule }
 import ../../share/papers { Paper, can_go }
-import ../../src/outlook { Schedule }
 import ./day_scale { DayScale }
 import ./paper_list { PaperLabel }
 

@@ -3,9 +3,9 @@
 import editing { Draft }
 import icons { Icon }
 import messages
+import time { Date }
+import ../../share/outlook { Schedule }
 import ../../share/papers { Paper }
-import ../../share/planner
-import ../../src/outlook { Outlook, Schedule }
 import ../../src/paperwork { Kind }
 import ../../src/requests { Request }
 import ./form_parts { CancelButton, Field }
@@ -77,7 +77,7 @@ pub view PapersEditor(request: Request, schedule: Schedule, on.close) {
       </button>
     </div>
     if @draft.value() is some(listed) and not listed.is_empty() {
-      <Preview listed={listed} schedule={schedule}/>
+      <Preview listed={listed} asked_on={request.asked_on} schedule={schedule}/>
     }
     <footer>
       <CancelButton on.click={on.close()}/>
@@ -102,14 +102,11 @@ view PaperFields(edit paper: Draft<Paper>, number: Int, on.remove) {
   </div>
 }
 
-view Preview(listed: List<Paper>, schedule: Schedule) {
-  live outlook: Outlook = match planner.plan(listed, schedule.trips, schedule.today) {
-    :proposed(day) => :proposed(day)
-    :held(holdup) => :held(holdup)
-  }
+view Preview(listed: List<Paper>, asked_on: Date, schedule: Schedule) {
+  live expected = outlook.while_open(listed, asked_on, schedule)
 
   <div class="stack" id="preview" role="status">
     <h3>{say(:if_saved)}</h3>
-    <Verdict outlook={@outlook} listed={listed} today={schedule.today}/>
+    <Verdict outlook={@expected} listed={listed} today={schedule.today}/>
   </div>
 }

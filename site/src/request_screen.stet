@@ -1,8 +1,8 @@
 // One request, as its family and the teacher see it.
 import messages
 import time { Date }
+import ../../share/outlook { Schedule }
 import ../../src/history
-import ../../src/outlook { Schedule }
 import ../../src/requests { Request }
 import ./history_section { HistorySection }
 import ./layout { Shell }

@@ -24,11 +24,12 @@ table Say                    | text: Literal? {
   yes_cancel                 | `Cancel it`
   keep                       | `Keep it`
   canceled(count: Int)       | `The trip was canceled. {count, plural, =0 {No request changed.} one {# request changed.} other {# requests changed.}}`
+  has_gone                   | `I already went, on that day`
 }
 
 Say is translated
 
-pub view TripChanges(load: Load) {
+pub view TripChanges(load: Load, today: Date) {
   live decision = calls.deciding_on(load.trip)
   var is_moving = false
 
@@ -45,11 +46,11 @@ pub view TripChanges(load: Load) {
   <button on.click={@is_moving = true}><Icon name={icons.calendar_clock}/>{say(:move)}</button>
   <button class="ghost" on.click={await cancel()}>{say(:cancel)}</button>
   if @is_moving {
-    <MoveDialog trip={load.trip} on.close={@is_moving = false}/>
+    <MoveDialog trip={load.trip} today={today} on.close={@is_moving = false}/>
   }
 }
 
-view MoveDialog(trip: Trip, on.close) {
+view MoveDialog(trip: Trip, today: Date, on.close) {
   live decision = calls.deciding_on(trip)
   var typed = ""
 
@@ -62,7 +63,12 @@ view MoveDialog(trip: Trip, on.close) {
       }
     >
       <Field label={say(:new_day)} name="day" type="date" required on.input={@typed = value}/>
-      if Date.parse(@typed) is some(day) { <Preview trip={trip} day={day}/> }
+      if Date.parse(@typed) is some(day) {
+        if day < today {
+          <label><input type="checkbox" name="has_gone"/>{say(:has_gone)}</label>
+        }
+        <Preview trip={trip} day={day}/>
+      }
       <footer>
         <CancelButton on.click={on.close()}/>
         <button class="primary">{say(:yes_move)}</button>

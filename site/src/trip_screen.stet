@@ -4,11 +4,12 @@ import icons { Icon }
 import locale
 import messages
 import ../../src/requests { Request }
-import ../../src/trips
+import ../../src/trips { Load }
 import ./layout { Shell }
 import ./paper_list { PaperLabel }
 import ./request_forms { kind_name }
 import ./trip_changes { TripChanges }
+import ./trip_report { Overlooked, TripReport }
 
 table Say                              | text: Literal? {
   planned(when: Text)                  | `Trip to the district office · {when}`
@@ -16,6 +17,8 @@ table Say                              | text: Literal? {
   to_carry(requests: Int, papers: Int) | `To carry: {requests, plural, one {# request} other {# requests}} and {papers, plural, one {# paper} other {# papers}}`
   nothing                              | `No request is proposed for this trip.`
   family(name: Text)                   | `{name} family`
+  handed_in(count: Int)                | `Handed in: {count, plural, one {# request} other {# requests}}`
+  nothing_handed_in                    | `No request was handed in on this trip.`
 }
 
 Say is translated
@@ -33,18 +36,28 @@ view TripScreen(id: Text) at "/trips/{id}" in Shell {
     </hgroup>
     <div class="row screen-only">
       <button on.click={Window.print()}><Icon name={icons.printer}/>{say(:print)}</button>
-      <TripChanges load={@load}/>
+      if not @trip.is_made { <TripChanges load={@load} today={@schedule.today}/> }
     </div>
   </header>
-  <PackingList carried={@load.requests}/>
+  if not @trip.is_made and @trip.day <= @schedule.today { <TripReport load={@load}/> }
+  <PackingList carried={@load.requests} is_made={@trip.is_made}/>
+  if @trip.is_made { <Overlooked trip_id={id}/> }
 }
 
-view PackingList(carried: List<Request>) {
+view PackingList(carried: List<Request>, is_made: Bool) {
+  live paper_count = carried.sum(request => request.papers.size)
+
   if carried.is_empty() {
-    <p class="empty">{say(:nothing)}</p>
+    <p class="empty">
+      {say(if is_made { :nothing_handed_in } else { :nothing })}
+    </p>
   } else {
     <section id="packing">
-      <h2>{say(:to_carry(carried.size, carried.sum(request => request.papers.size)))}</h2>
+      <h2>
+        {say(
+          if is_made { :handed_in(carried.size) } else { :to_carry(carried.size, @paper_count) }
+        )}
+      </h2>
       <div class="cards">
         for request in carried { <Folder request={request}/> }
       </div>

@@ -16,6 +16,8 @@ table Say          | text: Literal? {
   day              | `Day at the office`
   add              | `Add the trip`
   load(count: Int) | `{count, plural, =0 {No requests} one {# request} other {# requests}}`
+  made             | `Made`
+  to_record        | `Record how it went`
 }
 
 Say is translated
@@ -24,6 +26,7 @@ view TripsScreen() at "/trips" in Shell {
   live loads = await Server.trips.list()
   live schedule = await Server.requests.schedule()
   live planned = @loads.filter(load => not load.trip.is_made)
+  live made = @loads.filter(load => load.trip.is_made).reversed()
 
   <title>{say(:title)}</title>
   <header><h1>{say(:title)}</h1></header>
@@ -49,6 +52,14 @@ view TripsScreen() at "/trips" in Shell {
       </form>
     </section>
   </div>
+  if not @made.is_empty() {
+    <section id="made">
+      <h2>{say(:made)}</h2>
+      <ul class="list">
+        for load in @made key load.trip.id { <TripRow load={load} today={@schedule.today}/> }
+      </ul>
+    </section>
+  }
 }
 
 view TripRow(load: Load, today: Date) {
@@ -59,6 +70,7 @@ view TripRow(load: Load, today: Date) {
     <div>
       <strong><a href="/trips/{@trip.id}">{locale.date(@trip.day, :full)}</a></strong>
       <small>{locale.relative_date(@trip.day, today)}</small>
+      if not @trip.is_made and @trip.day < today { <span class="warning">{say(:to_record)}</span> }
     </div>
     <span class="badge">{say(:load(load.requests.size))}</span>
   </li>

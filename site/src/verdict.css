@@ -8,6 +8,7 @@
   background: color-mix(in srgb, var(--tone) 8%, var(--card));
 }
 
+.is-primary { --tone: var(--primary-text) }
 .is-success { --tone: var(--success) }
 .is-warning { --tone: var(--warning) }
 .is-danger { --tone: var(--destructive) }

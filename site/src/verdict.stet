@@ -3,9 +3,9 @@ import icons { Icon }
 import locale
 import messages
 import time { Date }
+import ../../share/outlook { Outlook }
 import ../../share/papers { Paper }
 import ../../share/planner { Holdup }
-import ../../src/outlook { Outlook }
 
 table Say                         | text: Literal? {
   to_list                         | `Papers not listed`
@@ -30,6 +30,9 @@ table Say                         | text: Literal? {
   no_trip(day: Date)              | `No trip is planned on or after {day, date, long}.`
   window(first: Date, last: Date) | `A trip between {first, date, long} and {last, date, long} would work with the papers as they are.`
   one_day(day: Date)              | `Only a trip on {day, date, long} would work with the papers as they are.`
+  to_confirm                      | `To be confirmed`
+  was_to_go(day: Date)            | `Was to go on {day, date, full}`
+  not_confirmed                   | `The teacher has yet to confirm that it was handed in.`
 }
 
 Say is translated
@@ -40,17 +43,19 @@ pub table Status | tone: Literal {
   to_list        | "warning"
   to_plan        | "warning"
   to_date        | "warning"
+  to_confirm     | "primary"
   ready          | "success"
   delivered      | "settled"
   withdrawn      | "settled"
 }
 
 pub table status_of(outlook: Outlook) -> Status {
-  :unlisted     => :to_list
-  :proposed(_)  => :ready
-  :held(holdup) => holdup_status(holdup)
-  :delivered(_) => :delivered
-  :withdrawn    => :withdrawn
+  :unlisted       => :to_list
+  :proposed(_)    => :ready
+  :held(holdup)   => holdup_status(holdup)
+  :unconfirmed(_) => :to_confirm
+  :delivered(_)   => :delivered
+  :withdrawn      => :withdrawn
 }
 
 fn holdup_status(holdup: Holdup) -> Status {
@@ -61,13 +66,14 @@ fn holdup_status(holdup: Holdup) -> Status {
 pub fn Status.is_closed(self) -> Bool { self is :delivered | :withdrawn }
 
 pub table Status.label(self) -> Text {
-  :to_renew  => say(:to_renew)
-  :to_list   => say(:to_list)
-  :to_plan   => say(:to_plan)
-  :to_date   => say(:to_date)
-  :ready     => say(:ready)
-  :delivered => say(:delivered)
-  :withdrawn => say(:withdrawn)
+  :to_renew   => say(:to_renew)
+  :to_list    => say(:to_list)
+  :to_plan    => say(:to_plan)
+  :to_date    => say(:to_date)
+  :to_confirm => say(:to_confirm)
+  :ready      => say(:ready)
+  :delivered  => say(:delivered)
+  :withdrawn  => say(:withdrawn)
 }
 
 pub fn headline(outlook: Outlook) -> Text {
@@ -79,6 +85,7 @@ pub fn headline(outlook: Outlook) -> Text {
       :to_date => say(:waiting_for(names_of(holdup.undated)))
       else => say(:needs_trip)
     }
+    :unconfirmed(day) => say(:was_to_go(day))
     :delivered(day) => say(:delivered_on(day))
     :withdrawn => say(:was_withdrawn)
   }
@@ -120,7 +127,7 @@ pub view Verdict(outlook: Outlook, listed: List<Paper>, today: Date) {
         :to_renew => icons.refresh_cw
         :to_list | :to_date => icons.hourglass
         :to_plan => icons.calendar_clock
-        :ready => icons.bus
+        :ready | :to_confirm => icons.bus
         :delivered => icons.stamp
         :withdrawn => icons.undo_2
       }}
@@ -128,6 +135,7 @@ pub view Verdict(outlook: Outlook, listed: List<Paper>, today: Date) {
     <div>
       <strong>{headline(outlook)}</strong>
       if outlook is :proposed(_) { <p>{say(:all_valid)}</p> }
+      if outlook is :unconfirmed(_) { <p>{say(:not_confirmed)}</p> }
       if outlook is :held(holdup) {
         for i, sentence in reasons(holdup, listed, today) key i { <p>{sentence}</p> }
       }

@@ -1,0 +1,49 @@
+// Where a request stands today.
+import time { Date }
+import ./papers { Paper, can_go }
+import ./planner { Holdup }
+
+pub type Outlook =
+  | unlisted  // The teacher has yet to list its papers.
+  | proposed(Date)
+  | held(Holdup)
+  | unconfirmed(Date)  // Its trip's day has passed, and the teacher hasn't said how that went.
+  | delivered(Date)
+  | withdrawn
+
+pub fn Outlook.trip(self) -> Date? {
+  match self {
+    :proposed(day) | :unconfirmed(day) | :delivered(day) => day
+    :unlisted | :held(_) | :withdrawn => none
+  }
+}
+
+// The days of the trips that haven't been recorded as made, earliest first.
+pub data Schedule { today: Date, trips: List<Date> }
+
+pub fn while_open(listed: [Paper], asked_on: Date, schedule: Schedule) -> Outlook {
+  claim match result {
+    :proposed(day) => planner.is_first_trip(day, listed, schedule.trips, schedule.today)
+    :held(_) => listed.size > 0 and planner.has_no_trip(listed, schedule.trips, schedule.today)
+    :unconfirmed(day) => schedule.trips.has(day) and day < schedule.today and can_go(listed, day)
+    :unlisted => listed.size == 0
+    :delivered(_) | :withdrawn => false
+  }
+
+  if listed.is_empty() { return :unlisted }
+
+  // The teacher may be days from a signal. Until they're back, a family mustn't be told to renew a
+  // paper that has already been handed in.
+  passed =
+    schedule.trips.filter(day => day < schedule.today and could_have_gone(listed, asked_on, day))
+  if passed.min() is some(day) { return :unconfirmed(day) }
+
+  match planner.plan(listed, schedule.trips, schedule.today) {
+    :proposed(day) => :proposed(day)
+    :held(holdup) => :held(holdup)
+  }
+}
+
+pub fn could_have_gone(listed: [Paper], asked_on: Date, day: Date) -> Bool {
+  asked_on <= day and can_go(listed, day)
+}

@@ -1,0 +1,99 @@
+// Recording a trip once it's been made, with the requests that were handed in.
+import calls { Seen }
+import server/backend { Now, Staff, Tx }
+import server/private_rows
+import ../share/outlook { could_have_gone }
+import ../share/papers { can_go }
+import ./access { Viewer }
+import ./history
+import ./requests { Request }
+import ./state { State }
+import ./timetable
+import ./trips { Load, Trip }
+
+// Any of the trip's requests that weren't handed in stay open, and get the next trip that works.
+export mutation record(
+  staff: Staff,
+  edit db: State,
+  edit tx: Tx,
+  seen: Seen<Load>,
+  handed_in: Set<Text>,
+) {
+  (viewer, schedule) = (access.teacher(staff), timetable.schedule(db, tx.now))
+  trip = trips.still_planned(db, Seen.of(seen.value.trip))
+  if trip.day > schedule.today {
+    fail calls.invalid("A trip can't be recorded before its day.")
+  }
+
+  load = Load(trip, requests.all_shown(db, viewer, schedule))
+  seen.check_unchanged(load)
+
+  db.trips.put(trip.id, state.Trip { day: trip.day, is_made: true })
+  settle(edit db, tx, viewer, trip, load.requests.map(request => copy request.id), handed_in)
+}
+
+fn settle(
+  edit db: State,
+  tx: Tx,
+  viewer: Viewer,
+  trip: Trip,
+  carried: [Text],
+  handed_in: Set<Text>,
+) {
+  for request_id in carried {
+    invariant history.has_only_signed_additions(old db, db, tx)
+    invariant every id: Text {
+      identical(db.requests.row(id), (old db).requests.row(id)) or is_delivery(old db, db, id, trip)
+    }
+
+    if handed_in.has(request_id) {
+      deliver(edit db, tx, viewer, request_id, trip)
+    } else {
+      history.record(edit db, tx, access.request(db, viewer, request_id), :left_behind(trip.day))
+    }
+  }
+}
+
+// The open requests that could have gone on a trip, in case one was overlooked as that was
+// recorded.
+export query overlooked(staff: Staff, db: State, now: Now, trip_id: Text) -> List<Request> {
+  day = trips.find(db, trip_id).day
+  every_request = requests.all_shown(db, access.teacher(staff), timetable.schedule(db, now))
+  every_request.filter(
+    it => it.actions.has(:deliver) and could_have_gone(it.papers, it.asked_on, day)
+  )
+}
+
+export mutation add_overlooked(
+  staff: Staff,
+  edit db: State,
+  edit tx: Tx,
+  trip_id: Text,
+  seen: Seen<Request>,
+) {
+  (viewer, trip) = (access.teacher(staff), trips.find(db, trip_id))
+  if not trip.is_made { fail calls.invalid("Record the trip first.") }
+  found = requests.decided_on(db, viewer, tx.now, seen, :deliver)
+  deliver(edit db, tx, viewer, found.id, trip)
+}
+
+fn deliver(edit db: State, tx: Tx, viewer: Viewer, request_id: Str, trip: Trip) {
+  var found = access.request_to(db, viewer, request_id, :deliver)
+  if not could_have_gone(found.request.papers, found.request.asked_on, trip.day) {
+    fail calls.invalid("That request and its papers weren't all ready and valid on the trip's day.")
+  }
+
+  found.request.stage = :delivered(trip.id)
+  requests.save(edit db, tx, found, :delivered(trip.day))
+}
+
+// Whether this request went from being open to being delivered on this trip, with valid papers.
+spec fn is_delivery(before: State, after: State, id: Text, trip: Trip) -> Bool {
+  before.requests.row(id) is some(was)
+    and after.requests.row(id) is some(now)
+    and was.owner == now.owner
+    and was.read(private_rows.read_as(was.owner))?.stage == :open
+    and now.read(private_rows.read_as(now.owner)) is some(request)
+    and request.stage == :delivered(trip.id)
+    and can_go(request.papers, trip.day)
+}

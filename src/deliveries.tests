@@ -1,0 +1,143 @@
+import tasks
+import test_tabs { css }
+import server/scenarios { TestClient, kill, start, wait }
+import ./main { play }
+import ./village {
+  ask, head_teacher, march, outlook_of, paper, plan_trip, seen_by, seen_trip, set_papers,
+  with_parent,
+}
+
+with scenarios
+
+data Scene {
+  teacher: TestClient,
+  rosa: TestClient,
+  trip: Text,
+  later_trip: Text,
+  killa: Text,
+  inti: Text,
+}
+
+// Both requests go tomorrow, which is the last day of Killa's card. The next trip is on the 20th.
+fn set_up() -> Scene {
+  teacher = head_teacher()
+  quispe = with_parent(teacher, "Quispe", "rosa")
+  (trip, later_trip) = (plan_trip(teacher, 2), plan_trip(teacher, 20))
+  (killa, inti) = (ask(teacher, quispe.id, "Killa"), ask(teacher, quispe.id, "Inti", :other))
+  set_papers(teacher, killa, [paper("Health card", 1, 2)])
+  set_papers(teacher, inti, [paper("Photo", 1)])
+  Scene { teacher, rosa: quispe.parent, trip, later_trip, killa, inti }
+}
+
+fn recording(teacher: TestClient, trip: Str, handed_in: [Text]) -> calls.ExportCall<()> {
+  Server.deliveries.record(Seen.of(teacher.send(Server.trips.one(trip))), Set.of(handed_in))
+}
+
+test "nobody is told to renew while the teacher is away, and what was left gets the next trip"
+    with test_tabs {
+  play(() => {
+    Scene { teacher, rosa, trip, .. } = set_up()
+    wait(72h)
+    (desk, phone) = (teacher.open_tab("/trips/{trip}"), rosa.open_tab("/"))
+    expect phone.count(css(".verdict strong", text: "Was to go on Tuesday, March 2, 2027")) == 2
+    expect phone.texts(css("#trips strong")) == ["Saturday, March 20, 2027"]
+
+    desk.click("Inti · Other paperwork")
+    desk.set_network(:lost_reply(1))
+    desk.click("Record the trip")
+    wait(45s)
+    expect desk.is_visible("Handed in: 1 request") and desk.texts(css("#packing h3")) == ["Killa"]
+    expect not desk.is_visible("Move")
+    expect phone.texts(css("article h3, .verdict strong")) == [
+      "Inti",
+      "Goes on Saturday, March 20, 2027",
+      "Killa",
+      "Delivered on Tuesday, March 2, 2027",
+    ]
+
+    expect desk.texts(css("#overlooked strong")) == ["Inti"]
+    desk.click("Mark as delivered")
+    expect desk.is_visible("Handed in: 2 requests")
+    desk.click("Trips")
+    expect desk.texts(css("#made strong, #made .badge")) == ["Tuesday, March 2, 2027", "2 requests"]
+  })
+}
+
+test "a trip that left a day late is moved there, and an expired paper stays home" with test_tabs {
+  play(() => {
+    Scene { teacher, rosa, trip, killa, .. } = set_up()
+    wait(96h)
+    tab = teacher.open_tab("/trips/{trip}")
+    tab.click("Move")
+    tab.type("New day", "2027-03-03")
+    tab.click("Move the trip")
+    expect tab.is_visible("That day has already passed.")
+    tab.click("I already went, on that day")
+    tab.click("Move the trip")
+    expect tab.texts(css("#packing h3")) == ["Inti"]
+
+    teacher.send(recording(teacher, trip, [killa]))
+    expect outlook_of(rosa, killa) is :held(_)
+    expect teacher.send(Server.deliveries.add_overlooked(trip, seen_by(teacher, killa))) fails e
+      and e.message.contains("weren't all ready and valid")
+  })
+}
+
+test "a trip can be recorded from its day on, and only by a teacher" with test_tabs {
+  play(() => {
+    Scene { teacher, rosa, trip, killa, .. } = set_up()
+    expect not teacher.open_tab("/trips/{trip}").is_visible("Record the trip")
+    expect teacher.send(recording(teacher, trip, [killa])) fails e
+      and e.message == "A trip can't be recorded before its day."
+    expect teacher.send(Server.deliveries.add_overlooked(trip, seen_by(teacher, killa))) fails e
+      and e.message == "Record the trip first."
+    wait(24h)
+    expect rosa.send(recording(teacher, trip, [killa])) fails e and e.kind is :forbidden
+    teacher.send(recording(teacher, trip, [killa]))
+  })
+}
+
+test "a delivery outlasts later moves and a restart, until the teacher reopens it" with test_tabs {
+  play(() => {
+    Scene { teacher, rosa, trip, later_trip, killa, .. } = set_up()
+    wait(24h)
+    teacher.send(recording(teacher, trip, [killa]))
+    expect teacher.send(Server.trips.move(seen_trip(teacher, later_trip), march(25))) == 1
+    expect teacher.send(Server.trips.cancel(seen_trip(teacher, trip))) fails e
+      and e.message == "That trip has already been recorded as made."
+    expect set_papers(teacher, killa, []) fails e
+      and e.message == "This request has already been delivered."
+    kill()
+    start([])
+    expect outlook_of(rosa, killa) == :delivered(march(2))
+
+    tab = teacher.open_tab("/requests/{killa}")
+    tab.click("Reopen")
+    tab.click("Reopen it")
+    expect tab.is_visible("Renew: Health card")
+  })
+}
+
+test "a request that's made after a trip's day isn't taken to have gone on it" {
+  play(() => {
+    teacher = set_up().teacher
+    wait(48h)
+    id = ask(teacher, village.add_family(teacher, "Mamani"), "Amaru")
+    set_papers(teacher, id, [paper("Photo", 1)])
+    expect outlook_of(teacher, id) == :proposed(march(20))
+  })
+}
+
+test "if a parent withdraws just as the teacher records, exactly one of them succeeds" {
+  play(() => {
+    Scene { teacher, rosa, trip, killa, .. } = set_up()
+    wait(24h)
+    sent = [recording(teacher, trip, [killa]), Server.requests.withdraw(seen_by(rosa, killa))]
+    senders = [copy teacher, copy rosa]
+    simulate(only: [], () => {
+      saved = tasks.map_index(2, i => senders[i].post_call(sent[i]).status() == 200)
+      expect saved[0] != saved[1]
+      expect outlook_of(rosa, killa) == if saved[0] { :delivered(march(2)) } else { :withdrawn }
+    })
+  })
+}
