@@ -38,3 +38,4 @@ Each has the answer that the app goes by today.
 - A request that wasn't handed in stays open, and gets the next trip that works. If it was only overlooked, it can be added to the recorded trip later, unless it was made after that day.
 - A teacher can delete a request that hasn't been delivered, with its history, as when it was entered under the wrong family.
 - No two families have the same name, and an account is in at most one family.
+- A family's message stays on the teacher's desk until a teacher writes back, or for 30 days.

@@ -11,6 +11,8 @@ pub type Outlook =
   | delivered(Date)
   | withdrawn
 
+pub fn Outlook.is_open(self) -> Bool { not (self is :delivered(_) | :withdrawn) }
+
 pub fn Outlook.trip(self) -> Date? {
   match self {
     :proposed(day) | :unconfirmed(day) | :delivered(day) => day

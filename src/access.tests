@@ -9,6 +9,7 @@ import ./village { ask, head_teacher, paper, plan_trip, seen_by, set_papers, wit
 import ./requests
 import ./trips
 import ./deliveries
+import ./families
 
 // This fails if a user can see or change what's another's, or use what's only for staff. It finds
 // each export by itself.
@@ -66,13 +67,13 @@ const only_for_admins = """
 fn set_up_users(name: Str) -> Customer {
   (signed_out, admin) = (joined("old-{name}"), head_teacher())
   family = with_parent(admin, "Family {name}", name)
-  _ = village.add_family(admin, "Neighbors of {name}")
   _ = ask(family.parent, family.id, "Child of {name}")
   expect signed_out.post("/_calls/sign_out", "").status() == 204
   ((clerk, _), (leaver, leaver_id)) =
     (invited("clerk-{name}", :teacher), invited("left-{name}", :teacher))
   unwanted = ask(family.parent, family.id, "Other child of {name}")
   family.parent.send(Server.requests.withdraw(seen_by(family.parent, unwanted)))
+  remove_a_family(admin, name)
   deliver_one(admin, family.id, name)
   Customer {
     people: [family.parent],
@@ -86,7 +87,15 @@ fn set_up_users(name: Str) -> Customer {
   }
 }
 
-// The test can't find these steps by itself. Each customer's trip needs a day of its own.
+// The test can't find the steps in this function or the next by itself.
+fn remove_a_family(teacher: TestClient, name: Str) {
+  id = village.add_family(teacher, "Neighbors of {name}")
+  for family in teacher.send(Server.families.list()) {
+    if family.id == id { teacher.send(Server.families.remove(Seen.of(family))) }
+  }
+}
+
+// Each customer's trip needs a day of its own.
 fn deliver_one(teacher: TestClient, family_id: Str, name: Str) {
   wait(24h)
   trip = teacher.send(Server.trips.plan(teacher.send(Server.requests.schedule()).today))

@@ -59,9 +59,7 @@ fn settle(
 export query overlooked(staff: Staff, db: State, now: Now, trip_id: Text) -> List<Request> {
   day = trips.find(db, trip_id).day
   every_request = requests.all_shown(db, access.teacher(staff), timetable.schedule(db, now))
-  every_request.filter(
-    it => it.actions.has(:deliver) and could_have_gone(it.papers, it.asked_on, day)
-  )
+  every_request.filter(it => it.outlook.is_open() and could_have_gone(it.papers, it.asked_on, day))
 }
 
 export mutation add_overlooked(

@@ -2,7 +2,7 @@
 import time { Date }
 import server/backend { Tx, User }
 import server/private_rows { Private }
-import ./access { Opened }
+import ./access { Opened, Viewer }
 import ./account
 import ./calendar
 import ./paperwork { Event, MessageText }
@@ -37,6 +37,27 @@ export mutation write(
 ) {
   found = access.request(db, access.viewer(db, user), request_id)
   record(edit db, tx, found, :message(text))
+}
+
+pub data Unanswered { key request_id: Text, child: Text, day: Date, author: Text, text: Text }
+
+// A "thank you" needs no answer, so a message doesn't stay on the desk for ever.
+const days_on_the_desk = 30
+
+// The recent messages in which a family has had the last word, oldest first.
+pub fn unanswered(db: State, viewer: Viewer, today: Date) -> List<Unanswered> {
+  var waiting = List<Unanswered>()
+  for found in access.requests(db, viewer) {
+    entries = access.history(db, viewer, found.id)
+    last = entries.last_where(entry => entry.event is :message(_)) else continue
+    is_recent = today.day_number() - last.day.day_number() < days_on_the_desk
+    if last.event is :message(text) and not last.is_by_teacher and is_recent {
+      (child, author) = (found.request.details.child, account.name_of(db, last.author_id))
+      waiting.push(Unanswered { request_id: found.id, child, day: last.day, author, text })
+    }
+  }
+
+  waiting.sorted_by(message => message.day)
 }
 
 pub fn record(edit db: State, tx: Tx, about: Opened, event: Event) {

@@ -1,22 +1,38 @@
 // What each kind of person sees first.
+import time { Date }
 import server/backend { Now, User }
 import ../share/outlook { Schedule }
 import ./access
+import ./history { Unanswered }
 import ./requests { Request }
 import ./state { State }
 import ./timetable
+import ./trips { Load }
 
-pub data Overview { schedule: Schedule, requests: List<Request> }
-pub data Household { id: Text, name: Text, overview: Overview }
-pub type Home = newcomer | parent(Household) | teacher(Overview)
+pub data Household { id: Text, name: Text, schedule: Schedule, requests: List<Request> }
+
+pub data Desk {
+  today: Date,
+  open: List<Request>,
+  planned: List<Load>,
+  unanswered: List<Unanswered>,
+}
+
+pub type Home = newcomer | parent(Household) | teacher(Desk)
 
 export query mine(user: User, db: State, now: Now) -> Home {
   viewer = access.find_viewer(db, user) else return :newcomer
   schedule = timetable.schedule(db, now)
-  overview = Overview { requests: requests.all_shown(db, viewer, schedule), schedule }
+  visible = requests.all_shown(db, viewer, schedule)
   if not viewer.is_teacher and viewer.family_id is some(id) {
-    return :parent(Household { id, name: access.family(db, viewer, id).name, overview })
+    name = access.family(db, viewer, id).name
+    return :parent(Household { id, name, schedule, requests: visible })
   }
 
-  :teacher(overview)
+  :teacher(Desk {
+    today: schedule.today,
+    open: visible.filter(request => request.outlook.is_open()),
+    planned: trips.loads(db, visible).filter(load => not load.trip.is_made),
+    unanswered: history.unanswered(db, viewer, schedule.today),
+  })
 }

@@ -1,4 +1,4 @@
-// What a parent sees and does, through the page.
+// Each person's first screen.
 import test_tabs { css }
 import server/scenarios { becomes_true, wait }
 import ./account { joined }
@@ -110,5 +110,62 @@ test "a paper runs out at midnight in the village, on a page that was left open"
     expect tab.is_visible("Waiting for a trip to be planned")
     wait(1h + 1m)
     expect tab.is_visible("Receipt: expired on March 1, 2027.")
+  })
+}
+
+// ## The teacher's desk
+
+test "an empty desk says how to begin" {
+  play(() => {
+    tab = head_teacher().open_tab("/")
+    expect tab.has_text(css("#unplaced"), "Add the school's families and plan a trip")
+    expect tab.is_visible("No trip is planned yet.") and tab.count(css(".alert")) == 0
+  })
+}
+
+test "the desk has each open request once, on its trip or with what it needs" {
+  play(() => {
+    teacher = head_teacher()
+    quispe = add_family(teacher, "Quispe")
+    for day in [20, 2, 10] { _ = plan_trip(teacher, day) }
+    ids = ["Amaru", "Killa", "Inti", "Sisa", "Wayra", "Yaku"].map(
+      child => ask(teacher, quispe, child)
+    )
+    set_papers(teacher, ids[1], [paper("Photo", 11)])
+    set_papers(teacher, ids[2], [paper("Card", 1, 15), paper("Receipt", 12, 19)])
+    set_papers(teacher, ids[3], [paper("Photo", 20)])
+    set_papers(teacher, ids[4], [paper("Photo", 1)])
+    teacher.send(Server.requests.withdraw(village.seen_by(teacher, ids[5])))
+    _ = joined("rosa")
+    wait(7 * 24h)
+
+    tab = teacher.open_tab("/")
+    expect tab.texts(css(".alert")) == [
+      "How did the trip of March 2, 2027 go? Record it",
+      "1 parent is waiting to be put in a family. See who",
+    ]
+    expect tab.texts(css("#unplaced a, #unplaced p, #unplaced .badge"))
+      == ["Inti", "Renew: Card and Receipt", "Needs renewing", "Amaru", "Papers not listed"]
+    expect tab.texts(css("article a, article p")) == [
+      "Wednesday, March 10, 2027", "No requests · in 2 days",
+      "Saturday, March 20, 2027", "2 requests · in 1 week", "Killa", "Sisa",
+    ]
+  })
+}
+
+test "a family's message stays on the desk until it's answered, or for 30 days" {
+  play(() => {
+    teacher = head_teacher()
+    quispe = with_parent(teacher, "Quispe", "rosa")
+    id = ask(teacher, quispe.id, "Killa")
+    quispe.parent.send(Server.history.write(id, "We have the photo."))
+    set_papers(teacher, id, [paper("Photo", 1)])
+    wait(29 * 24h)
+    back = head_teacher()
+    tab = back.open_tab("/")
+    expect tab.texts(css("#unanswered p, #unanswered small"))
+      == ["We have the photo.", "Mar 1, 2027 · rosa"]
+    if each(true, false) { back.send(Server.history.write(id, "Thank you.")) } else { wait(24h) }
+    expect becomes_true(5s, () => not tab.is_visible(css("#unanswered")))
   })
 }

@@ -22,9 +22,8 @@ table Say           | text: Literal? {
 Say is translated
 
 pub view FamilyHome(household: Household) {
-  live schedule = household.overview.schedule
-  live pressing_first =
-    household.overview.requests.reversed().sorted_by(it => Int(status_of(it.outlook)))
+  live schedule = household.schedule
+  live pressing_first = household.requests.reversed().sorted_by(it => Int(status_of(it.outlook)))
 
   <header>
     <hgroup><h1>{say(:title(household.name))}</h1><p>{say(:lead)}</p></hgroup>

@@ -2,9 +2,9 @@
 import icons { Icon }
 import messages
 import ../../src/home
+import ./desk { TeacherDesk }
 import ./family_home { FamilyHome }
 import ./layout { Shell }
-import ./request_forms { NewRequestButton }
 
 table Say         | text: Literal? {
   almost_there    | `You're almost in`
@@ -17,7 +17,7 @@ view HomeScreen() at "/" in Shell {
   live mine = await Server.home.mine()
 
   match @mine {
-    :teacher(_) => <header><NewRequestButton/></header>
+    :teacher(found) => <TeacherDesk desk={found}/>
     :parent(household) => <FamilyHome household={household}/>
     :newcomer => <div class="empty">
       <Icon name={icons.door_open}/>

@@ -11,7 +11,7 @@ import ./paper_list { PaperList }
 import ./papers_editor { PapersEditor }
 import ./request_actions { RequestActions }
 import ./request_forms { kind_name }
-import ./verdict { Verdict, status_of }
+import ./verdict { Verdict }
 
 table Say                                      | text: Literal? {
   summary(kind: Text, family: Text, day: Date) | `{kind} · {family} family · asked on {day, date, long}`
@@ -62,7 +62,7 @@ view Papers(request: Request, schedule: Schedule) {
       <PapersEditor request={request} schedule={schedule} on.close={@is_editing = false}/>
     } else if @is_unlisted {
       <p class="empty">{say(:no_papers)}</p>
-    } else if status_of(request.outlook).is_closed() {
+    } else if not request.outlook.is_open() {
       <PaperList request={request}/>
     } else {
       <PaperChart listed={request.papers} schedule={schedule}/>

@@ -63,8 +63,6 @@ fn holdup_status(holdup: Holdup) -> Status {
   if holdup.undated.is_empty() { :to_plan } else { :to_date }
 }
 
-pub fn Status.is_closed(self) -> Bool { self is :delivered | :withdrawn }
-
 pub table Status.label(self) -> Text {
   :to_renew   => say(:to_renew)
   :to_list    => say(:to_list)
