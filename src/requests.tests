@@ -1,4 +1,5 @@
-// These call the server directly, as anyone could.
+// Most of these call the server directly, as anyone could.
+import test_tabs { css }
 import server/scenarios { anonymous, kill, start, wait }
 import ./account { joined }
 import ./main { play }
@@ -101,5 +102,30 @@ test "a request is saved once, even if it's sent again after the server is kille
     start([])
     expect ask(same_call, quispe.id, "Killa") == id
     expect quispe.parent.send(Server.requests.list()).size == 1
+  })
+}
+
+// ## Through the page
+
+test "the teacher finds any request in the table, newest first" with test_tabs {
+  play(() => {
+    teacher = head_teacher()
+    (quispe, mamani) =
+      (village.add_family(teacher, "Quispe"), village.add_family(teacher, "Mamani"))
+    _ = plan_trip(teacher, 10)
+    set_papers(teacher, ask(teacher, quispe, "Killa", :other), [paper("Photo", 1)])
+    wait(24h)
+    teacher.send(
+      Server.requests.withdraw(seen_by(teacher, ask(teacher, mamani, "Túpac", :study_certificate)))
+    )
+
+    tab = teacher.open_tab("/requests")
+    expect tab.texts(css("tbody td")) == [
+      "Túpac", "Certificate of studies", "Mamani", "Mar 2, 2027", "Withdrawn", "",
+      "Killa", "Other paperwork", "Quispe", "Mar 1, 2027", "Has a trip", "Mar 10, 2027",
+    ]
+    tab.type(css("input[type=search]"), "tupac")
+    wait(1s)
+    expect tab.texts(css("tbody a")) == ["Túpac"]
   })
 }

@@ -7,6 +7,7 @@ import ./home_screen
 import ./layout { Layout }
 import ./people_screen
 import ./request_screen
+import ./requests_screen
 import ./reset_screens
 import ./sign_in { SignInForm }
 import ./trip_screen

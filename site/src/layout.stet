@@ -15,6 +15,7 @@ table Say       | text: Literal? {
   your_account  | `Your account`
   desk          | `Desk`
   families      | `Families`
+  requests      | `Requests`
 }
 
 Say is translated
@@ -59,6 +60,9 @@ view TeacherNav() {
   <nav>
     <a href="/" aria-current={if @section == "" { "page" }}>
       <Icon name={icons.lamp_desk}/>{say(:desk)}
+    </a>
+    <a href="/requests" aria-current={if @section == "requests" { "page" }}>
+      <Icon name={icons.files}/>{say(:requests)}
     </a>
     <a href="/trips" aria-current={if @section == "trips" { "page" }}>
       <Icon name={icons.bus}/>{say(:trips)}
