@@ -1,44 +1,77 @@
 // A user's own account.
-import ../../src/account
+import editing { Draft }
+import messages
+import widgets/toasts
+import ../../src/account { UserName }
 import ./form_parts { Field }
 import ./layout { Shell }
 
-view AccountScreen() at "/account" in Shell {
-  live is_teacher = await Server.account.is_teacher()
-  var is_changed = false
+table Say          | text: Literal? {
+  title            | `Your account`
+  sign_out         | `Sign out`
+  your_name        | `Your name`
+  change_name      | `Change name`
+  name_changed     | `Your name has been changed.`
+  old_password     | `Current password`
+  new_password     | `New password`
+  change_password  | `Change password`
+  password_changed | `Your password has been changed.`
+}
 
-  <title>"Your account"</title>
-  <nav class="row">
-    <button on.click={Server.sign_out("/")}>"Sign out"</button>
-    if @is_teacher { <a href="/people">"People"</a> }
-  </nav>
-  <h1>"Your account"</h1>
+Say is translated
+
+view AccountScreen() at "/account" in Shell {
+  live name = await Server.account.my_name()
+
+  <title>{say(:title)}</title>
+  <header>
+    <h1>{say(:title)}</h1>
+    <button on.click={Server.sign_out("/")}>{say(:sign_out)}</button>
+  </header>
+  <NameForm name={@name}/>
+  <PasswordForm/>
+}
+
+view NameForm(name: UserName) {
+  var draft = Draft.of(name)
+
+  <form
+    class="card"
+    edits={edit @draft}
+    key={1}
+    on.submit={
+      await Server.account.change_name(form)
+      toasts.show(say(:name_changed), kind: :success)
+    }
+  >
+    <Field label={say(:your_name)} value={edit @draft} required autocomplete="name"/>
+    <button>{say(:change_name)}</button>
+  </form>
+}
+
+view PasswordForm() {
   <form
     class="card"
     on.submit={
-      @is_changed = false
       await Server.account.change_password(form)
       form.reset()
-      @is_changed = true
+      toasts.show(say(:password_changed), kind: :success)
     }
   >
     <Field
-      label="Current password"
+      label={say(:old_password)}
       name="old_password"
       type="password"
       required
       autocomplete="current-password"
     />
     <Field
-      label="New password"
+      label={say(:new_password)}
       name="new_password"
       type="password"
       required
       autocomplete="new-password"
     />
-    <button class="primary">"Change password"</button>
-    <p role="status">
-      if @is_changed { "Your password has been changed." }
-    </p>
+    <button>{say(:change_password)}</button>
   </form>
 }

@@ -1,23 +1,59 @@
-// The staff's list of accounts. For anyone else the query is refused, and they get the error page.
+// The teachers' list of accounts. For a parent the query is refused, and they get the error page.
+import icons { Icon }
+import messages
+import widgets/menus
 import ../../src/account
 import ../../src/people { Person }
 import ../../src/roles { Role }
 import ./form_parts { Field }
 import ./layout { Shell }
 
+table Say             | text: Literal? {
+  title               | `Accounts and invitations`
+  accounts            | `Accounts`
+  parent              | `Parent`
+  teacher             | `Teacher`
+  head_teacher        | `Head teacher`
+  invited             | `Invited`
+  disabled            | `Disabled`
+  change(email: Text) | `Change {email}`
+  enable              | `Enable`
+  disable             | `Disable`
+  withdraw            | `Withdraw the invitation`
+  invite_someone      | `Invite someone`
+  their_name          | `Their name`
+  their_email         | `Their email`
+  their_role          | `Their role`
+  role_hint           | `A teacher sees every family's requests. A head teacher can also demote or disable any other.`
+  invite              | `Invite`
+}
+
+Say is translated
+
+table role_name(role: Role) -> Text {
+  :parent       => say(:parent)
+  :teacher      => say(:teacher)
+  :head_teacher => say(:head_teacher)
+}
+
 view PeopleScreen() at "/people" in Shell {
   live everyone = await Server.people.list()
-  live is_head_teacher = await Server.account.is_head_teacher()
+  live gives_roles = await Server.account.is_head_teacher()
 
-  <title>"People"</title>
-  <nav><a href="/account">"Back"</a></nav>
-  <h1>"People"</h1>
-  <ul class="list">
-    for person in @everyone {
-      <PersonRow person={person} is_head_teacher={@is_head_teacher}/>
-    }
-  </ul>
-  <h2>"Invite someone"</h2>
+  <title>{say(:title)}</title>
+  <header><h1>{say(:title)}</h1></header>
+  <div class="columns">
+    <section class="wide">
+      <h2>{say(:accounts)}</h2>
+      <ul class="list">
+        for person in @everyone { <PersonRow person={person} gives_roles={@gives_roles}/> }
+      </ul>
+    </section>
+    <section><h2>{say(:invite_someone)}</h2><InvitationForm gives_roles={@gives_roles}/></section>
+  </div>
+}
+
+view InvitationForm(gives_roles: Bool) {
   <form
     class="card"
     on.submit={
@@ -25,56 +61,50 @@ view PeopleScreen() at "/people" in Shell {
       form.reset()
     }
   >
-    <Field label="Their name" name="name" required autocomplete="off"/>
-    <Field label="Their email" name="email" type="email" required autocomplete="off"/>
+    <Field label={say(:their_name)} name="name" required autocomplete="off"/>
+    <Field label={say(:their_email)} name="email" type="email" required autocomplete="off"/>
     <label>
-      "Their role"
+      {say(:their_role)}
       <select name="role">
-        for role in Role.all.filter(it => @is_head_teacher or it is :parent) key role {
-          <option value={role}>{role.name}</option>
+        for role in Role.all.filter(it => gives_roles or it is :parent) key role {
+          <option value={role}>{role_name(role)}</option>
         }
       </select>
     </label>
-    if @is_head_teacher {
-      <p class="muted">"An admin can demote or disable any other admin, including you."</p>
-    }
-    <button class="primary">"Invite"</button>
+    if gives_roles { <small class="muted">{say(:role_hint)}</small> }
+    <button class="primary">{say(:invite)}</button>
   </form>
 }
 
-view PersonRow(person: Person, is_head_teacher: Bool) {
+view PersonRow(person: Person, gives_roles: Bool) {
   <li tabindex="-1">
     <div>
-      "{person.name} ({person.email})"
-      <small>
-        {person.role.name}
-        if person.is_invited { ", invited" }
-      </small>
+      <strong>{person.name}</strong><small>"{role_name(person.role)} · {person.email}"</small>
     </div>
-    if person.may_change {
-      for role in Role.all.filter(it => is_head_teacher and it != person.role) key role {
-        <button
-          aria-label="Make {person.email} {role.name}"
-          on.click={await Server.people.set_role(person.id, role)}
-        >
-          "Make {role.name}"
-        </button>
-      }
-      verb = if person.is_disabled { "Enable" } else { "Disable" }
-      <button
-        aria-label="{verb} {person.email}"
-        on.click={await Server.people.set_disabled(person.id, not person.is_disabled)}
-      >
-        {verb}
-      </button>
-      if person.is_invited {
-        <button
-          aria-label="Delete {person.email}"
-          on.click={await Server.people.withdraw(person.id)}
-        >
-          "Delete"
-        </button>
-      }
-    }
+    if person.is_invited { <span class="badge">{say(:invited)}</span> }
+    if person.is_disabled { <span class="badge warning">{say(:disabled)}</span> }
+    if person.may_change { <PersonMenu person={person} gives_roles={gives_roles}/> }
   </li>
+}
+
+view PersonMenu(person: Person, gives_roles: Bool) {
+  <menus.Menu class="ghost icon" aria-label={say(:change(person.email))}>
+    view label() { <Icon name={icons.ellipsis}/> }
+    for role in Role.all if gives_roles {
+      <menus.RadioItem
+        checked={role == person.role}
+        on.click={await Server.people.set_role(person.id, role)}
+      >
+        {role_name(role)}
+      </menus.RadioItem>
+    }
+    <menus.MenuItem on.click={await Server.people.set_disabled(person.id, not person.is_disabled)}>
+      {say(if person.is_disabled { :enable } else { :disable })}
+    </menus.MenuItem>
+    if person.is_invited {
+      <menus.MenuItem on.click={await Server.people.withdraw(person.id)}>
+        {say(:withdraw)}
+      </menus.MenuItem>
+    }
+  </menus.Menu>
 }
