@@ -14,6 +14,7 @@
   );
 }
 
+h1, h2, h3 { overflow-wrap: anywhere }
 h1 { font-size: clamp(1.6rem, 4vw, 2.1rem) }
 h2 { font-family: var(--font-heading); font-size: 1.4rem }
 h3 { font-size: 1.1rem }
@@ -21,6 +22,10 @@ h3 { font-size: 1.1rem }
 .shell > header { background: var(--woven) top / 100% 5px no-repeat, var(--background) }
 .account-link { display: flex; align-items: center; gap: 0.5rem; margin-inline-start: auto; color: inherit; text-decoration: none }
 
+main section { border-top: 0 }
+.columns { --column-width: 22rem }
+.card.stack { gap: 0.75rem }
+.card > .list:last-child > li:last-child { padding-bottom: 0 }
 .cards { display: grid; grid-template-columns: repeat(auto-fill, minmax(min(100%, 20rem), 1fr)); gap: 1rem }
 .cards > * { align-content: start }
 .paper-label { display: grid; overflow-wrap: anywhere }
@@ -35,6 +40,10 @@ footer > .apart { margin-inline-end: auto }
 .sign-in-again > .row { order: -1 }
 .sign-in-again::backdrop { background: var(--background) }
 fieldset[name=code] { display: contents }
+
+@media screen {
+  .print-only { display: none }
+}
 
 @media print {
   .screen-only { display: none }

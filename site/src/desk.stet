@@ -41,7 +41,7 @@ pub view TeacherDesk(desk: Desk) {
   </header>
   <Reminders desk={desk}/>
   <div class="columns">
-    <div class="wide stack">
+    <div class="stack">
       <Unplaced open={desk.open}/>
       if not desk.unanswered.is_empty() { <Messages unanswered={desk.unanswered}/> }
     </div>

@@ -30,7 +30,7 @@ view Mountains() {
       d="M0 120 110 50l80 60L330 14l130 100L590 22l140 98 120-70 70 46 110-82 170 112v94H0z"
     />
     <path
-      fill="#f7f3ea"
+      fill="#d9def0"
       d="m330 14 52 40-30-6-18 16-18-18-38 4zm260 8 52 36-30-4-20 16-14-18-34 4zm440-8 56 37-34-5-18 16-16-16-36 4z"
     />
     <path fill="#35458f" d="m0 160 170-52 190 56 170-50 210 44 190-46 270 60v48H0z"/>

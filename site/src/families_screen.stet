@@ -35,7 +35,7 @@ view FamiliesScreen() at "/families" in Shell {
   <title>{say(:title)}</title>
   <header>
     <hgroup><h1>{say(:title)}</h1><p>{say(:lead)}</p></hgroup>
-    <a class="button ghost" href="/people">{say(:accounts)}</a>
+    <a class="button" href="/people">{say(:accounts)}</a>
     <button class="primary" on.click={@is_adding = true}>
       <Icon name={icons.plus}/>{say(:add_family)}
     </button>
@@ -87,10 +87,10 @@ view FamilyCard(family: Family, parents: List<Person>) {
   }
 
   <article class="card stack">
-    <header class="row">
+    <div class="row">
       <hgroup><h2>{family.details.name}</h2><p>{family.details.contact}</p></hgroup>
-      <button class="ghost small end" on.click={@is_editing = true}>{say(:change)}</button>
-    </header>
+      <button class="small end" on.click={@is_editing = true}>{say(:change)}</button>
+    </div>
     if parents.is_empty() {
       <p class="muted">{say(:no_account)}</p>
     } else {

@@ -74,7 +74,11 @@ view Folder(request: Request) {
     if not request.details.reason.is_blank() { <p class="as-typed">{request.details.reason}</p> }
     <ul class="list">
       for paper in request.papers {
-        <li><Icon name={icons.square}/><PaperLabel paper={paper}/></li>
+        <li>
+          <Icon class="screen-only" name={icons.file_text}/>
+          <Icon class="print-only" name={icons.square}/>
+          <PaperLabel paper={paper}/>
+        </li>
       }
     </ul>
     <small class="muted">
