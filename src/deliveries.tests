@@ -45,6 +45,7 @@ test "nobody is told to renew while the teacher is away, and what was left gets 
     desk.click("Inti · Other paperwork")
     desk.set_network(:lost_reply(1))
     desk.click("Record the trip")
+    desk.click("Yes, record it")
     wait(45s)
     expect desk.is_visible("Handed in: 1 request") and desk.texts(css("#packing h3")) == ["Killa"]
     expect not desk.is_visible("Move")
@@ -139,5 +140,17 @@ test "if a parent withdraws just as the teacher records, exactly one of them suc
       expect saved[0] != saved[1]
       expect outlook_of(rosa, killa) == if saved[0] { :delivered(march(2)) } else { :withdrawn }
     })
+  })
+}
+
+test "a trip that carried nothing can be recorded too" with test_tabs {
+  play(() => {
+    teacher = head_teacher()
+    tab = teacher.open_tab("/trips/{plan_trip(teacher, 1)}")
+    expect tab.is_visible("No request is proposed for this trip.")
+    tab.click("Record the trip")
+    tab.click("Yes, record it")
+    expect tab.is_visible("The trip was recorded.")
+    expect tab.is_visible("No request was handed in on this trip.")
   })
 }

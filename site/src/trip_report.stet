@@ -1,21 +1,26 @@
 // Saying how a trip went.
 import calls
 import messages
+import time { Date }
+import widgets/dialog
 import widgets/toasts
 import ../../src/deliveries
 import ../../src/requests { Request }
 import ../../src/trips { Load }
 import ./request_forms { kind_name }
 
-table Say         | text: Literal? {
-  title           | `Back from the office?`
-  lead            | `Untick any request that you couldn't hand in, and it will be checked against the next trips. If you didn't go that day, move the trip or cancel it.`
-  handed_in       | `Handed in`
-  record          | `Record the trip`
-  recorded        | `The trip was recorded.`
-  overlooked      | `Did you hand in any of these too?`
-  overlooked_lead | `They're still open, and all of their papers were valid that day.`
-  add             | `Mark as delivered`
+table Say             | text: Literal? {
+  title               | `Back from the office?`
+  lead                | `Untick any request that you couldn't hand in, and it will be checked against the next trips. If you didn't go that day, move the trip or cancel it.`
+  handed_in           | `Handed in`
+  record              | `Record the trip`
+  recorded            | `The trip was recorded.`
+  overlooked          | `Did you hand in any of these too?`
+  overlooked_lead     | `They're still open, and all of their papers were valid that day.`
+  add                 | `Mark as delivered`
+  question(day: Date) | `Were you at the office on {day, date, long}?`
+  detail              | `Once a trip is recorded, it can't be moved or canceled.`
+  yes_record          | `Yes, record it`
 }
 
 Say is translated
@@ -26,8 +31,10 @@ pub view TripReport(load: Load) {
   <form
     class="card screen-only"
     on.submit={
-      await Server.deliveries.record(@decision.seen, form)
-      toasts.show(say(:recorded), kind: :success)
+      if await dialog.confirm(say(:question(load.trip.day)), say(:detail), say(:yes_record)) {
+        await Server.deliveries.record(@decision.seen, form)
+        toasts.show(say(:recorded), kind: :success)
+      }
     }
   >
     <hgroup><h2>{say(:title)}</h2><p>{say(:lead)}</p></hgroup>
