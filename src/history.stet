@@ -71,6 +71,17 @@ pub fn record(edit db: State, tx: Tx, about: Opened, event: Event) {
   db.history.insert((about.id, db.history.count_under(about.id)), Private(about.family_id, entry))
 }
 
+pub fn erase(edit db: State, request_id: Str) {
+  for place in 0..db.history.count_under(request_id) {
+    invariant every key: (Text, Int) {
+      identical(db.history.row(key), (old db).history.row(key))
+        or (key.0 == request_id and db.history.row(key) is none)
+    }
+
+    db.history.remove((request_id, place))
+  }
+}
+
 // A loop that calls `record` keeps this true, which the proof of the rules needs to know.
 pub spec fn has_only_signed_additions(before: State, after: State, tx: Tx) -> Bool {
   every key: (Text, Int) {

@@ -140,7 +140,7 @@ export mutation reopen(staff: Staff, edit db: State, edit tx: Tx, seen: Seen<Req
 export mutation delete(staff: Staff, edit db: State, edit tx: Tx, seen: Seen<Request>) {
   found = decided_on(db, access.teacher(staff), tx.now, seen, :delete)
   db.requests.remove(found.id)
-  for key in db.history.all().under(found.id).keys() { db.history.remove((found.id, key.1)) }
+  history.erase(edit db, found.id)
 }
 
 // Returns the request if the viewer may do this to it, and it's still as they saw it.

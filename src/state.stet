@@ -1,4 +1,6 @@
 // What the server saves, and the rules that every change has to follow.
+part rules
+
 import time { Date }
 import server/members
 import server/private_rows { Private }
@@ -80,86 +82,58 @@ pub State is saved_state.Stored {
 
   // These are checked after every change, and `stet prove` shows that no mutation breaks one.
   fn rules(before: State, after: State, edit tx: saved_state.Tx) {
-    State { names, families, parents, trips, requests, history } = after
+    // A new table won't compile until it's listed here, so that it isn't left without a rule.
+    State { names: _, families: _, parents: _, trips: _, requests: _, history: _ } = after
     is_teacher = roles.is_teacher(tx.role)
 
-    only_own_name = names.all_changes(before.names, (id, _, _) => id == tx.user_id)
-    kept_names = tx.keeps_rule("only a teacher sets another's name", is_teacher or only_own_name)
+    kept_names = tx.keeps_rule(
+      "only a teacher sets another's name",
+      is_teacher or sets_only_own_name(before, after, tx.user_id),
+    )
     proved require kept_names
 
-    same_families = families.all_changes(before.families, (_, _, _) => false)
-      and parents.all_changes(before.parents, (_, _, _) => false)
-    kept_families =
-      tx.keeps_rule("only a teacher changes the families", is_teacher or same_families)
-    proved require kept_families
-
-    same_trips = trips.all_changes(before.trips, (_, _, _) => false)
-    kept_trips = tx.keeps_rule("only a teacher changes the trips", is_teacher or same_trips)
-    proved require kept_trips
-
-    made_in_time = trips.all_changes(before.trips, (_, was, now) => {
-      was?.is_made != true
-        and not (now is some(trip) and trip.is_made and trip.day > calendar.today(tx.now))
-    })
-
-    kept_made =
-      tx.keeps_rule("a trip is recorded once its day has come, and for good", made_in_time)
-    proved require kept_made
-
-    papers_were_valid = requests.all_changes(before.requests, (_, _, now) => {
-      request = inside(now) else return true
-      :delivered(trip_id) = request.stage else return true
-      trips.get(trip_id) is some(trip) and trip.is_made and can_go(request.papers, trip.day)
-    })
-
-    kept_valid = tx.keeps_rule(
-      "a request is delivered with valid papers, on a trip that was made",
-      papers_were_valid,
+    kept_school = tx.keeps_rule(
+      "only a teacher changes the families and the trips",
+      is_teacher or leaves_families_and_trips(before, after),
     )
-    proved require kept_valid
-
-    own_family = before.parents.get(tx.user_id)
-    as_parent = requests.all_changes(before.requests, (_, was, now) => {
-      now?.owner == own_family and paperwork.is_for_a_parent(inside(was), inside(now))
-    })
+    proved require kept_school
 
     kept_parents = tx.keeps_rule(
       "a parent only asks, corrects or withdraws for their own family",
-      is_teacher or as_parent,
+      is_teacher or acts_as_parent(before, after, tx.user_id),
     )
     proved require kept_parents
 
-    same_owner = requests.all_changes(before.requests, (_, was, now) => {
-      was is none or now is none or was?.owner == now?.owner
-    })
+    kept_made = tx.keeps_rule(
+      "a trip is recorded once its day has come, and for good",
+      records_trips_for_good(before, after, calendar.today(tx.now)),
+    )
+    proved require kept_made
 
-    kept_owner = tx.keeps_rule("a request never moves to another family", same_owner)
-    proved require kept_owner
+    kept_valid = tx.keeps_rule(
+      "a request is delivered with valid papers, on a trip that was made",
+      delivers_valid_papers(before, after),
+    )
+    proved require kept_valid
 
-    stays_closed = requests.all_changes(before.requests, (_, was, now) => {
-      paperwork.respects_closing(inside(was), inside(now))
-    })
+    kept_owners =
+      tx.keeps_rule("a request never moves to another family", keeps_owners(before, after))
+    proved require kept_owners
 
-    kept_closed = tx.keeps_rule("a closed request doesn't change until it's reopened", stays_closed)
+    kept_closed = tx.keeps_rule(
+      "a closed request doesn't change until it's reopened",
+      leaves_closed_requests(before, after),
+    )
     proved require kept_closed
 
-    only_grows = history.all_changes(before.history, (key, was, now) => {
-      was is none or (now is none and not requests.has(key.0))
-    })
-
-    kept_history = tx.keeps_rule("a request's history is never rewritten", only_grows)
+    kept_history =
+      tx.keeps_rule("a request's history is never rewritten", keeps_history(before, after))
     proved require kept_history
 
-    is_signed = history.all_changes(before.history, (key, _, now) => {
-      entry = inside(now) else return true
-      entry.author_id == tx.user_id
-        and entry.is_by_teacher == is_teacher
-        and now?.owner == requests.get(key.0)?.owner
-        and (is_teacher or now?.owner == own_family)
-    })
-
-    kept_signed =
-      tx.keeps_rule("only its family and teachers write in a history, as themselves", is_signed)
+    kept_signed = tx.keeps_rule(
+      "only its family and teachers write in a history, as themselves",
+      signs_history(before, after, tx.user_id, is_teacher),
+    )
     proved require kept_signed
   }
 
@@ -176,10 +150,4 @@ pub State is saved_state.Stored {
     kept_has_family = checks.keeps_rule("every parent and request has a family", has_family)
     proved require kept_has_family
   }
-}
-
-// The claim in main.stet lets only the rules call this.
-fn inside<T: Copy + Owned>(row: Private<T>?) -> T? {
-  stored = try row
-  stored.read(private_rows.read_as(stored.owner))
 }

@@ -1,0 +1,76 @@
+// The test behind each of the rules that state.stet lists. Each compares the State before a change
+// with the State after it. A row is none before it's added, and after it's removed.
+part of state
+
+// ## What a parent may change
+
+fn sets_only_own_name(before: State, after: State, user_id: Str) -> Bool {
+  after.names.all_changes(before.names, (id, _, _) => id == user_id)
+}
+
+fn leaves_families_and_trips(before: State, after: State) -> Bool {
+  after.families.all_changes(before.families, (_, _, _) => false)
+    and after.parents.all_changes(before.parents, (_, _, _) => false)
+    and after.trips.all_changes(before.trips, (_, _, _) => false)
+}
+
+fn acts_as_parent(before: State, after: State, user_id: Str) -> Bool {
+  own_family = before.parents.get(user_id)
+  after.requests.all_changes(before.requests, (_, was, now) => {
+    now?.owner == own_family and paperwork.is_for_a_parent(inside(was), inside(now))
+  })
+}
+
+// ## Trips and deliveries
+
+fn records_trips_for_good(before: State, after: State, today: Date) -> Bool {
+  after.trips.all_changes(before.trips, (_, was, now) => {
+    was?.is_made != true and not (now is some(trip) and trip.is_made and trip.day > today)
+  })
+}
+
+fn delivers_valid_papers(before: State, after: State) -> Bool {
+  after.requests.all_changes(before.requests, (_, _, now) => {
+    request = inside(now) else return true
+    :delivered(trip_id) = request.stage else return true
+    after.trips.get(trip_id) is some(trip) and trip.is_made and can_go(request.papers, trip.day)
+  })
+}
+
+// ## Requests and their histories
+
+fn keeps_owners(before: State, after: State) -> Bool {
+  after.requests.all_changes(before.requests, (_, was, now) => {
+    was is none or now is none or was?.owner == now?.owner
+  })
+}
+
+fn leaves_closed_requests(before: State, after: State) -> Bool {
+  after.requests.all_changes(before.requests, (_, was, now) => {
+    paperwork.respects_closing(inside(was), inside(now))
+  })
+}
+
+// An entry only goes when its request is deleted.
+fn keeps_history(before: State, after: State) -> Bool {
+  after.history.all_changes(before.history, (key, was, now) => {
+    was is none or (now is none and not after.requests.has(key.0))
+  })
+}
+
+fn signs_history(before: State, after: State, user_id: Str, is_teacher: Bool) -> Bool {
+  own_family = before.parents.get(user_id)
+  after.history.all_changes(before.history, (key, _, now) => {
+    entry = inside(now) else return true
+    entry.author_id == user_id
+      and entry.is_by_teacher == is_teacher
+      and now?.owner == after.requests.get(key.0)?.owner
+      and (is_teacher or now?.owner == own_family)
+  })
+}
+
+// The claim in main.stet lets only the rules call this.
+fn inside<T: Copy + Owned>(row: Private<T>?) -> T? {
+  stored = try row
+  stored.read(private_rows.read_as(stored.owner))
+}
