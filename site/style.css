@@ -20,6 +20,7 @@ h2 { font-family: var(--font-heading); font-size: 1.4rem }
 h3 { font-size: 1.1rem }
 
 .shell > header { background: var(--woven) top / 100% 5px no-repeat, var(--background) }
+.language { margin-top: 2rem; text-align: center }
 .account-link { display: flex; align-items: center; gap: 0.5rem; margin-inline-start: auto; color: inherit; text-decoration: none }
 
 main section { border-top: 0 }

@@ -92,7 +92,8 @@ pub fn refusal(reader: Viewer, saved: Request, action: Action) -> Str? {
   refusals(action, saved.stage, reader.is_teacher, has_papers: not saved.papers.is_empty())
 }
 
-// The first row that matches wins.
+// The first row that matches wins. The build doesn't find these sentences, so add any new one to
+// site/catalogs/es.json by hand.
 table refusals(action: Action, stage: Stage, is_teacher: Bool, has_papers: Bool) -> Str? {
   :list_papers | _             | false | _    => "Only a teacher can list the papers."
   :deliver     | _             | false | _    => "Only a teacher can deliver a request."

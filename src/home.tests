@@ -113,6 +113,20 @@ test "a paper runs out at midnight in the village, on a page that was left open"
   })
 }
 
+test "a family can read its request in Spanish" {
+  play(() => {
+    teacher = head_teacher()
+    quispe = with_parent(teacher, "Quispe", "rosa")
+    _ = plan_trip(teacher, 20)
+    set_papers(teacher, ask(teacher, quispe.id, "Killa"), [paper("Partida", 1, 15)])
+    tab = quispe.parent.open_tab("/")
+    tab.click("Español")
+    expect tab.is_visible("Familia Quispe") and tab.is_visible("Renovar: Partida")
+    tab.click("English")
+    expect tab.is_visible("Renew: Partida")
+  })
+}
+
 // ## The teacher's desk
 
 test "an empty desk says how to begin" {

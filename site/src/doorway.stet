@@ -1,5 +1,6 @@
 // What goes around the screens that someone sees before they've signed in.
 import messages
+import ./language { LanguageLink }
 
 table Say  | text: Literal? {
   app_name | `Papers for the Next Trip`
@@ -14,6 +15,7 @@ pub view Doorway(children: view()) {
       <div class="stack">
         <h1>{say(:app_name)}</h1>
         <p>{say(:lead)}</p>
+        <div><LanguageLink/></div>
       </div>
       children()
     </main>

@@ -6,6 +6,7 @@ import router
 import widgets/dialog
 import widgets/toasts
 import ../../src/account
+import ./language { LanguageLink }
 import ./sign_in { SignInAgain }
 
 table Say       | text: Literal? {
@@ -48,7 +49,10 @@ pub view Shell(children: view()) in Layout {
         <span class="wide-only">{@name}</span>
       </a>
     </header>
-    <main class="flow">children()</main>
+    <main class="flow">
+      children()
+      <div class="language screen-only"><LanguageLink/></div>
+    </main>
   </div>
   <dialog.ConfirmDialog/>
   <toasts.ToastList/>
