@@ -23,7 +23,7 @@ h3 { font-size: 1.1rem }
 .language { margin-top: 2rem; text-align: center }
 .account-link { display: flex; align-items: center; gap: 0.5rem; margin-inline-start: auto; color: inherit; text-decoration: none }
 
-main section { border-top: 0 }
+main section { padding-top: 0; border-top: 0 }
 .columns { --column-width: 22rem }
 .card.stack { gap: 0.75rem }
 .card > .list:last-child > li:last-child { padding-bottom: 0 }
@@ -31,6 +31,7 @@ main section { border-top: 0 }
 .cards > * { align-content: start }
 .paper-label { display: grid; overflow-wrap: anywhere }
 .wraps { flex-wrap: wrap }
+.wraps > form { flex: 1 1 18rem }
 .as-typed { white-space: pre-line; overflow-wrap: anywhere }
 footer > .apart { margin-inline-end: auto }
 

@@ -9,7 +9,9 @@
   list-style: none;
 }
 
+form { margin-top: 0.75rem }
 li { position: relative; margin: 0 }
+li > * { margin: 0 }
 
 li::before {
   content: "";

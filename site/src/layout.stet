@@ -17,6 +17,7 @@ table Say       | text: Literal? {
   desk          | `Desk`
   families      | `Families`
   requests      | `Requests`
+  your_requests | `Your requests`
 }
 
 Say is translated
@@ -43,7 +44,7 @@ pub view Shell(children: view()) in Layout {
   <div class="shell">
     <header>
       <a class="brand" href="/"><Icon name={icons.mountain_snow}/>{say(:app_name)}</a>
-      if @is_teacher { <TeacherNav/> }
+      if @is_teacher { <TeacherNav/> } else { <ParentNav/> }
       <a class="account-link" href="/account" aria-label={say(:your_account)}>
         <Avatar name={@name}/>
         <span class="wide-only">{@name}</span>
@@ -73,6 +74,14 @@ view TeacherNav() {
     </a>
     <a href="/families" aria-current={if @section is "families" | "people" { "page" }}>
       <Icon name={icons.users}/>{say(:families)}
+    </a>
+  </nav>
+}
+
+view ParentNav() {
+  <nav>
+    <a href="/" aria-current={if router.segments().is_empty() { "page" }}>
+      <Icon name={icons.files}/>{say(:your_requests)}
     </a>
   </nav>
 }

@@ -71,7 +71,7 @@ view InvitationForm(gives_roles: Bool) {
         }
       </select>
     </label>
-    if gives_roles { <small class="muted">{say(:role_hint)}</small> }
+    if gives_roles { <p class="muted">{say(:role_hint)}</p> }
     <button class="primary">{say(:invite)}</button>
   </form>
 }
