@@ -33,6 +33,7 @@ test "a head teacher invites a teacher, demotes them, and disables them" with sc
     expect ann.send(Server.people.list()).size == 2
     office.click("Change ann@example.com")
     office.click(role(:menuitemradio, "Parent"))
+    office.click("Change the role")
     expect ann.send(Server.people.list()) fails e and e.kind is :forbidden
     office.click("Change ann@example.com")
     office.click("Disable")

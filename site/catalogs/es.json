@@ -141,6 +141,8 @@
   "site/src/people_screen.Say.disable: Disable": "Desactivar",
   "site/src/people_screen.Say.disabled: Disabled": "Desactivada",
   "site/src/people_screen.Say.enable: Enable": "Activar",
+  "site/src/people_screen.Say.give_role: Change the role": "Cambiar el rol",
+  "site/src/people_screen.Say.give_role_question: Change the role of {name} to “{role}”?": "¿Cambiar el rol de {name} a «{role}»?",
   "site/src/people_screen.Say.head_teacher: Head teacher": "Dirección",
   "site/src/people_screen.Say.invite: Invite": "Invitar",
   "site/src/people_screen.Say.invite_someone: Invite someone": "Invitar a alguien",

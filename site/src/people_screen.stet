@@ -1,6 +1,7 @@
 // The teachers' list of accounts. For a parent the query is refused, and they get the error page.
 import icons { Icon }
 import messages
+import widgets/dialog
 import widgets/menus
 import ../../src/account
 import ../../src/people { Person }
@@ -8,24 +9,26 @@ import ../../src/roles { Role }
 import ./form_parts { Field }
 import ./layout { Shell }
 
-table Say             | text: Literal? {
-  title               | `Accounts and invitations`
-  accounts            | `Accounts`
-  parent              | `Parent`
-  teacher             | `Teacher`
-  head_teacher        | `Head teacher`
-  invited             | `Invited`
-  disabled            | `Disabled`
-  change(email: Text) | `Change {email}`
-  enable              | `Enable`
-  disable             | `Disable`
-  withdraw            | `Withdraw the invitation`
-  invite_someone      | `Invite someone`
-  their_name          | `Their name`
-  their_email         | `Their email`
-  their_role          | `Their role`
-  role_hint           | `A teacher sees every family's requests. A head teacher can also demote or disable any other.`
-  invite              | `Invite`
+table Say                                    | text: Literal? {
+  title                                      | `Accounts and invitations`
+  accounts                                   | `Accounts`
+  parent                                     | `Parent`
+  teacher                                    | `Teacher`
+  head_teacher                               | `Head teacher`
+  invited                                    | `Invited`
+  disabled                                   | `Disabled`
+  change(email: Text)                        | `Change {email}`
+  enable                                     | `Enable`
+  disable                                    | `Disable`
+  withdraw                                   | `Withdraw the invitation`
+  invite_someone                             | `Invite someone`
+  their_name                                 | `Their name`
+  their_email                                | `Their email`
+  their_role                                 | `Their role`
+  role_hint                                  | `A teacher sees every family's requests. A head teacher can also demote or disable any other.`
+  invite                                     | `Invite`
+  give_role_question(name: Text, role: Text) | `Change the role of {name} to “{role}”?`
+  give_role                                  | `Change the role`
 }
 
 Say is translated
@@ -88,13 +91,18 @@ view PersonRow(person: Person, gives_roles: Bool) {
 }
 
 view PersonMenu(person: Person, gives_roles: Bool) {
+  fn give(role: Role) {
+    if role == person.role { return }
+    question = say(:give_role_question(person.name, role_name(role)))
+    if await dialog.confirm(question, say(:role_hint), accept: say(:give_role)) {
+      await Server.people.set_role(person.id, role)
+    }
+  }
+
   <menus.Menu class="ghost icon" aria-label={say(:change(person.email))}>
     view label() { <Icon name={icons.ellipsis}/> }
     for role in Role.all if gives_roles {
-      <menus.RadioItem
-        checked={role == person.role}
-        on.click={await Server.people.set_role(person.id, role)}
-      >
+      <menus.RadioItem checked={role == person.role} on.click={await give(role)}>
         {role_name(role)}
       </menus.RadioItem>
     }
