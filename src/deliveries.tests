@@ -59,6 +59,11 @@ test "nobody is told to renew while the teacher is away, and what was left gets 
     expect desk.texts(css("#overlooked strong")) == ["Inti"]
     desk.click("Mark as delivered")
     expect desk.is_visible("Handed in: 2 requests")
+    desk.click("Inti")
+    expect desk.texts(css(".history p"))[2..] == [
+      "It wasn't handed in on the trip of March 2, 2027.",
+      "It was handed in at the district office on March 2, 2027.",
+    ]
     desk.click("Trips")
     expect desk.texts(css("#made strong, #made .badge")) == ["Tuesday, March 2, 2027", "2 requests"]
   })

@@ -39,3 +39,22 @@ test "another family can't read a history or write in it" {
     expect juan.send(Server.history.write(id, "Hello")) fails e and e.kind is :not_found
   })
 }
+
+test "erasing one request's history leaves the others'" {
+  var db = State {}
+  entry = paperwork.Entry {
+    day: village.march(1),
+    author_id: "rosa",
+    is_by_teacher: false,
+    event: :asked,
+  }
+
+  for request_id in ["killa", "inti"] {
+    for place in 0..3 {
+      db.history.insert((request_id, place), Private("quispe", entry))
+    }
+  }
+
+  erase(edit db, "killa")
+  expect db.history.size() == 3 and db.history.count_under("inti") == 3
+}

@@ -108,6 +108,8 @@ test "a paper runs out at midnight in the village, on a page that was left open"
     tab = quispe.parent.open_tab("/")
     wait(19h)
     expect tab.is_visible("Waiting for a trip to be planned")
+    _ = plan_trip(teacher, 5)
+    expect becomes_true(5s, () => tab.is_visible("Receipt: expires on March 1, 2027."))
     wait(1h + 1m)
     expect tab.is_visible("Receipt: expired on March 1, 2027.")
   })
@@ -134,6 +136,15 @@ test "an empty desk says how to begin" {
     tab = head_teacher().open_tab("/")
     expect tab.has_text(css("#unplaced"), "Add the school's families and plan a trip")
     expect tab.is_visible("No trip is planned yet.") and tab.count(css(".alert")) == 0
+  })
+}
+
+test "today's trip is still to come" {
+  play(() => {
+    teacher = head_teacher()
+    _ = plan_trip(teacher, 1)
+    tab = teacher.open_tab("/")
+    expect tab.texts(css("article p")) == ["No requests · today"] and tab.count(css(".alert")) == 0
   })
 }
 

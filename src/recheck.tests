@@ -119,3 +119,23 @@ test "a trip isn't moved by a parent, onto another trip, or into the past" {
       and e.message == "That day has already passed."
   })
 }
+
+test "a family is told when a new trip works for it" {
+  play(() => {
+    Scene { teacher, rosa, .. } = set_up()
+    _ = plan_trip(teacher, 15)
+    sisa = copy rosa.send(Server.requests.list())[2]
+    expect rosa.send(Server.history.of(sisa.id)).last()?.event == :rechecked(march(15))
+  })
+}
+
+test "a request that's held either way is only affected if it has other papers to renew" {
+  play(() => {
+    teacher = head_teacher()
+    (id, trip) =
+      (ask(teacher, village.add_family(teacher, "Quispe"), "Killa"), plan_trip(teacher, 10))
+    set_papers(teacher, id, [paper("Card", 1, 5), paper("Receipt", 1, 15)])
+    expect teacher.send(Server.trips.move(seen_trip(teacher, trip), march(15))) == 0
+    expect teacher.send(Server.trips.move(seen_trip(teacher, trip), march(16))) == 1
+  })
+}

@@ -81,6 +81,18 @@ test "a parent is refused whatever they aren't offered" {
   })
 }
 
+test "a request isn't withdrawn or deleted from a screen that's out of date" {
+  play(() => {
+    teacher = head_teacher()
+    id = ask(teacher, village.add_family(teacher, "Quispe"), "Killa")
+    as_it_was = seen_by(teacher, id)
+    set_papers(teacher, id, [paper("Photo", 1)])
+    expect teacher.send(Server.requests.withdraw(as_it_was)) fails e
+      and e.code == "changed_elsewhere"
+    expect teacher.send(Server.requests.delete(as_it_was)) fails e and e.code == "changed_elsewhere"
+  })
+}
+
 test "a list of papers that makes no sense is refused" {
   play(() => {
     teacher = head_teacher()
