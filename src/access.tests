@@ -3,13 +3,13 @@ import server/access_test { Customer }
 import server/scenarios { TestClient, anonymous, wait }
 import server/two_worlds
 import ./account { joined, signed_in }
-import ./main { play }
-import ./people { invited }
-import ./village { ask, head_teacher, paper, plan_trip, seen_by, set_papers, with_parent }
-import ./requests
-import ./trips
 import ./deliveries
 import ./families
+import ./main { play }
+import ./people { invited }
+import ./requests
+import ./trips
+import ./village { ask, head_teacher, paper, plan_trip, seen_by, set_papers, with_parent }
 
 // This fails if a user can see or change what's another's, or use what's only for staff. It finds
 // each export by itself.

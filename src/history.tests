@@ -1,8 +1,7 @@
-import calls { Seen }
 import test_tabs { css }
-import server/scenarios { becomes_true, wait }
+import server/scenarios { wait }
 import ./main { play }
-import ./village { ask, head_teacher, paper, seen_by, set_papers, with_parent }
+import ./village { ask, head_teacher, paper, set_papers, with_parent }
 
 with scenarios
 

@@ -1,7 +1,6 @@
-import calls { Seen }
 import tasks
 import test_tabs { css }
-import server/scenarios { TestClient, becomes_true, kill, start }
+import server/scenarios { TestClient, becomes_true }
 import ./main { play }
 import ./requests
 import ./trips

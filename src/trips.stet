@@ -3,7 +3,7 @@ import calls { Seen }
 import time { Date }
 import server/backend { Now, Staff, Tx }
 import ../share/outlook { Schedule }
-import ./access { Viewer }
+import ./access
 import ./recheck { Effect }
 import ./requests { Request }
 import ./state { State }

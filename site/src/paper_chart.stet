@@ -6,7 +6,7 @@ import messages
 import time { Date }
 import ../../share/outlook { Schedule }
 import ../../share/papers { Paper, can_go }
-import ./day_scale { DayScale }
+import ./day_scale
 import ./paper_list { PaperLabel }
 
 table Say              | text: Literal? {

@@ -4,7 +4,7 @@ import icons { Icon }
 import locale
 import messages
 import ../../src/requests { Request }
-import ../../src/trips { Load }
+import ../../src/trips
 import ./layout { Shell }
 import ./paper_list { PaperLabel }
 import ./request_forms { kind_name }
