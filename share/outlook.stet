@@ -32,6 +32,11 @@ pub fn while_open(listed: [Paper], asked_on: Date, schedule: Schedule) -> Outloo
     :delivered(_) | :withdrawn => false
   }
 
+  claim if result is :held(holdup) {
+    planner.names_enough(holdup, listed, schedule.trips, schedule.today)
+      and planner.names_no_more(holdup, listed, schedule.trips, schedule.today)
+  }
+
   if listed.is_empty() { return :unlisted }
 
   // The teacher may be days from a signal. Until they're back, a family mustn't be told to renew a

@@ -52,22 +52,33 @@ pub spec fn has_no_trip(papers: [Paper], trips: [Date], today: Date) -> Bool {
   }
 }
 
-fn find_holdup(papers: [Paper], trips: [Date], today: Date) -> Holdup {
-  // Seeing to the papers that are named is enough, since the rest are good on that day.
-  claim every paper in papers {
-    result.to_renew.has(paper) or result.undated.has(paper) or is_accepted(paper, result.aim())
-  }
+// Seeing to the papers that are named is enough, since the rest are good on the day that's aimed
+// for.
+pub spec fn names_enough(holdup: Holdup, papers: [Paper], trips: [Date], today: Date) -> Bool {
+  today <= holdup.aim()
+    and (holdup.trip is none or trips.has(holdup.aim()))
+    and every paper in papers {
+      holdup.to_renew.has(paper) or holdup.undated.has(paper) or is_accepted(paper, holdup.aim())
+    }
+}
 
-  // Nobody renews a paper for nothing. It's no good on any trip that the others are ready for.
-  claim every day in trips {
-    if today <= day and are_ready(papers, day) {
-      result.trip is some(first)
-        and first <= day
-        and every paper in result.to_renew { not is_accepted(paper, day) }
+// Nobody renews a paper for nothing. It expires before every trip that the papers are ready for, or
+// if there's no such trip, before any day on which they're all ready.
+pub spec fn names_no_more(holdup: Holdup, papers: [Paper], trips: [Date], today: Date) -> Bool {
+  every day: Date {
+    if today <= day and are_ready(papers, day) and (trips.has(day) or holdup.trip is none) {
+      every paper in holdup.to_renew { paper.expires_on is some(last) and last < day }
     }
   }
+}
 
-  claim if result.trip is some(day) { trips.has(day) and today <= day }
+fn find_holdup(papers: [Paper], trips: [Date], today: Date) -> Holdup {
+  claim names_enough(result, papers, trips, today) and names_no_more(result, papers, trips, today)
+
+  // It aims for the first trip that the papers are ready for.
+  claim every day in trips {
+    if today <= day and are_ready(papers, day) { result.trip is some(first) and first <= day }
+  }
 
   ready_on = all_ready_on(papers, today)
   trip = trips.filter(day => ready_on <= day).min()
