@@ -58,6 +58,12 @@ fn keeps_history(before: State, after: State) -> Bool {
   })
 }
 
+fn leaves_no_history(before: State, after: State) -> Bool {
+  after.requests.all_changes(before.requests, (id, _, now) => {
+    now is not none or after.history.count_under(id) == 0
+  })
+}
+
 fn signs_history(before: State, after: State, user_id: Str, is_teacher: Bool) -> Bool {
   own_family = before.parents.get(user_id)
   after.history.all_changes(before.history, (key, _, now) => {

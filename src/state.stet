@@ -80,7 +80,8 @@ pub State is saved_state.Stored {
   keeps_jobs = true
   staff_role = Role.teacher.rank()
 
-  // These are checked after every change, and `stet prove` shows that no mutation breaks one.
+  // These are checked after every change. For all but the last, `stet prove` also shows that no
+  // mutation can break them.
   fn rules(before: State, after: State, edit tx: saved_state.Tx) {
     // A new table won't compile until it's listed here, so that it isn't left without a rule.
     State { names: _, families: _, parents: _, trips: _, requests: _, history: _ } = after
@@ -135,6 +136,8 @@ pub State is saved_state.Stored {
       signs_history(before, after, tx.user_id, is_teacher),
     )
     proved require kept_signed
+
+    tx.guard_rule("a deleted request's history goes with it", leaves_no_history(before, after))
   }
 
   // These are proved too, and a release also tests them on the rows that it starts with.

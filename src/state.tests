@@ -166,3 +166,7 @@ test "a request is delivered with valid papers, on a trip that was made" {
   spoiled = Request { ..delivered, papers: [paper("Photo", 1), bad_paper] }
   expect not is_allowed("teacher", db => put(edit db, "open", spoiled))
 }
+
+test "a deleted request's history goes with it" {
+  expect not is_allowed("teacher", db => db.requests.remove("open"))
+}
