@@ -26,7 +26,7 @@ Each has the answer that the app goes by today.
 - Planning, moving or canceling a trip rechecks every request that's still open, and leaves the delivered ones alone.
 - A request is delivered only on a trip that has been made, and on whose day all of its papers were valid.
 - A trip isn't recorded as made before its day. Once it's recorded, it never changes.
-- A delivered or withdrawn request doesn't change, unless a teacher reopens it.
+- A delivered or withdrawn request isn't edited unless a teacher reopens it, though it still takes messages.
 - A request never moves to another family, and a family that has requests or parents isn't removed.
 - A request's history is never rewritten, and nobody writes in it under another's name.
 
