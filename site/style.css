@@ -31,7 +31,7 @@ main section { padding-top: 0; border-top: 0 }
 .cards > * { align-content: start }
 .paper-label { display: grid; overflow-wrap: anywhere }
 .wraps { flex-wrap: wrap }
-.wraps > form { flex: 1 1 18rem }
+.wraps > * { flex: 1 1 18rem }
 .as-typed { white-space: pre-line; overflow-wrap: anywhere }
 footer > .apart { margin-inline-end: auto }
 
