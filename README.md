@@ -16,8 +16,8 @@ That needs Node 22.15 or later. Open http://127.0.0.1:8081, and sign in with tho
 ## What's proved
 
 For any papers, trips and date (share/):
-- A request is proposed only for a trip on which every one of its papers is ready and unexpired. That's the first such trip from today on, and a request is held back only if there's none.
-- A request that's held back always has a reason: a paper to renew, a paper with no date, or no trip. The papers that aren't named are valid on the day that it's aiming for. One that's named for renewal expires before every trip that the dated papers are ready for.
+- A request is proposed only for a trip on which every one of its papers is ready and unexpired. That's the first such trip from today on, and a request is held back only if there's none. The exception is one whose papers were valid on a past trip that the teacher has yet to record, which may wait for that instead.
+- Once its papers are listed, a request that's held back always has a reason: a paper to renew, a paper with no date, or no trip. The papers that aren't named are valid on the day that it's aiming for. One that's named for renewal expires before every trip that the dated papers are ready for.
 
 For every mutation (src/state.stet):
 - A request is delivered only on a trip that was made, and on whose day all of its papers were valid. A trip isn't recorded before its day, and then never changes.
@@ -32,7 +32,7 @@ About privacy (src/access.stet):
 ## What's only tested
 
 - That the planner is given the right trips and the village's date, and so that moving a trip rechecks every open request. No proposal is saved, and each is worked out afresh when it's read.
-- That a family learns nothing of another's requests from a count, a refusal or any other reply.
+- That each query asks that function as the person who is signed in, and that a family learns nothing of another's requests from a count, a refusal or any other reply.
 - That the mutations accept what they should, the preview of a move, and what's written in a history. That a deleted request's history goes with it is checked on every change.
 - Everything on the page, including the days on which it says that a new trip would work.
 - Screens that are out of date, people acting at once, lost replies, crashes and restarts.
