@@ -24,17 +24,11 @@ pub fn Outlook.trip(self) -> Date? {
 pub data Schedule { today: Date, trips: List<Date> }
 
 pub fn while_open(listed: [Paper], asked_on: Date, schedule: Schedule) -> Outlook {
-  claim match result {
-    :proposed(day) => planner.is_first_trip(day, listed, schedule.trips, schedule.today)
-    :held(_) => listed.size > 0 and planner.has_no_trip(listed, schedule.trips, schedule.today)
-    :unconfirmed(day) => schedule.trips.has(day) and day < schedule.today and can_go(listed, day)
-    :unlisted => listed.size == 0
-    :delivered(_) | :withdrawn => false
-  }
+  claim is_right(result, listed, asked_on, schedule)
 
-  claim if result is :held(holdup) {
-    planner.names_enough(holdup, listed, schedule.trips, schedule.today)
-      and planner.names_no_more(holdup, listed, schedule.trips, schedule.today)
+  // Nobody is told to renew a paper, or to expect another trip, if it may have been handed in.
+  claim every day in schedule.trips {
+    if asked_on <= day < schedule.today and can_go(listed, day) { result is :unconfirmed(_) }
   }
 
   if listed.is_empty() { return :unlisted }
@@ -48,6 +42,29 @@ pub fn while_open(listed: [Paper], asked_on: Date, schedule: Schedule) -> Outloo
   match planner.plan(listed, schedule.trips, schedule.today) {
     :proposed(day) => :proposed(day)
     :held(holdup) => :held(holdup)
+  }
+}
+
+// Whether this is where an open request with these papers stands.
+pub spec fn is_right(told: Outlook, listed: [Paper], asked_on: Date, schedule: Schedule) -> Bool {
+  Schedule { today, trips } = schedule
+  match told {
+    :unlisted => listed.size == 0
+    :unconfirmed(day) => day < today and planner.is_first_trip(day, listed, trips, asked_on)
+    :proposed(day) => has_no_past_trip(listed, asked_on, schedule)
+      and planner.is_first_trip(day, listed, trips, today)
+    :held(holdup) => listed.size > 0
+      and has_no_past_trip(listed, asked_on, schedule)
+      and planner.has_no_trip(listed, trips, today)
+      and planner.names_enough(holdup, listed, trips, today)
+      and planner.names_no_more(holdup, listed, trips, today)
+    :delivered(_) | :withdrawn => false
+  }
+}
+
+spec fn has_no_past_trip(listed: [Paper], asked_on: Date, schedule: Schedule) -> Bool {
+  every day in schedule.trips {
+    if asked_on <= day < schedule.today { not can_go(listed, day) }
   }
 }
 

@@ -1,8 +1,8 @@
 type Day = Int where 1 <= it <= 12
 
-fn on(day: Int) -> Date { Date.of(2027, 3, day) else panic("March has no such day") }
+pub fn on(day: Int) -> Date { Date.of(2027, 3, day) else panic("March has no such day") }
 
-fn paper(name: papers.PaperName, ready: Int?, expires: Int? = none) -> Paper {
+pub fn paper(name: papers.PaperName, ready: Int?, expires: Int? = none) -> Paper {
   Paper {
     id: 0,
     name,
