@@ -56,8 +56,7 @@ pub spec fn is_right(told: Outlook, listed: [Paper], asked_on: Date, schedule: S
     :held(holdup) => listed.size > 0
       and has_no_past_trip(listed, asked_on, schedule)
       and planner.has_no_trip(listed, trips, today)
-      and planner.names_enough(holdup, listed, trips, today)
-      and planner.names_no_more(holdup, listed, trips, today)
+      and planner.explains(holdup, listed, trips, today)
     :delivered(_) | :withdrawn => false
   }
 }

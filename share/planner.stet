@@ -52,9 +52,36 @@ pub spec fn has_no_trip(papers: [Paper], trips: [Date], today: Date) -> Bool {
   }
 }
 
+// Whether all that a family is told about a held request is true.
+pub spec fn explains(holdup: Holdup, papers: [Paper], trips: [Date], today: Date) -> Bool {
+  aims_soonest(holdup, papers, trips, today)
+    and names_truly(holdup, papers)
+    and names_enough(holdup, papers, trips, today)
+    and names_no_more(holdup, papers, trips, today)
+}
+
+// It has the first day from today on that the dated papers are ready for, and the first such trip.
+spec fn aims_soonest(holdup: Holdup, papers: [Paper], trips: [Date], today: Date) -> Bool {
+  every day: Date {
+    (holdup.ready_on <= day) == (today <= day and are_ready(papers, day))
+  }
+    and holdup.ready_on <= holdup.aim()
+    and every day in trips {
+      if holdup.ready_on <= day { holdup.trip is some(first) and first <= day }
+    }
+}
+
+// A family is told to wait for just those of its papers that have no ready date, and to renew just
+// those that won't last.
+spec fn names_truly(holdup: Holdup, papers: [Paper]) -> Bool {
+  holdup.undated == papers.filter(paper => paper.ready_on is none)
+    and holdup.to_renew
+      == papers.filter(paper => paper.expires_on is some(last) and last < holdup.aim())
+}
+
 // Seeing to the papers that are named is enough, since the rest are good on the day that's aimed
 // for.
-pub spec fn names_enough(holdup: Holdup, papers: [Paper], trips: [Date], today: Date) -> Bool {
+spec fn names_enough(holdup: Holdup, papers: [Paper], trips: [Date], today: Date) -> Bool {
   today <= holdup.aim()
     and (holdup.trip is none or trips.has(holdup.aim()))
     and every paper in papers {
@@ -64,7 +91,7 @@ pub spec fn names_enough(holdup: Holdup, papers: [Paper], trips: [Date], today: 
 
 // Nobody renews a paper for nothing. It expires before every trip that the papers are ready for, or
 // if there's no such trip, before any day on which they're all ready.
-pub spec fn names_no_more(holdup: Holdup, papers: [Paper], trips: [Date], today: Date) -> Bool {
+spec fn names_no_more(holdup: Holdup, papers: [Paper], trips: [Date], today: Date) -> Bool {
   every day: Date {
     if today <= day and are_ready(papers, day) and (trips.has(day) or holdup.trip is none) {
       every paper in holdup.to_renew { paper.expires_on is some(last) and last < day }
@@ -73,7 +100,10 @@ pub spec fn names_no_more(holdup: Holdup, papers: [Paper], trips: [Date], today:
 }
 
 fn find_holdup(papers: [Paper], trips: [Date], today: Date) -> Holdup {
-  claim names_enough(result, papers, trips, today) and names_no_more(result, papers, trips, today)
+  claim explains(result, papers, trips, today)
+
+  // Nobody is sent after a paper that the office would take as it is.
+  claim every paper in result.undated + result.to_renew { not is_accepted(paper, result.aim()) }
 
   // It aims for the first trip that the papers are ready for.
   claim every day in trips {

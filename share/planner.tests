@@ -47,6 +47,18 @@ test "a paper with no ready date holds the request, and is named" {
     == :held(Holdup { ready_on: on(2), trip: on(10), to_renew: [], undated: [photo] })
 }
 
+test "a paper that will be ready later isn't named as having no date" {
+  photo = paper("Photo", none)
+  expect plan([paper("Letter", 8), photo], [on(5), on(10)], on(2))
+    == :held(Holdup { ready_on: on(8), trip: on(10), to_renew: [], undated: [photo] })
+}
+
+test "a paper with no ready date may need renewing too" {
+  card = paper("Health card", none, 9)
+  expect plan([card], [on(10)], on(2))
+    == :held(Holdup { ready_on: on(2), trip: on(10), to_renew: [card], undated: [card] })
+}
+
 test "a paper that never expires is good on the calendar's last day" {
   last = Date.of(9999, 12, 31) else never
   expect plan([paper("Photo", 1)], [last], on(1)) == :proposed(last)
