@@ -140,7 +140,30 @@ fn all_ready_on(papers: [Paper], today: Date) -> Date {
   latest
 }
 
-// The last day on which none of these papers has expired, or none if they never do.
-pub fn last_good_day(papers: [Paper]) -> Date? {
-  papers.filter_map(paper => paper.expires_on).min()
+// The days on which a new trip would work with the papers as they are.
+pub data Window { first: Date, last: Date }
+
+// Returns none if no day would work, or if there's no hurry because no paper expires.
+pub fn window(papers: [Paper], today: Date) -> Window? {
+  claim match result {
+    some(days) => days.first <= days.last and every day: Date {
+      (days.first <= day <= days.last) == (today <= day and can_go(papers, day))
+    }
+    none => every paper in papers { paper.expires_on is none }
+      or every day: Date { day < today or not can_go(papers, day) }
+  }
+
+  if papers.any(paper => paper.ready_on is none) { return none }
+  (first, last) = (all_ready_on(papers, today), try last_good_day(papers))
+  if first <= last { Window { first, last } } else { none }
 }
+
+// The teacher never plans a journey by the window, only to find that the request is still held.
+pub proof fn trip_in_window_works(papers: [Paper], trips: [Date], today: Date, day: Date) {
+  require trips.has(day) and window(papers, today) is some(days) and days.first <= day <= days.last
+
+  claim plan(papers, trips, today) is :proposed(chosen) and chosen <= day
+}
+
+// The last day on which none of these papers has expired, or none if they never do.
+fn last_good_day(papers: [Paper]) -> Date? { papers.filter_map(paper => paper.expires_on).min() }

@@ -69,6 +69,20 @@ test "the papers are good together until the first of them expires" {
   expect last_good_day([paper("B", 1)]) is none
 }
 
+test "a new trip would work from when the last paper is ready until the first one expires" {
+  papers = [paper("Letter", 2, 20), paper("Photo", 12), paper("Health card", 1, 15)]
+  expect window(papers, on(1)) == Window { first: on(12), last: on(15) }
+  expect window(papers, on(15)) == Window { first: on(15), last: on(15) }
+  expect window(papers, on(16)) is none
+}
+
+test "no days are suggested for papers that are undated, never valid together or never expire" {
+  other = each(paper("Photo", none), paper("Photo", 16))
+  expect window([paper("Health card", 1, 15), other], on(1)) is none
+  expect window([paper("Photo", 1)], on(1)) is none
+  expect window([], on(1)) is none
+}
+
 test "it agrees with going through the calendar a day at a time" (
   spans: List<(Day, Day?)>,
   trips: List<Day>,

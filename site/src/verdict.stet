@@ -5,7 +5,7 @@ import messages
 import time { Date }
 import ../../share/outlook { Outlook }
 import ../../share/papers { Paper }
-import ../../share/planner { Holdup }
+import ../../share/planner { Holdup, Window }
 
 table Say                         | text: Literal? {
   to_list                         | `Papers not listed`
@@ -105,8 +105,7 @@ fn reasons(holdup: Holdup, listed: [Paper], today: Date) -> List<Text> {
     say(if holdup.trip is some(day) { :first_chance(day) } else { :no_trip(holdup.ready_on) })
   )
 
-  first = holdup.ready_on
-  if holdup.undated.is_empty() and planner.last_good_day(listed) is some(last) and first <= last {
+  if planner.window(listed, today) is some(Window { first, last }) {
     sentences.push(say(if first == last { :one_day(first) } else { :window(first, last) }))
   }
 
