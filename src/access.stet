@@ -5,7 +5,7 @@ import server/backend { Staff, User }
 import server/private_rows { Private }
 import ./paperwork { Entry, Request, Stage }
 import ./roles
-import ./state { Family, State }
+import ./state { Family, State, contents }
 
 // A teacher, or a parent in one family. Only this module can make one, so a query can't ask as
 // someone else.
@@ -53,7 +53,13 @@ pub fn family(db: State, reader: Viewer, id: Str) -> Family {
 // A request that has been taken out of its private row.
 pub data Opened { id: Text, family_id: Text, request: Request }
 
+pub spec fn Opened.is_saved_in(self, db: State) -> Bool {
+  db.requests.row(@id)?.owner == @family_id and contents(db.requests.row(@id)) == @request
+}
+
 fn find_request(db: State, reader: Viewer, id: Str) -> Opened? {
+  claim if result is some(found) { found.id == id and found.is_saved_in(db) }
+
   stored = try db.requests.get(id)
   Opened { id, family_id: stored.owner, request: try open(reader, stored) }
 }
@@ -65,6 +71,8 @@ pub fn request(db: State, reader: Viewer, id: Str) -> Opened {
 
 // All the requests that the reader may see, oldest first.
 pub fn requests(db: State, reader: Viewer) -> List<Opened> {
+  claim every found in result { found.is_saved_in(db) }
+
   ids = if not reader.is_teacher and reader.family_id is some(family_id) {
     db.requests.all_with_key(it => it.family, family_id).keys()
   } else {

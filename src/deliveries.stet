@@ -57,6 +57,8 @@ fn settle(
 // The open requests that could have gone on a trip, in case one was overlooked as that was
 // recorded.
 export query overlooked(staff: Staff, db: State, now: Now, trip_id: Text) -> List<Request> {
+  claim if succeeds { requests.are_current(result, db, now) }
+
   day = trips.find(db, trip_id).day
   every_request = requests.all_shown(db, access.teacher(staff), timetable.schedule(db, now))
   every_request.filter(it => it.outlook.is_open() and could_have_gone(it.papers, it.asked_on, day))

@@ -4,7 +4,7 @@ import server/backend { Now, User }
 import ../share/outlook { Schedule }
 import ./access
 import ./history { Unanswered }
-import ./requests { Request }
+import ./requests { Request, are_current }
 import ./state { State }
 import ./timetable
 import ./trips { Load }
@@ -21,6 +21,14 @@ pub data Desk {
 pub type Home = newcomer | parent(Household) | teacher(Desk)
 
 export query mine(user: User, db: State, now: Now) -> Home {
+  claim if succeeds and result is :parent(household) {
+    household.schedule == timetable.schedule(db, now) and are_current(household.requests, db, now)
+  }
+
+  claim if succeeds and result is :teacher(desk) {
+    are_current(desk.open, db, now) and every load in desk.planned { load.is_current(db, now) }
+  }
+
   viewer = access.find_viewer(db, user) else return :newcomer
   schedule = timetable.schedule(db, now)
   visible = requests.all_shown(db, viewer, schedule)

@@ -4,12 +4,12 @@ import time { Date }
 import server/backend { Now, Staff, Tx, User }
 import server/private_rows { Private }
 import ../share/outlook { Outlook, Schedule }
-import ../share/papers { Paper }
+import ../share/papers { Paper, is_accepted }
 import ./access { Action, Opened, Viewer }
 import ./calendar
 import ./history
 import ./paperwork { Details, Event }
-import ./state { State }
+import ./state { State, contents }
 import ./timetable
 
 // A request as it's shown. `actions` has what this person may do with it now.
@@ -25,6 +25,10 @@ pub data Request {
 }
 
 pub fn shown(db: State, viewer: Viewer, found: Opened, planned: Schedule) -> Request {
+  claim if succeeds and found.is_saved_in(db) {
+    result.id == found.id and is_current(result, db, planned)
+  }
+
   family = access.family(db, viewer, found.family_id)
   Request {
     id: found.id,
@@ -38,22 +42,49 @@ pub fn shown(db: State, viewer: Viewer, found: Opened, planned: Schedule) -> Req
   }
 }
 
+// Whether this is a request as it's saved, with the outlook that these trips give it.
+pub spec fn is_current(sent: Request, db: State, planned: Schedule) -> Bool {
+  contents(db.requests.row(sent.id)) is some(saved)
+    and (sent.details, sent.asked_on, sent.papers) == (saved.details, saved.asked_on, saved.papers)
+    and timetable.is_right(sent.outlook, db, saved, planned)
+}
+
+// A reply goes by the trips as they're saved at that moment, which is how a move rechecks it.
+pub spec fn are_current(sent: [Request], db: State, now: Moment) -> Bool {
+  every request in sent { is_current(request, db, timetable.schedule(db, now)) }
+}
+
 // Gives a teacher every request, and a parent their family's. The oldest comes first.
 pub fn all_shown(db: State, viewer: Viewer, planned: Schedule) -> List<Request> {
+  claim if succeeds {
+    every sent in result { is_current(sent, db, planned) }
+  }
+
   access.requests(db, viewer).map(found => shown(db, viewer, found, planned))
 }
 
 export query list(user: User, db: State, now: Now) -> List<Request> {
+  claim if succeeds { are_current(result, db, now) }
+
   all_shown(db, access.viewer(db, user), timetable.schedule(db, now))
 }
 
 export query one(user: User, db: State, now: Now, id: Text) -> Request {
+  claim if succeeds { result.id == id and are_current([result], db, now) }
+
+  // Nobody expects a trip that has been moved or canceled, or one that their papers won't do for.
+  claim if succeeds and result.outlook is :proposed(day) {
+    timetable.is_planned(db, day) and every paper in result.papers { is_accepted(paper, day) }
+  }
+
   viewer = access.viewer(db, user)
   shown(db, viewer, access.request(db, viewer, id), timetable.schedule(db, now))
 }
 
 // All that a family is told about the trips.
 export query schedule(user: User, db: State, now: Now) -> Schedule {
+  claim if succeeds { result == timetable.schedule(db, now) }
+
   _ = access.viewer(db, user)
   timetable.schedule(db, now)
 }

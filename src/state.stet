@@ -63,6 +63,12 @@ pub fn State.is_family_in_use(self, id: Str) -> Bool {
   @parents.count_by(it => it.family, id) > 0 or @requests.count_by(it => it.family, id) > 0
 }
 
+// What's in a private row. Only claims can use this.
+pub spec fn contents<T: Copy + Owned>(row: Private<T>?) -> T? {
+  stored = try row
+  stored.read(private_rows.read_as(stored.owner))
+}
+
 pub const database = saved_state.Database<State>.new()
 
 // Users sign in with an email address that they've shown is theirs. Their session is in a cookie.

@@ -1,19 +1,40 @@
 // Sets the saved requests against the saved trips.
+import time { Date }
 import ../share/outlook { Outlook, Schedule }
 import ./calendar
 import ./paperwork { Request }
 import ./state { State }
 
 pub fn schedule(db: State, now: Moment) -> Schedule {
+  claim result.today == calendar.today(now)
+  claim every day: Date { result.trips.has(day) == is_planned(db, day) }
+  claim every i in 1..result.trips.size { result.trips[i - 1] <= result.trips[i] }
+
   planned = db.trips.all().values().filter(trip => not trip.is_made)
   Schedule { today: calendar.today(now), trips: planned.map(trip => trip.day).sorted() }
 }
 
+// Whether a trip is saved for that day, and hasn't been recorded as made.
+pub spec fn is_planned(db: State, day: Date) -> Bool {
+  any (_, trip) in db.trips.entries() { trip.day == day and not trip.is_made }
+}
+
 pub fn outlook_of(db: State, request: Request, planned: Schedule) -> Outlook {
+  claim is_right(result, db, request, planned)
+
   match request.stage {
     :open => outlook.while_open(request.papers, request.asked_on, planned)
     :delivered(trip_id) =>
       :delivered(db.trips.get(trip_id)?.day else panic("a trip that was made is kept"))
     :withdrawn => :withdrawn
+  }
+}
+
+// Whether this is where the request stands. The planned trips only matter while it's open.
+pub spec fn is_right(told: Outlook, db: State, request: Request, planned: Schedule) -> Bool {
+  match request.stage {
+    :open => outlook.is_right(told, request.papers, request.asked_on, planned)
+    :delivered(trip_id) => told is :delivered(day) and db.trips.row(trip_id)?.day == day
+    :withdrawn => told is :withdrawn
   }
 }

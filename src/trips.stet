@@ -26,16 +26,31 @@ pub fn Load.new(trip: Trip, every_request: [Request]) -> Load {
   Load { trip, requests: every_request.filter(request => request.outlook.trip() == trip.day) }
 }
 
+pub spec fn Load.is_current(self, db: State, now: Moment) -> Bool {
+  requests.are_current(@requests, db, now)
+    and every request in @requests { request.outlook.trip() == @trip.day }
+}
+
 // Gives the earliest trip first.
 pub fn loads(db: State, every_request: [Request]) -> List<Load> {
+  claim every load in result {
+    every request in load.requests {
+      every_request.has(request) and request.outlook.trip() == load.trip.day
+    }
+  }
+
   db.trips.all_by(it => it.day).map(row => Load(Trip(row.key(), row.value()), every_request))
 }
 
 export query list(staff: Staff, db: State, now: Now) -> List<Load> {
+  claim if succeeds { every load in result { load.is_current(db, now) } }
+
   loads(db, requests.all_shown(db, access.teacher(staff), timetable.schedule(db, now)))
 }
 
 export query one(staff: Staff, db: State, now: Now, id: Text) -> Load {
+  claim if succeeds { result.is_current(db, now) }
+
   Load(find(db, id), requests.all_shown(db, access.teacher(staff), timetable.schedule(db, now)))
 }
 
