@@ -39,6 +39,10 @@ pub fn open<T>(reader: Viewer, stored: Private<T>) -> read T? {
   stored.read(private_rows.read_as(stored.owner))
 }
 
+pub spec fn Viewer.may_see(self, db: State, request_id: Text) -> Bool {
+  db.requests.row(request_id) is some(row) and (@is_teacher or @family_id == row.owner)
+}
+
 // Another family gets the same answer as one that doesn't exist.
 pub fn family(db: State, reader: Viewer, id: Str) -> Family {
   if db.families.get(id) is some(stored)
@@ -58,6 +62,7 @@ pub spec fn Opened.is_saved_in(self, db: State) -> Bool {
 }
 
 fn find_request(db: State, reader: Viewer, id: Str) -> Opened? {
+  claim (result is not none) == reader.may_see(db, id)
   claim if result is some(found) { found.id == id and found.is_saved_in(db) }
 
   stored = try db.requests.get(id)
@@ -71,19 +76,43 @@ pub fn request(db: State, reader: Viewer, id: Str) -> Opened {
 
 // All the requests that the reader may see, oldest first.
 pub fn requests(db: State, reader: Viewer) -> List<Opened> {
-  claim every found in result { found.is_saved_in(db) }
-
-  ids = if not reader.is_teacher and reader.family_id is some(family_id) {
-    db.requests.all_with_key(it => it.family, family_id).keys()
-  } else {
-    db.requests.all().keys()
+  claim every found in result { found.is_saved_in(db) and reader.may_see(db, found.id) }
+  claim every id: Text {
+    if reader.may_see(db, id) {
+      any found in result { found.id == id }
+    }
   }
 
-  ids.filter_map(id => find_request(db, reader, id))
+  request_ids(db, reader).filter_map(id => find_request(db, reader, id))
+}
+
+// This and `history_rows` open nothing. They're public so that privacy.stet can compare two walks.
+pub fn request_ids(db: State, reader: Viewer) -> List<Text> {
+  claim every id: Text { result.has(id) == reader.may_see(db, id) }
+  claim every id in result { reader.may_see(db, id) }
+  claim result.strictly_sorted((a, b) => a < b)
+
+  if reader.is_teacher { return db.requests.all().keys() }
+  family_id = reader.family_id else return []
+  db.requests.all_with_key(it => it.family, family_id).keys()
 }
 
 pub fn history(db: State, reader: Viewer, request_id: Str) -> List<Entry> {
-  db.history.all().under(request_id).values().filter_map(stored => copy open(reader, stored))
+  history_rows(db, request_id).filter_map(((_, stored)) => copy open(reader, stored))
+}
+
+pub fn history_rows(db: State, request_id: Str) -> List<((Text, Int), Private<Entry>)> {
+  claim every (key, row) in result {
+    key.0 == request_id and identical(db.history.row(key), some(row))
+  }
+
+  claim every key: (Text, Int) {
+    if key.0 == request_id and db.history.row(key) is not none { result.map(row => row.0).has(key) }
+  }
+
+  claim result.map(row => row.0).strictly_sorted((a, b) => a < b)
+
+  db.history.all().under(request_id).to_list()
 }
 
 pub type Action = correct | list_papers | deliver | withdraw | reopen | delete

@@ -21,8 +21,18 @@ pub data Desk {
 pub type Home = newcomer | parent(Household) | teacher(Desk)
 
 export query mine(user: User, db: State, now: Now) -> Home {
+  claim if succeeds {
+    match result {
+      :newcomer => user.role < 1 and db.parents.row(user.id) is none
+      :parent(household) => user.role < 1 and db.parents.row(user.id) == household.id
+      :teacher(_) => user.role >= 1
+    }
+  }
+
   claim if succeeds and result is :parent(household) {
-    household.schedule == timetable.schedule(db, now) and are_current(household.requests, db, now)
+    household.schedule == timetable.schedule(db, now)
+      and are_current(household.requests, db, now)
+      and requests.are_just_theirs(household.requests, db, user)
   }
 
   claim if succeeds and result is :teacher(desk) {

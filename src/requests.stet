@@ -54,17 +54,52 @@ pub spec fn are_current(sent: [Request], db: State, now: Moment) -> Bool {
   every request in sent { is_current(request, db, timetable.schedule(db, now)) }
 }
 
+// Whether these are all of the user's family's requests and no others. A teacher has everyone's.
+pub spec fn are_just_theirs(sent: [Request], db: State, user: User) -> Bool {
+  every id: Text {
+    is_theirs =
+      db.requests.row(id) is some(row) and (user.role >= 1 or db.parents.row(user.id) == row.owner)
+    is_theirs == any request in sent { request.id == id }
+  }
+}
+
 // Gives a teacher every request, and a parent their family's. The oldest comes first.
 pub fn all_shown(db: State, viewer: Viewer, planned: Schedule) -> List<Request> {
   claim if succeeds {
-    every sent in result { is_current(sent, db, planned) }
+    every sent in result {
+      is_current(sent, db, planned) and viewer.may_see(db, sent.id)
+    }
+  }
+
+  claim if succeeds {
+    every id: Text {
+      if viewer.may_see(db, id) {
+        any sent in result { sent.id == id }
+      }
+    }
+  }
+
+  // It's made from each request alone, which privacy.stet relies on.
+  spec opened = access.requests(db, viewer)
+  claim if succeeds {
+    result.size == opened.size and every i, sent in result {
+      shown(db, viewer, opened[i], planned) returns it and identical(it, sent)
+    }
+  }
+
+  claim if fails calls.CallError(refusal) {
+    any found in opened {
+      shown(db, viewer, found, planned) fails calls.CallError(it) and identical(it, refusal)
+    }
   }
 
   access.requests(db, viewer).map(found => shown(db, viewer, found, planned))
 }
 
 export query list(user: User, db: State, now: Now) -> List<Request> {
-  claim if succeeds { are_current(result, db, now) }
+  claim if succeeds {
+    are_current(result, db, now) and are_just_theirs(result, db, user)
+  }
 
   all_shown(db, access.viewer(db, user), timetable.schedule(db, now))
 }

@@ -43,7 +43,9 @@ pub fn loads(db: State, every_request: [Request]) -> List<Load> {
 }
 
 export query list(staff: Staff, db: State, now: Now) -> List<Load> {
-  claim if succeeds { every load in result { load.is_current(db, now) } }
+  claim if succeeds {
+    every load in result { load.is_current(db, now) }
+  }
 
   loads(db, requests.all_shown(db, access.teacher(staff), timetable.schedule(db, now)))
 }

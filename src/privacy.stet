@@ -1,0 +1,146 @@
+// Proves that a parent can't learn anything about another family from a reply or a refusal. Each
+// function here calls an export on two States that differ only in other families, and claims that
+// the answers are the same. Nothing runs them. Add one for each new export that a parent can call.
+import calls
+import server/backend { Now, User }
+import ../share/outlook { Schedule }
+import ./access { history_rows, request_ids }
+import ./history
+import ./home
+import ./requests
+import ./state { State }
+import ./timetable
+
+// The trips and the accounts' names are the same in both. Any other family may have any parents,
+// requests and histories, or not exist. For someone who isn't in a family, that's every family.
+pub spec fn differ_only_in_others(a: State, b: State, user: User) -> Bool {
+  user.role < 1
+    and identical(a.trips, b.trips)
+    and identical(a.names, b.names)
+    and a.parents.row(user.id) == b.parents.row(user.id)
+    and if a.parents.row(user.id) is some(own) { agree_on_family(a, b, own) }
+}
+
+spec fn agree_on_family(a: State, b: State, own: Text) -> Bool {
+  identical(a.families.row(own), b.families.row(own))
+    and every id: Text {
+      if a.requests.row(id)?.owner == own or b.requests.row(id)?.owner == own {
+        identical(a.requests.row(id), b.requests.row(id))
+      }
+    }
+    and every key: (Text, Int) {
+      if a.requests.row(key.0)?.owner == own { identical(a.history.row(key), b.history.row(key)) }
+    }
+}
+
+type Answer<T, E> = sent(T) | refused(E)
+
+fn answer<T, E>(call: fn() -> T fails E) -> Answer<T, E> {
+  :sent(call() catch refusal { return :refused(refusal) })
+}
+
+// ## Queries
+
+pub fn home_hides_others(a: State, b: State, user: User, now: Now) -> ProofOnly<Bool>
+    fails nothing {
+  proved require differ_only_in_others(a, b, user)
+  claim result
+
+  shows_the_same_requests(a, b, user, timetable.schedule(a, now))
+  in_a = answer(() => home.mine(user, a, now))
+  in_b = answer(() => home.mine(user, b, now))
+  proof_only(identical(in_a, in_b))
+}
+
+pub fn list_hides_others(a: State, b: State, user: User, now: Now) -> ProofOnly<Bool>
+    fails nothing {
+  proved require differ_only_in_others(a, b, user)
+  claim result
+
+  shows_the_same_requests(a, b, user, timetable.schedule(a, now))
+  in_a = answer(() => requests.list(user, a, now))
+  in_b = answer(() => requests.list(user, b, now))
+  proof_only(identical(in_a, in_b))
+}
+
+pub fn request_hides_others(a: State, b: State, user: User, now: Now, id: Text) -> ProofOnly<Bool>
+    fails nothing {
+  proved require differ_only_in_others(a, b, user)
+  claim result
+
+  in_a = answer(() => requests.one(user, a, now, id))
+  in_b = answer(() => requests.one(user, b, now, id))
+  proof_only(identical(in_a, in_b))
+}
+
+pub fn schedule_hides_others(a: State, b: State, user: User, now: Now) -> ProofOnly<Bool>
+    fails nothing {
+  proved require differ_only_in_others(a, b, user)
+  claim result
+
+  in_a = answer(() => requests.schedule(user, a, now))
+  in_b = answer(() => requests.schedule(user, b, now))
+  proof_only(identical(in_a, in_b))
+}
+
+pub fn history_hides_others(a: State, b: State, user: User, id: Text) -> ProofOnly<Bool>
+    fails nothing {
+  proved require differ_only_in_others(a, b, user)
+  claim result
+
+  if a.parents.get(user.id) is some(own) and a.requests.get(id)?.owner == own {
+    proof finds_the_same_history(a, b, own, id)
+  }
+
+  in_a = answer(() => history.of(user, a, id))
+  in_b = answer(() => history.of(user, b, id))
+  proof_only(identical(in_a, in_b))
+}
+
+// ## Lemmas
+
+// This isn't a `proof fn`, so that its callers know that these calls return.
+fn shows_the_same_requests(a: State, b: State, user: User, planned: Schedule) {
+  proved require differ_only_in_others(a, b, user)
+  claim if access.find_viewer(a, user) is some(viewer) {
+    identical(all_shown(a, viewer, planned), all_shown(b, viewer, planned))
+  }
+
+  viewer = access.find_viewer(a, user) else return
+  proof finds_the_same_requests(a, b, user)
+  (opened_in_a, opened_in_b) = (access.requests(a, viewer), access.requests(b, viewer))
+  prove identical(opened_in_a, opened_in_b)
+  (in_a, in_b) = (all_shown(a, viewer, planned), all_shown(b, viewer, planned))
+  prove if in_a is :sent(first) and in_b is :sent(second) { identical(first, second) }
+  prove (in_a is :sent(_)) == (in_b is :sent(_))
+}
+
+fn all_shown(
+  db: State,
+  viewer: access.Viewer,
+  planned: Schedule,
+) -> Answer<List<requests.Request>, calls.CallError> {
+  answer(() => requests.all_shown(db, viewer, planned))
+}
+
+// A walk gives its keys in order, so two that find the same keys give the same list.
+proof fn finds_the_same_requests(a: State, b: State, user: User) {
+  require differ_only_in_others(a, b, user)
+  claim if access.find_viewer(a, user) is some(viewer) {
+    identical(request_ids(a, viewer), request_ids(b, viewer))
+  }
+
+  if access.find_viewer(a, user) is some(viewer) {
+    same_members_sorted(request_ids(a, viewer), request_ids(b, viewer), (p, q) => p < q)
+  }
+}
+
+proof fn finds_the_same_history(a: State, b: State, own: Text, id: Text) {
+  require agree_on_family(a, b, own) and a.requests.row(id)?.owner == own
+  claim identical(history_rows(a, id), history_rows(b, id))
+
+  (in_a, in_b) = (history_rows(a, id).map(row => row.0), history_rows(b, id).map(row => row.0))
+  prove every key in in_a { in_b.has(key) }
+  prove every key in in_b { in_a.has(key) }
+  same_members_sorted(in_a, in_b, (p, q) => p < q)
+}
