@@ -1,13 +1,14 @@
 // Proves that a parent can't learn anything about another family from a reply or a refusal. Each
 // function here calls an export on two States that differ only in other families, and claims that
 // the answers are the same. Nothing runs them. Add one for each new export that a parent can call.
-import calls
-import server/backend { Now, User }
+import calls { Edit, Seen }
+import server/backend { Now, Tx, User }
 import ../share/outlook { Schedule }
 import ./access { history_rows, request_ids }
 import ./history
 import ./home
-import ./requests
+import ./paperwork { Details, MessageText }
+import ./requests { Request }
 import ./state { State }
 import ./timetable
 
@@ -97,6 +98,89 @@ pub fn history_hides_others(a: State, b: State, user: User, id: Text) -> ProofOn
   proof_only(identical(in_a, in_b))
 }
 
+// ## Mutations
+// The States still differ only in other families afterward, so nothing of theirs has been copied to
+// where a later query would show it.
+
+pub fn asking_hides_others(
+  edit a: State,
+  edit b: State,
+  user: User,
+  tx: Tx,
+  family_id: Text,
+  details: Details,
+) -> ProofOnly<Bool> fails nothing {
+  proved require differ_only_in_others(a, b, user)
+  claim result
+
+  var tx_a = copy tx, tx_b = copy tx
+  in_a = answer(() => requests.ask(user, edit a, edit tx_a, family_id, details))
+  in_b = answer(() => requests.ask(user, edit b, edit tx_b, family_id, details))
+
+  // A new id has no history, but a proof starts from any rows at all.
+  spec is_new = if in_a is :sent(id) {
+    (old a).history.count_in(:under(id)) == 0 and (old b).history.count_in(:under(id)) == 0
+  }
+
+  proof_only(identical(in_a, in_b) and if is_new { differ_only_in_others(a, b, user) })
+}
+
+pub fn correcting_hides_others(
+  edit a: State,
+  edit b: State,
+  user: User,
+  tx: Tx,
+  id: Text,
+  typed: Edit<Details>,
+) -> ProofOnly<Bool> fails nothing {
+  proved require differ_only_in_others(a, b, user)
+  claim result
+  claim differ_only_in_others(a, b, user)
+
+  counts_the_same_entries(a, b, user, id)
+  var tx_a = copy tx, tx_b = copy tx
+  in_a = answer(() => requests.correct(user, edit a, edit tx_a, id, typed))
+  in_b = answer(() => requests.correct(user, edit b, edit tx_b, id, typed))
+  proof_only(identical(in_a, in_b))
+}
+
+pub fn withdrawing_hides_others(
+  edit a: State,
+  edit b: State,
+  user: User,
+  tx: Tx,
+  seen: Seen<Request>,
+) -> ProofOnly<Bool> fails nothing {
+  proved require differ_only_in_others(a, b, user)
+  claim result
+  claim differ_only_in_others(a, b, user)
+
+  counts_the_same_entries(a, b, user, seen.value.id)
+  var tx_a = copy tx, tx_b = copy tx
+  in_a = answer(() => requests.withdraw(user, edit a, edit tx_a, seen))
+  in_b = answer(() => requests.withdraw(user, edit b, edit tx_b, seen))
+  proof_only(identical(in_a, in_b))
+}
+
+pub fn writing_hides_others(
+  edit a: State,
+  edit b: State,
+  user: User,
+  tx: Tx,
+  id: Text,
+  text: MessageText,
+) -> ProofOnly<Bool> fails nothing {
+  proved require differ_only_in_others(a, b, user)
+  claim result
+  claim differ_only_in_others(a, b, user)
+
+  counts_the_same_entries(a, b, user, id)
+  var tx_a = copy tx, tx_b = copy tx
+  in_a = answer(() => history.write(user, edit a, edit tx_a, id, text))
+  in_b = answer(() => history.write(user, edit b, edit tx_b, id, text))
+  proof_only(identical(in_a, in_b))
+}
+
 // ## Lemmas
 
 // This isn't a `proof fn`, so that its callers know that these calls return.
@@ -119,7 +203,7 @@ fn all_shown(
   db: State,
   viewer: access.Viewer,
   planned: Schedule,
-) -> Answer<List<requests.Request>, calls.CallError> {
+) -> Answer<List<Request>, calls.CallError> {
   answer(() => requests.all_shown(db, viewer, planned))
 }
 
@@ -143,4 +227,19 @@ proof fn finds_the_same_history(a: State, b: State, own: Text, id: Text) {
   prove every key in in_a { in_b.has(key) }
   prove every key in in_b { in_a.has(key) }
   same_members_sorted(in_a, in_b, (p, q) => p < q)
+}
+
+// A new entry takes the same place in both.
+fn counts_the_same_entries(a: State, b: State, user: User, id: Text) {
+  proved require differ_only_in_others(a, b, user)
+  claim if a.parents.row(user.id) is some(own) and a.requests.row(id)?.owner == own {
+    a.history.count_in(:under(id)) == b.history.count_in(:under(id))
+  }
+
+  if a.parents.get(user.id) is some(own) and a.requests.get(id)?.owner == own {
+    (in_a, in_b) = (a.history.keys_in(:under(id)), b.history.keys_in(:under(id)))
+    prove every key in in_a { in_b.has(key) }
+    prove every key in in_b { in_a.has(key) }
+    proof same_members_sorted(in_a, in_b, (p, q) => p < q)
+  }
 }
