@@ -40,84 +40,97 @@ fn put(edit db: State, id: Str, request: Request) {
 
 fn family(id: Str) -> Private<Family> { Private(id, Family { name: id, contact: "" }) }
 
-// Returns whether the rules let this person make this edit to the sample, on March 15.
-fn is_allowed(user_id: Str, make_edit: fn(edit State)) -> Bool {
+// Returns the rule that stops this person from making this edit to the sample, on March 15.
+fn broken_rule(user_id: Str, make_edit: fn(edit State)) -> Text? {
   role: Role = if user_id == "teacher" { :teacher } else { :parent }
   before = sample_state()
   var after = copy before
   var tx = saved_state.fake_tx(user_id, march(15).start_of_day() + 12h, role.rank())
   make_edit(edit after)
   saved_state.run_rules(before, after, edit tx)
-  tx.broken_rule is none
+  tx.broken_rule.map(rule => "{rule.text()}")
+}
+
+fn is_allowed(user_id: Str, make_edit: fn(edit State)) -> Bool {
+  broken_rule(user_id, make_edit) is none
+}
+
+// This names the rule, so that a test can't pass because another one happened to refuse its edit.
+fn breaks(rule: Str, user_id: Str, make_edit: fn(edit State)) -> Bool {
+  broken_rule(user_id, make_edit) == rule
 }
 
 test "only a teacher sets another's name" {
+  rule = "only a teacher sets another's name"
   expect is_allowed(each("rosa", "teacher"), db => db.names.put("rosa", "Rosa"))
-  expect not is_allowed("juan", db => db.names.put("rosa", "Rosa"))
+  expect breaks(rule, "juan", db => db.names.put("rosa", "Rosa"))
 }
 
 test "only a teacher changes the trips" {
+  rule = "only a teacher changes the families and the trips"
   expect is_allowed("teacher", db => db.trips.put("planned", Trip { day: march(21) }))
-  expect not is_allowed("rosa", db => db.trips.put(each("planned", "new"), Trip { day: march(21) }))
-  expect not is_allowed("rosa", db => db.trips.remove("planned"))
+  expect breaks(rule, "rosa", db => db.trips.put(each("planned", "new"), Trip { day: march(21) }))
+  expect breaks(rule, "rosa", db => db.trips.remove("planned"))
 }
 
 test "only a teacher changes the families" {
+  rule = "only a teacher changes the families and the trips"
   expect is_allowed("teacher", db => db.parents.put("juan", "quispe"))
-  expect not is_allowed(each("juan", "rosa"), db => db.parents.put("juan", "quispe"))
-  expect not is_allowed("rosa", db => db.families.put("new", family("new")))
+  expect breaks(rule, each("juan", "rosa"), db => db.parents.put("juan", "quispe"))
+  expect breaks(rule, "rosa", db => db.families.put("new", family("new")))
 }
 
 test "every parent and request has a family" {
-  expect not is_allowed(
-    "teacher",
-    db => db.requests.put("new", Private("unknown", unlisted("Inti"))),
-  )
-  expect not is_allowed("teacher", db => {
+  rule = "every parent and request has a family"
+  expect breaks(rule, "teacher", db => db.requests.put("new", Private("unknown", unlisted("Inti"))))
+  expect breaks(rule, "teacher", db => {
     db.parents.remove("rosa")
     db.families.remove("quispe")
   })
 
   expect is_allowed("teacher", db => db.families.remove("condori"))
-  expect not is_allowed("teacher", db => db.families.remove("mamani"))
-  expect not is_allowed("teacher", db => db.parents.put("juan", "unknown"))
+  expect breaks(rule, "teacher", db => db.families.remove("mamani"))
+  expect breaks(rule, "teacher", db => db.parents.put("juan", "unknown"))
 }
 
 test "a parent only asks, corrects or withdraws for their own family" {
+  rule = "a parent only asks, corrects or withdraws for their own family"
   expect is_allowed("rosa", db => put(edit db, each("new", "unlisted"), unlisted("Inti")))
   expect is_allowed("rosa", db => put(edit db, "open", transfer(:withdrawn)))
-  expect not is_allowed("juan", db => put(edit db, each("new", "unlisted"), unlisted("Inti")))
-  expect not is_allowed("juan", db => put(edit db, "open", transfer(:withdrawn)))
-  expect not is_allowed(
+  expect breaks(rule, "juan", db => put(edit db, each("new", "unlisted"), unlisted("Inti")))
+  expect breaks(rule, "juan", db => put(edit db, "open", transfer(:withdrawn)))
+  expect breaks(
+    rule,
     "rosa",
     db => put(edit db, each("new", "unlisted", "withdrawn"), transfer(:open)),
   )
-  expect not is_allowed("rosa", db => put(edit db, "open", transfer(:open, "Inti")))
-  expect not is_allowed("rosa", db => put(edit db, "open", transfer(:delivered("made"))))
-  expect not is_allowed("rosa", db => db.requests.remove("open"))
+  expect breaks(rule, "rosa", db => put(edit db, "open", transfer(:open, "Inti")))
+  expect breaks(rule, "rosa", db => put(edit db, "open", transfer(:delivered("made"))))
+  expect breaks(rule, "rosa", db => db.requests.remove("open"))
 }
 
 test "a request never moves to another family" {
-  expect not is_allowed(
-    "teacher",
-    db => db.requests.put("open", Private("mamani", transfer(:open))),
-  )
+  rule = "a request never moves to another family"
+  expect breaks(rule, "teacher", db => db.requests.put("open", Private("mamani", transfer(:open))))
 }
 
 test "a closed request doesn't change until it's reopened" {
+  rule = "a closed request doesn't change until it's reopened"
   expect is_allowed("teacher", db => put(edit db, each("delivered", "withdrawn"), transfer(:open)))
   expect is_allowed("teacher", db => db.requests.remove("withdrawn"))
-  expect not is_allowed("teacher", db => db.requests.remove("delivered"))
-  expect not is_allowed("teacher", db => put(edit db, "delivered", transfer(:withdrawn)))
-  expect not is_allowed("teacher", db => put(edit db, "withdrawn", transfer(:withdrawn, "Inti")))
+  expect breaks(rule, "teacher", db => db.requests.remove("delivered"))
+  expect breaks(rule, "teacher", db => put(edit db, "delivered", transfer(:withdrawn)))
+  expect breaks(rule, "teacher", db => put(edit db, "withdrawn", transfer(:withdrawn, "Inti")))
 }
 
 test "a request's history is never rewritten" {
-  expect not is_allowed(
+  rule = "a request's history is never rewritten"
+  expect breaks(
+    rule,
     "teacher",
     db => db.history.put(("open", 0), entry("quispe", "teacher", true)),
   )
-  expect not is_allowed(each("teacher", "rosa"), db => db.history.remove(("open", 0)))
+  expect breaks(rule, each("teacher", "rosa"), db => db.history.remove(("open", 0)))
   expect is_allowed("teacher", db => {
     db.history.remove(("open", 0))
     db.requests.remove("open")
@@ -125,48 +138,51 @@ test "a request's history is never rewritten" {
 }
 
 test "only its family and teachers write in a history, as themselves" {
+  rule = "only its family and teachers write in a history, as themselves"
   expect is_allowed("rosa", db => db.history.put(("open", 1), entry("quispe", "rosa")))
-  expect not is_allowed("rosa", db => db.history.put(("open", 1), entry("quispe", "juan")))
-  expect not is_allowed("rosa", db => db.history.put(("open", 1), entry("quispe", "rosa", true)))
-  expect not is_allowed(
+  expect breaks(rule, "rosa", db => db.history.put(("open", 1), entry("quispe", "juan")))
+  expect breaks(rule, "rosa", db => db.history.put(("open", 1), entry("quispe", "rosa", true)))
+  expect breaks(
+    rule,
     "juan",
     db => db.history.put(("open", 1), entry(each("quispe", "mamani"), "juan")),
   )
 }
 
 test "a trip is recorded once its day has come, and for good" {
+  rule = "a trip is recorded once its day has come, and for good"
   expect is_allowed("teacher", db => db.trips.put("planned", Trip {
     day: march(15),
     is_made: true,
   }))
 
-  expect not is_allowed("teacher", db => db.trips.put("planned", Trip {
+  expect breaks(rule, "teacher", db => db.trips.put("planned", Trip {
     day: march(16),
     is_made: true,
   }))
 
-  expect not is_allowed("teacher", db => db.trips.put("made", Trip {
-    day: march(9),
-    is_made: true,
-  }))
+  expect breaks(rule, "teacher", db => db.trips.put("made", Trip { day: march(9), is_made: true }))
 
-  expect not is_allowed("teacher", db => db.trips.remove("made"))
+  expect breaks(rule, "teacher", db => db.trips.remove("made"))
 }
 
 test "a request is delivered with valid papers, on a trip that was made" {
+  rule = "a request is delivered with valid papers, on a trip that was made"
   delivered = transfer(:delivered("made"))
   expect is_allowed("teacher", db => put(edit db, "open", delivered))
-  expect not is_allowed(
+  expect breaks(
+    rule,
     "teacher",
     db => put(edit db, "open", transfer(:delivered(each("planned", "unknown")))),
   )
-  expect not is_allowed("teacher", db => put(edit db, "open", Request { ..delivered, papers: [] }))
+  expect breaks(rule, "teacher", db => put(edit db, "open", Request { ..delivered, papers: [] }))
 
   bad_paper = each(paper("Expired", 1, 9), paper("Late", 11), paper("Undated", none))
   spoiled = Request { ..delivered, papers: [paper("Photo", 1), bad_paper] }
-  expect not is_allowed("teacher", db => put(edit db, "open", spoiled))
+  expect breaks(rule, "teacher", db => put(edit db, "open", spoiled))
 }
 
 test "a deleted request's history goes with it" {
-  expect not is_allowed("teacher", db => db.requests.remove("open"))
+  rule = "a deleted request's history goes with it"
+  expect breaks(rule, "teacher", db => db.requests.remove("open"))
 }
