@@ -102,6 +102,13 @@ pub fn history_hides_others(a: State, b: State, user: User, id: Text) -> ProofOn
 // The States still differ only in other families afterward, so nothing of theirs has been copied to
 // where a later query would show it.
 
+fn answer_in<T, E>(tx: Tx, call: fn(edit Tx) -> T fails E) -> Answer<T, E> {
+  var own_tx = copy tx
+
+  // allow(lost-edit): both calls start from the same Tx, and neither is saved.
+  :sent(call(edit own_tx) catch refusal { return :refused(refusal) })
+}
+
 pub fn asking_hides_others(
   edit a: State,
   edit b: State,
@@ -113,9 +120,8 @@ pub fn asking_hides_others(
   proved require differ_only_in_others(a, b, user)
   claim result
 
-  var tx_a = copy tx, tx_b = copy tx
-  in_a = answer(() => requests.ask(user, edit a, edit tx_a, family_id, details))
-  in_b = answer(() => requests.ask(user, edit b, edit tx_b, family_id, details))
+  in_a = answer_in(tx, (edit own_tx) => requests.ask(user, edit a, edit own_tx, family_id, details))
+  in_b = answer_in(tx, (edit own_tx) => requests.ask(user, edit b, edit own_tx, family_id, details))
 
   // A new id has no history, but a proof starts from any rows at all.
   spec is_new = if in_a is :sent(id) {
@@ -138,9 +144,8 @@ pub fn correcting_hides_others(
   claim differ_only_in_others(a, b, user)
 
   counts_the_same_entries(a, b, user, id)
-  var tx_a = copy tx, tx_b = copy tx
-  in_a = answer(() => requests.correct(user, edit a, edit tx_a, id, typed))
-  in_b = answer(() => requests.correct(user, edit b, edit tx_b, id, typed))
+  in_a = answer_in(tx, (edit own_tx) => requests.correct(user, edit a, edit own_tx, id, typed))
+  in_b = answer_in(tx, (edit own_tx) => requests.correct(user, edit b, edit own_tx, id, typed))
   proof_only(identical(in_a, in_b))
 }
 
@@ -156,9 +161,8 @@ pub fn withdrawing_hides_others(
   claim differ_only_in_others(a, b, user)
 
   counts_the_same_entries(a, b, user, seen.value.id)
-  var tx_a = copy tx, tx_b = copy tx
-  in_a = answer(() => requests.withdraw(user, edit a, edit tx_a, seen))
-  in_b = answer(() => requests.withdraw(user, edit b, edit tx_b, seen))
+  in_a = answer_in(tx, (edit own_tx) => requests.withdraw(user, edit a, edit own_tx, seen))
+  in_b = answer_in(tx, (edit own_tx) => requests.withdraw(user, edit b, edit own_tx, seen))
   proof_only(identical(in_a, in_b))
 }
 
@@ -175,9 +179,8 @@ pub fn writing_hides_others(
   claim differ_only_in_others(a, b, user)
 
   counts_the_same_entries(a, b, user, id)
-  var tx_a = copy tx, tx_b = copy tx
-  in_a = answer(() => history.write(user, edit a, edit tx_a, id, text))
-  in_b = answer(() => history.write(user, edit b, edit tx_b, id, text))
+  in_a = answer_in(tx, (edit own_tx) => history.write(user, edit a, edit own_tx, id, text))
+  in_b = answer_in(tx, (edit own_tx) => history.write(user, edit b, edit own_tx, id, text))
   proof_only(identical(in_a, in_b))
 }
 
