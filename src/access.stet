@@ -58,7 +58,8 @@ pub fn family(db: State, reader: Viewer, id: Str) -> Family {
 pub data Opened { id: Text, family_id: Text, request: Request }
 
 pub spec fn Opened.is_saved_in(self, db: State) -> Bool {
-  db.requests.row(@id)?.owner == @family_id and contents(db.requests.row(@id)) == @request
+  db.requests.row(@id)?.owner == @family_id
+    and identical(contents(db.requests.row(@id)), some(@request))
 }
 
 fn find_request(db: State, reader: Viewer, id: Str) -> Opened? {
@@ -71,6 +72,9 @@ fn find_request(db: State, reader: Viewer, id: Str) -> Opened? {
 
 // Another family's request gets the same answer as one that doesn't exist.
 pub fn request(db: State, reader: Viewer, id: Str) -> Opened {
+  claim succeeds == reader.may_see(db, id)
+  claim if succeeds { result.id == id and result.is_saved_in(db) }
+
   find_request(db, reader, id) else fail calls.not_found("That request can't be found.")
 }
 
@@ -119,13 +123,33 @@ pub type Action = correct | list_papers | deliver | withdraw | reopen | delete
 
 // Returns the request if the reader may do this to it, and otherwise tells them why not.
 pub fn request_to(db: State, reader: Viewer, id: Str, action: Action) -> Opened {
+  claim if succeeds {
+    result.id == id
+      and result.is_saved_in(db)
+      and reader.may_see(db, id)
+      and reader.may(action, result.request)
+  }
+
   found = request(db, reader, id)
   if refusal(reader, found.request, action) is some(reason) { fail calls.forbidden(reason) }
   found
 }
 
+// What NOTES.md lets each person do to a request that they can see.
+pub spec fn Viewer.may(self, action: Action, saved: Request) -> Bool {
+  match action {
+    :correct => saved.stage is :open and (@is_teacher or saved.papers.size == 0)
+    :withdraw => saved.stage is :open
+    :list_papers | :deliver => @is_teacher and saved.stage is :open
+    :reopen => @is_teacher and saved.stage is not :open
+    :delete => @is_teacher and saved.stage is not :delivered(_)
+  }
+}
+
 // The page is sent these answers too, so it only offers what the server would allow.
 pub fn refusal(reader: Viewer, saved: Request, action: Action) -> Str? {
+  claim (result is none) == reader.may(action, saved)
+
   refusals(action, saved.stage, reader.is_teacher, has_papers: not saved.papers.is_empty())
 }
 

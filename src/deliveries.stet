@@ -1,13 +1,12 @@
 // Recording a trip once it's been made, with the requests that were handed in.
 import calls { Seen }
 import server/backend { Now, Staff, Tx }
-import server/private_rows
 import ../share/outlook { could_have_gone }
-import ../share/papers { can_go }
 import ./access { Viewer }
 import ./history
+import ./paperwork
 import ./requests { Request }
-import ./state { State }
+import ./state { State, contents }
 import ./timetable
 import ./trips { Load, Trip }
 
@@ -19,6 +18,8 @@ export mutation record(
   seen: Seen<Load>,
   handed_in: Set<Text>,
 ) {
+  claim if succeeds { only_delivers(old db, db, tx, seen.value.trip) }
+
   (viewer, schedule) = (access.teacher(staff), timetable.schedule(db, tx.now))
   trip = trips.still_planned(db, Seen.of(seen.value.trip))
   if trip.day > schedule.today {
@@ -40,11 +41,10 @@ fn settle(
   carried: [Text],
   handed_in: Set<Text>,
 ) {
+  claim if succeeds { only_delivers(old db, db, tx, trip) }
+
   for request_id in carried {
-    invariant history.has_only_signed_additions(old db, db, tx)
-    invariant every id: Text {
-      identical(db.requests.row(id), (old db).requests.row(id)) or is_delivery(old db, db, id, trip)
-    }
+    invariant only_delivers(old db, db, tx, trip)
 
     if handed_in.has(request_id) {
       deliver(edit db, tx, viewer, request_id, trip)
@@ -71,6 +71,10 @@ export mutation add_overlooked(
   trip_id: Text,
   seen: Seen<Request>,
 ) {
+  claim if succeeds {
+    trips.find(old db, trip_id) returns trip and only_delivers(old db, db, tx, trip)
+  }
+
   (viewer, trip) = (access.teacher(staff), trips.find(db, trip_id))
   if not trip.is_made { fail calls.invalid("Record the trip first.") }
   found = requests.decided_on(db, viewer, tx.now, seen, :deliver)
@@ -78,6 +82,8 @@ export mutation add_overlooked(
 }
 
 fn deliver(edit db: State, tx: Tx, viewer: Viewer, request_id: Str, trip: Trip) {
+  claim if succeeds { only_delivers(old db, db, tx, trip) }
+
   var found = access.request_to(db, viewer, request_id, :deliver)
   if not could_have_gone(found.request.papers, found.request.asked_on, trip.day) {
     fail calls.invalid("That request and its papers weren't all ready and valid on the trip's day.")
@@ -87,13 +93,21 @@ fn deliver(edit db: State, tx: Tx, viewer: Viewer, request_id: Str, trip: Trip) 
   requests.save(edit db, tx, found, :delivered(trip.day))
 }
 
+spec fn only_delivers(before: State, after: State, tx: Tx, trip: Trip) -> Bool {
+  history.has_only_signed_additions(before, after, tx) and every id: Text {
+    identical(after.requests.row(id), before.requests.row(id))
+      or is_delivery(before, after, id, trip)
+  }
+}
+
 // Whether this request went from being open to being delivered on this trip, with valid papers.
 spec fn is_delivery(before: State, after: State, id: Text, trip: Trip) -> Bool {
-  before.requests.row(id) is some(was)
-    and after.requests.row(id) is some(now)
-    and was.owner == now.owner
-    and was.read(private_rows.read_as(was.owner))?.stage == :open
-    and now.read(private_rows.read_as(now.owner)) is some(request)
-    and request.stage == :delivered(trip.id)
-    and can_go(request.papers, trip.day)
+  before.requests.row(id)?.owner == after.requests.row(id)?.owner
+    and contents(before.requests.row(id)) is some(was)
+    and was.stage is :open
+    and identical(
+      contents(after.requests.row(id)),
+      some(paperwork.Request { ..was, stage: :delivered(trip.id) }),
+    )
+    and could_have_gone(was.papers, was.asked_on, trip.day)
 }

@@ -7,7 +7,7 @@ import ./account
 import ./calendar
 import ./paperwork { Event, MessageText }
 import ./roles
-import ./state { State }
+import ./state { State, contents }
 
 pub data Entry { day: Date, author: Text, is_by_teacher: Bool, event: Event }
 
@@ -61,6 +61,8 @@ pub fn unanswered(db: State, viewer: Viewer, today: Date) -> List<Unanswered> {
 }
 
 pub fn record(edit db: State, tx: Tx, about: Opened, event: Event) {
+  claim has_recorded(old db, db, tx, about, event)
+
   entry = paperwork.Entry {
     day: calendar.today(tx.now),
     author_id: tx.user_id,
@@ -69,6 +71,21 @@ pub fn record(edit db: State, tx: Tx, about: Opened, event: Event) {
   }
 
   db.history.insert((about.id, db.history.count_under(about.id)), Private(about.family_id, entry))
+}
+
+// Whether the histories are as they were, but for this one entry at the end of the request's.
+pub spec fn has_recorded(before: State, after: State, tx: Tx, about: Opened, event: Event) -> Bool {
+  key = (about.id, before.history.count_in(:under(about.id)))
+  entry = paperwork.Entry {
+    day: calendar.today(tx.now),
+    author_id: tx.user_id,
+    is_by_teacher: tx.role >= 1,
+    event,
+  }
+
+  before.history.row(key) is none
+    and after.history.differs_only_at(before.history, key)
+    and identical(after.history.row(key), some(Private(about.family_id, entry)))
 }
 
 pub fn erase(edit db: State, request_id: Str) {

@@ -122,12 +122,27 @@ pub fn asking_hides_others(
 
   in_a = answer_in(tx, (edit own_tx) => requests.ask(user, edit a, edit own_tx, family_id, details))
   in_b = answer_in(tx, (edit own_tx) => requests.ask(user, edit b, edit own_tx, family_id, details))
+  prove identical(in_a, in_b)
 
   // A new id has no history, but a proof starts from any rows at all.
   spec is_new = if in_a is :sent(id) {
     (old a).history.count_in(:under(id)) == 0 and (old b).history.count_in(:under(id)) == 0
   }
 
+  prove if in_a is :sent(id) { identical(a.requests.row(id), b.requests.row(id)) }
+  prove if is_new and in_a is :sent(id) {
+    identical(a.history.row((id, 0)), b.history.row((id, 0)))
+  }
+
+  prove if is_new and in_a is :sent(id) {
+    every key: (Text, Int) {
+      if key.0 == id {
+        (old a).history.row(key) is none and (old b).history.row(key) is none
+      }
+    }
+  }
+
+  prove if is_new { differ_only_in_others(a, b, user) }
   proof_only(identical(in_a, in_b) and if is_new { differ_only_in_others(a, b, user) })
 }
 
@@ -161,6 +176,7 @@ pub fn withdrawing_hides_others(
   claim differ_only_in_others(a, b, user)
 
   counts_the_same_entries(a, b, user, seen.value.id)
+  decides_the_same(a, b, user, tx.now, seen)
   in_a = answer_in(tx, (edit own_tx) => requests.withdraw(user, edit a, edit own_tx, seen))
   in_b = answer_in(tx, (edit own_tx) => requests.withdraw(user, edit b, edit own_tx, seen))
   proof_only(identical(in_a, in_b))
@@ -208,6 +224,23 @@ fn all_shown(
   planned: Schedule,
 ) -> Answer<List<Request>, calls.CallError> {
   answer(() => requests.all_shown(db, viewer, planned))
+}
+
+fn decides_the_same(a: State, b: State, user: User, now: Moment, seen: Seen<Request>) {
+  proved require differ_only_in_others(a, b, user)
+  claim identical(decided_on(a, user, now, seen), decided_on(b, user, now, seen))
+
+  (in_a, in_b) = (decided_on(a, user, now, seen), decided_on(b, user, now, seen))
+  prove (in_a is :sent(_)) == (in_b is :sent(_))
+}
+
+fn decided_on(
+  db: State,
+  user: User,
+  now: Moment,
+  seen: Seen<Request>,
+) -> Answer<access.Opened, calls.CallError> {
+  answer(() => requests.decided_on(db, access.viewer(db, user), now, seen, :withdraw))
 }
 
 // A walk gives its keys in order, so two that find the same keys give the same list.

@@ -8,7 +8,7 @@ import ../share/papers { Paper, is_accepted }
 import ./access { Action, Opened, Viewer }
 import ./calendar
 import ./history
-import ./paperwork { Details, Event }
+import ./paperwork { Details, Event, Stage }
 import ./state { State, contents }
 import ./timetable
 
@@ -44,6 +44,8 @@ pub fn shown(db: State, viewer: Viewer, found: Opened, planned: Schedule) -> Req
 
 // Whether this is a request as it's saved, with the outlook that these trips give it.
 pub spec fn is_current(sent: Request, db: State, planned: Schedule) -> Bool {
+  opaque
+
   contents(db.requests.row(sent.id)) is some(saved)
     and (sent.details, sent.asked_on, sent.papers) == (saved.details, saved.asked_on, saved.papers)
     and timetable.is_right(sent.outlook, db, saved, planned)
@@ -132,6 +134,23 @@ export mutation ask(
   family_id: Text,
   details: Details,
 ) -> Text {
+  spec asked = paperwork.Request { details, asked_on: calendar.today((old tx).now) }
+  claim succeeds
+    == ((old db).families.row(family_id)?.owner == family_id
+      and (user.role >= 1 or (old db).parents.row(user.id) == family_id))
+  claim if succeeds {
+    (old db).requests.row(result) is none
+      and db.requests.differs_only_at((old db).requests, result)
+      and identical(db.requests.row(result), some(Private(family_id, asked)))
+      and history.has_recorded(
+        old db,
+        db,
+        old tx,
+        Opened { id: result, family_id, request: asked },
+        :asked,
+      )
+  }
+
   _ = access.family(db, access.viewer(db, user), family_id)
   id = tx.new_id()
   request = paperwork.Request { details, asked_on: calendar.today(tx.now) }
@@ -147,6 +166,11 @@ export mutation correct(
   id: Text,
   typed: Edit<Details>,
 ) -> Details {
+  claim if succeeds {
+    contents((old db).requests.row(id)) is some(was)
+      and has_saved(old db, db, id, paperwork.Request { ..was, details: result })
+  }
+
   var found = access.request_to(db, access.viewer(db, user), id, :correct)
   details = typed.over(found.request.details)
   if details != found.request.details {
@@ -166,6 +190,11 @@ export mutation list_papers(
   id: Text,
   typed: Edit<List<Paper>>,
 ) -> List<Paper> {
+  claim if succeeds {
+    contents((old db).requests.row(id)) is some(was)
+      and has_saved(old db, db, id, paperwork.Request { ..was, papers: result })
+  }
+
   var found = access.request_to(db, access.teacher(staff), id, :list_papers)
   listed = typed.over(found.request.papers)
   check_papers(listed)
@@ -178,6 +207,12 @@ export mutation list_papers(
 }
 
 fn check_papers(listed: [Paper]) {
+  claim if succeeds {
+    every paper in listed {
+      if paper.ready_on is some(first) and paper.expires_on is some(last) { first <= last }
+    }
+  }
+
   if Set.of(listed.map(paper => paper.id)).size < listed.size {
     fail calls.invalid("The same paper is on the list twice.")
   }
@@ -190,6 +225,11 @@ fn check_papers(listed: [Paper]) {
 }
 
 export mutation withdraw(user: User, edit db: State, edit tx: Tx, seen: Seen<Request>) {
+  claim if succeeds {
+    contents((old db).requests.row(seen.value.id)) is some(was)
+      and has_saved(old db, db, seen.value.id, paperwork.Request { ..was, stage: :withdrawn })
+  }
+
   var found = decided_on(db, access.viewer(db, user), tx.now, seen, :withdraw)
   found.request.stage = :withdrawn
   save(edit db, tx, found, :withdrawn)
@@ -197,6 +237,11 @@ export mutation withdraw(user: User, edit db: State, edit tx: Tx, seen: Seen<Req
 
 // For a request that the office has sent back, or that was closed by mistake.
 export mutation reopen(staff: Staff, edit db: State, edit tx: Tx, seen: Seen<Request>) {
+  claim if succeeds {
+    contents((old db).requests.row(seen.value.id)) is some(was)
+      and has_saved(old db, db, seen.value.id, paperwork.Request { ..was, stage: :open })
+  }
+
   var found = decided_on(db, access.teacher(staff), tx.now, seen, :reopen)
   found.request.stage = :open
   save(edit db, tx, found, :reopened)
@@ -217,12 +262,32 @@ pub fn decided_on(
   seen: Seen<Request>,
   action: Action,
 ) -> Opened {
+  claim if succeeds {
+    result.id == seen.value.id
+      and result.is_saved_in(db)
+      and viewer.may_see(db, result.id)
+      and viewer.may(action, result.request)
+  }
+
   found = access.request_to(db, viewer, seen.value.id, action)
   seen.check_unchanged(shown(db, viewer, found, timetable.schedule(db, now)))
   found
 }
 
 pub fn save(edit db: State, tx: Tx, changed: Opened, event: Event) {
+  claim if (old db).requests.row(changed.id)?.owner == changed.family_id {
+    has_saved(old db, db, changed.id, changed.request)
+  }
+
+  claim history.has_recorded(old db, db, tx, changed, event)
+
   db.requests.put(changed.id, Private(changed.family_id, changed.request))
   history.record(edit db, tx, changed, event)
+}
+
+// Whether this request is now as given, and in the same family, while the rest are as they were.
+pub spec fn has_saved(before: State, after: State, id: Text, request: paperwork.Request) -> Bool {
+  after.requests.differs_only_at(before.requests, id)
+    and after.requests.row(id)?.owner == before.requests.row(id)?.owner
+    and identical(contents(after.requests.row(id)), some(request))
 }

@@ -37,7 +37,32 @@ fn delivers_valid_papers(before: State, after: State) -> Bool {
   })
 }
 
+fn delivers_after_asking(before: State, after: State) -> Bool {
+  after.requests.all_changes(before.requests, (_, _, now) => {
+    request = inside(now) else return true
+    :delivered(trip_id) = request.stage else return true
+    after.trips.get(trip_id) is some(trip) and request.asked_on <= trip.day
+  })
+}
+
 // ## Requests and their histories
+
+// Otherwise a request could be backdated, to get it onto an earlier trip.
+fn dates_requests(before: State, after: State, today: Date) -> Bool {
+  after.requests.all_changes(before.requests, (_, was, now) => {
+    request = inside(now) else return true
+    request.asked_on == (inside(was)?.asked_on else today)
+  })
+}
+
+fn lists_possible_papers(before: State, after: State) -> Bool {
+  after.requests.all_changes(before.requests, (_, was, now) => {
+    request = inside(now) else return true
+    inside(was)?.papers == request.papers or not request.papers.any(paper => {
+      paper.ready_on is some(first) and paper.expires_on is some(last) and last < first
+    })
+  })
+}
 
 fn keeps_owners(before: State, after: State) -> Bool {
   after.requests.all_changes(before.requests, (_, was, now) => {

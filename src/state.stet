@@ -91,7 +91,7 @@ pub State is saved_state.Stored {
   fn rules(before: State, after: State, edit tx: saved_state.Tx) {
     // A new table won't compile until it's listed here, so that it isn't left without a rule.
     State { names: _, families: _, parents: _, trips: _, requests: _, history: _ } = after
-    is_teacher = roles.is_teacher(tx.role)
+    (is_teacher, today) = (roles.is_teacher(tx.role), calendar.today(tx.now))
 
     kept_names = tx.keeps_rule(
       "only a teacher sets another's name",
@@ -113,7 +113,7 @@ pub State is saved_state.Stored {
 
     kept_made = tx.keeps_rule(
       "a trip is recorded once its day has come, and for good",
-      records_trips_for_good(before, after, calendar.today(tx.now)),
+      records_trips_for_good(before, after, today),
     )
     proved require kept_made
 
@@ -122,6 +122,24 @@ pub State is saved_state.Stored {
       delivers_valid_papers(before, after),
     )
     proved require kept_valid
+
+    kept_order = tx.keeps_rule(
+      "a request isn't delivered on a trip from before it was made",
+      delivers_after_asking(before, after),
+    )
+    proved require kept_order
+
+    kept_asked_on = tx.keeps_rule(
+      "a request has the day on which it was made",
+      dates_requests(before, after, today),
+    )
+    proved require kept_asked_on
+
+    kept_paper_dates = tx.keeps_rule(
+      "a paper doesn't expire before it's ready",
+      lists_possible_papers(before, after),
+    )
+    proved require kept_paper_dates
 
     kept_owners =
       tx.keeps_rule("a request never moves to another family", keeps_owners(before, after))

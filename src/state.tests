@@ -32,7 +32,10 @@ fn transfer(stage: Stage, child: Str = "Killa") -> Request {
   }
 }
 
-fn unlisted(child: Str) -> Request { Request { ..transfer(:open, child), papers: [] } }
+// It was made today.
+fn unlisted(child: Str) -> Request {
+  Request { ..transfer(:open, child), asked_on: march(15), papers: [] }
+}
 
 fn put(edit db: State, id: Str, request: Request) {
   db.requests.put(id, Private("quispe", request))
@@ -185,4 +188,30 @@ test "a request is delivered with valid papers, on a trip that was made" {
 test "a deleted request's history goes with it" {
   rule = "a deleted request's history goes with it"
   expect breaks(rule, "teacher", db => db.requests.remove("open"))
+}
+
+test "a request isn't delivered on a trip from before it was made" {
+  rule = "a request isn't delivered on a trip from before it was made"
+  delivered = Request { ..transfer(:delivered("planned")), asked_on: march(15) }
+  (day, expected) = each((14, some(rule)), (15, none))
+  expect expected == broken_rule("teacher", db => {
+    db.trips.put("planned", Trip { day: march(day), is_made: true })
+    put(edit db, "unlisted", delivered)
+  })
+}
+
+test "a request has the day on which it was made" {
+  rule = "a request has the day on which it was made"
+  expect is_allowed("teacher", db => put(edit db, "new", unlisted("Inti")))
+  expect breaks(rule, "teacher", db => put(edit db, "open", unlisted("Inti")))
+
+  misdated = Request { ..unlisted("Inti"), asked_on: march(each(14, 16)) }
+  expect breaks(rule, each("rosa", "teacher"), db => put(edit db, "new", misdated))
+}
+
+test "a paper doesn't expire before it's ready" {
+  rule = "a paper doesn't expire before it's ready"
+  (ready, expected) = each((some(10), some(rule)), (some(9), none), (none, none))
+  listed = Request { ..transfer(:open), papers: [paper("Photo", 1), paper("Card", ready, 9)] }
+  expect broken_rule("teacher", db => put(edit db, "open", listed)) == expected
 }
