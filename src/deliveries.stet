@@ -93,10 +93,24 @@ fn deliver(edit db: State, tx: Tx, viewer: Viewer, request_id: Str, trip: Trip) 
   requests.save(edit db, tx, found, :delivered(trip.day))
 }
 
+// Whether requests have only been delivered on this trip, and their histories say no more than
+// that.
 spec fn only_delivers(before: State, after: State, tx: Tx, trip: Trip) -> Bool {
-  history.has_only_signed_additions(before, after, tx) and every id: Text {
+  every id: Text {
     identical(after.requests.row(id), before.requests.row(id))
       or is_delivery(before, after, id, trip)
+  }
+    and every key: (Text, Int) {
+      identical(after.history.row(key), before.history.row(key))
+        or is_report(before, after, tx, key, trip)
+    }
+}
+
+spec fn is_report(before: State, after: State, tx: Tx, key: (Text, Int), trip: Trip) -> Bool {
+  before.history.row(key) is none and match history.signed_event(after, key, tx) {
+    some(:delivered(day)) => day == trip.day and is_delivery(before, after, key.0, trip)
+    some(:left_behind(day)) => day == trip.day
+    else => false
   }
 }
 

@@ -99,18 +99,13 @@ pub fn erase(edit db: State, request_id: Str) {
   }
 }
 
-// A loop that calls `record` keeps this true, which the proof of the rules needs to know.
-pub spec fn has_only_signed_additions(before: State, after: State, tx: Tx) -> Bool {
-  every key: (Text, Int) {
-    identical(after.history.row(key), before.history.row(key)) or is_signed(after, key, tx)
-  }
-}
-
-// Whether this entry is in the caller's name, and belongs to its request's family.
-spec fn is_signed(db: State, key: (Text, Int), tx: Tx) -> Bool {
-  db.history.row(key) is some(row)
-    and db.requests.row(key.0)?.owner == row.owner
-    and row.read(private_rows.read_as(row.owner)) is some(entry)
+// The event at this place, if it's dated today, in the caller's name and for its request's family.
+// A loop that calls `record` says this of each new entry, which the proof of the rules needs.
+pub spec fn signed_event(db: State, key: (Text, Int), tx: Tx) -> Event? {
+  entry = try contents(db.history.row(key))
+  is_signed = db.requests.row(key.0)?.owner == db.history.row(key)?.owner
+    and entry.day == calendar.today(tx.now)
     and entry.author_id == tx.user_id
     and entry.is_by_teacher == roles.is_teacher(tx.role)
+  if is_signed { entry.event } else { none }
 }

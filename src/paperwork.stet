@@ -59,3 +59,17 @@ pub fn respects_closing(before: Request?, after: Request?) -> Bool {
   now = after else return was.stage is not :delivered(_)
   was.stage is :open or now == Request { ..was, stage: :open }
 }
+
+// Whether a change to a request bears out what's written in its history.
+pub fn happened(event: Event, before: Request?, now: Request, delivered_on: Date?) -> Bool {
+  was = before else return event is :asked
+  match event {
+    :asked => false
+    :corrected => now.details != was.details
+    :papers_changed => now.papers != was.papers
+    :delivered(day) => was.stage is :open and delivered_on == day
+    :withdrawn => was.stage is :open and now.stage is :withdrawn
+    :reopened => was.stage is not :open and now.stage is :open
+    :rechecked(_) | :left_behind(_) | :message(_) => true  // These don't change the request.
+  }
+}

@@ -28,13 +28,23 @@ fn is_news(was: Outlook, now: Outlook) -> Bool {
 // Call this once the trips have changed. It writes in the history of each request that's affected,
 // so that its family can see why, and returns how many there were.
 pub fn tell_families(edit db: State, tx: Tx, viewer: Viewer, before: Schedule) -> Int {
+  claim if succeeds { only_notes_rechecks(old db, db, tx) }
+
   affected = effects(db, viewer, before, timetable.schedule(db, tx.now))
   for effect in affected {
-    invariant history.has_only_signed_additions(old db, db, tx)
+    invariant only_notes_rechecks(old db, db, tx)
 
     found = access.request(db, viewer, effect.request_id)
     history.record(edit db, tx, found, :rechecked(effect.now.trip()))
   }
 
   affected.size
+}
+
+spec fn only_notes_rechecks(before: State, after: State, tx: Tx) -> Bool {
+  every key: (Text, Int) {
+    identical(after.history.row(key), before.history.row(key))
+      or (before.history.row(key) is none
+        and history.signed_event(after, key, tx) is some(:rechecked(_)))
+  }
 }

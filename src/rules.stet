@@ -100,6 +100,23 @@ fn signs_history(before: State, after: State, user_id: Str, is_teacher: Bool) ->
   })
 }
 
+fn writes_as_parent(before: State, after: State) -> Bool {
+  after.history.all_changes(before.history, (_, _, now) => {
+    entry = inside(now) else return true
+    entry.event is :asked | :corrected | :withdrawn | :message(_)
+  })
+}
+
+fn tells_what_happened(before: State, after: State, today: Date) -> Bool {
+  after.history.all_changes(before.history, (key, _, now) => {
+    entry = inside(now) else return true
+    request = inside(after.requests.get(key.0)) else return false
+    trip = if request.stage is :delivered(trip_id) { after.trips.get(trip_id) } else { none }
+    entry.day == today
+      and paperwork.happened(entry.event, inside(before.requests.get(key.0)), request, trip?.day)
+  })
+}
+
 // The claim in main.stet lets only the rules call this.
 fn inside<T: Copy + Owned>(row: Private<T>?) -> T? {
   stored = try row

@@ -161,6 +161,18 @@ pub State is saved_state.Stored {
     )
     proved require kept_signed
 
+    kept_events = tx.keeps_rule(
+      "a parent's entry is of something that a parent can do",
+      is_teacher or writes_as_parent(before, after),
+    )
+    proved require kept_events
+
+    kept_truth = tx.keeps_rule(
+      "an entry says what happened, and when",
+      tells_what_happened(before, after, today),
+    )
+    proved require kept_truth
+
     tx.guard_rule("a deleted request's history goes with it", leaves_no_history(before, after))
   }
 

@@ -1,6 +1,6 @@
 // These tests break each rule on purpose. The mutations never do, so nothing else would notice if
 // one were weakened.
-import ./paperwork { Details, Stage }
+import ./paperwork { Details, Event, Stage }
 import ./village { march, paper }
 
 // Rosa is a Quispe and Juan is a Mamani. The Condoris have no account.
@@ -20,7 +20,12 @@ fn sample_state() -> State {
 }
 
 fn entry(owner: Str, author_id: Str, is_by_teacher: Bool = false) -> Private<Entry> {
-  Private(owner, Entry { day: march(1), author_id, is_by_teacher, event: :asked })
+  Private(owner, Entry { day: march(15), author_id, is_by_teacher, event: :message("Hello") })
+}
+
+fn note(edit db: State, id: Str, author_id: Str, event: Event, day: Int = 15) {
+  written = Entry { day: march(day), author_id, is_by_teacher: author_id == "teacher", event }
+  db.history.put((id, db.history.count_under(id)), Private("quispe", written))
 }
 
 fn transfer(stage: Stage, child: Str = "Killa") -> Request {
@@ -214,4 +219,44 @@ test "a paper doesn't expire before it's ready" {
   (ready, expected) = each((some(10), some(rule)), (some(9), none), (none, none))
   listed = Request { ..transfer(:open), papers: [paper("Photo", 1), paper("Card", ready, 9)] }
   expect broken_rule("teacher", db => put(edit db, "open", listed)) == expected
+}
+
+test "a parent's entry is of something that a parent can do" {
+  rule = "a parent's entry is of something that a parent can do"
+  event: Event = each(
+    :papers_changed,
+    :rechecked(none),
+    :delivered(march(10)),
+    :left_behind(march(10)),
+    :reopened,
+  )
+  expect breaks(rule, "rosa", db => note(edit db, "open", "rosa", event))
+}
+
+test "an entry is allowed along with the change that it tells of, and not without it" {
+  rule = "an entry says what happened, and when"
+  (author, id, changed, event) = each(
+    ("rosa", "unlisted", unlisted("Inti"), Event.corrected),
+    ("rosa", "open", transfer(:withdrawn), Event.withdrawn),
+    ("teacher", "open", Request { ..transfer(:open), papers: [] }, Event.papers_changed),
+    ("teacher", "open", transfer(:delivered("made")), Event.delivered(march(10))),
+    ("teacher", "withdrawn", transfer(:open), Event.reopened),
+  )
+  expect breaks(rule, author, db => note(edit db, id, author, event))
+  expect is_allowed(author, db => {
+    put(edit db, id, changed)
+    note(edit db, id, author, event)
+  })
+}
+
+test "an entry doesn't have the wrong day, or repeat an earlier change" {
+  rule = "an entry says what happened, and when"
+  expect breaks(rule, "rosa", db => note(edit db, "open", "rosa", :message("Hello"), day: 14))
+  expect breaks(rule, "rosa", db => note(edit db, "open", "rosa", :asked))
+  expect breaks(rule, "rosa", db => note(edit db, "withdrawn", "rosa", :withdrawn))
+  expect breaks(rule, "teacher", db => note(edit db, "delivered", "teacher", :delivered(march(10))))
+  expect breaks(rule, "teacher", db => {
+    put(edit db, "open", transfer(:delivered("made")))
+    note(edit db, "open", "teacher", :delivered(march(11)))
+  })
 }
