@@ -4,7 +4,7 @@ import unicode
 import server/backend { Staff, Tx }
 import server/private_rows { Private }
 import ./access { Viewer }
-import ./state { State }
+import ./state { State, contents }
 
 pub type FamilyName = state.FamilyName
 pub type Contact = state.Contact
@@ -46,6 +46,17 @@ export mutation change(
 // The teacher picks a family by its name, so two with one name would soon see each other's
 // requests.
 fn save(edit db: State, viewer: Viewer, id: Str, details: FamilyDetails) {
+  claim if succeeds {
+    db.families.differs_only_at((old db).families, id)
+      and contents(db.families.row(id))?.name == details.name
+  }
+
+  claim every other_id: Text {
+    if succeeds and other_id != id and contents(db.families.row(other_id)) is some(other) {
+      unicode.name_key(other.name) != unicode.name_key(details.name)
+    }
+  }
+
   FamilyDetails { name, contact } = details
   for other in db.families.all().keys() {
     if other != id

@@ -40,6 +40,19 @@ test "two families can't have one name" with test_tabs {
   })
 }
 
+test "a family can't be renamed to another's name, but can keep its own" {
+  play(() => {
+    teacher = head_teacher()
+    (_, id) = (add_family(teacher, "Álvarez"), add_family(teacher, "Mamani"))
+    saved = FamilyDetails { name: "Mamani" }
+    taken = Edit.of(saved, FamilyDetails { name: "álvarez" })
+    expect teacher.send(Server.families.change(id, taken)) fails e and e.field == "name"
+
+    moved = FamilyDetails { ..saved, contact: "By the bridge" }
+    expect teacher.send(Server.families.change(id, Edit.of(saved, moved))) == moved
+  })
+}
+
 test "a newcomer waits until the teacher puts them in a family" with test_tabs {
   play(() => {
     teacher = head_teacher()

@@ -21,6 +21,18 @@ fn acts_as_parent(before: State, after: State, user_id: Str) -> Bool {
   })
 }
 
+// ## Families
+
+fn names_families_apart(before: State, after: State) -> Bool {
+  after.families.all_changes(before.families, (id, _, now) => {
+    family = inside(now) else return true
+    after.families.all().keys().all(other_id => {
+      other = inside(after.families.get(other_id)) else return true
+      other_id == id or unicode.name_key(other.name) != unicode.name_key(family.name)
+    })
+  })
+}
+
 // ## Trips and deliveries
 
 fn records_trips_for_good(before: State, after: State, today: Date) -> Bool {

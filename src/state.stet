@@ -2,6 +2,7 @@
 part rules
 
 import time { Date }
+import unicode
 import server/members
 import server/private_rows { Private }
 import server/saved_state
@@ -110,6 +111,10 @@ pub State is saved_state.Stored {
       is_teacher or acts_as_parent(before, after, tx.user_id),
     )
     proved require kept_parents
+
+    kept_family_names =
+      tx.keeps_rule("no two families have the same name", names_families_apart(before, after))
+    proved require kept_family_names
 
     kept_made = tx.keeps_rule(
       "a trip is recorded once its day has come, and for good",

@@ -260,3 +260,12 @@ test "an entry doesn't have the wrong day, or repeat an earlier change" {
     note(edit db, "open", "teacher", :delivered(march(11)))
   })
 }
+
+test "no two families have the same name" {
+  rule = "no two families have the same name"
+  named = Family { name: each("quispe", " QUISPE "), contact: "By the bridge" }
+  expect is_allowed("teacher", db => db.families.put("quispe", Private("quispe", named)))
+
+  id = each("new", "mamani")
+  expect breaks(rule, "teacher", db => db.families.put(id, Private(id, named)))
+}
