@@ -5,7 +5,7 @@ import ../share/outlook { Schedule }
 import ./access
 import ./history { Unanswered }
 import ./requests { Request, are_current }
-import ./state { State }
+import ./state { State, contents }
 import ./timetable
 import ./trips { Load }
 
@@ -37,6 +37,13 @@ export query mine(user: User, db: State, now: Now) -> Home {
 
   claim if succeeds and result is :teacher(desk) {
     are_current(desk.open, db, now) and every load in desk.planned { load.is_current(db, now) }
+  }
+
+  // No open request is missing from the desk.
+  claim every id: Text {
+    if succeeds and result is :teacher(desk) and contents(db.requests.row(id))?.stage == :open {
+      any request in desk.open { request.id == id }
+    }
   }
 
   viewer = access.find_viewer(db, user) else return :newcomer

@@ -3,13 +3,27 @@ import server/backend { Tx }
 import ../share/outlook { Outlook, Schedule }
 import ./access { Viewer }
 import ./history
-import ./state { State }
+import ./state { State, contents }
 import ./timetable
 
 pub data Effect { key request_id: Text, child: Text, was: Outlook, now: Outlook }
 
 // Lists the requests that get another trip, or other papers to renew.
 pub fn effects(db: State, viewer: Viewer, before: Schedule, after: Schedule) -> List<Effect> {
+  claim every id: Text {
+    if viewer.may_see(db, id)
+        and timetable.trip_of(db, id, before) != timetable.trip_of(db, id, after) {
+      any effect in result { effect.request_id == id }
+    }
+  }
+
+  claim every effect in result {
+    contents(db.requests.row(effect.request_id)) is some(saved)
+      and saved.stage is :open
+      and timetable.is_right(effect.was, db, saved, before)
+      and timetable.is_right(effect.now, db, saved, after)
+  }
+
   every_request = access.requests(db, viewer).map(found => Effect {
     request_id: found.id,
     child: found.request.details.child,

@@ -3,7 +3,7 @@ import time { Date }
 import ../share/outlook { Outlook, Schedule }
 import ./calendar
 import ./paperwork { Request }
-import ./state { State }
+import ./state { State, contents }
 
 pub fn schedule(db: State, now: Moment) -> Schedule {
   claim result.today == calendar.today(now)
@@ -37,4 +37,8 @@ pub spec fn is_right(told: Outlook, db: State, request: Request, planned: Schedu
     :delivered(trip_id) => told is :delivered(day) and db.trips.row(trip_id)?.day == day
     :withdrawn => told is :withdrawn
   }
+}
+
+pub spec fn trip_of(db: State, request_id: Text, planned: Schedule) -> Date? {
+  outlook_of(db, try contents(db.requests.row(request_id)), planned).trip()
 }

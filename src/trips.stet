@@ -51,12 +51,26 @@ export query list(staff: Staff, db: State, now: Now) -> List<Load> {
 }
 
 export query one(staff: Staff, db: State, now: Now, id: Text) -> Load {
-  claim if succeeds { result.is_current(db, now) }
+  claim if succeeds {
+    db.trips.row(id)?.day == result.trip.day and result.is_current(db, now)
+  }
+
+  // The teacher never leaves without a request whose family is told that it goes on this trip.
+  claim every request_id: Text {
+    if succeeds
+        and timetable.trip_of(db, request_id, timetable.schedule(db, now)) == result.trip.day {
+      any request in result.requests { request.id == request_id }
+    }
+  }
 
   Load(find(db, id), requests.all_shown(db, access.teacher(staff), timetable.schedule(db, now)))
 }
 
 export mutation plan(staff: Staff, edit db: State, edit tx: Tx, day: Date) -> Text {
+  claim if succeeds {
+    (old db).trips.row(result) is none and has_replanned(old db, db, result, day)
+  }
+
   before = timetable.schedule(db, tx.now)
   if day < before.today {
     fail calls.invalid("That day has already passed.", field: "day")
@@ -85,6 +99,8 @@ export mutation move(
   day: Date,
   has_gone: Bool = false,
 ) -> Int {
+  claim if succeeds { has_replanned(old db, db, seen.value.id, day) }
+
   (trip, before) = (still_planned(db, seen), timetable.schedule(db, tx.now))
   if day == trip.day { fail calls.invalid("Choose another day.", field: "day") }
   if day < before.today and not has_gone {
@@ -97,9 +113,18 @@ export mutation move(
 }
 
 export mutation cancel(staff: Staff, edit db: State, edit tx: Tx, seen: Seen<Trip>) -> Int {
+  claim if succeeds { has_replanned(old db, db, seen.value.id, none) }
+
   (trip, before) = (still_planned(db, seen), timetable.schedule(db, tx.now))
   db.trips.remove(trip.id)
   recheck.tell_families(edit db, tx, access.teacher(staff), before)
+}
+
+// Whether this trip is now on that day, or gone, and no other trip and no request has changed.
+spec fn has_replanned(before: State, after: State, id: Text, new_day: Date?) -> Bool {
+  after.trips.row(id) == new_day.map(day => state.Trip { day, is_made: false })
+    and after.trips.differs_only_at(before.trips, id)
+    and identical(after.requests, before.requests)
 }
 
 pub fn still_planned(db: State, seen: Seen<Trip>) -> Trip {
