@@ -134,6 +134,21 @@ test "a request that's made after a trip's day isn't taken to have gone on it" {
   })
 }
 
+test "with two past trips to record, a request is on the first, and then on the second if it's left" {
+  play(() => {
+    Scene { teacher, rosa, trip, killa, inti, .. } = set_up()
+    second = plan_trip(teacher, 3)
+    wait(96h)
+    expect outlook_of(rosa, inti) == :unconfirmed(march(2))
+    expect teacher.send(Server.trips.one(second)).requests.is_empty()
+
+    teacher.send(recording(teacher, trip, [killa]))
+    expect outlook_of(rosa, inti) == :unconfirmed(march(3))
+    teacher.send(recording(teacher, second, [inti]))
+    expect outlook_of(rosa, inti) == :delivered(march(3))
+  })
+}
+
 test "if a parent withdraws just as the teacher records, exactly one of them succeeds" {
   play(() => {
     Scene { teacher, rosa, trip, killa, .. } = set_up()

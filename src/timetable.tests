@@ -1,0 +1,271 @@
+// Runs generated steps on the server and on a plain model of NOTES.md. The proofs would pass a
+// server that refused everything, so this checks which steps are accepted, as well as what each
+// person is then told. The model shares no code with the planner, and its days count from March 1.
+import calls { Edit, Seen }
+import server/scenarios { TestClient, wait }
+import ../share/papers { Paper }
+import ./account { signed_in }
+import ./deliveries
+import ./history
+import ./main { play }
+import ./requests
+import ./trips
+import ./village { Household, ask, head_teacher, march, seen_by, seen_trip, with_parent }
+
+// Days from today. They're close together, so that they often tie.
+type Offset = Int where -2 <= it <= 4
+type Lifetime = Int where 0 <= it <= 4
+type Pick = Int where 0 <= it <= 5
+
+type Step =
+  | next_day
+  | plan(Offset)
+  | move(trip: Pick, to: Offset, has_gone: Bool)
+  | cancel(trip: Pick)
+  | record(trip: Pick, left_behind: Pick)
+  | ask(family: Pick)
+  | list_papers(request: Pick, ready: Offset, lasts: Lifetime)
+  | withdraw(request: Pick)
+  | reopen(request: Pick)
+  | add_overlooked(request: Pick, trip: Pick)
+
+type Standing = unlisted | held | proposed(Int) | unconfirmed(Int) | delivered(Int) | withdrawn
+
+data PlainTrip { id: Text, day: Int, is_made: Bool = false }
+
+data PlainRequest {
+  id: Text,
+  family: Int,
+  asked_on: Int,
+  valid_days: (Int, Int)? = none,
+  closed_as: Standing? = none,
+}
+
+data School {
+  teacher: TestClient,
+  households: List<Household>,
+  today: Int = 0,
+  trips: List<PlainTrip> = [],
+  requests: List<PlainRequest> = [],
+}
+
+test "the server agrees with a plain model of the school" (steps: [Step; 40]) with scenarios {
+  set_time_limit(5m)
+  play(() => {
+    teacher = head_teacher()
+    households = [with_parent(teacher, "Quispe", "rosa"), with_parent(teacher, "Mamani", "juan")]
+    var school = School { teacher, households }
+    opening: List<Step> = [
+      :plan(0), :plan(1), :plan(3), :ask(0), :ask(1), :ask(0),
+      :list_papers(0, 0, 4), :list_papers(1, 1, 2), :list_papers(2, 0, 1),
+    ]
+    for step in opening + steps {
+      school.take_step(step)
+      school.check_screens()
+    }
+  })
+}
+
+// ## The model
+
+fn date(day: Int) -> Date { march(1).plus_days(day) else panic("no scene is that long") }
+
+fn PlainRequest.suits(self, day: Int) -> Bool {
+  @asked_on <= day and @valid_days is some((first, last)) and first <= day <= last
+}
+
+fn School.standing(self, request: PlainRequest) -> Standing {
+  if request.closed_as is some(closed) { return closed }
+  if request.valid_days is none { return :unlisted }
+  for trip in @trips.sorted_by(it => it.day) {
+    if not trip.is_made and request.suits(trip.day) {
+      return if trip.day < @today { :unconfirmed(trip.day) } else { :proposed(trip.day) }
+    }
+  }
+
+  :held
+}
+
+table Standing.trip(self) -> Date? {
+  :proposed(day)    => date(day)
+  :unconfirmed(day) => date(day)
+  :delivered(day)   => date(day)
+  else              => none
+}
+
+fn Standing.is_told_by(self, told: Outlook) -> Bool {
+  match self {
+    :unlisted => told is :unlisted
+    :held => told is :held(_)
+    :proposed(day) => told == :proposed(date(day))
+    :unconfirmed(day) => told == :unconfirmed(date(day))
+    :delivered(day) => told == :delivered(date(day))
+    :withdrawn => told is :withdrawn
+  }
+}
+
+fn School.is_free(self, day: Int) -> Bool { not @trips.any(trip => trip.day == day) }
+
+// ## Taking a step in both
+
+fn School.take_step(edit self, step: Step) {
+  (trip_count, request_count) = (@trips.size, @requests.size)
+  match step {
+    :next_day => @start_next_day()
+    :plan(offset) => @plan(@today + offset)
+    :ask(family) => @add_request(family % 2)
+    :list_papers(request, ready, lasts) =>
+      @list_papers(request % request_count, @today + ready, @today + ready + lasts)
+    :withdraw(request) => @withdraw(request % request_count)
+    :reopen(request) => @reopen(request % request_count)
+    _ if trip_count == 0 => @plan(@today)
+    :move(trip, offset, has_gone) => @move(trip % trip_count, @today + offset, has_gone)
+    :cancel(trip) => @cancel(trip % trip_count)
+    :record(trip, left_behind) => @record(trip % trip_count, left_behind)
+    :add_overlooked(request, trip) => @add_overlooked(request % request_count, trip % trip_count)
+  }
+}
+
+// Sends the call, and returns its result if it's allowed. A refusal has to be a polite one.
+fn sent<T: Copy + Owned>(sender: TestClient, call: calls.ExportCall<T>, is_allowed: Bool) -> T? {
+  if is_allowed { return sender.send(call) }
+  expect 400 <= sender.post_call(call).status() < 500
+  none
+}
+
+// Everyone signs in again, since a long scene outlasts a session.
+fn School.start_next_day(edit self) {
+  wait(24h)
+  @today += 1
+  @teacher = head_teacher()
+  for i, name in ["rosa", "juan"] { @households[i].parent = signed_in(name) }
+}
+
+fn School.plan(edit self, day: Int) {
+  before = @snapshot()
+  id = sent(@teacher, Server.trips.plan(date(day)), day >= @today and @is_free(day)) else return
+  @trips.push(PlainTrip { id, day })
+  @check_families_were_told(before)
+}
+
+fn School.move(edit self, at: Int, day: Int, has_gone: Bool) {
+  (trip, before) = (copy @trips[at], @snapshot())
+  preview = @teacher.send(Server.trips.preview_move(trip.id, date(day)))
+  moving = Server.trips.move(seen_trip(@teacher, trip.id), date(day), has_gone)
+  is_allowed = not trip.is_made and @is_free(day) and (day >= @today or has_gone)
+  affected = sent(@teacher, moving, is_allowed) else return
+  @trips[at].day = day
+  @check_families_were_told(before)
+
+  expect preview.size == affected
+  for i, request in @requests {
+    match preview.first_where(effect => effect.request_id == request.id) {
+      some(effect) => expect before[i].standing.is_told_by(effect.was)
+        and @standing(request).is_told_by(effect.now)
+      none => expect @standing(request) == before[i].standing
+    }
+  }
+}
+
+fn School.cancel(edit self, at: Int) {
+  (trip, before) = (copy @trips[at], @snapshot())
+  canceling = Server.trips.cancel(seen_trip(@teacher, trip.id))
+  _ = sent(@teacher, canceling, not trip.is_made) else return
+  @trips.remove(at)
+  @check_families_were_told(before)
+}
+
+// The teacher ticks every request but one, even those that the trip doesn't carry.
+fn School.record(edit self, at: Int, left_behind: Int) {
+  trip = copy @trips[at]
+  var ticked = Set.of(@requests.map(request => copy request.id))
+  if @requests.get(left_behind) is some(request) { ticked.swap_remove(request.id) }
+  recording = Server.deliveries.record(Seen.of(@teacher.send(Server.trips.one(trip.id))), ticked)
+  sent(@teacher, recording, not trip.is_made and trip.day <= @today) else return
+  for i, request in copy @requests {
+    if i != left_behind and @standing(request).trip() == date(trip.day) {
+      @requests[i].closed_as = :delivered(trip.day)
+    }
+  }
+
+  @trips[at].is_made = true
+}
+
+fn School.add_overlooked(edit self, at: Int, trip_at: Int) {
+  (request, trip) = (copy @requests[at], copy @trips[trip_at])
+  adding = Server.deliveries.add_overlooked(trip.id, seen_by(@teacher, request.id))
+  is_allowed = trip.is_made and request.closed_as is none and request.suits(trip.day)
+  sent(@teacher, adding, is_allowed) else return
+  @requests[at].closed_as = :delivered(trip.day)
+}
+
+fn School.add_request(edit self, family: Int) {
+  id = ask(@households[family].parent, @households[family].id, "Killa")
+  @requests.push(PlainRequest { id, family, asked_on: @today })
+}
+
+// One paper sets the first day, and another the last.
+fn School.list_papers(edit self, at: Int, first: Int, last: Int) {
+  request = copy @requests[at]
+  listed: List<Paper> = [
+    Paper { id: 0, name: "Photo", ready_on: date(first) },
+    Paper { id: 1, name: "Health card", ready_on: date(-9), expires_on: date(last) },
+  ]
+  typed = Edit.of(seen_by(@teacher, request.id).value.papers, listed)
+  listing = Server.requests.list_papers(request.id, typed)
+  _ = sent(@teacher, listing, request.closed_as is none) else return
+  @requests[at].valid_days = (first, last)
+}
+
+fn School.withdraw(edit self, at: Int) {
+  request = copy @requests[at]
+  parent = @households[request.family].parent
+  withdrawing = Server.requests.withdraw(seen_by(parent, request.id))
+  sent(parent, withdrawing, request.closed_as is none) else return
+  @requests[at].closed_as = :withdrawn
+}
+
+fn School.reopen(edit self, at: Int) {
+  reopening = Server.requests.reopen(seen_by(@teacher, @requests[at].id))
+  sent(@teacher, reopening, @requests[at].closed_as is not none) else return
+  @requests[at].closed_as = none
+}
+
+// ## Comparing them
+
+fn School.check_screens(self) {
+  for family, household in @households {
+    own = @requests.filter(request => request.family == family)
+    shown = household.parent.send(Server.requests.list())
+    expect shown.map(it => copy it.id) == own.map(it => copy it.id)
+    for i, request in own { expect @standing(request).is_told_by(shown[i].outlook) }
+  }
+
+  loads = @teacher.send(Server.trips.list())
+  expect loads.map(load => load.trip.day) == @trips.map(trip => date(trip.day)).sorted()
+  for load in loads {
+    carried = @requests.filter(request => @standing(request).trip() == load.trip.day)
+    expect load.requests.map(it => copy it.id) == carried.map(it => copy it.id)
+  }
+}
+
+data Snapshot { standing: Standing, events: List<paperwork.Event> }
+
+fn School.snapshot(self) -> List<Snapshot> {
+  @requests.map(request => Snapshot {
+    standing: @standing(request),
+    events: @teacher.send(Server.history.of(request.id)).map(entry => copy entry.event),
+  })
+}
+
+// A request that's held either way may have other papers to renew, which recheck.tests covers.
+fn School.check_families_were_told(self, before: [Snapshot]) {
+  for i, now in @snapshot() {
+    added = now.events[before[i].events.size..]
+    if now.standing != before[i].standing {
+      expect added == [:rechecked(now.standing.trip())]
+    } else if now.standing is not :held {
+      expect added.is_empty()
+    }
+  }
+}
