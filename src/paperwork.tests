@@ -112,3 +112,17 @@ test "the chart reaches a trip that's far off, and has no bar for a paper with n
     expect tab.count(css(".bar")) == 1 and tab.count(css(".chosen")) == 0
   })
 }
+
+test "the chart doesn't pick out a later trip for a request that was to go on a past one" {
+  play(() => {
+    teacher = head_teacher()
+    id = ask(teacher, add_family(teacher, "Quispe"), "Killa")
+    for day in [2, 10] { _ = plan_trip(teacher, day) }
+    set_papers(teacher, id, [paper("Photo", 1)])
+    wait(72h)
+    tab = teacher.open_tab("/requests/{id}")
+    expect tab.is_visible("Was to go on Tuesday, March 2, 2027")
+    expect tab.texts(css(".heads b")) == ["Mar 10"]
+    expect tab.count(css(".chosen")) == 0
+  })
+}

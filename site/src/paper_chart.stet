@@ -5,7 +5,7 @@ import locale
 import messages
 import time { Date }
 import ../../share/outlook { Schedule }
-import ../../share/papers { Paper, can_go }
+import ../../share/papers { Paper }
 import ./day_scale
 import ./paper_list { PaperLabel }
 
@@ -18,17 +18,16 @@ table Say              | text: Literal? {
 
 Say is translated
 
-pub view PaperChart(listed: List<Paper>, schedule: Schedule) {
+pub view PaperChart(listed: List<Paper>, schedule: Schedule, chosen: Date?) {
   live scale = day_scale.fit(listed, schedule.trips, schedule.today)
   live trips = schedule.trips.filter(day => @scale.has(day))
-  live chosen = @trips.first_where(day => can_go(listed, day))
 
   <div class="chart">
     <div class="chart-row">
       <small class="muted">{say(:legend)}</small>
       <div class="track heads">
         for day in @trips key day {
-          <span class="trip" class.chosen={@chosen == day} style.left="{@scale.middle_of(day)}%">
+          <span class="trip" class.chosen={chosen == day} style.left="{@scale.middle_of(day)}%">
             <b>{locale.date(day, :month_and_day)}</b>
           </span>
         }
@@ -42,7 +41,7 @@ pub view PaperChart(listed: List<Paper>, schedule: Schedule) {
             <span class="bar" style.left="{bar.left}%" style.width="{bar.width}%"></span>
           }
           for day in @trips key day {
-            <span class="trip" class.chosen={@chosen == day} style.left="{@scale.middle_of(day)}%">
+            <span class="trip" class.chosen={chosen == day} style.left="{@scale.middle_of(day)}%">
               <Mark paper={paper} day={day}/>
             </span>
           }

@@ -65,7 +65,7 @@ view Papers(request: Request, schedule: Schedule) {
     } else if not request.outlook.is_open() {
       <PaperList request={request}/>
     } else {
-      <PaperChart listed={request.papers} schedule={schedule}/>
+      <PaperChart listed={request.papers} schedule={schedule} chosen={request.outlook.trip()}/>
     }
   </section>
 }
