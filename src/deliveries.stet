@@ -93,17 +93,17 @@ fn deliver(edit db: State, tx: Tx, viewer: Viewer, request_id: Str, trip: Trip) 
   requests.save(edit db, tx, found, :delivered(trip.day))
 }
 
-// Whether requests have only been delivered on this trip, and their histories say no more than
-// that.
+// Whether requests have only been delivered on this trip, and their histories say no more.
 spec fn only_delivers(before: State, after: State, tx: Tx, trip: Trip) -> Bool {
-  every id: Text {
+  are_deliveries = every id: Text {
     identical(after.requests.row(id), before.requests.row(id))
       or is_delivery(before, after, id, trip)
   }
-    and every key: (Text, Int) {
-      identical(after.history.row(key), before.history.row(key))
-        or is_report(before, after, tx, key, trip)
-    }
+
+  are_deliveries and every key: (Text, Int) {
+    identical(after.history.row(key), before.history.row(key))
+      or is_report(before, after, tx, key, trip)
+  }
 }
 
 spec fn is_report(before: State, after: State, tx: Tx, key: (Text, Int), trip: Trip) -> Bool {

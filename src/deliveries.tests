@@ -134,7 +134,7 @@ test "a request that's made after a trip's day isn't taken to have gone on it" {
   })
 }
 
-test "with two past trips to record, a request is on the first, and then on the second if it's left" {
+test "of two past trips, a request is on the first, and then on the second if it was left" {
   play(() => {
     Scene { teacher, rosa, trip, killa, inti, .. } = set_up()
     second = plan_trip(teacher, 3)

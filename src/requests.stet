@@ -8,7 +8,7 @@ import ../share/papers { Paper, is_accepted }
 import ./access { Action, Opened, Viewer }
 import ./calendar
 import ./history
-import ./paperwork { Details, Event, Stage }
+import ./paperwork { Details, Event }
 import ./state { State, contents }
 import ./timetable
 
