@@ -24,18 +24,22 @@ Each has the answer that the app goes by today.
 - If no trip works, the app says what's in the way: the papers to renew, the papers that have no date yet, or that no trip is planned.
 - Nobody is told to renew a paper that would last until the first trip that the others are ready for.
 - Planning, moving or canceling a trip rechecks every request that's still open, and leaves the delivered ones alone.
-- A request is delivered only on a trip that has been made, and on whose day all of its papers were valid.
+- A request is delivered only on a trip that has been made, and on whose day all of its papers were valid. That's never a trip from before the request was made, and a request is never backdated.
+- A paper can't expire before it's ready.
+- The days that are suggested for a new trip are just those on which all of the request's papers would be valid.
 - A trip isn't recorded as made before its day. Once it's recorded, it never changes.
 - A delivered or withdrawn request isn't edited unless a teacher reopens it, though it still takes messages.
 - A request never moves to another family, and a family that has requests or parents isn't removed.
-- A request's history is never rewritten, and nobody writes in it under another's name.
+- A request's history is never rewritten, and nobody writes in it under another's name. It only tells of what happened, and a parent's entry only of what a parent can do.
+- No two families have the same name.
 
 ## Other rules that a user would notice
 - There's at most one trip on a day.
-- A paper can't expire before it's ready. With no ready date it isn't ready, and with no expiry date it never expires.
+- With no ready date a paper isn't ready, and with no expiry date it never expires.
 - A trip can't be planned for a day that has passed. It can be moved to one only if the teacher says that they already went.
-- Once a trip's day has passed, and until the teacher records, moves or cancels it, each open request that had been made by then and whose papers were valid reads "Was to go on…". It isn't proposed for another trip, and nobody is told to renew its papers.
+- Once a trip's day has passed, and until the teacher records, moves or cancels it, each open request that had been made by then and whose papers were valid reads "Was to go on…". Of several such trips, it has the first. It isn't proposed for another trip, and nobody is told to renew its papers.
 - A request that wasn't handed in stays open, and gets the next trip that works. If it was only overlooked, it can be added to the recorded trip later, unless it was made after that day.
 - A teacher can delete a request that hasn't been delivered, with its history, as when it was entered under the wrong family.
-- No two families have the same name, and an account is in at most one family.
+- Capitals and surrounding spaces don't make a family's name different, but accents do.
+- An account is in at most one family.
 - A family's message stays on the teacher's desk until a teacher writes back, or for 30 days.

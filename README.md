@@ -15,33 +15,52 @@ That needs Node 22.15 or later. Open http://127.0.0.1:8081, and sign in with tho
 
 ## What's proved
 
-For any papers, trips and date (share/):
-- A request is proposed only for a trip on which every one of its papers is ready and unexpired. That's the first such trip from today on, and a request is held back only if there's none. The exception is one whose papers were valid on a past trip that the teacher has yet to record, which may wait for that instead.
-- Once its papers are listed, a request that's held back always has a reason: a paper to renew, a paper with no date, or no trip. The papers that aren't named are valid on the day that it's aiming for. One that's named for renewal expires before every trip that the dated papers are ready for.
+The proofs take Stet's store and sign-in on trust, and say nothing of a call that panics.
 
-For every mutation (src/state.stet):
-- A request is delivered only on a trip that was made, and on whose day all of its papers were valid. A trip isn't recorded before its day, and then never changes.
+For any papers, trips and date (share/):
+- A request is proposed only for a trip on which every one of its papers is ready and unexpired. That's the first such trip from today on, and a request is held back only if there's none.
+- The exception is a request that had been made, and had valid papers, on the day of a past trip that the teacher has yet to record. Just those requests read "Was to go on…", with the first such trip.
+- Once its papers are listed, a request that's held back always has a reason: a paper to renew, a paper with no date, or no trip. It aims for the first coming trip that its dated papers are ready for, or with no such trip, the first such day. It names for renewal just the papers that expire before then, and as undated just those with no ready date.
+- When it suggests days for a new trip, those are exactly the days from today on when all the papers are valid. It suggests none only if no day would work, or no paper expires.
+
+About what people are sent (src/timetable.stet, and the claims on each export):
+- Each request on a home screen, in a list, on its own page or on a trip has its saved papers, and stands as above by the trips that are saved at that moment. Planning, moving or canceling a trip changes that trip as asked, and no other trip and no request. So it rechecks every open request, and leaves the closed ones alone.
+- A parent's list and home screen have all of their family's requests, and no others. The teacher's desk is sent every open request, and a trip's page every request that goes on it.
+- These are about the replies that are sent. That a query isn't refused is only tested.
+
+About privacy (src/privacy.stet and src/access.stet):
+- A parent gets the same reply or refusal whatever other families there are, and whatever is in their requests and histories. For someone who isn't in a family, that goes for every family. It covers the five queries and four mutations on requests that a parent can call, and those mutations copy nothing from another family into the parent's own, given that a new request's id is unused.
+- That proof leaves out how long a reply takes, the trips and the accounts' names, the exports for accounts, and those for teachers. A new export isn't covered until it's added there.
+- Apart from the rules below, one function alone can look inside a saved family, request or history. It opens a row for a teacher or for that family's parents, and for nobody else.
+
+For every mutation (src/state.stet). Each of these is also checked on every change, and none is skipped:
+- A request is delivered only on a trip that was made, on whose day all of its papers were valid, and not before the day that it was asked for. That day is never backdated or changed.
+- A trip isn't recorded before its day, and then never changes.
+- No paper is listed that expires before it's ready. No family is given another's name, even in other capitals or with spaces around it.
 - Only a teacher changes the families, the trips or a list of papers. A parent can only make, correct or withdraw their own family's requests.
 - A request never moves to another family, and a family that has requests or parents isn't removed.
 - A delivered or withdrawn request isn't edited until it's reopened, and a delivered one isn't deleted.
-- A history is never rewritten while its request exists. Only its family and teachers write in it, each from their own account.
+- A history is never rewritten while its request exists. Only its family and teachers write in it, each from their own account and with that day's date. A parent's entry is a message, or says that they asked, corrected or withdrew.
+- An entry says that a request was made, corrected, given other papers, delivered, withdrawn or reopened only in the change that does so, and a delivery's has its trip's day.
 
-About privacy (src/access.stet):
-- Apart from those rules, one function alone can look inside a saved family, request or history. It opens a row for a teacher or for that family's parents, and for nobody else.
+## What's only checked at run time
+
+On every change: that a deleted request's history goes with it, and that no two trips are on one day.
 
 ## What's only tested
 
-- That the planner is given the right trips and the village's date, and so that moving a trip rechecks every open request. No proposal is saved, and each is worked out afresh when it's read.
-- That each query asks that function as the person who is signed in, and that a family learns nothing of another's requests from a count, a refusal or any other reply.
-- That the mutations accept what they should, the preview of a move, and what's written in a history. That a deleted request's history goes with it is checked on every change.
-- Everything on the page, including the days on which it says that a new trip would work.
+- Which date it is in the village. The claims take that from src/calendar.stet, as the code does.
+- That the server accepts what it should, the preview of a move, and that each change leaves its entry in a history, including what one says about a recheck or a request that was left behind. src/timetable.tests runs generated steps against a plain model of trips and requests, and scenes cover the rest.
+- Which trip a request counts as being on, given where it stands. The packing list and its claim share `Outlook.trip` for that.
+- That visitors are refused, that parents are refused the teachers' exports, and that the exports for accounts give nothing away.
+- Everything on the page, including that it passes the right papers and date when it asks the planner for a preview or for the days of a new trip.
 - Screens that are out of date, people acting at once, lost replies, crashes and restarts.
 
 No native speaker has reviewed the Spanish. The app needs a connection, and sends no mail or text message when a request changes.
 
 ## Reading the code
 
-NOTES.md has the rules and the open questions. Start at share/planner.stet, which finds the trip, and then read src/state.stet and src/access.stet. Most other files in src/ export what the screens in site/src/ call. Each screen keeps its English in a table at its top, and the Spanish is in site/catalogs/es.json.
+NOTES.md has the rules and the open questions. Start at share/planner.stet, which finds the trip, and then read src/state.stet, src/access.stet and src/privacy.stet. Most other files in src/ export what the screens in site/src/ call. Each screen keeps its English in a table at its top, and the Spanish is in site/catalogs/es.json.
 
 The page uses Stet's look, icons, avatar, data table, dialogs, menus and toasts. It leaves out the combobox, since a one-room school's families fit in a phone's own select, and tabs, since each screen has its own address. The chart of papers is drawn by hand, as this copy of Stet has no part for charts.
 
