@@ -1,5 +1,5 @@
 import tasks
-import test_tabs { css }
+import test_tabs { BrowserTab, css }
 import server/scenarios { TestClient, kill, start, wait }
 import ./main { play }
 import ./village {
@@ -172,5 +172,44 @@ test "a trip that carried nothing can be recorded too" with test_tabs {
     tab.click("Yes, record it")
     expect tab.is_visible("The trip was recorded.")
     expect tab.is_visible("No request was handed in on this trip.")
+  })
+}
+
+// ## The teacher's answers
+
+fn answer(tab: BrowserTab, request: Str, is_handed_in: Bool) {
+  if tab.is_checked(request) != is_handed_in { tab.click(request) }
+}
+
+// The page may stop this, and want an answer first.
+fn try_to_record(tab: BrowserTab) {
+  tab.click("Record the trip")
+  if tab.is_visible("Yes, record it") { tab.click("Yes, record it") }
+}
+
+test "a request that was left behind isn't delivered after a look at another screen"
+    with test_tabs {
+  play(() => {
+    Scene { teacher, rosa, trip, inti, .. } = set_up()
+    wait(72h)
+    tab = teacher.open_tab("/trips/{trip}")
+    answer(tab, "Killa · Transfer to another school", true)
+    answer(tab, "Inti · Other paperwork", false)
+    for link in ["Inti", "Trips", "Tuesday, March 2, 2027"] { tab.click(link) }
+    try_to_record(tab)
+    expect outlook_of(rosa, inti) is not :delivered(_)
+  })
+}
+
+test "a paper that's renewed after a trip doesn't get its request delivered on it" with test_tabs {
+  play(() => {
+    Scene { teacher, rosa, trip, inti, .. } = set_up()
+    set_papers(teacher, inti, [paper("Photo", 1, 1)])
+    wait(72h)
+    set_papers(teacher, inti, [paper("Photo", 1, 31)])
+    tab = teacher.open_tab("/trips/{trip}")
+    answer(tab, "Killa · Transfer to another school", true)
+    try_to_record(tab)
+    expect outlook_of(rosa, inti) is not :delivered(_)
   })
 }
