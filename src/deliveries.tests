@@ -6,6 +6,7 @@ import ./village {
   ask, head_teacher, march, outlook_of, paper, plan_trip, seen_by, seen_trip, set_papers,
   with_parent,
 }
+import ./families
 
 with scenarios
 
@@ -212,4 +213,82 @@ test "a paper that's renewed after a trip doesn't get its request delivered on i
     try_to_record(tab)
     expect outlook_of(rosa, inti) is not :delivered(_)
   })
+}
+
+type Detour = reload | back | links | other_papers | second_thoughts
+type Errand = answer(Pick, is_handed_in: Bool) | detour(Detour) | list_late | record
+type Pick = Int where 0 <= it <= 2
+
+test "whatever the teacher does on the way, a trip is recorded just as they answered" (
+  errands: [Errand; 6],
+) with test_tabs {
+  set_time_limit(5m)
+  play(() => {
+    Scene { teacher, rosa, trip, killa, inti, .. } = set_up()
+    family_id = copy teacher.send(Server.families.list())[0].id
+    ids = [killa, inti, ask(teacher, family_id, "Sisa", :other)]
+    labels = [
+      "Killa · Transfer to another school",
+      "Inti · Other paperwork",
+      "Sisa · Other paperwork",
+    ]
+    wait(72h)
+    tab = teacher.open_tab("/trips/{trip}")
+
+    // This has a place for each request that's on the trip.
+    var answers: List<Bool?> = [none, none]
+    for errand in errands {
+      match errand {
+        :answer(pick, is_handed_in) => if pick < answers.size {
+          answer(tab, labels[pick], is_handed_in)
+          answers[pick] = is_handed_in
+        }
+        :list_late => if answers.size == 2 {
+          set_papers(teacher, ids[2], [paper("Photo", 1)])
+          answers.push(none)
+          wait(5s)
+        }
+        :detour(detour) => take_detour(tab, detour)
+        :record => try_to_record(tab)
+      }
+
+      if not tab.is_visible("Record the trip") { break }
+    }
+
+    // Once every request has its answer, the trip has to be recorded.
+    if tab.is_visible("Record the trip") {
+      for i, given in copy answers {
+        answers[i] = given else false
+        answer(tab, labels[i], given else false)
+      }
+
+      for _ in 0..2 {  // The first press may only point out a change.
+        if tab.is_visible("Record the trip") { try_to_record(tab) }
+      }
+    }
+
+    expect teacher.send(Server.trips.one(trip)).trip.is_made
+    for i, given in answers { expect given == (outlook_of(rosa, ids[i]) is :delivered(_)) }
+  })
+}
+
+fn take_detour(tab: BrowserTab, detour: Detour) {
+  match detour {
+    :reload => tab.reload()
+    :back => {
+      tab.click("Inti")
+      tab.back()
+    }
+    :links => for link in ["Trips", "Tuesday, March 2, 2027"] { tab.click(link) }
+    :other_papers => {
+      for target in ["Inti", "Change the papers"] { tab.click(target) }
+      tab.type("Paper", "{tab.value("Paper")} again")
+      tab.click("Save the papers")
+      tab.back()
+    }
+    :second_thoughts => {
+      tab.click("Record the trip")
+      if tab.is_visible("Yes, record it") { tab.click("Cancel") }
+    }
+  }
 }
