@@ -3,7 +3,7 @@
 A desk for the head teacher of a one-room Andean school, who carries families' requests for transfers and certificates to the district office. It finds the first trip on which all of a request's papers will be valid, or names the paper to renew. It's in Spanish and English, and works on a phone.
 
 - **Parents** ask, see their own requests' trips and papers, and write to the teacher.
-- **The teacher** enters requests for families that have no account, lists the papers, and plans the trips. Moving a trip first shows whom it would affect. Each trip has a packing list to print, and afterward the teacher ticks off what was handed in.
+- **The teacher** enters requests for families that have no account, lists the papers, and plans the trips. Moving a trip first shows whom it would affect. Each trip has a packing list to print, and afterward the teacher says which requests were handed in.
 
 ## Starting it
 

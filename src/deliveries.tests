@@ -1,5 +1,5 @@
 import tasks
-import test_tabs { BrowserTab, css }
+import test_tabs { BrowserTab, css, in_row }
 import server/scenarios { TestClient, kill, start, wait }
 import ./main { play }
 import ./village {
@@ -43,7 +43,8 @@ test "nobody is told to renew while the teacher is away, and what was left gets 
     expect phone.count(css(".verdict strong", text: "Was to go on Tuesday, March 2, 2027")) == 2
     expect phone.texts(css("#trips strong")) == ["Saturday, March 20, 2027"]
 
-    desk.click("Inti · Other paperwork")
+    answer(desk, "Killa · Transfer to another school", true)
+    answer(desk, "Inti · Other paperwork", false)
     desk.set_network(:lost_reply(1))
     desk.click("Record the trip")
     desk.click("Yes, record it")
@@ -179,7 +180,7 @@ test "a trip that carried nothing can be recorded too" with test_tabs {
 // ## The teacher's answers
 
 fn answer(tab: BrowserTab, request: Str, is_handed_in: Bool) {
-  if tab.is_checked(request) != is_handed_in { tab.click(request) }
+  tab.click(in_row(request, if is_handed_in { "Handed in" } else { "Not handed in" }))
 }
 
 // The page may stop this, and want an answer first.

@@ -229,8 +229,9 @@
   "site/src/trip_changes.Say.yes_move: Move the trip": "Cambiar el viaje",
   "site/src/trip_report.Say.add: Mark as delivered": "Marcar como entregada",
   "site/src/trip_report.Say.detail: Once a trip is recorded, it can't be moved or canceled.": "Un viaje registrado ya no se puede cambiar ni cancelar.",
-  "site/src/trip_report.Say.handed_in: Handed in": "Entregadas",
-  "site/src/trip_report.Say.lead: Untick any request that you couldn't hand in, and it will be checked against the next trips. If you didn't go that day, move the trip or cancel it.": "Desmarque las solicitudes que no pudo entregar, y se revisarán para los próximos viajes. Si no viajó ese día, cambie la fecha o cancele el viaje.",
+  "site/src/trip_report.Say.handed_in: Handed in": "Se entregó",
+  "site/src/trip_report.Say.lead: Say which requests you handed in. The rest will be checked against the next trips. If you didn't go that day, move the trip or cancel it.": "Indique qué solicitudes entregó. Las demás se revisarán para los próximos viajes. Si no viajó ese día, cambie la fecha o cancele el viaje.",
+  "site/src/trip_report.Say.left_behind: Not handed in": "No se entregó",
   "site/src/trip_report.Say.overlooked: Did you hand in any of these too?": "¿Entregó también alguna de estas?",
   "site/src/trip_report.Say.overlooked_lead: They're still open, and all of their papers were valid that day.": "Siguen abiertas, y ese día todos sus documentos estaban vigentes.",
   "site/src/trip_report.Say.question: Were you at the office on {day, date, long}?": "¿Estuvo en la oficina el {day, date, long}?",

@@ -11,8 +11,9 @@ import ./request_forms { kind_name }
 
 table Say             | text: Literal? {
   title               | `Back from the office?`
-  lead                | `Untick any request that you couldn't hand in, and it will be checked against the next trips. If you didn't go that day, move the trip or cancel it.`
+  lead                | `Say which requests you handed in. The rest will be checked against the next trips. If you didn't go that day, move the trip or cancel it.`
   handed_in           | `Handed in`
+  left_behind         | `Not handed in`
   record              | `Record the trip`
   recorded            | `The trip was recorded.`
   overlooked          | `Did you hand in any of these too?`
@@ -25,30 +26,53 @@ table Say             | text: Literal? {
 
 Say is translated
 
+// No request starts with an answer. The page can forget what was chosen, and a request can join a
+// trip after its day, so a default would be recorded as something that the teacher never said.
 pub view TripReport(load: Load) {
   live decision = calls.deciding_on(load)
+  var answers = Map<Text, Bool>()
+  live handed_in = Set.of(@answers.keys().filter(id => @answers.get(id) == true))
 
   <form
     class="card screen-only"
     on.submit={
       if await dialog.confirm(say(:question(load.trip.day)), say(:detail), say(:yes_record)) {
-        await Server.deliveries.record(@decision.seen, form)
+        await Server.deliveries.record(@decision.seen, @handed_in)
         toasts.show(say(:recorded), kind: :success)
       }
     }
   >
     <hgroup><h2>{say(:title)}</h2><p>{say(:lead)}</p></hgroup>
-    <fieldset name="handed_in" hidden={load.requests.is_empty()}>
-      <legend>{say(:handed_in)}</legend>
-      for request in load.requests {
-        <label>
-          <input type="checkbox" name="handed_in" value={request.id} checked/>
-          "{request.details.child} · {kind_name(request.details.kind)}"
-        </label>
-      }
-    </fieldset>
+    for request in load.requests {
+      <AnswerField
+        request={request}
+        chosen={@answers.get(request.id)}
+        on.answer={@answers[request.id] = value}
+      />
+    }
     <button class="primary">{say(:record)}</button>
   </form>
+}
+
+view AnswerField(request: Request, chosen: Bool?, on.answer: Bool) {
+  <fieldset>
+    <legend>"{request.details.child} · {kind_name(request.details.kind)}"</legend>
+    <div class="row">
+      for is_handed_in in [true, false] key is_handed_in {
+        <label>
+          <input
+            type="radio"
+            name="answer-{request.id}"
+            value="{is_handed_in}"
+            required
+            checked={chosen == is_handed_in}
+            on.change={on.answer(is_handed_in)}
+          />
+          {say(if is_handed_in { :handed_in } else { :left_behind })}
+        </label>
+      }
+    </div>
+  </fieldset>
 }
 
 pub view Overlooked(trip_id: Text) {
