@@ -1,11 +1,13 @@
 // Listing a request's papers, through the page.
+import calls { Edit }
 import test_tabs { BrowserTab, css }
-import server/scenarios { wait }
+import server/scenarios { TestClient, wait }
 import ./main { play }
 import ./village {
   add_family, ask, head_teacher, march, outlook_of, paper, plan_trip, seen_by, set_papers,
   with_parent,
 }
+import ./requests
 
 with scenarios, test_tabs
 
@@ -125,4 +127,25 @@ test "the chart doesn't pick out a later trip for a request that was to go on a 
     expect tab.texts(css(".heads b")) == ["Mar 10"]
     expect tab.count(css(".chosen")) == 0
   })
+}
+
+test "papers that were listed for a transfer aren't saved once it has become a certificate" {
+  play(() => {
+    teacher = head_teacher()
+    quispe = with_parent(teacher, "Quispe", "rosa")
+    (id, _) = (ask(quispe.parent, quispe.id, "Killa", :transfer), plan_trip(teacher, 10))
+    tab = teacher.open_tab("/requests/{id}")
+    tab.click("List the papers")
+    tab.click("Letter of vacancy")
+    fill(tab, 1, 2, "2027-03-02")
+    tab.set_network(:late_request(5s))
+    tab.click("Save the papers")
+    correct(quispe.parent, id, Details { child: "Killa", kind: :study_certificate })
+    wait(10s)
+    expect outlook_of(quispe.parent, id) == :unlisted
+  })
+}
+
+fn correct(parent: TestClient, id: Str, details: Details) {
+  _ = parent.send(Server.requests.correct(id, Edit.of(seen_by(parent, id).value.details, details)))
 }
