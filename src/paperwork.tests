@@ -146,6 +146,44 @@ test "papers that were listed for a transfer aren't saved once it has become a c
   })
 }
 
+type Timing = while_typing | as_the_save_travels
+
+test "papers are saved just when the teacher has had the chance to see what's asked" {
+  play(() => {
+    teacher = head_teacher()
+    quispe = with_parent(teacher, "Quispe", "rosa")
+    asked = Details { child: "Killa", kind: :transfer }
+    id = quispe.parent.send(Server.requests.ask(quispe.id, asked))
+    corrected = Details {
+      child: each("Killa", "Inti"),
+      kind: each(Kind.transfer, Kind.other),
+      reason: each("", "For Cusco"),
+    }
+
+    tab = teacher.open_tab("/requests/{id}")
+    tab.click("List the papers")
+    tab.click("Letter of vacancy")
+    match each(Timing.while_typing, Timing.as_the_save_travels) {
+      :while_typing => {
+        correct(quispe.parent, id, corrected)
+        wait(5s)
+        tab.click("Save the papers")
+      }
+      :as_the_save_travels => {
+        tab.set_network(:late_request(5s))
+        tab.click("Save the papers")
+        correct(quispe.parent, id, corrected)
+        tab.set_network(:ok)
+      }
+    }
+
+    wait(10s)
+    expect seen_by(teacher, id).value.papers.is_empty() == (corrected != asked)
+    if corrected != asked { tab.click("Save the papers") }
+    expect seen_by(teacher, id).value.papers.map(it => Text(it.name)) == ["Letter of vacancy"]
+  })
+}
+
 fn correct(parent: TestClient, id: Str, details: Details) {
   _ = parent.send(Server.requests.correct(id, Edit.of(seen_by(parent, id).value.details, details)))
 }
