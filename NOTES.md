@@ -25,6 +25,7 @@ Each has the answer that the app goes by today.
 - Nobody is told to renew a paper that would last until the first trip that the others are ready for.
 - Planning, moving or canceling a trip rechecks every request that's still open, and leaves the delivered ones alone.
 - A request is delivered only on a trip that has been made, and on whose day all of its papers were valid. That's never a trip from before the request was made, and a request is never backdated.
+- A list of papers is saved only for the child, kind and reason that the teacher saw.
 - A paper can't expire before it's ready.
 - The days that are suggested for a new trip are just those on which all of the request's papers would be valid.
 - A trip isn't recorded as made before its day. Once it's recorded, it never changes.

@@ -1,4 +1,4 @@
-import calls { Seen }
+import calls { Edit, Seen }
 import server/access_test { Customer }
 import server/scenarios { TestClient, anonymous, wait }
 import server/two_worlds
@@ -6,6 +6,7 @@ import ./account { joined, signed_in }
 import ./deliveries
 import ./families
 import ./main { play }
+import ./paperwork { Details }
 import ./people { invited }
 import ./requests
 import ./trips
@@ -34,6 +35,12 @@ test "only staff can tell what a member's email address is" with scenarios {
       () => admin.post_call(Server.people.invite("Ann", "ann@example.com", :parent)),
       () => admin.post_call(Server.people.invite("Ann", "amy@example.com", :parent)),
     )
+
+    // There's no request here, from which the test could make up this call.
+    asked = Seen.of(Details { child: "Killa", kind: :other })
+    for outsider in [bo, anonymous()] {
+      _ = outsider.post_call(Server.requests.list_papers("none", asked, Edit.of([], [])))
+    }
   })
 }
 

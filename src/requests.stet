@@ -182,20 +182,23 @@ export mutation correct(
 }
 
 // The list is saved whole, so that a request isn't proposed when only its first paper has been
-// typed.
+// typed. `asked` is what it's for, since a parent can still correct that while the teacher types.
 export mutation list_papers(
   staff: Staff,
   edit db: State,
   edit tx: Tx,
   id: Text,
+  asked: Seen<Details>,
   typed: Edit<List<Paper>>,
 ) -> List<Paper> {
   claim if succeeds {
     contents((old db).requests.row(id)) is some(was)
+      and was.details == asked.value
       and has_saved(old db, db, id, paperwork.Request { ..was, papers: result })
   }
 
   var found = access.request_to(db, access.teacher(staff), id, :list_papers)
+  asked.check_unchanged(found.request.details)
   listed = typed.over(found.request.papers)
   check_papers(listed)
   if listed != found.request.papers {

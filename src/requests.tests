@@ -99,9 +99,8 @@ test "a list of papers that makes no sense is refused" {
     id = ask(teacher, village.add_family(teacher, "Quispe"), "Killa")
     expect set_papers(teacher, id, [paper("Photo", 10, 9)]) fails e
       and e.message == "A paper can't expire before it's ready."
-    twice = Edit<List<Paper>>.of([], [paper("Photo", 1), paper("Photo", 1)])
-    expect teacher.send(Server.requests.list_papers(id, twice)) fails e
-      and e.message == "The same paper is on the list twice."
+    twice = village.listing(seen_by(teacher, id).value, [paper("Photo", 1), paper("Photo", 1)])
+    expect teacher.send(twice) fails e and e.message == "The same paper is on the list twice."
   })
 }
 

@@ -1,7 +1,7 @@
 // Runs generated steps on the server and on a plain model of NOTES.md. The proofs would pass a
 // server that refused everything, so this checks which steps are accepted, as well as what each
 // person is then told. The model shares no code with the planner, and its days count from March 1.
-import calls { Edit, Seen }
+import calls { Seen }
 import server/scenarios { TestClient, wait }
 import ../share/papers { Paper }
 import ./account { signed_in }
@@ -211,8 +211,7 @@ fn School.list_papers(edit self, at: Int, first: Int, last: Int) {
     Paper { id: 0, name: "Photo", ready_on: date(first) },
     Paper { id: 1, name: "Health card", ready_on: date(-9), expires_on: date(last) },
   ]
-  typed = Edit.of(seen_by(@teacher, request.id).value.papers, listed)
-  listing = Server.requests.list_papers(request.id, typed)
+  listing = village.listing(seen_by(@teacher, request.id).value, listed)
   _ = sent(@teacher, listing, request.closed_as is none) else return
   @requests[at].valid_days = (first, last)
 }

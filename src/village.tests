@@ -53,9 +53,11 @@ pub fn paper(name: Str, ready: Int?, expires: Int? = none) -> Paper {
 
 pub fn set_papers(teacher: TestClient, id: Str, take listed: List<Paper>) {
   for i in 0..listed.size { listed[i].id = i }
-  _ = teacher.send(
-    Server.requests.list_papers(id, Edit.of(seen_by(teacher, id).value.papers, listed))
-  )
+  _ = teacher.send(listing(seen_by(teacher, id).value, listed))
+}
+
+pub fn listing(request: Request, listed: List<Paper>) -> calls.ExportCall<List<Paper>> {
+  Server.requests.list_papers(request.id, Seen.of(request.details), Edit.of(request.papers, listed))
 }
 
 pub fn seen_by(reader: TestClient, id: Str) -> Seen<Request> {

@@ -1,5 +1,6 @@
 // The form in which the teacher lists a request's papers. It shows which trip they'd get as they're
 // typed.
+import calls
 import editing { Draft }
 import icons { Icon }
 import messages
@@ -42,6 +43,7 @@ table usual_papers(kind: Kind) -> List<Say> {
 }
 
 pub view PapersEditor(request: Request, schedule: Schedule, on.close) {
+  live decision = calls.deciding_on(request.details)
   var draft = Draft.of(request.papers)
   live suggestions = usual_papers(request.details.kind)
     .map(paper => say(paper))
@@ -58,7 +60,7 @@ pub view PapersEditor(request: Request, schedule: Schedule, on.close) {
     edits={edit @draft}
     key={request.id}
     on.submit={
-      await Server.requests.list_papers(request.id, form)
+      await Server.requests.list_papers(request.id, @decision.seen, form)
       on.close()
     }
   >
