@@ -99,6 +99,23 @@ test "nobody lets themselves into a family" {
   })
 }
 
+test "the teacher's note of how to reach a family isn't sent to its parents" with test_tabs {
+  play(() => {
+    teacher = head_teacher()
+    quispe = with_parent(teacher, "Quispe", "rosa")
+    saved = FamilyDetails { name: "Quispe" }
+    noted = FamilyDetails { ..saved, contact: "Staying at her sister's" }
+    _ = teacher.send(Server.families.change(quispe.id, Edit.of(saved, noted)))
+    (id, trip) = (village.ask(teacher, quispe.id, "Killa"), village.plan_trip(teacher, 10))
+    village.set_papers(teacher, id, [village.paper("Photo", 1)])
+
+    expect teacher.open_tab("/trips/{trip}").has_text(css("#packing"), noted.contact)
+    expect not quispe.parent.open_tab(each("/", "/requests/{id}"))
+      .received_text()
+      .contains("sister")
+  })
+}
+
 test "a withdrawn invitation leaves nobody behind in its family" {
   play(() => {
     teacher = head_teacher()
