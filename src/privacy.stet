@@ -9,7 +9,7 @@ import ./history
 import ./home
 import ./paperwork { Details, MessageText }
 import ./requests { Request }
-import ./state { State }
+import ./state { State, contents }
 import ./timetable
 
 // The trips and the accounts' names are the same in both. Any other family may have any parents,
@@ -22,8 +22,10 @@ pub spec fn differ_only_in_others(a: State, b: State, user: User) -> Bool {
     and if a.parents.row(user.id) is some(own) { agree_on_family(a, b, own) }
 }
 
+// Of its own row, a family may only learn its name. The rest is the teacher's notes.
 spec fn agree_on_family(a: State, b: State, own: Text) -> Bool {
-  identical(a.families.row(own), b.families.row(own))
+  a.families.row(own)?.owner == b.families.row(own)?.owner
+    and contents(a.families.row(own))?.name == contents(b.families.row(own))?.name
     and every id: Text {
       if a.requests.row(id)?.owner == own or b.requests.row(id)?.owner == own {
         identical(a.requests.row(id), b.requests.row(id))
