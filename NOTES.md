@@ -12,7 +12,7 @@ Each has the answer that the app goes by today.
 
 ### Who may see and do what
 - A **visitor**, or someone who isn't in a family yet, sees no family, request or trip.
-- A **parent** sees their own family's requests, and the days of the planned trips. They learn nothing about another family's requests.
+- A **parent** sees their own family's requests, and the days of the planned trips. They learn nothing about another family's requests, and aren't sent the teacher's note of how to reach their own.
 - A parent can ask for something for their own family, correct it until its papers are listed, withdraw it until it's delivered, and write messages on it.
 - Only a **teacher** lists papers, plans, moves, cancels and records trips, keeps the families, and reopens or deletes a request. A teacher sees every request, and can enter one for any family, even one that has no account.
 - The **head teacher** is a teacher who also gives out roles.

@@ -29,7 +29,7 @@ About what people are sent (src/timetable.stet, and the claims on each export):
 - These are about the replies that are sent. That a query isn't refused is only tested.
 
 About privacy (src/privacy.stet and src/access.stet):
-- A parent gets the same reply or refusal whatever other families there are, and whatever is in their requests and histories. For someone who isn't in a family, that goes for every family. It covers the five queries and four mutations on requests that a parent can call, and those mutations copy nothing from another family into the parent's own, given that a new request's id is unused.
+- A parent gets the same reply or refusal whatever other families there are, whatever is in those families' requests and histories, and whatever the teacher has noted of how to reach their own. For someone who isn't in a family, that goes for every family. It covers the five queries and four mutations on requests that a parent can call, and those mutations copy nothing from another family into the parent's own, given that a new request's id is unused.
 - That proof leaves out how long a reply takes, the trips and the accounts' names, the exports for accounts, and those for teachers. A new export isn't covered until it's added there.
 - Apart from the rules below, one function alone can look inside a saved family, request or history. It opens a row for a teacher or for that family's parents, and for nobody else.
 

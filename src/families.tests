@@ -110,9 +110,8 @@ test "the teacher's note of how to reach a family isn't sent to its parents" wit
     village.set_papers(teacher, id, [village.paper("Photo", 1)])
 
     expect teacher.open_tab("/trips/{trip}").has_text(css("#packing"), noted.contact)
-    expect not quispe.parent.open_tab(each("/", "/requests/{id}"))
-      .received_text()
-      .contains("sister")
+    phone = quispe.parent.open_tab(each("/", "/requests/{id}"))
+    expect not phone.received_text().contains("sister")
   })
 }
 

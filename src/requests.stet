@@ -16,7 +16,7 @@ import ./timetable
 pub data Request {
   key id: Text,
   family: Text,
-  contact: Text,
+  contact: Text,  // blank for a parent, since it's the teacher's own note
   details: Details,
   asked_on: Date,
   papers: List<Paper>,
@@ -25,6 +25,9 @@ pub data Request {
 }
 
 pub fn shown(db: State, viewer: Viewer, found: Opened, planned: Schedule) -> Request {
+  claim succeeds
+    == (db.families.row(found.family_id)?.owner == found.family_id
+      and (viewer.is_teacher or viewer.family_id == found.family_id))
   claim if succeeds and found.is_saved_in(db) {
     result.id == found.id and is_current(result, db, planned)
   }
@@ -33,7 +36,7 @@ pub fn shown(db: State, viewer: Viewer, found: Opened, planned: Schedule) -> Req
   Request {
     id: found.id,
     family: family.name,
-    contact: family.contact,
+    contact: if viewer.is_teacher { family.contact } else { "" },
     details: found.request.details,
     asked_on: found.request.asked_on,
     papers: found.request.papers,
