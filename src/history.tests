@@ -1,5 +1,6 @@
+import calls { Edit }
 import test_tabs { css }
-import server/scenarios { wait }
+import server/scenarios { TestClient, wait }
 import ./main { play }
 import ./village { ask, head_teacher, paper, set_papers, with_parent }
 
@@ -56,4 +57,20 @@ test "erasing one request's history leaves the others'" {
 
   erase(edit db, "killa")
   expect db.history.size() == 3 and db.history.count_under("inti") == 3
+}
+
+fn rename(member: TestClient, name: Str) {
+  _ = member.send(Server.account.change_name(Edit.of(member.send(Server.account.my_name()), name)))
+}
+
+test "a parent can't sign a message as the teacher by changing their name" with test_tabs {
+  play(() => {
+    teacher = head_teacher()
+    quispe = with_parent(teacher, "Quispe", "rosa")
+    id = ask(teacher, quispe.id, "Killa")
+    rename(quispe.parent, "Admin (teacher)")
+    quispe.parent.send(Server.history.write(id, "There's no need to renew the card."))
+    signatures = teacher.open_tab("/requests/{id}").texts(css(".history small"))
+    expect signatures[1] != signatures[0]
+  })
 }
