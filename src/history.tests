@@ -1,5 +1,5 @@
 import calls { Edit }
-import test_tabs { css }
+import test_tabs { BrowserTab, css }
 import server/scenarios { TestClient, wait }
 import ./main { play }
 import ./village { ask, head_teacher, paper, set_papers, with_parent }
@@ -73,4 +73,27 @@ test "a parent can't sign a message as the teacher by changing their name" with 
     signatures = teacher.open_tab("/requests/{id}").texts(css(".history small"))
     expect signatures[1] != signatures[0]
   })
+}
+
+test "whatever people call themselves, a signature first says which kind of person wrote it" (
+  name: state.UserName,
+) with test_tabs {
+  set_time_limit(5m)
+  play(() => {
+    teacher = head_teacher()
+    quispe = with_parent(teacher, "Quispe", "rosa")
+    id = ask(teacher, quispe.id, "Killa")
+    quispe.parent.send(Server.history.write(id, "Hello"))
+    for member in [copy teacher, copy quispe.parent] { rename(member, name) }
+
+    tab = quispe.parent.open_tab("/requests/{id}")
+    expect signed_as(tab) == ["Teacher", "Parent"]
+    tab.click("Español")
+    expect signed_as(tab) == ["Docente", "Madre o padre"]
+  })
+}
+
+// The words that come between each entry's date and the first colon.
+fn signed_as(tab: BrowserTab) -> List<Text> {
+  tab.texts(css(".history small")).map(line => Text((line.cut_text(" · ").1 else "").cut(':').0))
 }
