@@ -44,4 +44,5 @@ Each has the answer that the app goes by today.
 - A teacher can delete a request that hasn't been delivered, with its history, as when it was entered under the wrong family.
 - Capitals and surrounding spaces don't make a family's name different, but accents do.
 - An account is in at most one family.
+- A history's entry is signed "Teacher" or "Parent", as its author was then, followed by the name that their account has now.
 - A family's message stays on the teacher's desk until a teacher writes back, or for 30 days.

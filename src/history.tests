@@ -25,8 +25,11 @@ test "a family and the teacher read one history, and each other's messages" with
       "The list of papers was updated.",
       "We'll have the photo on Friday.",
     ]
-    expect phone.texts(css(".history small"))
-      == ["Mar 1, 2027 · rosa", "Mar 2, 2027 · Admin (teacher)", "Mar 2, 2027 · rosa"]
+    expect phone.texts(css(".history small")) == [
+      "Mar 1, 2027 · Parent: rosa",
+      "Mar 2, 2027 · Teacher: Admin",
+      "Mar 2, 2027 · Parent: rosa",
+    ]
   })
 }
 

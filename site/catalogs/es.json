@@ -96,9 +96,10 @@
   "site/src/history_section.Say.given_trip: The trips changed, and this request was given the one on {day, date, long}.": "Cambiaron los viajes, y a esta solicitud le tocó el del {day, date, long}.",
   "site/src/history_section.Say.left_behind: It wasn't handed in on the trip of {day, date, long}.": "No se entregó en el viaje del {day, date, long}.",
   "site/src/history_section.Say.papers_changed: The list of papers was updated.": "Se actualizó la lista de documentos.",
+  "site/src/history_section.Say.parent: Parent: {name}": "Madre o padre: {name}",
   "site/src/history_section.Say.reopened: The request was reopened.": "Se reabrió la solicitud.",
   "site/src/history_section.Say.send: Send": "Enviar",
-  "site/src/history_section.Say.teacher: {name} (teacher)": "{name} (docente)",
+  "site/src/history_section.Say.teacher: Teacher: {name}": "Docente: {name}",
   "site/src/history_section.Say.title: History and messages": "Historial y mensajes",
   "site/src/history_section.Say.who_reads: The teacher and this family can read it.": "Solo lo leen esta familia y su docente.",
   "site/src/history_section.Say.withdrawn: The request was withdrawn.": "Se retiró la solicitud.",

@@ -12,7 +12,8 @@ table Say                | text: Literal? {
   papers_changed         | `The list of papers was updated.`
   withdrawn              | `The request was withdrawn.`
   reopened               | `The request was reopened.`
-  teacher(name: Text)    | `{name} (teacher)`
+  teacher(name: Text)    | `Teacher: {name}`
+  parent(name: Text)     | `Parent: {name}`
   write                  | `Write a message`
   who_reads              | `The teacher and this family can read it.`
   send                   | `Send`
@@ -58,8 +59,9 @@ pub view HistorySection(request_id: Text, entries: List<Entry>) {
   </section>
 }
 
+// People choose their own names, so everyone's role is given, and it comes first.
 view EntryRow(entry: Entry) {
-  live author = if entry.is_by_teacher { say(:teacher(entry.author)) } else { entry.author }
+  live author = say(if entry.is_by_teacher { :teacher(entry.author) } else { :parent(entry.author) })
 
   <li class.message={entry.event is :message(_)}>
     <p class="as-typed">{describe(entry.event)}</p>
