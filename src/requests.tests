@@ -140,3 +140,13 @@ test "the teacher finds any request in the table, newest first" with test_tabs {
     expect tab.texts(css("tbody a")) == ["Túpac"]
   })
 }
+
+test "a parent who asks over and over can't bury the teacher's desk" {
+  play(() => {
+    teacher = head_teacher()
+    quispe = with_parent(teacher, "Quispe", "rosa")
+    asking = Server.requests.ask(quispe.id, Details { child: "Killa", kind: :other })
+    for _ in 0..250 { _ = quispe.parent.post_call(asking) }
+    expect teacher.send(Server.requests.list()).size < 250
+  })
+}
