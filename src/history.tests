@@ -1,8 +1,14 @@
 import calls { Edit }
 import test_tabs { BrowserTab, css }
 import server/scenarios { TestClient, wait }
+import ./account { joined }
 import ./main { play }
-import ./village { ask, head_teacher, paper, set_papers, with_parent }
+import ./paperwork { Details }
+import ./people { id_of }
+import ./village { ask, head_teacher, paper, seen_by, set_papers, with_parent }
+import ./requests
+import ./families
+import ./home
 
 with scenarios
 
@@ -99,4 +105,41 @@ test "whatever people call themselves, a signature first says which kind of pers
 // The words that come between each entry's date and the first colon.
 fn signed_as(tab: BrowserTab) -> List<Text> {
   tab.texts(css(".history small")).map(line => Text((line.cut_text(" · ").1 else "").cut(':').0))
+}
+
+type Change = ask | write | correct | withdraw
+
+fn make(change: Change, author: TestClient, family_id: Str, request_id: Str) {
+  seen = seen_by(author, request_id)
+  corrected = Details { ..seen.value.details, kind: :other }
+  match change {
+    :ask => _ = ask(author, family_id, "Killa")
+    :write => author.send(Server.history.write(request_id, "Hello"))
+    :correct =>
+      _ = author.send(Server.requests.correct(request_id, Edit.of(seen.value.details, corrected)))
+    :withdraw => author.send(Server.requests.withdraw(seen))
+  }
+}
+
+test "a parent gets 200 changes of any kind in a day, and uses up nobody else's" {
+  set_time_limit(5m)
+  play(() => {
+    teacher = head_teacher()
+    quispe = with_parent(teacher, "Quispe", "rosa")
+    (rosa, luis) = (quispe.parent, joined("luis"))
+    teacher.send(Server.families.add_parent(id_of(teacher, "luis"), quispe.id))
+    for _ in 0..50 {
+      id = ask(rosa, quispe.id, "Killa")
+      for change in [Change.write, :correct, :withdraw] { make(change, rosa, quispe.id, id) }
+    }
+
+    (change, id) = (each(Change.ask, :write, :correct, :withdraw), ask(teacher, quispe.id, "Inti"))
+    before = teacher.send(Server.home.mine())
+    expect make(change, rosa, quispe.id, id) fails e and e.message.contains("try again tomorrow")
+    expect teacher.send(Server.home.mine()) == before
+
+    make(change, luis, quispe.id, id)
+    wait(24h)
+    make(change, rosa, quispe.id, ask(teacher, quispe.id, "Sisa"))
+  })
 }
