@@ -45,7 +45,7 @@ For every mutation (src/state.stet). Each of these is also checked on every chan
 
 ## What's only checked at run time
 
-On every change: that a deleted request's history goes with it, and that no two trips are on one day.
+On every change: that a deleted request's history goes with it, that no two trips are on one day, and that a parent adds at most 200 entries to their family's histories in a day.
 
 ## What's only tested
 

@@ -141,12 +141,19 @@ test "the teacher finds any request in the table, newest first" with test_tabs {
   })
 }
 
-test "a parent who asks over and over can't bury the teacher's desk" {
+test "a parent who asks over and over can't bury the teacher's desk" with test_tabs {
   play(() => {
     teacher = head_teacher()
     quispe = with_parent(teacher, "Quispe", "rosa")
     asking = Server.requests.ask(quispe.id, Details { child: "Killa", kind: :other })
     for _ in 0..250 { _ = quispe.parent.post_call(asking) }
-    expect teacher.send(Server.requests.list()).size < 250
+    expect teacher.send(Server.requests.list()).size == 200
+
+    phone = quispe.parent.open_tab("/requests/{quispe.parent.send(Server.requests.list())[0].id}")
+    phone.click("Español")
+    phone.type("Escriba un mensaje", "Hola")
+    phone.click("Enviar")
+    expect phone.is_visible("Hizo demasiados cambios hoy. Intente otra vez mañana.")
+    expect phone.value("Escriba un mensaje") == "Hola"
   })
 }

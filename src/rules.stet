@@ -21,6 +21,21 @@ fn acts_as_parent(before: State, after: State, user_id: Str) -> Bool {
   })
 }
 
+// Every request, correction and message has an entry. With no limit, one account could add so many
+// that the teacher's desk wouldn't load. This is far more than a family needs.
+const entries_in_a_day = 200
+
+fn is_within_daily_limit(db: State, user_id: Str, today: Date) -> Bool {
+  family_id = db.parents.get(user_id) else return true
+  written = db.requests.all_with_key(it => it.family, family_id).keys().sum(request_id => {
+    db.history.all().under(request_id).values().count(row => {
+      inside(some(copy row)) is some(entry) and entry.author_id == user_id and entry.day == today
+    })
+  })
+
+  written <= entries_in_a_day
+}
+
 // ## Families
 
 fn names_families_apart(before: State, after: State) -> Bool {

@@ -87,7 +87,7 @@ pub State is saved_state.Stored {
   keeps_jobs = true
   staff_role = Role.teacher.rank()
 
-  // These are checked after every change. For all but the last, `stet prove` also shows that no
+  // These are checked after every change. For all but the last two, `stet prove` also shows that no
   // mutation can break them.
   fn rules(before: State, after: State, edit tx: saved_state.Tx) {
     // A new table won't compile until it's listed here, so that it isn't left without a rule.
@@ -179,6 +179,12 @@ pub State is saved_state.Stored {
     proved require kept_truth
 
     tx.guard_rule("a deleted request's history goes with it", leaves_no_history(before, after))
+
+    tx.guard_rule(
+      "a parent only adds so much in a day",
+      is_teacher or is_within_daily_limit(after, tx.user_id, today),
+      message: "You've made too many changes today. Please try again tomorrow.",
+    )
   }
 
   // These are proved too, and a release also tests them on the rows that it starts with.

@@ -269,3 +269,17 @@ test "no two families have the same name" {
   id = each("new", "mamani")
   expect breaks(rule, "teacher", db => db.families.put(id, Private(id, named)))
 }
+
+test "a parent only adds so much in a day, and a teacher as much as they like" {
+  // Rosa already has one entry from today.
+  (author, count, expected) = each(
+    ("rosa", 199, none),
+    ("rosa", 200, some("You've made too many changes today. Please try again tomorrow.")),
+    ("teacher", 300, none),
+  )
+  expect expected == broken_rule(author, db => {
+    for i in 0..count {
+      note(edit db, ["open", "withdrawn"][i % 2], author, :message("Hello"))
+    }
+  })
+}

@@ -400,6 +400,7 @@
   "text: You're signed in now. Please try again.": "Ya ingresó. Intente otra vez.",
   "text: You're signed out on this device. Waiting for the server.": "Cerró la sesión en este equipo. Esperando al servidor.",
   "text: You've already been invited. To choose a password, open the link in your invitation. If that's lost or has expired, ask to be invited again.": "Ya tiene una invitación. Para elegir una contraseña, abra el enlace que recibió. Si lo perdió o ya venció, pida otra invitación.",
+  "text: You've made too many changes today. Please try again tomorrow.": "Hizo demasiados cambios hoy. Intente otra vez mañana.",
   "text: Your account has been created. Please sign in.": "Se creó su cuenta. Ya puede ingresar.",
   "text: Your account may have been created. If you can't sign in, try again.": "Puede que su cuenta se haya creado. Si no puede ingresar, intente otra vez.",
   "text: Your earlier try may have been saved, so this one wasn't sent. Please check, and try again if you still need to.": "Puede que su intento anterior se haya guardado, así que este no se envió. Revíselo, e intente otra vez si hace falta.",
