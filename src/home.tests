@@ -194,3 +194,14 @@ test "a family's message stays on the desk until it's answered, or for 30 days" 
     expect becomes_true(5s, () => not tab.is_visible(css("#unanswered")))
   })
 }
+
+test "a family's thanks don't push its question off the desk" {
+  play(() => {
+    teacher = head_teacher()
+    quispe = with_parent(teacher, "Quispe", "rosa")
+    id = ask(teacher, quispe.id, "Killa")
+    texts: List<Text> = ["We've lost the card. What should we do?", "Thank you."]
+    for text in texts { quispe.parent.send(Server.history.write(id, text)) }
+    expect teacher.open_tab("/").texts(css("#unanswered p")) == texts
+  })
+}
