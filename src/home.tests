@@ -1,7 +1,7 @@
 // Each person's first screen.
 import test_tabs { css }
 import server/scenarios { becomes_true, wait }
-import ./account { joined }
+import ./account { joined, signed_in }
 import ./families
 import ./main { play }
 import ./people { id_of }
@@ -203,5 +203,43 @@ test "a family's thanks don't push its question off the desk" {
     texts: List<Text> = ["We've lost the card. What should we do?", "Thank you."]
     for text in texts { quispe.parent.send(Server.history.write(id, text)) }
     expect teacher.open_tab("/").texts(css("#unanswered p")) == texts
+  })
+}
+
+type Talk = parent_writes(on_first: Bool) | teacher_writes(on_first: Bool) | ten_days_pass
+data Waiting { request_id: Text, text: Text, age: Int = 0 }
+
+test "the desk has just the messages that are unanswered and recent" (steps: [Talk; 10]) {
+  set_time_limit(5m)
+  play(() => {
+    var teacher = head_teacher()
+    quispe = with_parent(teacher, "Quispe", "rosa")
+    (first, second) = (ask(teacher, quispe.id, "Killa"), ask(teacher, quispe.id, "Inti"))
+    var rosa = copy quispe.parent, waiting = List<Waiting>()
+    for i, step in steps {
+      match step {
+        :parent_writes(on_first) => {
+          message = Waiting { request_id: if on_first { first } else { second }, text: "No. {i}" }
+          rosa.send(Server.history.write(message.request_id, message.text))
+          waiting.push(message)
+        }
+        :teacher_writes(on_first) => {
+          id = if on_first { first } else { second }
+          teacher.send(Server.history.write(id, "Yes."))
+          waiting.retain(it => it.request_id != id)
+        }
+        :ten_days_pass => {
+          wait(10 * 24h)
+          teacher = head_teacher()
+          rosa = signed_in("rosa")
+          for edit message in waiting { message.age += 10 }
+          waiting.retain(it => it.age < 30)
+        }
+      }
+
+      :teacher(desk) = teacher.send(Server.home.mine()) else panic("a teacher gets the desk")
+      expect desk.unanswered.map(it => (copy it.request_id, copy it.text)).sorted()
+        == waiting.map(it => (copy it.request_id, copy it.text)).sorted()
+    }
   })
 }
