@@ -46,4 +46,4 @@ Each has the answer that the app goes by today.
 - A parent can make 200 changes in a day, counting requests, corrections, withdrawals and messages. A teacher has no limit.
 - An account is in at most one family.
 - A history's entry is signed "Teacher" or "Parent", as its author was then, followed by the name that their account has now.
-- A family's message stays on the teacher's desk until a teacher writes back, or for 30 days.
+- Each of a family's messages stays on the teacher's desk until a teacher writes back on that request, or for 30 days.

@@ -39,21 +39,23 @@ export mutation write(
   record(edit db, tx, found, :message(text))
 }
 
-pub data Unanswered { key request_id: Text, child: Text, day: Date, author: Text, text: Text }
+pub data Unanswered { request_id: Text, child: Text, day: Date, author: Text, text: Text }
 
 // A "thank you" needs no answer, so a message doesn't stay on the desk for ever.
 const days_on_the_desk = 30
 
-// The recent messages in which a family has had the last word, oldest first.
+// The families' recent messages that no teacher has written back to, oldest first.
 pub fn unanswered(db: State, viewer: Viewer, today: Date) -> List<Unanswered> {
   var waiting = List<Unanswered>()
   for found in access.requests(db, viewer) {
     entries = access.history(db, viewer, found.id)
-    last = entries.last_where(entry => entry.event is :message(_)) else continue
-    is_recent = today.day_number() - last.day.day_number() < days_on_the_desk
-    if last.event is :message(text) and not last.is_by_teacher and is_recent {
-      (child, author) = (found.request.details.child, account.name_of(db, last.author_id))
-      waiting.push(Unanswered { request_id: found.id, child, day: last.day, author, text })
+    reply = entries.find_last_where(entry => entry.is_by_teacher and entry.event is :message(_))
+    for entry in entries[if reply is some(place) { place + 1 } else { 0 }..] {
+      is_recent = today.day_number() - entry.day.day_number() < days_on_the_desk
+      if entry.event is :message(text) and is_recent {
+        (child, author) = (found.request.details.child, account.name_of(db, entry.author_id))
+        waiting.push(Unanswered { request_id: found.id, child, day: entry.day, author, text })
+      }
     }
   }
 

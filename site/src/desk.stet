@@ -106,7 +106,7 @@ view Messages(unanswered: List<Unanswered>) {
   <section id="unanswered">
     <h2>{say(:unanswered)}</h2>
     <ul class="list">
-      for message in unanswered {
+      for i, message in unanswered key i {
         <li>
           <div>
             <strong><a href="/requests/{message.request_id}">{message.child}</a></strong>
