@@ -40,6 +40,14 @@ test "two families can't have one name" with test_tabs {
   })
 }
 
+test "a doubled space doesn't make a family's name different" {
+  play(() => {
+    teacher = head_teacher()
+    _ = add_family(teacher, "Quispe Mamani")
+    expect add_family(teacher, "Quispe  Mamani") fails e and e.field == "name"
+  })
+}
+
 test "a family can't be renamed to another's name, but can keep its own" {
   play(() => {
     teacher = head_teacher()
