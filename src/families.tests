@@ -48,6 +48,31 @@ test "a doubled space doesn't make a family's name different" {
   })
 }
 
+type Pick = Int where 0 <= it <= 5
+
+// Each of these looks like one space, between two words.
+const gaps = [" ", "   ", "\u{a0}", " \t", "\u{200b} ", " \u{ad} "]
+const surnames = ["Quispe", "QUISPE", "Qu\u{ad}ispe", "Mamani", "Máma", "Ma\u{301}ma"]
+
+// Surnames that read the same have the same number here.
+const readings = [0, 0, 0, 1, 2, 2]
+
+test "two families' names clash just if they read the same" (
+  first: (Pick, Pick, Pick),
+  second: (Pick, Pick, Pick),
+) {
+  set_time_limit(5m)
+  play(() => {
+    teacher = head_teacher()
+    _ = add_family(teacher, "{surnames[first.0]}{gaps[first.1]}{surnames[first.2]}")
+    name: Text = "{surnames[second.0]}{gaps[second.1]}{surnames[second.2]}{gaps[first.1]}"
+    reads_the_same =
+      readings[first.0] == readings[second.0] and readings[first.2] == readings[second.2]
+    status = teacher.post_call(Server.families.add(FamilyDetails { name })).status()
+    expect status == if reads_the_same { 400 } else { 200 }
+  })
+}
+
 test "a family can't be renamed to another's name, but can keep its own" {
   play(() => {
     teacher = head_teacher()
