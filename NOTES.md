@@ -42,7 +42,7 @@ Each has the answer that the app goes by today.
 - A trip is recorded only once the teacher has said, of each of its requests, whether it was handed in. No answer is filled in for them.
 - A request that wasn't handed in stays open, and gets the next trip that works. If it was only overlooked, it can be added to the recorded trip later, unless it was made after that day.
 - A teacher can delete a request that hasn't been delivered, with its history, as when it was entered under the wrong family.
-- Capitals and surrounding spaces don't make a family's name different, but accents do.
+- Capitals, extra spaces and invisible characters don't make a family's name different, but accents do.
 - A parent can make 200 changes in a day, counting requests, corrections, withdrawals and messages. A teacher has no limit.
 - An account is in at most one family.
 - A history's entry is signed "Teacher" or "Parent", as its author was then, followed by the name that their account has now.

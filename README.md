@@ -36,7 +36,7 @@ About privacy (src/privacy.stet and src/access.stet):
 For every mutation (src/state.stet). Each of these is also checked on every change, and none is skipped:
 - A request is delivered only on a trip that was made, on whose day all of its papers were valid, and not before the day that it was asked for. That day is never backdated or changed.
 - A trip isn't recorded before its day, and then never changes.
-- No paper is listed that expires before it's ready. No family is given another's name, even in other capitals or with spaces around it.
+- No paper is listed that expires before it's ready. No family is given a name that counts as another's.
 - Only a teacher changes the families, the trips or a list of papers. A parent can only make, correct or withdraw their own family's requests.
 - A request never moves to another family, and a family that has requests or parents isn't removed.
 - A delivered or withdrawn request isn't edited until it's reopened, and a delivered one isn't deleted.
@@ -51,6 +51,7 @@ On every change: that a deleted request's history goes with it, that no two trip
 
 - Which date it is in the village. The claims take that from src/calendar.stet, as the code does.
 - That the server accepts what it should, the preview of a move, and that each change leaves its entry in a history, including what one says about a recheck or a request that was left behind. src/timetable.tests runs generated steps against a plain model of trips and requests, and scenes cover the rest.
+- Which names count as the same family's. The rule and the code share `family_key` for that.
 - Which trip a request counts as being on, given where it stands. The packing list and its claim share `Outlook.trip` for that.
 - That visitors are refused, that parents are refused the teachers' exports, and that the exports for accounts give nothing away.
 - Everything on the page, including that it passes the right papers and date when it asks the planner for a preview or for the days of a new trip.

@@ -1,6 +1,5 @@
 // The school's families, and the accounts that belong to each.
 import calls { Edit, Seen }
-import unicode
 import server/backend { Staff, Tx }
 import server/private_rows { Private }
 import ./access { Viewer }
@@ -53,14 +52,14 @@ fn save(edit db: State, viewer: Viewer, id: Str, details: FamilyDetails) {
 
   claim every other_id: Text {
     if succeeds and other_id != id and contents(db.families.row(other_id)) is some(other) {
-      unicode.name_key(other.name) != unicode.name_key(details.name)
+      state.family_key(other.name) != state.family_key(details.name)
     }
   }
 
   FamilyDetails { name, contact } = details
   for other in db.families.all().keys() {
     if other != id
-        and unicode.name_key(access.family(db, viewer, other).name) == unicode.name_key(name) {
+        and state.family_key(access.family(db, viewer, other).name) == state.family_key(name) {
       fail calls.invalid(
         "Another family has that name. Add a second surname or a place.",
         field: "name",

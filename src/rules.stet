@@ -43,7 +43,7 @@ fn names_families_apart(before: State, after: State) -> Bool {
     family = inside(now) else return true
     after.families.all().keys().all(other_id => {
       other = inside(after.families.get(other_id)) else return true
-      other_id == id or unicode.name_key(other.name) != unicode.name_key(family.name)
+      other_id == id or family_key(other.name) != family_key(family.name)
     })
   })
 }

@@ -23,6 +23,16 @@ pub type Contact = Text where it.char_count() <= 200, "Keep this to 200 characte
 
 pub data Family { name: FamilyName, contact: Contact }
 
+// Names that read the same have the same key, whatever their capitals, spacing or hidden characters.
+pub fn family_key(name: Str) -> Text {
+  var visible = ""
+  for c in name.chars {
+    if not unicode.is_default_ignorable(c) { visible.push_char(c) }
+  }
+
+  unicode.name_key(unicode.words(visible).join(" "))
+}
+
 pub data ParentIndexes { family: store.Index<Text> }
 
 pub ParentIndexes is store.Indexes<Text, Text> {
