@@ -151,6 +151,16 @@ test "of two past trips, a request is on the first, and then on the second if it
   })
 }
 
+test "a packing list says so if a skipped trip is keeping requests off it" with test_tabs {
+  play(() => {
+    Scene { teacher, later_trip, .. } = set_up()
+    wait(72h)
+    tab = teacher.open_tab("/trips/{later_trip}")
+    expect tab.is_visible("No request is proposed for this trip.")
+    expect tab.screen().contains("The trip of March 2, 2027 hasn't been recorded")
+  })
+}
+
 test "if a parent withdraws just as the teacher records, exactly one of them succeeds" {
   play(() => {
     Scene { teacher, rosa, trip, killa, .. } = set_up()
