@@ -161,6 +161,28 @@ test "a packing list says so if a skipped trip is keeping requests off it" with 
   })
 }
 
+test "a trip's page warns of each earlier one that's past and still open, and no other"
+    with test_tabs {
+  play(() => {
+    teacher = head_teacher()
+    days = [2, 3, 5]
+    ids = days.map(day => plan_trip(teacher, day))
+    (today, recorded) = (each(2, 3, 4, 6), each(0, 2, 3))
+    wait((today - 1) * 24h)
+    open_days = days.filter(day => day != recorded or day > today)
+    for i, day in days {
+      if not open_days.has(day) { teacher.send(recording(teacher, ids[i], [])) }
+    }
+
+    for i, day in days {
+      expected = open_days.filter(other => other < day and other < today and open_days.has(day))
+      warnings = teacher.open_tab("/trips/{ids[i]}").texts(css(".alert"))
+      expect warnings.map(text => Text(text.cut(',').0))
+        == expected.map(other => Text("The trip of March {other}"))
+    }
+  })
+}
+
 test "if a parent withdraws just as the teacher records, exactly one of them succeeds" {
   play(() => {
     Scene { teacher, rosa, trip, killa, .. } = set_up()
