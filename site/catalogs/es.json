@@ -246,7 +246,9 @@
   "site/src/trip_screen.Say.nothing_handed_in: No request was handed in on this trip.": "En este viaje no se entregó ninguna solicitud.",
   "site/src/trip_screen.Say.planned: Trip to the district office · {when}": "Viaje a la oficina distrital · {when}",
   "site/src/trip_screen.Say.print: Print the list": "Imprimir la lista",
+  "site/src/trip_screen.Say.see_trips: See the trips": "Ver los viajes",
   "site/src/trip_screen.Say.to_carry: To carry: {requests, plural, one {# request} other {# requests}} and {papers, plural, one {# paper} other {# papers}}": "Para llevar: {requests, plural, one {# solicitud} other {# solicitudes}} y {papers, plural, one {# documento} other {# documentos}}",
+  "site/src/trip_screen.Say.unrecorded: The trip of {day, date, long} hasn't been recorded, moved or canceled. Until it is, any request that was to go on it is missing from this list.": "Falta registrar, cambiar de fecha o cancelar el viaje del {day, date, long}. Hasta entonces, las solicitudes que debían ir en él no aparecen en esta lista.",
   "site/src/trips_screen.Say.add: Add the trip": "Agregar el viaje",
   "site/src/trips_screen.Say.day: Day at the office": "Día en la oficina",
   "site/src/trips_screen.Say.load: {count, plural, =0 {No requests} one {# request} other {# requests}}": "{count, plural, =0 {Sin solicitudes} one {# solicitud} other {# solicitudes}}",
