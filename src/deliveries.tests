@@ -183,6 +183,20 @@ test "a trip's page warns of each earlier one that's past and still open, and no
   })
 }
 
+fn withdrawal_warning(reader: TestClient, id: Str) -> Text {
+  tab = reader.open_tab("/requests/{id}")
+  tab.click("Withdraw")
+  tab.texts(css("dialog")).join("")
+}
+
+test "a parent isn't promised that a request won't go, once it may have gone" with test_tabs {
+  play(() => {
+    Scene { rosa, killa, .. } = set_up()
+    wait(72h)
+    expect not withdrawal_warning(rosa, killa).contains("It won't go on any trip.")
+  })
+}
+
 test "if a parent withdraws just as the teacher records, exactly one of them succeeds" {
   play(() => {
     Scene { teacher, rosa, trip, killa, .. } = set_up()
