@@ -197,6 +197,19 @@ test "a parent isn't promised that a request won't go, once it may have gone" wi
   })
 }
 
+test "whoever withdraws a request is warned just if its trip's day has come" with test_tabs {
+  play(() => {
+    Scene { teacher, rosa, killa, .. } = set_up()
+    (ready, today) = (each(1, 3), each(1, 2, 3))
+    set_papers(teacher, killa, [paper("Photo", ready, each(3, 31))])
+    wait((today - 1) * 24h)
+    warning = withdrawal_warning(if each(true, false) { rosa } else { teacher }, killa)
+    may_have_gone = ready <= 2 and today >= 2
+    expect warning.contains("may already have been handed in on March 2, 2027") == may_have_gone
+    expect warning.contains("It won't go on any trip.") == not may_have_gone
+  })
+}
+
 test "if a parent withdraws just as the teacher records, exactly one of them succeeds" {
   play(() => {
     Scene { teacher, rosa, trip, killa, .. } = set_up()
