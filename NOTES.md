@@ -41,6 +41,7 @@ Each has the answer that the app goes by today.
 - Once a trip's day has passed, and until the teacher records, moves or cancels it, each open request that had been made by then and whose papers were valid reads "Was to go on…". Of several such trips, it has the first. It isn't proposed for another trip, and nobody is told to renew its papers. Each later trip's packing list warns of that.
 - A trip is recorded only once the teacher has said, of each of its requests, whether it was handed in. No answer is filled in for them.
 - A request that wasn't handed in stays open, and gets the next trip that works. If it was only overlooked, it can be added to the recorded trip later, unless it was made after that day.
+- From the day of its trip, whoever withdraws a request is warned that it may already have been handed in.
 - A teacher can delete a request that hasn't been delivered, with its history, as when it was entered under the wrong family.
 - Capitals, extra spaces and invisible characters don't make a family's name different, but accents do.
 - A parent can make 200 changes in a day, counting requests, corrections, withdrawals and messages. A teacher has no limit.

@@ -160,6 +160,7 @@
   "site/src/request_actions.Say.delete: Delete": "Eliminar",
   "site/src/request_actions.Say.delete_detail: Its papers and messages go too, and the family will no longer see it.": "También se eliminan sus documentos y mensajes, y la familia ya no la verá.",
   "site/src/request_actions.Say.delete_question: Delete this request for good?": "¿Eliminar esta solicitud para siempre?",
+  "site/src/request_actions.Say.may_have_gone: It may already have been handed in on {day, date, long}. Withdrawing it here doesn't take it back from the district office.": "Puede que ya se haya entregado el {day, date, long}. Retirarla aquí no la retira de la oficina distrital.",
   "site/src/request_actions.Say.reopen: Reopen": "Reabrir",
   "site/src/request_actions.Say.reopen_detail: Its papers will be checked against the trips again.": "Sus documentos se revisarán otra vez para los próximos viajes.",
   "site/src/request_actions.Say.reopen_question: Reopen this request?": "¿Reabrir esta solicitud?",

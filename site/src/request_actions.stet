@@ -2,6 +2,7 @@
 import calls
 import messages
 import router
+import time { Date }
 import widgets/dialog
 import ../../src/requests { Request }
 import ./request_forms { DetailsEditor }
@@ -11,6 +12,7 @@ table Say           | text: Literal? {
   withdraw          | `Withdraw`
   withdraw_question | `Withdraw this request?`
   withdraw_detail   | `It won't go on any trip. The teacher can reopen it.`
+  may_have_gone(day: Date) | `It may already have been handed in on {day, date, long}. Withdrawing it here doesn't take it back from the district office.`
   yes_withdraw      | `Withdraw it`
   reopen            | `Reopen`
   reopen_question   | `Reopen this request?`
@@ -24,16 +26,17 @@ table Say           | text: Literal? {
 
 Say is translated
 
-pub view RequestActions(request: Request) {
+pub view RequestActions(request: Request, today: Date) {
   live decision = calls.deciding_on(request)
   var is_correcting = false
 
   fn withdraw() {
-    if await dialog.confirm(
-      say(:withdraw_question),
-      say(:withdraw_detail),
-      accept: say(:yes_withdraw),
-    ) {
+    detail: Say = match request.outlook.trip() {
+      some(day) if day <= today => :may_have_gone(day)
+      else => :withdraw_detail
+    }
+
+    if await dialog.confirm(say(:withdraw_question), say(detail), accept: say(:yes_withdraw)) {
       await Server.requests.withdraw(@decision.seen)
     }
   }

@@ -35,7 +35,7 @@ view RequestScreen(id: Text) at "/requests/{id}" in Shell {
       <h1>{@details.child}</h1>
       <p>{say(:summary(kind_name(@details.kind), @request.family, @request.asked_on))}</p>
     </hgroup>
-    <RequestActions request={@request}/>
+    <RequestActions request={@request} today={@schedule.today}/>
   </header>
   if not @details.reason.is_blank() {
     <blockquote class="as-typed">{@details.reason}</blockquote>
