@@ -62,6 +62,28 @@ test "renewing the paper that was named gets the request its trip" {
   })
 }
 
+test "a list of papers that's half typed outlasts a reload, or a look at the trips" {
+  play(() => {
+    teacher = head_teacher()
+    id = ask(teacher, add_family(teacher, "Quispe"), "Killa")
+    tab = teacher.open_tab("/requests/{id}")
+    for button in ["List the papers", "Report card", "Birth certificate"] { tab.click(button) }
+    fill(tab, 2, 2, "2027-03-05")
+    wait(2s)
+    if each(true, false) {
+      tab.reload()
+    } else {
+      tab.click("Trips")
+      tab.back()
+    }
+
+    expect tab.is_visible("Save the papers")
+    tab.click("Save the papers")
+    expect seen_by(teacher, id).value.papers.map(it => (Text(it.name), it.ready_on))
+      == [("Report card", none), ("Birth certificate", some(march(5)))]
+  })
+}
+
 test "two devices that each change a different paper keep both changes" {
   play(() => {
     teacher = head_teacher()
