@@ -36,6 +36,7 @@ Each has the answer that the app goes by today.
 
 ## Other rules that a user would notice
 - There's at most one trip on a day.
+- A list of papers that's being typed stays on that device, for that teacher, until it's saved or canceled, even if they sign out.
 - With no ready date a paper isn't ready, and with no expiry date it never expires.
 - A trip can't be planned for a day that has passed. It can be moved to one only if the teacher says that they already went.
 - Once a trip's day has passed, and until the teacher records, moves or cancels it, each open request that had been made by then and whose papers were valid reads "Was to go on…". Of several such trips, it has the first. It isn't proposed for another trip, and nobody is told to renew its papers. Each later trip's packing list warns of that.

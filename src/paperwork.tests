@@ -84,6 +84,25 @@ test "a list of papers that's half typed outlasts a reload, or a look at the tri
   })
 }
 
+test "a list that's saved or canceled doesn't come back, and nor does another request's" {
+  play(() => {
+    teacher = head_teacher()
+    quispe = add_family(teacher, "Quispe")
+    (id, other) = (ask(teacher, quispe, "Killa"), ask(teacher, quispe, "Inti"))
+    tab = teacher.open_tab("/requests/{id}")
+    for button in ["List the papers", "Report card"] { tab.click(button) }
+    wait(2s)
+    tab.visit("/requests/{other}")
+    expect not tab.screen().contains("Report card")
+
+    tab.visit("/requests/{id}")
+    tab.click(each("Cancel", "Save the papers"))
+    wait(2s)
+    tab.reload()
+    expect not tab.is_visible("Save the papers")
+  })
+}
+
 test "two devices that each change a different paper keep both changes" {
   play(() => {
     teacher = head_teacher()

@@ -23,7 +23,8 @@ pub type Contact = Text where it.char_count() <= 200, "Keep this to 200 characte
 
 pub data Family { name: FamilyName, contact: Contact }
 
-// Names that read the same have the same key, whatever their capitals, spacing or hidden characters.
+// Names that read the same have the same key, whatever their capitals, spacing or hidden
+// characters.
 pub fn family_key(name: Str) -> Text {
   var visible = ""
   for c in name.chars {

@@ -294,9 +294,14 @@
   "text: A service that this site needs isn't available. Please try again.": "Un servicio que este sitio necesita no está disponible. Intente otra vez.",
   "text: A trip can't be recorded before its day.": "No se puede registrar un viaje antes de su fecha.",
   "text: Another family has that name. Add a second surname or a place.": "Otra familia tiene ese nombre. Agregue el segundo apellido o el lugar.",
+  "text: Another tab is sending this.": "Otra pestaña está enviando esto.",
   "text: Cancel": "Cancelar",
   "text: Choose another day.": "Elija otro día.",
   "text: Choose one of the options.": "Elija una de las opciones.",
+  "text: Continue here": "Continuar aquí",
+  "text: Discard": "Descartar",
+  "text: Discard all of your changes, including the ones that you've just made?": "¿Descartar todos sus cambios, incluso los que acaba de hacer?",
+  "text: Discard them all": "Descartarlos todos",
   "text: Dismiss": "Cerrar",
   "text: Done": "Listo",
   "text: Enter a date.": "Escriba una fecha.",
@@ -305,9 +310,12 @@
   "text: Enter surnames of up to 60 characters.": "Escriba los apellidos, con 60 caracteres como máximo.",
   "text: Enter the child's name, in up to 80 characters.": "Escriba el nombre del estudiante, con 80 caracteres como máximo.",
   "text: Enter the year in full.": "Escriba el año completo.",
+  "text: It was saved": "Se guardó",
+  "text: It wasn't saved": "No se guardó",
   "text: It will keep trying.": "Se seguirá intentando.",
   "text: Its papers are listed, so ask the teacher.": "Sus documentos ya están anotados, así que pídaselo a su docente.",
   "text: Keep mine": "Conservar lo mío",
+  "text: Keep them": "Conservarlos",
   "text: Keep this to 200 characters.": "Use 200 caracteres como máximo.",
   "text: Keep this to 500 characters.": "Use 500 caracteres como máximo.",
   "text: Name the paper, in up to 80 characters.": "Escriba el nombre del documento, con 80 caracteres como máximo.",
@@ -318,10 +326,13 @@
   "text: Please sign in.": "Ingrese a su cuenta.",
   "text: Record the trip first.": "Primero registre el viaje.",
   "text: Reload": "Volver a cargar",
+  "text: See it": "Verlo",
   "text: Sign in again first.": "Primero vuelva a ingresar.",
   "text: Signing out. Please keep this page open while your changes are sent.": "Cerrando la sesión. Deje la página abierta mientras se envían sus cambios.",
   "text: Some changes haven't been saved. Sign out anyway?": "Hay cambios sin guardar. ¿Cerrar la sesión de todos modos?",
   "text: Some of what you typed was missed while the form was busy. Please check the form before you send it.": "Parte de lo que escribió se perdió mientras el formulario estaba ocupado. Revíselo antes de enviarlo.",
+  "text: Something that you sent earlier may not have been saved.": "Puede que algo que envió antes no se haya guardado.",
+  "text: Something that you sent earlier wasn't saved.": "Algo que envió antes no se guardó.",
   "text: Something wasn't saved, because you were being signed in or out. Please try again.": "Algo no se guardó, porque su sesión se estaba abriendo o cerrando. Intente otra vez.",
   "text: Something went wrong.": "Algo salió mal.",
   "text: That account has been disabled.": "Esa cuenta está desactivada.",
@@ -353,6 +364,7 @@
   "text: That wasn't saved, because the server can't be reached. Please try again.": "No se guardó, porque no hay conexión con el servidor. Intente otra vez.",
   "text: That wasn't saved, because this has changed since you opened it. Please check it and try again.": "No se guardó, porque esto cambió desde que lo abrió. Revíselo e intente otra vez.",
   "text: The change that this page was checking on was saved after all.": "El cambio que se estaba comprobando sí se guardó.",
+  "text: The form that you sent before this page loaded was saved.": "Se guardó el formulario que envió antes de que cargara esta página.",
   "text: The form was busy, so it didn't take what you typed: “{text}”": "El formulario estaba ocupado y no recibió lo que escribió: «{text}»",
   "text: The form was busy, so your last press didn't count.": "El formulario estaba ocupado, así que su último toque no contó.",
   "text: The password can't be the name that you sign in with.": "La contraseña no puede ser el nombre con el que ingresa.",
@@ -370,27 +382,34 @@
   "text: There have been too many tries. Please wait a while, and try again.": "Hubo demasiados intentos. Espere un rato e intente otra vez.",
   "text: There's already a trip on that day.": "Ya hay un viaje ese día.",
   "text: There's nothing at this address.": "No hay nada en esta dirección.",
+  "text: These couldn't be put back:": "Esto no se pudo recuperar:",
   "text: These were put in another order while you were editing.": "El orden cambió mientras usted editaba.",
   "text: They're already in another family. Take them out of that one first.": "Esa persona ya está en otra familia. Primero quítela de esa.",
   "text: This browser is too old for this page, so parts of it may not work.": "Este navegador es muy antiguo, y puede que parte de la página no funcione.",
   "text: This changed to “{text}” while you were editing.": "Esto cambió a «{text}» mientras usted editaba.",
   "text: This changed while you were editing.": "Esto cambió mientras usted editaba.",
+  "text: This device can't store all of your changes, so keep this page open.": "Este equipo no puede conservar todos sus cambios, así que deje la página abierta.",
   "text: This form hasn't finished loading. Please try again.": "El formulario no ha terminado de cargar. Intente otra vez.",
   "text: This is required.": "Este dato es obligatorio.",
   "text: This isn't valid.": "Esto no es válido.",
   "text: This link has been used or has expired.": "Este enlace ya se usó o venció.",
+  "text: This may already have been saved. Please check once you have a connection, and then say which.": "Puede que esto ya se haya guardado. Revíselo cuando tenga conexión, y luego indique si se guardó.",
   "text: This may or may not have been saved. Please check.": "No se sabe si esto se guardó. Revíselo.",
   "text: This page changed as it loaded, so nothing was done. Please try again.": "La página cambió mientras cargaba, así que no se hizo nada. Intente otra vez.",
   "text: This page changed before you could answer “{text}”": "La página cambió antes de que respondiera «{text}»",
   "text: This page couldn't be brought up to date. It will keep trying.": "No se pudo actualizar la página. Se seguirá intentando.",
   "text: This page did not load fully.": "La página no cargó por completo.",
   "text: This page has changed, and your text may not have been saved. You had typed: “{text}”": "La página cambió, y puede que su texto no se haya guardado. Había escrito: «{text}»",
+  "text: This page is finding out whether this was saved.": "La página está comprobando si esto se guardó.",
   "text: This page is out of date. Please reload it.": "La página está desactualizada. Vuelva a cargarla.",
   "text: This request has already been delivered.": "Esta solicitud ya se entregó.",
   "text: This request has been withdrawn.": "Esta solicitud se retiró.",
   "text: This request is already open.": "Esta solicitud ya está abierta.",
   "text: This site can't send email yet.": "Este sitio todavía no puede enviar correos.",
   "text: This site has no room to save that. Please try again later.": "El sitio no tiene espacio para guardar eso. Intente más tarde.",
+  "text: This wasn't saved. Please send it again.": "Esto no se guardó. Envíelo otra vez.",
+  "text: This wasn't sent, because what you sent before may have been saved.": "Esto no se envió, porque puede que se haya guardado lo que envió antes.",
+  "text: This wasn't sent, because you've continued it in another tab.": "Esto no se envió, porque lo continuó en otra pestaña.",
   "text: Those details don't match an account.": "Esos datos no corresponden a ninguna cuenta.",
   "text: Use theirs": "Usar el otro cambio",
   "text: Waiting for the server. Please keep this page open.": "Esperando al servidor. Deje la página abierta.",
@@ -399,7 +418,10 @@
   "text: You aren't allowed to do that.": "No tiene permiso para hacer eso.",
   "text: You don't have enough storage left for that.": "No le queda espacio suficiente para eso.",
   "text: You need an invitation to join.": "Necesita una invitación para registrarse.",
+  "text: You removed a row.": "Usted quitó una fila.",
   "text: You sign in with your organization's account, so you can't add another way to sign in.": "Usted ingresa con la cuenta de su organización, así que no puede agregar otra forma de ingresar.",
+  "text: You typed this earlier, and it hasn't been saved.": "Usted escribió esto antes, y no se ha guardado.",
+  "text: You typed this in another tab, and it hasn't been saved.": "Usted escribió esto en otra pestaña, y no se ha guardado.",
   "text: You're signed in now. Please try again.": "Ya ingresó. Intente otra vez.",
   "text: You're signed out on this device. Waiting for the server.": "Cerró la sesión en este equipo. Esperando al servidor.",
   "text: You've already been invited. To choose a password, open the link in your invitation. If that's lost or has expired, ask to be invited again.": "Ya tiene una invitación. Para elegir una contraseña, abra el enlace que recibió. Si lo perdió o ya venció, pida otra invitación.",

@@ -61,7 +61,8 @@ pub view HistorySection(request_id: Text, entries: List<Entry>) {
 
 // People choose their own names, so everyone's role is given, and it comes first.
 view EntryRow(entry: Entry) {
-  live author = say(if entry.is_by_teacher { :teacher(entry.author) } else { :parent(entry.author) })
+  live author =
+    say(if entry.is_by_teacher { :teacher(entry.author) } else { :parent(entry.author) })
 
   <li class.message={entry.event is :message(_)}>
     <p class="as-typed">{describe(entry.event)}</p>

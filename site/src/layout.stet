@@ -1,5 +1,6 @@
 // What goes around the screens.
 import avatar { Avatar }
+import drafts
 import icons { Icon }
 import messages
 import router
@@ -52,6 +53,7 @@ pub view Shell(children: view()) in Layout {
     </header>
     <main class="flow">
       children()
+      <drafts.UnsavedDrafts/>
       <div class="language screen-only"><LanguageLink/></div>
     </main>
   </div>

@@ -1,6 +1,7 @@
 // The form in which the teacher lists a request's papers. It shows which trip they'd get as they're
 // typed.
 import calls
+import drafts
 import editing { Draft }
 import icons { Icon }
 import messages
@@ -42,6 +43,9 @@ table usual_papers(kind: Kind) -> List<Say> {
   :other                  => [:child_id, :parent_id, :birth_certificate]
 }
 
+// The device keeps the list under this name and its screen's path, until it's saved or canceled.
+pub const draft_name = "papers"
+
 pub view PapersEditor(request: Request, schedule: Schedule, on.close) {
   live decision = calls.deciding_on(request.details)
   var draft = Draft.of(request.papers)
@@ -81,8 +85,14 @@ pub view PapersEditor(request: Request, schedule: Schedule, on.close) {
     if @draft.value() is some(listed) and not listed.is_empty() {
       <Preview listed={listed} asked_on={request.asked_on} schedule={schedule}/>
     }
+    <drafts.Autosave name={draft_name}/>
     <footer>
-      <CancelButton on.click={on.close()}/>
+      <CancelButton
+        on.click={
+          form.reset()
+          on.close()
+        }
+      />
       <button class="primary">{say(:save)}</button>
     </footer>
   </form>

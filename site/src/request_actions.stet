@@ -7,21 +7,21 @@ import widgets/dialog
 import ../../src/requests { Request }
 import ./request_forms { DetailsEditor }
 
-table Say           | text: Literal? {
-  correct           | `Correct`
-  withdraw          | `Withdraw`
-  withdraw_question | `Withdraw this request?`
-  withdraw_detail   | `It won't go on any trip. The teacher can reopen it.`
+table Say                  | text: Literal? {
+  correct                  | `Correct`
+  withdraw                 | `Withdraw`
+  withdraw_question        | `Withdraw this request?`
+  withdraw_detail          | `It won't go on any trip. The teacher can reopen it.`
   may_have_gone(day: Date) | `It may already have been handed in on {day, date, long}. Withdrawing it here doesn't take it back from the district office.`
-  yes_withdraw      | `Withdraw it`
-  reopen            | `Reopen`
-  reopen_question   | `Reopen this request?`
-  reopen_detail     | `Its papers will be checked against the trips again.`
-  yes_reopen        | `Reopen it`
-  delete            | `Delete`
-  delete_question   | `Delete this request for good?`
-  delete_detail     | `Its papers and messages go too, and the family will no longer see it.`
-  yes_delete        | `Delete it`
+  yes_withdraw             | `Withdraw it`
+  reopen                   | `Reopen`
+  reopen_question          | `Reopen this request?`
+  reopen_detail            | `Its papers will be checked against the trips again.`
+  yes_reopen               | `Reopen it`
+  delete                   | `Delete`
+  delete_question          | `Delete this request for good?`
+  delete_detail            | `Its papers and messages go too, and the family will no longer see it.`
+  yes_delete               | `Delete it`
 }
 
 Say is translated

@@ -1,4 +1,5 @@
 // One request, as its family and the teacher see it.
+import drafts
 import messages
 import time { Date }
 import ../../share/outlook { Schedule }
@@ -41,13 +42,13 @@ view RequestScreen(id: Text) at "/requests/{id}" in Shell {
     <blockquote class="as-typed">{@details.reason}</blockquote>
   }
   <Verdict outlook={@request.outlook} listed={@request.papers} today={@schedule.today}/>
-  <Papers request={@request} schedule={@schedule}/>
+  <Papers key={id} request={@request} schedule={@schedule}/>
   <HistorySection request_id={id} entries={@entries}/>
 }
 
 view Papers(request: Request, schedule: Schedule) {
   live is_unlisted = request.papers.is_empty()
-  var is_editing = false
+  var is_editing = request.actions.has(:list_papers) and drafts.exists(papers_editor.draft_name)
 
   <section>
     <header>

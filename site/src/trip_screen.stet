@@ -18,8 +18,8 @@ table Say                              | text: Literal? {
   print                                | `Print the list`
   to_carry(requests: Int, papers: Int) | `To carry: {requests, plural, one {# request} other {# requests}} and {papers, plural, one {# paper} other {# papers}}`
   nothing                              | `No request is proposed for this trip.`
-  unrecorded(day: Date) | `The trip of {day, date, long} hasn't been recorded, moved or canceled. Until it is, any request that was to go on it is missing from this list.`
-  see_trips | `See the trips`
+  unrecorded(day: Date)                | `The trip of {day, date, long} hasn't been recorded, moved or canceled. Until it is, any request that was to go on it is missing from this list.`
+  see_trips                            | `See the trips`
   family(name: Text)                   | `{name} family`
   handed_in(count: Int)                | `Handed in: {count, plural, one {# request} other {# requests}}`
   nothing_handed_in                    | `No request was handed in on this trip.`
@@ -43,7 +43,9 @@ view TripScreen(id: Text) at "/trips/{id}" in Shell {
       if not @trip.is_made { <TripChanges load={@load} today={@schedule.today}/> }
     </div>
   </header>
-  if not @trip.is_made { <UnrecordedTrips before={@trip.day} schedule={@schedule}/> }
+  if not @trip.is_made {
+    <UnrecordedTrips before={@trip.day} schedule={@schedule}/>
+  }
   if not @trip.is_made and @trip.day <= @schedule.today { <TripReport load={@load}/> }
   <PackingList carried={@load.requests} is_made={@trip.is_made}/>
   if @trip.is_made { <Overlooked trip_id={id}/> }
