@@ -25,6 +25,7 @@ For any papers, trips and date (share/):
 
 About what people are sent (src/timetable.stet, and the claims on each export):
 - Each request on a home screen, in a list, on its own page or on a trip has its saved papers, and stands as above by the trips that are saved at that moment. Planning, moving or canceling a trip changes that trip as asked, and no other trip and no request. So it rechecks every open request, and leaves the closed ones alone.
+- Recording a trip changes no request but those that the server is told were handed in. That it delivers all of those is only tested.
 - A parent's list and home screen have all of their family's requests, and no others. The teacher's desk is sent every open request, and a trip's page every request that goes on it.
 - These are about the replies that are sent. That a query isn't refused is only tested.
 

@@ -20,6 +20,9 @@ export mutation record(
 ) {
   claim if succeeds { only_delivers(old db, db, tx, seen.value.trip) }
 
+  // No family is told "Delivered" of a request that the teacher didn't say was handed in.
+  claim if succeeds { leaves_the_rest(old db, db, handed_in) }
+
   (viewer, schedule) = (access.teacher(staff), timetable.schedule(db, tx.now))
   trip = trips.still_planned(db, Seen.of(seen.value.trip))
   if trip.day > schedule.today {
@@ -42,9 +45,11 @@ fn settle(
   handed_in: Set<Text>,
 ) {
   claim if succeeds { only_delivers(old db, db, tx, trip) }
+  claim if succeeds { leaves_the_rest(old db, db, handed_in) }
 
   for request_id in carried {
     invariant only_delivers(old db, db, tx, trip)
+    invariant leaves_the_rest(old db, db, handed_in)
 
     if handed_in.has(request_id) {
       deliver(edit db, tx, viewer, request_id, trip)
@@ -83,6 +88,7 @@ export mutation add_overlooked(
 
 fn deliver(edit db: State, tx: Tx, viewer: Viewer, request_id: Str, trip: Trip) {
   claim if succeeds { only_delivers(old db, db, tx, trip) }
+  claim if succeeds { db.requests.differs_only_at((old db).requests, request_id) }
 
   var found = access.request_to(db, viewer, request_id, :deliver)
   if not could_have_gone(found.request.papers, found.request.asked_on, trip.day) {
@@ -91,6 +97,12 @@ fn deliver(edit db: State, tx: Tx, viewer: Viewer, request_id: Str, trip: Trip) 
 
   found.request.stage = :delivered(trip.id)
   requests.save(edit db, tx, found, :delivered(trip.day))
+}
+
+spec fn leaves_the_rest(before: State, after: State, handed_in: Set<Text>) -> Bool {
+  every id: Text {
+    handed_in.has(id) or identical(after.requests.row(id), before.requests.row(id))
+  }
 }
 
 // Whether requests have only been delivered on this trip, and their histories say no more.
