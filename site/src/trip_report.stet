@@ -57,7 +57,7 @@ pub view TripReport(load: Load) {
 view AnswerField(request: Request, chosen: Bool?, on.answer: Bool) {
   <fieldset>
     <legend>"{request.details.child} · {kind_name(request.details.kind)}"</legend>
-    <div class="row">
+    <div class="row" style.column-gap="2rem">
       for is_handed_in in [true, false] key is_handed_in {
         <label>
           <input
