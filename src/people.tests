@@ -1,3 +1,4 @@
+import tasks
 import test_tabs { open_tab, role }
 import server/scenarios { TestClient, anonymous, checkpoint }
 import ./account { mailed_code, signed_in }
@@ -58,5 +59,25 @@ test "a head teacher can disable another, even the first, but not themselves" wi
     ann.send(Server.people.set_disabled(id_of(ann, "admin"), true))
     expect first.send(Server.people.list()) fails e and e.kind is :signed_out
     expect ann.send(Server.people.set_disabled(ann_id, true)) fails e and e.kind is :forbidden
+  })
+}
+
+test "if two head teachers demote or disable each other at once, one is left" with scenarios {
+  play(() => {
+    ((ann, ann_id), first) = (invited("ann", :head_teacher), signed_in("admin"))
+    (senders, targets) = ([copy ann, copy first], [id_of(ann, "admin"), ann_id])
+    is_demotion = each(true, false)
+    sent = targets.map(id => {
+      if is_demotion {
+        Server.people.set_role(id, :parent)
+      } else {
+        Server.people.set_disabled(id, true)
+      }
+    })
+
+    simulate(only: [], () => {
+      saved = tasks.map_index(2, i => senders[i].post_call(sent[i]).status() == 200)
+      expect saved[0] != saved[1]
+    })
   })
 }
