@@ -51,6 +51,7 @@ test "nothing that one family reads or does tells them of another's request" wit
     (quispe, mamani) =
       (with_parent(teacher, "Quispe", "rosa"), with_parent(teacher, "Mamani", "juan"))
     _ = (plan_trip(teacher, 10), ask(mamani.parent, mamani.id, "Inti"))
+    _ = invited("eva")  // She sets a password by a mailed code, which the test can't make up.
     _ = worlds.secretly(
       owner: quispe.parent,
       outsiders: [mamani.parent, joined("mal"), anonymous()],
