@@ -7,6 +7,13 @@ Each has the answer that the app goes by today.
 - **Which country is the school in?** "Today" is the date in Peru, Ecuador and Colombia (UTC−5). A school in Bolivia changes one constant, in src/calendar.stet.
 - **Who says that a parent belongs to a family?** The teacher does. Anyone can make an account, but it shows nothing until the teacher has put it in a family.
 - **What if the office accepts a paper that had expired?** The app won't record that delivery until the teacher has corrected the paper's dates.
+- **How long should a past trip that isn't recorded hold on to its requests?** For as long as it takes. Until then they get no other trip, and nobody is told to renew. The alternative is to let them go after some days, and risk renewing a paper that was handed in.
+- **Can a request join a trip after its day?** Yes, if its papers are listed or changed afterward, or it's reopened. It then reads "Was to go on…" though it was never packed, until the teacher says that it wasn't handed in. The alternative is to give it the next trip at once.
+- **Should a recorded trip keep a request that's reopened?** It doesn't. The request's history still has the delivery, but the trip's page no longer lists it as handed in, and offers it as overlooked. That suits a mistake, and not a request that the office sent back.
+- **If a teacher corrects a request's child or kind, do its papers still count?** Yes, and it keeps its trip. The alternative is to have them listed again.
+- **Should the desk tell the teacher of a withdrawal?** It doesn't. The request just leaves its trip, so a list that was printed earlier still has it.
+- **Should a history keep the name that its author had then?** It doesn't, so a new name shows on their old entries, even if they've left the family. One parent can also take another's name.
+- **Is 200 changes a day enough for a parent?** The spec has no limit, but without one a single account can stop the teacher's desk from loading. There's no limit on the total, and requests are only deleted one at a time.
 
 ## Rules that always hold
 
@@ -31,7 +38,7 @@ Each has the answer that the app goes by today.
 - A trip isn't recorded as made before its day. Once it's recorded, it never changes.
 - A delivered or withdrawn request isn't edited unless a teacher reopens it, though it still takes messages.
 - A request never moves to another family, and a family that has requests or parents isn't removed.
-- A request's history is never rewritten, and nobody writes in it under another's name. It only tells of what happened, and a parent's entry only of what a parent can do.
+- A request's history is never rewritten, and nobody writes in it from another's account or in another role. It only tells of what happened, and a parent's entry only of what a parent can do.
 - No two families have the same name.
 
 ## Other rules that a user would notice

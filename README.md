@@ -23,15 +23,16 @@ For any papers, trips and date (share/):
 - Once its papers are listed, a request that's held back always has a reason: a paper to renew, a paper with no date, or no trip. It aims for the first coming trip that its dated papers are ready for, or with no such trip, the first such day. It names for renewal just the papers that expire before then, and as undated just those with no ready date.
 - When it suggests days for a new trip, those are exactly the days from today on when all the papers are valid. It suggests none only if no day would work, or no paper expires.
 
-About what people are sent (src/timetable.stet, and the claims on each export):
+About what people are sent, and what a call changes (src/timetable.stet, and the claims on each export):
 - Each request on a home screen, in a list, on its own page or on a trip has its saved papers, and stands as above by the trips that are saved at that moment. Planning, moving or canceling a trip changes that trip as asked, and no other trip and no request. So it rechecks every open request, and leaves the closed ones alone.
+- A list of papers is saved only if the request's child, kind and reason are those that were sent with it.
 - Recording a trip changes no request but those that the server is told were handed in. That it delivers all of those is only tested.
 - A parent's list and home screen have all of their family's requests, and no others. The teacher's desk is sent every open request, and a trip's page every request that goes on it.
 - These are about the replies that are sent. That a query isn't refused is only tested.
 
 About privacy (src/privacy.stet and src/access.stet):
 - A parent gets the same reply or refusal whatever other families there are, whatever is in those families' requests and histories, and whatever the teacher has noted of how to reach their own. For someone who isn't in a family, that goes for every family. It covers the five queries and four mutations on requests that a parent can call, and those mutations copy nothing from another family into the parent's own, given that a new request's id is unused.
-- That proof leaves out how long a reply takes, the trips and the accounts' names, the exports for accounts, and those for teachers. A new export isn't covered until it's added there.
+- That proof leaves out how long a reply takes, the trips and the accounts' names, the exports for accounts, those for teachers, and the refusal at a parent's daily limit. A new export isn't covered until it's added there.
 - Apart from the rules below, one function alone can look inside a saved family, request or history. It opens a row for a teacher or for that family's parents, and for nobody else.
 
 For every mutation (src/state.stet). Each of these is also checked on every change, and none is skipped:
@@ -52,10 +53,11 @@ On every change: that a deleted request's history goes with it, that no two trip
 
 - Which date it is in the village. The claims take that from src/calendar.stet, as the code does.
 - That the server accepts what it should, the preview of a move, and that each change leaves its entry in a history, including what one says about a recheck or a request that was left behind. src/timetable.tests runs generated steps against a plain model of trips and requests, and scenes cover the rest.
+- Which messages are on the teacher's desk.
 - Which names count as the same family's. The rule and the code share `family_key` for that.
 - Which trip a request counts as being on, given where it stands. The packing list and its claim share `Outlook.trip` for that.
 - That visitors are refused, that parents are refused the teachers' exports, and that the exports for accounts give nothing away.
-- Everything on the page, including that it passes the right papers and date when it asks the planner for a preview or for the days of a new trip.
+- Everything on the page, including that it records a trip just as the teacher answered, and that it passes the right papers and date when it asks the planner for a preview or for the days of a new trip.
 - Screens that are out of date, people acting at once, lost replies, crashes and restarts.
 
 No native speaker has reviewed the Spanish. The app needs a connection, and sends no mail or text message when a request changes.
