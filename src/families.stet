@@ -57,9 +57,15 @@ fn save(edit db: State, viewer: Viewer, id: Str, details: FamilyDetails) {
   }
 
   FamilyDetails { name, contact } = details
-  for other in db.families.all().keys() {
-    if other != id
-        and state.family_key(access.family(db, viewer, other).name) == state.family_key(name) {
+  (name_key, ids) = (state.family_key(name), db.families.all().keys())
+  for i, other in ids {
+    invariant every earlier in ids[..i] {
+      if earlier != id and contents(db.families.row(earlier)) is some(family) {
+        state.family_key(family.name) != name_key
+      }
+    }
+
+    if other != id and state.family_key(access.family(db, viewer, other).name) == name_key {
       fail calls.invalid(
         "Another family has that name. Add a second surname or a place.",
         field: "name",
