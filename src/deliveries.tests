@@ -352,3 +352,30 @@ fn take_detour(tab: BrowserTab, detour: Detour) {
     }
   }
 }
+
+// ## Requests that the office sends back
+
+// Killa's photo never expires. Her request was handed in on the 2nd, and it's now the 3rd.
+fn after_handing_in() -> Scene {
+  scene = set_up()
+  Scene { teacher, trip, killa, inti, .. } = scene
+  set_papers(teacher, killa, [paper("Photo", 1)])
+  teacher.send(Server.requests.delete(seen_by(teacher, inti)))
+  wait(24h)
+  teacher.send(recording(teacher, trip, [killa]))
+  wait(24h)
+  scene
+}
+
+test "a request that the office sent back isn't closed again on the same trip" with test_tabs {
+  play(() => {
+    Scene { teacher, trip, killa, .. } = after_handing_in()
+    tab = teacher.open_tab("/requests/{killa}")
+    tab.click("Reopen")
+    if tab.is_visible("The office sent it back") { tab.click("The office sent it back") }
+    tab.click("Reopen it")
+    tab.visit("/trips/{trip}")
+    expect not tab.is_visible("No request was handed in on this trip.")
+    expect teacher.send(Server.deliveries.add_overlooked(trip, seen_by(teacher, killa))) fails _
+  })
+}
