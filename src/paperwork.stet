@@ -16,12 +16,17 @@ pub data Details { child: ChildName, kind: Kind, reason: Reason = "" }
 
 pub type Stage = open | delivered(trip_id: Text) | withdrawn
 
+// A delivery that the office sent back. It has the child and kind that were handed in, since the
+// request may then be corrected. A recorded trip never moves, so it's known by its day.
+pub data SentBack { trip_day: Date, child: ChildName, kind: Kind }
+
 // A request's trip isn't saved. It's worked out at each reading, so it can't fall out of date.
 pub data Request {
   details: Details,
   asked_on: Date,
   papers: List<Paper> = [],
   stage: Stage = :open,
+  sent_back: List<SentBack> = [],
 }
 
 pub type MessageText = Text
@@ -36,6 +41,7 @@ pub type Event =
   | left_behind(Date)
   | withdrawn
   | reopened
+  | sent_back(trip_day: Date)
   | message(MessageText)
 
 // One line of a request's history.
@@ -57,7 +63,7 @@ pub fn is_for_a_parent(before: Request?, after: Request?) -> Bool {
 pub fn respects_closing(before: Request?, after: Request?) -> Bool {
   was = before else return true
   now = after else return was.stage is not :delivered(_)
-  was.stage is :open or now == Request { ..was, stage: :open }
+  was.stage is :open or now == Request { ..was, stage: :open, sent_back: now.sent_back }
 }
 
 // Whether a change to a request bears out what's written in its history.
@@ -69,7 +75,9 @@ pub fn happened(event: Event, before: Request?, now: Request, delivered_on: Date
     :papers_changed => now.papers != was.papers
     :delivered(day) => was.stage is :open and delivered_on == day
     :withdrawn => was.stage is :open and now.stage is :withdrawn
-    :reopened => was.stage is not :open and now.stage is :open
+    :reopened => was.stage is not :open and now.stage is :open and now.sent_back == was.sent_back
+    :sent_back(day) => now.sent_back.size > was.sent_back.size
+      and now.sent_back.last()?.trip_day == day
     :rechecked(_) | :left_behind(_) | :message(_) => true  // These don't change the request.
   }
 }

@@ -241,8 +241,16 @@ export mutation withdraw(user: User, edit db: State, edit tx: Tx, seen: Seen<Req
   save(edit db, tx, found, :withdrawn)
 }
 
-// For a request that the office has sent back, or that was closed by mistake.
-export mutation reopen(staff: Staff, edit db: State, edit tx: Tx, seen: Seen<Request>) {
+// Why a delivered request is reopened. A withdrawn one needs no reason.
+pub type Reopening = sent_back | mistake
+
+export mutation reopen(
+  staff: Staff,
+  edit db: State,
+  edit tx: Tx,
+  seen: Seen<Request>,
+  _reason: Reopening?,
+) {
   claim if succeeds {
     contents((old db).requests.row(seen.value.id)) is some(was)
       and has_saved(old db, db, seen.value.id, paperwork.Request { ..was, stage: :open })

@@ -72,6 +72,27 @@ fn delivers_after_asking(before: State, after: State) -> Bool {
   })
 }
 
+// The list only grows, and only by the delivery that's being reopened.
+fn keeps_what_was_sent_back(before: State, after: State) -> Bool {
+  after.requests.all_changes(before.requests, (_, was, now) => {
+    if (inside(now)?.sent_back else []) == (inside(was)?.sent_back else []) { return true }
+    (some(earlier), some(request)) = (inside(was), inside(now)) else return false
+    :delivered(trip_id) = earlier.stage else return false
+    trip = before.trips.get(trip_id) else return false
+    Details { child, kind, .. } = earlier.details
+    request.stage is :open
+      and request.sent_back == earlier.sent_back + [SentBack { trip_day: trip.day, child, kind }]
+  })
+}
+
+fn delivers_after_sending_back(before: State, after: State) -> Bool {
+  after.requests.all_changes(before.requests, (_, _, now) => {
+    request = inside(now) else return true
+    :delivered(trip_id) = request.stage else return true
+    after.trips.get(trip_id) is some(trip) and request.sent_back.all(it => it.trip_day < trip.day)
+  })
+}
+
 // ## Requests and their histories
 
 // Otherwise a request could be backdated, to get it onto an earlier trip.

@@ -9,7 +9,7 @@ import server/saved_state
 import server/store
 import ../share/papers { can_go }
 import ./calendar
-import ./paperwork { Entry, Request }
+import ./paperwork { Details, Entry, Request, SentBack }
 import ./roles { Role }
 
 // A form shows the message that follows each `where`.
@@ -144,6 +144,18 @@ pub State is saved_state.Stored {
       delivers_after_asking(before, after),
     )
     proved require kept_order
+
+    kept_sent_back = tx.keeps_rule(
+      "a request that was sent back stays on that trip's record",
+      keeps_what_was_sent_back(before, after),
+    )
+    proved require kept_sent_back
+
+    kept_later = tx.keeps_rule(
+      "a request that was sent back is only delivered on a later trip",
+      delivers_after_sending_back(before, after),
+    )
+    proved require kept_later
 
     kept_asked_on = tx.keeps_rule(
       "a request has the day on which it was made",

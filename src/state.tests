@@ -1,6 +1,6 @@
 // These tests break each rule on purpose. The mutations never do, so nothing else would notice if
 // one were weakened.
-import ./paperwork { Details, Event, Stage }
+import ./paperwork { Event, Stage }
 import ./village { march, paper }
 
 // Rosa is a Quispe and Juan is a Mamani. The Condoris have no account.
@@ -15,6 +15,7 @@ fn sample_state() -> State {
   put(edit db, "open", transfer(:open))
   put(edit db, "delivered", transfer(:delivered("made")))
   put(edit db, "withdrawn", transfer(:withdrawn))
+  put(edit db, "sent back", sent_back(:open))
   db.history.insert(("open", 0), entry("quispe", "rosa"))
   db
 }
@@ -34,6 +35,13 @@ fn transfer(stage: Stage, child: Str = "Killa") -> Request {
     asked_on: march(1),
     papers: [paper("Photo", 5, 25)],
     stage,
+  }
+}
+
+fn sent_back(stage: Stage, day: Int = 10, child: Str = "Killa") -> Request {
+  Request {
+    ..transfer(stage),
+    sent_back: [SentBack { trip_day: march(day), child, kind: :transfer }],
   }
 }
 
@@ -205,6 +213,34 @@ test "a request isn't delivered on a trip from before it was made" {
   })
 }
 
+test "a request that was sent back stays on that trip's record" {
+  rule = "a request that was sent back stays on that trip's record"
+  expect is_allowed("teacher", db => put(edit db, "delivered", sent_back(:open)))
+  expect is_allowed("rosa", db => put(edit db, "sent back", sent_back(:withdrawn)))
+  expect breaks(rule, "teacher", db => db.requests.remove("sent back"))
+
+  (id, changed) = each(
+    ("sent back", transfer(:open)),
+    ("sent back", sent_back(:open, child: "Inti")),
+    ("delivered", sent_back(:open, child: "Inti")),
+    ("delivered", sent_back(:open, day: 9)),
+    ("withdrawn", sent_back(:open)),
+    ("new", sent_back(:open)),
+  )
+  expect breaks(rule, "teacher", db => put(edit db, id, changed))
+}
+
+test "a request that was sent back is only delivered on a later trip" {
+  rule = "a request that was sent back is only delivered on a later trip"
+  expect breaks(rule, "teacher", db => put(edit db, "sent back", sent_back(:delivered("made"))))
+
+  (day, expected) = each((9, some(rule)), (11, none))
+  expect expected == broken_rule("teacher", db => {
+    db.trips.put("planned", Trip { day: march(day), is_made: true })
+    put(edit db, "sent back", sent_back(:delivered("planned")))
+  })
+}
+
 test "a request has the day on which it was made" {
   rule = "a request has the day on which it was made"
   expect is_allowed("teacher", db => put(edit db, "new", unlisted("Inti")))
@@ -229,6 +265,7 @@ test "a parent's entry is of something that a parent can do" {
     :delivered(march(10)),
     :left_behind(march(10)),
     :reopened,
+    :sent_back(march(10)),
   )
   expect breaks(rule, "rosa", db => note(edit db, "open", "rosa", event))
 }
@@ -241,6 +278,7 @@ test "an entry is allowed along with the change that it tells of, and not withou
     ("teacher", "open", Request { ..transfer(:open), papers: [] }, Event.papers_changed),
     ("teacher", "open", transfer(:delivered("made")), Event.delivered(march(10))),
     ("teacher", "withdrawn", transfer(:open), Event.reopened),
+    ("teacher", "delivered", sent_back(:open), Event.sent_back(march(10))),
   )
   expect breaks(rule, author, db => note(edit db, id, author, event))
   expect is_allowed(author, db => {
@@ -258,6 +296,11 @@ test "an entry doesn't have the wrong day, or repeat an earlier change" {
   expect breaks(rule, "teacher", db => {
     put(edit db, "open", transfer(:delivered("made")))
     note(edit db, "open", "teacher", :delivered(march(11)))
+  })
+
+  expect breaks(rule, "teacher", db => {
+    put(edit db, "delivered", sent_back(:open))
+    note(edit db, "delivered", "teacher", each(Event.reopened, Event.sent_back(march(11))))
   })
 }
 

@@ -8,7 +8,7 @@ import ./account { signed_in }
 import ./deliveries
 import ./history
 import ./main { play }
-import ./requests
+import ./requests { Reopening }
 import ./trips
 import ./village { Household, ask, head_teacher, march, seen_by, seen_trip, with_parent }
 
@@ -26,7 +26,7 @@ type Step =
   | ask(family: Pick)
   | list_papers(request: Pick, ready: Offset, lasts: Lifetime)
   | withdraw(request: Pick)
-  | reopen(request: Pick)
+  | reopen(request: Pick, reason: Reopening?)
   | add_overlooked(request: Pick, trip: Pick)
 
 type Standing = unlisted | held | proposed(Int) | unconfirmed(Int) | delivered(Int) | withdrawn
@@ -39,6 +39,7 @@ data PlainRequest {
   asked_on: Int,
   valid_days: (Int, Int)? = none,
   closed_as: Standing? = none,
+  sent_back_from: List<Int> = [],
 }
 
 data School {
@@ -49,16 +50,22 @@ data School {
   requests: List<PlainRequest> = [],
 }
 
-test "the server agrees with a plain model of the school" (steps: [Step; 40]) with scenarios {
+test "the server agrees with a plain model of the school" (
+  steps: [Step; 40],
+  begins_sent_back: Bool,
+) with scenarios {
   set_time_limit(5m)
   play(() => {
     teacher = head_teacher()
     households = [with_parent(teacher, "Quispe", "rosa"), with_parent(teacher, "Mamani", "juan")]
     var school = School { teacher, households }
-    opening: List<Step> = [
+    var opening: List<Step> = [
       :plan(0), :plan(1), :plan(3), :ask(0), :ask(1), :ask(0),
       :list_papers(0, 0, 4), :list_papers(1, 1, 2), :list_papers(2, 0, 1),
     ]
+
+    // The steps seldom get this far by chance.
+    if begins_sent_back { opening += [:record(0, 2), :reopen(0, :sent_back)] }
     for step in opening + steps {
       school.take_step(step)
       school.check_screens()
@@ -71,7 +78,10 @@ test "the server agrees with a plain model of the school" (steps: [Step; 40]) wi
 fn date(day: Int) -> Date { march(1).plus_days(day) else panic("no scene is that long") }
 
 fn PlainRequest.suits(self, day: Int) -> Bool {
-  @asked_on <= day and @valid_days is some((first, last)) and first <= day <= last
+  @asked_on <= day
+    and not @sent_back_from.any(trip => day <= trip)
+    and @valid_days is some((first, last))
+    and first <= day <= last
 }
 
 fn School.standing(self, request: PlainRequest) -> Standing {
@@ -117,7 +127,7 @@ fn School.take_step(edit self, step: Step) {
     :list_papers(request, ready, lasts) =>
       @list_papers(request % request_count, @today + ready, @today + ready + lasts)
     :withdraw(request) => @withdraw(request % request_count)
-    :reopen(request) => @reopen(request % request_count)
+    :reopen(request, reason) => @reopen(request % request_count, reason)
     _ if trip_count == 0 => @plan(@today)
     :move(trip, offset, has_gone) => @move(trip % trip_count, @today + offset, has_gone)
     :cancel(trip) => @cancel(trip % trip_count)
@@ -224,9 +234,20 @@ fn School.withdraw(edit self, at: Int) {
   @requests[at].closed_as = :withdrawn
 }
 
-fn School.reopen(edit self, at: Int) {
-  reopening = Server.requests.reopen(seen_by(@teacher, @requests[at].id))
-  sent(@teacher, reopening, @requests[at].closed_as is not none) else return
+fn School.reopen(edit self, at: Int, reason: Reopening?) {
+  request = copy @requests[at]
+  reopening = Server.requests.reopen(seen_by(@teacher, request.id), reason)
+  is_allowed = match request.closed_as {
+    some(:delivered(_)) => reason is not none
+    some(:withdrawn) => reason is none
+    else => false
+  }
+
+  sent(@teacher, reopening, is_allowed) else return
+  if reason == :sent_back and request.closed_as is some(:delivered(day)) {
+    @requests[at].sent_back_from.push(day)
+  }
+
   @requests[at].closed_as = none
 }
 
@@ -245,6 +266,12 @@ fn School.check_screens(self) {
   for load in loads {
     carried = @requests.filter(request => @standing(request).trip() == load.trip.day)
     expect load.requests.map(it => copy it.id) == carried.map(it => copy it.id)
+  }
+
+  for trip in @trips.filter(it => it.is_made) {
+    offered = @requests.filter(request => request.closed_as is none and request.suits(trip.day))
+    expect @teacher.send(Server.deliveries.overlooked(trip.id)).map(it => copy it.id)
+      == offered.map(it => copy it.id)
   }
 }
 

@@ -99,6 +99,7 @@
   "site/src/history_section.Say.parent: Parent: {name}": "Madre o padre: {name}",
   "site/src/history_section.Say.reopened: The request was reopened.": "Se reabrió la solicitud.",
   "site/src/history_section.Say.send: Send": "Enviar",
+  "site/src/history_section.Say.sent_back: The office sent it back after the trip of {day, date, long}, so it was reopened.": "La oficina la devolvió después del viaje del {day, date, long}, así que se reabrió.",
   "site/src/history_section.Say.teacher: Teacher: {name}": "Docente: {name}",
   "site/src/history_section.Say.title: History and messages": "Historial y mensajes",
   "site/src/history_section.Say.who_reads: The teacher and this family can read it.": "Solo lo leen esta familia y su docente.",

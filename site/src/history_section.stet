@@ -21,6 +21,7 @@ table Say                | text: Literal? {
   given_none             | `The trips changed, and none of them works for this request.`
   delivered(day: Date)   | `It was handed in at the district office on {day, date, long}.`
   left_behind(day: Date) | `It wasn't handed in on the trip of {day, date, long}.`
+  sent_back(day: Date)   | `The office sent it back after the trip of {day, date, long}, so it was reopened.`
 }
 
 Say is translated
@@ -35,6 +36,7 @@ table describe(event: Event) -> Text {
   :left_behind(day)     => say(:left_behind(day))
   :withdrawn            => say(:withdrawn)
   :reopened             => say(:reopened)
+  :sent_back(day)       => say(:sent_back(day))
   :message(text)        => text
 }
 

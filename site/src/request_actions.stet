@@ -43,7 +43,7 @@ pub view RequestActions(request: Request, today: Date) {
 
   fn reopen() {
     if await dialog.confirm(say(:reopen_question), say(:reopen_detail), accept: say(:yes_reopen)) {
-      await Server.requests.reopen(@decision.seen)
+      await Server.requests.reopen(@decision.seen, none)
     }
   }
 
