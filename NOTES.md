@@ -9,7 +9,6 @@ Each has the answer that the app goes by today.
 - **What if the office accepts a paper that had expired?** The app won't record that delivery until the teacher has corrected the paper's dates.
 - **How long should a past trip that isn't recorded hold on to its requests?** For as long as it takes. Until then they get no other trip, and nobody is told to renew. The alternative is to let them go after some days, and risk renewing a paper that was handed in.
 - **Can a request join a trip after its day?** Yes, if its papers are listed or changed afterward, or it's reopened. It then reads "Was to go on…" though it was never packed, until the teacher says that it wasn't handed in. The alternative is to give it the next trip at once.
-- **Should a recorded trip keep a request that's reopened?** It doesn't. The request's history still has the delivery, but the trip's page no longer lists it as handed in, and offers it as overlooked. That suits a mistake, and not a request that the office sent back.
 - **If a teacher corrects a request's child or kind, do its papers still count?** Yes, and it keeps its trip. The alternative is to have them listed again.
 - **Should the desk tell the teacher of a withdrawal?** It doesn't. The request just leaves its trip, so a list that was printed earlier still has it.
 - **Should a history keep the name that its author had then?** It doesn't, so a new name shows on their old entries, even if they've left the family. One parent can also take another's name.
@@ -32,6 +31,7 @@ Each has the answer that the app goes by today.
 - Nobody is told to renew a paper that would last until the first trip that the others are ready for.
 - Planning, moving or canceling a trip rechecks every request that's still open, and leaves the delivered ones alone.
 - A request is delivered only on a trip that has been made, and on whose day all of its papers were valid. That's never a trip from before the request was made, and a request is never backdated.
+- A request that was sent back stays on that trip's record, so it can't be deleted. It's never delivered on that trip again, or on an earlier one.
 - A list of papers is saved only for the child, kind and reason that the teacher saw.
 - A paper can't expire before it's ready.
 - The days that are suggested for a new trip are just those on which all of the request's papers would be valid.
@@ -49,8 +49,10 @@ Each has the answer that the app goes by today.
 - Once a trip's day has passed, and until the teacher records, moves or cancels it, each open request that had been made by then and whose papers were valid reads "Was to go on…". Of several such trips, it has the first. It isn't proposed for another trip, and nobody is told to renew its papers. Each later trip's packing list warns of that.
 - A trip is recorded only once the teacher has said, of each of its requests, whether it was handed in. No answer is filled in for them.
 - A request that wasn't handed in stays open, and gets the next trip that works. If it was only overlooked, it can be added to the recorded trip later, unless it was made after that day.
+- To reopen a delivered request, the teacher says whether the office sent it back or it was marked by mistake. Neither is chosen for them. A withdrawn request needs no reason.
+- If it was sent back, its history says so. Its trip still counts it as handed in, and lists it as "Sent back", with the child and kind that it had then. If it was a mistake, it leaves that trip's list, and is offered there as overlooked.
 - From the day of its trip, whoever withdraws a request is warned that it may already have been handed in.
-- A teacher can delete a request that hasn't been delivered, with its history, as when it was entered under the wrong family.
+- A teacher can delete a request that isn't delivered and was never sent back, with its history, as when it was entered under the wrong family.
 - Capitals, extra spaces and invisible characters don't make a family's name different, but accents do.
 - A parent can make 200 changes in a day, counting requests, corrections, withdrawals and messages. A teacher has no limit.
 - An account is in at most one family.

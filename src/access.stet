@@ -142,13 +142,17 @@ pub spec fn Viewer.may(self, action: Action, saved: Request) -> Bool {
     :withdraw => saved.stage is :open
     :list_papers | :deliver => @is_teacher and saved.stage is :open
     :reopen => @is_teacher and saved.stage is not :open
-    :delete => @is_teacher and saved.stage is not :delivered(_)
+    :delete => @is_teacher and saved.stage is not :delivered(_) and saved.sent_back.size == 0
   }
 }
 
 // The page is sent these answers too, so it only offers what the server would allow.
 pub fn refusal(reader: Viewer, saved: Request, action: Action) -> Str? {
   claim (result is none) == reader.may(action, saved)
+
+  if reader.is_teacher and action is :delete and not saved.sent_back.is_empty() {
+    return "This request stays on the record of the trip that it was sent back from."
+  }
 
   refusals(action, saved.stage, reader.is_teacher, has_papers: not saved.papers.is_empty())
 }

@@ -4,7 +4,7 @@ import server/backend { Now, Staff, Tx }
 import ../share/outlook { could_have_gone }
 import ./access { Viewer }
 import ./history
-import ./paperwork
+import ./paperwork { is_after_sending_back }
 import ./requests { Request }
 import ./state { State, contents }
 import ./timetable
@@ -66,7 +66,11 @@ export query overlooked(staff: Staff, db: State, now: Now, trip_id: Text) -> Lis
 
   day = trips.find(db, trip_id).day
   every_request = requests.all_shown(db, access.teacher(staff), timetable.schedule(db, now))
-  every_request.filter(it => it.outlook.is_open() and could_have_gone(it.papers, it.asked_on, day))
+  every_request.filter(it => {
+    it.outlook.is_open()
+      and could_have_gone(it.papers, it.asked_on, day)
+      and is_after_sending_back(it.sent_back, day)
+  })
 }
 
 export mutation add_overlooked(
@@ -91,6 +95,10 @@ fn deliver(edit db: State, tx: Tx, viewer: Viewer, request_id: Str, trip: Trip) 
   claim if succeeds { db.requests.differs_only_at((old db).requests, request_id) }
 
   var found = access.request_to(db, viewer, request_id, :deliver)
+  if not is_after_sending_back(found.request.sent_back, trip.day) {
+    fail calls.invalid("The office sent that request back, so it can only go on a later trip.")
+  }
+
   if not could_have_gone(found.request.papers, found.request.asked_on, trip.day) {
     fail calls.invalid("That request and its papers weren't all ready and valid on the trip's day.")
   }
@@ -136,4 +144,5 @@ spec fn is_delivery(before: State, after: State, id: Text, trip: Trip) -> Bool {
       some(paperwork.Request { ..was, stage: :delivered(trip.id) }),
     )
     and could_have_gone(was.papers, was.asked_on, trip.day)
+    and is_after_sending_back(was.sent_back, trip.day)
 }

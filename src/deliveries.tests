@@ -120,8 +120,10 @@ test "a delivery outlasts later moves and a restart, until the teacher reopens i
     expect outlook_of(rosa, killa) == :delivered(march(2))
 
     tab = teacher.open_tab("/requests/{killa}")
-    tab.click("Reopen")
-    tab.click("Reopen it")
+    for target in ["Reopen", "It was marked as delivered by mistake", "Reopen it"] {
+      tab.click(target)
+    }
+
     expect tab.is_visible("Renew: Health card")
   })
 }
@@ -367,15 +369,104 @@ fn after_handing_in() -> Scene {
   scene
 }
 
+fn reopen_by_page(teacher: TestClient, id: Str, reason: Str) {
+  tab = teacher.open_tab("/requests/{id}")
+  for target in ["Reopen", reason, "Reopen it"] { tab.click(target) }
+  tab.close()
+}
+
+fn listed_on(teacher: TestClient, trip: Str) -> List<Text> {
+  tab = teacher.open_tab("/trips/{trip}")
+  listed = tab.texts(css("#packing h2, .folder hgroup > *, .folder .badge"))
+  tab.close()
+  listed
+}
+
+const listed_as_sent_back: List<Text> = [
+  "Handed in: 1 request",
+  "Killa",
+  "Transfer to another school",
+  "Sent back",
+]
+
 test "a request that the office sent back isn't closed again on the same trip" with test_tabs {
   play(() => {
-    Scene { teacher, trip, killa, .. } = after_handing_in()
-    tab = teacher.open_tab("/requests/{killa}")
-    tab.click("Reopen")
-    if tab.is_visible("The office sent it back") { tab.click("The office sent it back") }
-    tab.click("Reopen it")
-    tab.visit("/trips/{trip}")
+    Scene { teacher, rosa, trip, later_trip, killa, .. } = after_handing_in()
+    reopen_by_page(teacher, killa, "The office sent it back")
+    phone = rosa.open_tab("/requests/{killa}")
+    expect phone.is_visible("Goes on Saturday, March 20, 2027")
+    expect phone.texts(css(".history p")).last()
+      == "The office sent it back after the trip of March 2, 2027, so it was reopened."
+
+    tab = teacher.open_tab("/trips/{trip}")
     expect not tab.is_visible("No request was handed in on this trip.")
-    expect teacher.send(Server.deliveries.add_overlooked(trip, seen_by(teacher, killa))) fails _
+    expect not tab.is_visible(css("#overlooked"))
+    expect listed_on(teacher, trip) == listed_as_sent_back
+    expect teacher.send(Server.deliveries.add_overlooked(trip, seen_by(teacher, killa))) fails e
+      and e.message.contains("can only go on a later trip")
+    expect teacher.send(Server.requests.delete(seen_by(teacher, killa))) fails e
+      and e.message.contains("stays on the record")
+
+    for open_tab in [phone, tab] { open_tab.close() }  // or they'd follow changes for 17 days
+    wait(17 * 24h)
+    back = head_teacher()
+    back.send(recording(back, later_trip, [killa]))
+    expect back.open_tab("/requests/{killa}").is_visible("Delivered on Saturday, March 20, 2027")
+    expect listed_on(back, trip) == listed_as_sent_back
+    expect listed_on(back, later_trip) == listed_as_sent_back[..3]
+    expect back.open_tab("/trips").texts(css("#made .badge")) == ["1 request", "1 request"]
+  })
+}
+
+test "a trip keeps what was sent back as it was handed in, whatever becomes of the request"
+    with test_tabs {
+  play(() => {
+    Scene { teacher, rosa, trip, killa, .. } = after_handing_in()
+    teacher.send(Server.requests.reopen(seen_by(teacher, killa), :sent_back))
+    asked = seen_by(teacher, killa).value.details
+    corrected = paperwork.Details { child: "Killa Sisa", kind: :other }
+    _ = teacher.send(Server.requests.correct(killa, calls.Edit.of(asked, corrected)))
+    rosa.send(Server.requests.withdraw(seen_by(rosa, killa)))
+    expect seen_by(teacher, killa).value.actions == [:reopen]
+    kill()
+    start([])
+    expect listed_on(teacher, trip) == listed_as_sent_back
+  })
+}
+
+test "a request that was marked by mistake leaves its trip, and is offered as overlooked"
+    with test_tabs {
+  play(() => {
+    Scene { teacher, rosa, trip, killa, .. } = after_handing_in()
+    reopen_by_page(teacher, killa, "It was marked as delivered by mistake")
+    expect outlook_of(rosa, killa) == :proposed(march(20))
+    tab = teacher.open_tab("/trips/{trip}")
+    expect tab.is_visible("No request was handed in on this trip.")
+    expect tab.texts(css("#overlooked strong")) == ["Killa"]
+    expect seen_by(teacher, killa).value.actions.has(:delete)
+  })
+}
+
+test "a delivered request isn't reopened without a reason, and a withdrawn one needs none"
+    with test_tabs {
+  play(() => {
+    Scene { teacher, rosa, killa, .. } = after_handing_in()
+    tab = teacher.open_tab("/requests/{killa}")
+    for target in ["Reopen", "Reopen it"] { tab.click(target) }
+    expect outlook_of(rosa, killa) == :delivered(march(2))
+
+    for target in [
+      "It was marked as delivered by mistake",
+      "Reopen it",
+      "Withdraw",
+      "Withdraw it",
+    ] {
+      tab.click(target)
+    }
+
+    tab.click("Reopen")
+    expect tab.count(css("dialog input")) == 0
+    tab.click("Reopen it")
+    expect outlook_of(rosa, killa) == :proposed(march(20))
   })
 }

@@ -20,6 +20,11 @@ pub type Stage = open | delivered(trip_id: Text) | withdrawn
 // request may then be corrected. A recorded trip never moves, so it's known by its day.
 pub data SentBack { trip_day: Date, child: ChildName, kind: Kind }
 
+// Whether a trip on that day is later than all those that a request was sent back from.
+pub fn is_after_sending_back(sent_back: [SentBack], day: Date) -> Bool {
+  sent_back.all(it => it.trip_day < day)
+}
+
 // A request's trip isn't saved. It's worked out at each reading, so it can't fall out of date.
 pub data Request {
   details: Details,
@@ -76,8 +81,8 @@ pub fn happened(event: Event, before: Request?, now: Request, delivered_on: Date
     :delivered(day) => was.stage is :open and delivered_on == day
     :withdrawn => was.stage is :open and now.stage is :withdrawn
     :reopened => was.stage is not :open and now.stage is :open and now.sent_back == was.sent_back
-    :sent_back(day) => now.sent_back.size > was.sent_back.size
-      and now.sent_back.last()?.trip_day == day
+    :sent_back(day) =>
+      now.sent_back.size > was.sent_back.size and now.sent_back.last()?.trip_day == day
     :rechecked(_) | :left_behind(_) | :message(_) => true  // These don't change the request.
   }
 }

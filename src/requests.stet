@@ -8,7 +8,7 @@ import ../share/papers { Paper, is_accepted }
 import ./access { Action, Opened, Viewer }
 import ./calendar
 import ./history
-import ./paperwork { Details, Event }
+import ./paperwork { Details, Event, SentBack }
 import ./state { State, contents }
 import ./timetable
 
@@ -20,6 +20,7 @@ pub data Request {
   details: Details,
   asked_on: Date,
   papers: List<Paper>,
+  sent_back: List<SentBack>,
   outlook: Outlook,
   actions: List<Action>,
 }
@@ -40,6 +41,7 @@ pub fn shown(db: State, viewer: Viewer, found: Opened, planned: Schedule) -> Req
     details: found.request.details,
     asked_on: found.request.asked_on,
     papers: found.request.papers,
+    sent_back: found.request.sent_back,
     outlook: timetable.outlook_of(db, found.request, planned),
     actions: Action.all.filter(action => access.refusal(viewer, found.request, action) is none),
   }
@@ -51,6 +53,7 @@ pub spec fn is_current(sent: Request, db: State, planned: Schedule) -> Bool {
 
   contents(db.requests.row(sent.id)) is some(saved)
     and (sent.details, sent.asked_on, sent.papers) == (saved.details, saved.asked_on, saved.papers)
+    and sent.sent_back == saved.sent_back
     and timetable.is_right(sent.outlook, db, saved, planned)
 }
 
@@ -249,16 +252,37 @@ export mutation reopen(
   edit db: State,
   edit tx: Tx,
   seen: Seen<Request>,
-  _reason: Reopening?,
+  reason: Reopening?,
 ) {
+  spec id = seen.value.id
   claim if succeeds {
-    contents((old db).requests.row(seen.value.id)) is some(was)
-      and has_saved(old db, db, seen.value.id, paperwork.Request { ..was, stage: :open })
+    contents((old db).requests.row(id)) is some(was)
+      and contents(db.requests.row(id)) is some(now)
+      and has_saved(old db, db, id, paperwork.Request {
+        ..was,
+        stage: :open,
+        sent_back: now.sent_back,
+      })
+      and (reason is not none) == (was.stage is :delivered(_))
+      and (reason == :sent_back) == (now.sent_back != was.sent_back)
   }
 
   var found = decided_on(db, access.teacher(staff), tx.now, seen, :reopen)
+  var event = Event.reopened
+  match (found.request.stage, reason) {
+    (:delivered(trip_id), some(:sent_back)) => {
+      trip_day = timetable.day_made(db, trip_id)
+      Details { child, kind, .. } = found.request.details
+      found.request.sent_back.push(SentBack { trip_day, child, kind })
+      event = :sent_back(trip_day)
+    }
+    (:delivered(_), some(:mistake)) | (:withdrawn, none) => {}
+    (_, none) => fail calls.invalid("Say why it's being reopened.")
+    (_, some(_)) => fail calls.invalid("This request has been withdrawn.")
+  }
+
   found.request.stage = :open
-  save(edit db, tx, found, :reopened)
+  save(edit db, tx, found, event)
 }
 
 // For a request that was entered under the wrong family, who would still see a withdrawn one.

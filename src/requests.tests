@@ -76,7 +76,8 @@ test "a parent is refused whatever they aren't offered" {
 
     rosa.send(Server.requests.withdraw(seen))
     expect seen_by(rosa, id).value.actions.is_empty()
-    expect rosa.send(Server.requests.reopen(seen_by(rosa, id), none)) fails e and e.kind is :forbidden
+    expect rosa.send(Server.requests.reopen(seen_by(rosa, id), none)) fails e
+      and e.kind is :forbidden
     expect set_papers(teacher, id, []) fails e and e.message == "This request has been withdrawn."
   })
 }

@@ -24,10 +24,13 @@ pub fn outlook_of(db: State, request: Request, planned: Schedule) -> Outlook {
 
   match request.stage {
     :open => outlook.while_open(request.papers, request.asked_on, planned)
-    :delivered(trip_id) =>
-      :delivered(db.trips.get(trip_id)?.day else panic("a trip that was made is kept"))
+    :delivered(trip_id) => :delivered(day_made(db, trip_id))
     :withdrawn => :withdrawn
   }
+}
+
+pub fn day_made(db: State, trip_id: Str) -> Date {
+  db.trips.get(trip_id)?.day else panic("a trip that was made is kept")
 }
 
 // Whether this is where the request stands. The planned trips only matter while it's open.

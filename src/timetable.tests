@@ -266,6 +266,8 @@ fn School.check_screens(self) {
   for load in loads {
     carried = @requests.filter(request => @standing(request).trip() == load.trip.day)
     expect load.requests.map(it => copy it.id) == carried.map(it => copy it.id)
+    returned = @requests.filter(it => it.sent_back_from.any(day => date(day) == load.trip.day))
+    expect load.sent_back.map(it => copy it.request_id) == returned.map(it => copy it.id)
   }
 
   for trip in @trips.filter(it => it.is_made) {

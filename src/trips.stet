@@ -4,6 +4,7 @@ import time { Date }
 import server/backend { Now, Staff, Tx }
 import ../share/outlook { Schedule }
 import ./access
+import ./paperwork { Kind }
 import ./recheck { Effect }
 import ./requests { Request }
 import ./state { State }
@@ -19,11 +20,21 @@ pub fn find(db: State, id: Str) -> Trip {
   Trip(id, db.trips.get(id) else fail calls.not_found("That trip has been canceled."))
 }
 
-// A trip, with the requests that go on it.
-pub data Load { trip: Trip, requests: List<Request> }
+// A request that the office sent back, as it was handed in.
+pub data Returned { key request_id: Text, child: Text, kind: Kind }
+
+// A trip, with the requests that go on it, and those that went on it and were sent back.
+pub data Load { trip: Trip, requests: List<Request>, sent_back: List<Returned> }
 
 pub fn Load.new(trip: Trip, every_request: [Request]) -> Load {
-  Load { trip, requests: every_request.filter(request => request.outlook.trip() == trip.day) }
+  Load {
+    trip,
+    requests: every_request.filter(request => request.outlook.trip() == trip.day),
+    sent_back: every_request.filter_map(request => {
+      handed_in = try request.sent_back.first_where(it => it.trip_day == trip.day)
+      Returned { request_id: request.id, child: handed_in.child, kind: handed_in.kind }
+    }),
+  }
 }
 
 pub spec fn Load.is_current(self, db: State, now: Moment) -> Bool {

@@ -162,9 +162,13 @@
   "site/src/request_actions.Say.delete_detail: Its papers and messages go too, and the family will no longer see it.": "También se eliminan sus documentos y mensajes, y la familia ya no la verá.",
   "site/src/request_actions.Say.delete_question: Delete this request for good?": "¿Eliminar esta solicitud para siempre?",
   "site/src/request_actions.Say.may_have_gone: It may already have been handed in on {day, date, long}. Withdrawing it here doesn't take it back from the district office.": "Puede que ya se haya entregado el {day, date, long}. Retirarla aquí no la retira de la oficina distrital.",
+  "site/src/request_actions.Say.mistake: It was marked as delivered by mistake": "Se marcó como entregada por error",
   "site/src/request_actions.Say.reopen: Reopen": "Reabrir",
   "site/src/request_actions.Say.reopen_detail: Its papers will be checked against the trips again.": "Sus documentos se revisarán otra vez para los próximos viajes.",
   "site/src/request_actions.Say.reopen_question: Reopen this request?": "¿Reabrir esta solicitud?",
+  "site/src/request_actions.Say.sent_back: The office sent it back": "La oficina la devolvió",
+  "site/src/request_actions.Say.sent_back_detail: If it was sent back, it stays on that trip's record for good, and can only go on a later trip.": "Si la devolvieron, queda para siempre en el registro de ese viaje, y solo puede ir en uno posterior.",
+  "site/src/request_actions.Say.why_reopen: What happened?": "¿Qué pasó?",
   "site/src/request_actions.Say.withdraw: Withdraw": "Retirar",
   "site/src/request_actions.Say.withdraw_detail: It won't go on any trip. The teacher can reopen it.": "No irá en ningún viaje. Su docente puede reabrirla.",
   "site/src/request_actions.Say.withdraw_question: Withdraw this request?": "¿Retirar esta solicitud?",
@@ -249,6 +253,7 @@
   "site/src/trip_screen.Say.planned: Trip to the district office · {when}": "Viaje a la oficina distrital · {when}",
   "site/src/trip_screen.Say.print: Print the list": "Imprimir la lista",
   "site/src/trip_screen.Say.see_trips: See the trips": "Ver los viajes",
+  "site/src/trip_screen.Say.sent_back: Sent back": "Devuelta",
   "site/src/trip_screen.Say.to_carry: To carry: {requests, plural, one {# request} other {# requests}} and {papers, plural, one {# paper} other {# papers}}": "Para llevar: {requests, plural, one {# solicitud} other {# solicitudes}} y {papers, plural, one {# documento} other {# documentos}}",
   "site/src/trip_screen.Say.unrecorded: The trip of {day, date, long} hasn't been recorded, moved or canceled. Until it is, any request that was to go on it is missing from this list.": "Falta registrar, cambiar de fecha o cancelar el viaje del {day, date, long}. Hasta entonces, las solicitudes que debían ir en él no aparecen en esta lista.",
   "site/src/trips_screen.Say.add: Add the trip": "Agregar el viaje",
@@ -327,6 +332,7 @@
   "text: Please sign in.": "Ingrese a su cuenta.",
   "text: Record the trip first.": "Primero registre el viaje.",
   "text: Reload": "Volver a cargar",
+  "text: Say why it's being reopened.": "Indique por qué se reabre.",
   "text: See it": "Verlo",
   "text: Sign in again first.": "Primero vuelva a ingresar.",
   "text: Signing out. Please keep this page open while your changes are sent.": "Cerrando la sesión. Deje la página abierta mientras se envían sus cambios.",
@@ -368,6 +374,7 @@
   "text: The form that you sent before this page loaded was saved.": "Se guardó el formulario que envió antes de que cargara esta página.",
   "text: The form was busy, so it didn't take what you typed: “{text}”": "El formulario estaba ocupado y no recibió lo que escribió: «{text}»",
   "text: The form was busy, so your last press didn't count.": "El formulario estaba ocupado, así que su último toque no contó.",
+  "text: The office sent that request back, so it can only go on a later trip.": "La oficina devolvió esa solicitud, así que solo puede ir en un viaje posterior.",
   "text: The password can't be the name that you sign in with.": "La contraseña no puede ser el nombre con el que ingresa.",
   "text: The password is too long. It can be at most {count} bytes.": "La contraseña es muy larga. Puede tener hasta {count} bytes.",
   "text: The password is too long. It can have at most {count} characters.": "La contraseña es muy larga. Puede tener hasta {count} caracteres.",
@@ -406,6 +413,7 @@
   "text: This request has already been delivered.": "Esta solicitud ya se entregó.",
   "text: This request has been withdrawn.": "Esta solicitud se retiró.",
   "text: This request is already open.": "Esta solicitud ya está abierta.",
+  "text: This request stays on the record of the trip that it was sent back from.": "Esta solicitud queda en el registro del viaje tras el cual la devolvieron.",
   "text: This site can't send email yet.": "Este sitio todavía no puede enviar correos.",
   "text: This site has no room to save that. Please try again later.": "El sitio no tiene espacio para guardar eso. Intente más tarde.",
   "text: This wasn't saved. Please send it again.": "Esto no se guardó. Envíelo otra vez.",

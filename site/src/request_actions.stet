@@ -4,7 +4,8 @@ import messages
 import router
 import time { Date }
 import widgets/dialog
-import ../../src/requests { Request }
+import ../../src/requests { Reopening, Request }
+import ./form_parts { CancelButton, FormDialog }
 import ./request_forms { DetailsEditor }
 
 table Say                  | text: Literal? {
@@ -17,6 +18,10 @@ table Say                  | text: Literal? {
   reopen                   | `Reopen`
   reopen_question          | `Reopen this request?`
   reopen_detail            | `Its papers will be checked against the trips again.`
+  why_reopen               | `What happened?`
+  sent_back                | `The office sent it back`
+  mistake                  | `It was marked as delivered by mistake`
+  sent_back_detail         | `If it was sent back, it stays on that trip's record for good, and can only go on a later trip.`
   yes_reopen               | `Reopen it`
   delete                   | `Delete`
   delete_question          | `Delete this request for good?`
@@ -29,6 +34,7 @@ Say is translated
 pub view RequestActions(request: Request, today: Date) {
   live decision = calls.deciding_on(request)
   var is_correcting = false
+  var is_reopening = false
 
   fn withdraw() {
     detail: Say = match request.outlook.trip() {
@@ -42,7 +48,13 @@ pub view RequestActions(request: Request, today: Date) {
   }
 
   fn reopen() {
-    if await dialog.confirm(say(:reopen_question), say(:reopen_detail), accept: say(:yes_reopen)) {
+    if request.outlook is :delivered(_) {
+      @is_reopening = true
+    } else if await dialog.confirm(
+      say(:reopen_question),
+      say(:reopen_detail),
+      accept: say(:yes_reopen),
+    ) {
       await Server.requests.reopen(@decision.seen, none)
     }
   }
@@ -72,4 +84,37 @@ pub view RequestActions(request: Request, today: Date) {
   if @is_correcting {
     <DetailsEditor request={request} on.close={@is_correcting = false}/>
   }
+  if @is_reopening {
+    <ReopenDialog request={request} on.close={@is_reopening = false}/>
+  }
+}
+
+// Neither reason starts out chosen, since one can't be undone and the other forgets the delivery.
+view ReopenDialog(request: Request, on.close) {
+  live decision = calls.deciding_on(request)
+
+  <FormDialog title={say(:reopen_question)} on.close={on.close()}>
+    <form
+      on.submit={
+        await Server.requests.reopen(@decision.seen, form)
+        on.close()
+      }
+    >
+      <p>{say(:reopen_detail)}</p>
+      <fieldset>
+        <legend>{say(:why_reopen)}</legend>
+        for reason in Reopening.all {
+          <label>
+            <input type="radio" name="reason" value={reason.name} required/>
+            {say(if reason is :sent_back { :sent_back } else { :mistake })}
+          </label>
+        }
+      </fieldset>
+      <small class="muted">{say(:sent_back_detail)}</small>
+      <footer>
+        <CancelButton on.click={on.close()}/>
+        <button class="primary">{say(:yes_reopen)}</button>
+      </footer>
+    </form>
+  </FormDialog>
 }

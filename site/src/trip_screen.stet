@@ -6,7 +6,7 @@ import messages
 import time { Date }
 import ../../share/outlook { Schedule }
 import ../../src/requests { Request }
-import ../../src/trips
+import ../../src/trips { Load, Returned }
 import ./layout { Shell }
 import ./paper_list { PaperLabel }
 import ./request_forms { kind_name }
@@ -22,6 +22,7 @@ table Say                              | text: Literal? {
   see_trips                            | `See the trips`
   family(name: Text)                   | `{name} family`
   handed_in(count: Int)                | `Handed in: {count, plural, one {# request} other {# requests}}`
+  sent_back                            | `Sent back`
   nothing_handed_in                    | `No request was handed in on this trip.`
 }
 
@@ -47,7 +48,7 @@ view TripScreen(id: Text) at "/trips/{id}" in Shell {
     <UnrecordedTrips before={@trip.day} schedule={@schedule}/>
   }
   if not @trip.is_made and @trip.day <= @schedule.today { <TripReport load={@load}/> }
-  <PackingList carried={@load.requests} is_made={@trip.is_made}/>
+  <PackingList load={@load}/>
   if @trip.is_made { <Overlooked trip_id={id}/> }
 }
 
@@ -61,22 +62,22 @@ view UnrecordedTrips(before: Date, schedule: Schedule) {
   }
 }
 
-view PackingList(carried: List<Request>, is_made: Bool) {
-  live paper_count = carried.sum(request => request.papers.size)
+view PackingList(load: Load) {
+  live count = load.requests.size + load.sent_back.size
+  live paper_count = load.requests.sum(request => request.papers.size)
 
-  if carried.is_empty() {
+  if @count == 0 {
     <p class="empty">
-      {say(if is_made { :nothing_handed_in } else { :nothing })}
+      {say(if load.trip.is_made { :nothing_handed_in } else { :nothing })}
     </p>
   } else {
     <section id="packing">
       <h2>
-        {say(
-          if is_made { :handed_in(carried.size) } else { :to_carry(carried.size, @paper_count) }
-        )}
+        {say(if load.trip.is_made { :handed_in(@count) } else { :to_carry(@count, @paper_count) })}
       </h2>
       <div class="cards">
-        for request in carried { <Folder request={request}/> }
+        for request in load.requests { <Folder request={request}/> }
+        for request in load.sent_back { <ReturnedFolder request={request}/> }
       </div>
     </section>
   }
@@ -102,5 +103,16 @@ view Folder(request: Request) {
       {say(:family(request.family))}
       if not request.contact.is_blank() { " · {request.contact}" }
     </small>
+  </article>
+}
+
+// Its papers aren't shown, since they may have been renewed for a later trip.
+view ReturnedFolder(request: Returned) {
+  <article class="card stack folder">
+    <hgroup>
+      <h3><a href="/requests/{request.request_id}">{request.child}</a></h3>
+      <p>{kind_name(request.kind)}</p>
+    </hgroup>
+    <div><span class="badge warning">{say(:sent_back)}</span></div>
   </article>
 }

@@ -72,6 +72,6 @@ view TripRow(load: Load, today: Date) {
       <small>{locale.relative_date(@trip.day, today)}</small>
       if not @trip.is_made and @trip.day < today { <span class="warning">{say(:to_record)}</span> }
     </div>
-    <span class="badge">{say(:load(load.requests.size))}</span>
+    <span class="badge">{say(:load(load.requests.size + load.sent_back.size))}</span>
   </li>
 }
