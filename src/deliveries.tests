@@ -470,3 +470,26 @@ test "a delivered request isn't reopened without a reason, and a withdrawn one n
     expect outlook_of(rosa, killa) == :proposed(march(20))
   })
 }
+
+// ## Latecomers
+
+test "a request that got its papers after a trip's day isn't said to have gone on it"
+    with test_tabs {
+  play(() => {
+    Scene { teacher, rosa, trip, killa, inti, .. } = set_up()
+    set_papers(teacher, killa, [])
+    rosa.send(Server.requests.withdraw(seen_by(rosa, inti)))
+    wait(72h)
+    set_papers(teacher, killa, [paper("ID", 1, 10)])
+    teacher.send(Server.requests.reopen(seen_by(teacher, inti), none))
+    expect rosa.open_tab("/").texts(css("article h3, .verdict strong"))
+      == ["Killa", "Renew: ID", "Inti", "Goes on Saturday, March 20, 2027"]
+
+    tab = teacher.open_tab("/trips/{trip}")
+    expect tab.count(css("fieldset")) == 0
+    try_to_record(tab)
+    expect tab.texts(css("#overlooked strong")) == ["Killa", "Inti"]
+    tab.click(in_row("Killa", "Mark as delivered"))
+    expect outlook_of(rosa, killa) == :delivered(march(2))
+  })
+}
