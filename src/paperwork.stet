@@ -32,7 +32,14 @@ pub data Request {
   papers: List<Paper> = [],
   stage: Stage = :open,
   sent_back: List<SentBack> = [],
+
+  // When it was last reopened or given other papers. A change that leaves it waiting on the same
+  // past trip doesn't count.
+  changed_on: Date? = none,
 }
+
+// It can't have been packed for a trip before this day, so it doesn't wait on one.
+pub fn Request.waits_from(self) -> Date { @changed_on else @asked_on }
 
 pub type MessageText = Text
   where not it.is_blank() and it.char_count() <= 1_000, "Write a message of up to 1,000 characters."
@@ -68,7 +75,7 @@ pub fn is_for_a_parent(before: Request?, after: Request?) -> Bool {
 pub fn respects_closing(before: Request?, after: Request?) -> Bool {
   was = before else return true
   now = after else return was.stage is not :delivered(_)
-  was.stage is :open or now == Request { ..was, stage: :open, sent_back: now.sent_back }
+  was.stage is :open or now == Request { ..was, stage: :open, sent_back: now.sent_back, changed_on: now.changed_on }
 }
 
 // Whether a change to a request bears out what's written in its history.

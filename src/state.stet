@@ -201,6 +201,12 @@ pub State is saved_state.Stored {
     )
     proved require kept_truth
 
+    kept_latecomers = tx.keeps_rule(
+      "a request doesn't wait on a trip from before it got its papers or was reopened",
+      dates_latecomers(before, after, today),
+    )
+    proved require kept_latecomers
+
     tx.guard_rule("a deleted request's history goes with it", leaves_no_history(before, after))
 
     tx.guard_rule(

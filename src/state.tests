@@ -50,6 +50,8 @@ fn unlisted(child: Str) -> Request {
   Request { ..transfer(:open, child), asked_on: march(15), papers: [] }
 }
 
+fn changed_today(request: Request) -> Request { Request { ..request, changed_on: march(15) } }
+
 fn put(edit db: State, id: Str, request: Request) {
   db.requests.put(id, Private("quispe", request))
 }
@@ -132,7 +134,10 @@ test "a request never moves to another family" {
 
 test "a closed request doesn't change until it's reopened" {
   rule = "a closed request doesn't change until it's reopened"
-  expect is_allowed("teacher", db => put(edit db, each("delivered", "withdrawn"), transfer(:open)))
+  expect is_allowed(
+    "teacher",
+    db => put(edit db, each("delivered", "withdrawn"), changed_today(transfer(:open))),
+  )
   expect is_allowed("teacher", db => db.requests.remove("withdrawn"))
   expect breaks(rule, "teacher", db => db.requests.remove("delivered"))
   expect breaks(rule, "teacher", db => put(edit db, "delivered", transfer(:withdrawn)))
@@ -215,7 +220,7 @@ test "a request isn't delivered on a trip from before it was made" {
 
 test "a request that was sent back stays on that trip's record" {
   rule = "a request that was sent back stays on that trip's record"
-  expect is_allowed("teacher", db => put(edit db, "delivered", sent_back(:open)))
+  expect is_allowed("teacher", db => put(edit db, "delivered", changed_today(sent_back(:open))))
   expect is_allowed("rosa", db => put(edit db, "sent back", sent_back(:withdrawn)))
   expect breaks(rule, "teacher", db => db.requests.remove("sent back"))
 
@@ -250,11 +255,37 @@ test "a request has the day on which it was made" {
   expect breaks(rule, each("rosa", "teacher"), db => put(edit db, "new", misdated))
 }
 
+test "a request doesn't wait on a trip from before it got its papers or was reopened" {
+  rule = "a request doesn't wait on a trip from before it got its papers or was reopened"
+  expect breaks(
+    rule,
+    "teacher",
+    db => put(edit db, each("withdrawn", "delivered"), transfer(:open)),
+  )
+  expect breaks(rule, "teacher", db => put(edit db, "open", changed_today(transfer(:open))))
+
+  backdated = Request { ..unlisted("Inti"), changed_on: march(14) }
+  expect breaks(rule, "teacher", db => put(edit db, "new", backdated))
+}
+
+test "other papers only leave a request waiting if both lists would do for a past trip" {
+  rule = "a request doesn't wait on a trip from before it got its papers or was reopened"
+
+  // The photo that's saved is valid from the 5th, and today is the 15th.
+  (trip_day, ready, expected) =
+    each((12, 12, none), (12, 13, some(rule)), (4, 1, some(rule)), (15, 1, some(rule)))
+  relisted = Request { ..transfer(:open), papers: [paper("Foto", ready)] }
+  expect expected == broken_rule("teacher", db => {
+    db.trips.put("planned", Trip { day: march(trip_day) })
+    put(edit db, "open", relisted)
+  })
+}
+
 test "a paper doesn't expire before it's ready" {
   rule = "a paper doesn't expire before it's ready"
   (ready, expected) = each((some(10), some(rule)), (some(9), none), (none, none))
   listed = Request { ..transfer(:open), papers: [paper("Photo", 1), paper("Card", ready, 9)] }
-  expect broken_rule("teacher", db => put(edit db, "open", listed)) == expected
+  expect broken_rule("teacher", db => put(edit db, "open", changed_today(listed))) == expected
 }
 
 test "a parent's entry is of something that a parent can do" {
@@ -275,10 +306,15 @@ test "an entry is allowed along with the change that it tells of, and not withou
   (author, id, changed, event) = each(
     ("rosa", "unlisted", unlisted("Inti"), Event.corrected),
     ("rosa", "open", transfer(:withdrawn), Event.withdrawn),
-    ("teacher", "open", Request { ..transfer(:open), papers: [] }, Event.papers_changed),
+    (
+      "teacher",
+      "open",
+      changed_today(Request { ..transfer(:open), papers: [] }),
+      Event.papers_changed,
+    ),
     ("teacher", "open", transfer(:delivered("made")), Event.delivered(march(10))),
-    ("teacher", "withdrawn", transfer(:open), Event.reopened),
-    ("teacher", "delivered", sent_back(:open), Event.sent_back(march(10))),
+    ("teacher", "withdrawn", changed_today(transfer(:open)), Event.reopened),
+    ("teacher", "delivered", changed_today(sent_back(:open)), Event.sent_back(march(10))),
   )
   expect breaks(rule, author, db => note(edit db, id, author, event))
   expect is_allowed(author, db => {

@@ -40,6 +40,8 @@ data PlainRequest {
   valid_days: (Int, Int)? = none,
   closed_as: Standing? = none,
   sent_back_from: List<Int> = [],
+  listed_on: Int = 0,
+  reopened_on: Int = 0,
 }
 
 data School {
@@ -88,7 +90,8 @@ fn School.standing(self, request: PlainRequest) -> Standing {
   if request.closed_as is some(closed) { return closed }
   if request.valid_days is none { return :unlisted }
   for trip in @trips.sorted_by(it => it.day) {
-    if not trip.is_made and request.suits(trip.day) {
+    is_latecomer = request.listed_on > trip.day or request.reopened_on > trip.day
+    if not trip.is_made and request.suits(trip.day) and not is_latecomer {
       return if trip.day < @today { :unconfirmed(trip.day) } else { :proposed(trip.day) }
     }
   }
@@ -223,6 +226,8 @@ fn School.list_papers(edit self, at: Int, first: Int, last: Int) {
   ]
   listing = village.listing(seen_by(@teacher, request.id).value, listed)
   _ = sent(@teacher, listing, request.closed_as is none) else return
+  stays_valid = @standing(request) is :unconfirmed(day) and first <= day <= last
+  if request.valid_days != (first, last) and not stays_valid { @requests[at].listed_on = @today }
   @requests[at].valid_days = (first, last)
 }
 
@@ -249,6 +254,7 @@ fn School.reopen(edit self, at: Int, reason: Reopening?) {
   }
 
   @requests[at].closed_as = none
+  @requests[at].reopened_on = @today
 }
 
 // ## Comparing them
