@@ -8,7 +8,6 @@ Each has the answer that the app goes by today.
 - **Who says that a parent belongs to a family?** The teacher does. Anyone can make an account, but it shows nothing until the teacher has put it in a family.
 - **What if the office accepts a paper that had expired?** The app won't record that delivery until the teacher has corrected the paper's dates.
 - **How long should a past trip that isn't recorded hold on to its requests?** For as long as it takes. Until then they get no other trip, and nobody is told to renew. The alternative is to let them go after some days, and risk renewing a paper that was handed in.
-- **Can a request join a trip after its day?** Yes, if its papers are listed or changed afterward, or it's reopened. It then reads "Was to go on…" though it was never packed, until the teacher says that it wasn't handed in. The alternative is to give it the next trip at once.
 - **If a teacher corrects a request's child or kind, do its papers still count?** Yes, and it keeps its trip. The alternative is to have them listed again.
 - **Should the desk tell the teacher of a withdrawal?** It doesn't. The request just leaves its trip, so a list that was printed earlier still has it.
 - **Should a history keep the name that its author had then?** It doesn't, so a new name shows on their old entries, even if they've left the family. One parent can also take another's name.
@@ -32,6 +31,7 @@ Each has the answer that the app goes by today.
 - Planning, moving or canceling a trip rechecks every request that's still open, and leaves the delivered ones alone.
 - A request is delivered only on a trip that has been made, and on whose day all of its papers were valid. That's never a trip from before the request was made, and a request is never backdated.
 - A request that was sent back stays on that trip's record, so it can't be deleted. It's never delivered on that trip again, or on an earlier one.
+- No family reads "Was to go on…" of a request that only got its papers, or was reopened, after that day.
 - A list of papers is saved only for the child, kind and reason that the teacher saw.
 - A paper can't expire before it's ready.
 - The days that are suggested for a new trip are just those on which all of the request's papers would be valid.
@@ -46,9 +46,10 @@ Each has the answer that the app goes by today.
 - A list of papers that's being typed stays on that device, for that teacher, until it's saved or canceled, even if they sign out.
 - With no ready date a paper isn't ready, and with no expiry date it never expires.
 - A trip can't be planned for a day that has passed. It can be moved to one only if the teacher says that they already went.
-- Once a trip's day has passed, and until the teacher records, moves or cancels it, each open request that had been made by then and whose papers were valid reads "Was to go on…". Of several such trips, it has the first. It isn't proposed for another trip, and nobody is told to renew its papers. Each later trip's packing list warns of that.
+- Once a trip's day has passed, and until the teacher records, moves or cancels it, each open request whose papers were valid that day reads "Was to go on…", unless it's a latecomer. Of several such trips, it has the first. It isn't proposed for another trip, and nobody is told to renew its papers. Each later trip's packing list warns of that.
+- A request is a latecomer to a trip if it was made or reopened, or its papers were listed or changed, after that day. It gets the next trip that works, or its reason. A change doesn't count if the request already reads "Was to go on…" and its papers stay valid for that day. Nor does anything that was done before the app kept these days.
 - A trip is recorded only once the teacher has said, of each of its requests, whether it was handed in. No answer is filled in for them.
-- A request that wasn't handed in stays open, and gets the next trip that works. If it was only overlooked, it can be added to the recorded trip later, unless it was made after that day.
+- A request that wasn't handed in stays open, and gets the next trip that works. If it was only overlooked, it can be added to the recorded trip later, even as a latecomer, unless it was made after that day.
 - To reopen a delivered request, the teacher says whether the office sent it back or it was marked by mistake. Neither is chosen for them. A withdrawn request needs no reason.
 - If it was sent back, its history says so. Its trip still counts it as handed in, and lists it as "Sent back", with the child and kind that it had then. If it was a mistake, it leaves that trip's list, and is offered there as overlooked.
 - From the day of its trip, whoever withdraws a request is warned that it may already have been handed in.

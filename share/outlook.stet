@@ -23,20 +23,24 @@ pub fn Outlook.trip(self) -> Date? {
 // The days of the trips that haven't been recorded as made, earliest first.
 pub data Schedule { today: Date, trips: List<Date> }
 
-pub fn while_open(listed: [Paper], asked_on: Date, schedule: Schedule) -> Outlook {
-  claim is_right(result, listed, asked_on, schedule)
+// The request can't have been packed for a trip before `waits_from`.
+pub fn while_open(listed: [Paper], waits_from: Date, schedule: Schedule) -> Outlook {
+  claim is_right(result, listed, waits_from, schedule)
 
   // Nobody is told to renew a paper, or to expect another trip, if it may have been handed in.
   claim every day in schedule.trips {
-    if asked_on <= day < schedule.today and can_go(listed, day) { result is :unconfirmed(_) }
+    if waits_from <= day < schedule.today and can_go(listed, day) { result is :unconfirmed(_) }
   }
+
+  // And nobody is kept waiting on a trip that left before their request could be packed.
+  claim if result is :unconfirmed(day) { waits_from <= day }
 
   if listed.is_empty() { return :unlisted }
 
   // The teacher may be days from a signal. Until they're back, a family mustn't be told to renew a
   // paper that has already been handed in.
   passed =
-    schedule.trips.filter(day => day < schedule.today and could_have_gone(listed, asked_on, day))
+    schedule.trips.filter(day => day < schedule.today and could_have_gone(listed, waits_from, day))
   if passed.min() is some(day) { return :unconfirmed(day) }
 
   match planner.plan(listed, schedule.trips, schedule.today) {
@@ -46,27 +50,50 @@ pub fn while_open(listed: [Paper], asked_on: Date, schedule: Schedule) -> Outloo
 }
 
 // Whether this is where an open request with these papers stands.
-pub spec fn is_right(told: Outlook, listed: [Paper], asked_on: Date, schedule: Schedule) -> Bool {
+pub spec fn is_right(told: Outlook, listed: [Paper], waits_from: Date, schedule: Schedule) -> Bool {
   Schedule { today, trips } = schedule
   match told {
     :unlisted => listed.size == 0
-    :unconfirmed(day) => day < today and planner.is_first_trip(day, listed, trips, asked_on)
-    :proposed(day) => has_no_past_trip(listed, asked_on, schedule)
+    :unconfirmed(day) => day < today and planner.is_first_trip(day, listed, trips, waits_from)
+    :proposed(day) => has_no_past_trip(listed, waits_from, schedule)
       and planner.is_first_trip(day, listed, trips, today)
     :held(holdup) => listed.size > 0
-      and has_no_past_trip(listed, asked_on, schedule)
+      and has_no_past_trip(listed, waits_from, schedule)
       and planner.has_no_trip(listed, trips, today)
       and planner.explains(holdup, listed, trips, today)
     :delivered(_) | :withdrawn => false
   }
 }
 
-spec fn has_no_past_trip(listed: [Paper], asked_on: Date, schedule: Schedule) -> Bool {
+spec fn has_no_past_trip(listed: [Paper], waits_from: Date, schedule: Schedule) -> Bool {
   every day in schedule.trips {
-    if asked_on <= day < schedule.today { not can_go(listed, day) }
+    if waits_from <= day < schedule.today { not can_go(listed, day) }
   }
 }
 
-pub fn could_have_gone(listed: [Paper], asked_on: Date, day: Date) -> Bool {
-  asked_on <= day and can_go(listed, day)
+// The day from which a request can wait on a past trip, once its saved papers are replaced by
+// these. The page uses this too, to show what saving them would do.
+pub fn waits_from_after(
+  saved: [Paper],
+  listed: [Paper],
+  waits_from: Date,
+  schedule: Schedule,
+) -> Date {
+  spec was = while_open(saved, waits_from, schedule)
+  spec stays_valid = was is :unconfirmed(day) and can_go(listed, day)
+  claim result == if listed == saved or stays_valid { waits_from } else { schedule.today }
+
+  // No list of papers makes a family think that a request may have gone, if it didn't already.
+  claim if while_open(listed, result, schedule) is :unconfirmed(_) { was is :unconfirmed(_) }
+
+  // Nor does a correction get them told to renew a paper that may have been handed in.
+  claim if stays_valid { while_open(listed, result, schedule) is :unconfirmed(_) }
+
+  is_still_waiting =
+    while_open(saved, waits_from, schedule) is :unconfirmed(day) and can_go(listed, day)
+  if listed == saved or is_still_waiting { waits_from } else { schedule.today }
+}
+
+pub fn could_have_gone(listed: [Paper], since: Date, day: Date) -> Bool {
+  since <= day and can_go(listed, day)
 }

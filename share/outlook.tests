@@ -1,9 +1,9 @@
 import ./planner { on, paper }
 
 // The photo is valid from the 4th to the 25th, and it's now the 15th.
-fn with_trips(days: [Int], asked_on: Int = 1) -> Outlook {
+fn with_trips(days: [Int], waits_from: Int = 1) -> Outlook {
   schedule = Schedule { today: on(15), trips: days.map(day => on(day)) }
-  while_open([paper("Photo", 4, 25)], on(asked_on), schedule)
+  while_open([paper("Photo", 4, 25)], on(waits_from), schedule)
 }
 
 test "of several past trips, a request was to go on the first that its papers were valid for" {
@@ -11,10 +11,10 @@ test "of several past trips, a request was to go on the first that its papers we
   expect with_trips([20, 10, 3, 5]) == :unconfirmed(on(5))
 }
 
-test "a past trip counts from the day that the request was made" {
-  expect with_trips([5, 10, 20], asked_on: 5) == :unconfirmed(on(5))
-  expect with_trips([5, 10, 20], asked_on: 6) == :unconfirmed(on(10))
-  expect with_trips([5, 10, 20], asked_on: 11) == :proposed(on(20))
+test "a past trip counts from the day that the request could have been packed" {
+  expect with_trips([5, 10, 20], waits_from: 5) == :unconfirmed(on(5))
+  expect with_trips([5, 10, 20], waits_from: 6) == :unconfirmed(on(10))
+  expect with_trips([5, 10, 20], waits_from: 11) == :proposed(on(20))
 }
 
 test "a trip is past from the day after it" {

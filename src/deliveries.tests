@@ -283,6 +283,7 @@ type Pick = Int where 0 <= it <= 2
 
 test "whatever the teacher does on the way, a trip is recorded just as they answered" (
   errands: [Errand; 6],
+  is_trip_day: Bool,
 ) with test_tabs {
   set_time_limit(5m)
   play(() => {
@@ -294,7 +295,7 @@ test "whatever the teacher does on the way, a trip is recorded just as they answ
       "Inti · Other paperwork",
       "Sisa · Other paperwork",
     ]
-    wait(72h)
+    wait(if is_trip_day { 24h } else { 72h })
     tab = teacher.open_tab("/trips/{trip}")
 
     // This has a place for each request that's on the trip.
@@ -307,7 +308,7 @@ test "whatever the teacher does on the way, a trip is recorded just as they answ
         }
         :list_late => if answers.size == 2 {
           set_papers(teacher, ids[2], [paper("Photo", 1)])
-          answers.push(none)
+          if is_trip_day { answers.push(none) }
           wait(5s)
         }
         :detour(detour) => take_detour(tab, detour)
@@ -331,6 +332,7 @@ test "whatever the teacher does on the way, a trip is recorded just as they answ
 
     expect teacher.send(Server.trips.one(trip)).trip.is_made
     for i, given in answers { expect given == (outlook_of(rosa, ids[i]) is :delivered(_)) }
+    for id in ids[answers.size..] { expect outlook_of(rosa, id) is not :delivered(_) }
   })
 }
 
@@ -491,5 +493,36 @@ test "a request that got its papers after a trip's day isn't said to have gone o
     expect tab.texts(css("#overlooked strong")) == ["Killa", "Inti"]
     tab.click(in_row("Killa", "Mark as delivered"))
     expect outlook_of(rosa, killa) == :delivered(march(2))
+  })
+}
+
+test "a request only stays on a past trip while its papers would have done for it" {
+  play(() => {
+    Scene { teacher, rosa, killa, inti, .. } = set_up()
+    set_papers(teacher, inti, [])
+    wait(24h)
+    set_papers(teacher, inti, [paper("Photo", 1)])
+    wait(48h)
+    expect outlook_of(rosa, inti) == :unconfirmed(march(2))
+    expect outlook_of(rosa, killa) == :unconfirmed(march(2))
+
+    set_papers(teacher, killa, [paper("Foto", 1)])
+    expect outlook_of(rosa, killa) == :unconfirmed(march(2))
+    for ready in [3, 1] {
+      set_papers(teacher, killa, [paper("Foto", ready)])
+      expect outlook_of(rosa, killa) == :proposed(march(20))
+    }
+  })
+}
+
+test "a trip that's moved to a past day only takes the requests that had papers by then" {
+  play(() => {
+    Scene { teacher, rosa, trip, killa, inti, .. } = set_up()
+    wait(72h)
+    set_papers(teacher, killa, [paper("Photo", 1)])
+    set_papers(teacher, inti, [paper("Photo", 3)])
+    _ = teacher.send(Server.trips.move(seen_trip(teacher, trip), march(3), true))
+    expect outlook_of(rosa, killa) == :unconfirmed(march(3))
+    expect outlook_of(rosa, inti) == :proposed(march(20))
   })
 }

@@ -75,7 +75,8 @@ pub fn is_for_a_parent(before: Request?, after: Request?) -> Bool {
 pub fn respects_closing(before: Request?, after: Request?) -> Bool {
   was = before else return true
   now = after else return was.stage is not :delivered(_)
-  was.stage is :open or now == Request { ..was, stage: :open, sent_back: now.sent_back, changed_on: now.changed_on }
+  was.stage is :open
+    or now == Request { ..was, stage: :open, sent_back: now.sent_back, changed_on: now.changed_on }
 }
 
 // Whether a change to a request bears out what's written in its history.

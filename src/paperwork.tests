@@ -42,6 +42,27 @@ test "the teacher sees the trip while typing, and the family only once it's save
   })
 }
 
+test "after a trip's day, the teacher sees while typing what the family is then told" {
+  play(() => {
+    teacher = head_teacher()
+    id = ask(teacher, add_family(teacher, "Quispe"), "Killa")
+    for day in [2, 20] { _ = plan_trip(teacher, day) }
+    (saved, typed, expected) = each(
+      (1, 2, "Was to go on Tuesday, March 2, 2027"),
+      (1, 3, "Goes on Saturday, March 20, 2027"),
+      (3, 1, "Goes on Saturday, March 20, 2027"),
+    )
+    set_papers(teacher, id, [paper("Photo", saved)])
+    wait(72h)
+    tab = teacher.open_tab("/requests/{id}")
+    tab.click("Change the papers")
+    fill(tab, 1, 2, "{march(typed)}")
+    expect tab.texts(css("#preview strong")) == [expected]
+    tab.click("Save the papers")
+    expect tab.texts(css(".verdict strong")) == [expected]
+  })
+}
+
 test "renewing the paper that was named gets the request its trip" {
   play(() => {
     teacher = head_teacher()

@@ -19,6 +19,7 @@ pub data Request {
   contact: Text,  // blank for a parent, since it's the teacher's own note
   details: Details,
   asked_on: Date,
+  waits_from: Date,
   papers: List<Paper>,
   sent_back: List<SentBack>,
   outlook: Outlook,
@@ -40,6 +41,7 @@ pub fn shown(db: State, viewer: Viewer, found: Opened, planned: Schedule) -> Req
     contact: if viewer.is_teacher { family.contact } else { "" },
     details: found.request.details,
     asked_on: found.request.asked_on,
+    waits_from: found.request.waits_from(),
     papers: found.request.papers,
     sent_back: found.request.sent_back,
     outlook: timetable.outlook_of(db, found.request, planned),
@@ -53,7 +55,7 @@ pub spec fn is_current(sent: Request, db: State, planned: Schedule) -> Bool {
 
   contents(db.requests.row(sent.id)) is some(saved)
     and (sent.details, sent.asked_on, sent.papers) == (saved.details, saved.asked_on, saved.papers)
-    and sent.sent_back == saved.sent_back
+    and (sent.waits_from, sent.sent_back) == (saved.waits_from(), saved.sent_back)
     and timetable.is_right(sent.outlook, db, saved, planned)
 }
 
@@ -199,8 +201,19 @@ export mutation list_papers(
 ) -> List<Paper> {
   claim if succeeds {
     contents((old db).requests.row(id)) is some(was)
+      and contents(db.requests.row(id)) is some(now)
       and was.details == asked.value
-      and has_saved(old db, db, id, paperwork.Request { ..was, papers: result })
+      and has_saved(old db, db, id, paperwork.Request {
+        ..was,
+        papers: result,
+        changed_on: now.changed_on,
+      })
+      and now.waits_from() == outlook.waits_from_after(
+        was.papers,
+        result,
+        was.waits_from(),
+        timetable.schedule(old db, (old tx).now),
+      )
   }
 
   var found = access.request_to(db, access.teacher(staff), id, :list_papers)
@@ -208,6 +221,12 @@ export mutation list_papers(
   listed = typed.over(found.request.papers)
   check_papers(listed)
   if listed != found.request.papers {
+    found.request.changed_on = outlook.waits_from_after(
+      found.request.papers,
+      listed,
+      found.request.waits_from(),
+      timetable.schedule(db, tx.now),
+    )
     found.request.papers = listed
     save(edit db, tx, found, :papers_changed)
   }
@@ -262,6 +281,7 @@ export mutation reopen(
         ..was,
         stage: :open,
         sent_back: now.sent_back,
+        changed_on: calendar.today((old tx).now),
       })
       and (reason is not none) == (was.stage is :delivered(_))
       and (reason == :sent_back) == (now.sent_back != was.sent_back)
@@ -282,6 +302,7 @@ export mutation reopen(
   }
 
   found.request.stage = :open
+  found.request.changed_on = calendar.today(tx.now)
   save(edit db, tx, found, event)
 }
 

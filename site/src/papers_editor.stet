@@ -5,7 +5,6 @@ import drafts
 import editing { Draft }
 import icons { Icon }
 import messages
-import time { Date }
 import ../../share/outlook { Schedule }
 import ../../share/papers { Paper }
 import ../../src/paperwork { Kind }
@@ -83,7 +82,7 @@ pub view PapersEditor(request: Request, schedule: Schedule, on.close) {
       </button>
     </div>
     if @draft.value() is some(listed) and not listed.is_empty() {
-      <Preview listed={listed} asked_on={request.asked_on} schedule={schedule}/>
+      <Preview request={request} listed={listed} schedule={schedule}/>
     }
     <drafts.Autosave name={draft_name}/>
     <footer>
@@ -114,8 +113,9 @@ view PaperFields(edit paper: Draft<Paper>, number: Int, on.remove) {
   </div>
 }
 
-view Preview(listed: List<Paper>, asked_on: Date, schedule: Schedule) {
-  live expected = outlook.while_open(listed, asked_on, schedule)
+view Preview(request: Request, listed: List<Paper>, schedule: Schedule) {
+  live waits_from = outlook.waits_from_after(request.papers, listed, request.waits_from, schedule)
+  live expected = outlook.while_open(listed, @waits_from, schedule)
 
   <div class="stack" id="preview" role="status">
     <h3>{say(:if_saved)}</h3>

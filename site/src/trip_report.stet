@@ -27,7 +27,8 @@ table Say             | text: Literal? {
 Say is translated
 
 // No request starts with an answer. The page can forget what was chosen, and a request can join a
-// trip after its day, so a default would be recorded as something that the teacher never said.
+// trip while the page is open, so a default would be recorded as something that the teacher never
+// said.
 pub view TripReport(load: Load) {
   live decision = calls.deciding_on(load)
   var answers = Map<Text, Bool>()
