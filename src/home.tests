@@ -1,11 +1,13 @@
 // Each person's first screen.
 import test_tabs { css }
-import server/scenarios { becomes_true, wait }
+import server/scenarios { TestClient, becomes_true, wait }
 import ./account { joined, signed_in }
 import ./families
 import ./main { play }
 import ./people { id_of }
-import ./village { add_family, ask, head_teacher, paper, plan_trip, set_papers, with_parent }
+import ./village {
+  add_family, ask, head_teacher, paper, plan_trip, seen_by, set_papers, with_parent,
+}
 
 with scenarios, test_tabs
 
@@ -160,7 +162,7 @@ test "the desk has each open request once, on its trip or with what it needs" {
     set_papers(teacher, ids[2], [paper("Card", 1, 15), paper("Receipt", 12, 19)])
     set_papers(teacher, ids[3], [paper("Photo", 20)])
     set_papers(teacher, ids[4], [paper("Photo", 1)])
-    teacher.send(Server.requests.withdraw(village.seen_by(teacher, ids[5])))
+    teacher.send(Server.requests.withdraw(seen_by(teacher, ids[5])))
     _ = joined("rosa")
     wait(7 * 24h)
 
@@ -241,5 +243,46 @@ test "the desk has just the messages that are unanswered and recent" (steps: [Ta
       expect desk.unanswered.map(it => (copy it.request_id, copy it.text)).sorted()
         == waiting.map(it => (copy it.request_id, copy it.text)).sorted()
     }
+  })
+}
+
+// ## Withdrawals
+
+fn withdraw(member: TestClient, id: Str) {
+  member.send(Server.requests.withdraw(seen_by(member, id)))
+}
+
+fn withdrawals_on_the_desk(teacher: TestClient) -> List<Text> {
+  tab = teacher.open_tab("/")
+  shown = tab.texts(css("#withdrawals a, #withdrawals p, #withdrawals small"))
+  tab.close()
+  shown
+}
+
+type Sequel = answer | reopening | silence
+
+test "the desk shows a parent's withdrawal for 30 days, or until a teacher has seen to it" {
+  play(() => {
+    teacher = head_teacher()
+    quispe = with_parent(teacher, "Quispe", "rosa")
+    (killa, inti) = (ask(teacher, quispe.id, "Killa"), ask(teacher, quispe.id, "Inti"))
+    teacher.send(Server.history.write(killa, "I'll take it tomorrow."))
+    withdraw(quispe.parent, killa)
+    withdraw(teacher, inti)
+    expected: List<Text> = ["Killa", "Transfer to another school", "Mar 1, 2027 · rosa"]
+    expect withdrawals_on_the_desk(teacher) == expected
+
+    wait(48h)
+    match each(Sequel.answer, Sequel.reopening, Sequel.silence) {
+      :answer => teacher.send(Server.history.write(killa, "I won't take it, then."))
+      :reopening => teacher.send(Server.requests.reopen(seen_by(teacher, killa), none))
+      :silence => {
+        wait(27 * 24h)
+        expect withdrawals_on_the_desk(head_teacher()) == expected
+        wait(24h)
+      }
+    }
+
+    expect withdrawals_on_the_desk(head_teacher()).is_empty()
   })
 }
