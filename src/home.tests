@@ -286,3 +286,68 @@ test "the desk shows a parent's withdrawal for 30 days, or until a teacher has s
     expect withdrawals_on_the_desk(head_teacher()).is_empty()
   })
 }
+
+type Deed = withdraws | writes | reopens | deletes
+type Turn = act(Deed, by_teacher: Bool, on_first: Bool) | days_pass(Pause)
+
+table Pause  | days: Int {
+  day        | 1
+  fortnight  | 14
+  half_month | 15
+}
+
+data Followed { id: Text, child: Text, is_open: Bool = true, withdrawn_on: Int? = none }
+
+test "the desk has just the withdrawals by parents that are recent and not seen to" (
+  turns: [Turn; 8],
+) {
+  set_time_limit(5m)
+  play(() => {
+    var teacher = head_teacher(), today = 0
+    quispe = with_parent(teacher, "Quispe", "rosa")
+    var rosa = copy quispe.parent
+    var followed: List<Followed> =
+      ["Killa", "Inti"].map(child => Followed { id: ask(teacher, quispe.id, child), child })
+    opening: List<Turn> = [:act(:withdraws, false, false)]
+    for turn in opening + turns {
+      match turn {
+        :days_pass(pause) => {
+          wait(pause.days * 24h)
+          today += pause.days
+          teacher = head_teacher()
+          rosa = signed_in("rosa")
+        }
+        :act(deed, by_teacher, on_first) => {
+          edit request = followed[if on_first { 0 } else { 1 }]
+          author = if by_teacher { copy teacher } else { copy rosa }
+          match deed {
+            :withdraws => if request.is_open {
+              withdraw(author, request.id)
+              request.is_open = false
+              if not by_teacher { request.withdrawn_on = today }
+            }
+            :writes => {
+              author.send(Server.history.write(request.id, "Hello"))
+              if by_teacher { request.withdrawn_on = none }
+            }
+            :reopens => if not request.is_open {
+              teacher.send(Server.requests.reopen(seen_by(teacher, request.id), none))
+              request = Followed { id: request.id, child: request.child }
+            }
+            :deletes => {
+              teacher.send(Server.requests.delete(seen_by(teacher, request.id)))
+              request = Followed {
+                id: ask(teacher, quispe.id, request.child),
+                child: request.child,
+              }
+            }
+          }
+        }
+      }
+
+      expected = followed.filter(it => it.withdrawn_on is some(day) and today - day < 30)
+      expect withdrawals_on_the_desk(teacher).chunks(3).map(row => copy row[0])
+        == expected.sorted_by(it => (it.withdrawn_on else 0, it.id[..])).map(it => copy it.child)
+    }
+  })
+}
