@@ -9,7 +9,6 @@ Each has the answer that the app goes by today.
 - **What if the office accepts a paper that had expired?** The app won't record that delivery until the teacher has corrected the paper's dates.
 - **How long should a past trip that isn't recorded hold on to its requests?** For as long as it takes. Until then they get no other trip, and nobody is told to renew. The alternative is to let them go after some days, and risk renewing a paper that was handed in.
 - **If a teacher corrects a request's child or kind, do its papers still count?** Yes, and it keeps its trip. The alternative is to have them listed again.
-- **Should the desk tell the teacher of a withdrawal?** It doesn't. The request just leaves its trip, so a list that was printed earlier still has it.
 - **Should a history keep the name that its author had then?** It doesn't, so a new name shows on their old entries, even if they've left the family. One parent can also take another's name.
 - **Is 200 changes a day enough for a parent?** The spec has no limit, but without one a single account can stop the teacher's desk from loading. There's no limit on the total, and requests are only deleted one at a time.
 
@@ -59,3 +58,4 @@ Each has the answer that the app goes by today.
 - An account is in at most one family.
 - A history's entry is signed "Teacher" or "Parent", as its author was then, followed by the name that their account has now.
 - Each of a family's messages stays on the teacher's desk until a teacher writes back on that request, or for 30 days.
+- Each withdrawal by a parent is on the desk, with the child, kind, day and who withdrew. It stays for 30 days, or until a teacher next writes a message on that request, reopens it or deletes it. A teacher's own withdrawal isn't shown.

@@ -5,7 +5,7 @@ import server/private_rows { Private }
 import ./access { Opened, Viewer }
 import ./account
 import ./calendar
-import ./paperwork { Event, MessageText }
+import ./paperwork { Details, Event, Kind, MessageText }
 import ./roles
 import ./state { State, contents }
 
@@ -41,18 +41,23 @@ export mutation write(
 
 pub data Unanswered { request_id: Text, child: Text, day: Date, author: Text, text: Text }
 
-// A "thank you" needs no answer, so a message doesn't stay on the desk for ever.
+// A "thank you" needs no answer, so nothing stays on the desk for ever.
 const days_on_the_desk = 30
+
+fn is_recent(entry: paperwork.Entry, today: Date) -> Bool {
+  today.day_number() - entry.day.day_number() < days_on_the_desk
+}
+
+fn is_reply(entry: paperwork.Entry) -> Bool { entry.is_by_teacher and entry.event is :message(_) }
 
 // The families' recent messages that no teacher has written back to, oldest first.
 pub fn unanswered(db: State, viewer: Viewer, today: Date) -> List<Unanswered> {
   var waiting = List<Unanswered>()
   for found in access.requests(db, viewer) {
     entries = access.history(db, viewer, found.id)
-    reply = entries.find_last_where(entry => entry.is_by_teacher and entry.event is :message(_))
+    reply = entries.find_last_where(is_reply)
     for entry in entries[if reply is some(place) { place + 1 } else { 0 }..] {
-      is_recent = today.day_number() - entry.day.day_number() < days_on_the_desk
-      if entry.event is :message(text) and is_recent {
+      if entry.event is :message(text) and is_recent(entry, today) {
         (child, author) = (found.request.details.child, account.name_of(db, entry.author_id))
         waiting.push(Unanswered { request_id: found.id, child, day: entry.day, author, text })
       }
@@ -60,6 +65,26 @@ pub fn unanswered(db: State, viewer: Viewer, today: Date) -> List<Unanswered> {
   }
 
   waiting.sorted_by(message => message.day)
+}
+
+pub data Withdrawal { key request_id: Text, child: Text, kind: Kind, day: Date, author: Text }
+
+// The parents' recent withdrawals that no teacher has written back to or undone, oldest first. A
+// list that was printed earlier still has these requests.
+pub fn withdrawals(db: State, viewer: Viewer, today: Date) -> List<Withdrawal> {
+  var unseen = List<Withdrawal>()
+  for found in access.requests(db, viewer) {
+    if found.request.stage is not :withdrawn { continue }
+    entries = access.history(db, viewer, found.id)
+    entry = entries.last_where(it => it.event is :withdrawn or is_reply(it)) else continue
+    if not entry.is_by_teacher and is_recent(entry, today) {
+      Details { child, kind, .. } = found.request.details
+      author = account.name_of(db, entry.author_id)
+      unseen.push(Withdrawal { request_id: found.id, child, kind, day: entry.day, author })
+    }
+  }
+
+  unseen.sorted_by(withdrawal => withdrawal.day)
 }
 
 pub fn record(edit db: State, tx: Tx, about: Opened, event: Event) {

@@ -3,7 +3,7 @@ import time { Date }
 import server/backend { Now, User }
 import ../share/outlook { Schedule }
 import ./access
-import ./history { Unanswered }
+import ./history { Unanswered, Withdrawal }
 import ./requests { Request, are_current }
 import ./state { State, contents }
 import ./timetable
@@ -16,6 +16,7 @@ pub data Desk {
   open: List<Request>,
   planned: List<Load>,
   unanswered: List<Unanswered>,
+  withdrawals: List<Withdrawal>,
 }
 
 pub type Home = newcomer | parent(Household) | teacher(Desk)
@@ -59,5 +60,6 @@ export query mine(user: User, db: State, now: Now) -> Home {
     open: visible.filter(request => request.outlook.is_open()),
     planned: trips.loads(db, visible).filter(load => not load.trip.is_made),
     unanswered: history.unanswered(db, viewer, schedule.today),
+    withdrawals: history.withdrawals(db, viewer, schedule.today),
   })
 }

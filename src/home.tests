@@ -254,7 +254,7 @@ fn withdraw(member: TestClient, id: Str) {
 
 fn withdrawals_on_the_desk(teacher: TestClient) -> List<Text> {
   tab = teacher.open_tab("/")
-  shown = tab.texts(css("#withdrawals a, #withdrawals p, #withdrawals small"))
+  shown = tab.texts(css("#withdrawals a, #withdrawals li p, #withdrawals small"))
   tab.close()
   shown
 }

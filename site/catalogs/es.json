@@ -54,6 +54,8 @@
   "site/src/desk.Say.to_record: How did the trip of {day, date, long} go?": "¿Cómo le fue en el viaje del {day, date, long}?",
   "site/src/desk.Say.unanswered: Messages to answer": "Mensajes por responder",
   "site/src/desk.Say.waiting: {count, plural, one {# parent is} other {# parents are}} waiting to be put in a family.": "{count, plural, one {# persona espera} other {# personas esperan}} la asignación de su familia.",
+  "site/src/desk.Say.withdrawals: Withdrawn by a parent": "Retiradas por la familia",
+  "site/src/desk.Say.withdrawals_lead: Take these off any list that you've printed. Each stays here for 30 days, or until you write a message on it.": "Quítelas de cualquier lista que haya impreso. Cada una queda aquí 30 días, o hasta que usted escriba un mensaje en ella.",
   "site/src/desk.Say.without_trip: Not on a trip yet": "Todavía sin viaje",
   "site/src/doorway.Say.app_name: Papers for the Next Trip": "Papeles para el viaje",
   "site/src/doorway.Say.lead: Ask the school for a transfer or a certificate. See which trip to the district office it goes on, or which paper to renew first.": "Pida a la escuela un traslado o un certificado. Vea en qué viaje irá a la oficina distrital, o qué documento debe renovar antes.",

@@ -4,7 +4,7 @@ import locale
 import messages
 import time { Date }
 import ../../src/families
-import ../../src/history { Unanswered }
+import ../../src/history { Unanswered, Withdrawal }
 import ../../src/home { Desk }
 import ../../src/people
 import ../../src/requests { Request }
@@ -24,6 +24,8 @@ table Say                         | text: Literal? {
   all_placed                      | `Every open request has a trip.`
   first_steps                     | `There are no open requests. Add the school's families and plan a trip, and then enter what they need.`
   unanswered                      | `Messages to answer`
+  withdrawals                     | `Withdrawn by a parent`
+  withdrawals_lead                | `Take these off any list that you've printed. Each stays here for 30 days, or until you write a message on it.`
   coming                          | `Coming trips`
   no_trips                        | `No trip is planned yet.`
   plan                            | `Plan a trip`
@@ -42,6 +44,7 @@ pub view TeacherDesk(desk: Desk) {
   <Reminders desk={desk}/>
   <div class="columns">
     <div class="stack">
+      if not desk.withdrawals.is_empty() { <Withdrawals withdrawals={desk.withdrawals}/> }
       <Unplaced open={desk.open}/>
       if not desk.unanswered.is_empty() { <Messages unanswered={desk.unanswered}/> }
     </div>
@@ -112,6 +115,23 @@ view Messages(unanswered: List<Unanswered>) {
             <strong><a href="/requests/{message.request_id}">{message.child}</a></strong>
             <p class="as-typed">{message.text}</p>
             <small>"{locale.date(message.day)} · {message.author}"</small>
+          </div>
+        </li>
+      }
+    </ul>
+  </section>
+}
+
+view Withdrawals(withdrawals: List<Withdrawal>) {
+  <section id="withdrawals">
+    <hgroup><h2>{say(:withdrawals)}</h2><p>{say(:withdrawals_lead)}</p></hgroup>
+    <ul class="list">
+      for withdrawal in withdrawals {
+        <li>
+          <div>
+            <strong><a href="/requests/{withdrawal.request_id}">{withdrawal.child}</a></strong>
+            <p>{kind_name(withdrawal.kind)}</p>
+            <small>"{locale.date(withdrawal.day)} · {withdrawal.author}"</small>
           </div>
         </li>
       }
