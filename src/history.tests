@@ -4,7 +4,7 @@ import server/scenarios { TestClient, wait }
 import ./account { joined }
 import ./main { play }
 import ./paperwork { Details }
-import ./people { id_of }
+import ./people { id_of, invited }
 import ./village { ask, head_teacher, paper, seen_by, set_papers, with_parent }
 import ./requests
 import ./families
@@ -105,6 +105,53 @@ test "whatever people call themselves, a signature first says which kind of pers
 // The words that come between each entry's date and the first colon.
 fn signed_as(tab: BrowserTab) -> List<Text> {
   tab.texts(css(".history small")).map(line => Text((line.cut_text(" · ").1 else "").cut(':').0))
+}
+
+data Couple { family_id: Text, rosa: TestClient, juan: TestClient }
+
+fn couple(teacher: TestClient) -> Couple {
+  (quispe, juan) = (with_parent(teacher, "Quispe", "rosa"), joined("juan"))
+  teacher.send(Server.families.add_parent(id_of(teacher, "juan"), quispe.id))
+  rename(quispe.parent, "Rosa")
+  rename(juan, "Juan")
+  Couple { family_id: quispe.id, rosa: quispe.parent, juan }
+}
+
+test "a parent can't take the name of another in their family, or a teacher another teacher's"
+    with test_tabs {
+  play(() => {
+    teacher = head_teacher()
+    tab = couple(teacher).juan.open_tab("/account")
+    tab.type("Your name", " ROSA ")
+    tab.click("Change name")
+    expect tab.is_visible("Another parent in your family has that name. Add a surname.")
+
+    rename(with_parent(teacher, "Mamani", "eva").parent, "Rosa")
+    expect rename(invited("ann", :teacher).0, "Admin") fails e
+      and e.message == "Another teacher has that name. Add a surname."
+  })
+}
+
+test "an entry keeps the name that its author had then, on the desk too" with test_tabs {
+  play(() => {
+    teacher = head_teacher()
+    Couple { family_id, juan, .. } = couple(teacher)
+    id = ask(juan, family_id, "Killa")
+    juan.send(Server.history.write(id, "We're staying."))
+    juan.send(Server.requests.withdraw(seen_by(juan, id)))
+    rename(juan, "Juan Carlos")
+    juan.send(Server.history.write(id, "Thank you."))
+
+    expect teacher.open_tab("/requests/{id}").texts(css(".history small"))[1..] == [
+      "Mar 1, 2027 · Parent: Juan",
+      "Mar 1, 2027 · Parent: Juan",
+      "Mar 1, 2027 · Parent: Juan Carlos",
+    ]
+    desk = teacher.open_tab("/")
+    expect desk.texts(css("#unanswered small"))
+      == ["Mar 1, 2027 · Juan", "Mar 1, 2027 · Juan Carlos"]
+    expect desk.texts(css("#withdrawals small")) == ["Mar 1, 2027 · Juan"]
+  })
 }
 
 type Change = ask | write | correct | withdraw
