@@ -1,4 +1,5 @@
 import calls { Edit }
+import tasks
 import test_tabs { BrowserTab, css }
 import server/scenarios { TestClient, wait }
 import ./account { joined }
@@ -151,6 +152,74 @@ test "an entry keeps the name that its author had then, on the desk too" with te
     expect desk.texts(css("#unanswered small"))
       == ["Mar 1, 2027 · Juan", "Mar 1, 2027 · Juan Carlos"]
     expect desk.texts(css("#withdrawals small")) == ["Mar 1, 2027 · Juan"]
+  })
+}
+
+type Pick = Int where 0 <= it <= 4
+
+// Names that read the same have the same number.
+const names = [("Rosa", 0), (" RO\u{ad}SA ", 0), ("Rósa", 1), ("Ro\u{301}sa", 1), ("Juan", 2)]
+
+data Signer {
+  client: TestClient,
+  is_teacher: Bool,
+  family: Text?,
+  name: Text,
+  reading: Int? = none,
+}
+
+test "a name is refused just if a peer has it, and no signature ever changes" (
+  steps: [(Pick, Pick); 8],
+) {
+  set_time_limit(5m)
+  play(() => {
+    teacher = head_teacher()
+    Couple { family_id, rosa, juan } = couple(teacher)
+    (mamani, (ann, ann_id)) = (with_parent(teacher, "Mamani", "eva"), invited("ann", :teacher))
+    teacher.send(Server.families.add_parent(ann_id, mamani.id))
+    var signers: List<Signer> = [
+      Signer { client: rosa, is_teacher: false, family: "Quispe", name: "Rosa", reading: 0 },
+      Signer { client: juan, is_teacher: false, family: "Quispe", name: "Juan", reading: 2 },
+      Signer { client: mamani.parent, is_teacher: false, family: "Mamani", name: "eva" },
+      Signer { client: ann, is_teacher: true, family: "Mamani", name: "ann" },
+      Signer { client: copy teacher, is_teacher: true, family: none, name: "Admin" },
+    ]
+    id = ask(rosa, family_id, "Killa")
+    var signatures: List<Text> = ["Rosa"]
+    for (who, pick) in steps {
+      (signer, (name, reading)) = (copy signers[who], names[pick])
+      var is_taken = false
+      for i, other in signers {
+        is_peer = other.family == signer.family or (other.is_teacher and signer.is_teacher)
+        if i != who and is_peer and other.reading == reading { is_taken = true }
+      }
+
+      status =
+        signer.client.post_call(Server.account.change_name(Edit.of(signer.name, name))).status()
+      expect status == if is_taken { 400 } else { 200 }
+      if not is_taken { signers[who] = Signer { ..signer, name, reading } }
+      if signer.is_teacher or signer.family == "Quispe" {
+        signer.client.send(Server.history.write(id, "Hello"))
+        signatures.push(signers[who].name)
+      }
+
+      expect teacher.send(Server.history.of(id)).map(entry => copy entry.author) == signatures
+    }
+  })
+}
+
+test "if two parents take one name at once, just one of them gets it" {
+  play(() => {
+    Couple { rosa, juan, .. } = couple(head_teacher())
+    senders = [copy rosa, copy juan]
+    sent = [
+      Server.account.change_name(Edit.of("Rosa", "Sisa")),
+      Server.account.change_name(Edit.of("Juan", "SISA")),
+    ]
+    simulate(only: [], () => {
+      saved = tasks.map_index(2, i => senders[i].post_call(sent[i]).status() == 200)
+      expect saved[0] != saved[1]
+    })
   })
 }
 
