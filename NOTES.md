@@ -9,7 +9,6 @@ Each has the answer that the app goes by today.
 - **What if the office accepts a paper that had expired?** The app won't record that delivery until the teacher has corrected the paper's dates.
 - **How long should a past trip that isn't recorded hold on to its requests?** For as long as it takes. Until then they get no other trip, and nobody is told to renew. The alternative is to let them go after some days, and risk renewing a paper that was handed in.
 - **If a teacher corrects a request's child or kind, do its papers still count?** Yes, and it keeps its trip. The alternative is to have them listed again.
-- **Should a history keep the name that its author had then?** It doesn't, so a new name shows on their old entries, even if they've left the family. One parent can also take another's name.
 - **Is 200 changes a day enough for a parent?** The spec has no limit, but without one a single account can stop the teacher's desk from loading. There's no limit on the total, and requests are only deleted one at a time.
 
 ## Rules that always hold
@@ -37,7 +36,8 @@ Each has the answer that the app goes by today.
 - A trip isn't recorded as made before its day. Once it's recorded, it never changes.
 - A delivered or withdrawn request isn't edited unless a teacher reopens it, though it still takes messages.
 - A request never moves to another family, and a family that has requests or parents isn't removed.
-- A request's history is never rewritten, and nobody writes in it from another's account or in another role. It only tells of what happened, and a parent's entry only of what a parent can do.
+- A request's history is never rewritten, and nobody writes in it under another's name, from another's account or in another role. It only tells of what happened, and a parent's entry only of what a parent can do.
+- A new entry's signature never changes.
 - No two families have the same name.
 
 ## Other rules that a user would notice
@@ -56,6 +56,7 @@ Each has the answer that the app goes by today.
 - Capitals, extra spaces and invisible characters don't make a family's name different, but accents do.
 - A parent can make 200 changes in a day, counting requests, corrections, withdrawals and messages. A teacher has no limit.
 - An account is in at most one family.
-- A history's entry is signed "Teacher" or "Parent", as its author was then, followed by the name that their account has now.
+- A history's entry is signed "Teacher" or "Parent", as its author was then, followed by the name that they had then. The desk shows that name too. An entry from before names were kept has the name that its account has now.
+- Nobody can change their name to one that reads the same as another parent's in their family, and a teacher can't change theirs to another teacher's. Names are compared as families' are. A teacher who is in a family counts as both, and invited and disabled accounts count too.
 - Each of a family's messages stays on the teacher's desk until a teacher writes back on that request, or for 30 days.
 - Each withdrawal by a parent is on the desk, with the child, kind, day and who withdrew. It stays for 30 days, or until a teacher next writes a message on that request, reopens it or deletes it. A teacher's own withdrawal isn't shown.

@@ -54,7 +54,7 @@ On every change: that a deleted request's history goes with it, that no two trip
 - Which date it is in the village. The claims take that from src/calendar.stet, as the code does.
 - That the server accepts what it should, the preview of a move, and that each change leaves its entry in a history, including what one says about a recheck or a request that was left behind. src/timetable.tests runs generated steps against a plain model of trips and requests, and scenes cover the rest.
 - Which messages are on the teacher's desk.
-- Which names count as the same family's. The rule and the code share `family_key` for that.
+- Which names count as the same family's. The rule and the code share `name_key` for that.
 - Which trip a request counts as being on, given where it stands. The packing list and its claim share `Outlook.trip` for that.
 - That visitors are refused, that parents are refused the teachers' exports, and that the exports for accounts give nothing away.
 - Everything on the page, including that it records a trip just as the teacher answered, and that it passes the right papers and date when it asks the planner for a preview or for the days of a new trip.

@@ -1,6 +1,6 @@
 // Joining, signing in, and a user's own account.
 import calls { Edit }
-import server/backend { Password, Session, User }
+import server/backend { Password, Session, Tx, User }
 import ../share/joining { anyone_may_join }
 import ./account_mail
 import ./roles { Role }
@@ -14,10 +14,47 @@ export query my_name(user: User, db: State) -> UserName {
   db.names.get(user.id) else panic("every account is made with a name")
 }
 
-export mutation change_name(user: User, edit db: State, typed: Edit<UserName>) -> UserName {
-  name = typed.over(my_name(user, db))
+// An entry is signed with a role and a name, so nobody may take the name of someone who signs the
+// same histories in the same role.
+export mutation change_name(
+  user: User,
+  edit db: State,
+  edit tx: Tx,
+  typed: Edit<UserName>,
+) -> UserName {
+  // Nobody takes the name of another parent in their family.
+  claim every other: Text {
+    if succeeds
+        and result != (old db).names.row(user.id)
+        and other != user.id
+        and db.parents.row(user.id) is some(family_id)
+        and db.parents.row(other) == family_id {
+      state.name_key(name_of(db, other)) != state.name_key(result)
+    }
+  }
+
+  saved = my_name(user, db)
+  name = typed.over(saved)
+  if name == saved { return name }
+
+  if db.parents.get(user.id) is some(family_id)
+      and is_anothers(db, user, name, db.parents.all_with_key(it => it.family, family_id).keys()) {
+    fail calls.invalid("Another parent in your family has that name. Add a surname.")
+  }
+
+  if roles.is_teacher(user.role) {
+    teachers = tx.members.list().items.filter(member => roles.is_teacher(member.role))
+    if is_anothers(db, user, name, teachers.map(member => copy member.id)) {
+      fail calls.invalid("Another teacher has that name. Add a surname.")
+    }
+  }
+
   db.names.put(user.id, name)
   name
+}
+
+fn is_anothers(db: State, user: User, name: Str, account_ids: [Text]) -> Bool {
+  account_ids.any(id => id != user.id and state.name_key(name_of(db, id)) == state.name_key(name))
 }
 
 export query is_teacher(user: User) -> Bool { roles.is_teacher(user.role) }

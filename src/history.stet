@@ -12,12 +12,20 @@ import ./state { State, contents }
 pub data Entry { day: Date, author: Text, is_by_teacher: Bool, event: Event }
 
 pub fn shown(db: State, saved: paperwork.Entry) -> Entry {
+  // No change to any account can alter a signature.
+  claim result.is_by_teacher == saved.is_by_teacher
+  claim if saved.author_name is some(name) { result.author == name }
+
   Entry {
     day: saved.day,
-    author: account.name_of(db, saved.author_id),
+    author: author_of(db, saved),
     is_by_teacher: saved.is_by_teacher,
     event: saved.event,
   }
+}
+
+fn author_of(db: State, entry: paperwork.Entry) -> Text {
+  entry.author_name else account.name_of(db, entry.author_id)
 }
 
 // Gives the oldest entry first.
@@ -58,7 +66,7 @@ pub fn unanswered(db: State, viewer: Viewer, today: Date) -> List<Unanswered> {
     reply = entries.find_last_where(is_reply)
     for entry in entries[if reply is some(place) { place + 1 } else { 0 }..] {
       if entry.event is :message(text) and is_recent(entry, today) {
-        (child, author) = (found.request.details.child, account.name_of(db, entry.author_id))
+        (child, author) = (found.request.details.child, author_of(db, entry))
         waiting.push(Unanswered { request_id: found.id, child, day: entry.day, author, text })
       }
     }
@@ -79,7 +87,7 @@ pub fn withdrawals(db: State, viewer: Viewer, today: Date) -> List<Withdrawal> {
     entry = entries.last_where(it => it.event is :withdrawn or is_reply(it)) else continue
     if not entry.is_by_teacher and is_recent(entry, today) {
       Details { child, kind, .. } = found.request.details
-      author = account.name_of(db, entry.author_id)
+      author = author_of(db, entry)
       unseen.push(Withdrawal { request_id: found.id, child, kind, day: entry.day, author })
     }
   }
@@ -93,6 +101,7 @@ pub fn record(edit db: State, tx: Tx, about: Opened, event: Event) {
   entry = paperwork.Entry {
     day: calendar.today(tx.now),
     author_id: tx.user_id,
+    author_name: account.name_of(db, tx.user_id),
     is_by_teacher: roles.is_teacher(tx.role),
     event,
   }
@@ -106,6 +115,7 @@ pub spec fn has_recorded(before: State, after: State, tx: Tx, about: Opened, eve
   entry = paperwork.Entry {
     day: calendar.today(tx.now),
     author_id: tx.user_id,
+    author_name: account.name_of(before, tx.user_id),
     is_by_teacher: tx.role >= 1,
     event,
   }
@@ -133,6 +143,7 @@ pub spec fn signed_event(db: State, key: (Text, Int), tx: Tx) -> Event? {
   is_signed = db.requests.row(key.0)?.owner == db.history.row(key)?.owner
     and entry.day == calendar.today(tx.now)
     and entry.author_id == tx.user_id
+    and entry.author_name == account.name_of(db, tx.user_id)
     and entry.is_by_teacher == roles.is_teacher(tx.role)
   if is_signed { entry.event } else { none }
 }

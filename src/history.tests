@@ -92,9 +92,9 @@ test "whatever people call themselves, a signature first says which kind of pers
   play(() => {
     teacher = head_teacher()
     quispe = with_parent(teacher, "Quispe", "rosa")
+    for member in [copy teacher, copy quispe.parent] { rename(member, name) }
     id = ask(teacher, quispe.id, "Killa")
     quispe.parent.send(Server.history.write(id, "Hello"))
-    for member in [copy teacher, copy quispe.parent] { rename(member, name) }
 
     tab = quispe.parent.open_tab("/requests/{id}")
     expect signed_as(tab) == ["Teacher", "Parent"]
@@ -152,6 +152,30 @@ test "an entry keeps the name that its author had then, on the desk too" with te
     expect desk.texts(css("#unanswered small"))
       == ["Mar 1, 2027 · Juan", "Mar 1, 2027 · Juan Carlos"]
     expect desk.texts(css("#withdrawals small")) == ["Mar 1, 2027 · Juan"]
+  })
+}
+
+test "an entry from before names were kept has its account's name" {
+  var db = State {}
+  db.names.insert("rosa", "Rosa")
+  entry = paperwork.Entry {
+    day: village.march(1),
+    author_id: "rosa",
+    is_by_teacher: false,
+    event: :asked,
+  }
+
+  expect shown(db, entry).author == "Rosa"
+}
+
+test "someone who already shares a name can save it as it is, or change it to a free one" {
+  play(() => {
+    teacher = head_teacher()
+    (quispe, namesake) = (with_parent(teacher, "Quispe", "rosa"), joined("eva"))
+    rename(namesake, "rosa")
+    teacher.send(Server.families.add_parent(id_of(teacher, "eva"), quispe.id))
+    for name in ["rosa", "Rosa Eva"] { rename(namesake, name) }
+    expect rename(namesake, "rosa") fails _
   })
 }
 

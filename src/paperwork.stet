@@ -57,7 +57,13 @@ pub type Event =
   | message(MessageText)
 
 // One line of a request's history.
-pub data Entry { day: Date, author_id: Text, is_by_teacher: Bool, event: Event }
+pub data Entry {
+  day: Date,
+  author_id: Text,
+  author_name: Text? = none,  // as it was then, or none in an entry from before names were kept
+  is_by_teacher: Bool,
+  event: Event,
+}
 
 // A parent may ask, correct what they asked until its papers are listed, and withdraw it. In this
 // and the next, a request is none before it's added and after it's deleted.

@@ -43,7 +43,7 @@ fn names_families_apart(before: State, after: State) -> Bool {
     family = inside(now) else return true
     after.families.all().keys().all(other_id => {
       other = inside(after.families.get(other_id)) else return true
-      other_id == id or family_key(other.name) != family_key(family.name)
+      other_id == id or name_key(other.name) != name_key(family.name)
     })
   })
 }
@@ -164,6 +164,7 @@ fn signs_history(before: State, after: State, user_id: Str, is_teacher: Bool) ->
   after.history.all_changes(before.history, (key, _, now) => {
     entry = inside(now) else return true
     entry.author_id == user_id
+      and entry.author_name == (before.names.get(user_id) else "")
       and entry.is_by_teacher == is_teacher
       and now?.owner == after.requests.get(key.0)?.owner
       and (is_teacher or now?.owner == own_family)

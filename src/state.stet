@@ -25,7 +25,7 @@ pub data Family { name: FamilyName, contact: Contact }
 
 // Names that read the same have the same key, whatever their capitals, spacing or hidden
 // characters.
-pub fn family_key(name: Str) -> Text {
+pub fn name_key(name: Str) -> Text {
   var visible = ""
   for c in name.chars {
     if not unicode.is_default_ignorable(c) { visible.push_char(c) }

@@ -7,6 +7,7 @@ import ./village { march, paper }
 fn sample_state() -> State {
   var db = State {}
   for id in ["quispe", "mamani", "condori"] { db.families.insert(id, family(id)) }
+  for id in ["rosa", "juan", "teacher"] { db.names.insert(id, id) }
   db.parents.insert("rosa", "quispe")
   db.parents.insert("juan", "mamani")
   db.trips.insert("planned", Trip { day: march(20) })
@@ -21,11 +22,24 @@ fn sample_state() -> State {
 }
 
 fn entry(owner: Str, author_id: Str, is_by_teacher: Bool = false) -> Private<Entry> {
-  Private(owner, Entry { day: march(15), author_id, is_by_teacher, event: :message("Hello") })
+  Private(owner, Entry {
+    day: march(15),
+    author_id,
+    author_name: author_id,
+    is_by_teacher,
+    event: :message("Hello"),
+  })
 }
 
 fn note(edit db: State, id: Str, author_id: Str, event: Event, day: Int = 15) {
-  written = Entry { day: march(day), author_id, is_by_teacher: author_id == "teacher", event }
+  written = Entry {
+    day: march(day),
+    author_id,
+    author_name: author_id,
+    is_by_teacher: author_id == "teacher",
+    event,
+  }
+
   db.history.put((id, db.history.count_under(id)), Private("quispe", written))
 }
 
@@ -168,6 +182,19 @@ test "only its family and teachers write in a history, as themselves" {
     "juan",
     db => db.history.put(("open", 1), entry(each("quispe", "mamani"), "juan")),
   )
+}
+
+test "a new entry has the name that its author has then" {
+  rule = "only its family and teachers write in a history, as themselves"
+  written = Entry {
+    day: march(15),
+    author_id: "rosa",
+    author_name: each(none, some("juan")),
+    is_by_teacher: false,
+    event: :message("Hello"),
+  }
+
+  expect breaks(rule, "rosa", db => db.history.put(("open", 1), Private("quispe", written)))
 }
 
 test "a trip is recorded once its day has come, and for good" {

@@ -302,7 +302,9 @@
   "text: A service that this site needs isn't available. Please try again.": "Un servicio que este sitio necesita no está disponible. Intente otra vez.",
   "text: A trip can't be recorded before its day.": "No se puede registrar un viaje antes de su fecha.",
   "text: Another family has that name. Add a second surname or a place.": "Otra familia tiene ese nombre. Agregue el segundo apellido o el lugar.",
+  "text: Another parent in your family has that name. Add a surname.": "Otra persona de su familia tiene ese nombre. Agregue un apellido.",
   "text: Another tab is sending this.": "Otra pestaña está enviando esto.",
+  "text: Another teacher has that name. Add a surname.": "Otro docente tiene ese nombre. Agregue un apellido.",
   "text: Cancel": "Cancelar",
   "text: Choose another day.": "Elija otro día.",
   "text: Choose one of the options.": "Elija una de las opciones.",
