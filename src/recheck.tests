@@ -1,6 +1,8 @@
+import calls { Seen }
 import tasks
 import test_tabs { css }
 import server/scenarios { TestClient, becomes_true }
+import ./deliveries
 import ./main { play }
 import ./requests
 import ./trips
@@ -59,6 +61,20 @@ test "moving a trip shows who it affects, and then tells their family" with test
     expect becomes_true(5s, () => phone.is_visible("Renew: Health card"))
     expect phone.texts(css(".history p")).last()
       == "The trips changed, and none of them works for this request."
+  })
+}
+
+test "the preview of a move onto another trip's day says so, and lists nothing" with test_tabs {
+  play(() => {
+    Scene { teacher, trip, .. } = set_up()
+    today = teacher.send(Server.trips.one(plan_trip(teacher, 1)))
+    teacher.send(Server.deliveries.record(Seen.of(today), Set()))
+    tab = teacher.open_tab("/trips/{trip}")
+    tab.click("Move")
+    tab.type("New day", each("2027-03-25", "2027-03-01"))
+    expect tab.texts(css("#effects")) == ["There's already a trip on that day."]
+    tab.type("New day", "2027-03-10")
+    expect tab.texts(css("#effects")) == ["No request would change."]
   })
 }
 
