@@ -163,6 +163,10 @@ fn School.plan(edit self, day: Int) {
 
 fn School.move(edit self, at: Int, day: Int, has_gone: Bool) {
   (trip, before) = (copy @trips[at], @snapshot())
+  for other in @trips.filter(it => it.id != trip.id) {
+    expect @teacher.send(Server.trips.preview_move(trip.id, date(other.day))).is_empty()
+  }
+
   preview = @teacher.send(Server.trips.preview_move(trip.id, date(day)))
   moving = Server.trips.move(seen_trip(@teacher, trip.id), date(day), has_gone)
   is_allowed = not trip.is_made and @is_free(day) and (day >= @today or has_gone)
