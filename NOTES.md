@@ -41,7 +41,7 @@ Each has the answer that the app goes by today.
 - No two families have the same name.
 
 ## Other rules that a user would notice
-- There's at most one trip on a day.
+- There's at most one trip on a day. The preview of a move onto another trip's day, even a recorded one, says so and lists nothing.
 - A list of papers that's being typed stays on that device, for that teacher, until it's saved or canceled, even if they sign out.
 - With no ready date a paper isn't ready, and with no expiry date it never expires.
 - A trip can't be planned for a day that has passed. It can be moved to one only if the teacher says that they already went.

@@ -164,7 +164,7 @@ fn School.plan(edit self, day: Int) {
 fn School.move(edit self, at: Int, day: Int, has_gone: Bool) {
   (trip, before) = (copy @trips[at], @snapshot())
   for other in @trips.filter(it => it.id != trip.id) {
-    expect @teacher.send(Server.trips.preview_move(trip.id, date(other.day))).is_empty()
+    expect @teacher.send(Server.trips.preview_move(trip.id, date(other.day))) is :day_taken
   }
 
   preview = @teacher.send(Server.trips.preview_move(trip.id, date(day)))
@@ -174,9 +174,10 @@ fn School.move(edit self, at: Int, day: Int, has_gone: Bool) {
   @trips[at].day = day
   @check_families_were_told(before)
 
-  expect preview.size == affected
+  :would_change(effects) = preview else panic("a move was made onto a day that was taken")
+  expect effects.size == affected
   for i, request in @requests {
-    match preview.first_where(effect => effect.request_id == request.id) {
+    match effects.first_where(effect => effect.request_id == request.id) {
       some(effect) => expect before[i].standing.is_told_by(effect.was)
         and @standing(request).is_told_by(effect.now)
       none => expect @standing(request) == before[i].standing

@@ -94,10 +94,14 @@ export mutation plan(staff: Staff, edit db: State, edit tx: Tx, day: Date) -> Te
   id
 }
 
-export query preview_move(staff: Staff, db: State, now: Now, id: Text, day: Date) -> List<Effect> {
+pub type MovePreview = day_taken | would_change(List<Effect>)
+
+export query preview_move(staff: Staff, db: State, now: Now, id: Text, day: Date) -> MovePreview {
   (trip, before) = (find(db, id), timetable.schedule(db, now))
+  if day != trip.day and is_taken(db, day) { return :day_taken }
   moved = before.trips.map(other => if other == trip.day { day } else { other })
-  recheck.effects(db, access.teacher(staff), before, Schedule { ..before, trips: moved.sorted() })
+  after = Schedule { ..before, trips: moved.sorted() }
+  :would_change(recheck.effects(db, access.teacher(staff), before, after))
 }
 
 // This and `cancel` return how many requests were affected. A day that has passed is more often a
@@ -148,8 +152,10 @@ pub fn still_planned(db: State, seen: Seen<Trip>) -> Trip {
   trip
 }
 
+fn is_taken(db: State, day: Date) -> Bool { db.trips.find(it => it.day, day) is not none }
+
 fn check_is_free(db: State, day: Date) {
-  if db.trips.find(it => it.day, day) is not none {
+  if is_taken(db, day) {
     fail calls.invalid("There's already a trip on that day.", field: "day")
   }
 }

@@ -227,6 +227,7 @@
   "site/src/trip_changes.Say.cancel_detail: {count, plural, =0 {No request is on it.} one {Its request will need another trip.} other {Its # requests will need another trip.}}": "{count, plural, =0 {No lleva ninguna solicitud.} one {Su solicitud necesitará otro viaje.} other {Sus # solicitudes necesitarán otro viaje.}}",
   "site/src/trip_changes.Say.cancel_question: Cancel the trip of {day, date, long}?": "¿Cancelar el viaje del {day, date, long}?",
   "site/src/trip_changes.Say.canceled: The trip was canceled. {count, plural, =0 {No request changed.} one {# request changed.} other {# requests changed.}}": "Se canceló el viaje. {count, plural, =0 {No cambió ninguna solicitud.} one {Cambió # solicitud.} other {Cambiaron # solicitudes.}}",
+  "site/src/trip_changes.Say.day_taken: There's already a trip on that day.": "Ya hay un viaje ese día.",
   "site/src/trip_changes.Say.has_gone: I already went, on that day": "Ya viajé, ese día",
   "site/src/trip_changes.Say.keep: Keep it": "Mantenerlo",
   "site/src/trip_changes.Say.move: Move": "Cambiar la fecha",

@@ -17,6 +17,7 @@ table Say                    | text: Literal? {
   new_day                    | `New day`
   yes_move                   | `Move the trip`
   would_change(count: Int)   | `{count, plural, =0 {No request would change.} one {# request would change:} other {# requests would change:}}`
+  day_taken                  | `There's already a trip on that day.`
   moved(count: Int)          | `The trip was moved. {count, plural, =0 {No request changed.} one {# request changed.} other {# requests changed.}}`
   cancel                     | `Cancel the trip`
   cancel_question(day: Date) | `Cancel the trip of {day, date, long}?`
@@ -81,7 +82,8 @@ view Preview(trip: Trip, day: Date) {
   live found = Server.trips.preview_move(trip.id, day)
 
   <div id="effects" role="status">
-    if @found is some(effects) {
+    if @found is some(:day_taken) { <p class="warning">{say(:day_taken)}</p> }
+    if @found is some(:would_change(effects)) {
       <p>{say(:would_change(effects.size))}</p>
       <ul class="list">
         for effect in effects { <EffectRow effect={effect}/> }
