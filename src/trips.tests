@@ -1,8 +1,9 @@
 import test_tabs { css }
-import server/scenarios
+import server/scenarios { TestClient }
 import ./account { joined }
+import ./deliveries
 import ./main { play }
-import ./village { head_teacher, march, plan_trip }
+import ./village { ask, head_teacher, march, paper, plan_trip, set_papers, with_parent }
 
 test "the teacher plans trips, which are listed by their days" with scenarios, test_tabs {
   play(() => {
@@ -36,5 +37,36 @@ test "a trip isn't planned for a day that has passed, or that has one" with scen
 test "a parent can't plan a trip" with scenarios {
   play(() => {
     expect joined("rosa").send(Server.trips.plan(march(10))) fails e and e.kind is :forbidden
+  })
+}
+
+// ## The days that are suggested for a new trip
+
+fn record_a_trip(teacher: TestClient, day: Int) {
+  load = teacher.send(Server.trips.one(plan_trip(teacher, day)))
+  teacher.send(Server.deliveries.record(Seen.of(load), Set()))
+}
+
+fn suggestions(reader: TestClient, path: Str) -> List<Text> {
+  reader.open_tab(path).texts(css(".verdict p")).filter(it => it.contains("would work"))
+}
+
+fn suggesting(days: Str) -> List<Text> { ["{days} would work with the papers as they are."] }
+
+test "today isn't suggested once its trip is recorded" with scenarios, test_tabs {
+  play(() => {
+    teacher = head_teacher()
+    quispe = with_parent(teacher, "Quispe", "rosa")
+    _ = plan_trip(teacher, 20)
+    record_a_trip(teacher, 1)
+    (expires, expected) = each(
+      (10, suggesting("A trip between March 2, 2027 and March 10, 2027")),
+      (2, suggesting("Only a trip on March 2, 2027")),
+      (1, List<Text>()),
+    )
+    id = ask(teacher, quispe.id, "Killa")
+    set_papers(teacher, id, [paper("ID", 1, expires)])
+    expect suggestions(teacher, "/requests/{id}") == expected
+    expect suggestions(quispe.parent, "/") == expected
   })
 }
