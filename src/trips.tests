@@ -1,9 +1,11 @@
 import test_tabs { css }
-import server/scenarios { TestClient }
+import server/scenarios { TestClient, wait }
 import ./account { joined }
 import ./deliveries
 import ./main { play }
-import ./village { ask, head_teacher, march, paper, plan_trip, set_papers, with_parent }
+import ./village {
+  ask, head_teacher, march, outlook_of, paper, plan_trip, seen_trip, set_papers, with_parent,
+}
 
 test "the teacher plans trips, which are listed by their days" with scenarios, test_tabs {
   play(() => {
@@ -68,5 +70,35 @@ test "today isn't suggested once its trip is recorded" with scenarios, test_tabs
     set_papers(teacher, id, [paper("ID", 1, expires)])
     expect suggestions(teacher, "/requests/{id}") == expected
     expect suggestions(quispe.parent, "/") == expected
+  })
+}
+
+test "the days suggested are just those on which a trip can be planned that takes the request"
+    with scenarios, test_tabs {
+  play(() => {
+    teacher = head_teacher()
+    recorded = each(0, 1, 2)
+    for day in [1, 2] {
+      if day == 2 { wait(24h) }
+      if day == recorded { record_a_trip(teacher, day) }
+    }
+
+    id = ask(teacher, village.add_family(teacher, "Quispe"), "Killa")
+    (ready, expires) = each((1, 1), (1, 2), (1, 3), (2, 4), (3, 3), (3, 4))
+    set_papers(teacher, id, [paper("ID", ready, expires)])
+    suggested = suggestions(teacher, "/requests/{id}")
+
+    var working = List<Int>()
+    for day in 1..=5 {
+      trip = plan_trip(teacher, day) catch _ { continue }
+      if outlook_of(teacher, id) == :proposed(march(day)) { working.push(day) }
+      _ = teacher.send(Server.trips.cancel(seen_trip(teacher, trip)))
+    }
+
+    expect suggested == match working {
+      [] => List<Text>()
+      [day] => suggesting("Only a trip on March {day}, 2027")
+      [first, .., last] => suggesting("A trip between March {first}, 2027 and March {last}, 2027")
+    }
   })
 }
