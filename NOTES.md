@@ -15,7 +15,7 @@ Each has the answer that the app goes by today.
 
 ### Who may see and do what
 - A **visitor**, or someone who isn't in a family yet, sees no family, request or trip.
-- A **parent** sees their own family's requests, and the days of the planned trips. They learn nothing about another family's requests, and aren't sent the teacher's note of how to reach their own.
+- A **parent** sees their own family's requests, the days of the planned trips, and whether today's has been recorded. They learn nothing about another family's requests, and aren't sent the teacher's note of how to reach their own.
 - A parent can ask for something for their own family, correct it until its papers are listed, withdraw it until it's delivered, and write messages on it.
 - Only a **teacher** lists papers, plans, moves, cancels and records trips, keeps the families, and reopens or deletes a request. A teacher sees every request, and can enter one for any family, even one that has no account.
 - The **head teacher** is a teacher who also gives out roles.
@@ -32,7 +32,7 @@ Each has the answer that the app goes by today.
 - No family reads "Was to go on…" of a request that only got its papers, or was reopened, after that day.
 - A list of papers is saved only for the child, kind and reason that the teacher saw.
 - A paper can't expire before it's ready.
-- The days that are suggested for a new trip are just those on which all of the request's papers would be valid.
+- The days that are suggested for a new trip are just those on which all of the request's papers would be valid, from today on, or from tomorrow once today's trip is recorded.
 - A trip isn't recorded as made before its day. Once it's recorded, it never changes.
 - A delivered or withdrawn request isn't edited unless a teacher reopens it, though it still takes messages.
 - A request never moves to another family, and a family that has requests or parents isn't removed.

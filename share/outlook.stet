@@ -1,7 +1,7 @@
 // Where a request stands today.
 import time { Date }
 import ./papers { Paper, can_go }
-import ./planner { Holdup }
+import ./planner { Holdup, Window }
 
 pub type Outlook =
   | unlisted  // The teacher has yet to list its papers.
@@ -20,8 +20,28 @@ pub fn Outlook.trip(self) -> Date? {
   }
 }
 
-// The days of the trips that haven't been recorded as made, earliest first.
-pub data Schedule { today: Date, trips: List<Date> }
+pub data Schedule {
+  today: Date,
+  trips: List<Date>,  // the days of those that haven't been recorded as made, earliest first
+  is_today_recorded: Bool,
+}
+
+// The days to suggest for a new trip. A recorded trip keeps its day, so no other can go on that.
+pub fn Schedule.window(self, listed: [Paper]) -> Window? {
+  claim match result {
+    some(days) => days.first <= days.last and every day: Date {
+      (days.first <= day <= days.last) == (@is_still_open(day) and can_go(listed, day))
+    }
+    none => every paper in listed { paper.expires_on is none }
+      or every day: Date { not (@is_still_open(day) and can_go(listed, day)) }
+  }
+
+  planner.window(listed, if @is_today_recorded { try @today.plus_days(1) } else { @today })
+}
+
+spec fn Schedule.is_still_open(self, day: Date) -> Bool {
+  @today < day or (@today == day and not @is_today_recorded)
+}
 
 // The request can't have been packed for a trip before `waits_from`.
 pub fn while_open(listed: [Paper], waits_from: Date, schedule: Schedule) -> Outlook {
@@ -51,7 +71,7 @@ pub fn while_open(listed: [Paper], waits_from: Date, schedule: Schedule) -> Outl
 
 // Whether this is where an open request with these papers stands.
 pub spec fn is_right(told: Outlook, listed: [Paper], waits_from: Date, schedule: Schedule) -> Bool {
-  Schedule { today, trips } = schedule
+  Schedule { today, trips, .. } = schedule
   match told {
     :unlisted => listed.size == 0
     :unconfirmed(day) => day < today and planner.is_first_trip(day, listed, trips, waits_from)

@@ -2,7 +2,7 @@ import ./planner { on, paper }
 
 // The photo is valid from the 4th to the 25th, and it's now the 15th.
 fn with_trips(days: [Int], waits_from: Int = 1) -> Outlook {
-  schedule = Schedule { today: on(15), trips: days.map(day => on(day)) }
+  schedule = Schedule { today: on(15), trips: days.map(day => on(day)), is_today_recorded: false }
   while_open([paper("Photo", 4, 25)], on(waits_from), schedule)
 }
 

@@ -9,9 +9,15 @@ pub fn schedule(db: State, now: Moment) -> Schedule {
   claim result.today == calendar.today(now)
   claim every day: Date { result.trips.has(day) == is_planned(db, day) }
   claim every i in 1..result.trips.size { result.trips[i - 1] <= result.trips[i] }
+  claim result.is_today_recorded
+    == any (_, trip) in db.trips.entries() { trip.day == result.today and trip.is_made }
 
-  planned = db.trips.all().values().filter(trip => not trip.is_made)
-  Schedule { today: calendar.today(now), trips: planned.map(trip => trip.day).sorted() }
+  (today, every_trip) = (calendar.today(now), db.trips.all().values())
+  Schedule {
+    today,
+    trips: every_trip.filter(trip => not trip.is_made).map(trip => trip.day).sorted(),
+    is_today_recorded: every_trip.any(trip => trip.is_made and trip.day == today),
+  }
 }
 
 // Whether a trip is saved for that day, and hasn't been recorded as made.

@@ -1,7 +1,6 @@
 // A parent's first screen: their family's requests, and when the teacher travels.
 import locale
 import messages
-import time { Date }
 import ../../share/outlook { Schedule }
 import ../../src/home { Household }
 import ../../src/requests { Request }
@@ -33,16 +32,16 @@ pub view FamilyHome(household: Household) {
     <section class="wide">
       <h2>{say(:your_requests)}</h2>
       if @pressing_first.is_empty() { <p class="empty">{say(:no_requests)}</p> }
-      for request in @pressing_first { <RequestCard request={request} today={@schedule.today}/> }
+      for request in @pressing_first { <RequestCard request={request} schedule={@schedule}/> }
     </section>
     <ComingTrips schedule={@schedule}/>
   </div>
 }
 
-view RequestCard(request: Request, today: Date) {
+view RequestCard(request: Request, schedule: Schedule) {
   <article class="card stack">
     <hgroup><h3>{request.details.child}</h3><p>{kind_name(request.details.kind)}</p></hgroup>
-    <Verdict outlook={request.outlook} listed={request.papers} today={today}/>
+    <Verdict outlook={request.outlook} listed={request.papers} schedule={schedule}/>
     <div><a class="button" href="/requests/{request.id}">{say(:see_more)}</a></div>
   </article>
 }

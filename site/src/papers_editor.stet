@@ -119,6 +119,6 @@ view Preview(request: Request, listed: List<Paper>, schedule: Schedule) {
 
   <div class="stack" id="preview" role="status">
     <h3>{say(:if_saved)}</h3>
-    <Verdict outlook={@expected} listed={listed} today={schedule.today}/>
+    <Verdict outlook={@expected} listed={listed} schedule={schedule}/>
   </div>
 }

@@ -41,7 +41,7 @@ view RequestScreen(id: Text) at "/requests/{id}" in Shell {
   if not @details.reason.is_blank() {
     <blockquote class="as-typed">{@details.reason}</blockquote>
   }
-  <Verdict outlook={@request.outlook} listed={@request.papers} today={@schedule.today}/>
+  <Verdict outlook={@request.outlook} listed={@request.papers} schedule={@schedule}/>
   <Papers key={id} request={@request} schedule={@schedule}/>
   <HistorySection request_id={id} entries={@entries}/>
 }

@@ -3,7 +3,7 @@ import icons { Icon }
 import locale
 import messages
 import time { Date }
-import ../../share/outlook { Outlook }
+import ../../share/outlook { Outlook, Schedule }
 import ../../share/papers { Paper }
 import ../../share/planner { Holdup, Window }
 
@@ -91,12 +91,14 @@ pub fn headline(outlook: Outlook) -> Text {
 
 fn names_of(listed: [Paper]) -> Text { locale.list(listed.map(paper => Text(paper.name))) }
 
-fn reasons(holdup: Holdup, listed: [Paper], today: Date) -> List<Text> {
+fn reasons(holdup: Holdup, listed: [Paper], schedule: Schedule) -> List<Text> {
   var sentences = List<Text>()
   for paper in holdup.to_renew {
     last = paper.expires_on else continue
     sentences.push(
-      say(if last < today { :expired(paper.name, last) } else { :expires(paper.name, last) })
+      say(
+        if last < schedule.today { :expired(paper.name, last) } else { :expires(paper.name, last) }
+      )
     )
   }
 
@@ -105,7 +107,7 @@ fn reasons(holdup: Holdup, listed: [Paper], today: Date) -> List<Text> {
     say(if holdup.trip is some(day) { :first_chance(day) } else { :no_trip(holdup.ready_on) })
   )
 
-  if planner.window(listed, today) is some(Window { first, last }) {
+  if schedule.window(listed) is some(Window { first, last }) {
     sentences.push(say(if first == last { :one_day(first) } else { :window(first, last) }))
   }
 
@@ -115,7 +117,7 @@ fn reasons(holdup: Holdup, listed: [Paper], today: Date) -> List<Text> {
 pub view StatusBadge(status: Status) { <span class="badge {status.tone}">{status.label()}</span> }
 
 // The trip that a request gets, or all that's in its way.
-pub view Verdict(outlook: Outlook, listed: List<Paper>, today: Date) {
+pub view Verdict(outlook: Outlook, listed: List<Paper>, schedule: Schedule) {
   live status = status_of(outlook)
 
   <div class="verdict is-{@status.tone}">
@@ -134,7 +136,7 @@ pub view Verdict(outlook: Outlook, listed: List<Paper>, today: Date) {
       if outlook is :proposed(_) { <p>{say(:all_valid)}</p> }
       if outlook is :unconfirmed(_) { <p>{say(:not_confirmed)}</p> }
       if outlook is :held(holdup) {
-        for i, sentence in reasons(holdup, listed, today) key i { <p>{sentence}</p> }
+        for i, sentence in reasons(holdup, listed, schedule) key i { <p>{sentence}</p> }
       }
     </div>
   </div>
