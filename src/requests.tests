@@ -119,6 +119,23 @@ test "a request is saved once, even if it's sent again after the server is kille
 
 // ## Through the page
 
+test "a request isn't made for a child whose name is invisible" with test_tabs {
+  play(() => {
+    teacher = head_teacher()
+    tab = with_parent(teacher, "Quispe", "rosa").parent.open_tab("/")
+    tab.click("New request")
+    tab.type("Child's full name", "\u{ad}")
+    for target in ["Transfer to another school", "Make the request"] { tab.click(target) }
+    expect teacher.send(Server.requests.list()).is_empty()
+    expect tab.is_visible("Enter the child's name, in up to 80 characters.")
+    expect tab.attribute("Child's full name", "aria-invalid") == "true"
+
+    tab.type("Child's full name", "Ñusta")
+    tab.click("Make the request")
+    expect teacher.open_tab("/").texts(css("#unplaced a")) == ["Ñusta"]
+  })
+}
+
 test "the teacher finds any request in the table, newest first" with test_tabs {
   play(() => {
     teacher = head_teacher()
