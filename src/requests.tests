@@ -105,6 +105,40 @@ test "a list of papers that makes no sense is refused" {
   })
 }
 
+// Only the last two of these can be seen.
+const pieces = [
+  " ",
+  "\u{a0}",
+  "\u{ad}",
+  "\u{200b}",
+  "\u{200f}",
+  "\u{3164}",
+  "\u{fe0f}",
+  "\u{e0041}",
+  "Ñ",
+  "李",
+]
+
+test "a new or corrected name is taken just if some of it can be seen" {
+  play(() => {
+    teacher = head_teacher()
+    quispe = with_parent(teacher, "Quispe", "rosa")
+    id = ask(teacher, quispe.id, "Killa")
+    sender = if each(true, false) { teacher } else { quispe.parent }
+    for i, first in pieces {
+      for j, second in pieces {
+        // A name that's plainly blank doesn't fit the type, so it can't be sent from here.
+        child = paperwork.ChildName.of("{first}{second}") else continue
+        named = Details { child, kind: :transfer }
+        change = Edit.of(seen_by(sender, id).value.details, named)
+        expected = if max(i, j) >= 8 { 200 } else { 400 }
+        expect sender.post_call(Server.requests.ask(quispe.id, named)).status() == expected
+        expect sender.post_call(Server.requests.correct(id, change)).status() == expected
+      }
+    }
+  })
+}
+
 test "a request is saved once, even if it's sent again after the server is killed" {
   play(() => {
     quispe = with_parent(head_teacher(), "Quispe", "rosa")
