@@ -54,6 +54,7 @@ Each has the answer that the app goes by today.
 - From the day of its trip, whoever withdraws a request is warned that it may already have been handed in.
 - A teacher can delete a request that isn't delivered and was never sent back, with its history, as when it was entered under the wrong family.
 - Capitals, extra spaces and invisible characters don't make a family's name different, but accents do.
+- A child's name that's new or corrected is refused if it has only spaces and invisible characters. One that was saved earlier stays until it's corrected.
 - A parent can make 200 changes in a day, counting requests, corrections, withdrawals and messages. A teacher has no limit.
 - An account is in at most one family.
 - A history's entry is signed "Teacher" or "Parent", as its author was then, followed by the name that they had then. The desk shows that name too. An entry from before names were kept has the name that its account has now.

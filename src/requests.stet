@@ -145,7 +145,8 @@ export mutation ask(
   spec asked = paperwork.Request { details, asked_on: calendar.today((old tx).now) }
   claim succeeds
     == ((old db).families.row(family_id)?.owner == family_id
-      and (user.role >= 1 or (old db).parents.row(user.id) == family_id))
+      and (user.role >= 1 or (old db).parents.row(user.id) == family_id)
+      and state.name_key(details.child).size > 0)
   claim if succeeds {
     (old db).requests.row(result) is none
       and db.requests.differs_only_at((old db).requests, result)
@@ -160,6 +161,7 @@ export mutation ask(
   }
 
   _ = access.family(db, access.viewer(db, user), family_id)
+  check_is_visible(details.child)
   id = tx.new_id()
   request = paperwork.Request { details, asked_on: calendar.today(tx.now) }
   db.requests.insert(id, Private(family_id, request))
@@ -181,12 +183,21 @@ export mutation correct(
 
   var found = access.request_to(db, access.viewer(db, user), id, :correct)
   details = typed.over(found.request.details)
+  if details.child != found.request.details.child { check_is_visible(details.child) }
   if details != found.request.details {
     found.request.details = details
     save(edit db, tx, found, :corrected)
   }
 
   details
+}
+
+// A child's name is the only link to a request. This isn't in the name's type, since a request
+// that was saved with an invisible one still has to be read.
+fn check_is_visible(child: Str) {
+  if state.name_key(child).is_empty() {
+    fail calls.invalid("Enter the child's name, in up to 80 characters.", field: "child")
+  }
 }
 
 // The list is saved whole, so that a request isn't proposed when only its first paper has been

@@ -125,6 +125,13 @@ fn dates_latecomers(before: State, after: State, today: Date) -> Bool {
   })
 }
 
+fn names_children_visibly(before: State, after: State) -> Bool {
+  after.requests.all_changes(before.requests, (_, was, now) => {
+    child = inside(now)?.details.child else return true
+    inside(was)?.details.child == child or not name_key(child).is_empty()
+  })
+}
+
 fn lists_possible_papers(before: State, after: State) -> Bool {
   after.requests.all_changes(before.requests, (_, was, now) => {
     request = inside(now) else return true

@@ -163,6 +163,12 @@ pub State is saved_state.Stored {
     )
     proved require kept_asked_on
 
+    kept_visible = tx.keeps_rule(
+      "a child isn't given a name that can't be seen",
+      names_children_visibly(before, after),
+    )
+    proved require kept_visible
+
     kept_paper_dates = tx.keeps_rule(
       "a paper doesn't expire before it's ready",
       lists_possible_papers(before, after),

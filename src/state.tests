@@ -17,6 +17,7 @@ fn sample_state() -> State {
   put(edit db, "delivered", transfer(:delivered("made")))
   put(edit db, "withdrawn", transfer(:withdrawn))
   put(edit db, "sent back", sent_back(:open))
+  put(edit db, "nameless", transfer(:open, "\u{ad}"))
   db.history.insert(("open", 0), entry("quispe", "rosa"))
   db
 }
@@ -306,6 +307,12 @@ test "other papers only leave a request waiting if both lists would do for a pas
     db.trips.put("planned", Trip { day: march(trip_day) })
     put(edit db, "open", relisted)
   })
+}
+
+test "a child isn't given a name that can't be seen, but may still have one" {
+  rule = "a child isn't given a name that can't be seen"
+  expect breaks(rule, "rosa", db => put(edit db, each("new", "unlisted"), unlisted("\u{ad}")))
+  expect is_allowed("rosa", db => put(edit db, "nameless", transfer(:withdrawn, "\u{ad}")))
 }
 
 test "a paper doesn't expire before it's ready" {
