@@ -2,7 +2,9 @@
 import calls { Edit }
 import test_tabs { BrowserTab, css }
 import server/scenarios { TestClient, wait }
+import ./account { sign_in_by_form }
 import ./main { play }
+import ./people { invited }
 import ./village {
   add_family, ask, head_teacher, march, outlook_of, paper, plan_trip, seen_by, set_papers,
   with_parent,
@@ -102,6 +104,50 @@ test "a list of papers that's half typed outlasts a reload, or a look at the tri
     tab.click("Save the papers")
     expect seen_by(teacher, id).value.papers.map(it => (Text(it.name), it.ready_on))
       == [("Report card", none), ("Birth certificate", some(march(5)))]
+  })
+}
+
+test "a half-typed list outlasts a sign-out, and no other account on the device is shown it" {
+  play(() => {
+    teacher = head_teacher()
+    id = ask(teacher, with_parent(teacher, "Quispe", "rosa").id, "Killa")
+    _ = invited("ann", :teacher)
+    tab = teacher.open_tab("/requests/{id}")
+    for button in ["List the papers", "Another paper"] { tab.click(button) }
+    fill(tab, 1, 1, "Custody order")
+    wait(2s)
+
+    for name in [each("ann", "rosa"), "admin"] {
+      for target in ["Your account", "Sign out"] { tab.click(target) }
+      sign_in_by_form(tab, name, "a-password")
+      expect not tab.screen().contains("Custody order")
+      tab.visit("/requests/{id}")
+      if name == "admin" {
+        expect tab.value("Paper") == "Custody order"
+      } else {
+        expect tab.is_visible("No papers are listed.")
+          and not tab.screen().contains("Custody order")
+      }
+    }
+  })
+}
+
+test "a half-typed list isn't shown to another account that signs in once the session has ended" {
+  play(() => {
+    teacher = head_teacher()
+    id = ask(teacher, with_parent(teacher, "Quispe", "rosa").id, "Killa")
+    (ann, ann_id) = invited("ann", :teacher)
+    tab = ann.open_tab("/requests/{id}")
+    for button in ["List the papers", "Another paper"] { tab.click(button) }
+    fill(tab, 1, 1, "Custody order")
+    wait(2s)
+    teacher.send(Server.people.set_disabled(ann_id, true))
+    wait(1m)
+
+    sign_in_by_form(tab, each("admin", "rosa"), "a-password")
+    expect not tab.is_visible("Save the papers") and not tab.screen().contains("Custody order")
+    tab.visit("/requests/{id}")
+    expect tab.is_visible("No papers are listed.") and not tab.screen().contains("Custody order")
   })
 }
 
