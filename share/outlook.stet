@@ -36,7 +36,15 @@ pub fn Schedule.window(self, listed: [Paper]) -> Window? {
       or every day: Date { not (@is_still_open(day) and can_go(listed, day)) }
   }
 
-  planner.window(listed, if @is_today_recorded { try @today.plus_days(1) } else { @today })
+  planner.window(listed, try @first_open_day())
+}
+
+fn Schedule.first_open_day(self) -> Date? {
+  claim every day: Date {
+    @is_still_open(day) == (result is some(first) and first <= day)
+  }
+
+  if @is_today_recorded { @today.plus_days(1) } else { @today }
 }
 
 spec fn Schedule.is_still_open(self, day: Date) -> Bool {

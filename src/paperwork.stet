@@ -1,7 +1,8 @@
 // A family's request as it's saved, and the ways in which one may change. `State.rules` holds every
 // mutation to these.
 import time { Date }
-import ../share/papers { Paper }
+import ../share/outlook { Schedule }
+import ../share/papers { Paper, can_go }
 
 pub type Kind = transfer | study_certificate | enrollment_certificate | other
 
@@ -40,6 +41,20 @@ pub data Request {
 
 // It can't have been packed for a trip before this day, so it doesn't wait on one.
 pub fn Request.waits_from(self) -> Date { @changed_on else @asked_on }
+
+pub fn Request.with_papers(self, listed: List<Paper>, schedule: Schedule) -> Request {
+  claim identical(result, Request { ..self, papers: listed, changed_on: result.changed_on })
+  claim if listed == @papers { result.waits_from() == @waits_from() }
+  claim if listed != @papers and result.waits_from() != schedule.today {
+    result.waits_from() == @waits_from() and any day in schedule.trips {
+      @waits_from() <= day < schedule.today and can_go(@papers, day) and can_go(listed, day)
+    }
+  }
+
+  if listed == @papers { return self }
+  changed_on = outlook.waits_from_after(@papers, listed, @waits_from(), schedule)
+  Request { ..self, papers: listed, changed_on }
+}
 
 pub type MessageText = Text
   where not it.is_blank() and it.char_count() <= 1_000, "Write a message of up to 1,000 characters."

@@ -4,7 +4,7 @@ import time { Date }
 import server/backend { Now, Staff, Tx, User }
 import server/private_rows { Private }
 import ../share/outlook { Outlook, Schedule }
-import ../share/papers { Paper, is_accepted }
+import ../share/papers { Paper, can_go, is_accepted }
 import ./access { Action, Opened, Viewer }
 import ./calendar
 import ./history
@@ -210,35 +210,44 @@ export mutation list_papers(
   asked: Seen<Details>,
   typed: Edit<List<Paper>>,
 ) -> List<Paper> {
+  spec planned = timetable.schedule(old db, (old tx).now)
   claim if succeeds {
     contents((old db).requests.row(id)) is some(was)
-      and contents(db.requests.row(id)) is some(now)
       and was.details == asked.value
-      and has_saved(old db, db, id, paperwork.Request {
-        ..was,
-        papers: result,
-        changed_on: now.changed_on,
-      })
-      and now.waits_from() == outlook.waits_from_after(
-        was.papers,
-        result,
-        was.waits_from(),
-        timetable.schedule(old db, (old tx).now),
-      )
+      and has_saved(old db, db, id, was.with_papers(result, planned))
+  }
+
+  // Other papers make it count from today, unless both lists would do for a trip that it waits on.
+  claim if succeeds
+      and contents((old db).requests.row(id)) is some(was)
+      and contents(db.requests.row(id)) is some(now)
+      and now.papers != was.papers
+      and now.waits_from() != calendar.today((old tx).now) {
+    now.waits_from() == was.waits_from() and any trip in db.trips.all().values() {
+      not trip.is_made
+        and was.waits_from() <= trip.day < calendar.today((old tx).now)
+        and can_go(was.papers, trip.day)
+        and can_go(now.papers, trip.day)
+    }
+  }
+
+  // The history tells of a change, and of nothing else.
+  claim every key: (Text, Int) {
+    if succeeds and not identical(db.history.row(key), (old db).history.row(key)) {
+      key.0 == id
+        and (old db).history.row(key) is none
+        and history.signed_event(db, key, old tx) == :papers_changed
+        and contents((old db).requests.row(id))?.papers != result
+    }
   }
 
   var found = access.request_to(db, access.teacher(staff), id, :list_papers)
   asked.check_unchanged(found.request.details)
   listed = typed.over(found.request.papers)
   check_papers(listed)
+  relisted = found.request.with_papers(listed, timetable.schedule(db, tx.now))
   if listed != found.request.papers {
-    found.request.changed_on = outlook.waits_from_after(
-      found.request.papers,
-      listed,
-      found.request.waits_from(),
-      timetable.schedule(db, tx.now),
-    )
-    found.request.papers = listed
+    found.request = relisted
     save(edit db, tx, found, :papers_changed)
   }
 

@@ -7,7 +7,7 @@ import ./access
 import ./paperwork { Kind }
 import ./recheck { Effect }
 import ./requests { Request }
-import ./state { State }
+import ./state { State, contents }
 import ./timetable
 
 pub data Trip { key id: Text, day: Date, is_made: Bool }
@@ -71,6 +71,15 @@ export query one(staff: Staff, db: State, now: Now, id: Text) -> Load {
     if succeeds
         and timetable.trip_of(db, request_id, timetable.schedule(db, now)) == result.trip.day {
       any request in result.requests { request.id == request_id }
+    }
+  }
+
+  // A trip never forgets a request that was handed in on it and then sent back.
+  claim every request_id: Text {
+    if succeeds
+        and contents(db.requests.row(request_id)) is some(saved)
+        and saved.sent_back.any(it => it.trip_day == result.trip.day) {
+      any returned in result.sent_back { returned.request_id == request_id }
     }
   }
 
