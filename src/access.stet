@@ -150,25 +150,34 @@ pub spec fn Viewer.may(self, action: Action, saved: Request) -> Bool {
 pub fn refusal(reader: Viewer, saved: Request, action: Action) -> Str? {
   claim (result is none) == reader.may(action, saved)
 
-  if reader.is_teacher and action is :delete and not saved.sent_back.is_empty() {
-    return "This request stays on the record of the trip that it was sent back from."
-  }
-
-  refusals(action, saved.stage, reader.is_teacher, has_papers: not saved.papers.is_empty())
+  refusals(
+    action,
+    saved.stage,
+    reader.is_teacher,
+    has_papers: not saved.papers.is_empty(),
+    was_sent_back: not saved.sent_back.is_empty(),
+  )
 }
 
 // The first row that matches wins. The build doesn't find these sentences, so add any new one to
 // site/catalogs/es.json by hand.
-table refusals(action: Action, stage: Stage, is_teacher: Bool, has_papers: Bool) -> Str? {
-  :list_papers | _             | false | _    => "Only a teacher can list the papers."
-  :deliver     | _             | false | _    => "Only a teacher can deliver a request."
-  :reopen      | _             | false | _    => "Only a teacher can reopen a request."
-  :delete      | _             | false | _    => "Only a teacher can delete a request."
-  :reopen      | :open         | _     | _    => "This request is already open."
-  :reopen      | _             | _     | _    => none
-  _            | :delivered(_) | _     | _    => "This request has already been delivered."
-  :delete      | _             | _     | _    => none
-  _            | :withdrawn    | _     | _    => "This request has been withdrawn."
-  :correct     | _             | false | true => "Its papers are listed, so ask the teacher."
-  _            | _             | _     | _    => none
+table refusals(
+  action: Action,
+  stage: Stage,
+  is_teacher: Bool,
+  has_papers: Bool,
+  was_sent_back: Bool,
+) -> Str? {
+  :list_papers | _             | false | _    | _    => "Only a teacher can list the papers."
+  :deliver     | _             | false | _    | _    => "Only a teacher can deliver a request."
+  :reopen      | _             | false | _    | _    => "Only a teacher can reopen a request."
+  :delete      | _             | false | _    | _    => "Only a teacher can delete a request."
+  :reopen      | :open         | _     | _    | _    => "This request is already open."
+  :reopen      | _             | _     | _    | _    => none
+  _            | :delivered(_) | _     | _    | _    => "This request has already been delivered."
+  :delete      | _             | _     | _    | true => "This request stays on its trip's record."
+  :delete      | _             | _     | _    | _    => none
+  _            | :withdrawn    | _     | _    | _    => "This request has been withdrawn."
+  :correct     | _             | false | true | _    => "Its papers are listed, so ask the teacher."
+  _            | _             | _     | _    | _    => none
 }

@@ -407,7 +407,7 @@ test "a request that the office sent back isn't closed again on the same trip" w
     expect teacher.send(Server.deliveries.add_overlooked(trip, seen_by(teacher, killa))) fails e
       and e.message.contains("can only go on a later trip")
     expect teacher.send(Server.requests.delete(seen_by(teacher, killa))) fails e
-      and e.message.contains("stays on the record")
+      and e.message.contains("stays on its trip's record")
 
     for open_tab in [phone, tab] { open_tab.close() }  // or they'd follow changes for 17 days
     wait(17 * 24h)

@@ -418,7 +418,7 @@
   "text: This request has already been delivered.": "Esta solicitud ya se entregó.",
   "text: This request has been withdrawn.": "Esta solicitud se retiró.",
   "text: This request is already open.": "Esta solicitud ya está abierta.",
-  "text: This request stays on the record of the trip that it was sent back from.": "Esta solicitud queda en el registro del viaje tras el cual la devolvieron.",
+  "text: This request stays on its trip's record.": "Esta solicitud queda en el registro de su viaje.",
   "text: This site can't send email yet.": "Este sitio todavía no puede enviar correos.",
   "text: This site has no room to save that. Please try again later.": "El sitio no tiene espacio para guardar eso. Intente más tarde.",
   "text: This wasn't saved. Please send it again.": "Esto no se guardó. Envíelo otra vez.",
