@@ -3,7 +3,7 @@
 A desk for the head teacher of a one-room Andean school, who carries families' requests for transfers and certificates to the district office. It finds the first trip on which all of a request's papers will be valid, or names the paper to renew. It's in Spanish and English, and works on a phone.
 
 - **Parents** ask, see their own requests' trips and papers, and write to the teacher.
-- **The teacher** enters requests for families that have no account, lists the papers, and plans the trips. Moving a trip first shows whom it would affect. Each trip has a packing list to print, and afterward the teacher says which requests were handed in.
+- **The teacher** enters requests for families that have no account, lists the papers, and plans the trips. Moving a trip first shows whom it would affect. Each trip has a packing list to print, and afterward the teacher says which requests were handed in. A request that the office sends back stays on that trip's record, and the desk tells of each withdrawal by a parent.
 
 ## Starting it
 
@@ -11,7 +11,11 @@ A desk for the head teacher of a one-room Andean school, who carries families' r
 
 That needs Node 22.15 or later. Open http://127.0.0.1:8081, and sign in with those to be the head teacher. Add the families, and plan a trip. A parent makes an account with a code that's mailed to them, which `stet run` prints instead, and you then put them in their family, under Families. A head teacher can make other teachers and head teachers, and any head teacher can demote or disable another.
 
-`stet prove` and `stet test --scripts` check it.
+A school that isn't at UTC−5, as in Bolivia, changes one constant in src/calendar.stet. `stet prove` and `stet test --scripts` check the app.
+
+## Names
+
+Each entry in a history keeps its author's role and name. Nobody can change their name to another parent's in their family, nor a teacher to another teacher's. Two accounts can still come to share a name in other ways: by joining or being invited with it, by being put in a family or made a teacher, or by taking a name that someone has given up. Letters from different alphabets that look alike count as different. An entry from before names were kept shows its account's present name.
 
 ## What's proved
 
@@ -19,15 +23,19 @@ The proofs take Stet's store and sign-in on trust, and say nothing of a call tha
 
 For any papers, trips and date (share/):
 - A request is proposed only for a trip on which every one of its papers is ready and unexpired. That's the first such trip from today on, and a request is held back only if there's none.
-- The exception is a request that had been made, and had valid papers, on the day of a past trip that the teacher has yet to record. Just those requests read "Was to go on…", with the first such trip.
+- The exception is a request whose papers were valid on the day of a past trip that the teacher has yet to record, and that isn't a latecomer to it. Just those requests read "Was to go on…", with the first such trip.
+- Listing or changing papers never makes a request read "Was to go on…" if it didn't already. If it did, and its papers stay valid for that day, it still reads that, though perhaps of an earlier trip.
 - Once its papers are listed, a request that's held back always has a reason: a paper to renew, a paper with no date, or no trip. It aims for the first coming trip that its dated papers are ready for, or with no such trip, the first such day. It names for renewal just the papers that expire before then, and as undated just those with no ready date.
-- When it suggests days for a new trip, those are exactly the days from today on when all the papers are valid. It suggests none only if no day would work, or no paper expires.
+- When it suggests days for a new trip, those are exactly the days from today on when all the papers are valid, leaving out today once its trip is recorded. It suggests none only if no day would work, or no paper expires.
 
 About what people are sent, and what a call changes (src/timetable.stet, and the claims on each export):
 - Each request on a home screen, in a list, on its own page or on a trip has its saved papers, and stands as above by the trips that are saved at that moment. Planning, moving or canceling a trip changes that trip as asked, and no other trip and no request. So it rechecks every open request, and leaves the closed ones alone.
 - A list of papers is saved only if the request's child, kind and reason are those that were sent with it.
 - Recording a trip changes no request but those that the server is told were handed in. That it delivers all of those is only tested.
-- A parent's list and home screen have all of their family's requests, and no others. The teacher's desk is sent every open request, and a trip's page every request that goes on it.
+- A parent's list and home screen have all of their family's requests, and no others. The teacher's desk is sent every open request, and a trip's page every request that goes on it or is saved as sent back from it.
+- A delivered request is only reopened with a reason, and is saved as sent back just if that's the reason.
+- A history shows each entry with the role and the name that were saved in it, whatever becomes of the account.
+- A change of name never gives someone the name of another parent in their family.
 - These are about the replies that are sent. That a query isn't refused is only tested.
 
 About privacy (src/privacy.stet and src/access.stet):
@@ -37,13 +45,15 @@ About privacy (src/privacy.stet and src/access.stet):
 
 For every mutation (src/state.stet). Each of these is also checked on every change, and none is skipped:
 - A request is delivered only on a trip that was made, on whose day all of its papers were valid, and not before the day that it was asked for. That day is never backdated or changed.
+- A request that was sent back keeps that trip's day, and the child and kind that were handed in, for good. It isn't deleted, and is only delivered on a later trip.
+- A request that's reopened or given other papers becomes a latecomer to every past trip. The one exception is a change of papers where both lists would do for a past trip that could hold it already.
 - A trip isn't recorded before its day, and then never changes.
-- No paper is listed that expires before it's ready. No family is given a name that counts as another's.
+- No paper is listed that expires before it's ready. No family is given a name that counts as another's, and no child a name that counts as invisible.
 - Only a teacher changes the families, the trips or a list of papers. A parent can only make, correct or withdraw their own family's requests.
 - A request never moves to another family, and a family that has requests or parents isn't removed.
 - A delivered or withdrawn request isn't edited until it's reopened, and a delivered one isn't deleted.
-- A history is never rewritten while its request exists. Only its family and teachers write in it, each from their own account and with that day's date. A parent's entry is a message, or says that they asked, corrected or withdrew.
-- An entry says that a request was made, corrected, given other papers, delivered, withdrawn or reopened only in the change that does so, and a delivery's has its trip's day.
+- A history is never rewritten while its request exists. Only its family and teachers write in it, each from their own account, with the name that it has then and that day's date. A parent's entry is a message, or says that they asked, corrected or withdrew.
+- An entry says that a request was made, corrected, given other papers, delivered, withdrawn, reopened or sent back only in the change that does so, and one about a delivery has its trip's day.
 
 ## What's only checked at run time
 
@@ -53,11 +63,13 @@ On every change: that a deleted request's history goes with it, that no two trip
 
 - Which date it is in the village. The claims take that from src/calendar.stet, as the code does.
 - That the server accepts what it should, the preview of a move, and that each change leaves its entry in a history, including what one says about a recheck or a request that was left behind. src/timetable.tests runs generated steps against a plain model of trips and requests, and scenes cover the rest.
-- Which messages are on the teacher's desk.
-- Which names count as the same family's. The rule and the code share `name_key` for that.
+- Which messages and withdrawals are on the teacher's desk, and whose names they have there. Which requests are offered as overlooked.
+- Which names count as the same, or as invisible. The rules and the code share `name_key` for that.
+- That the server, when it saves a list of papers, does let off a change that doesn't count. That it lets off no other is proved.
+- That a teacher can't take another teacher's name.
 - Which trip a request counts as being on, given where it stands. The packing list and its claim share `Outlook.trip` for that.
 - That visitors are refused, that parents are refused the teachers' exports, and that the exports for accounts give nothing away.
-- Everything on the page, including that it records a trip just as the teacher answered, and that it passes the right papers and date when it asks the planner for a preview or for the days of a new trip.
+- Everything on the page, including that it records a trip just as the teacher answered, and that it passes the right papers and date when it asks the planner for a preview or for the days of a new trip, and that it shows a half-typed list to no other account.
 - Screens that are out of date, people acting at once, lost replies, crashes and restarts.
 
 No native speaker has reviewed the Spanish. The app needs a connection, and sends no mail or text message when a request changes.

@@ -21,3 +21,11 @@ test "a trip is past from the day after it" {
   expect with_trips([14]) == :unconfirmed(on(14))
   expect with_trips([15]) == :proposed(on(15))
 }
+
+test "a correction that doesn't count leaves a request free to take an earlier past trip" {
+  schedule = Schedule { today: on(15), trips: [on(3), on(5)], is_today_recorded: false }
+  (saved, listed) = ([paper("Photo", 4)], [paper("Photo", 1)])
+  expect while_open(saved, on(1), schedule) == :unconfirmed(on(5))
+  waits_from = waits_from_after(saved, listed, on(1), schedule)
+  expect while_open(listed, waits_from, schedule) == :unconfirmed(on(3))
+}
