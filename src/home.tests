@@ -346,7 +346,8 @@ test "the desk has just the withdrawals by parents that are recent and not seen 
       }
 
       expected = followed.filter(it => it.withdrawn_on is some(day) and today - day < 30)
-      expect withdrawals_on_the_desk(teacher).chunks(3).map(row => copy row[0])
+      :teacher(desk) = teacher.send(Server.home.mine()) else panic("a teacher gets the desk")
+      expect desk.withdrawals.map(it => copy it.child)
         == expected.sorted_by(it => (it.withdrawn_on else 0, it.id[..])).map(it => copy it.child)
     }
   })
