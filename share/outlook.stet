@@ -109,17 +109,31 @@ pub fn waits_from_after(
 ) -> Date {
   spec was = while_open(saved, waits_from, schedule)
   spec stays_valid = was is :unconfirmed(day) and can_go(listed, day)
-  claim result == if listed == saved or stays_valid { waits_from } else { schedule.today }
+  claim if listed == saved { result == waits_from }
+  claim if listed != saved and not stays_valid { result == schedule.today }
 
-  // No list of papers makes a family think that a request may have gone, if it didn't already.
-  claim if while_open(listed, result, schedule) is :unconfirmed(_) { was is :unconfirmed(_) }
+  // A change that doesn't count only makes it late for an earlier trip that would now take it.
+  claim if stays_valid and result != waits_from {
+    was is :unconfirmed(day) and waits_from < result <= day and any earlier in schedule.trips {
+      earlier.plus_days(1) == result and can_go(listed, earlier)
+    }
+  }
+
+  // No list of papers makes a family think that a request may have gone, if it didn't already, or
+  // that it went on another trip.
+  claim if while_open(listed, result, schedule) is :unconfirmed(day) { was == :unconfirmed(day) }
 
   // Nor does a correction get them told to renew a paper that may have been handed in.
-  claim if stays_valid { while_open(listed, result, schedule) is :unconfirmed(_) }
+  claim if stays_valid { while_open(listed, result, schedule) == was }
 
-  is_still_waiting =
-    while_open(saved, waits_from, schedule) is :unconfirmed(day) and can_go(listed, day)
-  if listed == saved or is_still_waiting { waits_from } else { schedule.today }
+  if listed == saved { return waits_from }
+  :unconfirmed(day) = while_open(saved, waits_from, schedule) else return schedule.today
+  if not can_go(listed, day) { return schedule.today }
+
+  // It goes no further than it has to, since its own trip may yet be moved to an earlier day.
+  missed = schedule.trips.filter(trip => trip < day and could_have_gone(listed, waits_from, trip))
+  last_missed = missed.max() else return waits_from
+  last_missed.plus_days(1) else panic("its own trip is on a later day")
 }
 
 pub fn could_have_gone(listed: [Paper], since: Date, day: Date) -> Bool {

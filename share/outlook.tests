@@ -22,10 +22,14 @@ test "a trip is past from the day after it" {
   expect with_trips([15]) == :proposed(on(15))
 }
 
-test "a correction that doesn't count leaves a request free to take an earlier past trip" {
-  schedule = Schedule { today: on(15), trips: [on(3), on(5)], is_today_recorded: false }
+test "a correction that doesn't count leaves a request on its past trip, and not an earlier one" {
+  schedule = Schedule { today: on(15), trips: [on(2), on(3), on(6)], is_today_recorded: false }
   (saved, listed) = ([paper("Photo", 4)], [paper("Photo", 1)])
-  expect while_open(saved, on(1), schedule) == :unconfirmed(on(5))
+  expect while_open(saved, on(1), schedule) == :unconfirmed(on(6))
   waits_from = waits_from_after(saved, listed, on(1), schedule)
-  expect while_open(listed, waits_from, schedule) == :unconfirmed(on(3))
+  expect while_open(listed, waits_from, schedule) == :unconfirmed(on(6))
+
+  // It still follows that trip, if the teacher really went a day sooner.
+  moved = Schedule { ..schedule, trips: [on(2), on(3), on(5)] }
+  expect while_open(listed, waits_from, moved) == :unconfirmed(on(5))
 }

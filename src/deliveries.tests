@@ -526,3 +526,16 @@ test "a trip that's moved to a past day only takes the requests that had papers 
     expect outlook_of(rosa, inti) == :proposed(march(20))
   })
 }
+
+test "a correction doesn't move a request from one past trip to an earlier one" {
+  play(() => {
+    teacher = head_teacher()
+    (earlier, _) = (plan_trip(teacher, 2), plan_trip(teacher, 5))
+    sisa = ask(teacher, village.add_family(teacher, "Quispe"), "Sisa")
+    set_papers(teacher, sisa, [paper("Photo", 4, 10)])
+    wait(6 * 24h)
+    set_papers(teacher, sisa, [paper("Photo", 1, 10)])
+    expect outlook_of(teacher, sisa) == :unconfirmed(march(5))
+    expect teacher.send(Server.trips.one(earlier)).requests.is_empty()
+  })
+}

@@ -35,7 +35,7 @@ pub data Request {
   sent_back: List<SentBack> = [],
 
   // When it was last reopened or given other papers. A change that leaves it waiting on the same
-  // past trip doesn't count.
+  // past trip doesn't count, and only moves this beyond any earlier trip that would then take it.
   changed_on: Date? = none,
 }
 
@@ -46,8 +46,8 @@ pub fn Request.with_papers(self, listed: List<Paper>, schedule: Schedule) -> Req
   claim identical(result, Request { ..self, papers: listed, changed_on: result.changed_on })
   claim if listed == @papers { result.waits_from() == @waits_from() }
   claim if listed != @papers and result.waits_from() != schedule.today {
-    result.waits_from() == @waits_from() and any day in schedule.trips {
-      @waits_from() <= day < schedule.today and can_go(@papers, day) and can_go(listed, day)
+    @waits_from() <= result.waits_from() and any day in schedule.trips {
+      result.waits_from() <= day < schedule.today and can_go(@papers, day) and can_go(listed, day)
     }
   }
 

@@ -223,9 +223,9 @@ export mutation list_papers(
       and contents(db.requests.row(id)) is some(now)
       and now.papers != was.papers
       and now.waits_from() != calendar.today((old tx).now) {
-    now.waits_from() == was.waits_from() and any trip in db.trips.all().values() {
+    was.waits_from() <= now.waits_from() and any trip in db.trips.all().values() {
       not trip.is_made
-        and was.waits_from() <= trip.day < calendar.today((old tx).now)
+        and now.waits_from() <= trip.day < calendar.today((old tx).now)
         and can_go(was.papers, trip.day)
         and can_go(now.papers, trip.day)
     }

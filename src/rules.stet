@@ -104,7 +104,7 @@ fn dates_requests(before: State, after: State, today: Date) -> Bool {
 }
 
 // Reopening a request, or giving it other papers, makes it count from today. Other papers may only
-// leave that day alone if it was waiting on a past trip, and they'd do for that trip too.
+// have it count from sooner if it was waiting on a past trip, and they'd do for that trip too.
 fn dates_latecomers(before: State, after: State, today: Date) -> Bool {
   after.requests.all_changes(before.requests, (_, was, now) => {
     request = inside(now) else return true
@@ -113,12 +113,11 @@ fn dates_latecomers(before: State, after: State, today: Date) -> Bool {
       return request.waits_from() == today
     }
 
-    is_unmoved = request.waits_from() == earlier.waits_from()
-    if request.papers == earlier.papers { return is_unmoved }
+    if request.papers == earlier.papers { return request.waits_from() == earlier.waits_from() }
     request.waits_from() == today
-      or (is_unmoved and after.trips.all().values().any(trip => {
+      or (earlier.waits_from() <= request.waits_from() and after.trips.all().values().any(trip => {
         not trip.is_made
-          and earlier.waits_from() <= trip.day < today
+          and request.waits_from() <= trip.day < today
           and can_go(earlier.papers, trip.day)
           and can_go(request.papers, trip.day)
       }))

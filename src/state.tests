@@ -309,6 +309,16 @@ test "other papers only leave a request waiting if both lists would do for a pas
   })
 }
 
+test "a change that doesn't count can't backdate a request, or make it late for its own trip" {
+  rule = "a request doesn't wait on a trip from before it got its papers or was reopened"
+  (offset, expected) = each((-1, some(rule)), (0, none), (11, none), (12, some(rule)))
+  changed_on = march(1).plus_days(offset)
+  expect expected == broken_rule("teacher", db => {
+    db.trips.put("planned", Trip { day: march(12) })
+    put(edit db, "open", Request { ..transfer(:open), papers: [paper("Foto", 1)], changed_on })
+  })
+}
+
 test "a child isn't given a name that can't be seen, but may still have one" {
   rule = "a child isn't given a name that can't be seen"
   expect breaks(rule, "rosa", db => put(edit db, each("new", "unlisted"), unlisted("\u{ad}")))

@@ -231,9 +231,19 @@ fn School.list_papers(edit self, at: Int, first: Int, last: Int) {
   ]
   listing = village.listing(seen_by(@teacher, request.id).value, listed)
   _ = sent(@teacher, listing, request.closed_as is none) else return
-  stays_valid = @standing(request) is :unconfirmed(day) and first <= day <= last
-  if request.valid_days != (first, last) and not stays_valid { @requests[at].listed_on = @today }
   @requests[at].valid_days = (first, last)
+  if request.valid_days != (first, last) { @count_change(at, @standing(request)) }
+}
+
+// Call this once a request's papers have changed, with where it stood before.
+fn School.count_change(edit self, at: Int, was: Standing) {
+  if was is :unconfirmed(day) and @requests[at].suits(day) {
+    while @standing(@requests[at]) is :unconfirmed(earlier) and earlier < day {
+      @requests[at].listed_on = earlier + 1
+    }
+  } else {
+    @requests[at].listed_on = @today
+  }
 }
 
 fn School.withdraw(edit self, at: Int) {
