@@ -37,6 +37,7 @@ export mutation change_name(
   name = typed.over(saved)
   if name == saved { return name }
 
+  check_is_visible(name)
   if db.parents.get(user.id) is some(family_id)
       and is_anothers(db, user, name, db.parents.all_with_key(it => it.family, family_id).keys()) {
     fail calls.invalid("Another parent in your family has that name. Add a surname.")
@@ -51,6 +52,12 @@ export mutation change_name(
 
   db.names.put(user.id, name)
   name
+}
+
+pub fn check_is_visible(name: Str, field: Str? = none) {
+  if state.is_invisible(name) {
+    fail calls.invalid("Enter a name of up to 100 characters.", field)
+  }
 }
 
 fn is_anothers(db: State, user: User, name: Str, account_ids: [Text]) -> Bool {
@@ -74,6 +81,7 @@ export mutation join(
   safe to repeat
 
   if not anyone_may_join { fail calls.forbidden("You need an invitation to join.") }
+  check_is_visible(name, field: "name")
   account_mail.check_can_send()
   backend.sign_up_with_code(edit session, email, password, code, database, (draft, user) => {
     draft.state.names.insert(user.id, name)

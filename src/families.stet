@@ -25,6 +25,7 @@ export query list(staff: Staff, db: State) -> List<Family> {
 }
 
 export mutation add(staff: Staff, edit db: State, edit tx: Tx, details: FamilyDetails) -> Text {
+  check_is_visible(details.name)
   id = tx.new_id()
   save(edit db, access.teacher(staff), id, details)
   id
@@ -37,9 +38,17 @@ export mutation change(
   typed: Edit<FamilyDetails>,
 ) -> FamilyDetails {
   viewer = access.teacher(staff)
-  details = typed.over(shown(db, viewer, id).details)
+  saved = shown(db, viewer, id).details
+  details = typed.over(saved)
+  if details.name != saved.name { check_is_visible(details.name) }
   save(edit db, viewer, id, details)
   details
+}
+
+fn check_is_visible(name: Str) {
+  if state.is_invisible(name) {
+    fail calls.invalid("Enter surnames of up to 60 characters.", field: "name")
+  }
 }
 
 // The teacher picks a family by its name, so two with one name would soon see each other's

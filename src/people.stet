@@ -66,6 +66,7 @@ Invitation is backend.Change {
     if @role is not :parent { roles.check_at_least(staff.role, :head_teacher) }
     member = password_reset.invite(edit tx, @email, members.as_staff(staff), database)
     members.set_role(edit tx, member.id, @role.rank(), members.as_staff(staff), database)
+    if db.names.get(member.id) != @name { account.check_is_visible(@name, field: "name") }
     db.names.put(member.id, @name)
   }
 }

@@ -192,10 +192,9 @@ export mutation correct(
   details
 }
 
-// A child's name is the only link to a request. This isn't in the name's type, since a request
-// that was saved with an invisible one still has to be read.
+// A child's name is the only link to a request.
 fn check_is_visible(child: Str) {
-  if state.name_key(child).is_empty() {
+  if state.is_invisible(child) {
     fail calls.invalid("Enter the child's name, in up to 80 characters.", field: "child")
   }
 }
@@ -244,7 +243,7 @@ export mutation list_papers(
   var found = access.request_to(db, access.teacher(staff), id, :list_papers)
   asked.check_unchanged(found.request.details)
   listed = typed.over(found.request.papers)
-  check_papers(listed)
+  check_papers(listed, found.request.papers)
   relisted = found.request.with_papers(listed, timetable.schedule(db, tx.now))
   if listed != found.request.papers {
     found.request = relisted
@@ -254,7 +253,7 @@ export mutation list_papers(
   listed
 }
 
-fn check_papers(listed: [Paper]) {
+fn check_papers(listed: [Paper], saved: [Paper]) {
   claim if succeeds {
     every paper in listed {
       if paper.ready_on is some(first) and paper.expires_on is some(last) { first <= last }
@@ -266,6 +265,11 @@ fn check_papers(listed: [Paper]) {
   }
 
   for i, paper in listed {
+    if state.is_invisible(paper.name)
+        and not saved.any(it => it.id == paper.id and it.name == paper.name) {
+      fail calls.invalid("Name the paper, in up to 80 characters.", field: "typed[{i}].name")
+    }
+
     if paper.ready_on is some(ready) and paper.expires_before(ready) {
       fail calls.invalid("A paper can't expire before it's ready.", field: "typed[{i}].expires_on")
     }

@@ -7,7 +7,7 @@ import ./people { id_of }
 import ./village {
   ask, head_teacher, march, outlook_of, paper, plan_trip, seen_by, set_papers, with_parent,
 }
-import ./families
+import ./families { FamilyDetails }
 
 with scenarios
 
@@ -137,6 +137,42 @@ test "a new or corrected name is taken just if some of it can be seen" {
       }
     }
   })
+}
+
+test "a family, a paper or an account isn't given a name that can't be seen" {
+  play(() => {
+    teacher = head_teacher()
+    quispe = village.add_family(teacher, "Quispe")
+    id = ask(teacher, quispe, "Killa")
+    set_papers(teacher, id, [paper("Photo", 1)])
+    unseen: Text = each("\u{ad}", "\u{200b} \u{3164}")
+
+    (saved, renamed) = (FamilyDetails { name: "Quispe" }, FamilyDetails { name: unseen })
+    expect teacher.send(Server.families.add(renamed)) fails e and e.field == "name"
+    expect teacher.send(Server.families.change(quispe, Edit.of(saved, renamed))) fails e
+      and e.field == "name"
+
+    for listed in [[paper(unseen, 1), paper("Card", 1)], [paper("Photo", 1), paper(unseen, 1)]] {
+      expect set_papers(teacher, id, listed) fails e
+        and e.message == "Name the paper, in up to 80 characters."
+    }
+
+    refusal = "Enter a name of up to 100 characters."
+    expect teacher.send(Server.account.change_name(Edit.of("Admin", unseen))) fails e
+      and e.message == refusal
+    expect teacher.send(Server.people.invite(unseen, "ann@example.com", :parent)) fails e
+      and e.message == refusal
+    expect anonymous()
+        .send(Server.account.join(unseen, "bo@example.com", "a-password", none)) fails e
+      and e.message == refusal
+    expect teacher.send(Server.people.list()).map(person => copy person.name) == ["Admin"]
+  })
+}
+
+test "a paper whose invisible name was saved earlier can stay on its list" {
+  saved = [paper("\u{ad}", 1)]
+  check_papers([paper("\u{ad}", 2)], saved)
+  expect check_papers([paper("\u{3164}", 1)], saved) fails _
 }
 
 test "a request is saved once, even if it's sent again after the server is killed" {

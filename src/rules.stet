@@ -127,8 +127,22 @@ fn dates_latecomers(before: State, after: State, today: Date) -> Bool {
 fn names_children_visibly(before: State, after: State) -> Bool {
   after.requests.all_changes(before.requests, (_, was, now) => {
     child = inside(now)?.details.child else return true
-    inside(was)?.details.child == child or not name_key(child).is_empty()
+    inside(was)?.details.child == child or not is_invisible(child)
   })
+}
+
+fn names_the_rest_visibly(before: State, after: State) -> Bool {
+  after.names.all_new_values(before.names, name => name, name => not is_invisible(name))
+    and after.families.all_changes(before.families, (_, was, now) => {
+      name = inside(now)?.name else return true
+      inside(was)?.name == name or not is_invisible(name)
+    })
+    and after.requests.all_changes(before.requests, (_, was, now) => {
+      saved = inside(was)?.papers else []
+      (inside(now)?.papers else []).all(paper => {
+        not is_invisible(paper.name) or saved.any(it => it.id == paper.id and it.name == paper.name)
+      })
+    })
 }
 
 fn lists_possible_papers(before: State, after: State) -> Bool {

@@ -34,6 +34,9 @@ pub fn name_key(name: Str) -> Text {
   unicode.name_key(unicode.words(visible).join(" "))
 }
 
+// This isn't in the names' types, since one that was saved earlier still has to be read.
+pub fn is_invisible(name: Str) -> Bool { name_key(name).is_empty() }
+
 pub data ParentIndexes { family: store.Index<Text> }
 
 pub ParentIndexes is store.Indexes<Text, Text> {
@@ -168,6 +171,12 @@ pub State is saved_state.Stored {
       names_children_visibly(before, after),
     )
     proved require kept_visible
+
+    kept_others_visible = tx.keeps_rule(
+      "a family, a paper or an account isn't given a name that can't be seen",
+      names_the_rest_visibly(before, after),
+    )
+    proved require kept_others_visible
 
     kept_paper_dates = tx.keeps_rule(
       "a paper doesn't expire before it's ready",

@@ -18,6 +18,7 @@ fn sample_state() -> State {
   put(edit db, "withdrawn", transfer(:withdrawn))
   put(edit db, "sent back", sent_back(:open))
   put(edit db, "nameless", transfer(:open, "\u{ad}"))
+  put(edit db, "nameless paper", Request { ..transfer(:open), papers: [paper("\u{ad}", 5)] })
   db.history.insert(("open", 0), entry("quispe", "rosa"))
   db
 }
@@ -323,6 +324,17 @@ test "a child isn't given a name that can't be seen, but may still have one" {
   rule = "a child isn't given a name that can't be seen"
   expect breaks(rule, "rosa", db => put(edit db, each("new", "unlisted"), unlisted("\u{ad}")))
   expect is_allowed("rosa", db => put(edit db, "nameless", transfer(:withdrawn, "\u{ad}")))
+}
+
+test "a family, a paper or an account isn't given a name that can't be seen, but may keep one" {
+  rule = "a family, a paper or an account isn't given a name that can't be seen"
+  unseen = Family { name: "\u{ad}", contact: "" }
+  expect breaks(rule, "teacher", db => db.families.put("quispe", Private("quispe", unseen)))
+  expect breaks(rule, "rosa", db => db.names.put("rosa", "\u{ad}"))
+
+  relisted = changed_today(Request { ..transfer(:open), papers: [paper("\u{ad}", 1)] })
+  expect breaks(rule, "teacher", db => put(edit db, "open", relisted))
+  expect is_allowed("teacher", db => put(edit db, "nameless paper", relisted))
 }
 
 test "a paper doesn't expire before it's ready" {
