@@ -27,16 +27,15 @@ pub data Schedule {
 }
 
 // The days to suggest for a new trip. A recorded trip keeps its day, so no other can go on that.
-pub fn Schedule.window(self, listed: [Paper]) -> Window? {
-  claim match result {
-    some(days) => days.first <= days.last and every day: Date {
-      (days.first <= day <= days.last) == (@is_still_open(day) and can_go(listed, day))
-    }
-    none => every paper in listed { paper.expires_on is none }
-      or every day: Date { not (@is_still_open(day) and can_go(listed, day)) }
+pub fn Schedule.windows(self, listed: [Paper]) -> List<Window> {
+  claim every days in result { days.has(days.first) }
+  claim every day: Date {
+    (any days in result { days.has(day) })
+      == (@is_still_open(day) and can_go(listed, day) and not planner.never_expire(listed))
   }
 
-  planner.window(listed, try @first_open_day())
+  first = @first_open_day() else return []
+  planner.windows(listed, first)
 }
 
 fn Schedule.first_open_day(self) -> Date? {

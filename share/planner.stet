@@ -5,12 +5,13 @@ import ./papers { Paper, can_go, is_accepted }
 
 pub type Plan = proposed(Date) | held(Holdup)
 
-// What it would take for a request to go.
+// What it would take for a request to go. A paper is pending on a day if it isn't valid then, and a
+// version has a later ready date.
 pub data Holdup {
-  ready_on: Date,         // when the last paper that has a date is ready, or today if that's later
-  trip: Date?,            // the first trip from then on, if one is planned
-  to_renew: List<Paper>,  // those that expire before `aim`
-  undated: List<Paper>,   // those that have no ready date
+  ready_on: Date,         // the first day from today on with no paper pending
+  trip: Date?,            // the first coming trip with no paper pending, if there is one
+  to_renew: List<Paper>,  // those whose versions all expire before `aim`
+  undated: List<Paper>,   // those that aren't valid on `aim`, and have a version with no ready date
 }
 
 // The day that the papers have to last until.
@@ -60,23 +61,32 @@ pub spec fn explains(holdup: Holdup, papers: [Paper], trips: [Date], today: Date
     and names_no_more(holdup, papers, trips, today)
 }
 
-// It has the first day from today on that the dated papers are ready for, and the first such trip.
+// It has the first day from today on with no paper pending, and the first such trip.
 spec fn aims_soonest(holdup: Holdup, papers: [Paper], trips: [Date], today: Date) -> Bool {
-  every day: Date {
-    (holdup.ready_on <= day) == (today <= day and are_ready(papers, day))
-  }
-    and holdup.ready_on <= holdup.aim()
+  today <= holdup.ready_on <= holdup.aim()
+    and are_ready(papers, holdup.ready_on)
+    and are_ready(papers, holdup.aim())
+    and every day: Date {
+      if today <= day < holdup.ready_on { not are_ready(papers, day) }
+    }
     and every day in trips {
-      if holdup.ready_on <= day { holdup.trip is some(first) and first <= day }
+      if today <= day and are_ready(papers, day) { holdup.trip is some(first) and first <= day }
     }
 }
 
-// A family is told to wait for just those of its papers that have no ready date, and to renew just
-// those that won't last.
+// A family is told to wait for just those of its papers that lack a ready date and need one, and to
+// renew just those of which no version will last.
 spec fn names_truly(holdup: Holdup, papers: [Paper]) -> Bool {
-  holdup.undated == papers.filter(paper => paper.ready_on is none)
-    and holdup.to_renew
-      == papers.filter(paper => paper.expires_on is some(last) and last < holdup.aim())
+  holdup.undated == papers.filter(paper => is_awaited(paper, holdup.aim()))
+    and holdup.to_renew == papers.filter(paper => has_run_out(paper, holdup.aim()))
+}
+
+spec fn is_awaited(paper: Paper, day: Date) -> Bool {
+  not is_accepted(paper, day) and any version in paper.versions { version.ready_on is none }
+}
+
+spec fn has_run_out(paper: Paper, day: Date) -> Bool {
+  every version in paper.versions { version.expires_on is some(last) and last < day }
 }
 
 // Seeing to the papers that are named is enough, since the rest are good on the day that's aimed
@@ -94,7 +104,7 @@ spec fn names_enough(holdup: Holdup, papers: [Paper], trips: [Date], today: Date
 spec fn names_no_more(holdup: Holdup, papers: [Paper], trips: [Date], today: Date) -> Bool {
   every day: Date {
     if today <= day and are_ready(papers, day) and (trips.has(day) or holdup.trip is none) {
-      every paper in holdup.to_renew { paper.expires_on is some(last) and last < day }
+      every paper in holdup.to_renew { has_run_out(paper, day) }
     }
   }
 }
@@ -111,59 +121,128 @@ fn find_holdup(papers: [Paper], trips: [Date], today: Date) -> Holdup {
   }
 
   ready_on = all_ready_on(papers, today)
-  trip = trips.filter(day => ready_on <= day).min()
+  trip = trips.filter(day => today <= day and pending_until(papers, day) is none).min()
   aim = trip else ready_on
   Holdup {
     ready_on,
     trip,
     to_renew: papers.filter(paper => paper.expires_before(aim)),
-    undated: papers.filter(paper => paper.ready_on is none),
+    undated: papers.filter(paper => {
+      not paper.is_valid_on(aim) and paper.versions.any(it => it.ready_on is none)
+    }),
   }
 }
 
-// Whether every paper that has a ready date is ready by that day.
+// Whether no paper is pending on that day.
 spec fn are_ready(papers: [Paper], day: Date) -> Bool {
-  every paper in papers {
-    if paper.ready_on is some(ready) { ready <= day }
-  }
+  every paper in papers { not is_pending(paper, day) }
 }
 
-fn all_ready_on(papers: [Paper], today: Date) -> Date {
-  claim today <= result and are_ready(papers, result)
-  claim result == today or any paper in papers { paper.ready_on == result }
-
-  var latest = today
-  for paper in papers {
-    if paper.ready_on is some(ready) and latest < ready { latest = ready }
-  }
-
-  latest
+spec fn is_pending(paper: Paper, day: Date) -> Bool {
+  not is_accepted(paper, day)
+    and any version in paper.versions { version.ready_on is some(ready) and day < ready }
 }
 
-// The days on which a new trip would work with the papers as they are.
-pub data Window { first: Date, last: Date }
+// The first day from this one on with no paper pending.
+fn all_ready_on(papers: [Paper], since: Date) -> Date {
+  claim since <= result and are_ready(papers, result)
+  claim every day: Date {
+    if since <= day < result { not are_ready(papers, day) }
+  }
 
-// Returns none if no day would work, or if there's no hurry because no paper expires.
-pub fn window(papers: [Paper], today: Date) -> Window? {
-  claim match result {
-    some(days) => days.first <= days.last and every day: Date {
-      (days.first <= day <= days.last) == (today <= day and can_go(papers, day))
+  // While one paper is awaited, another may run into a gap between its versions.
+  var first = since
+  while pending_until(papers, first) is some(next) { first = next }
+  first
+}
+
+// The day on which the last of the papers that are pending gets its next version.
+fn pending_until(papers: [Paper], day: Date) -> Date? {
+  claim (result is none) == are_ready(papers, day)
+  claim if result is some(next) {
+    day < next and every other: Date {
+      if day <= other < next { not are_ready(papers, other) }
     }
-    none => every paper in papers { paper.expires_on is none }
-      or every day: Date { day < today or not can_go(papers, day) }
   }
 
-  if papers.any(paper => paper.ready_on is none) { return none }
-  (first, last) = (all_ready_on(papers, today), try last_good_day(papers))
-  if first <= last { Window { first, last } } else { none }
+  papers.filter_map(paper => next_version_on(paper, day)).max()
 }
 
-// The teacher never plans a journey by the window, only to find that the request is still held.
+// Returns none unless the paper is pending.
+fn next_version_on(paper: Paper, day: Date) -> Date? {
+  claim (result is not none) == is_pending(paper, day)
+  claim if result is some(next) {
+    day < next and every other: Date {
+      if day <= other < next { is_pending(paper, other) }
+    }
+  }
+
+  if paper.is_valid_on(day) { return none }
+  paper.versions.filter_map(it => it.ready_on).filter(ready => day < ready).min()
+}
+
+// A stretch of days on which a new trip would work with the papers as they are. With no last day,
+// it has no end.
+pub data Window { first: Date, last: Date? }
+
+pub spec fn Window.has(self, day: Date) -> Bool {
+  @first <= day and if @last is some(last) { day <= last }
+}
+
+pub spec fn never_expire(papers: [Paper]) -> Bool {
+  every paper in papers {
+    every version in paper.versions { version.expires_on is none }
+  }
+}
+
+// Gives the earliest first, or none at all if there's no hurry because nothing expires.
+pub fn windows(papers: [Paper], today: Date) -> List<Window> {
+  claim every days in result { days.has(days.first) }
+  claim every day: Date {
+    (any days in result { days.has(day) })
+      == (today <= day and can_go(papers, day) and not never_expire(papers))
+  }
+
+  if papers.all(paper => paper.versions.all(it => it.expires_on is none)) { return [] }
+
+  var found = List<Window>(), since = today
+  loop {
+    // A paper that's neither pending nor valid won't ever be valid again.
+    first = all_ready_on(papers, since)
+    if not can_go(papers, first) { return found }
+    last = last_good_day(papers, first)
+    found.push(Window { first, last })
+    since = last?.plus_days(1) else return found
+  }
+}
+
+// The teacher never plans a journey by a window, only to find that the request is still held.
 pub proof fn trip_in_window_works(papers: [Paper], trips: [Date], today: Date, day: Date) {
-  require trips.has(day) and window(papers, today) is some(days) and days.first <= day <= days.last
+  require trips.has(day) and any days in windows(papers, today) { days.has(day) }
 
   claim plan(papers, trips, today) is :proposed(chosen) and chosen <= day
 }
 
-// The last day on which none of these papers has expired, or none if they never do.
-fn last_good_day(papers: [Paper]) -> Date? { papers.filter_map(paper => paper.expires_on).min() }
+// The last day until which these papers all stay valid, or none if they do for ever.
+fn last_good_day(papers: [Paper], first: Date) -> Date? {
+  proved require can_go(papers, first)
+  claim if result is some(last) { first <= last }
+  claim every day: Date {
+    if Window { first, last: result }.has(day) { can_go(papers, day) }
+  }
+
+  var since = first
+  loop {
+    last = try papers.filter_map(paper => lasts_until(paper, since)).min()
+    next = last.plus_days(1) else return last
+    if not can_go(papers, next) { return last }
+    since = next  // Another version takes over.
+  }
+}
+
+// The last day of the longest lasting version that's valid on this one, or none if it has no end.
+fn lasts_until(paper: Paper, day: Date) -> Date? {
+  valid = paper.versions.filter(it => it.is_valid_on(day))
+  if valid.any(it => it.expires_on is none) { return none }
+  valid.filter_map(it => it.expires_on).max()
+}

@@ -2,6 +2,7 @@
 import calls { Seen }
 import server/backend { Now, Staff, Tx }
 import ../share/outlook { could_have_gone }
+import ../share/papers { look_up }
 import ./access { Viewer }
 import ./history
 import ./paperwork { is_after_sending_back }
@@ -99,7 +100,7 @@ fn deliver(edit db: State, tx: Tx, viewer: Viewer, request_id: Str, trip: Trip) 
     fail calls.invalid("The office sent that request back, so it can only go on a later trip.")
   }
 
-  if not could_have_gone(found.request.papers, found.request.asked_on, trip.day) {
+  if not could_have_gone(look_up(found.request.papers), found.request.asked_on, trip.day) {
     fail calls.invalid("That request and its papers weren't all ready and valid on the trip's day.")
   }
 
@@ -143,6 +144,6 @@ spec fn is_delivery(before: State, after: State, id: Text, trip: Trip) -> Bool {
       contents(after.requests.row(id)),
       some(paperwork.Request { ..was, stage: :delivered(trip.id) }),
     )
-    and could_have_gone(was.papers, was.asked_on, trip.day)
+    and could_have_gone(look_up(was.papers), was.asked_on, trip.day)
     and is_after_sending_back(was.sent_back, trip.day)
 }

@@ -2,7 +2,7 @@
 // mutation to these.
 import time { Date }
 import ../share/outlook { Schedule }
-import ../share/papers { Paper, can_go }
+import ../share/papers { OwnPaper, can_go, look_up }
 
 pub type Kind = transfer | study_certificate | enrollment_certificate | other
 
@@ -30,7 +30,7 @@ pub fn is_after_sending_back(sent_back: [SentBack], day: Date) -> Bool {
 pub data Request {
   details: Details,
   asked_on: Date,
-  papers: List<Paper> = [],
+  papers: List<OwnPaper> = [],
   stage: Stage = :open,
   sent_back: List<SentBack> = [],
 
@@ -42,17 +42,19 @@ pub data Request {
 // It can't have been packed for a trip before this day, so it doesn't wait on one.
 pub fn Request.waits_from(self) -> Date { @changed_on else @asked_on }
 
-pub fn Request.with_papers(self, listed: List<Paper>, schedule: Schedule) -> Request {
+pub fn Request.with_papers(self, listed: List<OwnPaper>, schedule: Schedule) -> Request {
   claim identical(result, Request { ..self, papers: listed, changed_on: result.changed_on })
   claim if listed == @papers { result.waits_from() == @waits_from() }
   claim if listed != @papers and result.waits_from() != schedule.today {
     @waits_from() <= result.waits_from() and any day in schedule.trips {
-      result.waits_from() <= day < schedule.today and can_go(@papers, day) and can_go(listed, day)
+      result.waits_from() <= day < schedule.today
+        and can_go(look_up(@papers), day)
+        and can_go(look_up(listed), day)
     }
   }
 
   if listed == @papers { return self }
-  changed_on = outlook.waits_from_after(@papers, listed, @waits_from(), schedule)
+  changed_on = outlook.waits_from_after(look_up(@papers), look_up(listed), @waits_from(), schedule)
   Request { ..self, papers: listed, changed_on }
 }
 

@@ -102,7 +102,7 @@ test "a list of papers that's half typed outlasts a reload, or a look at the tri
 
     expect tab.is_visible("Save the papers")
     tab.click("Save the papers")
-    expect seen_by(teacher, id).value.papers.map(it => (Text(it.name), it.ready_on))
+    expect seen_by(teacher, id).value.papers.map(it => (Text(it.name), it.versions[0].ready_on))
       == [("Report card", none), ("Birth certificate", some(march(5)))]
   })
 }
@@ -186,7 +186,7 @@ test "two devices that each change a different paper keep both changes" {
     wait(3s)
     phone.click("Save the papers")  // The first press only points out the other's change.
     phone.click("Save the papers")
-    expect seen_by(teacher, id).value.papers.map(it => it.ready_on)
+    expect seen_by(teacher, id).value.papers.map(it => it.versions[0].ready_on)
       == [some(march(5)), some(march(6))]
   })
 }

@@ -8,7 +8,7 @@ import ./timetable
 
 pub data Effect { key request_id: Text, child: Text, was: Outlook, now: Outlook }
 
-// Lists the requests that get another trip, or other papers to renew.
+// Lists the requests that get another trip, or other papers to renew or wait for.
 pub fn effects(db: State, viewer: Viewer, before: Schedule, after: Schedule) -> List<Effect> {
   claim every id: Text {
     if viewer.may_see(db, id)
@@ -35,7 +35,10 @@ pub fn effects(db: State, viewer: Viewer, before: Schedule, after: Schedule) -> 
 }
 
 fn is_news(was: Outlook, now: Outlook) -> Bool {
-  if was is :held(before) and now is :held(after) { return before.to_renew != after.to_renew }
+  if was is :held(before) and now is :held(after) {
+    return before.to_renew != after.to_renew or before.undated != after.undated
+  }
+
   was != now
 }
 

@@ -4,7 +4,7 @@ import time { Date }
 import server/backend { Now, Staff, Tx, User }
 import server/private_rows { Private }
 import ../share/outlook { Outlook, Schedule }
-import ../share/papers { Paper, can_go, is_accepted }
+import ../share/papers { OwnPaper, Paper, can_go, is_accepted, look_up }
 import ./access { Action, Opened, Viewer }
 import ./calendar
 import ./history
@@ -42,7 +42,7 @@ pub fn shown(db: State, viewer: Viewer, found: Opened, planned: Schedule) -> Req
     details: found.request.details,
     asked_on: found.request.asked_on,
     waits_from: found.request.waits_from(),
-    papers: found.request.papers,
+    papers: look_up(found.request.papers),
     sent_back: found.request.sent_back,
     outlook: timetable.outlook_of(db, found.request, planned),
     actions: Action.all.filter(action => access.refusal(viewer, found.request, action) is none),
@@ -54,7 +54,8 @@ pub spec fn is_current(sent: Request, db: State, planned: Schedule) -> Bool {
   opaque
 
   contents(db.requests.row(sent.id)) is some(saved)
-    and (sent.details, sent.asked_on, sent.papers) == (saved.details, saved.asked_on, saved.papers)
+    and (sent.details, sent.asked_on, sent.papers)
+      == (saved.details, saved.asked_on, look_up(saved.papers))
     and (sent.waits_from, sent.sent_back) == (saved.waits_from(), saved.sent_back)
     and timetable.is_right(sent.outlook, db, saved, planned)
 }
@@ -207,8 +208,8 @@ export mutation list_papers(
   edit tx: Tx,
   id: Text,
   asked: Seen<Details>,
-  typed: Edit<List<Paper>>,
-) -> List<Paper> {
+  typed: Edit<List<OwnPaper>>,
+) -> List<OwnPaper> {
   spec planned = timetable.schedule(old db, (old tx).now)
   claim if succeeds {
     contents((old db).requests.row(id)) is some(was)
@@ -225,8 +226,8 @@ export mutation list_papers(
     was.waits_from() <= now.waits_from() and any trip in db.trips.all().values() {
       not trip.is_made
         and now.waits_from() <= trip.day < calendar.today((old tx).now)
-        and can_go(was.papers, trip.day)
-        and can_go(now.papers, trip.day)
+        and can_go(look_up(was.papers), trip.day)
+        and can_go(look_up(now.papers), trip.day)
     }
   }
 
@@ -253,7 +254,7 @@ export mutation list_papers(
   listed
 }
 
-fn check_papers(listed: [Paper], saved: [Paper]) {
+fn check_papers(listed: [OwnPaper], saved: [OwnPaper]) {
   claim if succeeds {
     every paper in listed {
       if paper.ready_on is some(first) and paper.expires_on is some(last) { first <= last }
@@ -270,7 +271,7 @@ fn check_papers(listed: [Paper], saved: [Paper]) {
       fail calls.invalid("Name the paper, in up to 80 characters.", field: "typed[{i}].name")
     }
 
-    if paper.ready_on is some(ready) and paper.expires_before(ready) {
+    if paper.ready_on is some(ready) and paper.paper().expires_before(ready) {
       fail calls.invalid("A paper can't expire before it's ready.", field: "typed[{i}].expires_on")
     }
   }

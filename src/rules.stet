@@ -60,7 +60,9 @@ fn delivers_valid_papers(before: State, after: State) -> Bool {
   after.requests.all_changes(before.requests, (_, _, now) => {
     request = inside(now) else return true
     :delivered(trip_id) = request.stage else return true
-    after.trips.get(trip_id) is some(trip) and trip.is_made and can_go(request.papers, trip.day)
+    after.trips.get(trip_id) is some(trip)
+      and trip.is_made
+      and can_go(look_up(request.papers), trip.day)
   })
 }
 
@@ -118,8 +120,8 @@ fn dates_latecomers(before: State, after: State, today: Date) -> Bool {
       or (earlier.waits_from() <= request.waits_from() and after.trips.all().values().any(trip => {
         not trip.is_made
           and request.waits_from() <= trip.day < today
-          and can_go(earlier.papers, trip.day)
-          and can_go(request.papers, trip.day)
+          and can_go(look_up(earlier.papers), trip.day)
+          and can_go(look_up(request.papers), trip.day)
       }))
   })
 }

@@ -7,7 +7,7 @@ import server/members
 import server/private_rows { Private }
 import server/saved_state
 import server/store
-import ../share/papers { can_go }
+import ../share/papers { can_go, look_up }
 import ./calendar
 import ./paperwork { Details, Entry, Request, SentBack }
 import ./roles { Role }

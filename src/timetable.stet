@@ -1,6 +1,7 @@
 // Sets the saved requests against the saved trips.
 import time { Date }
 import ../share/outlook { Outlook, Schedule }
+import ../share/papers { look_up }
 import ./calendar
 import ./paperwork { Request }
 import ./state { State, contents }
@@ -29,7 +30,7 @@ pub fn outlook_of(db: State, request: Request, planned: Schedule) -> Outlook {
   claim is_right(result, db, request, planned)
 
   match request.stage {
-    :open => outlook.while_open(request.papers, request.waits_from(), planned)
+    :open => outlook.while_open(look_up(request.papers), request.waits_from(), planned)
     :delivered(trip_id) => :delivered(day_made(db, trip_id))
     :withdrawn => :withdrawn
   }
@@ -42,7 +43,7 @@ pub fn day_made(db: State, trip_id: Str) -> Date {
 // Whether this is where the request stands. The planned trips only matter while it's open.
 pub spec fn is_right(told: Outlook, db: State, request: Request, planned: Schedule) -> Bool {
   match request.stage {
-    :open => outlook.is_right(told, request.papers, request.waits_from(), planned)
+    :open => outlook.is_right(told, look_up(request.papers), request.waits_from(), planned)
     :delivered(trip_id) => told is :delivered(day) and db.trips.row(trip_id)?.day == day
     :withdrawn => told is :withdrawn
   }

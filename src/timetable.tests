@@ -3,7 +3,7 @@
 // person is then told. The model shares no code with the planner, and its days count from March 1.
 import calls { Seen }
 import server/scenarios { TestClient, wait }
-import ../share/papers { Paper }
+import ../share/papers { OwnPaper }
 import ./account { signed_in }
 import ./deliveries
 import ./history
@@ -225,9 +225,9 @@ fn School.add_request(edit self, family: Int) {
 // One paper sets the first day, and another the last.
 fn School.list_papers(edit self, at: Int, first: Int, last: Int) {
   request = copy @requests[at]
-  listed: List<Paper> = [
-    Paper { id: 0, name: "Photo", ready_on: date(first) },
-    Paper { id: 1, name: "Health card", ready_on: date(-9), expires_on: date(last) },
+  listed: List<OwnPaper> = [
+    OwnPaper { id: 0, name: "Photo", ready_on: date(first) },
+    OwnPaper { id: 1, name: "Health card", ready_on: date(-9), expires_on: date(last) },
   ]
   listing = village.listing(seen_by(@teacher, request.id).value, listed)
   _ = sent(@teacher, listing, request.closed_as is none) else return

@@ -3,7 +3,7 @@ import calls { Edit, Seen }
 import time { Date }
 import server/scenarios { TestClient }
 import ../share/outlook { Outlook }
-import ../share/papers { Paper }
+import ../share/papers { OwnPaper }
 import ./account { joined, signed_in }
 import ./families { FamilyDetails }
 import ./paperwork { Details, Kind }
@@ -42,8 +42,8 @@ pub fn ask(asker: TestClient, family_id: Str, child: Str, kind: Kind = :transfer
 }
 
 // Its dates are days in March.
-pub fn paper(name: Str, ready: Int?, expires: Int? = none) -> Paper {
-  Paper {
+pub fn paper(name: Str, ready: Int?, expires: Int? = none) -> OwnPaper {
+  OwnPaper {
     id: 0,
     name,
     ready_on: ready.map(day => march(day)),
@@ -51,13 +51,14 @@ pub fn paper(name: Str, ready: Int?, expires: Int? = none) -> Paper {
   }
 }
 
-pub fn set_papers(teacher: TestClient, id: Str, take listed: List<Paper>) {
+pub fn set_papers(teacher: TestClient, id: Str, take listed: List<OwnPaper>) {
   for i in 0..listed.size { listed[i].id = i }
   _ = teacher.send(listing(seen_by(teacher, id).value, listed))
 }
 
-pub fn listing(request: Request, listed: List<Paper>) -> calls.ExportCall<List<Paper>> {
-  Server.requests.list_papers(request.id, Seen.of(request.details), Edit.of(request.papers, listed))
+pub fn listing(request: Request, listed: List<OwnPaper>) -> calls.ExportCall<List<OwnPaper>> {
+  saved = request.papers.map(it => it.listing())
+  Server.requests.list_papers(request.id, Seen.of(request.details), Edit.of(saved, listed))
 }
 
 pub fn seen_by(reader: TestClient, id: Str) -> Seen<Request> {

@@ -269,16 +269,20 @@
   "site/src/trips_screen.Say.title: Trips to the district office": "Viajes a la oficina distrital",
   "site/src/trips_screen.Say.to_record: Record how it went": "Falta registrar cómo le fue",
   "site/src/verdict.Say.all_valid: Every paper will be ready and unexpired that day.": "Ese día todos los documentos estarán listos y vigentes.",
+  "site/src/verdict.Say.between: between {first, date, long} and {last, date, long}": "entre el {first, date, long} y el {last, date, long}",
   "site/src/verdict.Say.delivered: Delivered": "Entregada",
   "site/src/verdict.Say.delivered_on: Delivered on {day, date, full}": "Entregada el {day, date, full}",
   "site/src/verdict.Say.expired: {name}: expired on {day, date, long}.": "{name}: venció el {day, date, long}.",
   "site/src/verdict.Say.expires: {name}: expires on {day, date, long}.": "{name}: vence el {day, date, long}.",
   "site/src/verdict.Say.first_chance: The first trip that it could then take is on {day, date, long}.": "Una vez resuelto, el primer viaje posible es el del {day, date, long}.",
+  "site/src/verdict.Say.from: on or after {day, date, long}": "a partir del {day, date, long}",
   "site/src/verdict.Say.goes_on: Goes on {day, date, full}": "Va el {day, date, full}",
   "site/src/verdict.Say.needs_trip: Waiting for a trip to be planned": "Falta programar un viaje",
+  "site/src/verdict.Say.no_ready_trip: Each coming trip falls on a day when one of its papers is still awaited.": "Todos los próximos viajes caen en días en que todavía se espera alguno de sus documentos.",
   "site/src/verdict.Say.no_trip: No trip is planned on or after {day, date, long}.": "No hay viajes programados del {day, date, long} en adelante.",
   "site/src/verdict.Say.not_confirmed: The teacher has yet to confirm that it was handed in.": "Falta confirmar que se entregó.",
   "site/src/verdict.Say.not_listed: The teacher has yet to list the papers": "Falta anotar qué documentos necesita",
+  "site/src/verdict.Say.on: on {day, date, long}": "el {day, date, long}",
   "site/src/verdict.Say.one_day: Only a trip on {day, date, long} would work with the papers as they are.": "Solo un viaje el {day, date, long} serviría con los documentos tal como están.",
   "site/src/verdict.Say.ready: Has a trip": "Tiene viaje",
   "site/src/verdict.Say.renew: Renew: {names}": "Renovar: {names}",
@@ -291,7 +295,7 @@
   "site/src/verdict.Say.waiting_for: Waiting for: {names}": "Falta: {names}",
   "site/src/verdict.Say.was_to_go: Was to go on {day, date, full}": "Debía ir el {day, date, full}",
   "site/src/verdict.Say.was_withdrawn: This request was withdrawn": "Esta solicitud se retiró",
-  "site/src/verdict.Say.window: A trip between {first, date, long} and {last, date, long} would work with the papers as they are.": "Un viaje entre el {first, date, long} y el {last, date, long} serviría con los documentos tal como están.",
+  "site/src/verdict.Say.windows: A trip {days} would work with the papers as they are.": "Un viaje {days} serviría con los documentos tal como están.",
   "site/src/verdict.Say.withdrawn: Withdrawn": "Retirada",
   "text: (what you haven't saved will be lost)": "(se perderá lo que no haya guardado)",
   "text: A change made by the previous account may or may not have been saved.": "No se sabe si se guardó un cambio de la cuenta anterior.",

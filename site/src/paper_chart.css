@@ -5,8 +5,9 @@
   grid-template-columns: minmax(0, 19rem) minmax(0, 1fr);
   gap: 0 1rem;
   align-items: center;
-  border-bottom: 1px solid var(--border);
 }
+
+.chart > * { border-bottom: 1px solid var(--border) }
 
 /* The margins leave room for the label of a trip at either end. */
 .track { position: relative; align-self: stretch; min-height: 4rem; margin-inline: 1.5rem }

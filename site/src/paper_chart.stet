@@ -1,13 +1,13 @@
-// Draws each paper as a bar over the days that it's valid, and each trip as a line. A trip works if
-// its line crosses every bar.
+// Draws each version of a paper as a bar over the days that it's valid, and each trip as a line. A
+// trip works if its line crosses a bar of every paper.
 import icons { Icon }
 import locale
 import messages
 import time { Date }
 import ../../share/outlook { Schedule }
-import ../../share/papers { Paper }
+import ../../share/papers { Paper, Version }
 import ./day_scale
-import ./paper_list { PaperLabel }
+import ./paper_list { Dates }
 
 table Say              | text: Literal? {
   legend               | `Each bar shows when a paper is valid, from today on. Each line is a trip.`
@@ -34,29 +34,43 @@ pub view PaperChart(listed: List<Paper>, schedule: Schedule, chosen: Date?) {
       </div>
     </div>
     for paper in listed {
-      <div class="chart-row" role="group" aria-label={paper.name}>
-        <PaperLabel paper={paper}/>
-        <div class="track">
-          if @scale.bar(paper) is some(bar) {
-            <span class="bar" style.left="{bar.left}%" style.width="{bar.width}%"></span>
-          }
-          for day in @trips key day {
-            <span class="trip" class.chosen={chosen == day} style.left="{@scale.middle_of(day)}%">
-              <Mark paper={paper} day={day}/>
-            </span>
-          }
-        </div>
+      <div class="paper" role="group" aria-label={paper.name}>
+        for i, version in paper.versions {
+          <div class="chart-row">
+            <div class="paper-label">
+              if i == 0 { <strong>{paper.name}</strong> }
+              <Dates version={version}/>
+            </div>
+            <div class="track">
+              if @scale.bar(version) is some(bar) {
+                <span class="bar" style.left="{bar.left}%" style.width="{bar.width}%"></span>
+              }
+              for day in @trips key day {
+                <span
+                  class="trip"
+                  class.chosen={chosen == day}
+                  style.left="{@scale.middle_of(day)}%"
+                >
+                  // There's nothing to warn of on a day that another version covers.
+                  if version.is_valid_on(day) or not paper.is_valid_on(day) {
+                    <Mark version={version} day={day}/>
+                  }
+                </span>
+              }
+            </div>
+          </div>
+        }
       </div>
     }
   </div>
 }
 
-view Mark(paper: Paper, day: Date) {
-  if paper.expires_before(day) {
+view Mark(version: Version, day: Date) {
+  if version.expires_before(day) {
     <span class="mark expired" role="img" aria-label={say(:expired(day))}>
       <Icon name={icons.x}/>
     </span>
-  } else if paper.is_ready_by(day) {
+  } else if version.is_ready_by(day) {
     <span class="mark valid" role="img" aria-label={say(:valid(day))}>
       <Icon name={icons.check}/>
     </span>

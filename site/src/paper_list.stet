@@ -1,7 +1,7 @@
 // A request's papers, with their dates.
 import messages
 import time { Date }
-import ../../share/papers { Paper }
+import ../../share/papers { Paper, Version }
 import ../../src/requests { Request }
 
 table Say                          | text: Literal? {
@@ -29,6 +29,10 @@ pub view PaperList(request: Request) {
 pub view PaperLabel(paper: Paper) {
   <div class="paper-label">
     <strong>{paper.name}</strong>
-    <small class="muted">{say(validity(paper.ready_on, paper.expires_on))}</small>
+    for version in paper.versions { <Dates version={version}/> }
   </div>
+}
+
+pub view Dates(version: Version) {
+  <small class="muted">{say(validity(version.ready_on, version.expires_on))}</small>
 }

@@ -6,7 +6,7 @@ import editing { Draft }
 import icons { Icon }
 import messages
 import ../../share/outlook { Schedule }
-import ../../share/papers { Paper }
+import ../../share/papers { OwnPaper, Paper }
 import ../../src/paperwork { Kind }
 import ../../src/requests { Request }
 import ./form_parts { CancelButton, Field }
@@ -47,7 +47,7 @@ pub const draft_name = "papers"
 
 pub view PapersEditor(request: Request, schedule: Schedule, on.close) {
   live decision = calls.deciding_on(request.details)
-  var draft = Draft.of(request.papers)
+  var draft = Draft.of(request.papers.map(paper => paper.listing()))
   live suggestions = usual_papers(request.details.kind)
     .map(paper => say(paper))
     .filter(name => not @draft.any(paper => paper.name.text() == name))
@@ -82,7 +82,7 @@ pub view PapersEditor(request: Request, schedule: Schedule, on.close) {
       </button>
     </div>
     if @draft.value() is some(listed) and not listed.is_empty() {
-      <Preview request={request} listed={listed} schedule={schedule}/>
+      <Preview request={request} listed={papers.look_up(listed)} schedule={schedule}/>
     }
     <drafts.Autosave name={draft_name}/>
     <footer>
@@ -97,7 +97,7 @@ pub view PapersEditor(request: Request, schedule: Schedule, on.close) {
   </form>
 }
 
-view PaperFields(edit paper: Draft<Paper>, number: Int, on.remove) {
+view PaperFields(edit paper: Draft<OwnPaper>, number: Int, on.remove) {
   <div class="paper-fields" role="group" aria-label={say(:numbered(number))}>
     <Field label={say(:paper)} value={edit @paper.name} required/>
     <Field label={say(:ready_on)} type="date" value={edit @paper.ready_on}/>

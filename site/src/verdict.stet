@@ -7,32 +7,36 @@ import ../../share/outlook { Outlook, Schedule }
 import ../../share/papers { Paper }
 import ../../share/planner { Holdup, Window }
 
-table Say                         | text: Literal? {
-  to_list                         | `Papers not listed`
-  to_renew                        | `Needs renewing`
-  to_date                         | `Waiting for a paper`
-  to_plan                         | `Needs a trip`
-  ready                           | `Has a trip`
-  delivered                       | `Delivered`
-  withdrawn                       | `Withdrawn`
-  not_listed                      | `The teacher has yet to list the papers`
-  goes_on(day: Date)              | `Goes on {day, date, full}`
-  renew(names: Text)              | `Renew: {names}`
-  waiting_for(names: Text)        | `Waiting for: {names}`
-  needs_trip                      | `Waiting for a trip to be planned`
-  delivered_on(day: Date)         | `Delivered on {day, date, full}`
-  was_withdrawn                   | `This request was withdrawn`
-  all_valid                       | `Every paper will be ready and unexpired that day.`
-  expires(name: Text, day: Date)  | `{name}: expires on {day, date, long}.`
-  expired(name: Text, day: Date)  | `{name}: expired on {day, date, long}.`
-  undated(name: Text)             | `{name}: nobody knows yet when it will be ready.`
-  first_chance(day: Date)         | `The first trip that it could then take is on {day, date, long}.`
-  no_trip(day: Date)              | `No trip is planned on or after {day, date, long}.`
-  window(first: Date, last: Date) | `A trip between {first, date, long} and {last, date, long} would work with the papers as they are.`
-  one_day(day: Date)              | `Only a trip on {day, date, long} would work with the papers as they are.`
-  to_confirm                      | `To be confirmed`
-  was_to_go(day: Date)            | `Was to go on {day, date, full}`
-  not_confirmed                   | `The teacher has yet to confirm that it was handed in.`
+table Say                          | text: Literal? {
+  to_list                          | `Papers not listed`
+  to_renew                         | `Needs renewing`
+  to_date                          | `Waiting for a paper`
+  to_plan                          | `Needs a trip`
+  ready                            | `Has a trip`
+  delivered                        | `Delivered`
+  withdrawn                        | `Withdrawn`
+  not_listed                       | `The teacher has yet to list the papers`
+  goes_on(day: Date)               | `Goes on {day, date, full}`
+  renew(names: Text)               | `Renew: {names}`
+  waiting_for(names: Text)         | `Waiting for: {names}`
+  needs_trip                       | `Waiting for a trip to be planned`
+  delivered_on(day: Date)          | `Delivered on {day, date, full}`
+  was_withdrawn                    | `This request was withdrawn`
+  all_valid                        | `Every paper will be ready and unexpired that day.`
+  expires(name: Text, day: Date)   | `{name}: expires on {day, date, long}.`
+  expired(name: Text, day: Date)   | `{name}: expired on {day, date, long}.`
+  undated(name: Text)              | `{name}: nobody knows yet when it will be ready.`
+  first_chance(day: Date)          | `The first trip that it could then take is on {day, date, long}.`
+  no_trip(day: Date)               | `No trip is planned on or after {day, date, long}.`
+  no_ready_trip                    | `Each coming trip falls on a day when one of its papers is still awaited.`
+  windows(days: Text)              | `A trip {days} would work with the papers as they are.`
+  between(first: Date, last: Date) | `between {first, date, long} and {last, date, long}`
+  on(day: Date)                    | `on {day, date, long}`
+  from(day: Date)                  | `on or after {day, date, long}`
+  one_day(day: Date)               | `Only a trip on {day, date, long} would work with the papers as they are.`
+  to_confirm                       | `To be confirmed`
+  was_to_go(day: Date)             | `Was to go on {day, date, full}`
+  not_confirmed                    | `The teacher has yet to confirm that it was handed in.`
 }
 
 Say is translated
@@ -94,7 +98,7 @@ fn names_of(listed: [Paper]) -> Text { locale.list(listed.map(paper => Text(pape
 fn reasons(holdup: Holdup, listed: [Paper], schedule: Schedule) -> List<Text> {
   var sentences = List<Text>()
   for paper in holdup.to_renew {
-    last = paper.expires_on else continue
+    last = paper.versions.filter_map(it => it.expires_on).max() else continue
     sentences.push(
       say(
         if last < schedule.today { :expired(paper.name, last) } else { :expires(paper.name, last) }
@@ -103,15 +107,25 @@ fn reasons(holdup: Holdup, listed: [Paper], schedule: Schedule) -> List<Text> {
   }
 
   for paper in holdup.undated { sentences.push(say(:undated(paper.name))) }
-  sentences.push(
-    say(if holdup.trip is some(day) { :first_chance(day) } else { :no_trip(holdup.ready_on) })
-  )
+  sentences.push(say(match holdup.trip {
+    some(day) => :first_chance(day)
+    none if schedule.trips.any(day => holdup.ready_on <= day) => :no_ready_trip
+    none => :no_trip(holdup.ready_on)
+  }))
 
-  if schedule.window(listed) is some(Window { first, last }) {
-    sentences.push(say(if first == last { :one_day(first) } else { :window(first, last) }))
+  match schedule.windows(listed) {
+    [] => {}
+    [only] if only.last == only.first => sentences.push(say(:one_day(only.first)))
+    windows =>
+      sentences.push(say(:windows(locale.list(windows.map(days => days_of(days)), :disjunction))))
   }
 
   sentences
+}
+
+fn days_of(window: Window) -> Text {
+  last = window.last else return say(:from(window.first))
+  say(if last == window.first { :on(last) } else { :between(window.first, last) })
 }
 
 pub view StatusBadge(status: Status) { <span class="badge {status.tone}">{status.label()}</span> }
