@@ -18,6 +18,8 @@ pub fn Version.is_valid_on(self, day: Date) -> Bool {
   @is_ready_by(day) and not @expires_before(day)
 }
 
+pub fn Version.is_backward(self) -> Bool { @ready_on is some(ready) and @expires_before(ready) }
+
 // A paper as it's planned for and shown. Its versions are in the order in which they were added,
 // and may have gaps and overlaps.
 pub data Paper { key id: Int, name: PaperName, versions: List<Version> }
@@ -25,6 +27,11 @@ pub data Paper { key id: Int, name: PaperName, versions: List<Version> }
 pub fn Paper.is_valid_on(self, day: Date) -> Bool { @versions.any(it => it.is_valid_on(day)) }
 
 pub fn Paper.expires_before(self, day: Date) -> Bool { @versions.all(it => it.expires_before(day)) }
+
+// A paper that a family keeps for any of its requests. Renewing it adds a version.
+pub data FolderPaper { name: PaperName, versions: List<Version> }
+
+pub type Folder = Map<Text, FolderPaper>  // by id
 
 // A paper that only one request lists. It has one version, which renewing it overwrites.
 pub data OwnPaper { key id: Int, name: PaperName, ready_on: Date? = none, expires_on: Date? = none }

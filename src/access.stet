@@ -3,6 +3,7 @@
 import calls
 import server/backend { Staff, User }
 import server/private_rows { Private }
+import ../share/papers { Folder }
 import ./paperwork { Entry, Request, Stage }
 import ./roles
 import ./state { Family, State, contents }
@@ -52,6 +53,29 @@ pub fn family(db: State, reader: Viewer, id: Str) -> Family {
   }
 
   fail calls.not_found("That family isn't on the school's list.")
+}
+
+// Narrows a reader to what one family's parents see, if they may see that family at all.
+pub fn as_family(db: State, reader: Viewer, id: Str) -> Viewer {
+  claim succeeds
+    == (db.families.row(id)?.owner == id and (reader.is_teacher or reader.family_id == id))
+  claim if succeeds { not result.is_teacher and result.family_id == id }
+
+  _ = family(db, reader, id)
+  Viewer { is_teacher: false, family_id: id }
+}
+
+// Another family gets the same answer whether or not there's anything in it.
+pub fn folder(db: State, reader: Viewer, family_id: Str) -> Folder {
+  claim succeeds == (reader.is_teacher or reader.family_id == family_id)
+  claim if succeeds { identical(result, state.folder_of(db, family_id)) }
+
+  if not reader.is_teacher and reader.family_id != family_id {
+    fail calls.not_found("That family isn't on the school's list.")
+  }
+
+  stored = db.folders.get(family_id) else return Map()
+  open(reader, stored)?.papers else panic("every folder belongs to its family")
 }
 
 // A request that has been taken out of its private row.

@@ -44,7 +44,8 @@ test "only staff can tell what a member's email address is" with scenarios {
   })
 }
 
-test "nothing that one family reads or does tells them of another's request" with scenarios {
+test "nothing that one family reads or does tells them of another's request or folder"
+    with scenarios {
   set_time_limit(5m)
   two_worlds.run(play, worlds => {
     teacher = head_teacher()
@@ -57,6 +58,7 @@ test "nothing that one family reads or does tells them of another's request" wit
       outsiders: [mamani.parent, joined("mal"), anonymous()],
       () => {
         id = ask(quispe.parent, quispe.id, "Killa")
+        _ = village.file_paper(teacher, quispe.id, "Mother's ID", [(1, 12)])
         set_papers(teacher, id, [paper("Health card", 1, 15)])
         quispe.parent.post_call(Server.requests.one(id))
       },
@@ -81,14 +83,21 @@ fn set_up_users(name: Str) -> Customer {
     (invited("clerk-{name}", :teacher), invited("left-{name}", :teacher))
   unwanted = ask(family.parent, family.id, "Other child of {name}")
   family.parent.send(Server.requests.withdraw(seen_by(family.parent, unwanted)))
+  _ = village.file_paper(admin, family.id, "ID of {name}", [(1, 12)])
   remove_a_family(admin, name)
   deliver_one(admin, family.id, name)
   Customer {
     people: [family.parent],
     staff: [copy admin, copy clerk],  // They may see every user's data.
     staff_only: [
-      "/_calls/people/*", "/_calls/families/*", "/_calls/trips/*", "/_calls/deliveries/*",
-      "/_calls/requests/list_papers", "/_calls/requests/reopen", "/_calls/requests/delete",
+      "/_calls/people/*",
+      "/_calls/families/*",
+      "/_calls/trips/*",
+      "/_calls/deliveries/*",
+      "/_calls/requests/list_papers",
+      "/_calls/requests/reopen",
+      "/_calls/requests/delete",
+      "/_calls/folders/* except /_calls/folders/of",
     ],
     refused: [(signed_out, "/_calls/account/my_name"), (clerk, only_for_admins)],
     leavers: [(leaver, admin.new_call(Server.people.set_disabled(leaver_id, true)))],

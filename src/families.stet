@@ -92,6 +92,10 @@ export mutation remove(staff: Staff, edit db: State, seen: Seen<Family>) {
     fail calls.invalid("A family that has requests or parents can't be removed.")
   }
 
+  if db.folders.has(id) {
+    fail calls.invalid("A family that has papers in its folder can't be removed.")
+  }
+
   db.families.remove(id)
 }
 

@@ -5,6 +5,7 @@ import ./account
 import ./account_mail
 import ./deliveries
 import ./families
+import ./folders
 import ./history
 import ./home
 import ./people
@@ -24,6 +25,7 @@ pub fn add(edit router: backend.Router) {
   account.add_routes(edit router)
   deliveries.add_routes(edit router)
   families.add_routes(edit router)
+  folders.add_routes(edit router)
   history.add_routes(edit router)
   home.add_routes(edit router)
   people.add_routes(edit router)

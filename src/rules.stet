@@ -14,6 +14,10 @@ fn leaves_families_and_trips(before: State, after: State) -> Bool {
     and after.trips.all_changes(before.trips, (_, _, _) => false)
 }
 
+fn leaves_folders(before: State, after: State) -> Bool {
+  after.folders.all_changes(before.folders, (_, _, _) => false)
+}
+
 fn acts_as_parent(before: State, after: State, user_id: Str) -> Bool {
   own_family = before.parents.get(user_id)
   after.requests.all_changes(before.requests, (_, was, now) => {
@@ -46,6 +50,27 @@ fn names_families_apart(before: State, after: State) -> Bool {
       other_id == id or name_key(other.name) != name_key(family.name)
     })
   })
+}
+
+// ## Folders
+
+fn files_possible_papers(before: State, after: State) -> Bool {
+  after.folders.all_changes(before.folders, (_, was, now) => {
+    folder = inside(now)?.papers else return true
+    earlier = inside(was)?.papers else Map()
+    folder.all((id, paper) => earlier.get(id) == paper or fits_in(folder, id, paper))
+  })
+}
+
+fn fits_in(folder: Folder, id: Str, paper: FolderPaper) -> Bool {
+  not is_invisible(paper.name)
+    and folder.all(
+      (other_id, other) => other_id == id or name_key(other.name) != name_key(paper.name)
+    )
+    and not paper.versions.is_empty()
+    and not paper.versions.any(version => {
+      version.ready_on is some(first) and version.expires_on is some(last) and last < first
+    })
 }
 
 // ## Trips and deliveries

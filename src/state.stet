@@ -7,7 +7,7 @@ import server/members
 import server/private_rows { Private }
 import server/saved_state
 import server/store
-import ../share/papers { can_go, look_up }
+import ../share/papers { Folder, FolderPaper, can_go, look_up }
 import ./calendar
 import ./paperwork { Details, Entry, Request, SentBack }
 import ./roles { Role }
@@ -43,6 +43,8 @@ pub ParentIndexes is store.Indexes<Text, Text> {
   fn add_keys(edit self, _account_id: Text, family_id: Text) { @family.add(family_id) }
 }
 
+pub data SavedFolder { papers: Folder }
+
 // A trip to the district office. It's planned until the teacher records that it was made.
 pub data Trip { day: Date, is_made: Bool = false }
 
@@ -70,6 +72,9 @@ pub type State {
 
   // By the id of a request, and the place in its history.
   pub history: store.Table<(Text, Int), Private<Entry>> = store.Table(),
+
+  // By the id of a family. One whose folder is empty has no row.
+  pub folders: store.Table<Text, Private<SavedFolder>> = store.Table(),
 }
 
 pub State is store.Tables
@@ -82,6 +87,10 @@ pub fn State.is_family_in_use(self, id: Str) -> Bool {
 pub spec fn contents<T: Copy + Owned>(row: Private<T>?) -> T? {
   stored = try row
   stored.read(private_rows.read_as(stored.owner))
+}
+
+pub spec fn folder_of(db: State, family_id: Text) -> Folder {
+  contents(db.folders.row(family_id))?.papers else Map()
 }
 
 pub const database = saved_state.Database<State>.new()
@@ -105,7 +114,8 @@ pub State is saved_state.Stored {
   // mutation can break them.
   fn rules(before: State, after: State, edit tx: saved_state.Tx) {
     // A new table won't compile until it's listed here, so that it isn't left without a rule.
-    State { names: _, families: _, parents: _, trips: _, requests: _, history: _ } = after
+    State { names: _, families: _, parents: _, trips: _, requests: _, history: _, folders: _ } =
+      after
     (is_teacher, today) = (roles.is_teacher(tx.role), calendar.today(tx.now))
 
     kept_names = tx.keeps_rule(
@@ -120,6 +130,10 @@ pub State is saved_state.Stored {
     )
     proved require kept_school
 
+    kept_folders =
+      tx.keeps_rule("only a teacher changes a folder", is_teacher or leaves_folders(before, after))
+    proved require kept_folders
+
     kept_parents = tx.keeps_rule(
       "a parent only asks, corrects or withdraws for their own family",
       is_teacher or acts_as_parent(before, after, tx.user_id),
@@ -129,6 +143,12 @@ pub State is saved_state.Stored {
     kept_family_names =
       tx.keeps_rule("no two families have the same name", names_families_apart(before, after))
     proved require kept_family_names
+
+    kept_filed = tx.keeps_rule(
+      "a folder's paper has a name of its own, and one or more possible versions",
+      files_possible_papers(before, after),
+    )
+    proved require kept_filed
 
     kept_made = tx.keeps_rule(
       "a trip is recorded once its day has come, and for good",
@@ -233,7 +253,7 @@ pub State is saved_state.Stored {
 
   // These are proved too, and a release also tests them on the rows that it starts with.
   fn invariants(before: State, after: State, edit checks: saved_state.Checks) {
-    State { families, parents, requests, .. } = after
+    State { families, parents, requests, folders, .. } = after
 
     has_family = parents.all_new_values(before.parents, id => id, id => families.has(id))
       and requests.all_new_values(before.requests, row => row.owner, id => families.has(id))
@@ -243,5 +263,15 @@ pub State is saved_state.Stored {
       )
     kept_has_family = checks.keeps_rule("every parent and request has a family", has_family)
     proved require kept_has_family
+
+    has_owner = folders.all_changes(before.folders, (id, _, now) => {
+      now is none or (now?.owner == id and families.has(id))
+    })
+      and families.all_changes(
+        before.families,
+        (id, _, _) => families.has(id) or not folders.has(id),
+      )
+    kept_has_owner = checks.keeps_rule("every folder belongs to its family", has_owner)
+    proved require kept_has_owner
   }
 }

@@ -1,7 +1,7 @@
 // These tests break each rule on purpose. The mutations never do, so nothing else would notice if
 // one were weakened.
 import ./paperwork { Event, Stage }
-import ./village { march, paper }
+import ./village { folder_paper, march, paper }
 
 // Rosa is a Quispe and Juan is a Mamani. The Condoris have no account.
 fn sample_state() -> State {
@@ -19,6 +19,7 @@ fn sample_state() -> State {
   put(edit db, "sent back", sent_back(:open))
   put(edit db, "nameless", transfer(:open, "\u{ad}"))
   put(edit db, "nameless paper", Request { ..transfer(:open), papers: [paper("\u{ad}", 5)] })
+  file(edit db, "id", folder_paper("Mother's ID", [(1, 12)]))
   db.history.insert(("open", 0), entry("quispe", "rosa"))
   db
 }
@@ -70,6 +71,12 @@ fn changed_today(request: Request) -> Request { Request { ..request, changed_on:
 
 fn put(edit db: State, id: Str, request: Request) {
   db.requests.put(id, Private("quispe", request))
+}
+
+fn file(edit db: State, id: Str, paper: FolderPaper) {
+  var folder = inside(db.folders.get("quispe"))?.papers else Map()
+  folder[id] = paper
+  db.folders.put("quispe", Private("quispe", SavedFolder { papers: folder }))
 }
 
 fn family(id: Str) -> Private<Family> { Private(id, Family { name: id, contact: "" }) }
@@ -416,5 +423,44 @@ test "a parent only adds so much in a day, and a teacher as much as they like" {
     for i in 0..count {
       note(edit db, ["open", "withdrawn"][i % 2], author, :message("Hello"))
     }
+  })
+}
+
+// ## Folders
+
+test "only a teacher changes a folder" {
+  rule = "only a teacher changes a folder"
+  card = folder_paper("Card", [(1, 2)])
+  expect is_allowed("teacher", db => file(edit db, "card", card))
+  expect breaks(rule, each("rosa", "juan"), db => file(edit db, "card", card))
+  expect breaks(rule, "rosa", db => db.folders.remove("quispe"))
+}
+
+test "a folder's paper has a name of its own, and one or more possible versions" {
+  rule = "a folder's paper has a name of its own, and one or more possible versions"
+  bad_paper = each(
+    folder_paper(" MOTHER'S ID ", [(1, 2)]),
+    folder_paper("\u{ad}", [(1, 2)]),
+    folder_paper("Card", []),
+    folder_paper("Card", [(1, 2), (14, 13)]),
+  )
+  expect breaks(rule, "teacher", db => file(edit db, "card", bad_paper))
+}
+
+test "every folder belongs to its family" {
+  rule = "every folder belongs to its family"
+  (id, owner, expected) = each(
+    ("condori", "condori", none),
+    ("condori", "mamani", some(rule)),
+    ("new", "new", some(rule)),
+  )
+  folder = SavedFolder {
+    papers: Map.of(["card"], it => (Text(it), folder_paper("Card", [(1, 2)]))),
+  }
+
+  expect broken_rule("teacher", db => db.folders.put(id, Private(owner, folder))) == expected
+  expect breaks(rule, "teacher", db => {
+    db.folders.put("condori", Private("condori", folder))
+    db.families.remove("condori")
   })
 }

@@ -3,9 +3,10 @@ import calls { Edit, Seen }
 import time { Date }
 import server/scenarios { TestClient }
 import ../share/outlook { Outlook }
-import ../share/papers { OwnPaper }
+import ../share/papers { FolderPaper, OwnPaper, Version }
 import ./account { joined, signed_in }
 import ./families { FamilyDetails }
+import ./folders
 import ./paperwork { Details, Kind }
 import ./people { id_of }
 import ./requests { Request }
@@ -49,6 +50,25 @@ pub fn paper(name: Str, ready: Int?, expires: Int? = none) -> OwnPaper {
     ready_on: ready.map(day => march(day)),
     expires_on: expires.map(day => march(day)),
   }
+}
+
+// Each version is a ready date and an expiry date, in March.
+pub fn folder_paper(name: Str, spans: [(Int?, Int?)]) -> FolderPaper {
+  var versions = List<Version>()
+  for id, (ready, expires) in spans {
+    (ready_on, expires_on) = (ready.map(day => march(day)), expires.map(day => march(day)))
+    versions.push(Version { id, ready_on, expires_on })
+  }
+
+  FolderPaper { name, versions }
+}
+
+pub fn file_paper(teacher: TestClient, family_id: Str, name: Str, spans: [(Int?, Int?)]) -> Text {
+  teacher.send(Server.folders.add(family_id, folder_paper(name, spans)))
+}
+
+pub fn filed(reader: TestClient, family_id: Str, id: Str) -> FolderPaper {
+  reader.send(Server.folders.of(family_id)).folder.get(id) else panic("it isn't in the folder")
 }
 
 pub fn set_papers(teacher: TestClient, id: Str, take listed: List<OwnPaper>) {

@@ -300,8 +300,10 @@
   "text: (what you haven't saved will be lost)": "(se perderá lo que no haya guardado)",
   "text: A change made by the previous account may or may not have been saved.": "No se sabe si se guardó un cambio de la cuenta anterior.",
   "text: A change wasn't kept, because its item has been closed, replaced or removed.": "Un cambio no se guardó, porque su elemento se cerró, se reemplazó o se eliminó.",
+  "text: A family that has papers in its folder can't be removed.": "No se puede quitar a una familia que tiene documentos en su carpeta.",
   "text: A family that has requests or parents can't be removed.": "No se puede eliminar una familia que tiene solicitudes o cuentas.",
   "text: A paper can't expire before it's ready.": "Un documento no puede vencer antes de estar listo.",
+  "text: A paper needs at least one version.": "Un documento necesita al menos una versión.",
   "text: A password has to be 1 to 4,096 bytes.": "La contraseña debe tener entre 1 y 4096 bytes.",
   "text: A row": "Una fila",
   "text: A service that this site needs isn't available. Please try again.": "Un servicio que este sitio necesita no está disponible. Intente otra vez.",
@@ -368,6 +370,7 @@
   "text: That isn't your password.": "Esa no es su contraseña.",
   "text: That name or email address already has an account.": "Ese nombre o correo ya tiene una cuenta.",
   "text: That name or email address already has an account. If it's yours, sign in.": "Ese nombre o correo ya tiene una cuenta. Si es suya, ingrese con ella.",
+  "text: That paper isn't in the family's folder.": "Ese documento no está en la carpeta de la familia.",
   "text: That password is too common.": "Esa contraseña es demasiado común.",
   "text: That request and its papers weren't all ready and valid on the trip's day.": "La solicitud y sus documentos no estaban todos listos y vigentes el día del viaje.",
   "text: That request can't be found.": "No se encuentra esa solicitud.",
@@ -380,6 +383,7 @@
   "text: That wasn't saved, because the server can't be reached. Please try again.": "No se guardó, porque no hay conexión con el servidor. Intente otra vez.",
   "text: That wasn't saved, because this has changed since you opened it. Please check it and try again.": "No se guardó, porque esto cambió desde que lo abrió. Revíselo e intente otra vez.",
   "text: The change that this page was checking on was saved after all.": "El cambio que se estaba comprobando sí se guardó.",
+  "text: The family's folder already has a paper with that name.": "La carpeta de la familia ya tiene un documento con ese nombre.",
   "text: The form that you sent before this page loaded was saved.": "Se guardó el formulario que envió antes de que cargara esta página.",
   "text: The form was busy, so it didn't take what you typed: “{text}”": "El formulario estaba ocupado y no recibió lo que escribió: «{text}»",
   "text: The form was busy, so your last press didn't count.": "El formulario estaba ocupado, así que su último toque no contó.",
@@ -389,6 +393,7 @@
   "text: The password is too long. It can have at most {count} characters.": "La contraseña es muy larga. Puede tener hasta {count} caracteres.",
   "text: The password is too short. It needs at least {count} characters.": "La contraseña es muy corta. Necesita al menos {count} caracteres.",
   "text: The same paper is on the list twice.": "El mismo documento está dos veces en la lista.",
+  "text: The same version is on the list twice.": "La misma versión está dos veces en la lista.",
   "text: The server can't be reached. Please try again.": "No hay conexión con el servidor. Intente otra vez.",
   "text: The server didn't answer. Please try again.": "El servidor no respondió. Intente otra vez.",
   "text: The server isn't answering, so your change may not have been saved. This page will keep checking.": "El servidor no responde, y puede que su cambio no se haya guardado. La página lo seguirá comprobando.",

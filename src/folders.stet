@@ -1,0 +1,102 @@
+// Each family's folder, which has the papers that several of its requests can share.
+import calls { Seen }
+import server/backend { Now, Staff, Tx, User }
+import server/private_rows { Private }
+import ../share/papers { Folder, FolderPaper }
+import ./access { Viewer }
+import ./requests { Request }
+import ./state { SavedFolder, State }
+import ./timetable
+
+// A family's page. Its requests are as its parents see them, oldest first.
+pub data FamilyFile { name: Text, folder: Folder, requests: List<Request>, may_change: Bool }
+
+export query of(user: User, db: State, now: Now, family_id: Text) -> FamilyFile {
+  claim if succeeds {
+    (user.role >= 1 or db.parents.row(user.id) == family_id)
+      and identical(result.folder, state.folder_of(db, family_id))
+      and requests.are_current(result.requests, db, now)
+  }
+
+  // It has all of that family's requests, and no others, so a preview misses none.
+  claim every id: Text {
+    if succeeds {
+      (db.requests.row(id)?.owner == family_id)
+        == any request in result.requests { request.id == id }
+    }
+  }
+
+  viewer = access.viewer(db, user)
+  family = access.as_family(db, viewer, family_id)
+  FamilyFile {
+    name: access.family(db, family, family_id).name,
+    folder: access.folder(db, family, family_id),
+    requests: requests.all_shown(db, family, timetable.schedule(db, now)),
+    may_change: viewer.is_teacher,
+  }
+}
+
+export mutation add(
+  staff: Staff,
+  edit db: State,
+  edit tx: Tx,
+  family_id: Text,
+  paper: FolderPaper,
+) -> Text {
+  id = tx.new_id()
+  file(edit db, access.teacher(staff), family_id, id, paper)
+  id
+}
+
+// Puts a paper in a folder under this id.
+fn file(edit db: State, viewer: Viewer, family_id: Str, id: Str, paper: FolderPaper) {
+  _ = access.family(db, viewer, family_id)
+  var folder = access.folder(db, viewer, family_id)
+  check_name(folder, id, paper.name)
+  check_versions(paper.versions)
+  folder[id] = paper
+  db.folders.put(family_id, Private(family_id, SavedFolder { papers: folder }))
+}
+
+fn check_name(folder: Folder, id: Str, name: Str) {
+  if state.is_invisible(name) {
+    fail calls.invalid("Name the paper, in up to 80 characters.", field: "name")
+  }
+
+  new_key = state.name_key(name)
+  if folder.any((other_id, other) => other_id != id and state.name_key(other.name) == new_key) {
+    fail calls.invalid("The family's folder already has a paper with that name.", field: "name")
+  }
+}
+
+fn check_versions(versions: [papers.Version]) {
+  if versions.is_empty() { fail calls.invalid("A paper needs at least one version.") }
+  if Set.of(versions.map(version => version.id)).size < versions.size {
+    fail calls.invalid("The same version is on the list twice.")
+  }
+
+  if versions.find_where(version => version.is_backward()) is some(i) {
+    fail calls.invalid("A paper can't expire before it's ready.", field: "versions[{i}].expires_on")
+  }
+}
+
+export mutation remove(
+  staff: Staff,
+  edit db: State,
+  family_id: Text,
+  id: Text,
+  seen: Seen<FolderPaper>,
+) {
+  var folder = access.folder(db, access.teacher(staff), family_id)
+  seen.check_unchanged(find(folder, id))
+  folder.retain((other_id, _) => other_id != id)
+  if folder.size == 0 {
+    db.folders.remove(family_id)
+  } else {
+    db.folders.put(family_id, Private(family_id, SavedFolder { papers: folder }))
+  }
+}
+
+fn find(folder: Folder, id: Str) -> FolderPaper {
+  folder.get(id) else fail calls.not_found("That paper isn't in the family's folder.")
+}
