@@ -1,4 +1,5 @@
 // The families' folders. Most of these start from the ticket's scene.
+import test_tabs { BrowserTab, css, in_row }
 import server/scenarios { TestClient, anonymous }
 import ./account { joined }
 import ./families
@@ -88,5 +89,64 @@ test "a family that has only a folder paper isn't removed until that is" {
       and e.code == "changed_elsewhere"
     teacher.send(Server.folders.remove(condori, id, Seen.of(filed(teacher, condori, id))))
     teacher.send(removing)
+  })
+}
+
+// ## Through the page
+
+// Either date may be left as it is.
+fn fill(tab: BrowserTab, version: Int, ready: Int?, expires: Int? = none) {
+  for i, typed in [ready, expires] {
+    day = typed else continue
+    field = css("[aria-label='Version {version}'] > div:nth-of-type({i + 1}) input")
+    tab.type(field, "{village.march(day)}")
+  }
+}
+
+fn folder_on(tab: BrowserTab) -> List<Text> {
+  tab.texts(css("#folder h3, #folder .paper-label small"))
+}
+
+test "a family's card leads to its folder and requests, which its parents can only read"
+    with test_tabs {
+  play(() => {
+    Scene { teacher, rosa, quispe, .. } = set_up()
+    _ = (ask(teacher, quispe, "Killa"), ask(teacher, add_family(teacher, "Mamani"), "Amaru"))
+    tab = teacher.open_tab("/families")
+    tab.click(in_row("Quispe", "Folder and requests"))
+    expect tab.texts(css("#requests li div > *"))
+      == ["Killa", "Transfer to another school", "The teacher has yet to list the papers"]
+
+    tab.click("Add a paper")
+    tab.type("Paper", "mother's id")
+    expect not tab.is_visible("Remove version 1")
+    tab.click("Another version")
+    fill(tab, 1, 2, 3)
+    fill(tab, 2, 14, 13)
+    tab.click("Add the paper")
+    expect tab.attribute("Paper", "aria-invalid") == "true"
+    tab.type("Paper", "Health card")
+    tab.click("Add the paper")
+    expect tab.has_text(css("[aria-label='Version 2']"), "A paper can't expire before it's ready.")
+    fill(tab, 2, none, 15)
+    tab.click("Add the paper")
+
+    phone = rosa.open_tab("/")
+    phone.click("Your folder")
+    expect folder_on(phone) == [
+      "Health card",
+      "Valid from Mar 2, 2027 to Mar 3, 2027",
+      "Valid from Mar 14, 2027 to Mar 15, 2027",
+      "Mother's ID",
+      "Valid from Mar 1, 2027 to Mar 12, 2027",
+    ]
+    expect phone.count(css("main button")) == 0
+
+    for name in ["Health card", "Mother's ID"] {
+      tab.click("Remove {name}")
+      tab.click("Remove it")
+    }
+
+    expect tab.is_visible("There are no papers in this folder yet.")
   })
 }

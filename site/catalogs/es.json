@@ -63,6 +63,7 @@
   "site/src/families_screen.Say.add_family: Add a family": "Agregar una familia",
   "site/src/families_screen.Say.change: Edit": "Editar",
   "site/src/families_screen.Say.family_of: Family of {email}": "Familia de {email}",
+  "site/src/families_screen.Say.folder: Folder and requests": "Carpeta y solicitudes",
   "site/src/families_screen.Say.lead: A family needs no account. Parents who have one can ask, and follow their requests.": "Una familia no necesita cuenta. Quienes la tienen pueden hacer sus solicitudes y seguirlas.",
   "site/src/families_screen.Say.let_in: Let in": "Asignar",
   "site/src/families_screen.Say.no_account: Nobody has an account.": "Nadie tiene cuenta.",
@@ -85,11 +86,33 @@
   "site/src/family_forms.Say.surnames: Surnames": "Apellidos",
   "site/src/family_forms.Say.yes_remove: Remove": "Eliminar",
   "site/src/family_home.Say.coming_trips: The teacher's next trips": "Próximos viajes de su docente",
+  "site/src/family_home.Say.folder: Your folder": "Su carpeta",
   "site/src/family_home.Say.lead: The teacher takes each request to the district office on the first trip when all of its papers are valid.": "Su docente lleva cada solicitud a la oficina distrital en el primer viaje en que todos sus documentos estén vigentes.",
   "site/src/family_home.Say.no_requests: You haven't asked for anything yet. Do you need a transfer or a certificate?": "Todavía no ha pedido nada. ¿Necesita un traslado o un certificado?",
   "site/src/family_home.Say.see_more: Papers and messages": "Documentos y mensajes",
   "site/src/family_home.Say.title: The {name} family": "Familia {name}",
   "site/src/family_home.Say.your_requests: Your requests": "Sus solicitudes",
+  "site/src/family_screen.Say.add: Add a paper": "Agregar un documento",
+  "site/src/family_screen.Say.folder: Folder": "Carpeta",
+  "site/src/family_screen.Say.lead: A paper in the folder can support any of the family's requests.": "Un documento de la carpeta sirve para cualquier solicitud de la familia.",
+  "site/src/family_screen.Say.no_papers: There are no papers in this folder yet.": "Todavía no hay documentos en esta carpeta.",
+  "site/src/family_screen.Say.no_requests: This family has no requests.": "Esta familia no tiene solicitudes.",
+  "site/src/family_screen.Say.remove: Remove": "Quitar",
+  "site/src/family_screen.Say.remove_detail: All of its versions go too.": "También se quitan todas sus versiones.",
+  "site/src/family_screen.Say.remove_named: Remove {name}": "Quitar {name}",
+  "site/src/family_screen.Say.remove_question: Remove {name} from the folder?": "¿Quitar {name} de la carpeta?",
+  "site/src/family_screen.Say.requests: Requests": "Solicitudes",
+  "site/src/family_screen.Say.title: The {name} family": "Familia {name}",
+  "site/src/family_screen.Say.yes_remove: Remove it": "Quitarlo",
+  "site/src/folder_forms.Say.add: Add the paper": "Agregar el documento",
+  "site/src/folder_forms.Say.another: Another version": "Otra versión",
+  "site/src/folder_forms.Say.expires_on: Expires on": "Vence el",
+  "site/src/folder_forms.Say.hint: Leave “Ready on” blank until you know it, and “Expires on” blank if it never expires.": "Deje «Listo el» en blanco hasta saber la fecha, y «Vence el» si no vence.",
+  "site/src/folder_forms.Say.name: Paper": "Documento",
+  "site/src/folder_forms.Say.new_paper: A new paper for the folder": "Un documento nuevo para la carpeta",
+  "site/src/folder_forms.Say.numbered: Version {number}": "Versión {number}",
+  "site/src/folder_forms.Say.ready_on: Ready on": "Listo el",
+  "site/src/folder_forms.Say.remove: Remove version {number}": "Quitar la versión {number}",
   "site/src/form_parts.Say.cancel: Cancel": "Cancelar",
   "site/src/history_section.Say.asked: The request was made.": "Se hizo la solicitud.",
   "site/src/history_section.Say.corrected: The request was corrected.": "Se corrigió la solicitud.",

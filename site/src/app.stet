@@ -5,6 +5,7 @@ import site
 import ./account_screen
 import ./doorway { Doorway }
 import ./families_screen
+import ./family_screen
 import ./home_screen
 import ./layout { Layout }
 import ./people_screen

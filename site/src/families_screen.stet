@@ -19,6 +19,7 @@ table Say                                     | text: Literal? {
   let_in                                      | `Let in`
   no_account                                  | `Nobody has an account.`
   change                                      | `Edit`
+  folder                                      | `Folder and requests`
   take_out                                    | `Take out`
   take_out_question(name: Text, family: Text) | `Take {name} out of the {family} family?`
   take_out_detail                             | `They'll no longer see its requests.`
@@ -103,6 +104,11 @@ view FamilyCard(family: Family, parents: List<Person>) {
         }
       </ul>
     }
+    <div>
+      <a class="button" href="/families/{family.id}">
+        <Icon name={icons.folder_open}/>{say(:folder)}
+      </a>
+    </div>
     if @is_editing {
       <FamilyEditor family={family} on.close={@is_editing = false}/>
     }

@@ -1,4 +1,5 @@
 // A parent's first screen: their family's requests, and when the teacher travels.
+import icons { Icon }
 import locale
 import messages
 import ../../share/outlook { Schedule }
@@ -11,6 +12,7 @@ import ./verdict { Verdict, status_of }
 table Say           | text: Literal? {
   title(name: Text) | `The {name} family`
   lead              | `The teacher takes each request to the district office on the first trip when all of its papers are valid.`
+  folder            | `Your folder`
   your_requests     | `Your requests`
   no_requests       | `You haven't asked for anything yet. Do you need a transfer or a certificate?`
   see_more          | `Papers and messages`
@@ -26,6 +28,9 @@ pub view FamilyHome(household: Household) {
 
   <header>
     <hgroup><h1>{say(:title(household.name))}</h1><p>{say(:lead)}</p></hgroup>
+    <a class="button" href="/families/{household.id}">
+      <Icon name={icons.folder_open}/>{say(:folder)}
+    </a>
     <NewRequestButton own_family={household.id}/>
   </header>
   <div class="columns">

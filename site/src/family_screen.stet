@@ -1,0 +1,104 @@
+// One family's folder and requests, as its parents and the teacher see them.
+import calls
+import icons { Icon }
+import messages
+import widgets/dialog
+import ../../share/papers { FolderPaper }
+import ../../src/folders { FamilyFile }
+import ../../src/requests { Request }
+import ./folder_forms { NewPaperDialog }
+import ./layout { Shell }
+import ./paper_list { Dates }
+import ./request_forms { kind_name }
+import ./verdict { StatusBadge, headline, status_of }
+
+table Say                     | text: Literal? {
+  title(name: Text)           | `The {name} family`
+  lead                        | `A paper in the folder can support any of the family's requests.`
+  folder                      | `Folder`
+  add                         | `Add a paper`
+  no_papers                   | `There are no papers in this folder yet.`
+  remove                      | `Remove`
+  remove_named(name: Text)    | `Remove {name}`
+  remove_question(name: Text) | `Remove {name} from the folder?`
+  remove_detail               | `All of its versions go too.`
+  yes_remove                  | `Remove it`
+  requests                    | `Requests`
+  no_requests                 | `This family has no requests.`
+}
+
+Say is translated
+
+view FamilyScreen(id: Text) at "/families/{id}" in Shell {
+  live file = await Server.folders.of(id)
+  var is_adding = false
+
+  <title>{say(:title(@file.name))}</title>
+  <header>
+    <hgroup><h1>{say(:title(@file.name))}</h1><p>{say(:lead)}</p></hgroup>
+    if @file.may_change {
+      <button class="primary screen-only" on.click={@is_adding = true}>
+        <Icon name={icons.plus}/>{say(:add)}
+      </button>
+    }
+  </header>
+  if @is_adding {
+    <NewPaperDialog family_id={id} on.close={@is_adding = false}/>
+  }
+  <div class="columns">
+    <section id="folder">
+      <h2>{say(:folder)}</h2>
+      if @file.folder.size == 0 { <p class="empty">{say(:no_papers)}</p> }
+      for (paper_id, paper) in folder_forms.by_name(@file.folder) key paper_id {
+        <PaperCard family_id={id} file={@file} id={paper_id} paper={paper}/>
+      }
+    </section>
+    <section id="requests">
+      <h2>{say(:requests)}</h2>
+      if @file.requests.is_empty() { <p class="empty">{say(:no_requests)}</p> }
+      <ul class="list">
+        for request in @file.requests.reversed() { <RequestRow request={request}/> }
+      </ul>
+    </section>
+  </div>
+}
+
+view PaperCard(family_id: Text, file: FamilyFile, id: Text, paper: FolderPaper) {
+  live decision = calls.deciding_on(paper)
+
+  fn remove() {
+    (question, detail) = (say(:remove_question(paper.name)), say(:remove_detail))
+    if await dialog.confirm(question, detail, accept: say(:yes_remove), is_destructive: true) {
+      await Server.folders.remove(family_id, id, @decision.seen)
+    }
+  }
+
+  <article class="card stack">
+    <div class="paper-label">
+      <h3>{paper.name}</h3>
+      for version in paper.versions { <Dates version={version}/> }
+    </div>
+    if file.may_change {
+      <div class="row screen-only">
+        <button
+          class="ghost small"
+          aria-label={say(:remove_named(paper.name))}
+          on.click={await remove()}
+        >
+          {say(:remove)}
+        </button>
+      </div>
+    }
+  </article>
+}
+
+view RequestRow(request: Request) {
+  <li>
+    <div>
+      <strong><a href="/requests/{request.id}">{request.details.child}</a></strong>
+      <small>{kind_name(request.details.kind)}</small>
+      <p>{headline(request.outlook)}</p>
+    </div>
+    <StatusBadge status={status_of(request.outlook)}/>
+  </li>
+}
