@@ -22,11 +22,53 @@ pub fn Version.is_backward(self) -> Bool { @ready_on is some(ready) and @expires
 
 // A paper as it's planned for and shown. Its versions are in the order in which they were added,
 // and may have gaps and overlaps.
-pub data Paper { key id: Int, name: PaperName, versions: List<Version> }
+pub data Paper {
+  key id: Int,
+  name: PaperName,
+  versions: List<Version>,
+  folder_id: Text? = none,  // none if it's the request's own
+}
 
 pub fn Paper.is_valid_on(self, day: Date) -> Bool { @versions.any(it => it.is_valid_on(day)) }
 
 pub fn Paper.expires_before(self, day: Date) -> Bool { @versions.all(it => it.expires_before(day)) }
+
+// Of the versions that are valid on that day, the one that was ready last, or on a tie, added last.
+fn Paper.version_to_carry(self, day: Date) -> Version? {
+  claim (result is not none) == is_accepted(self, day)
+  claim if result is some(chosen) { is_newest(chosen, @versions, day) }
+
+  var newest: Version? = none
+  for version in @versions {
+    ready = version.ready_on else continue
+    if version.is_valid_on(day) and (newest?.is_ready_by(ready) else true) { newest = version }
+  }
+
+  newest
+}
+
+spec fn is_newest(chosen: Version, versions: [Version], day: Date) -> Bool {
+  covers(chosen, day) and any i in 0..versions.size {
+    versions[i] == chosen and every j in 0..versions.size {
+      if covers(versions[j], day)
+          and versions[j].ready_on is some(other)
+          and chosen.ready_on is some(ready) {
+        other < ready or (other == ready and j <= i)
+      }
+    }
+  }
+}
+
+// The paper with just the version to carry on that day, if it has one.
+pub fn Paper.packed_for(self, day: Date) -> Paper {
+  claim result == Paper { ..self, versions: result.versions }
+  claim is_accepted(result, day) == is_accepted(self, day)
+  claim if is_accepted(self, day) {
+    result.versions.size == 1 and is_newest(result.versions[0], @versions, day)
+  }
+
+  Paper { ..self, versions: if @version_to_carry(day) is some(version) { [version] } else { [] } }
+}
 
 // A paper that a family keeps for any of its requests. Renewing it adds a version.
 pub data FolderPaper { name: PaperName, versions: List<Version> }
@@ -34,23 +76,67 @@ pub data FolderPaper { name: PaperName, versions: List<Version> }
 pub type Folder = Map<Text, FolderPaper>  // by id
 
 // A paper that only one request lists. It has one version, which renewing it overwrites.
-pub data OwnPaper { key id: Int, name: PaperName, ready_on: Date? = none, expires_on: Date? = none }
+pub data OwnPaper { name: PaperName, ready_on: Date? = none, expires_on: Date? = none }
 
-pub fn OwnPaper.paper(self) -> Paper {
-  Paper {
-    id: @id,
-    name: @name,
-    versions: [Version { id: 0, ready_on: @ready_on, expires_on: @expires_on }],
+pub fn OwnPaper.version(self) -> Version {
+  Version { id: 0, ready_on: @ready_on, expires_on: @expires_on }
+}
+
+// A line of a request's list. It has no copy of a folder paper, so it can't fall out of date.
+pub data Listing { key id: Int, source: Source }
+pub type Source = own(OwnPaper) | folder(Text)
+
+pub fn Listing.folder_id(self) -> Text? {
+  if @source is :folder(id) { id } else { none }
+}
+
+// Returns none if it's a paper that this folder doesn't have.
+pub fn Listing.look_up(self, folder: Folder) -> Paper? {
+  match @source {
+    :own(own) => Paper { id: @id, name: own.name, versions: [own.version()] }
+    :folder(folder_id) => {
+      FolderPaper { name, versions } = try folder.get(folder_id)
+      Paper { id: @id, name, versions, folder_id }
+    }
   }
 }
 
-// How a paper is written on its request's list.
-pub fn Paper.listing(self) -> OwnPaper {
-  Version { ready_on, expires_on, .. } = @versions[0]
-  OwnPaper { id: @id, name: @name, ready_on, expires_on }
+pub fn look_up(listed: [Listing], folder: Folder) -> List<Paper>? {
+  claim (result is none) == any listing in listed { listing.look_up(folder) is none }
+  claim if result is some(found) {
+    found.size == listed.size and every i, paper in found { listed[i].look_up(folder) == paper }
+  }
+
+  var found = List<Paper>()
+  for listing in listed { found.push(try listing.look_up(folder)) }
+  found
 }
 
-pub fn look_up(listed: [OwnPaper]) -> List<Paper> { listed.map(own => own.paper()) }
+pub fn repeats_a_folder_paper(listed: [Listing]) -> Bool {
+  claim result == any i in 0..listed.size {
+    listed[i].source is :folder(_) and any j in 0..i { listed[j].source == listed[i].source }
+  }
+
+  var seen = Set<Text>()
+  for listing in listed {
+    id = listing.folder_id() else continue
+    if seen.has(id) { return true }
+    seen.add(id)
+  }
+
+  false
+}
+
+pub fn has_own_paper(listed: [Listing], id: Int, name: Str) -> Bool {
+  listed.any(it => it.id == id and it.source is :own(paper) and paper.name == name)
+}
+
+// The line that this paper was looked up from.
+pub fn Paper.listing(self) -> Listing {
+  if @folder_id is some(id) { return Listing { id: @id, source: :folder(id) } }
+  Version { ready_on, expires_on, .. } = @versions[0]
+  Listing { id: @id, source: :own(OwnPaper { name: @name, ready_on, expires_on }) }
+}
 
 // Whether a request with these papers could be handed in on that day. With no papers it can't,
 // since the teacher has yet to say what it needs.

@@ -3,7 +3,7 @@
 import calls
 import server/backend { Staff, User }
 import server/private_rows { Private }
-import ../share/papers { Folder }
+import ../share/papers { Folder, Paper }
 import ./paperwork { Entry, Request, Stage }
 import ./roles
 import ./state { Family, State, contents }
@@ -86,6 +86,17 @@ pub spec fn Opened.is_saved_in(self, db: State) -> Bool {
     and identical(contents(db.requests.row(@id)), some(@request))
 }
 
+pub fn papers(db: State, reader: Viewer, found: Opened) -> List<Paper> {
+  claim if reader.is_teacher or reader.family_id == found.family_id { succeeds }
+  claim if succeeds {
+    identical(result, found.request.papers(state.folder_of(db, found.family_id)))
+  }
+
+  // Most requests are closed, and have no use for a copy of the folder.
+  if found.request.stage is not :open { return found.request.kept }
+  found.request.papers(folder(db, reader, found.family_id))
+}
+
 fn find_request(db: State, reader: Viewer, id: Str) -> Opened? {
   claim (result is not none) == reader.may_see(db, id)
   claim if result is some(found) { found.id == id and found.is_saved_in(db) }
@@ -162,7 +173,7 @@ pub fn request_to(db: State, reader: Viewer, id: Str, action: Action) -> Opened 
 // What NOTES.md lets each person do to a request that they can see.
 pub spec fn Viewer.may(self, action: Action, saved: Request) -> Bool {
   match action {
-    :correct => saved.stage is :open and (@is_teacher or saved.papers.size == 0)
+    :correct => saved.stage is :open and (@is_teacher or saved.listed.size == 0)
     :withdraw => saved.stage is :open
     :list_papers | :deliver => @is_teacher and saved.stage is :open
     :reopen => @is_teacher and saved.stage is not :open
@@ -178,7 +189,7 @@ pub fn refusal(reader: Viewer, saved: Request, action: Action) -> Str? {
     action,
     saved.stage,
     reader.is_teacher,
-    has_papers: not saved.papers.is_empty(),
+    has_papers: not saved.listed.is_empty(),
     was_sent_back: not saved.sent_back.is_empty(),
   )
 }

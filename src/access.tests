@@ -83,7 +83,7 @@ fn set_up_users(name: Str) -> Customer {
     (invited("clerk-{name}", :teacher), invited("left-{name}", :teacher))
   unwanted = ask(family.parent, family.id, "Other child of {name}")
   family.parent.send(Server.requests.withdraw(seen_by(family.parent, unwanted)))
-  _ = village.file_paper(admin, family.id, "ID of {name}", [(1, 12)])
+  share_a_paper(admin, family.id, name)
   remove_a_family(admin, name)
   deliver_one(admin, family.id, name)
   Customer {
@@ -97,14 +97,20 @@ fn set_up_users(name: Str) -> Customer {
       "/_calls/requests/list_papers",
       "/_calls/requests/reopen",
       "/_calls/requests/delete",
-      "/_calls/folders/* except /_calls/folders/of",
+      "/_calls/folders/* except /_calls/folders/of /_calls/folders/for_request",
     ],
     refused: [(signed_out, "/_calls/account/my_name"), (clerk, only_for_admins)],
     leavers: [(leaver, admin.new_call(Server.people.set_disabled(leaver_id, true)))],
   }
 }
 
-// The test can't find the steps in this function or the next by itself.
+// The test can't find the steps in this function or the next two by itself.
+fn share_a_paper(teacher: TestClient, family_id: Str, name: Str) {
+  filed = village.file_paper(teacher, family_id, "ID of {name}", [(1, 12)])
+  id = ask(teacher, family_id, "Youngest child of {name}")
+  set_papers(teacher, id, [village.from_folder(filed), paper("Letter of {name}", 8)])
+}
+
 fn remove_a_family(teacher: TestClient, name: Str) {
   id = village.add_family(teacher, "Neighbors of {name}")
   for family in teacher.send(Server.families.list()) {

@@ -2,7 +2,6 @@
 import calls { Seen }
 import server/backend { Now, Staff, Tx }
 import ../share/outlook { could_have_gone }
-import ../share/papers { look_up }
 import ./access { Viewer }
 import ./history
 import ./paperwork { is_after_sending_back }
@@ -100,11 +99,13 @@ fn deliver(edit db: State, tx: Tx, viewer: Viewer, request_id: Str, trip: Trip) 
     fail calls.invalid("The office sent that request back, so it can only go on a later trip.")
   }
 
-  if not could_have_gone(look_up(found.request.papers), found.request.asked_on, trip.day) {
+  listed = access.papers(db, viewer, found)
+  if not could_have_gone(listed, found.request.asked_on, trip.day) {
     fail calls.invalid("That request and its papers weren't all ready and valid on the trip's day.")
   }
 
   found.request.stage = :delivered(trip.id)
+  found.request.kept = listed.map(paper => paper.packed_for(trip.day))
   requests.save(edit db, tx, found, :delivered(trip.day))
 }
 
@@ -140,10 +141,10 @@ spec fn is_delivery(before: State, after: State, id: Text, trip: Trip) -> Bool {
   before.requests.row(id)?.owner == after.requests.row(id)?.owner
     and contents(before.requests.row(id)) is some(was)
     and was.stage is :open
-    and identical(
-      contents(after.requests.row(id)),
-      some(paperwork.Request { ..was, stage: :delivered(trip.id) }),
-    )
-    and could_have_gone(look_up(was.papers), was.asked_on, trip.day)
+    and state.papers_of(before, id) is some(listed)
+    and contents(after.requests.row(id)) is some(now)
+    and now.kept == listed.map(paper => paper.packed_for(trip.day))
+    and identical(now, paperwork.Request { ..was, stage: :delivered(trip.id), kept: now.kept })
+    and could_have_gone(listed, was.asked_on, trip.day)
     and is_after_sending_back(was.sent_back, trip.day)
 }

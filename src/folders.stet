@@ -36,6 +36,12 @@ export query of(user: User, db: State, now: Now, family_id: Text) -> FamilyFile 
   }
 }
 
+// The folder that a request's list can draw on.
+export query for_request(user: User, db: State, request_id: Text) -> Folder {
+  viewer = access.viewer(db, user)
+  access.folder(db, viewer, access.request(db, viewer, request_id).family_id)
+}
+
 export mutation add(
   staff: Staff,
   edit db: State,
@@ -87,8 +93,13 @@ export mutation remove(
   id: Text,
   seen: Seen<FolderPaper>,
 ) {
-  var folder = access.folder(db, access.teacher(staff), family_id)
+  family = access.as_family(db, access.teacher(staff), family_id)
+  var folder = access.folder(db, family, family_id)
   seen.check_unchanged(find(folder, id))
+  if access.requests(db, family).any(found => found.request.lists(id)) {
+    fail calls.invalid("A paper can't be removed while a request lists it, even a closed one.")
+  }
+
   folder.retain((other_id, _) => other_id != id)
   if folder.size == 0 {
     db.folders.remove(family_id)

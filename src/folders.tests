@@ -4,17 +4,89 @@ import server/scenarios { TestClient, anonymous }
 import ./account { joined }
 import ./families
 import ./main { play }
-import ./village { add_family, ask, file_paper, filed, folder_paper, head_teacher, with_parent }
+import ./requests
+import ./village {
+  add_family, ask, file_paper, filed, folder_paper, from_folder, head_teacher, march, outlook_of,
+  paper, plan_trip, seen_by, set_papers, with_parent,
+}
 
 with scenarios
 
-data Scene { teacher: TestClient, rosa: TestClient, quispe: Text, mothers_id: Text }
+data Scene {
+  teacher: TestClient,
+  rosa: TestClient,
+  quispe: Text,
+  mothers_id: Text,
+  certificate: Text,
+  transfer: Text,
+  trips: List<Text>,  // on the 5th, the 18th and the 30th
+}
 
 fn set_up() -> Scene {
   teacher = head_teacher()
+  trips: List<Text> = [5, 18, 30].map(day => plan_trip(teacher, day))
   quispe = with_parent(teacher, "Quispe", "rosa")
   mothers_id = file_paper(teacher, quispe.id, "Mother's ID", [(1, 12)])
-  Scene { teacher, rosa: quispe.parent, quispe: quispe.id, mothers_id }
+  certificate = ask(teacher, quispe.id, "Killa", :study_certificate)
+  transfer = ask(teacher, quispe.id, "Killa", :transfer)
+  set_papers(teacher, certificate, [from_folder(mothers_id)])
+  set_papers(teacher, transfer, [from_folder(mothers_id), paper("Letter", 8, 28)])
+  Scene {
+    teacher,
+    rosa: quispe.parent,
+    quispe: quispe.id,
+    mothers_id,
+    certificate,
+    transfer,
+    trips,
+  }
+}
+
+// What a request's own page says first.
+fn reading(reader: TestClient, id: Str) -> Text {
+  tab = reader.open_tab("/requests/{id}")
+  headline = tab.texts(css(".verdict strong")).join("")
+  tab.close()
+  headline
+}
+
+const goes_on_the_5th = "Goes on Friday, March 5, 2027"
+
+test "requests that share a folder paper each go by it" with test_tabs {
+  play(() => {
+    Scene { rosa, certificate, transfer, .. } = set_up()
+    expect reading(rosa, certificate) == goes_on_the_5th
+    expect reading(rosa, transfer) == "Renew: Mother's ID"
+  })
+}
+
+test "a folder paper isn't listed twice, or on another family's request" {
+  play(() => {
+    Scene { teacher, mothers_id, transfer, .. } = set_up()
+    mamani = add_family(teacher, "Mamani")
+    _ = file_paper(teacher, mamani, "Mother's ID", [(1, 12)])
+    amaru = ask(teacher, mamani, "Amaru")
+    before = teacher.send(Server.requests.list())
+    expect set_papers(teacher, transfer, [from_folder(mothers_id), from_folder(mothers_id)]) fails e
+      and e.message == "The same paper is on the list twice."
+    expect set_papers(teacher, amaru, [from_folder(mothers_id)]) fails e
+      and e.message == "That paper isn't in the family's folder."
+    expect teacher.send(Server.requests.list()) == before
+  })
+}
+
+test "a folder paper isn't removed while any request lists it, even a closed one" {
+  play(() => {
+    Scene { teacher, quispe, mothers_id, certificate, transfer, .. } = set_up()
+    removing =
+      Server.folders.remove(quispe, mothers_id, Seen.of(filed(teacher, quispe, mothers_id)))
+    set_papers(teacher, certificate, [])
+    expect teacher.send(removing) fails e and e.message.contains("while a request lists it")
+    teacher.send(Server.requests.withdraw(seen_by(teacher, transfer)))
+    expect teacher.send(removing) fails e and e.message.contains("while a request lists it")
+    teacher.send(Server.requests.delete(seen_by(teacher, transfer)))
+    teacher.send(removing)
+  })
 }
 
 test "names differ within a folder, though another family may use one" {
@@ -52,7 +124,7 @@ test "a folder paper that makes no sense is refused" {
 
 test "parents read their own folder, and nobody but a teacher changes it" {
   play(() => {
-    Scene { teacher, rosa, quispe, mothers_id } = set_up()
+    Scene { teacher, rosa, quispe, mothers_id, transfer, .. } = set_up()
     mamani = with_parent(teacher, "Mamani", "juan")
     _ = ask(teacher, mamani.id, "Amaru")
     before = rosa.send(Server.folders.of(quispe))
@@ -64,6 +136,8 @@ test "parents read their own folder, and nobody but a teacher changes it" {
         and e.message == "That family isn't on the school's list."
     }
 
+    expect rosa.send(Server.folders.for_request(transfer)) == before.folder
+    expect mamani.parent.send(Server.folders.for_request(transfer)) fails e and e.kind is :not_found
     expect joined("mal").send(Server.folders.of(quispe)) fails e and e.kind is :forbidden
     expect anonymous().send(Server.folders.of(quispe)) fails e and e.kind is :signed_out
 
@@ -110,12 +184,18 @@ fn folder_on(tab: BrowserTab) -> List<Text> {
 test "a family's card leads to its folder and requests, which its parents can only read"
     with test_tabs {
   play(() => {
-    Scene { teacher, rosa, quispe, .. } = set_up()
-    _ = (ask(teacher, quispe, "Killa"), ask(teacher, add_family(teacher, "Mamani"), "Amaru"))
+    Scene { teacher, rosa, .. } = set_up()
+    _ = ask(teacher, add_family(teacher, "Mamani"), "Amaru")
     tab = teacher.open_tab("/families")
     tab.click(in_row("Quispe", "Folder and requests"))
-    expect tab.texts(css("#requests li div > *"))
-      == ["Killa", "Transfer to another school", "The teacher has yet to list the papers"]
+    expect tab.texts(css("#requests li div > *")) == [
+      "Killa",
+      "Transfer to another school",
+      "Renew: Mother's ID",
+      "Killa",
+      "Certificate of studies",
+      goes_on_the_5th,
+    ]
 
     tab.click("Add a paper")
     tab.type("Paper", "mother's id")
@@ -147,6 +227,7 @@ test "a family's card leads to its folder and requests, which its parents can on
       tab.click("Remove it")
     }
 
-    expect tab.is_visible("There are no papers in this folder yet.")
+    expect tab.texts(css("#folder h3")) == ["Mother's ID"]
+    expect tab.screen().contains("A paper can't be removed while a request lists it")
   })
 }

@@ -1,8 +1,9 @@
 // A family's request as it's saved, and the ways in which one may change. `State.rules` holds every
 // mutation to these.
 import time { Date }
+import server/store
 import ../share/outlook { Schedule }
-import ../share/papers { OwnPaper, can_go, look_up }
+import ../share/papers { Folder, Listing, OwnPaper, Paper, PaperName, can_go, look_up }
 
 pub type Kind = transfer | study_certificate | enrollment_certificate | other
 
@@ -30,8 +31,9 @@ pub fn is_after_sending_back(sent_back: [SentBack], day: Date) -> Bool {
 pub data Request {
   details: Details,
   asked_on: Date,
-  papers: List<OwnPaper> = [],
+  listed: List<Listing> = [],
   stage: Stage = :open,
+  kept: List<Paper> = [],  // its papers as they were when it was closed, or none while it's open
   sent_back: List<SentBack> = [],
 
   // When it was last reopened or given other papers. A change that leaves it waiting on the same
@@ -42,21 +44,80 @@ pub data Request {
 // It can't have been packed for a trip before this day, so it doesn't wait on one.
 pub fn Request.waits_from(self) -> Date { @changed_on else @asked_on }
 
-pub fn Request.with_papers(self, listed: List<OwnPaper>, schedule: Schedule) -> Request {
-  claim identical(result, Request { ..self, papers: listed, changed_on: result.changed_on })
-  claim if listed == @papers { result.waits_from() == @waits_from() }
-  claim if listed != @papers and result.waits_from() != schedule.today {
+// An open request goes by its family's folder as that is now, and a closed one doesn't look at it.
+pub fn Request.papers(self, folder: Folder) -> List<Paper> {
+  if @stage is not :open { return @kept }
+  look_up(@listed, folder) else panic("a paper stays in its folder while a request lists it")
+}
+
+pub fn Request.lists(self, folder_id: Str) -> Bool {
+  @listed.any(it => it.folder_id() == folder_id)
+}
+
+// The request once it has this list, and its family's folder has gone from `was` to `now`.
+pub fn Request.with_papers(
+  self,
+  listed: List<Listing>,
+  was: Folder,
+  now: Folder,
+  schedule: Schedule,
+) -> Request {
+  spec before = @papers(was)
+  spec after = result.papers(now)
+  claim identical(result, Request { ..self, listed, changed_on: result.changed_on })
+  claim if after == before { result.changed_on == @changed_on }
+  claim if after != before and result.waits_from() != schedule.today {
     @waits_from() <= result.waits_from() and any day in schedule.trips {
-      result.waits_from() <= day < schedule.today
-        and can_go(look_up(@papers), day)
-        and can_go(look_up(listed), day)
+      result.waits_from() <= day < schedule.today and can_go(before, day) and can_go(after, day)
     }
   }
 
-  if listed == @papers { return self }
-  changed_on = outlook.waits_from_after(look_up(@papers), look_up(listed), @waits_from(), schedule)
-  Request { ..self, papers: listed, changed_on }
+  relisted = Request { ..self, listed }
+  (saved, changed) = (@papers(was), relisted.papers(now))
+  if changed == saved { return relisted }
+  Request {
+    ..relisted,
+    changed_on: outlook.waits_from_after(saved, changed, @waits_from(), schedule),
+  }
 }
+
+// ## Requests from before there were folders
+
+pub Request is store.Row {
+  version = 2
+
+  fn upgrade(take old: RequestV1) -> Request {
+    listed = old.papers.map(paper => {
+      own = OwnPaper { name: paper.name, ready_on: paper.ready_on, expires_on: paper.expires_on }
+      Listing { id: paper.id, source: :own(own) }
+    })
+
+    Request {
+      details: old.details,
+      asked_on: old.asked_on,
+      listed,
+      stage: old.stage,
+      kept: if old.stage is :open { [] } else { listed.filter_map(it => it.look_up(Map())) },
+      sent_back: old.sent_back,
+      changed_on: old.changed_on,
+    }
+  }
+}
+
+data RequestV1 {
+  details: Details,
+  asked_on: Date,
+  papers: List<PaperV1> = [],
+  stage: Stage = :open,
+  sent_back: List<SentBack> = [],
+  changed_on: Date? = none,
+}
+
+pub RequestV1 is store.Row
+
+data PaperV1 { key id: Int, name: PaperName, ready_on: Date? = none, expires_on: Date? = none }
+
+// ## Histories
 
 pub type MessageText = Text
   where not it.is_blank() and it.char_count() <= 1_000, "Write a message of up to 1,000 characters."
@@ -82,16 +143,18 @@ pub data Entry {
   event: Event,
 }
 
+// ## What a change may do
+
 // A parent may ask, correct what they asked until its papers are listed, and withdraw it. In this
 // and the next, a request is none before it's added and after it's deleted.
 pub fn is_for_a_parent(before: Request?, after: Request?) -> Bool {
   now = after else return false
-  was = before else return now.papers.is_empty() and now.stage is :open
+  was = before else return now.listed.is_empty() and now.stage is :open
   was.stage is :open
     and now.stage is not :delivered(_)
-    and now.papers == was.papers
+    and now.listed == was.listed
     and now.asked_on == was.asked_on
-    and (now.details == was.details or was.papers.is_empty())
+    and (now.details == was.details or was.listed.is_empty())
 }
 
 // A closed request can only be reopened, or deleted if it was withdrawn.
@@ -99,7 +162,13 @@ pub fn respects_closing(before: Request?, after: Request?) -> Bool {
   was = before else return true
   now = after else return was.stage is not :delivered(_)
   was.stage is :open
-    or now == Request { ..was, stage: :open, sent_back: now.sent_back, changed_on: now.changed_on }
+    or now == Request {
+      ..was,
+      stage: :open,
+      kept: [],
+      sent_back: now.sent_back,
+      changed_on: now.changed_on,
+    }
 }
 
 // Whether a change to a request bears out what's written in its history.
@@ -108,7 +177,7 @@ pub fn happened(event: Event, before: Request?, now: Request, delivered_on: Date
   match event {
     :asked => false
     :corrected => now.details != was.details
-    :papers_changed => now.papers != was.papers
+    :papers_changed => now.listed != was.listed
     :delivered(day) => was.stage is :open and delivered_on == day
     :withdrawn => was.stage is :open and now.stage is :withdrawn
     :reopened => was.stage is not :open and now.stage is :open and now.sent_back == was.sent_back

@@ -11,24 +11,31 @@ pub data Effect { key request_id: Text, child: Text, was: Outlook, now: Outlook 
 // Lists the requests that get another trip, or other papers to renew or wait for.
 pub fn effects(db: State, viewer: Viewer, before: Schedule, after: Schedule) -> List<Effect> {
   claim every id: Text {
-    if viewer.may_see(db, id)
+    if succeeds
+        and viewer.may_see(db, id)
         and timetable.trip_of(db, id, before) != timetable.trip_of(db, id, after) {
       any effect in result { effect.request_id == id }
     }
   }
 
-  claim every effect in result {
-    contents(db.requests.row(effect.request_id)) is some(saved)
-      and saved.stage is :open
-      and timetable.is_right(effect.was, db, saved, before)
-      and timetable.is_right(effect.now, db, saved, after)
+  claim if succeeds {
+    every effect in result {
+      contents(db.requests.row(effect.request_id)) is some(saved)
+        and saved.stage is :open
+        and state.papers_of(db, effect.request_id) is some(papers)
+        and timetable.is_right(effect.was, db, saved, papers, before)
+        and timetable.is_right(effect.now, db, saved, papers, after)
+    }
   }
 
-  every_request = access.requests(db, viewer).map(found => Effect {
-    request_id: found.id,
-    child: found.request.details.child,
-    was: timetable.outlook_of(db, found.request, before),
-    now: timetable.outlook_of(db, found.request, after),
+  every_request = access.requests(db, viewer).map(found => {
+    papers = access.papers(db, viewer, found)
+    Effect {
+      request_id: found.id,
+      child: found.request.details.child,
+      was: timetable.outlook_of(db, found.request, papers, before),
+      now: timetable.outlook_of(db, found.request, papers, after),
+    }
   })
 
   every_request.filter(effect => is_news(effect.was, effect.now))

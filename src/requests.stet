@@ -4,17 +4,18 @@ import time { Date }
 import server/backend { Now, Staff, Tx, User }
 import server/private_rows { Private }
 import ../share/outlook { Outlook, Schedule }
-import ../share/papers { OwnPaper, Paper, can_go, is_accepted, look_up }
+import ../share/papers { Folder, Listing, Paper, can_go, is_accepted }
 import ./access { Action, Opened, Viewer }
 import ./calendar
 import ./history
 import ./paperwork { Details, Event, SentBack }
-import ./state { State, contents }
+import ./state { State, contents, folder_of, papers_of }
 import ./timetable
 
 // A request as it's shown. `actions` has what this person may do with it now.
 pub data Request {
   key id: Text,
+  family_id: Text,
   family: Text,
   contact: Text,  // blank for a parent, since it's the teacher's own note
   details: Details,
@@ -35,29 +36,33 @@ pub fn shown(db: State, viewer: Viewer, found: Opened, planned: Schedule) -> Req
   }
 
   family = access.family(db, viewer, found.family_id)
+  listed = access.papers(db, viewer, found)
+  outlook = timetable.outlook_of(db, found.request, listed, planned)
   Request {
     id: found.id,
+    family_id: found.family_id,
     family: family.name,
     contact: if viewer.is_teacher { family.contact } else { "" },
     details: found.request.details,
     asked_on: found.request.asked_on,
     waits_from: found.request.waits_from(),
-    papers: look_up(found.request.papers),
+    papers: listed,
     sent_back: found.request.sent_back,
-    outlook: timetable.outlook_of(db, found.request, planned),
+    outlook,
     actions: Action.all.filter(action => access.refusal(viewer, found.request, action) is none),
   }
 }
 
-// Whether this is a request as it's saved, with the outlook that these trips give it.
+// Whether this is a request as it's saved, with the papers that its family's folder now gives it if
+// it's open, and the outlook that those and these trips give it.
 pub spec fn is_current(sent: Request, db: State, planned: Schedule) -> Bool {
   opaque
 
   contents(db.requests.row(sent.id)) is some(saved)
-    and (sent.details, sent.asked_on, sent.papers)
-      == (saved.details, saved.asked_on, look_up(saved.papers))
+    and (sent.details, sent.asked_on) == (saved.details, saved.asked_on)
+    and papers_of(db, sent.id) == sent.papers
     and (sent.waits_from, sent.sent_back) == (saved.waits_from(), saved.sent_back)
-    and timetable.is_right(sent.outlook, db, saved, planned)
+    and timetable.is_right(sent.outlook, db, saved, sent.papers, planned)
 }
 
 // A reply goes by the trips as they're saved at that moment, which is how a move rechecks it.
@@ -208,26 +213,34 @@ export mutation list_papers(
   edit tx: Tx,
   id: Text,
   asked: Seen<Details>,
-  typed: Edit<List<OwnPaper>>,
-) -> List<OwnPaper> {
+  typed: Edit<List<Listing>>,
+) -> List<Listing> {
   spec planned = timetable.schedule(old db, (old tx).now)
   claim if succeeds {
     contents((old db).requests.row(id)) is some(was)
       and was.details == asked.value
-      and has_saved(old db, db, id, was.with_papers(result, planned))
+      and (old db).requests.row(id) is some(row)
+      and has_saved(
+        old db,
+        db,
+        id,
+        was.with_papers(result, folder_of(db, row.owner), folder_of(db, row.owner), planned),
+      )
   }
 
   // Other papers make it count from today, unless both lists would do for a trip that it waits on.
   claim if succeeds
       and contents((old db).requests.row(id)) is some(was)
       and contents(db.requests.row(id)) is some(now)
-      and now.papers != was.papers
+      and papers_of(old db, id) is some(saved)
+      and papers_of(db, id) is some(listed)
+      and listed != saved
       and now.waits_from() != calendar.today((old tx).now) {
     was.waits_from() <= now.waits_from() and any trip in db.trips.all().values() {
       not trip.is_made
         and now.waits_from() <= trip.day < calendar.today((old tx).now)
-        and can_go(look_up(was.papers), trip.day)
-        and can_go(look_up(now.papers), trip.day)
+        and can_go(saved, trip.day)
+        and can_go(listed, trip.day)
     }
   }
 
@@ -237,16 +250,19 @@ export mutation list_papers(
       key.0 == id
         and (old db).history.row(key) is none
         and history.signed_event(db, key, old tx) == :papers_changed
-        and contents((old db).requests.row(id))?.papers != result
+        and contents((old db).requests.row(id))?.listed != result
     }
   }
 
-  var found = access.request_to(db, access.teacher(staff), id, :list_papers)
+  viewer = access.teacher(staff)
+  var found = access.request_to(db, viewer, id, :list_papers)
   asked.check_unchanged(found.request.details)
-  listed = typed.over(found.request.papers)
-  check_papers(listed, found.request.papers)
-  relisted = found.request.with_papers(listed, timetable.schedule(db, tx.now))
-  if listed != found.request.papers {
+  listed = typed.over(found.request.listed)
+  folder = access.folder(db, viewer, found.family_id)
+  check_listings(listed, folder)
+  check_own_papers(listed, found.request.listed)
+  relisted = found.request.with_papers(listed, folder, folder, timetable.schedule(db, tx.now))
+  if listed != found.request.listed {
     found.request = relisted
     save(edit db, tx, found, :papers_changed)
   }
@@ -254,25 +270,34 @@ export mutation list_papers(
   listed
 }
 
-fn check_papers(listed: [OwnPaper], saved: [OwnPaper]) {
-  claim if succeeds {
-    every paper in listed {
-      if paper.ready_on is some(first) and paper.expires_on is some(last) { first <= last }
-    }
-  }
-
-  if Set.of(listed.map(paper => paper.id)).size < listed.size {
+fn check_listings(listed: [Listing], folder: Folder) {
+  if Set.of(listed.map(listing => listing.id)).size < listed.size
+      or papers.repeats_a_folder_paper(listed) {
     fail calls.invalid("The same paper is on the list twice.")
   }
 
-  for i, paper in listed {
-    if state.is_invisible(paper.name)
-        and not saved.any(it => it.id == paper.id and it.name == paper.name) {
-      fail calls.invalid("Name the paper, in up to 80 characters.", field: "typed[{i}].name")
+  if papers.look_up(listed, folder) is none {
+    fail calls.invalid("That paper isn't in the family's folder.")
+  }
+}
+
+fn check_own_papers(listed: [Listing], saved: [Listing]) {
+  claim every listing in listed {
+    if succeeds and listing.source is :own(paper) {
+      (not state.is_invisible(paper.name) or papers.has_own_paper(saved, listing.id, paper.name))
+        and if paper.ready_on is some(first) and paper.expires_on is some(last) { first <= last }
+    }
+  }
+
+  for i, listing in listed {
+    :own(paper) = listing.source else continue
+    fields: Text = "typed[{i}].source.own"
+    if state.is_invisible(paper.name) and not papers.has_own_paper(saved, listing.id, paper.name) {
+      fail calls.invalid("Name the paper, in up to 80 characters.", field: "{fields}.name")
     }
 
-    if paper.ready_on is some(ready) and paper.paper().expires_before(ready) {
-      fail calls.invalid("A paper can't expire before it's ready.", field: "typed[{i}].expires_on")
+    if paper.version().is_backward() {
+      fail calls.invalid("A paper can't expire before it's ready.", field: "{fields}.expires_on")
     }
   }
 }
@@ -280,10 +305,13 @@ fn check_papers(listed: [OwnPaper], saved: [OwnPaper]) {
 export mutation withdraw(user: User, edit db: State, edit tx: Tx, seen: Seen<Request>) {
   claim if succeeds {
     contents((old db).requests.row(seen.value.id)) is some(was)
-      and has_saved(old db, db, seen.value.id, paperwork.Request { ..was, stage: :withdrawn })
+      and papers_of(old db, seen.value.id) is some(kept)
+      and has_saved(old db, db, seen.value.id, paperwork.Request { ..was, stage: :withdrawn, kept })
   }
 
-  var found = decided_on(db, access.viewer(db, user), tx.now, seen, :withdraw)
+  viewer = access.viewer(db, user)
+  var found = decided_on(db, viewer, tx.now, seen, :withdraw)
+  found.request.kept = access.papers(db, viewer, found)
   found.request.stage = :withdrawn
   save(edit db, tx, found, :withdrawn)
 }
@@ -305,6 +333,7 @@ export mutation reopen(
       and has_saved(old db, db, id, paperwork.Request {
         ..was,
         stage: :open,
+        kept: [],
         sent_back: now.sent_back,
         changed_on: calendar.today((old tx).now),
       })
@@ -327,6 +356,7 @@ export mutation reopen(
   }
 
   found.request.stage = :open
+  found.request.kept = []
   found.request.changed_on = calendar.today(tx.now)
   save(edit db, tx, found, event)
 }

@@ -171,8 +171,8 @@ test "a family, a paper or an account isn't given a name that can't be seen" {
 
 test "a paper whose invisible name was saved earlier can stay on its list" {
   saved = [paper("\u{ad}", 1)]
-  check_papers([paper("\u{ad}", 2)], saved)
-  expect check_papers([paper("\u{3164}", 1)], saved) fails _
+  check_own_papers([paper("\u{ad}", 2)], saved)
+  expect check_own_papers([paper("\u{3164}", 1)], saved) fails _
 }
 
 test "a request is saved once, even if it's sent again after the server is killed" {

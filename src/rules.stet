@@ -73,6 +73,47 @@ fn fits_in(folder: Folder, id: Str, paper: FolderPaper) -> Bool {
     })
 }
 
+fn lists_from_own_folder(before: State, after: State) -> Bool {
+  after.requests.all_changes(before.requests, (_, was, now) => {
+    listed = inside(now)?.listed else return true
+    inside(was)?.listed == listed
+      or (listed_papers(after, now) is not none and not papers.repeats_a_folder_paper(listed))
+  })
+    and after.folders.all_changes(before.folders, (family_id, was, _) => {
+      left = folder_in(after, family_id)
+      (inside(was)?.papers else Map()).all((id, _) => {
+        left.has(id)
+          or after.requests
+            .all_with_key(it => it.family, family_id)
+            .keys()
+            .all(request_id => { inside(after.requests.get(request_id))?.lists(id) != true })
+      })
+    })
+}
+
+// A closed request is never edited, so what it keeps stays as this found it.
+fn closes_with_its_papers(before: State, after: State) -> Bool {
+  after.requests.all_changes(before.requests, (_, _, now) => {
+    request = inside(now) else return true
+    match request.stage {
+      :open => true
+      :withdrawn => listed_papers(after, now) == request.kept
+      :delivered(trip_id) => after.trips.get(trip_id) is some(trip)
+        and listed_papers(after, now) is some(listed)
+        and request.kept == listed.map(paper => paper.packed_for(trip.day))
+    }
+  })
+}
+
+fn folder_in(db: State, family_id: Str) -> Folder {
+  inside(db.folders.get(family_id))?.papers else Map()
+}
+
+// What a request's list comes to, by its own family's folder in this State.
+fn listed_papers(db: State, row: Private<Request>?) -> List<Paper>? {
+  look_up(try inside(row)?.listed, folder_in(db, try row?.owner))
+}
+
 // ## Trips and deliveries
 
 fn records_trips_for_good(before: State, after: State, today: Date) -> Bool {
@@ -87,7 +128,8 @@ fn delivers_valid_papers(before: State, after: State) -> Bool {
     :delivered(trip_id) = request.stage else return true
     after.trips.get(trip_id) is some(trip)
       and trip.is_made
-      and can_go(look_up(request.papers), trip.day)
+      and listed_papers(after, now) is some(listed)
+      and can_go(listed, trip.day)
   })
 }
 
@@ -136,17 +178,19 @@ fn dates_latecomers(before: State, after: State, today: Date) -> Bool {
   after.requests.all_changes(before.requests, (_, was, now) => {
     request = inside(now) else return true
     earlier = inside(was) else return request.waits_from() == today
-    if earlier.stage is not :open and request.stage is :open {
-      return request.waits_from() == today
+    if earlier.stage is not :open {
+      return request.waits_from()
+        == if request.stage is :open { today } else { earlier.waits_from() }
     }
 
-    if request.papers == earlier.papers { return request.waits_from() == earlier.waits_from() }
+    (saved, listed) = (listed_papers(before, was), listed_papers(after, now))
+    if listed == saved { return request.waits_from() == earlier.waits_from() }
     request.waits_from() == today
       or (earlier.waits_from() <= request.waits_from() and after.trips.all().values().any(trip => {
         not trip.is_made
           and request.waits_from() <= trip.day < today
-          and can_go(look_up(earlier.papers), trip.day)
-          and can_go(look_up(request.papers), trip.day)
+          and can_go(saved else [], trip.day)
+          and can_go(listed else [], trip.day)
       }))
   })
 }
@@ -165,9 +209,10 @@ fn names_the_rest_visibly(before: State, after: State) -> Bool {
       inside(was)?.name == name or not is_invisible(name)
     })
     and after.requests.all_changes(before.requests, (_, was, now) => {
-      saved = inside(was)?.papers else []
-      (inside(now)?.papers else []).all(paper => {
-        not is_invisible(paper.name) or saved.any(it => it.id == paper.id and it.name == paper.name)
+      saved = inside(was)?.listed else []
+      (inside(now)?.listed else []).all(listing => {
+        :own(paper) = listing.source else return true
+        not is_invisible(paper.name) or papers.has_own_paper(saved, listing.id, paper.name)
       })
     })
 }
@@ -175,8 +220,11 @@ fn names_the_rest_visibly(before: State, after: State) -> Bool {
 fn lists_possible_papers(before: State, after: State) -> Bool {
   after.requests.all_changes(before.requests, (_, was, now) => {
     request = inside(now) else return true
-    inside(was)?.papers == request.papers or not request.papers.any(paper => {
-      paper.ready_on is some(first) and paper.expires_on is some(last) and last < first
+    inside(was)?.listed == request.listed or not request.listed.any(listing => {
+      listing.source is :own(paper)
+        and paper.ready_on is some(first)
+        and paper.expires_on is some(last)
+        and last < first
     })
   })
 }

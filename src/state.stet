@@ -7,7 +7,7 @@ import server/members
 import server/private_rows { Private }
 import server/saved_state
 import server/store
-import ../share/papers { Folder, FolderPaper, can_go, look_up }
+import ../share/papers { Folder, FolderPaper, Paper, can_go, look_up }
 import ./calendar
 import ./paperwork { Details, Entry, Request, SentBack }
 import ./roles { Role }
@@ -93,6 +93,12 @@ pub spec fn folder_of(db: State, family_id: Text) -> Folder {
   contents(db.folders.row(family_id))?.papers else Map()
 }
 
+// A saved request's papers, by its own family's folder if it's open.
+pub spec fn papers_of(db: State, request_id: Text) -> List<Paper>? {
+  row = try db.requests.row(request_id)
+  contents(some(row))?.papers(folder_of(db, row.owner))
+}
+
 pub const database = saved_state.Database<State>.new()
 
 // Users sign in with an email address that they've shown is theirs. Their session is in a cookie.
@@ -149,6 +155,12 @@ pub State is saved_state.Stored {
       files_possible_papers(before, after),
     )
     proved require kept_filed
+
+    kept_listed = tx.keeps_rule(
+      "a request only lists papers that are in its own family's folder, each once",
+      lists_from_own_folder(before, after),
+    )
+    proved require kept_listed
 
     kept_made = tx.keeps_rule(
       "a trip is recorded once its day has come, and for good",
@@ -241,6 +253,12 @@ pub State is saved_state.Stored {
       dates_latecomers(before, after, today),
     )
     proved require kept_latecomers
+
+    kept_papers = tx.keeps_rule(
+      "a request is closed with its papers as they are then",
+      closes_with_its_papers(before, after),
+    )
+    proved require kept_papers
 
     tx.guard_rule("a deleted request's history goes with it", leaves_no_history(before, after))
 

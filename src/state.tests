@@ -1,7 +1,7 @@
 // These tests break each rule on purpose. The mutations never do, so nothing else would notice if
 // one were weakened.
 import ./paperwork { Event, Stage }
-import ./village { folder_paper, march, paper }
+import ./village { folder_paper, from_folder, march, paper }
 
 // Rosa is a Quispe and Juan is a Mamani. The Condoris have no account.
 fn sample_state() -> State {
@@ -18,8 +18,9 @@ fn sample_state() -> State {
   put(edit db, "withdrawn", transfer(:withdrawn))
   put(edit db, "sent back", sent_back(:open))
   put(edit db, "nameless", transfer(:open, "\u{ad}"))
-  put(edit db, "nameless paper", Request { ..transfer(:open), papers: [paper("\u{ad}", 5)] })
-  file(edit db, "id", folder_paper("Mother's ID", [(1, 12)]))
+  put(edit db, "nameless paper", Request { ..transfer(:open), listed: [paper("\u{ad}", 5)] })
+  file(edit db, "id", folder_paper("Mother's ID", [(1, 12), (14, none)]))
+  put(edit db, "with id", with_id(:open))
   db.history.insert(("open", 0), entry("quispe", "rosa"))
   db
 }
@@ -50,8 +51,9 @@ fn transfer(stage: Stage, child: Str = "Killa") -> Request {
   Request {
     details: Details { child, kind: :transfer },
     asked_on: march(1),
-    papers: [paper("Photo", 5, 25)],
+    listed: [paper("Photo", 5, 25)],
     stage,
+    kept: if stage is :open { [] } else { look_up([paper("Photo", 5, 25)], Map()) else never },
   }
 }
 
@@ -64,7 +66,19 @@ fn sent_back(stage: Stage, day: Int = 10, child: Str = "Killa") -> Request {
 
 // It was made today.
 fn unlisted(child: Str) -> Request {
-  Request { ..transfer(:open, child), asked_on: march(15), papers: [] }
+  Request { ..transfer(:open, child), asked_on: march(15), listed: [] }
+}
+
+// It lists the folder's paper alone.
+fn with_id(stage: Stage, kept_spans: [(Int?, Int?)] = []) -> Request {
+  FolderPaper { name, versions } = folder_paper("Mother's ID", kept_spans)
+  kept: List<Paper> = if stage is :open {
+    []
+  } else {
+    [Paper { id: 0, name, versions, folder_id: "id" }]
+  }
+
+  Request { ..transfer(stage), listed: [from_folder("id")], kept }
 }
 
 fn changed_today(request: Request) -> Request { Request { ..request, changed_on: march(15) } }
@@ -232,10 +246,10 @@ test "a request is delivered with valid papers, on a trip that was made" {
     "teacher",
     db => put(edit db, "open", transfer(:delivered(each("planned", "unknown")))),
   )
-  expect breaks(rule, "teacher", db => put(edit db, "open", Request { ..delivered, papers: [] }))
+  expect breaks(rule, "teacher", db => put(edit db, "open", Request { ..delivered, listed: [] }))
 
   bad_paper = each(paper("Expired", 1, 9), paper("Late", 11), paper("Undated", none))
-  spoiled = Request { ..delivered, papers: [paper("Photo", 1), bad_paper] }
+  spoiled = Request { ..delivered, listed: [paper("Photo", 1), bad_paper] }
   expect breaks(rule, "teacher", db => put(edit db, "open", spoiled))
 }
 
@@ -310,7 +324,7 @@ test "other papers only leave a request waiting if both lists would do for a pas
   // The photo that's saved is valid from the 5th, and today is the 15th.
   (trip_day, ready, expected) =
     each((12, 12, none), (12, 13, some(rule)), (4, 1, some(rule)), (15, 1, some(rule)))
-  relisted = Request { ..transfer(:open), papers: [paper("Foto", ready)] }
+  relisted = Request { ..transfer(:open), listed: [paper("Foto", ready)] }
   expect expected == broken_rule("teacher", db => {
     db.trips.put("planned", Trip { day: march(trip_day) })
     put(edit db, "open", relisted)
@@ -323,7 +337,7 @@ test "a change that doesn't count can't backdate a request, or make it late for 
   changed_on = march(1).plus_days(offset)
   expect expected == broken_rule("teacher", db => {
     db.trips.put("planned", Trip { day: march(12) })
-    put(edit db, "open", Request { ..transfer(:open), papers: [paper("Foto", 1)], changed_on })
+    put(edit db, "open", Request { ..transfer(:open), listed: [paper("Foto", 1)], changed_on })
   })
 }
 
@@ -339,7 +353,7 @@ test "a family, a paper or an account isn't given a name that can't be seen, but
   expect breaks(rule, "teacher", db => db.families.put("quispe", Private("quispe", unseen)))
   expect breaks(rule, "rosa", db => db.names.put("rosa", "\u{ad}"))
 
-  relisted = changed_today(Request { ..transfer(:open), papers: [paper("\u{ad}", 1)] })
+  relisted = changed_today(Request { ..transfer(:open), listed: [paper("\u{ad}", 1)] })
   expect breaks(rule, "teacher", db => put(edit db, "open", relisted))
   expect is_allowed("teacher", db => put(edit db, "nameless paper", relisted))
 }
@@ -347,7 +361,7 @@ test "a family, a paper or an account isn't given a name that can't be seen, but
 test "a paper doesn't expire before it's ready" {
   rule = "a paper doesn't expire before it's ready"
   (ready, expected) = each((some(10), some(rule)), (some(9), none), (none, none))
-  listed = Request { ..transfer(:open), papers: [paper("Photo", 1), paper("Card", ready, 9)] }
+  listed = Request { ..transfer(:open), listed: [paper("Photo", 1), paper("Card", ready, 9)] }
   expect broken_rule("teacher", db => put(edit db, "open", changed_today(listed))) == expected
 }
 
@@ -372,7 +386,7 @@ test "an entry is allowed along with the change that it tells of, and not withou
     (
       "teacher",
       "open",
-      changed_today(Request { ..transfer(:open), papers: [] }),
+      changed_today(Request { ..transfer(:open), listed: [] }),
       Event.papers_changed,
     ),
     ("teacher", "open", transfer(:delivered("made")), Event.delivered(march(10))),
@@ -463,4 +477,31 @@ test "every folder belongs to its family" {
     db.folders.put("condori", Private("condori", folder))
     db.families.remove("condori")
   })
+}
+
+test "a request only lists papers that are in its own family's folder, each once" {
+  rule = "a request only lists papers that are in its own family's folder, each once"
+  listing = Request { ..unlisted("Inti"), listed: [from_folder("id")] }
+  expect is_allowed("teacher", db => put(edit db, "new", listing))
+  expect breaks(rule, "teacher", db => db.requests.put("new", Private("mamani", listing)))
+
+  twice = Request { ..listing, listed: listing.listed + listing.listed }
+  expect breaks(rule, "teacher", db => put(edit db, "new", twice))
+  expect breaks(rule, "teacher", db => db.folders.remove("quispe"))
+  expect is_allowed("teacher", db => {
+    db.requests.remove("with id")
+    db.folders.remove("quispe")
+  })
+}
+
+test "a request is closed with its papers as they are then" {
+  rule = "a request is closed with its papers as they are then"
+  both: List<(Int?, Int?)> = [(1, 12), (14, none)]
+  (closed, expected) = each<(Request, Str?)>(
+    (with_id(:withdrawn, both), none),
+    (with_id(:withdrawn, both[..1]), some(rule)),
+    (with_id(:delivered("made"), both), some(rule)),
+    (with_id(:delivered("made"), both[..1]), none),
+  )
+  expect broken_rule("teacher", db => put(edit db, "with id", closed)) == expected
 }

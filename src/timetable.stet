@@ -1,7 +1,7 @@
 // Sets the saved requests against the saved trips.
 import time { Date }
 import ../share/outlook { Outlook, Schedule }
-import ../share/papers { look_up }
+import ../share/papers { Paper }
 import ./calendar
 import ./paperwork { Request }
 import ./state { State, contents }
@@ -26,11 +26,11 @@ pub spec fn is_planned(db: State, day: Date) -> Bool {
   any (_, trip) in db.trips.entries() { trip.day == day and not trip.is_made }
 }
 
-pub fn outlook_of(db: State, request: Request, planned: Schedule) -> Outlook {
-  claim is_right(result, db, request, planned)
+pub fn outlook_of(db: State, request: Request, papers: [Paper], planned: Schedule) -> Outlook {
+  claim is_right(result, db, request, papers, planned)
 
   match request.stage {
-    :open => outlook.while_open(look_up(request.papers), request.waits_from(), planned)
+    :open => outlook.while_open(papers, request.waits_from(), planned)
     :delivered(trip_id) => :delivered(day_made(db, trip_id))
     :withdrawn => :withdrawn
   }
@@ -41,14 +41,25 @@ pub fn day_made(db: State, trip_id: Str) -> Date {
 }
 
 // Whether this is where the request stands. The planned trips only matter while it's open.
-pub spec fn is_right(told: Outlook, db: State, request: Request, planned: Schedule) -> Bool {
+pub spec fn is_right(
+  told: Outlook,
+  db: State,
+  request: Request,
+  papers: [Paper],
+  planned: Schedule,
+) -> Bool {
   match request.stage {
-    :open => outlook.is_right(told, look_up(request.papers), request.waits_from(), planned)
+    :open => outlook.is_right(told, papers, request.waits_from(), planned)
     :delivered(trip_id) => told is :delivered(day) and db.trips.row(trip_id)?.day == day
     :withdrawn => told is :withdrawn
   }
 }
 
 pub spec fn trip_of(db: State, request_id: Text, planned: Schedule) -> Date? {
-  outlook_of(db, try contents(db.requests.row(request_id)), planned).trip()
+  outlook_of(
+    db,
+    try contents(db.requests.row(request_id)),
+    try state.papers_of(db, request_id),
+    planned,
+  ).trip()
 }

@@ -3,7 +3,7 @@
 // person is then told. The model shares no code with the planner, and its days count from March 1.
 import calls { Seen }
 import server/scenarios { TestClient, wait }
-import ../share/papers { OwnPaper }
+import ../share/papers { Listing, OwnPaper }
 import ./account { signed_in }
 import ./deliveries
 import ./history
@@ -225,9 +225,12 @@ fn School.add_request(edit self, family: Int) {
 // One paper sets the first day, and another the last.
 fn School.list_papers(edit self, at: Int, first: Int, last: Int) {
   request = copy @requests[at]
-  listed: List<OwnPaper> = [
-    OwnPaper { id: 0, name: "Photo", ready_on: date(first) },
-    OwnPaper { id: 1, name: "Health card", ready_on: date(-9), expires_on: date(last) },
+  listed: List<Listing> = [
+    Listing { id: 0, source: :own(OwnPaper { name: "Photo", ready_on: date(first) }) },
+    Listing {
+      id: 1,
+      source: :own(OwnPaper { name: "Health card", ready_on: date(-9), expires_on: date(last) }),
+    },
   ]
   listing = village.listing(seen_by(@teacher, request.id).value, listed)
   _ = sent(@teacher, listing, request.closed_as is none) else return

@@ -3,7 +3,7 @@ import calls { Edit, Seen }
 import time { Date }
 import server/scenarios { TestClient }
 import ../share/outlook { Outlook }
-import ../share/papers { FolderPaper, OwnPaper, Version }
+import ../share/papers { FolderPaper, Listing, OwnPaper, Version }
 import ./account { joined, signed_in }
 import ./families { FamilyDetails }
 import ./folders
@@ -43,14 +43,12 @@ pub fn ask(asker: TestClient, family_id: Str, child: Str, kind: Kind = :transfer
 }
 
 // Its dates are days in March.
-pub fn paper(name: Str, ready: Int?, expires: Int? = none) -> OwnPaper {
-  OwnPaper {
-    id: 0,
-    name,
-    ready_on: ready.map(day => march(day)),
-    expires_on: expires.map(day => march(day)),
-  }
+pub fn paper(name: Str, ready: Int?, expires: Int? = none) -> Listing {
+  (ready_on, expires_on) = (ready.map(day => march(day)), expires.map(day => march(day)))
+  Listing { id: 0, source: :own(OwnPaper { name, ready_on, expires_on }) }
 }
+
+pub fn from_folder(id: Str) -> Listing { Listing { id: 0, source: :folder(id) } }
 
 // Each version is a ready date and an expiry date, in March.
 pub fn folder_paper(name: Str, spans: [(Int?, Int?)]) -> FolderPaper {
@@ -71,12 +69,12 @@ pub fn filed(reader: TestClient, family_id: Str, id: Str) -> FolderPaper {
   reader.send(Server.folders.of(family_id)).folder.get(id) else panic("it isn't in the folder")
 }
 
-pub fn set_papers(teacher: TestClient, id: Str, take listed: List<OwnPaper>) {
+pub fn set_papers(teacher: TestClient, id: Str, take listed: List<Listing>) {
   for i in 0..listed.size { listed[i].id = i }
   _ = teacher.send(listing(seen_by(teacher, id).value, listed))
 }
 
-pub fn listing(request: Request, listed: List<OwnPaper>) -> calls.ExportCall<List<OwnPaper>> {
+pub fn listing(request: Request, listed: List<Listing>) -> calls.ExportCall<List<Listing>> {
   saved = request.papers.map(it => it.listing())
   Server.requests.list_papers(request.id, Seen.of(request.details), Edit.of(saved, listed))
 }

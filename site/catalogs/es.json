@@ -151,8 +151,10 @@
   "site/src/papers_editor.Say.birth_certificate: Birth certificate": "Partida de nacimiento",
   "site/src/papers_editor.Say.child_id: Copy of the child's ID": "Copia del DNI del estudiante",
   "site/src/papers_editor.Say.expires_on: Expires on": "Vence el",
+  "site/src/papers_editor.Say.gone: This paper is no longer in the family's folder.": "Este documento ya no está en la carpeta de la familia.",
   "site/src/papers_editor.Say.hint: Leave “Ready on” blank until you know it, and “Expires on” blank if the paper never expires. A paper is still good on the day that it expires.": "Deje «Listo el» en blanco hasta saber la fecha, y «Vence el» si el documento no vence. Un documento todavía vale el día en que vence.",
   "site/src/papers_editor.Say.if_saved: If you save this list": "Si guarda esta lista",
+  "site/src/papers_editor.Say.in_folder: From the family's folder": "De la carpeta de la familia",
   "site/src/papers_editor.Say.numbered: Paper {number}": "Documento {number}",
   "site/src/papers_editor.Say.paper: Paper": "Documento",
   "site/src/papers_editor.Say.parent_id: Copy of a parent's ID": "Copia del DNI del apoderado",
@@ -325,6 +327,7 @@
   "text: A change wasn't kept, because its item has been closed, replaced or removed.": "Un cambio no se guardó, porque su elemento se cerró, se reemplazó o se eliminó.",
   "text: A family that has papers in its folder can't be removed.": "No se puede quitar a una familia que tiene documentos en su carpeta.",
   "text: A family that has requests or parents can't be removed.": "No se puede eliminar una familia que tiene solicitudes o cuentas.",
+  "text: A paper can't be removed while a request lists it, even a closed one.": "No se puede quitar un documento mientras esté en la lista de una solicitud, aunque ya esté cerrada.",
   "text: A paper can't expire before it's ready.": "Un documento no puede vencer antes de estar listo.",
   "text: A paper needs at least one version.": "Un documento necesita al menos una versión.",
   "text: A password has to be 1 to 4,096 bytes.": "La contraseña debe tener entre 1 y 4096 bytes.",

@@ -6,10 +6,11 @@ import editing { Draft }
 import icons { Icon }
 import messages
 import ../../share/outlook { Schedule }
-import ../../share/papers { OwnPaper, Paper }
+import ../../share/papers { Folder, Listing, OwnPaper, Paper, Source, look_up }
 import ../../src/paperwork { Kind }
 import ../../src/requests { Request }
 import ./form_parts { CancelButton, Field }
+import ./paper_list { PaperLabel }
 import ./verdict { Verdict }
 
 table Say               | text: Literal? {
@@ -21,6 +22,8 @@ table Say               | text: Literal? {
   remove(number: Int)   | `Remove paper {number}`
   add                   | `Add a paper`
   another               | `Another paper`
+  in_folder             | `From the family's folder`
+  gone                  | `This paper is no longer in the family's folder.`
   if_saved              | `If you save this list`
   save                  | `Save the papers`
   child_id              | `Copy of the child's ID`
@@ -45,17 +48,21 @@ table usual_papers(kind: Kind) -> List<Say> {
 // The device keeps the list under this name and its screen's path, until it's saved or canceled.
 pub const draft_name = "papers"
 
-pub view PapersEditor(request: Request, schedule: Schedule, on.close) {
+pub view PapersEditor(request: Request, folder: Folder, schedule: Schedule, on.close) {
   live decision = calls.deciding_on(request.details)
   var draft = Draft.of(request.papers.map(paper => paper.listing()))
   live suggestions = usual_papers(request.details.kind)
     .map(paper => say(paper))
-    .filter(name => not @draft.any(paper => paper.name.text() == name))
+    .filter(name => not @draft.any(listing => listing.source.own.name.text() == name))
 
   fn add(name: Str) {
-    edit paper = @draft.add()
-    paper.id.set(Random.below(1 << 50))
-    if papers.PaperName.of(name) is some(given) { paper.name.set(given) }
+    // Only a whole value can choose a case, so the name is then typed over, and may be blank.
+    add_listing(:own(OwnPaper { name: "…" }))
+    editing.enter(edit @draft[@draft.size - 1].source.own.name, name)
+  }
+
+  fn add_listing(source: Source) {
+    @draft.add().set(Listing { id: Random.below(1 << 50), source })
   }
 
   <form
@@ -68,8 +75,13 @@ pub view PapersEditor(request: Request, schedule: Schedule, on.close) {
     }
   >
     <p class="muted">{say(:hint)}</p>
-    for i, _paper in @draft {
-      <PaperFields paper={edit @draft[i]} number={i + 1} on.remove={_ = @draft.remove(i)}/>
+    for i, _listing in @draft {
+      <PaperFields
+        listing={edit @draft[i]}
+        folder={folder}
+        number={i + 1}
+        on.remove={_ = @draft.remove(i)}
+      />
     }
     <div class="row" role="group" aria-label={say(:add)}>
       for name in @suggestions {
@@ -81,8 +93,10 @@ pub view PapersEditor(request: Request, schedule: Schedule, on.close) {
         <Icon name={icons.plus}/>{say(:another)}
       </button>
     </div>
-    if @draft.value() is some(listed) and not listed.is_empty() {
-      <Preview request={request} listed={papers.look_up(listed)} schedule={schedule}/>
+    if @draft.value() is some(typed)
+        and look_up(typed, folder) is some(listed)
+        and not listed.is_empty() {
+      <Preview request={request} listed={listed} schedule={schedule}/>
     }
     <drafts.Autosave name={draft_name}/>
     <footer>
@@ -97,11 +111,19 @@ pub view PapersEditor(request: Request, schedule: Schedule, on.close) {
   </form>
 }
 
-view PaperFields(edit paper: Draft<OwnPaper>, number: Int, on.remove) {
+view PaperFields(edit listing: Draft<Listing>, folder: Folder, number: Int, on.remove) {
   <div class="paper-fields" role="group" aria-label={say(:numbered(number))}>
-    <Field label={say(:paper)} value={edit @paper.name} required/>
-    <Field label={say(:ready_on)} type="date" value={edit @paper.ready_on}/>
-    <Field label={say(:expires_on)} type="date" value={edit @paper.expires_on}/>
+    if @listing.source.own.is_on() {
+      <Field label={say(:paper)} value={edit @listing.source.own.name} required/>
+      <Field label={say(:ready_on)} type="date" value={edit @listing.source.own.ready_on}/>
+      <Field label={say(:expires_on)} type="date" value={edit @listing.source.own.expires_on}/>
+    } else if @listing.value()?.look_up(folder) is some(paper) {
+      <div class="filed">
+        <PaperLabel paper={paper}/><span class="badge">{say(:in_folder)}</span>
+      </div>
+    } else {
+      <p class="filed warning">{say(:gone)}</p>
+    }
     <button
       type="button"
       class="ghost icon"

@@ -3,6 +3,8 @@ import drafts
 import messages
 import time { Date }
 import ../../share/outlook { Schedule }
+import ../../share/papers { Folder }
+import ../../src/folders
 import ../../src/history
 import ../../src/requests { Request }
 import ./history_section { HistorySection }
@@ -27,6 +29,7 @@ Say is translated
 view RequestScreen(id: Text) at "/requests/{id}" in Shell {
   live request = await Server.requests.one(id)
   live schedule = await Server.requests.schedule()
+  live folder = await Server.folders.for_request(id)
   live entries = await Server.history.of(id)
   live details = @request.details
 
@@ -42,11 +45,11 @@ view RequestScreen(id: Text) at "/requests/{id}" in Shell {
     <blockquote class="as-typed">{@details.reason}</blockquote>
   }
   <Verdict outlook={@request.outlook} listed={@request.papers} schedule={@schedule}/>
-  <Papers key={id} request={@request} schedule={@schedule}/>
+  <Papers key={id} request={@request} folder={@folder} schedule={@schedule}/>
   <HistorySection request_id={id} entries={@entries}/>
 }
 
-view Papers(request: Request, schedule: Schedule) {
+view Papers(request: Request, folder: Folder, schedule: Schedule) {
   live is_unlisted = request.papers.is_empty()
   var is_editing = request.actions.has(:list_papers) and drafts.exists(papers_editor.draft_name)
 
@@ -60,7 +63,12 @@ view Papers(request: Request, schedule: Schedule) {
       }
     </header>
     if @is_editing {
-      <PapersEditor request={request} schedule={schedule} on.close={@is_editing = false}/>
+      <PapersEditor
+        request={request}
+        folder={folder}
+        schedule={schedule}
+        on.close={@is_editing = false}
+      />
     } else if @is_unlisted {
       <p class="empty">{say(:no_papers)}</p>
     } else if not request.outlook.is_open() {
