@@ -70,6 +70,12 @@ pub fn Paper.packed_for(self, day: Date) -> Paper {
   Paper { ..self, versions: if @version_to_carry(day) is some(version) { [version] } else { [] } }
 }
 
+// A folder paper counts once, however many requests need it.
+pub fn count_to_carry(papers: [Paper]) -> Int {
+  papers.count(paper => paper.folder_id is none)
+    + Set.of(papers.filter_map(paper => copy paper.folder_id)).size
+}
+
 // A paper that a family keeps for any of its requests. Renewing it adds a version.
 pub data FolderPaper { name: PaperName, versions: List<Version> }
 

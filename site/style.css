@@ -30,6 +30,9 @@ main section { padding-top: 0; border-top: 0 }
 .cards { display: grid; grid-template-columns: repeat(auto-fill, minmax(min(100%, 20rem), 1fr)); gap: 1rem }
 .cards > * { align-content: start }
 .paper-label { display: grid; overflow-wrap: anywhere }
+
+/* A list cuts a long line short, but these dates say which version to carry. */
+.paper-label * { overflow: visible; white-space: normal }
 .wraps { flex-wrap: wrap }
 .wraps > * { flex: 1 1 18rem }
 .as-typed { white-space: pre-line; overflow-wrap: anywhere }

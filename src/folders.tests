@@ -1,6 +1,6 @@
 // The families' folders. Most of these start from the ticket's scene.
 import test_tabs { BrowserTab, css, in_row }
-import server/scenarios { TestClient, anonymous }
+import server/scenarios { TestClient, anonymous, wait }
 import ./account { joined }
 import ./families
 import ./main { play }
@@ -229,5 +229,76 @@ test "a family's card leads to its folder and requests, which its parents can on
 
     expect tab.texts(css("#folder h3")) == ["Mother's ID"]
     expect tab.screen().contains("A paper can't be removed while a request lists it")
+  })
+}
+
+test "a list mixes folder papers, each offered once, with papers of its own" with test_tabs {
+  play(() => {
+    Scene { teacher, rosa, quispe, .. } = set_up()
+    _ = file_paper(teacher, add_family(teacher, "Mamani"), "Father's ID", [(1, none)])
+    id = ask(teacher, quispe, "Inti")
+    tab = teacher.open_tab("/requests/{id}")
+    tab.click("List the papers")
+    offers = css("[aria-label=\"From the family's folder\"] button")
+    expect tab.texts(offers) == ["Mother's ID"]
+    tab.click("Mother's ID, from the folder")
+    expect tab.count(offers) == 0 and tab.texts(css("#preview strong")) == [goes_on_the_5th]
+
+    tab.click("Report card")
+    tab.type("Ready on", "2027-03-06")
+    wait(2s)
+    tab.reload()
+    expect tab.texts(css("#preview strong")) == ["Renew: Mother's ID"]
+    tab.click("Save the papers")
+    expect rosa.open_tab("/requests/{id}").texts(css(".paper-label strong, .paper-label .badge"))
+      == ["Mother's ID", "Folder", "Report card"]
+  })
+}
+
+test "a half-typed list says so if one of its papers has left the folder" with test_tabs {
+  play(() => {
+    Scene { teacher, quispe, certificate, .. } = set_up()
+    card = file_paper(teacher, quispe, "Card", [(1, none)])
+    tab = teacher.open_tab("/requests/{certificate}")
+    for target in ["Change the papers", "Card, from the folder"] { tab.click(target) }
+    teacher.send(Server.folders.remove(quispe, card, Seen.of(filed(teacher, quispe, card))))
+    wait(5s)
+    expect tab.is_visible("This paper is no longer in the family's folder.")
+    tab.click("Save the papers")
+    expect seen_by(teacher, certificate).value.papers.size == 1
+    for target in ["Remove paper 2", "Save the papers"] { tab.click(target) }
+    expect not tab.is_visible("Save the papers")
+  })
+}
+
+fn packing_list(teacher: TestClient, trip: Str) -> List<Text> {
+  tab = teacher.open_tab("/trips/{trip}")
+  listed = tab.texts(css("#packing h2, #packing li strong, #packing li small"))
+  tab.close()
+  listed
+}
+
+test "a folder paper counts once on a trip, and papers that only share its name count apart"
+    with test_tabs {
+  play(() => {
+    Scene { teacher, quispe, mothers_id, trips, .. } = set_up()
+    mamani = add_family(teacher, "Mamani")
+    namesake = file_paper(teacher, mamani, "Mother's ID", [(6, 9), (2, 5), (1, 30)])
+    set_papers(teacher, ask(teacher, quispe, "Inti"), [
+      from_folder(mothers_id),
+      paper("Mother's ID", 3),
+    ])
+    set_papers(teacher, ask(teacher, mamani, "Amaru"), [from_folder(namesake)])
+    expect packing_list(teacher, trips[0]) == [
+      "To carry: 3 requests and 3 papers",
+      "Mother's ID",
+      "Valid from Mar 1, 2027 to Mar 12, 2027",
+      "Mother's ID",
+      "Valid from Mar 1, 2027 to Mar 12, 2027",
+      "Mother's ID",
+      "Valid from Mar 3, 2027, and doesn't expire",
+      "Mother's ID",
+      "Valid from Mar 2, 2027 to Mar 5, 2027",
+    ]
   })
 }

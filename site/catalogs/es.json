@@ -144,9 +144,11 @@
   "site/src/paper_chart.Say.valid: Valid on {day, date, medium}": "Vigente el {day, date, medium}",
   "site/src/paper_list.Say.between: Valid from {first, date, medium} to {last, date, medium}": "Vigente del {first, date, medium} al {last, date, medium}",
   "site/src/paper_list.Say.from: Valid from {first, date, medium}, and doesn't expire": "Vigente desde el {first, date, medium}, y no vence",
+  "site/src/paper_list.Say.in_folder: Folder": "Carpeta",
   "site/src/paper_list.Say.undated: No ready date yet": "Todavía sin fecha",
   "site/src/paper_list.Say.undated_until: No ready date yet, and expires on {last, date, medium}": "Todavía sin fecha, y vence el {last, date, medium}",
   "site/src/papers_editor.Say.add: Add a paper": "Agregar un documento",
+  "site/src/papers_editor.Say.add_filed: {name}, from the folder": "{name}, de la carpeta",
   "site/src/papers_editor.Say.another: Another paper": "Otro documento",
   "site/src/papers_editor.Say.birth_certificate: Birth certificate": "Partida de nacimiento",
   "site/src/papers_editor.Say.child_id: Copy of the child's ID": "Copia del DNI del estudiante",
@@ -217,6 +219,7 @@
   "site/src/request_forms.Say.study_certificate: Certificate of studies": "Certificado de estudios",
   "site/src/request_forms.Say.transfer: Transfer to another school": "Traslado a otra escuela",
   "site/src/request_screen.Say.change_papers: Change the papers": "Modificar la lista",
+  "site/src/request_screen.Say.folder: The family's folder": "Carpeta de la familia",
   "site/src/request_screen.Say.list_papers: List the papers": "Anotar los documentos",
   "site/src/request_screen.Say.no_papers: No papers are listed.": "No hay documentos anotados.",
   "site/src/request_screen.Say.papers: Papers": "Documentos",

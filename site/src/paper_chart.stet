@@ -7,7 +7,7 @@ import time { Date }
 import ../../share/outlook { Schedule }
 import ../../share/papers { Paper, Version }
 import ./day_scale
-import ./paper_list { Dates }
+import ./paper_list { Dates, PaperName }
 
 table Say              | text: Literal? {
   legend               | `Each bar shows when a paper is valid, from today on. Each line is a trip.`
@@ -38,7 +38,7 @@ pub view PaperChart(listed: List<Paper>, schedule: Schedule, chosen: Date?) {
         for i, version in paper.versions {
           <div class="chart-row">
             <div class="paper-label">
-              if i == 0 { <strong>{paper.name}</strong> }
+              if i == 0 { <PaperName paper={paper}/> }
               <Dates version={version}/>
             </div>
             <div class="track">

@@ -7,6 +7,7 @@ import ../../src/requests { Request }
 table Say                          | text: Literal? {
   between(first: Date, last: Date) | `Valid from {first, date, medium} to {last, date, medium}`
   from(first: Date)                | `Valid from {first, date, medium}, and doesn't expire`
+  in_folder                        | `Folder`
   undated                          | `No ready date yet`
   undated_until(last: Date)        | `No ready date yet, and expires on {last, date, medium}`
 }
@@ -28,8 +29,15 @@ pub view PaperList(request: Request) {
 
 pub view PaperLabel(paper: Paper) {
   <div class="paper-label">
-    <strong>{paper.name}</strong>
+    <PaperName paper={paper}/>
     for version in paper.versions { <Dates version={version}/> }
+  </div>
+}
+
+pub view PaperName(paper: Paper) {
+  <div>
+    <strong>{paper.name}</strong>
+    if paper.folder_id is not none { " " <span class="badge">{say(:in_folder)}</span> }
   </div>
 }
 

@@ -10,7 +10,7 @@ form { max-width: 54rem }
 /* This lines the button up with the fields, below their labels. */
 .paper-fields > button { margin-top: 1.8rem }
 
-.filed { grid-column: 1 / -2; display: flex; flex-wrap: wrap; gap: 0.25rem 0.75rem; align-items: start; margin: 0 }
+.filed { grid-column: 1 / -2; margin: 0 }
 .filed + button { margin-top: 0 }
 
 #preview { --gap: 0.5rem }

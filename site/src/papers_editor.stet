@@ -9,6 +9,7 @@ import ../../share/outlook { Schedule }
 import ../../share/papers { Folder, Listing, OwnPaper, Paper, Source, look_up }
 import ../../src/paperwork { Kind }
 import ../../src/requests { Request }
+import ./folder_forms
 import ./form_parts { CancelButton, Field }
 import ./paper_list { PaperLabel }
 import ./verdict { Verdict }
@@ -23,6 +24,7 @@ table Say               | text: Literal? {
   add                   | `Add a paper`
   another               | `Another paper`
   in_folder             | `From the family's folder`
+  add_filed(name: Text) | `{name}, from the folder`
   gone                  | `This paper is no longer in the family's folder.`
   if_saved              | `If you save this list`
   save                  | `Save the papers`
@@ -54,6 +56,9 @@ pub view PapersEditor(request: Request, folder: Folder, schedule: Schedule, on.c
   live suggestions = usual_papers(request.details.kind)
     .map(paper => say(paper))
     .filter(name => not @draft.any(listing => listing.source.own.name.text() == name))
+    .filter(name => not folder.any((_, paper) => paper.name == name))
+  live unlisted = folder_forms.by_name(folder)
+    .filter(((id, _)) => not @draft.any(listing => listing.value()?.folder_id() == id))
 
   fn add(name: Str) {
     // Only a whole value can choose a case, so the name is then typed over, and may be blank.
@@ -82,6 +87,21 @@ pub view PapersEditor(request: Request, folder: Folder, schedule: Schedule, on.c
         number={i + 1}
         on.remove={_ = @draft.remove(i)}
       />
+    }
+    if not @unlisted.is_empty() {
+      <div class="row" role="group" aria-label={say(:in_folder)}>
+        <small class="muted">{say(:in_folder)}</small>
+        for (id, paper) in @unlisted key id {
+          <button
+            type="button"
+            class="small"
+            aria-label={say(:add_filed(paper.name))}
+            on.click={add_listing(:folder(id))}
+          >
+            <Icon name={icons.folder_open}/>{paper.name}
+          </button>
+        }
+      </div>
     }
     <div class="row" role="group" aria-label={say(:add)}>
       for name in @suggestions {
@@ -118,9 +138,7 @@ view PaperFields(edit listing: Draft<Listing>, folder: Folder, number: Int, on.r
       <Field label={say(:ready_on)} type="date" value={edit @listing.source.own.ready_on}/>
       <Field label={say(:expires_on)} type="date" value={edit @listing.source.own.expires_on}/>
     } else if @listing.value()?.look_up(folder) is some(paper) {
-      <div class="filed">
-        <PaperLabel paper={paper}/><span class="badge">{say(:in_folder)}</span>
-      </div>
+      <div class="filed"><PaperLabel paper={paper}/></div>
     } else {
       <p class="filed warning">{say(:gone)}</p>
     }

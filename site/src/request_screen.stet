@@ -19,6 +19,7 @@ import ./verdict { Verdict }
 table Say                                      | text: Literal? {
   summary(kind: Text, family: Text, day: Date) | `{kind} · {family} family · asked on {day, date, long}`
   papers                                       | `Papers`
+  folder                                       | `The family's folder`
   list_papers                                  | `List the papers`
   change_papers                                | `Change the papers`
   no_papers                                    | `No papers are listed.`
@@ -56,6 +57,7 @@ view Papers(request: Request, folder: Folder, schedule: Schedule) {
   <section>
     <header>
       <h2>{say(:papers)}</h2>
+      <a class="screen-only" href="/families/{request.family_id}">{say(:folder)}</a>
       if request.actions.has(:list_papers) and not @is_editing {
         <button class="screen-only" class.primary={@is_unlisted} on.click={@is_editing = true}>
           {say(if @is_unlisted { :list_papers } else { :change_papers })}

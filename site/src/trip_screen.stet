@@ -5,6 +5,7 @@ import locale
 import messages
 import time { Date }
 import ../../share/outlook { Schedule }
+import ../../share/papers
 import ../../src/requests { Request }
 import ../../src/trips { Load, Returned }
 import ./layout { Shell }
@@ -64,7 +65,7 @@ view UnrecordedTrips(before: Date, schedule: Schedule) {
 
 view PackingList(load: Load) {
   live count = load.requests.size + load.sent_back.size
-  live paper_count = load.requests.sum(request => request.papers.size)
+  live paper_count = papers.count_to_carry(load.requests.flat_map(request => copy request.papers))
 
   if @count == 0 {
     <p class="empty">
@@ -76,14 +77,14 @@ view PackingList(load: Load) {
         {say(if load.trip.is_made { :handed_in(@count) } else { :to_carry(@count, @paper_count) })}
       </h2>
       <div class="cards">
-        for request in load.requests { <Folder request={request}/> }
+        for request in load.requests { <Folder request={request} day={load.trip.day}/> }
         for request in load.sent_back { <ReturnedFolder request={request}/> }
       </div>
     </section>
   }
 }
 
-view Folder(request: Request) {
+view Folder(request: Request, day: Date) {
   <article class="card stack folder">
     <hgroup>
       <h3><a href="/requests/{request.id}">{request.details.child}</a></h3>
@@ -95,7 +96,7 @@ view Folder(request: Request) {
         <li>
           <Icon class="screen-only" name={icons.file_text}/>
           <Icon class="print-only" name={icons.square}/>
-          <PaperLabel paper={paper}/>
+          <PaperLabel paper={paper.packed_for(day)}/>
         </li>
       }
     </ul>
