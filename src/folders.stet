@@ -1,9 +1,9 @@
 // Each family's folder, which has the papers that several of its requests can share.
-import calls { Seen }
+import calls { Edit, Seen }
 import server/backend { Now, Staff, Tx, User }
 import server/private_rows { Private }
 import ../share/papers { Folder, FolderPaper }
-import ./access { Viewer }
+import ./access { Opened, Viewer }
 import ./requests { Request }
 import ./state { SavedFolder, State }
 import ./timetable
@@ -52,6 +52,41 @@ export mutation add(
   id = tx.new_id()
   file(edit db, access.teacher(staff), family_id, id, paper)
   id
+}
+
+// Renews, corrects or renames a paper. It's saved whole, so each history gets one entry for it.
+export mutation change(
+  staff: Staff,
+  edit db: State,
+  edit tx: Tx,
+  family_id: Text,
+  id: Text,
+  typed: Edit<FolderPaper>,
+) -> FolderPaper {
+  family = access.as_family(db, access.teacher(staff), family_id)
+  was = access.folder(db, family, family_id)
+  saved = find(was, id)
+  paper = in_order_added(typed.over(saved), saved)
+  if paper == saved { return paper }
+
+  file(edit db, family, family_id, id, paper)
+  (now, schedule) = (access.folder(db, family, family_id), timetable.schedule(db, tx.now))
+  for found in access.requests(db, family) {
+    if found.request.stage is :open and found.request.lists(id) {
+      request = found.request.with_papers(found.request.listed, was, now, schedule)
+      requests.save(edit db, tx, Opened { ..found, request }, :folder_changed(paper.name))
+    }
+  }
+
+  paper
+}
+
+// That order breaks a tie on a packing list, and two teachers' edits may be merged in another.
+fn in_order_added(typed: FolderPaper, saved: FolderPaper) -> FolderPaper {
+  var places = Map<Int, Int>()
+  for place, version in saved.versions { places[version.id] = place }
+  versions = typed.versions.sorted_by(version => places.get(version.id) else saved.versions.size)
+  FolderPaper { ..typed, versions }
 }
 
 // Puts a paper in a folder under this id.

@@ -1,14 +1,19 @@
 // The families' folders. Most of these start from the ticket's scene.
+import tasks
 import test_tabs { BrowserTab, css, in_row }
-import server/scenarios { TestClient, anonymous, wait }
+import server/scenarios { TestClient, anonymous, kill, start, wait }
 import ./account { joined }
+import ./deliveries
 import ./families
+import ./history
 import ./main { play }
 import ./requests
+import ./trips
 import ./village {
-  add_family, ask, file_paper, filed, folder_paper, from_folder, head_teacher, march, outlook_of,
-  paper, plan_trip, seen_by, set_papers, with_parent,
+  add_family, ask, change_paper, file_paper, filed, folder_paper, from_folder, head_teacher, march,
+  outlook_of, paper, plan_trip, seen_by, set_papers, with_parent,
 }
+import ./paperwork
 
 with scenarios
 
@@ -98,13 +103,15 @@ test "names differ within a folder, though another family may use one" {
       and e.message == "The family's folder already has a paper with that name."
     _ = file_paper(teacher, add_family(teacher, "Mamani"), name, [(1, none)])
     expect teacher.send(Server.folders.of(quispe)) == before
-    _ = file_paper(teacher, quispe, "Móther's ID", [(1, none)])
+    other = file_paper(teacher, quispe, "Móther's ID", [(1, none)])
+    expect change_paper(teacher, quispe, other, name, [(1, none)]) fails e and e.field == "name"
+    change_paper(teacher, quispe, other, "MÓTHER'S ID", [(1, none)])
   })
 }
 
 test "a folder paper that makes no sense is refused" {
   play(() => {
-    Scene { teacher, quispe, .. } = set_up()
+    Scene { teacher, quispe, mothers_id, .. } = set_up()
     before = teacher.send(Server.folders.of(quispe))
     twice = folder_paper("Card", [(1, 2)]).versions
     (paper, refusal) = each(
@@ -117,6 +124,9 @@ test "a folder paper that makes no sense is refused" {
       (folder_paper("\u{ad}", [(1, 12)]), "Name the paper, in up to 80 characters."),
     )
     expect teacher.send(Server.folders.add(quispe, paper)) fails e and e.message == refusal
+    typed = Edit.of(filed(teacher, quispe, mothers_id), paper)
+    expect teacher.send(Server.folders.change(quispe, mothers_id, typed)) fails e
+      and e.message == refusal
     expect teacher.send(Server.folders.of(quispe)) == before
     expect file_paper(teacher, "unknown", "Card", [(1, 2)]) fails e and e.kind is :not_found
   })
@@ -145,6 +155,8 @@ test "parents read their own folder, and nobody but a teacher changes it" {
     expect file_paper(rosa, quispe, "Card", [(1, 2)]) fails e and e.kind is :forbidden
     expect rosa.send(Server.folders.remove(quispe, mothers_id, Seen.of(saved))) fails e
       and e.kind is :forbidden
+    expect change_paper(rosa, quispe, mothers_id, "Mother's ID", [(1, 30)]) fails e
+      and e.kind is :forbidden
     expect rosa.send(Server.folders.of(quispe)) == before
   })
 }
@@ -163,6 +175,240 @@ test "a family that has only a folder paper isn't removed until that is" {
       and e.code == "changed_elsewhere"
     teacher.send(Server.folders.remove(condori, id, Seen.of(filed(teacher, condori, id))))
     teacher.send(removing)
+  })
+}
+
+// ## Changes
+
+fn Scene.set_versions(self, spans: [(Int?, Int?)]) {
+  change_paper(@teacher, @quispe, @mothers_id, "Mother's ID", spans)
+}
+
+fn Scene.renew(self) { @set_versions([(1, 12), (14, none)]) }
+
+fn Scene.move_first_trip(self, day: Int) {
+  _ = @teacher.send(Server.trips.move(village.seen_trip(@teacher, @trips[0]), march(day)))
+}
+
+fn Scene.events(self, id: Str) -> List<paperwork.Event> {
+  @rosa.send(Server.history.of(id)).map(entry => copy entry.event)
+}
+
+const old_version = "Valid from Mar 1, 2027 to Mar 12, 2027"
+const new_version = "Valid from Mar 14, 2027, and doesn't expire"
+const letter = "Valid from Mar 8, 2027 to Mar 28, 2027"
+const goes_on_the_18th = "Goes on Thursday, March 18, 2027"
+
+test "a trip's list has the version that suits its day" with test_tabs {
+  play(() => {
+    scene = set_up()
+    scene.renew()
+    scene.move_first_trip(13)
+    expect packing_list(scene.teacher, scene.trips[1]) == both_with(new_version)
+    scene.move_first_trip(12)
+    expect packing_list(scene.teacher, scene.trips[0]) == both_with(old_version)
+    scene.set_versions([(1, 12), (10, none)])
+    expect packing_list(scene.teacher, scene.trips[0])
+      == both_with("Valid from Mar 10, 2027, and doesn't expire")
+  })
+}
+
+fn both_with(version: Str) -> List<Text> {
+  [
+    "To carry: 2 requests and 2 papers",
+    "Mother's ID",
+    version,
+    "Mother's ID",
+    version,
+    "Letter",
+    letter,
+  ]
+}
+
+test "a request aims past a gap between versions, and is offered the days on both sides"
+    with test_tabs {
+  play(() => {
+    scene = set_up()
+    scene.set_versions([(1, 12), (20, none)])
+    tab = scene.rosa.open_tab("/requests/{scene.transfer}")
+    stretches = "A trip between March 8, 2027 and March 12, 2027 or between March 20, 2027 and March 28, 2027 would work with the papers as they are."
+    expect tab.texts(css(".verdict strong, .verdict p")) == [
+      "Renew: Letter",
+      "Letter: expires on March 28, 2027.",
+      "The first trip that it could then take is on March 30, 2027.",
+      stretches,
+    ]
+
+    _ = scene.teacher.send(Server.trips.cancel(village.seen_trip(scene.teacher, scene.trips[2])))
+    wait(5s)
+    expect tab.texts(css(".verdict strong, .verdict p")) == [
+      "Waiting for a trip to be planned",
+      "Each coming trip falls on a day when one of its papers is still awaited.",
+      stretches,
+    ]
+  })
+}
+
+test "the days that are suggested may be single, or have no end" with test_tabs {
+  play(() => {
+    scene = set_up()
+    scene.set_versions([(2, 2), (31, none)])
+    expect scene.rosa.open_tab("/requests/{scene.certificate}").texts(css(".verdict p")).last()
+      == "A trip on March 2, 2027 or on or after March 31, 2027 would work with the papers as they are."
+  })
+}
+
+test "a version with no dates is waited for, until it's removed" with test_tabs {
+  play(() => {
+    scene = set_up()
+    scene.set_versions([(1, 12), (none, none)])
+    expect reading(scene.rosa, scene.transfer) == "Waiting for: Mother's ID"
+    expect outlook_of(scene.rosa, scene.transfer) is :held(holdup) and holdup.to_renew.is_empty()
+    expect reading(scene.rosa, scene.certificate) == goes_on_the_5th
+    scene.set_versions([(1, 12)])
+    expect reading(scene.rosa, scene.transfer) == "Renew: Mother's ID"
+  })
+}
+
+test "closed requests keep their papers whatever the folder does, until they're reopened"
+    with test_tabs {
+  play(() => {
+    scene = set_up()
+    Scene { teacher, rosa, quispe, mothers_id, certificate, transfer, trips } = scene
+    is_renewed = each(false, true)
+    if is_renewed { scene.renew() }
+    wait(4 * 24h)
+    load = Seen.of(teacher.send(Server.trips.one(trips[0])))
+    teacher.send(Server.deliveries.record(load, Set.of([certificate])))
+    rosa.send(Server.requests.withdraw(seen_by(rosa, transfer)))
+    histories = (scene.events(certificate), scene.events(transfer))
+
+    wait(24h)
+    change_paper(teacher, quispe, mothers_id, "Rosa's ID", [(1, 4)])
+    kill()
+    start([])
+    labels = css(".paper-label strong, .paper-label small")
+    expect rosa.open_tab("/requests/{certificate}").texts(labels) == ["Mother's ID", old_version]
+    expect rosa.open_tab("/requests/{transfer}").texts(labels)
+      == if is_renewed {
+        ["Mother's ID", old_version, new_version, "Letter", letter]
+      } else {
+        ["Mother's ID", old_version, "Letter", letter]
+      }
+
+    expect packing_list(teacher, trips[0]) == ["Handed in: 1 request", "Mother's ID", old_version]
+    expect (scene.events(certificate), scene.events(transfer)) == histories
+    removing =
+      Server.folders.remove(quispe, mothers_id, Seen.of(filed(teacher, quispe, mothers_id)))
+    expect teacher.send(removing) fails e and e.message.contains("even a closed one")
+
+    teacher.send(Server.requests.reopen(seen_by(teacher, certificate), :sent_back))
+    teacher.send(Server.requests.reopen(seen_by(teacher, transfer), none))
+    for id in [certificate, transfer] { expect reading(rosa, id) == "Renew: Rosa's ID" }
+  })
+}
+
+test "a change to a folder paper neither takes a request off a past trip nor puts it on one" {
+  play(() => {
+    scene = set_up()
+    Scene { teacher, rosa, quispe, certificate, .. } = scene
+    fathers_id = file_paper(teacher, quispe, "Father's ID", [(6, none)])
+    inti = ask(teacher, quispe, "Inti")
+    set_papers(teacher, inti, [from_folder(fathers_id)])
+    wait(6 * 24h)
+    scene.renew()
+    expect outlook_of(rosa, certificate) == :unconfirmed(march(5))
+    change_paper(teacher, quispe, fathers_id, "Father's ID", [(6, none), (1, 5)])
+    expect outlook_of(rosa, inti) == :proposed(march(18))
+  })
+}
+
+test "a change to a folder paper doesn't move a request to an earlier past trip" {
+  play(() => {
+    scene = set_up()
+    _ = plan_trip(scene.teacher, 2)
+    scene.set_versions([(4, 10)])
+    wait(6 * 24h)
+    scene.set_versions([(1, 10)])
+    expect outlook_of(scene.rosa, scene.certificate) == :unconfirmed(march(5))
+  })
+}
+
+test "saving a paper as it is, or with its versions in another order, changes nothing" {
+  play(() => {
+    scene = set_up()
+    Scene { teacher, quispe, mothers_id, transfer, .. } = scene
+    scene.renew()
+    (saved, events) = (filed(teacher, quispe, mothers_id), scene.events(transfer))
+    typed = FolderPaper { ..saved, versions: each(saved.versions, saved.versions.reversed()) }
+    expect teacher.send(Server.folders.change(quispe, mothers_id, Edit.of(saved, typed))) == saved
+    expect scene.events(transfer) == events
+  })
+}
+
+test "if a paper is removed just as it's listed, exactly one of those is saved" {
+  play(() => {
+    Scene { teacher, quispe, certificate, .. } = set_up()
+    card = file_paper(teacher, quispe, "Card", [(1, none)])
+    listing = village.listing(seen_by(teacher, certificate).value, [from_folder(card)])
+    removing = Server.folders.remove(quispe, card, Seen.of(filed(teacher, quispe, card)))
+    simulate(only: [], () => {
+      saved = tasks.map_index(2, i => {
+        (if i == 0 { teacher.post_call(listing) } else { teacher.post_call(removing) }).status()
+          == 200
+      })
+
+      expect saved[0] != saved[1]
+      expect teacher.send(Server.folders.of(quispe)).folder.has(card) == saved[0]
+    })
+  })
+}
+
+test "of two renewals and a withdrawal at once, the request ends as one of them left it" {
+  play(() => {
+    scene = set_up()
+    Scene { teacher, rosa, quispe, mothers_id, transfer, .. } = scene
+    saved = filed(teacher, quispe, mothers_id)
+    renewals = [14, 15].map(day => {
+      Server.folders.change(quispe, mothers_id, Edit.of(saved, folder_paper(saved.name, [
+        (1, 12),
+        (day, none),
+      ])))
+    })
+
+    withdrawing = Server.requests.withdraw(seen_by(rosa, transfer))
+    simulate(only: [], () => {
+      is_saved = tasks.map_index(3, i => {
+        (if i < 2 { teacher.post_call(renewals[i]) } else { rosa.post_call(withdrawing) }).status()
+          == 200
+      })
+
+      expect is_saved[0] != is_saved[1]
+      expect seen_by(rosa, transfer).value.papers[0].versions
+        == if is_saved[2] { saved.versions } else { filed(rosa, quispe, mothers_id).versions }
+      expect scene.events(transfer)[2..]
+        == [if is_saved[2] { :withdrawn } else { :folder_changed(saved.name) }]
+    })
+  })
+}
+
+test "a renewal and its entries are saved once, even if the server crashes or its disk fails" {
+  set_time_limit(120s)
+  play(() => {
+    scene = set_up()
+    Scene { teacher, quispe, mothers_id, certificate, transfer, .. } = scene
+    renewed = folder_paper("Mother's ID", [(1, 12), (14, none)])
+    renewing = Server.folders.change(
+      quispe,
+      mothers_id,
+      Edit.of(filed(teacher, quispe, mothers_id), renewed),
+    )
+    same_call = teacher.with_header("idempotency-key", "the-renewal")
+    _ = simulate(() => same_call.post_call(renewing))
+    expect same_call.send(renewing) == renewed
+    for id in [certificate, transfer] {
+      expect scene.events(id)[2..] == [:folder_changed("Mother's ID")]
+    }
   })
 }
 

@@ -133,6 +133,7 @@ pub type Event =
   | reopened
   | sent_back(trip_day: Date)
   | message(MessageText)
+  | folder_changed(paper: PaperName)
 
 // One line of a request's history.
 pub data Entry {
@@ -178,6 +179,7 @@ pub fn happened(event: Event, before: Request?, now: Request, delivered_on: Date
     :asked => false
     :corrected => now.details != was.details
     :papers_changed => now.listed != was.listed
+    :folder_changed(_) => was.stage is :open and now.stage is :open  // The rule tests its paper.
     :delivered(day) => was.stage is :open and delivered_on == day
     :withdrawn => was.stage is :open and now.stage is :withdrawn
     :reopened => was.stage is not :open and now.stage is :open and now.sent_back == was.sent_back

@@ -82,13 +82,14 @@ fn lists_from_own_folder(before: State, after: State) -> Bool {
     and after.folders.all_changes(before.folders, (family_id, was, _) => {
       left = folder_in(after, family_id)
       (inside(was)?.papers else Map()).all((id, _) => {
-        left.has(id)
-          or after.requests
-            .all_with_key(it => it.family, family_id)
-            .keys()
-            .all(request_id => { inside(after.requests.get(request_id))?.lists(id) != true })
+        left.has(id) or request_ids(after, family_id)
+          .all(request_id => { inside(after.requests.get(request_id))?.lists(id) != true })
       })
     })
+}
+
+fn request_ids(db: State, family_id: Str) -> List<Text> {
+  db.requests.all_with_key(it => it.family, family_id).keys()
 }
 
 // A closed request is never edited, so what it keeps stays as this found it.
@@ -175,24 +176,32 @@ fn dates_requests(before: State, after: State, today: Date) -> Bool {
 // Reopening a request, or giving it other papers, makes it count from today. Other papers may only
 // have it count from sooner if it was waiting on a past trip, and they'd do for that trip too.
 fn dates_latecomers(before: State, after: State, today: Date) -> Bool {
-  after.requests.all_changes(before.requests, (_, was, now) => {
-    request = inside(now) else return true
-    earlier = inside(was) else return request.waits_from() == today
-    if earlier.stage is not :open {
-      return request.waits_from()
-        == if request.stage is :open { today } else { earlier.waits_from() }
-    }
+  after.requests.all_changes(
+    before.requests,
+    (id, _, _) => is_dated_fairly(before, after, id, today),
+  )
+    and after.folders.all_changes(before.folders, (family_id, _, _) => {
+      request_ids(after, family_id).all(id => is_dated_fairly(before, after, id, today))
+    })
+}
 
-    (saved, listed) = (listed_papers(before, was), listed_papers(after, now))
-    if listed == saved { return request.waits_from() == earlier.waits_from() }
-    request.waits_from() == today
-      or (earlier.waits_from() <= request.waits_from() and after.trips.all().values().any(trip => {
-        not trip.is_made
-          and request.waits_from() <= trip.day < today
-          and can_go(saved else [], trip.day)
-          and can_go(listed else [], trip.day)
-      }))
-  })
+fn is_dated_fairly(before: State, after: State, id: Str, today: Date) -> Bool {
+  (was, now) = (before.requests.get(id), after.requests.get(id))
+  request = inside(now) else return true
+  earlier = inside(was) else return request.waits_from() == today
+  if earlier.stage is not :open {
+    return request.waits_from() == if request.stage is :open { today } else { earlier.waits_from() }
+  }
+
+  (saved, listed) = (listed_papers(before, was), listed_papers(after, now))
+  if listed == saved { return request.waits_from() == earlier.waits_from() }
+  request.waits_from() == today
+    or (earlier.waits_from() <= request.waits_from() and after.trips.all().values().any(trip => {
+      not trip.is_made
+        and request.waits_from() <= trip.day < today
+        and can_go(saved else [], trip.day)
+        and can_go(listed else [], trip.day)
+    }))
 }
 
 fn names_children_visibly(before: State, after: State) -> Bool {
@@ -280,6 +289,17 @@ fn tells_what_happened(before: State, after: State, today: Date) -> Bool {
     trip = if request.stage is :delivered(trip_id) { after.trips.get(trip_id) } else { none }
     entry.day == today
       and paperwork.happened(entry.event, inside(before.requests.get(key.0)), request, trip?.day)
+      and (entry.event is not :folder_changed(_)
+        or names_changed_paper(before, after, key.0, entry.event))
+  })
+}
+
+fn names_changed_paper(before: State, after: State, request_id: Str, event: Event) -> Bool {
+  row = after.requests.get(request_id)
+  (some(family_id), some(request)) = (row?.owner, inside(row)) else return false
+  earlier = folder_in(before, family_id)
+  folder_in(after, family_id).any((id, paper) => {
+    earlier.get(id) != paper and request.lists(id) and event == :folder_changed(paper.name)
   })
 }
 

@@ -9,7 +9,7 @@ import server/saved_state
 import server/store
 import ../share/papers { Folder, FolderPaper, Paper, can_go, look_up }
 import ./calendar
-import ./paperwork { Details, Entry, Request, SentBack }
+import ./paperwork { Details, Entry, Event, Request, SentBack }
 import ./roles { Role }
 
 // A form shows the message that follows each `where`.

@@ -1,6 +1,6 @@
 // These tests break each rule on purpose. The mutations never do, so nothing else would notice if
 // one were weakened.
-import ./paperwork { Event, Stage }
+import ./paperwork { Stage }
 import ./village { folder_paper, from_folder, march, paper }
 
 // Rosa is a Quispe and Juan is a Mamani. The Condoris have no account.
@@ -374,6 +374,7 @@ test "a parent's entry is of something that a parent can do" {
     :left_behind(march(10)),
     :reopened,
     :sent_back(march(10)),
+    :folder_changed("Mother's ID"),
   )
   expect breaks(rule, "rosa", db => note(edit db, "open", "rosa", event))
 }
@@ -504,4 +505,35 @@ test "a request is closed with its papers as they are then" {
     (with_id(:delivered("made"), both[..1]), none),
   )
   expect broken_rule("teacher", db => put(edit db, "with id", closed)) == expected
+}
+
+test "a change to a folder paper is a change of papers for each open request that lists it" {
+  rule = "a request doesn't wait on a trip from before it got its papers or was reopened"
+  changed =
+    each(folder_paper("Mother's ID", [(1, 13)]), folder_paper("Rosa's ID", [(1, 12), (14, none)]))
+  expect breaks(rule, "teacher", db => file(edit db, "id", changed))
+  expect is_allowed("teacher", db => {
+    file(edit db, "id", changed)
+    put(edit db, "with id", changed_today(with_id(:open)))
+  })
+}
+
+test "an entry only names a folder paper that the request lists, and that has changed" {
+  rule = "an entry says what happened, and when"
+  expect breaks(
+    rule,
+    "teacher",
+    db => note(edit db, "with id", "teacher", :folder_changed("Mother's ID")),
+  )
+
+  (id, name, expected) = each(
+    ("with id", "Rosa's ID", none),
+    ("with id", "Card", some(rule)),
+    ("open", "Rosa's ID", some(rule)),
+  )
+  expect expected == broken_rule("teacher", db => {
+    file(edit db, "id", folder_paper("Rosa's ID", [(1, 12)]))
+    put(edit db, "with id", changed_today(with_id(:open)))
+    note(edit db, id, "teacher", :folder_changed(name))
+  })
 }

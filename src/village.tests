@@ -69,6 +69,18 @@ pub fn filed(reader: TestClient, family_id: Str, id: Str) -> FolderPaper {
   reader.send(Server.folders.of(family_id)).folder.get(id) else panic("it isn't in the folder")
 }
 
+// A version keeps its id if it keeps its place.
+pub fn change_paper(
+  teacher: TestClient,
+  family_id: Str,
+  id: Str,
+  name: Str,
+  spans: [(Int?, Int?)],
+) {
+  typed = Edit.of(filed(teacher, family_id, id), folder_paper(name, spans))
+  _ = teacher.send(Server.folders.change(family_id, id, typed))
+}
+
 pub fn set_papers(teacher: TestClient, id: Str, take listed: List<Listing>) {
   for i in 0..listed.size { listed[i].id = i }
   _ = teacher.send(listing(seen_by(teacher, id).value, listed))

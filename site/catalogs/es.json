@@ -117,6 +117,7 @@
   "site/src/history_section.Say.asked: The request was made.": "Se hizo la solicitud.",
   "site/src/history_section.Say.corrected: The request was corrected.": "Se corrigió la solicitud.",
   "site/src/history_section.Say.delivered: It was handed in at the district office on {day, date, long}.": "Se entregó en la oficina distrital el {day, date, long}.",
+  "site/src/history_section.Say.folder_changed: A paper was updated in the family's folder: {name}.": "Se actualizó un documento en la carpeta de la familia: {name}.",
   "site/src/history_section.Say.given_none: The trips changed, and none of them works for this request.": "Cambiaron los viajes, y ninguno sirve para esta solicitud.",
   "site/src/history_section.Say.given_trip: The trips changed, and this request was given the one on {day, date, long}.": "Cambiaron los viajes, y a esta solicitud le tocó el del {day, date, long}.",
   "site/src/history_section.Say.left_behind: It wasn't handed in on the trip of {day, date, long}.": "No se entregó en el viaje del {day, date, long}.",

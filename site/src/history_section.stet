@@ -5,23 +5,24 @@ import time { Date }
 import ../../src/history { Entry }
 import ../../src/paperwork { Event }
 
-table Say                | text: Literal? {
-  title                  | `History and messages`
-  asked                  | `The request was made.`
-  corrected              | `The request was corrected.`
-  papers_changed         | `The list of papers was updated.`
-  withdrawn              | `The request was withdrawn.`
-  reopened               | `The request was reopened.`
-  teacher(name: Text)    | `Teacher: {name}`
-  parent(name: Text)     | `Parent: {name}`
-  write                  | `Write a message`
-  who_reads              | `The teacher and this family can read it.`
-  send                   | `Send`
-  given_trip(day: Date)  | `The trips changed, and this request was given the one on {day, date, long}.`
-  given_none             | `The trips changed, and none of them works for this request.`
-  delivered(day: Date)   | `It was handed in at the district office on {day, date, long}.`
-  left_behind(day: Date) | `It wasn't handed in on the trip of {day, date, long}.`
-  sent_back(day: Date)   | `The office sent it back after the trip of {day, date, long}, so it was reopened.`
+table Say                    | text: Literal? {
+  title                      | `History and messages`
+  asked                      | `The request was made.`
+  corrected                  | `The request was corrected.`
+  papers_changed             | `The list of papers was updated.`
+  folder_changed(name: Text) | `A paper was updated in the family's folder: {name}.`
+  withdrawn                  | `The request was withdrawn.`
+  reopened                   | `The request was reopened.`
+  teacher(name: Text)        | `Teacher: {name}`
+  parent(name: Text)         | `Parent: {name}`
+  write                      | `Write a message`
+  who_reads                  | `The teacher and this family can read it.`
+  send                       | `Send`
+  given_trip(day: Date)      | `The trips changed, and this request was given the one on {day, date, long}.`
+  given_none                 | `The trips changed, and none of them works for this request.`
+  delivered(day: Date)       | `It was handed in at the district office on {day, date, long}.`
+  left_behind(day: Date)     | `It wasn't handed in on the trip of {day, date, long}.`
+  sent_back(day: Date)       | `The office sent it back after the trip of {day, date, long}, so it was reopened.`
 }
 
 Say is translated
@@ -30,6 +31,7 @@ table describe(event: Event) -> Text {
   :asked                => say(:asked)
   :corrected            => say(:corrected)
   :papers_changed       => say(:papers_changed)
+  :folder_changed(name) => say(:folder_changed(name))
   :rechecked(some(day)) => say(:given_trip(day))
   :rechecked(none)      => say(:given_none)
   :delivered(day)       => say(:delivered(day))
