@@ -20,6 +20,15 @@ pub fn Outlook.trip(self) -> Date? {
   }
 }
 
+// Whether a request gets another trip or another reason. Other dates for the same paper to renew
+// aren't news, and nor is another day to aim for.
+pub fn is_news(was: Outlook, now: Outlook) -> Bool {
+  (:held(before), :held(after)) = (was, now) else return was != now
+  names(before.to_renew) != names(after.to_renew) or names(before.undated) != names(after.undated)
+}
+
+fn names(listed: [Paper]) -> List<(Int, Text)> { listed.map(paper => (paper.id, Text(paper.name))) }
+
 pub data Schedule {
   today: Date,
   trips: List<Date>,  // the days of those that haven't been recorded as made, earliest first
@@ -99,7 +108,7 @@ spec fn has_no_past_trip(listed: [Paper], waits_from: Date, schedule: Schedule) 
 }
 
 // The day from which a request can wait on a past trip, once its saved papers are replaced by
-// these. The page uses this too, to show what saving them would do.
+// these.
 pub fn waits_from_after(
   saved: [Paper],
   listed: [Paper],
@@ -133,6 +142,11 @@ pub fn waits_from_after(
   missed = schedule.trips.filter(trip => trip < day and could_have_gone(listed, waits_from, trip))
   last_missed = missed.max() else return waits_from
   last_missed.plus_days(1) else panic("its own trip is on a later day")
+}
+
+// Where an open request would stand if its saved papers were replaced by these.
+pub fn if_saved(saved: [Paper], listed: [Paper], waits_from: Date, schedule: Schedule) -> Outlook {
+  while_open(listed, waits_from_after(saved, listed, waits_from, schedule), schedule)
 }
 
 pub fn could_have_gone(listed: [Paper], since: Date, day: Date) -> Bool {

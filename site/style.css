@@ -31,8 +31,8 @@ main section { padding-top: 0; border-top: 0 }
 .cards > * { align-content: start }
 .paper-label { display: grid; overflow-wrap: anywhere }
 
-/* A list cuts a long line short, but these dates say which version to carry. */
-.paper-label * { overflow: visible; white-space: normal }
+/* A list cuts a long line short, which would hide a paper's dates or a request's kind. */
+.paper-label *, .uncut * { overflow: visible; white-space: normal }
 .wraps { flex-wrap: wrap }
 .wraps > * { flex: 1 1 18rem }
 .as-typed { white-space: pre-line; overflow-wrap: anywhere }

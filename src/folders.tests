@@ -468,13 +468,9 @@ test "a family's card leads to its folder and requests, which its parents can on
     ]
     expect phone.count(css("main button")) == 0
 
-    for name in ["Health card", "Mother's ID"] {
-      tab.click("Remove {name}")
-      tab.click("Remove it")
-    }
-
-    expect tab.texts(css("#folder h3")) == ["Mother's ID"]
-    expect tab.screen().contains("A paper can't be removed while a request lists it")
+    for target in ["Remove Health card", "Remove it"] { tab.click(target) }
+    expect tab.texts(css("#folder h3, #folder p")) == ["Mother's ID", "2 requests list it."]
+    expect not tab.is_visible("Remove Mother's ID")
   })
 }
 
@@ -546,5 +542,101 @@ test "a folder paper counts once on a trip, and papers that only share its name 
       "Mother's ID",
       "Valid from Mar 2, 2027 to Mar 5, 2027",
     ]
+  })
+}
+
+fn preview_on(tab: BrowserTab) -> List<Text> { tab.texts(css("#effects p, #effects li div > *")) }
+
+const killas_transfer = "Killa · Transfer to another school"
+
+test "a renewal shows whom it affects, and then the family sees both versions" with test_tabs {
+  play(() => {
+    scene = set_up()
+    Scene { teacher, rosa, quispe, certificate, transfer, .. } = scene
+    tab = teacher.open_tab("/families/{quispe}")
+    tab.click("Renew Mother's ID")
+    fill(tab, 2, 14)
+    expect preview_on(tab)
+      == ["1 request would change:", killas_transfer, "Renew: Mother's ID", goes_on_the_18th]
+    expect reading(rosa, transfer) == "Renew: Mother's ID"
+
+    tab.set_network(:lost_reply(1))
+    tab.click("Save the paper")
+    wait(45s)
+    expect folder_on(rosa.open_tab("/families/{quispe}"))
+      == ["Mother's ID", old_version, new_version]
+    for (id, expected) in [(certificate, goes_on_the_5th), (transfer, goes_on_the_18th)] {
+      phone = rosa.open_tab("/requests/{id}")
+      expect phone.texts(css(".verdict strong")) == [expected]
+      expect phone.texts(css(".history p"))[2..]
+        == ["A paper was updated in the family's folder: Mother's ID."]
+      expect phone.texts(css(".chart [aria-label=\"Mother's ID\"] small"))
+        == [old_version, new_version]
+      expect phone.count(css(".chart [aria-label=\"Mother's ID\"] .bar")) == 2
+      expect phone.count(css(".chosen .mark")) == phone.count(css(".chosen .mark.valid"))
+    }
+  })
+}
+
+test "a preview lists other trips and reasons, but not other dates or closed requests"
+    with test_tabs {
+  play(() => {
+    scene = set_up()
+    Scene { teacher, quispe, certificate, .. } = scene
+    teacher.send(Server.requests.withdraw(seen_by(teacher, certificate)))
+    tab = teacher.open_tab("/families/{quispe}")
+    tab.click("Correct Mother's ID")
+    fill(tab, 1, none, 4)
+    expect preview_on(tab) == ["No request would change."]
+    tab.type("Paper", "Rosa's ID")
+    expect preview_on(tab)[1..] == [killas_transfer, "Renew: Mother's ID", "Renew: Rosa's ID"]
+    fill(tab, 1, 5)
+    expect preview_on(tab).is_empty()
+
+    for target in ["Another version", "Remove version 1"] { tab.click(target) }
+    expect preview_on(tab)[3] == "Waiting for: Rosa's ID"
+    fill(tab, 1, none, 9)
+    expect preview_on(tab)[3] == "Renew: Rosa's ID · Waiting for: Rosa's ID"
+    tab.click("Cancel")
+    expect folder_on(tab) == ["Mother's ID", old_version]
+  })
+}
+
+test "after a trip's day, a preview goes by the rule for latecomers" with test_tabs {
+  play(() => {
+    Scene { teacher, rosa, quispe, certificate, .. } = set_up()
+    wait(6 * 24h)
+    tab = teacher.open_tab("/families/{quispe}")
+    tab.click("Correct Mother's ID")
+    fill(tab, 1, 6)
+    expect preview_on(tab)[1..] == [
+      "Killa · Certificate of studies",
+      "Was to go on Friday, March 5, 2027",
+      "Renew: Mother's ID",
+    ]
+    for target in ["Save the paper", "Correct Mother's ID"] { tab.click(target) }
+    fill(tab, 1, 1)
+    expect preview_on(tab) == ["No request would change."]
+    tab.click("Save the paper")
+    expect reading(rosa, certificate) == "Renew: Mother's ID"
+  })
+}
+
+test "two devices that each renew a paper keep both versions, in the order they were saved"
+    with test_tabs {
+  play(() => {
+    Scene { teacher, quispe, mothers_id, .. } = set_up()
+    path: Text = "/families/{quispe}"
+    (laptop, phone) = (teacher.open_tab(path), teacher.open_tab(path, browser: "phone"))
+    for i, tab in [copy laptop, copy phone] {
+      tab.click("Renew Mother's ID")
+      fill(tab, 2, 14 + i)
+    }
+
+    laptop.click("Save the paper")
+    wait(3s)
+    for _ in 0..2 { phone.click("Save the paper") }  // The first press only points out the change.
+    expect filed(teacher, quispe, mothers_id).versions.map(it => it.ready_on)
+      == [1, 14, 15].map(day => some(march(day)))
   })
 }

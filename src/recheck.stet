@@ -1,12 +1,13 @@
 // What a change to the trips does to the requests.
 import server/backend { Tx }
-import ../share/outlook { Outlook, Schedule }
+import ../share/outlook { Outlook, Schedule, is_news }
 import ./access { Viewer }
 import ./history
+import ./paperwork { Kind }
 import ./state { State, contents }
 import ./timetable
 
-pub data Effect { key request_id: Text, child: Text, was: Outlook, now: Outlook }
+pub data Effect { key request_id: Text, child: Text, kind: Kind, was: Outlook, now: Outlook }
 
 // Lists the requests that get another trip, or other papers to renew or wait for.
 pub fn effects(db: State, viewer: Viewer, before: Schedule, after: Schedule) -> List<Effect> {
@@ -33,20 +34,13 @@ pub fn effects(db: State, viewer: Viewer, before: Schedule, after: Schedule) -> 
     Effect {
       request_id: found.id,
       child: found.request.details.child,
+      kind: found.request.details.kind,
       was: timetable.outlook_of(db, found.request, papers, before),
       now: timetable.outlook_of(db, found.request, papers, after),
     }
   })
 
   every_request.filter(effect => is_news(effect.was, effect.now))
-}
-
-fn is_news(was: Outlook, now: Outlook) -> Bool {
-  if was is :held(before) and now is :held(after) {
-    return before.to_renew != after.to_renew or before.undated != after.undated
-  }
-
-  was != now
 }
 
 // Call this once the trips have changed. It writes in the history of each request that's affected,

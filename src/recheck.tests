@@ -49,9 +49,15 @@ test "moving a trip shows who it affects, and then tells their family" with test
     desk.click("Move")
     desk.type("New day", "2027-03-13")
     expect desk.texts(css("#effects strong, #effects del, #effects span")) == [
-      "Killa", "Goes on Wednesday, March 10, 2027", "Renew: Health card",
-      "Inti", "Goes on Wednesday, March 10, 2027", "Goes on Saturday, March 13, 2027",
-      "Sisa", "Renew: Receipt", "Goes on Saturday, March 13, 2027",
+      "Killa · Transfer to another school",
+      "Goes on Wednesday, March 10, 2027",
+      "Renew: Health card",
+      "Inti · Transfer to another school",
+      "Goes on Wednesday, March 10, 2027",
+      "Goes on Saturday, March 13, 2027",
+      "Sisa · Transfer to another school",
+      "Renew: Receipt",
+      "Goes on Saturday, March 13, 2027",
     ]
     expect outlook_of(rosa, killa) == :proposed(march(10))
 

@@ -59,6 +59,7 @@
   "site/src/desk.Say.without_trip: Not on a trip yet": "Todavía sin viaje",
   "site/src/doorway.Say.app_name: Papers for the Next Trip": "Papeles para el viaje",
   "site/src/doorway.Say.lead: Ask the school for a transfer or a certificate. See which trip to the district office it goes on, or which paper to renew first.": "Pida a la escuela un traslado o un certificado. Vea en qué viaje irá a la oficina distrital, o qué documento debe renovar antes.",
+  "site/src/effect_list.Say.would_change: {count, plural, =0 {No request would change.} one {# request would change:} other {# requests would change:}}": "{count, plural, =0 {No cambiaría ninguna solicitud.} one {Cambiaría # solicitud:} other {Cambiarían # solicitudes:}}",
   "site/src/families_screen.Say.accounts: Accounts and invitations": "Cuentas e invitaciones",
   "site/src/families_screen.Say.add_family: Add a family": "Agregar una familia",
   "site/src/families_screen.Say.change: Edit": "Editar",
@@ -93,19 +94,25 @@
   "site/src/family_home.Say.title: The {name} family": "Familia {name}",
   "site/src/family_home.Say.your_requests: Your requests": "Sus solicitudes",
   "site/src/family_screen.Say.add: Add a paper": "Agregar un documento",
+  "site/src/family_screen.Say.correct: Correct": "Corregir",
+  "site/src/family_screen.Say.correct_named: Correct {name}": "Corregir {name}",
   "site/src/family_screen.Say.folder: Folder": "Carpeta",
   "site/src/family_screen.Say.lead: A paper in the folder can support any of the family's requests.": "Un documento de la carpeta sirve para cualquier solicitud de la familia.",
+  "site/src/family_screen.Say.listed_on: {count, plural, =0 {No request lists it.} one {# request lists it.} other {# requests list it.}}": "{count, plural, =0 {No está en ninguna solicitud.} one {Está en # solicitud.} other {Está en # solicitudes.}}",
   "site/src/family_screen.Say.no_papers: There are no papers in this folder yet.": "Todavía no hay documentos en esta carpeta.",
   "site/src/family_screen.Say.no_requests: This family has no requests.": "Esta familia no tiene solicitudes.",
   "site/src/family_screen.Say.remove: Remove": "Quitar",
   "site/src/family_screen.Say.remove_detail: All of its versions go too.": "También se quitan todas sus versiones.",
   "site/src/family_screen.Say.remove_named: Remove {name}": "Quitar {name}",
   "site/src/family_screen.Say.remove_question: Remove {name} from the folder?": "¿Quitar {name} de la carpeta?",
+  "site/src/family_screen.Say.renew: Renew": "Renovar",
+  "site/src/family_screen.Say.renew_named: Renew {name}": "Renovar {name}",
   "site/src/family_screen.Say.requests: Requests": "Solicitudes",
   "site/src/family_screen.Say.title: The {name} family": "Familia {name}",
   "site/src/family_screen.Say.yes_remove: Remove it": "Quitarlo",
   "site/src/folder_forms.Say.add: Add the paper": "Agregar el documento",
   "site/src/folder_forms.Say.another: Another version": "Otra versión",
+  "site/src/folder_forms.Say.correct: Correct: {name}": "Corregir: {name}",
   "site/src/folder_forms.Say.expires_on: Expires on": "Vence el",
   "site/src/folder_forms.Say.hint: Leave “Ready on” blank until you know it, and “Expires on” blank if it never expires.": "Deje «Listo el» en blanco hasta saber la fecha, y «Vence el» si no vence.",
   "site/src/folder_forms.Say.name: Paper": "Documento",
@@ -113,6 +120,8 @@
   "site/src/folder_forms.Say.numbered: Version {number}": "Versión {number}",
   "site/src/folder_forms.Say.ready_on: Ready on": "Listo el",
   "site/src/folder_forms.Say.remove: Remove version {number}": "Quitar la versión {number}",
+  "site/src/folder_forms.Say.renew: Renew: {name}": "Renovar: {name}",
+  "site/src/folder_forms.Say.save: Save the paper": "Guardar el documento",
   "site/src/form_parts.Say.cancel: Cancel": "Cancelar",
   "site/src/history_section.Say.asked: The request was made.": "Se hizo la solicitud.",
   "site/src/history_section.Say.corrected: The request was corrected.": "Se corrigió la solicitud.",
@@ -263,7 +272,6 @@
   "site/src/trip_changes.Say.move_title: Move the trip of {day, date, long}": "Cambiar el viaje del {day, date, long}",
   "site/src/trip_changes.Say.moved: The trip was moved. {count, plural, =0 {No request changed.} one {# request changed.} other {# requests changed.}}": "El viaje tiene nueva fecha. {count, plural, =0 {No cambió ninguna solicitud.} one {Cambió # solicitud.} other {Cambiaron # solicitudes.}}",
   "site/src/trip_changes.Say.new_day: New day": "Nueva fecha",
-  "site/src/trip_changes.Say.would_change: {count, plural, =0 {No request would change.} one {# request would change:} other {# requests would change:}}": "{count, plural, =0 {No cambiaría ninguna solicitud.} one {Cambiaría # solicitud:} other {Cambiarían # solicitudes:}}",
   "site/src/trip_changes.Say.yes_cancel: Cancel it": "Cancelarlo",
   "site/src/trip_changes.Say.yes_move: Move the trip": "Cambiar el viaje",
   "site/src/trip_report.Say.add: Mark as delivered": "Marcar como entregada",

@@ -3,10 +3,11 @@ import calls
 import icons { Icon }
 import messages
 import widgets/dialog
+import ../../share/outlook { Schedule }
 import ../../share/papers { FolderPaper }
 import ../../src/folders { FamilyFile }
 import ../../src/requests { Request }
-import ./folder_forms { NewPaperDialog }
+import ./folder_forms { NewPaperDialog, PaperEditor }
 import ./layout { Shell }
 import ./paper_list { Dates }
 import ./request_forms { kind_name }
@@ -18,6 +19,11 @@ table Say                     | text: Literal? {
   folder                      | `Folder`
   add                         | `Add a paper`
   no_papers                   | `There are no papers in this folder yet.`
+  listed_on(count: Int)       | `{count, plural, =0 {No request lists it.} one {# request lists it.} other {# requests list it.}}`
+  renew                       | `Renew`
+  renew_named(name: Text)     | `Renew {name}`
+  correct                     | `Correct`
+  correct_named(name: Text)   | `Correct {name}`
   remove                      | `Remove`
   remove_named(name: Text)    | `Remove {name}`
   remove_question(name: Text) | `Remove {name} from the folder?`
@@ -31,6 +37,7 @@ Say is translated
 
 view FamilyScreen(id: Text) at "/families/{id}" in Shell {
   live file = await Server.folders.of(id)
+  live schedule = await Server.requests.schedule()
   var is_adding = false
 
   <title>{say(:title(@file.name))}</title>
@@ -50,7 +57,7 @@ view FamilyScreen(id: Text) at "/families/{id}" in Shell {
       <h2>{say(:folder)}</h2>
       if @file.folder.size == 0 { <p class="empty">{say(:no_papers)}</p> }
       for (paper_id, paper) in folder_forms.by_name(@file.folder) key paper_id {
-        <PaperCard family_id={id} file={@file} id={paper_id} paper={paper}/>
+        <PaperCard family_id={id} file={@file} id={paper_id} paper={paper} schedule={@schedule}/>
       }
     </section>
     <section id="requests">
@@ -63,8 +70,18 @@ view FamilyScreen(id: Text) at "/families/{id}" in Shell {
   </div>
 }
 
-view PaperCard(family_id: Text, file: FamilyFile, id: Text, paper: FolderPaper) {
+type Editing = renewing | correcting
+
+view PaperCard(
+  family_id: Text,
+  file: FamilyFile,
+  id: Text,
+  paper: FolderPaper,
+  schedule: Schedule,
+) {
   live decision = calls.deciding_on(paper)
+  live listed_on = file.requests.filter(request => request.papers.any(it => it.folder_id == id))
+  var editing: Editing? = none
 
   fn remove() {
     (question, detail) = (say(:remove_question(paper.name)), say(:remove_detail))
@@ -78,16 +95,44 @@ view PaperCard(family_id: Text, file: FamilyFile, id: Text, paper: FolderPaper) 
       <h3>{paper.name}</h3>
       for version in paper.versions { <Dates version={version}/> }
     </div>
+    <p>{say(:listed_on(@listed_on.size))}</p>
     if file.may_change {
       <div class="row screen-only">
         <button
-          class="ghost small"
-          aria-label={say(:remove_named(paper.name))}
-          on.click={await remove()}
+          class="small"
+          aria-label={say(:renew_named(paper.name))}
+          on.click={@editing = :renewing}
         >
-          {say(:remove)}
+          <Icon name={icons.refresh_cw}/>{say(:renew)}
         </button>
+        <button
+          class="small"
+          aria-label={say(:correct_named(paper.name))}
+          on.click={@editing = :correcting}
+        >
+          {say(:correct)}
+        </button>
+        if @listed_on.is_empty() {
+          <button
+            class="ghost small"
+            aria-label={say(:remove_named(paper.name))}
+            on.click={await remove()}
+          >
+            {say(:remove)}
+          </button>
+        }
       </div>
+    }
+    if @editing is not none {
+      <PaperEditor
+        family_id={family_id}
+        id={id}
+        paper={paper}
+        is_renewal={@editing == :renewing}
+        requests={@listed_on}
+        schedule={schedule}
+        on.close={@editing = none}
+      />
     }
   </article>
 }

@@ -1,14 +1,21 @@
-// Putting a paper in a family's folder.
+// Putting a paper in a family's folder, and changing one with a look at what that would do.
 import editing { Draft }
 import icons { Icon }
 import locale
 import messages
-import ../../share/papers { Folder, FolderPaper, Version }
+import ../../share/outlook { Schedule }
+import ../../share/papers { Folder, FolderPaper, Paper, Version }
 import ../../src/folders
+import ../../src/recheck { Effect }
+import ../../src/requests { Request }
+import ./effect_list { EffectList }
 import ./form_parts { CancelButton, Field, FormDialog }
 
 table Say               | text: Literal? {
   new_paper             | `A new paper for the folder`
+  renew(name: Text)     | `Renew: {name}`
+  correct(name: Text)   | `Correct: {name}`
+  save                  | `Save the paper`
   name                  | `Paper`
   hint                  | `Leave “Ready on” blank until you know it, and “Expires on” blank if it never expires.`
   numbered(number: Int) | `Version {number}`
@@ -40,6 +47,68 @@ pub view NewPaperDialog(family_id: Text, on.close) {
       </footer>
     </form>
   </FormDialog>
+}
+
+// A renewal begins with a blank version after the others. `requests` are those that list the paper.
+pub view PaperEditor(
+  family_id: Text,
+  id: Text,
+  paper: FolderPaper,
+  is_renewal: Bool,
+  requests: List<Request>,
+  schedule: Schedule,
+  on.close,
+) {
+  var new_id = Random.below(1 << 50)
+  var draft =
+    Draft.of(paper).preset((edit new) => if is_renewal { new.versions.add().id.set(@new_id) })
+
+  <FormDialog
+    title={say(if is_renewal { :renew(paper.name) } else { :correct(paper.name) })}
+    on.close={on.close()}
+  >
+    <form
+      edits={edit @draft}
+      key={id}
+      on.submit={
+        await Server.folders.change(family_id, id, form)
+        on.close()
+      }
+    >
+      <PaperFields draft={edit @draft}/>
+      <div id="effects" role="status">
+        if @draft.value() is some(typed) and not typed.versions.any(it => it.is_backward()) {
+          <EffectList effects={requests.filter_map(it => effect_on(it, id, typed, schedule))}/>
+        }
+      </div>
+      <footer>
+        <CancelButton on.click={on.close()}/>
+        <button class="primary">{say(:save)}</button>
+      </footer>
+    </form>
+  </FormDialog>
+}
+
+fn effect_on(request: Request, id: Str, typed: FolderPaper, schedule: Schedule) -> Effect? {
+  if not request.outlook.is_open() { return none }
+  listed = request.papers.map(paper => {
+    if paper.folder_id == id {
+      Paper { ..paper, name: typed.name, versions: typed.versions }
+    } else {
+      copy paper
+    }
+  })
+
+  (was, now) =
+    (request.outlook, outlook.if_saved(request.papers, listed, request.waits_from, schedule))
+  if not outlook.is_news(was, now) { return none }
+  Effect {
+    request_id: request.id,
+    child: request.details.child,
+    kind: request.details.kind,
+    was,
+    now,
+  }
 }
 
 view PaperFields(edit draft: Draft<FolderPaper>) {

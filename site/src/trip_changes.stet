@@ -6,17 +6,15 @@ import router
 import time { Date }
 import widgets/dialog
 import widgets/toasts
-import ../../src/recheck { Effect }
 import ../../src/trips { Load, Trip }
+import ./effect_list { EffectList }
 import ./form_parts { CancelButton, Field, FormDialog }
-import ./verdict { headline, status_of }
 
 table Say                    | text: Literal? {
   move                       | `Move`
   move_title(day: Date)      | `Move the trip of {day, date, long}`
   new_day                    | `New day`
   yes_move                   | `Move the trip`
-  would_change(count: Int)   | `{count, plural, =0 {No request would change.} one {# request would change:} other {# requests would change:}}`
   day_taken                  | `There's already a trip on that day.`
   moved(count: Int)          | `The trip was moved. {count, plural, =0 {No request changed.} one {# request changed.} other {# requests changed.}}`
   cancel                     | `Cancel the trip`
@@ -83,21 +81,6 @@ view Preview(trip: Trip, day: Date) {
 
   <div id="effects" role="status">
     if @found is some(:day_taken) { <p class="warning">{say(:day_taken)}</p> }
-    if @found is some(:would_change(effects)) {
-      <p>{say(:would_change(effects.size))}</p>
-      <ul class="list">
-        for effect in effects { <EffectRow effect={effect}/> }
-      </ul>
-    }
+    if @found is some(:would_change(effects)) { <EffectList effects={effects}/> }
   </div>
-}
-
-view EffectRow(effect: Effect) {
-  <li>
-    <div>
-      <strong>{effect.child}</strong>
-      <small><del>{headline(effect.was)}</del></small>
-      <span class={status_of(effect.now).tone}>{headline(effect.now)}</span>
-    </div>
-  </li>
 }

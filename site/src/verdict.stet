@@ -93,6 +93,15 @@ pub fn headline(outlook: Outlook) -> Text {
   }
 }
 
+// The headline, and any papers that are awaited besides those to renew.
+pub fn summary(outlook: Outlook) -> Text {
+  if outlook is :held(holdup) and not holdup.to_renew.is_empty() and not holdup.undated.is_empty() {
+    return "{headline(outlook)} · {say(:waiting_for(names_of(holdup.undated)))}"
+  }
+
+  headline(outlook)
+}
+
 fn names_of(listed: [Paper]) -> Text { locale.list(listed.map(paper => Text(paper.name))) }
 
 fn reasons(holdup: Holdup, listed: [Paper], schedule: Schedule) -> List<Text> {
