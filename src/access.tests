@@ -11,6 +11,7 @@ import ./people { invited }
 import ./requests
 import ./trips
 import ./village { ask, head_teacher, paper, plan_trip, seen_by, set_papers, with_parent }
+import ./folders
 
 // This fails if a user can see or change what's another's, or use what's only for staff. It finds
 // each export by itself.
@@ -109,6 +110,7 @@ fn share_a_paper(teacher: TestClient, family_id: Str, name: Str) {
   filed = village.file_paper(teacher, family_id, "ID of {name}", [(1, 12)])
   id = ask(teacher, family_id, "Youngest child of {name}")
   set_papers(teacher, id, [village.from_folder(filed), paper("Letter of {name}", 8)])
+  _ = teacher.send(Server.folders.take_in(seen_by(teacher, id), 1))
 }
 
 fn remove_a_family(teacher: TestClient, name: Str) {

@@ -2,7 +2,7 @@
 import calls { Edit, Seen }
 import server/backend { Now, Staff, Tx, User }
 import server/private_rows { Private }
-import ../share/papers { Folder, FolderPaper }
+import ../share/papers { Folder, FolderPaper, Listing }
 import ./access { Opened, Viewer }
 import ./requests { Request }
 import ./state { SavedFolder, State }
@@ -51,6 +51,34 @@ export mutation add(
 ) -> Text {
   id = tx.new_id()
   file(edit db, access.teacher(staff), family_id, id, paper)
+  id
+}
+
+// Moves one of a request's own papers into its family's folder. It keeps its place on the list.
+export mutation take_in(
+  staff: Staff,
+  edit db: State,
+  edit tx: Tx,
+  seen: Seen<Request>,
+  listing_id: Int,
+) -> Text {
+  viewer = access.teacher(staff)
+  found = requests.decided_on(db, viewer, tx.now, seen, :list_papers)
+  var listed = copy found.request.listed
+  place = listed.find_where(it => it.id == listing_id) else fail calls.not_found()
+  :own(own) =
+    copy listed[place].source else fail calls.invalid("That paper is already in the folder.")
+
+  (was, id) = (access.folder(db, viewer, found.family_id), tx.new_id())
+  file(edit db, viewer, found.family_id, id, FolderPaper {
+    name: own.name,
+    versions: [own.version()],
+  })
+
+  listed[place] = Listing { id: listing_id, source: :folder(id) }
+  now = access.folder(db, viewer, found.family_id)
+  request = found.request.with_papers(listed, was, now, timetable.schedule(db, tx.now))
+  requests.save(edit db, tx, Opened { ..found, request }, :papers_changed)
   id
 }
 

@@ -640,3 +640,57 @@ test "two devices that each renew a paper keep both versions, in the order they 
       == [1, 14, 15].map(day => some(march(day)))
   })
 }
+
+// ## Moving a request's own paper into the folder
+
+test "a paper that's moved into the folder stays on its list, and can be shared" with test_tabs {
+  play(() => {
+    scene = set_up()
+    Scene { teacher, rosa, quispe, transfer, .. } = scene
+    expect rosa.open_tab("/requests/{transfer}").count(css(".chart button")) == 0
+    tab = teacher.open_tab("/requests/{transfer}")
+    expect tab.count(css(".chart button")) == 1
+    tab.click("Move to the folder: Letter")
+    expect tab.texts(css(".verdict strong, .chart strong"))
+      == ["Renew: Mother's ID", "Mother's ID", "Letter"]
+    expect scene.events(transfer)[2..] == [:papers_changed]
+    tab.click("The family's folder")
+    expect folder_on(tab) == ["Letter", letter, "Mother's ID", old_version]
+
+    letter_id = seen_by(rosa, transfer).value.papers[1].folder_id else panic("it wasn't moved")
+    inti = ask(teacher, quispe, "Inti")
+    set_papers(teacher, inti, [from_folder(letter_id)])
+    expect reading(rosa, inti) == goes_on_the_18th
+    change_paper(teacher, quispe, letter_id, "Letter", [(8, 17)])
+    expect reading(rosa, inti) == "Renew: Letter"
+    expect reading(rosa, transfer) == "Renew: Mother's ID and Letter"
+  })
+}
+
+test "only a teacher moves a paper, from an open request as they saw it, and under a free name" {
+  play(() => {
+    Scene { teacher, rosa, quispe, certificate, transfer, .. } = set_up()
+    out_of_date = seen_by(teacher, certificate)
+    set_papers(teacher, certificate, [paper("mother's id", 1)])
+    withdrawn = ask(teacher, quispe, "Inti")
+    set_papers(teacher, withdrawn, [paper("Photo", 1)])
+    teacher.send(Server.requests.withdraw(seen_by(teacher, withdrawn)))
+    before = teacher.send(Server.folders.of(quispe))
+
+    for (seen, listing_id, refusal) in [
+      (out_of_date, 0, "changed since you saw it"),
+      (seen_by(teacher, certificate), 0, "already has a paper with that name"),
+      (seen_by(teacher, withdrawn), 0, "has been withdrawn"),
+      (seen_by(teacher, transfer), 0, "already in the folder"),
+    ] {
+      expect teacher.send(Server.folders.take_in(seen, listing_id)) fails e
+        and e.message.contains(refusal)
+    }
+
+    expect teacher.send(Server.folders.take_in(seen_by(teacher, transfer), 2)) fails e
+      and e.kind is :not_found
+    expect rosa.send(Server.folders.take_in(seen_by(rosa, transfer), 1)) fails e
+      and e.kind is :forbidden
+    expect teacher.send(Server.folders.of(quispe)) == before
+  })
+}

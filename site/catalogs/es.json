@@ -150,6 +150,8 @@
   "site/src/layout.Say.your_account: Your account": "Su cuenta",
   "site/src/paper_chart.Say.expired: Expired by {day, date, medium}": "Vencido para el {day, date, medium}",
   "site/src/paper_chart.Say.legend: Each bar shows when a paper is valid, from today on. Each line is a trip.": "Cada barra muestra la vigencia de un documento, desde hoy. Cada línea es un viaje.",
+  "site/src/paper_chart.Say.move: Move to the folder": "Pasar a la carpeta",
+  "site/src/paper_chart.Say.move_named: Move to the folder: {name}": "Pasar a la carpeta: {name}",
   "site/src/paper_chart.Say.not_ready: Not ready on {day, date, medium}": "No estará listo el {day, date, medium}",
   "site/src/paper_chart.Say.valid: Valid on {day, date, medium}": "Vigente el {day, date, medium}",
   "site/src/paper_list.Say.between: Valid from {first, date, medium} to {last, date, medium}": "Vigente del {first, date, medium} al {last, date, medium}",
@@ -408,6 +410,7 @@
   "text: That isn't your password.": "Esa no es su contraseña.",
   "text: That name or email address already has an account.": "Ese nombre o correo ya tiene una cuenta.",
   "text: That name or email address already has an account. If it's yours, sign in.": "Ese nombre o correo ya tiene una cuenta. Si es suya, ingrese con ella.",
+  "text: That paper is already in the folder.": "Ese documento ya está en la carpeta.",
   "text: That paper isn't in the family's folder.": "Ese documento no está en la carpeta de la familia.",
   "text: That password is too common.": "Esa contraseña es demasiado común.",
   "text: That request and its papers weren't all ready and valid on the trip's day.": "La solicitud y sus documentos no estaban todos listos y vigentes el día del viaje.",

@@ -9,6 +9,8 @@
 
 .chart > * { border-bottom: 1px solid var(--border) }
 
+.chart button { justify-self: start; font-size: 0.875rem }
+
 /* The margins leave room for the label of a trip at either end. */
 .track { position: relative; align-self: stretch; min-height: 4rem; margin-inline: 1.5rem }
 

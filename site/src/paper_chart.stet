@@ -9,16 +9,24 @@ import ../../share/papers { Paper, Version }
 import ./day_scale
 import ./paper_list { Dates, PaperName }
 
-table Say              | text: Literal? {
-  legend               | `Each bar shows when a paper is valid, from today on. Each line is a trip.`
-  valid(day: Date)     | `Valid on {day, date, medium}`
-  not_ready(day: Date) | `Not ready on {day, date, medium}`
-  expired(day: Date)   | `Expired by {day, date, medium}`
+table Say                | text: Literal? {
+  legend                 | `Each bar shows when a paper is valid, from today on. Each line is a trip.`
+  move                   | `Move to the folder`
+  move_named(name: Text) | `Move to the folder: {name}`
+  valid(day: Date)       | `Valid on {day, date, medium}`
+  not_ready(day: Date)   | `Not ready on {day, date, medium}`
+  expired(day: Date)     | `Expired by {day, date, medium}`
 }
 
 Say is translated
 
-pub view PaperChart(listed: List<Paper>, schedule: Schedule, chosen: Date?) {
+pub view PaperChart(
+  listed: List<Paper>,
+  schedule: Schedule,
+  chosen: Date?,
+  may_move: Bool,
+  on.move: Int,
+) {
   live scale = day_scale.fit(listed, schedule.trips, schedule.today)
   live trips = schedule.trips.filter(day => @scale.has(day))
 
@@ -40,6 +48,15 @@ pub view PaperChart(listed: List<Paper>, schedule: Schedule, chosen: Date?) {
             <div class="paper-label">
               if i == 0 { <PaperName paper={paper}/> }
               <Dates version={version}/>
+              if may_move and paper.folder_id is none {
+                <button
+                  class="link screen-only"
+                  aria-label={say(:move_named(paper.name))}
+                  on.click={await on.move(paper.id)}
+                >
+                  {say(:move)}
+                </button>
+              }
             </div>
             <div class="track">
               if @scale.bar(version) is some(bar) {

@@ -1,4 +1,5 @@
 // One request, as its family and the teacher see it.
+import calls
 import drafts
 import messages
 import time { Date }
@@ -51,6 +52,7 @@ view RequestScreen(id: Text) at "/requests/{id}" in Shell {
 }
 
 view Papers(request: Request, folder: Folder, schedule: Schedule) {
+  live decision = calls.deciding_on(request)
   live is_unlisted = request.papers.is_empty()
   var is_editing = request.actions.has(:list_papers) and drafts.exists(papers_editor.draft_name)
 
@@ -76,7 +78,13 @@ view Papers(request: Request, folder: Folder, schedule: Schedule) {
     } else if not request.outlook.is_open() {
       <PaperList request={request}/>
     } else {
-      <PaperChart listed={request.papers} schedule={schedule} chosen={request.outlook.trip()}/>
+      <PaperChart
+        listed={request.papers}
+        schedule={schedule}
+        chosen={request.outlook.trip()}
+        may_move={request.actions.has(:list_papers)}
+        on.move={_ = await Server.folders.take_in(@decision.seen, value)}
+      />
     }
   </section>
 }
