@@ -1,11 +1,12 @@
 // Runs generated steps on the server and on a plain model of NOTES.md. The proofs would pass a
 // server that refused everything, so this checks which steps are accepted, as well as what each
 // person is then told. The model shares no code with the planner, and its days count from March 1.
-import calls { Seen }
+import calls { Edit, Seen }
 import server/scenarios { TestClient, wait }
-import ../share/papers { Listing, OwnPaper }
+import ../share/papers { FolderPaper, Listing, OwnPaper, Version }
 import ./account { signed_in }
 import ./deliveries
+import ./folders
 import ./history
 import ./main { play }
 import ./requests { Reopening }
@@ -24,10 +25,20 @@ type Step =
   | cancel(trip: Pick)
   | record(trip: Pick, left_behind: Pick)
   | ask(family: Pick)
-  | list_papers(request: Pick, ready: Offset, lasts: Lifetime)
+  | list_papers(request: Pick, ready: Offset, lasts: Lifetime, needs_id: Bool)
+  | change_id(family: Pick, change: IdChange)
   | withdraw(request: Pick)
   | reopen(request: Pick, reason: Reopening?)
   | add_overlooked(request: Pick, trip: Pick)
+
+type IdChange =
+  | renew(ready: Offset, lasts: Lifetime)
+  | correct(version: Pick, ready: Offset, lasts: Lifetime)
+  | remove(version: Pick)
+  | rename
+
+// The one paper in each family's folder. A version is its id, its first day and its last.
+data PlainId { name: Text = "ID", versions: List<(Int, Int, Int)> }
 
 type Standing = unlisted | held | proposed(Int) | unconfirmed(Int) | delivered(Int) | withdrawn
 
@@ -38,7 +49,9 @@ data PlainRequest {
   family: Int,
   asked_on: Int,
   valid_days: (Int, Int)? = none,
+  needs_id: Bool = false,
   closed_as: Standing? = none,
+  kept_id: PlainId? = none,
   sent_back_from: List<Int> = [],
   listed_on: Int = 0,
   reopened_on: Int = 0,
@@ -47,6 +60,9 @@ data PlainRequest {
 data School {
   teacher: TestClient,
   households: List<Household>,
+  paper_ids: List<Text>,
+  ids: List<PlainId>,
+  next_version: Int = 1,
   today: Int = 0,
   trips: List<PlainTrip> = [],
   requests: List<PlainRequest> = [],
@@ -60,10 +76,13 @@ test "the server agrees with a plain model of the school" (
   play(() => {
     teacher = head_teacher()
     households = [with_parent(teacher, "Quispe", "rosa"), with_parent(teacher, "Mamani", "juan")]
-    var school = School { teacher, households }
+    first_id = PlainId { versions: [(0, 0, 3)] }
+    paper_ids: List<Text> =
+      households.map(it => teacher.send(Server.folders.add(it.id, first_id.paper())))
+    var school = School { teacher, households, paper_ids, ids: [first_id, first_id] }
     var opening: List<Step> = [
       :plan(0), :plan(1), :plan(3), :ask(0), :ask(1), :ask(0),
-      :list_papers(0, 0, 4), :list_papers(1, 1, 2), :list_papers(2, 0, 1),
+      :list_papers(0, 0, 4, true), :list_papers(1, 1, 2, true), :list_papers(2, 0, 1, false),
     ]
 
     // The steps seldom get this far by chance.
@@ -79,11 +98,34 @@ test "the server agrees with a plain model of the school" (
 
 fn date(day: Int) -> Date { march(1).plus_days(day) else panic("no scene is that long") }
 
-fn PlainRequest.suits(self, day: Int) -> Bool {
-  @asked_on <= day
-    and not @sent_back_from.any(trip => day <= trip)
-    and @valid_days is some((first, last))
+fn PlainId.paper(self) -> FolderPaper {
+  FolderPaper {
+    name: @name,
+    versions: @versions.map(((id, first, last)) => Version {
+      id,
+      ready_on: date(first),
+      expires_on: date(last),
+    }),
+  }
+}
+
+fn PlainId.carried_on(self, day: Int) -> PlainId {
+  valid =
+    @versions.filter(((_, first, last)) => first <= day <= last).sorted_by(((_, first, _)) => first)
+  PlainId { name: @name, versions: if valid.last() is some(newest) { [newest] } else { [] } }
+}
+
+fn School.suits(self, request: PlainRequest, day: Int) -> Bool {
+  request.asked_on <= day
+    and not request.sent_back_from.any(trip => day <= trip)
+    and request.valid_days is some((first, last))
     and first <= day <= last
+    and not (request.needs_id and @ids[request.family].carried_on(day).versions.is_empty())
+}
+
+fn School.deliver(edit self, at: Int, day: Int) {
+  @requests[at].closed_as = :delivered(day)
+  @requests[at].kept_id = @ids[@requests[at].family].carried_on(day)
 }
 
 fn School.standing(self, request: PlainRequest) -> Standing {
@@ -91,7 +133,7 @@ fn School.standing(self, request: PlainRequest) -> Standing {
   if request.valid_days is none { return :unlisted }
   for trip in @trips.sorted_by(it => it.day) {
     is_latecomer = request.listed_on > trip.day or request.reopened_on > trip.day
-    if not trip.is_made and request.suits(trip.day) and not is_latecomer {
+    if not trip.is_made and @suits(request, trip.day) and not is_latecomer {
       return if trip.day < @today { :unconfirmed(trip.day) } else { :proposed(trip.day) }
     }
   }
@@ -127,8 +169,9 @@ fn School.take_step(edit self, step: Step) {
     :next_day => @start_next_day()
     :plan(offset) => @plan(@today + offset)
     :ask(family) => @add_request(family % 2)
-    :list_papers(request, ready, lasts) =>
-      @list_papers(request % request_count, @today + ready, @today + ready + lasts)
+    :list_papers(request, ready, lasts, needs_id) =>
+      @list_papers(request % request_count, @today + ready, @today + ready + lasts, needs_id)
+    :change_id(family, change) => @change_id(family % 2, change)
     :withdraw(request) => @withdraw(request % request_count)
     :reopen(request, reason) => @reopen(request % request_count, reason)
     _ if trip_count == 0 => @plan(@today)
@@ -201,9 +244,7 @@ fn School.record(edit self, at: Int, left_behind: Int) {
   recording = Server.deliveries.record(Seen.of(@teacher.send(Server.trips.one(trip.id))), ticked)
   sent(@teacher, recording, not trip.is_made and trip.day <= @today) else return
   for i, request in copy @requests {
-    if i != left_behind and @standing(request).trip() == date(trip.day) {
-      @requests[i].closed_as = :delivered(trip.day)
-    }
+    if i != left_behind and @standing(request).trip() == date(trip.day) { @deliver(i, trip.day) }
   }
 
   @trips[at].is_made = true
@@ -212,9 +253,9 @@ fn School.record(edit self, at: Int, left_behind: Int) {
 fn School.add_overlooked(edit self, at: Int, trip_at: Int) {
   (request, trip) = (copy @requests[at], copy @trips[trip_at])
   adding = Server.deliveries.add_overlooked(trip.id, seen_by(@teacher, request.id))
-  is_allowed = trip.is_made and request.closed_as is none and request.suits(trip.day)
+  is_allowed = trip.is_made and request.closed_as is none and @suits(request, trip.day)
   sent(@teacher, adding, is_allowed) else return
-  @requests[at].closed_as = :delivered(trip.day)
+  @deliver(at, trip.day)
 }
 
 fn School.add_request(edit self, family: Int) {
@@ -223,24 +264,61 @@ fn School.add_request(edit self, family: Int) {
 }
 
 // One paper sets the first day, and another the last.
-fn School.list_papers(edit self, at: Int, first: Int, last: Int) {
-  request = copy @requests[at]
-  listed: List<Listing> = [
+fn School.list_papers(edit self, at: Int, first: Int, last: Int, needs_id: Bool) {
+  (request, was) = (copy @requests[at], @standing(@requests[at]))
+  var listed: List<Listing> = [
     Listing { id: 0, source: :own(OwnPaper { name: "Photo", ready_on: date(first) }) },
     Listing {
       id: 1,
       source: :own(OwnPaper { name: "Health card", ready_on: date(-9), expires_on: date(last) }),
     },
   ]
+  if needs_id {
+    listed.push(Listing { id: 2, source: :folder(@paper_ids[request.family]) })
+  }
+
   listing = village.listing(seen_by(@teacher, request.id).value, listed)
   _ = sent(@teacher, listing, request.closed_as is none) else return
   @requests[at].valid_days = (first, last)
-  if request.valid_days != (first, last) { @count_change(at, @standing(request)) }
+  @requests[at].needs_id = needs_id
+  if @requests[at] != request { @count_change(at, was) }
+}
+
+fn School.change_id(edit self, family: Int, change: IdChange) {
+  (saved, before) = (copy @ids[family], @snapshot())
+  var changed = copy saved
+  match change {
+    :renew(ready, lasts) => {
+      changed.versions.push((@next_version, @today + ready, @today + ready + lasts))
+      @next_version += 1
+    }
+    :correct(version, ready, lasts) => {
+      edit corrected = changed.versions[version % saved.versions.size]
+      corrected = (corrected.0, @today + ready, @today + ready + lasts)
+    }
+    :remove(version) => _ = changed.versions.remove(version % saved.versions.size)
+    :rename => changed.name += "!"
+  }
+
+  typed = Edit.of(saved.paper(), changed.paper())
+  changing = Server.folders.change(@households[family].id, @paper_ids[family], typed)
+  _ = sent(@teacher, changing, not changed.versions.is_empty()) else return
+  @ids[family] = changed
+  for i, now in @snapshot() {
+    PlainRequest { needs_id, closed_as, .. } = copy @requests[i]
+    added = now.events[before[i].events.size..]
+    if changed != saved and @requests[i].family == family and needs_id and closed_as is none {
+      @count_change(i, before[i].standing)
+      expect added == [:folder_changed(changed.name)]
+    } else {
+      expect added.is_empty()
+    }
+  }
 }
 
 // Call this once a request's papers have changed, with where it stood before.
 fn School.count_change(edit self, at: Int, was: Standing) {
-  if was is :unconfirmed(day) and @requests[at].suits(day) {
+  if was is :unconfirmed(day) and @suits(@requests[at], day) {
     while @standing(@requests[at]) is :unconfirmed(earlier) and earlier < day {
       @requests[at].listed_on = earlier + 1
     }
@@ -255,6 +333,7 @@ fn School.withdraw(edit self, at: Int) {
   withdrawing = Server.requests.withdraw(seen_by(parent, request.id))
   sent(parent, withdrawing, request.closed_as is none) else return
   @requests[at].closed_as = :withdrawn
+  @requests[at].kept_id = @ids[request.family]
 }
 
 fn School.reopen(edit self, at: Int, reason: Reopening?) {
@@ -272,6 +351,7 @@ fn School.reopen(edit self, at: Int, reason: Reopening?) {
   }
 
   @requests[at].closed_as = none
+  @requests[at].kept_id = none
   @requests[at].reopened_on = @today
 }
 
@@ -282,7 +362,12 @@ fn School.check_screens(self) {
     own = @requests.filter(request => request.family == family)
     shown = household.parent.send(Server.requests.list())
     expect shown.map(it => copy it.id) == own.map(it => copy it.id)
-    for i, request in own { expect @standing(request).is_told_by(shown[i].outlook) }
+    for i, request in own {
+      expect @standing(request).is_told_by(shown[i].outlook)
+      expected = if request.needs_id { (request.kept_id else @ids[family]).paper() } else { none }
+      expect shown[i].papers.get(2).map(it => FolderPaper { name: it.name, versions: it.versions })
+        == expected
+    }
   }
 
   loads = @teacher.send(Server.trips.list())
@@ -295,7 +380,7 @@ fn School.check_screens(self) {
   }
 
   for trip in @trips.filter(it => it.is_made) {
-    offered = @requests.filter(request => request.closed_as is none and request.suits(trip.day))
+    offered = @requests.filter(request => request.closed_as is none and @suits(request, trip.day))
     expect @teacher.send(Server.deliveries.overlooked(trip.id)).map(it => copy it.id)
       == offered.map(it => copy it.id)
   }
