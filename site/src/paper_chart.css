@@ -9,6 +9,7 @@
 
 .chart > * { border-bottom: 1px solid var(--border) }
 
+.paper-label { padding-block: 0.4rem }
 .chart button { justify-self: start; font-size: 0.875rem }
 
 /* The margins leave room for the label of a trip at either end. */

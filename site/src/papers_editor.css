@@ -24,5 +24,6 @@ form { max-width: 54rem }
   }
 
   .paper-fields > :global(:first-child) { grid-column: 1 / -1 }
+  .filed { padding-inline-end: 2.5rem }
   .paper-fields > button { position: absolute; inset: -0.8rem 0 auto auto; margin: 0 }
 }
