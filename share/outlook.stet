@@ -23,6 +23,9 @@ pub fn Outlook.trip(self) -> Date? {
 // Whether a request gets another trip or another reason. Other dates for the same paper to renew
 // aren't news, and nor is another day to aim for.
 pub fn is_news(was: Outlook, now: Outlook) -> Bool {
+  claim if was.trip() != now.trip() { result }
+  claim if was == now { not result }
+
   (:held(before), :held(after)) = (was, now) else return was != now
   names(before.to_renew) != names(after.to_renew) or names(before.undated) != names(after.undated)
 }

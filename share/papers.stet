@@ -70,6 +70,13 @@ pub fn Paper.packed_for(self, day: Date) -> Paper {
   Paper { ..self, versions: if @version_to_carry(day) is some(version) { [version] } else { [] } }
 }
 
+pub fn pack(papers: [Paper], day: Date) -> List<Paper> {
+  claim result.size == papers.size
+    and every i, packed in result { packed == papers[i].packed_for(day) }
+
+  papers.map(paper => paper.packed_for(day))
+}
+
 // A folder paper counts once, however many requests need it.
 pub fn count_to_carry(papers: [Paper]) -> Int {
   papers.count(paper => paper.folder_id is none)
@@ -80,6 +87,8 @@ pub fn count_to_carry(papers: [Paper]) -> Int {
 pub data FolderPaper { name: PaperName, versions: List<Version> }
 
 pub type Folder = Map<Text, FolderPaper>  // by id
+
+pub const empty_folder: Folder = Map()
 
 // A paper that only one request lists. It has one version, which renewing it overwrites.
 pub data OwnPaper { name: PaperName, ready_on: Date? = none, expires_on: Date? = none }
@@ -124,7 +133,17 @@ pub fn repeats_a_folder_paper(listed: [Listing]) -> Bool {
   }
 
   var seen = Set<Text>()
-  for listing in listed {
+  for at, listing in listed {
+    invariant every id: Text {
+      seen.has(id) == any j in 0..at { listed[j].source == :folder(id) }
+    }
+
+    invariant every i in 0..at {
+      if listed[i].source is :folder(_) {
+        every j in 0..i { listed[j].source != listed[i].source }
+      }
+    }
+
     id = listing.folder_id() else continue
     if seen.has(id) { return true }
     seen.add(id)

@@ -207,12 +207,17 @@ pub fn windows(papers: [Paper], today: Date) -> List<Window> {
 
   var found = List<Window>(), since = today
   loop {
+    invariant today <= since and every days in found { days.has(days.first) }
+    invariant every day: Date {
+      (any days in found { days.has(day) }) == (today <= day < since and can_go(papers, day))
+    }
+
     // A paper that's neither pending nor valid won't ever be valid again.
     first = all_ready_on(papers, since)
     if not can_go(papers, first) { return found }
     last = last_good_day(papers, first)
     found.push(Window { first, last })
-    since = last?.plus_days(1) else return found
+    since = day_after(last else return found) else return found
   }
 }
 
@@ -233,8 +238,16 @@ fn last_good_day(papers: [Paper], first: Date) -> Date? {
 
   var since = first
   loop {
+    invariant first <= since and every day: Date {
+      if first <= day <= since { can_go(papers, day) }
+    }
+
     last = try papers.filter_map(paper => lasts_until(paper, since)).min()
-    next = last.plus_days(1) else return last
+    prove every day: Date {
+      if since <= day <= last { can_go(papers, day) }
+    }
+
+    next = day_after(last) else return last
     if not can_go(papers, next) { return last }
     since = next  // Another version takes over.
   }
@@ -242,7 +255,21 @@ fn last_good_day(papers: [Paper], first: Date) -> Date? {
 
 // The last day of the longest lasting version that's valid on this one, or none if it has no end.
 fn lasts_until(paper: Paper, day: Date) -> Date? {
+  claim if result is some(last) { day <= last }
+  claim every other: Date {
+    if is_accepted(paper, day) and Window { first: day, last: result }.has(other) {
+      is_accepted(paper, other)
+    }
+  }
+
   valid = paper.versions.filter(it => it.is_valid_on(day))
   if valid.any(it => it.expires_on is none) { return none }
   valid.filter_map(it => it.expires_on).max()
+}
+
+// Returns none at the calendar's end.
+fn day_after(day: Date) -> Date? {
+  claim every other: Date { (day < other) == (result is some(next) and next <= other) }
+
+  day.plus_days(1)
 }

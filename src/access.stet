@@ -3,7 +3,7 @@
 import calls
 import server/backend { Staff, User }
 import server/private_rows { Private }
-import ../share/papers { Folder, Paper }
+import ../share/papers { Folder, Paper, empty_folder }
 import ./paperwork { Entry, Request, Stage }
 import ./roles
 import ./state { Family, State, contents }
@@ -70,11 +70,13 @@ pub fn folder(db: State, reader: Viewer, family_id: Str) -> Folder {
   claim succeeds == (reader.is_teacher or reader.family_id == family_id)
   claim if succeeds { identical(result, state.folder_of(db, family_id)) }
 
-  if not reader.is_teacher and reader.family_id != family_id {
-    fail calls.not_found("That family isn't on the school's list.")
-  }
+  find_folder(db, reader, family_id)
+    else fail calls.not_found("That family isn't on the school's list.")
+}
 
-  stored = db.folders.get(family_id) else return Map()
+fn find_folder(db: State, reader: Viewer, family_id: Str) -> Folder? {
+  if not reader.is_teacher and reader.family_id != family_id { return none }
+  stored = db.folders.get(family_id) else return empty_folder
   open(reader, stored)?.papers else panic("every folder belongs to its family")
 }
 
@@ -87,14 +89,12 @@ pub spec fn Opened.is_saved_in(self, db: State) -> Bool {
 }
 
 pub fn papers(db: State, reader: Viewer, found: Opened) -> List<Paper> {
-  claim if reader.is_teacher or reader.family_id == found.family_id { succeeds }
-  claim if succeeds {
-    identical(result, found.request.papers(state.folder_of(db, found.family_id)))
-  }
+  claim identical(result, found.request.papers(state.folder_of(db, found.family_id)))
 
   // Most requests are closed, and have no use for a copy of the folder.
   if found.request.stage is not :open { return found.request.kept }
-  found.request.papers(folder(db, reader, found.family_id))
+  filed = find_folder(db, reader, found.family_id) else panic("its reader opened the request")
+  found.request.papers(filed)
 }
 
 fn find_request(db: State, reader: Viewer, id: Str) -> Opened? {

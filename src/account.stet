@@ -37,7 +37,6 @@ export mutation change_name(
   name = typed.over(saved)
   if name == saved { return name }
 
-  check_is_visible(name)
   if db.parents.get(user.id) is some(family_id)
       and is_anothers(db, user, name, db.parents.all_with_key(it => it.family, family_id).keys()) {
     fail calls.invalid("Another parent in your family has that name. Add a surname.")
@@ -50,11 +49,16 @@ export mutation change_name(
     }
   }
 
-  db.names.put(user.id, name)
+  save_name(edit db, user.id, name)
   name
 }
 
-pub fn check_is_visible(name: Str, field: Str? = none) {
+pub fn save_name(edit db: State, user_id: Str, name: UserName, field: Str? = none) {
+  if db.names.get(user_id) != name { check_is_visible(name, field) }
+  db.names.put(user_id, name)
+}
+
+fn check_is_visible(name: Str, field: Str?) {
   if state.is_invisible(name) {
     fail calls.invalid("Enter a name of up to 100 characters.", field)
   }

@@ -2,6 +2,7 @@
 import calls { Seen }
 import server/backend { Now, Staff, Tx }
 import ../share/outlook { could_have_gone }
+import ../share/papers
 import ./access { Viewer }
 import ./history
 import ./paperwork { is_after_sending_back }
@@ -105,7 +106,7 @@ fn deliver(edit db: State, tx: Tx, viewer: Viewer, request_id: Str, trip: Trip) 
   }
 
   found.request.stage = :delivered(trip.id)
-  found.request.kept = listed.map(paper => paper.packed_for(trip.day))
+  found.request.kept = papers.pack(listed, trip.day)
   requests.save(edit db, tx, found, :delivered(trip.day))
 }
 
@@ -141,9 +142,10 @@ spec fn is_delivery(before: State, after: State, id: Text, trip: Trip) -> Bool {
   before.requests.row(id)?.owner == after.requests.row(id)?.owner
     and contents(before.requests.row(id)) is some(was)
     and was.stage is :open
-    and state.papers_of(before, id) is some(listed)
+    and before.requests.row(id) is some(row)
+    and papers.look_up(was.listed, state.folder_of(before, row.owner)) is some(listed)
     and contents(after.requests.row(id)) is some(now)
-    and now.kept == listed.map(paper => paper.packed_for(trip.day))
+    and now.kept == papers.pack(listed, trip.day)
     and identical(now, paperwork.Request { ..was, stage: :delivered(trip.id), kept: now.kept })
     and could_have_gone(listed, was.asked_on, trip.day)
     and is_after_sending_back(was.sent_back, trip.day)

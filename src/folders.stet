@@ -4,8 +4,10 @@ import server/backend { Now, Staff, Tx, User }
 import server/private_rows { Private }
 import ../share/papers { Folder, FolderPaper, Listing }
 import ./access { Opened, Viewer }
+import ./history
+import ./paperwork
 import ./requests { Request }
-import ./state { SavedFolder, State }
+import ./state { SavedFolder, State, contents, folder_of }
 import ./timetable
 
 // A family's page. Its requests are as its parents see them, oldest first.
@@ -50,7 +52,7 @@ export mutation add(
   paper: FolderPaper,
 ) -> Text {
   id = tx.new_id()
-  file(edit db, access.teacher(staff), family_id, id, paper)
+  file_new(edit db, access.teacher(staff), family_id, id, paper)
   id
 }
 
@@ -62,6 +64,18 @@ export mutation take_in(
   seen: Seen<Request>,
   listing_id: Int,
 ) -> Text {
+  spec request_id = seen.value.id
+  claim if succeeds {
+    (old db).requests.row(request_id) is some(row)
+      and not folder_of(old db, row.owner).has(result)
+      and has_filed(old db, db, row.owner, result, folder_of(db, row.owner).get(result))
+      and db.requests.differs_only_at((old db).requests, request_id)
+      and db.requests.row(request_id)?.owner == row.owner
+      and contents(db.requests.row(request_id)) is some(now)
+      and contents(some(row))?.listed != now.listed
+      and history.only_tells_of(old db, db, old tx, request_id, :papers_changed)
+  }
+
   viewer = access.teacher(staff)
   found = requests.decided_on(db, viewer, tx.now, seen, :list_papers)
   var listed = copy found.request.listed
@@ -69,16 +83,13 @@ export mutation take_in(
   :own(own) =
     copy listed[place].source else fail calls.invalid("That paper is already in the folder.")
 
-  (was, id) = (access.folder(db, viewer, found.family_id), tx.new_id())
-  file(edit db, viewer, found.family_id, id, FolderPaper {
-    name: own.name,
-    versions: [own.version()],
-  })
-
+  was = access.folder(db, viewer, found.family_id)
+  paper = FolderPaper { name: own.name, versions: [own.version()] }
+  id = tx.new_id()
+  file_new(edit db, viewer, found.family_id, id, paper)
   listed[place] = Listing { id: listing_id, source: :folder(id) }
   now = access.folder(db, viewer, found.family_id)
-  request = found.request.with_papers(listed, was, now, timetable.schedule(db, tx.now))
-  requests.save(edit db, tx, Opened { ..found, request }, :papers_changed)
+  requests.relist(edit db, tx, found, listed, was, now)
   id
 }
 
@@ -91,6 +102,39 @@ export mutation change(
   id: Text,
   typed: Edit<FolderPaper>,
 ) -> FolderPaper {
+  spec was_filed = folder_of(old db, family_id)
+  claim if succeeds { has_filed(old db, db, family_id, id, result) }
+
+  // The rule for latecomers takes it as a change of papers, for each open request that lists it.
+  claim every request_id: Text {
+    if succeeds
+        and db.requests.row(request_id)?.owner == family_id
+        and contents(db.requests.row(request_id)) is some(request)
+        and request.stage is :open
+        and request.lists_a_changed_paper(was_filed, folder_of(db, family_id)) {
+      contents((old db).requests.row(request_id)) is some(earlier)
+        and earlier.stage is :open
+        and paperwork.counts_fairly(
+          earlier,
+          request,
+          was_filed,
+          folder_of(db, family_id),
+          timetable.schedule(db, (old tx).now),
+        )
+    }
+  }
+
+  // It changes nothing else in those requests, and no other request, so none that's closed.
+  claim if succeeds {
+    only_rechecks(old db, db, old tx, Change {
+      family_id,
+      id,
+      name: result.name,
+      was: was_filed,
+      now: folder_of(db, family_id),
+    })
+  }
+
   family = access.as_family(db, access.teacher(staff), family_id)
   was = access.folder(db, family, family_id)
   saved = find(was, id)
@@ -98,15 +142,98 @@ export mutation change(
   if paper == saved { return paper }
 
   file(edit db, family, family_id, id, paper)
-  (now, schedule) = (access.folder(db, family, family_id), timetable.schedule(db, tx.now))
-  for found in access.requests(db, family) {
-    if found.request.stage is :open and found.request.lists(id) {
-      request = found.request.with_papers(found.request.listed, was, now, schedule)
-      requests.save(edit db, tx, Opened { ..found, request }, :folder_changed(paper.name))
-    }
+  change = Change {
+    family_id,
+    id,
+    name: paper.name,
+    was,
+    now: access.folder(db, family, family_id),
   }
 
+  recheck(edit db, tx, access.requests(db, family), change)
   paper
+}
+
+// One paper has changed in a family's folder.
+data Change { family_id: Text, id: Text, name: papers.PaperName, was: Folder, now: Folder }
+
+fn Change.affects(self, request: paperwork.Request) -> Bool {
+  request.stage is :open and request.lists(@id)
+}
+
+spec fn Change.affects_saved(self, db: State, id: Text) -> Bool {
+  db.requests.row(id)?.owner == @family_id
+    and contents(db.requests.row(id)) is some(saved)
+    and @affects(saved)
+}
+
+fn recheck(edit db: State, tx: Tx, theirs: [Opened], change: Change) {
+  proved require every found in theirs {
+    found.is_saved_in(db) and found.family_id == change.family_id
+  }
+
+  claim only_rechecks(old db, db, tx, change) and only_notes(old db, db, tx, change)
+  claim every found in theirs {
+    if change.affects(found.request) { is_rechecked(old db, db, tx, change, found.id) }
+  }
+
+  schedule = timetable.schedule(db, tx.now)
+  for at, found in theirs {
+    invariant every id: Text {
+      db.requests.row(id)?.owner == (old db).requests.row(id)?.owner
+    }
+
+    invariant only_rechecks(old db, db, tx, change)
+    invariant only_notes(old db, db, tx, change)
+    invariant every done in theirs[..at] {
+      if change.affects(done.request) { is_rechecked(old db, db, tx, change, done.id) }
+    }
+
+    if not change.affects(found.request) { continue }
+    prove change.affects_saved(old db, found.id)
+    request = found.request.with_papers(found.request.listed, change.was, change.now, schedule)
+    spec earlier = db
+    requests.save(edit db, tx, Opened { ..found, request }, :folder_changed(change.name))
+    prove every key: (Text, Int) {
+      if earlier.history.row(key) is not none {
+        history.signed_event(db, key, tx) == history.signed_event(earlier, key, tx)
+      }
+    }
+
+    prove is_rechecked(old db, db, tx, change, found.id)
+  }
+}
+
+spec fn only_rechecks(before: State, after: State, tx: Tx, change: Change) -> Bool {
+  every id: Text {
+    identical(after.requests.row(id), before.requests.row(id))
+      or is_rechecked(before, after, tx, change, id)
+  }
+}
+
+spec fn only_notes(before: State, after: State, tx: Tx, change: Change) -> Bool {
+  every key: (Text, Int) {
+    identical(after.history.row(key), before.history.row(key))
+      or (before.history.row(key) is none
+        and history.signed_event(after, key, tx) == :folder_changed(change.name)
+        and change.affects_saved(before, key.0))
+  }
+}
+
+spec fn is_rechecked(before: State, after: State, tx: Tx, change: Change, id: Text) -> Bool {
+  before.requests.row(id)?.owner == change.family_id
+    and after.requests.row(id)?.owner == change.family_id
+    and contents(before.requests.row(id)) is some(was)
+    and contents(after.requests.row(id)) is some(now)
+    and change.affects(was)
+    and identical(now, paperwork.Request { ..was, changed_on: now.changed_on })
+    and paperwork.counts_fairly(
+      was,
+      now,
+      change.was,
+      change.now,
+      timetable.schedule(before, tx.now),
+    )
 }
 
 // That order breaks a tie on a packing list, and two teachers' edits may be merged in another.
@@ -117,8 +244,35 @@ fn in_order_added(typed: FolderPaper, saved: FolderPaper) -> FolderPaper {
   FolderPaper { ..typed, versions }
 }
 
-// Puts a paper in a folder under this id.
+fn file_new(edit db: State, viewer: Viewer, family_id: Str, id: Str, paper: FolderPaper) {
+  if access.folder(db, viewer, family_id).has(id) { panic("a new id is unused") }
+  file(edit db, viewer, family_id, id, paper)
+}
+
+// Whether this paper is now under that id, and all else in every folder is as it was.
+spec fn has_filed(
+  before: State,
+  after: State,
+  family_id: Text,
+  id: Text,
+  paper: FolderPaper?,
+) -> Bool {
+  after.folders.differs_only_at(before.folders, family_id)
+    and folder_of(after, family_id).get(id) == paper
+    and every other: Text {
+      other == id
+        or folder_of(after, family_id).get(other) == folder_of(before, family_id).get(other)
+    }
+}
+
 fn file(edit db: State, viewer: Viewer, family_id: Str, id: Str, paper: FolderPaper) {
+  claim if succeeds {
+    has_filed(old db, db, family_id, id, paper)
+      and db.folders.row(family_id)?.owner == family_id
+      and db.families.row(family_id) is not none
+      and state.fits_in(folder_of(db, family_id), id, paper)
+  }
+
   _ = access.family(db, viewer, family_id)
   var folder = access.folder(db, viewer, family_id)
   check_name(folder, id, paper.name)
@@ -156,6 +310,13 @@ export mutation remove(
   id: Text,
   seen: Seen<FolderPaper>,
 ) {
+  claim if succeeds { has_filed(old db, db, family_id, id, none) }
+  claim every request_id: Text {
+    if succeeds and db.requests.row(request_id)?.owner == family_id {
+      contents(db.requests.row(request_id)) is some(request) and not request.lists(id)
+    }
+  }
+
   family = access.as_family(db, access.teacher(staff), family_id)
   var folder = access.folder(db, family, family_id)
   seen.check_unchanged(find(folder, id))
@@ -163,7 +324,7 @@ export mutation remove(
     fail calls.invalid("A paper can't be removed while a request lists it, even a closed one.")
   }
 
-  folder.retain((other_id, _) => other_id != id)
+  _ = folder.swap_remove(id)
   if folder.size == 0 {
     db.folders.remove(family_id)
   } else {

@@ -147,3 +147,19 @@ pub spec fn signed_event(db: State, key: (Text, Int), tx: Tx) -> Event? {
     and entry.is_by_teacher == roles.is_teacher(tx.role)
   if is_signed { entry.event } else { none }
 }
+
+// Whether the histories are as they were, but for this event in this request's.
+pub spec fn only_tells_of(
+  before: State,
+  after: State,
+  tx: Tx,
+  request_id: Text,
+  event: Event,
+) -> Bool {
+  every key: (Text, Int) {
+    identical(after.history.row(key), before.history.row(key))
+      or (key.0 == request_id
+        and before.history.row(key) is none
+        and signed_event(after, key, tx) == event)
+  }
+}

@@ -54,6 +54,10 @@ pub fn Request.lists(self, folder_id: Str) -> Bool {
   @listed.any(it => it.folder_id() == folder_id)
 }
 
+pub fn Request.lists_a_changed_paper(self, was: Folder, now: Folder) -> Bool {
+  @listed.any(it => it.source is :folder(id) and was.has(id) and now.get(id) != was.get(id))
+}
+
 // The request once it has this list, and its family's folder has gone from `was` to `now`.
 pub fn Request.with_papers(
   self,
@@ -62,15 +66,8 @@ pub fn Request.with_papers(
   now: Folder,
   schedule: Schedule,
 ) -> Request {
-  spec before = @papers(was)
-  spec after = result.papers(now)
   claim identical(result, Request { ..self, listed, changed_on: result.changed_on })
-  claim if after == before { result.changed_on == @changed_on }
-  claim if after != before and result.waits_from() != schedule.today {
-    @waits_from() <= result.waits_from() and any day in schedule.trips {
-      result.waits_from() <= day < schedule.today and can_go(before, day) and can_go(after, day)
-    }
-  }
+  claim if @stage is :open { counts_fairly(self, result, was, now, schedule) }
 
   relisted = Request { ..self, listed }
   (saved, changed) = (@papers(was), relisted.papers(now))
@@ -156,6 +153,24 @@ pub fn is_for_a_parent(before: Request?, after: Request?) -> Bool {
     and now.listed == was.listed
     and now.asked_on == was.asked_on
     and (now.details == was.details or was.listed.is_empty())
+}
+
+// Other papers make an open request count from today, unless both they and the earlier ones would
+// do for a past trip that it waits on. Its family's folder has gone from `was` to `now`.
+pub fn counts_fairly(
+  earlier: Request,
+  later: Request,
+  was: Folder,
+  now: Folder,
+  schedule: Schedule,
+) -> Bool {
+  (before, after) = (look_up(earlier.listed, was), look_up(later.listed, now))
+  if after == before { return later.waits_from() == earlier.waits_from() }
+  if later.waits_from() == schedule.today { return true }
+  (some(saved), some(listed)) = (before, after) else return false
+  earlier.waits_from() <= later.waits_from() and schedule.trips.any(day => {
+    later.waits_from() <= day < schedule.today and can_go(saved, day) and can_go(listed, day)
+  })
 }
 
 // A closed request can only be reopened, or deleted if it was withdrawn.

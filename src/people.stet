@@ -22,7 +22,9 @@ pub fn add_first_admin() {
     "ADMIN_PASSWORD",
     database,
     Role.head_teacher.rank(),
-    (draft, admin) => { draft.state.names.insert(admin.id, "Admin") },
+    (draft, admin) => {
+      account.save_name(edit draft.state, admin.id, "Admin") catch _ { panic("it can be seen") }
+    },
   )
 }
 
@@ -66,8 +68,7 @@ Invitation is backend.Change {
     if @role is not :parent { roles.check_at_least(staff.role, :head_teacher) }
     member = password_reset.invite(edit tx, @email, members.as_staff(staff), database)
     members.set_role(edit tx, member.id, @role.rank(), members.as_staff(staff), database)
-    if db.names.get(member.id) != @name { account.check_is_visible(@name, field: "name") }
-    db.names.put(member.id, @name)
+    account.save_name(edit db, member.id, @name, field: "name")
   }
 }
 

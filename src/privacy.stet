@@ -5,6 +5,7 @@ import calls { Edit, Seen }
 import server/backend { Now, Tx, User }
 import ../share/outlook { Schedule }
 import ./access { history_rows, request_ids }
+import ./folders
 import ./history
 import ./home
 import ./paperwork { Details, MessageText }
@@ -13,7 +14,8 @@ import ./state { State, contents }
 import ./timetable
 
 // The trips and the accounts' names are the same in both. Any other family may have any parents,
-// requests and histories, or not exist. For someone who isn't in a family, that's every family.
+// folder, requests and histories, or not exist. For someone who isn't in a family, that's every
+// family.
 pub spec fn differ_only_in_others(a: State, b: State, user: User) -> Bool {
   user.role < 1
     and identical(a.trips, b.trips)
@@ -26,6 +28,7 @@ pub spec fn differ_only_in_others(a: State, b: State, user: User) -> Bool {
 spec fn agree_on_family(a: State, b: State, own: Text) -> Bool {
   a.families.row(own)?.owner == b.families.row(own)?.owner
     and contents(a.families.row(own))?.name == contents(b.families.row(own))?.name
+    and identical(a.folders.row(own), b.folders.row(own))
     and every id: Text {
       if a.requests.row(id)?.owner == own or b.requests.row(id)?.owner == own {
         identical(a.requests.row(id), b.requests.row(id))
@@ -97,6 +100,32 @@ pub fn history_hides_others(a: State, b: State, user: User, id: Text) -> ProofOn
 
   in_a = answer(() => history.of(user, a, id))
   in_b = answer(() => history.of(user, b, id))
+  proof_only(identical(in_a, in_b))
+}
+
+pub fn folder_hides_others(
+  a: State,
+  b: State,
+  user: User,
+  now: Now,
+  family_id: Text,
+) -> ProofOnly<Bool> fails nothing {
+  proved require differ_only_in_others(a, b, user)
+  claim result
+
+  shows_the_same_requests(a, b, user, timetable.schedule(a, now))
+  in_a = answer(() => folders.of(user, a, now, family_id))
+  in_b = answer(() => folders.of(user, b, now, family_id))
+  proof_only(identical(in_a, in_b))
+}
+
+pub fn requests_folder_hides_others(a: State, b: State, user: User, id: Text) -> ProofOnly<Bool>
+    fails nothing {
+  proved require differ_only_in_others(a, b, user)
+  claim result
+
+  in_a = answer(() => folders.for_request(user, a, id))
+  in_b = answer(() => folders.for_request(user, b, id))
   proof_only(identical(in_a, in_b))
 }
 

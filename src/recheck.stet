@@ -1,7 +1,7 @@
 // What a change to the trips does to the requests.
 import server/backend { Tx }
 import ../share/outlook { Outlook, Schedule, is_news }
-import ./access { Viewer }
+import ./access { Opened, Viewer }
 import ./history
 import ./paperwork { Kind }
 import ./state { State, contents }
@@ -12,35 +12,55 @@ pub data Effect { key request_id: Text, child: Text, kind: Kind, was: Outlook, n
 // Lists the requests that get another trip, or other papers to renew or wait for.
 pub fn effects(db: State, viewer: Viewer, before: Schedule, after: Schedule) -> List<Effect> {
   claim every id: Text {
-    if succeeds
-        and viewer.may_see(db, id)
+    if viewer.may_see(db, id)
         and timetable.trip_of(db, id, before) != timetable.trip_of(db, id, after) {
       any effect in result { effect.request_id == id }
     }
   }
 
-  claim if succeeds {
-    every effect in result {
-      contents(db.requests.row(effect.request_id)) is some(saved)
-        and saved.stage is :open
-        and state.papers_of(db, effect.request_id) is some(papers)
-        and timetable.is_right(effect.was, db, saved, papers, before)
-        and timetable.is_right(effect.now, db, saved, papers, after)
-    }
+  claim every effect in result {
+    contents(db.requests.row(effect.request_id))?.stage == :open
+      and effect.is_true(db, before, after)
   }
 
-  every_request = access.requests(db, viewer).map(found => {
-    papers = access.papers(db, viewer, found)
-    Effect {
-      request_id: found.id,
-      child: found.request.details.child,
-      kind: found.request.details.kind,
-      was: timetable.outlook_of(db, found.request, papers, before),
-      now: timetable.outlook_of(db, found.request, papers, after),
-    }
-  })
-
+  every_request =
+    access.requests(db, viewer).map(found => effect_on(db, viewer, found, before, after))
   every_request.filter(effect => is_news(effect.was, effect.now))
+}
+
+fn effect_on(
+  db: State,
+  viewer: Viewer,
+  found: Opened,
+  before: Schedule,
+  after: Schedule,
+) -> Effect {
+  claim result.request_id == found.id
+  claim if found.is_saved_in(db) {
+    result.is_true(db, before, after)
+      and result.was.trip() == timetable.trip_of(db, found.id, before)
+      and result.now.trip() == timetable.trip_of(db, found.id, after)
+  }
+
+  claim if found.request.stage is not :open { result.was == result.now }
+
+  papers = access.papers(db, viewer, found)
+  Effect {
+    request_id: found.id,
+    child: found.request.details.child,
+    kind: found.request.details.kind,
+    was: timetable.outlook_of(db, found.request, papers, before),
+    now: timetable.outlook_of(db, found.request, papers, after),
+  }
+}
+
+spec fn Effect.is_true(self, db: State, before: Schedule, after: Schedule) -> Bool {
+  opaque
+
+  contents(db.requests.row(@request_id)) is some(saved)
+    and state.papers_of(db, @request_id) is some(papers)
+    and timetable.is_right(@was, db, saved, papers, before)
+    and timetable.is_right(@now, db, saved, papers, after)
 }
 
 // Call this once the trips have changed. It writes in the history of each request that's affected,

@@ -4,7 +4,7 @@ import time { Date }
 import server/backend { Now, Staff, Tx, User }
 import server/private_rows { Private }
 import ../share/outlook { Outlook, Schedule }
-import ../share/papers { Folder, Listing, Paper, can_go, is_accepted }
+import ../share/papers { Folder, Listing, Paper, is_accepted }
 import ./access { Action, Opened, Viewer }
 import ./calendar
 import ./history
@@ -229,19 +229,17 @@ export mutation list_papers(
   }
 
   // Other papers make it count from today, unless both lists would do for a trip that it waits on.
-  claim if succeeds
-      and contents((old db).requests.row(id)) is some(was)
+  claim if succeeds {
+    contents((old db).requests.row(id)) is some(was)
       and contents(db.requests.row(id)) is some(now)
-      and papers_of(old db, id) is some(saved)
-      and papers_of(db, id) is some(listed)
-      and listed != saved
-      and now.waits_from() != calendar.today((old tx).now) {
-    was.waits_from() <= now.waits_from() and any trip in db.trips.all().values() {
-      not trip.is_made
-        and now.waits_from() <= trip.day < calendar.today((old tx).now)
-        and can_go(saved, trip.day)
-        and can_go(listed, trip.day)
-    }
+      and (old db).requests.row(id) is some(row)
+      and paperwork.counts_fairly(
+        was,
+        now,
+        folder_of(db, row.owner),
+        folder_of(db, row.owner),
+        planned,
+      )
   }
 
   // The history tells of a change, and of nothing else.
@@ -255,19 +253,29 @@ export mutation list_papers(
   }
 
   viewer = access.teacher(staff)
-  var found = access.request_to(db, viewer, id, :list_papers)
+  found = access.request_to(db, viewer, id, :list_papers)
   asked.check_unchanged(found.request.details)
   listed = typed.over(found.request.listed)
   folder = access.folder(db, viewer, found.family_id)
-  check_listings(listed, folder)
-  check_own_papers(listed, found.request.listed)
-  relisted = found.request.with_papers(listed, folder, folder, timetable.schedule(db, tx.now))
-  if listed != found.request.listed {
-    found.request = relisted
-    save(edit db, tx, found, :papers_changed)
-  }
-
+  relist(edit db, tx, found, listed, folder, folder)
   listed
+}
+
+// Gives an open request this list. Its family's folder has gone from `was` to `now` in this change.
+pub fn relist(
+  edit db: State,
+  tx: Tx,
+  found: Opened,
+  listed: List<Listing>,
+  was: Folder,
+  now: Folder,
+) {
+  check_listings(listed, now)
+  check_own_papers(listed, found.request.listed)
+  request = found.request.with_papers(listed, was, now, timetable.schedule(db, tx.now))
+  if listed != found.request.listed {
+    save(edit db, tx, Opened { ..found, request }, :papers_changed)
+  }
 }
 
 fn check_listings(listed: [Listing], folder: Folder) {
@@ -394,6 +402,7 @@ pub fn save(edit db: State, tx: Tx, changed: Opened, event: Event) {
   }
 
   claim history.has_recorded(old db, db, tx, changed, event)
+  claim history.only_tells_of(old db, db, tx, changed.id, event)
 
   db.requests.put(changed.id, Private(changed.family_id, changed.request))
   history.record(edit db, tx, changed, event)

@@ -57,12 +57,12 @@ fn names_families_apart(before: State, after: State) -> Bool {
 fn files_possible_papers(before: State, after: State) -> Bool {
   after.folders.all_changes(before.folders, (_, was, now) => {
     folder = inside(now)?.papers else return true
-    earlier = inside(was)?.papers else Map()
+    earlier = inside(was)?.papers else empty_folder
     folder.all((id, paper) => earlier.get(id) == paper or fits_in(folder, id, paper))
   })
 }
 
-fn fits_in(folder: Folder, id: Str, paper: FolderPaper) -> Bool {
+pub fn fits_in(folder: Folder, id: Str, paper: FolderPaper) -> Bool {
   not is_invisible(paper.name)
     and folder.all(
       (other_id, other) => other_id == id or name_key(other.name) != name_key(paper.name)
@@ -79,11 +79,13 @@ fn lists_from_own_folder(before: State, after: State) -> Bool {
     inside(was)?.listed == listed
       or (listed_papers(after, now) is not none and not papers.repeats_a_folder_paper(listed))
   })
-    and after.folders.all_changes(before.folders, (family_id, was, _) => {
-      left = folder_in(after, family_id)
-      (inside(was)?.papers else Map()).all((id, _) => {
-        left.has(id) or request_ids(after, family_id)
-          .all(request_id => { inside(after.requests.get(request_id))?.lists(id) != true })
+    and after.folders.all_changes(before.folders, (family_id, _, _) => {
+      (earlier, folder) = (folder_in(before, family_id), folder_in(after, family_id))
+      request_ids(after, family_id).all(request_id => {
+        request = inside(after.requests.get(request_id)) else return true
+        not request.listed.any(
+          it => it.source is :folder(id) and earlier.has(id) and not folder.has(id)
+        )
       })
     })
 }
@@ -101,13 +103,13 @@ fn closes_with_its_papers(before: State, after: State) -> Bool {
       :withdrawn => listed_papers(after, now) == request.kept
       :delivered(trip_id) => after.trips.get(trip_id) is some(trip)
         and listed_papers(after, now) is some(listed)
-        and request.kept == listed.map(paper => paper.packed_for(trip.day))
+        and request.kept == papers.pack(listed, trip.day)
     }
   })
 }
 
 fn folder_in(db: State, family_id: Str) -> Folder {
-  inside(db.folders.get(family_id))?.papers else Map()
+  inside(db.folders.get(family_id))?.papers else empty_folder
 }
 
 // What a request's list comes to, by its own family's folder in this State.
@@ -173,35 +175,33 @@ fn dates_requests(before: State, after: State, today: Date) -> Bool {
   })
 }
 
-// Reopening a request, or giving it other papers, makes it count from today. Other papers may only
-// have it count from sooner if it was waiting on a past trip, and they'd do for that trip too.
-fn dates_latecomers(before: State, after: State, today: Date) -> Bool {
+// Reopening a request makes it count from today. So, with one exception, does a change to its list
+// or to a folder paper that's on it.
+fn dates_latecomers(before: State, after: State, schedule: Schedule) -> Bool {
   after.requests.all_changes(
     before.requests,
-    (id, _, _) => is_dated_fairly(before, after, id, today),
+    (id, _, _) => is_dated_fairly(before, after, id, schedule),
   )
     and after.folders.all_changes(before.folders, (family_id, _, _) => {
-      request_ids(after, family_id).all(id => is_dated_fairly(before, after, id, today))
+      (earlier, folder) = (folder_in(before, family_id), folder_in(after, family_id))
+      request_ids(after, family_id).all(id => {
+        inside(after.requests.get(id))?.lists_a_changed_paper(earlier, folder) != true
+          or is_dated_fairly(before, after, id, schedule)
+      })
     })
 }
 
-fn is_dated_fairly(before: State, after: State, id: Str, today: Date) -> Bool {
-  (was, now) = (before.requests.get(id), after.requests.get(id))
-  request = inside(now) else return true
-  earlier = inside(was) else return request.waits_from() == today
+fn is_dated_fairly(before: State, after: State, id: Str, schedule: Schedule) -> Bool {
+  row = after.requests.get(id)
+  (some(family_id), some(request)) = (row?.owner, inside(row)) else return true
+  earlier = inside(before.requests.get(id)) else return request.waits_from() == schedule.today
   if earlier.stage is not :open {
-    return request.waits_from() == if request.stage is :open { today } else { earlier.waits_from() }
+    return request.waits_from()
+      == if request.stage is :open { schedule.today } else { earlier.waits_from() }
   }
 
-  (saved, listed) = (listed_papers(before, was), listed_papers(after, now))
-  if listed == saved { return request.waits_from() == earlier.waits_from() }
-  request.waits_from() == today
-    or (earlier.waits_from() <= request.waits_from() and after.trips.all().values().any(trip => {
-      not trip.is_made
-        and request.waits_from() <= trip.day < today
-        and can_go(saved else [], trip.day)
-        and can_go(listed else [], trip.day)
-    }))
+  (was, now) = (folder_in(before, family_id), folder_in(after, family_id))
+  paperwork.counts_fairly(earlier, request, was, now, schedule)
 }
 
 fn names_children_visibly(before: State, after: State) -> Bool {

@@ -7,10 +7,12 @@ import server/members
 import server/private_rows { Private }
 import server/saved_state
 import server/store
-import ../share/papers { Folder, FolderPaper, Paper, can_go, look_up }
+import ../share/outlook { Schedule }
+import ../share/papers { Folder, FolderPaper, Paper, can_go, empty_folder, look_up }
 import ./calendar
 import ./paperwork { Details, Entry, Event, Request, SentBack }
 import ./roles { Role }
+import ./timetable
 
 // A form shows the message that follows each `where`.
 pub type UserName = Text
@@ -90,7 +92,7 @@ pub spec fn contents<T: Copy + Owned>(row: Private<T>?) -> T? {
 }
 
 pub spec fn folder_of(db: State, family_id: Text) -> Folder {
-  contents(db.folders.row(family_id))?.papers else Map()
+  contents(db.folders.row(family_id))?.papers else empty_folder
 }
 
 // A saved request's papers, by its own family's folder if it's open.
@@ -250,7 +252,7 @@ pub State is saved_state.Stored {
 
     kept_latecomers = tx.keeps_rule(
       "a request doesn't wait on a trip from before it got its papers or was reopened",
-      dates_latecomers(before, after, today),
+      dates_latecomers(before, after, timetable.schedule(after, tx.now)),
     )
     proved require kept_latecomers
 
