@@ -107,6 +107,11 @@ pub fn Listing.folder_id(self) -> Text? {
 
 // Returns none if it's a paper that this folder doesn't have.
 pub fn Listing.look_up(self, folder: Folder) -> Paper? {
+  claim if result is some(paper) { paper.listing() == self }
+  claim if @source is :folder(id) {
+    (result?.name, result?.versions) == (folder.get(id)?.name, folder.get(id)?.versions)
+  }
+
   match @source {
     :own(own) => Paper { id: @id, name: own.name, versions: [own.version()] }
     :folder(folder_id) => {

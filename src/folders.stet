@@ -164,7 +164,8 @@ fn Change.affects(self, request: paperwork.Request) -> Bool {
 spec fn Change.affects_saved(self, db: State, id: Text) -> Bool {
   db.requests.row(id)?.owner == @family_id
     and contents(db.requests.row(id)) is some(saved)
-    and @affects(saved)
+    and saved.stage is :open
+    and any listing in saved.listed { listing.source == :folder(@id) }
 }
 
 fn recheck(edit db: State, tx: Tx, theirs: [Opened], change: Change) {
@@ -221,11 +222,10 @@ spec fn only_notes(before: State, after: State, tx: Tx, change: Change) -> Bool 
 }
 
 spec fn is_rechecked(before: State, after: State, tx: Tx, change: Change, id: Text) -> Bool {
-  before.requests.row(id)?.owner == change.family_id
+  change.affects_saved(before, id)
     and after.requests.row(id)?.owner == change.family_id
     and contents(before.requests.row(id)) is some(was)
     and contents(after.requests.row(id)) is some(now)
-    and change.affects(was)
     and identical(now, paperwork.Request { ..was, changed_on: now.changed_on })
     and paperwork.counts_fairly(
       was,

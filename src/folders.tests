@@ -270,6 +270,18 @@ test "a version with no dates is waited for, until it's removed" with test_tabs 
   })
 }
 
+test "a request that's held either way is affected by a move that gives it a paper to wait for" {
+  play(() => {
+    scene = set_up()
+    scene.set_versions([(1, 12), (none, none)])
+    set_papers(scene.teacher, scene.transfer, [from_folder(scene.mothers_id), paper("Photo", none)])
+    for (day, expected) in [(12, 0), (13, 1)] {
+      scene.move_first_trip(day)
+      expect scene.events(scene.transfer).count(event => event is :rechecked(_)) == expected
+    }
+  })
+}
+
 test "closed requests keep their papers whatever the folder does, until they're reopened"
     with test_tabs {
   play(() => {

@@ -261,6 +261,19 @@ fn decides_the_same(a: State, b: State, user: User, now: Moment, seen: Seen<Requ
   proved require differ_only_in_others(a, b, user)
   claim identical(decided_on(a, user, now, seen), decided_on(b, user, now, seen))
 
+  if access.find_viewer(a, user) is some(viewer) {
+    opened = answer(() => access.request_to(a, viewer, seen.value.id, :withdraw))
+    opened_in_b = answer(() => access.request_to(b, viewer, seen.value.id, :withdraw))
+    prove identical(opened, opened_in_b)
+    if opened is :sent(found) {
+      (planned, planned_in_b) = (timetable.schedule(a, now), timetable.schedule(b, now))
+      prove identical(planned, planned_in_b)
+      shown_in_a = answer(() => requests.shown(a, viewer, found, planned))
+      shown_in_b = answer(() => requests.shown(b, viewer, found, planned))
+      prove identical(shown_in_a, shown_in_b)
+    }
+  }
+
   (in_a, in_b) = (decided_on(a, user, now, seen), decided_on(b, user, now, seen))
   prove (in_a is :sent(_)) == (in_b is :sent(_))
 }

@@ -61,8 +61,23 @@ pub spec fn is_current(sent: Request, db: State, planned: Schedule) -> Bool {
   contents(db.requests.row(sent.id)) is some(saved)
     and (sent.details, sent.asked_on) == (saved.details, saved.asked_on)
     and papers_of(db, sent.id) == sent.papers
+    and (saved.stage is :open or sent.papers == saved.kept)
+    and if sent.outlook is :proposed(day) { has_valid_versions(db, sent.id, day) }
     and (sent.waits_from, sent.sent_back) == (saved.waits_from(), saved.sent_back)
     and timetable.is_right(sent.outlook, db, saved, sent.papers, planned)
+}
+
+// Whether each paper that a request lists from its family's folder has a version there that's valid
+// on that day. This reads the rows for itself, and doesn't go by the code that looks papers up.
+spec fn has_valid_versions(db: State, id: Text, day: Date) -> Bool {
+  db.requests.row(id) is some(row)
+    and contents(some(row)) is some(saved)
+    and every listing in saved.listed {
+      if listing.source is :folder(paper_id) {
+        folder_of(db, row.owner).get(paper_id) is some(paper)
+          and any version in paper.versions { papers.covers(version, day) }
+      }
+    }
 }
 
 // A reply goes by the trips as they're saved at that moment, which is how a move rechecks it.
