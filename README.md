@@ -2,8 +2,9 @@
 
 A desk for the head teacher of a one-room Andean school, who carries families' requests for transfers and certificates to the district office. It finds the first trip on which all of a request's papers will be valid, or names the paper to renew. It's in Spanish and English, and works on a phone.
 
-- **Parents** ask, see their own requests' trips and papers, and write to the teacher.
+- **Parents** ask, see their own requests' trips and papers and their family's folder, and write to the teacher.
 - **The teacher** enters requests for families that have no account, lists the papers, and plans the trips. Moving a trip first shows whom it would affect. Each trip has a packing list to print, and afterward the teacher says which requests were handed in. A request that the office sends back stays on that trip's record, and the desk tells of each withdrawal by a parent.
+- **Each family has a folder** for the papers that its requests share, which its card under Families leads to. Renewing one adds a version and keeps the others, and first shows whom that would affect. A packing list says which version to carry.
 
 ## Starting it
 
@@ -21,39 +22,43 @@ Each entry in a history keeps its author's role and name. Nobody can change thei
 
 The proofs take Stet's store and sign-in on trust, and say nothing of a call that panics.
 
-For any papers, trips and date (share/):
-- A request is proposed only for a trip on which every one of its papers is ready and unexpired. That's the first such trip from today on, and a request is held back only if there's none.
+For any papers, trips and date (share/). A request's own paper counts as having one version:
+- A request is proposed only for a trip on which every one of its papers has a version that's ready and unexpired. That's the first such trip from today on, and a request is held back only if there's none.
 - The exception is a request whose papers were valid on the day of a past trip that the teacher has yet to record, and that isn't a latecomer to it. Just those requests read "Was to go on…", with the first such trip.
-- Listing or changing papers never makes a request read "Was to go on…" if it didn't already. If it did, and its papers stay valid for that day, it still reads that, though perhaps of an earlier trip.
-- Once its papers are listed, a request that's held back always has a reason: a paper to renew, a paper with no date, or no trip. It aims for the first coming trip that its dated papers are ready for, or with no such trip, the first such day. It names for renewal just the papers that expire before then, and as undated just those with no ready date.
-- When it suggests days for a new trip, those are exactly the days from today on when all the papers are valid, leaving out today once its trip is recorded. It suggests none only if no day would work, or no paper expires.
+- Listing or changing papers never makes a request read "Was to go on…" if it didn't already. If it did, and its papers stay valid for that day, it still reads that, and of the same trip. It never comes to read that of another.
+- Once its papers are listed, a request that's held back always has a reason: a paper to renew, a paper with no date, or no trip. It aims for the first coming trip with no paper pending, or with no such trip, the first such day. It names for renewal just the papers whose versions all expire before then, and waits for just those that aren't valid then and have a version with no ready date.
+- When it suggests days for a new trip, those are exactly the days from today on when all the papers are valid, leaving out today once its trip is recorded. It suggests none only if no day would work, or no version expires. That the stretches are in order, and joined where they touch, is only tested.
+- The version to carry on a day is the valid one that was ready last, or on a tie, the later on the paper's list. That this list stays in the order of adding is only tested.
 
 About what people are sent, and what a call changes (src/timetable.stet, and the claims on each export):
-- Each request on a home screen, in a list, on its own page or on a trip has its saved papers, and stands as above by the trips that are saved at that moment. Planning, moving or canceling a trip changes that trip as asked, and no other trip and no request. So it rechecks every open request, and leaves the closed ones alone.
+- Each request on a home screen, in a list, on its own page, on its family's or on a trip stands as above, by the trips that are saved at that moment. An open one goes by its family's folder as it is then, and is proposed only for a day on which each folder paper that it lists has a valid version. A closed one is sent with the papers that it kept, whatever the folder has now. Planning, moving or canceling a trip changes that trip as asked, and no other trip and no request. So it rechecks every open request, and leaves the closed ones alone.
+- Changing a folder paper changes no other paper, and no request but the open ones that list it. Of those it only changes the day from which they count as latecomers.
 - A list of papers is saved only if the request's child, kind and reason are those that were sent with it.
 - Recording a trip changes no request but those that the server is told were handed in. That it delivers all of those is only tested.
-- A parent's list and home screen have all of their family's requests, and no others. The teacher's desk is sent every open request, and a trip's page every request that goes on it or is saved as sent back from it.
+- A parent's list and home screen have all of their family's requests, and no others, and so does a family's page. The teacher's desk is sent every open request, and a trip's page every request that goes on it or is saved as sent back from it.
 - A delivered request is only reopened with a reason, and is saved as sent back just if that's the reason.
 - A history shows each entry with the role and the name that were saved in it, whatever becomes of the account.
 - A change of name never gives someone the name of another parent in their family.
 - These are about the replies that are sent. That a query isn't refused is only tested.
 
 About privacy (src/privacy.stet and src/access.stet):
-- A parent gets the same reply or refusal whatever other families there are, whatever is in those families' requests and histories, and whatever the teacher has noted of how to reach their own. For someone who isn't in a family, that goes for every family. It covers the five queries and four mutations on requests that a parent can call, and those mutations copy nothing from another family into the parent's own, given that a new request's id is unused.
+- A parent gets the same reply or refusal whatever other families there are, whatever is in those families' folders, requests and histories, and whatever the teacher has noted of how to reach their own. For someone who isn't in a family, that goes for every family. It covers the seven queries and four mutations on requests and folders that a parent can call, and those mutations copy nothing from another family into the parent's own, given that a new request's id is unused.
 - That proof leaves out how long a reply takes, the trips and the accounts' names, the exports for accounts, those for teachers, and the refusal at a parent's daily limit. A new export isn't covered until it's added there.
-- Apart from the rules below, one function alone can look inside a saved family, request or history. It opens a row for a teacher or for that family's parents, and for nobody else.
+- Apart from the rules below, one function alone can look inside a saved family, folder, request or history. It opens a row for a teacher or for that family's parents, and for nobody else.
 
 For every mutation (src/state.stet). Each of these is also checked on every change, and none is skipped:
 - A request is delivered only on a trip that was made, on whose day all of its papers were valid, and not before the day that it was asked for. That day is never backdated or changed.
 - A request that was sent back keeps that trip's day, and the child and kind that were handed in, for good. It isn't deleted, and is only delivered on a later trip.
-- A request that's reopened or given other papers becomes a latecomer to every past trip. The one exception is a change of papers where both lists would do for a past trip that could hold it already.
+- A request that's reopened or given other papers becomes a latecomer to every past trip, and so does an open one when a folder paper that it lists is changed. The one exception is a change where the papers before and after would do for a past trip that could hold it already.
+- A request only lists papers that are in its own family's folder, each once, and none of those is removed while any request lists it.
+- A request is withdrawn with its papers as they are then, and delivered with each one's name and the version to carry on its trip.
 - A trip isn't recorded before its day, and then never changes.
-- No paper is listed that expires before it's ready. No family is given a name that counts as another's, and no child a name that counts as invisible.
-- Only a teacher changes the families, the trips or a list of papers. A parent can only make, correct or withdraw their own family's requests.
-- A request never moves to another family, and a family that has requests or parents isn't removed.
-- A delivered or withdrawn request isn't edited until it's reopened, and a delivered one isn't deleted.
+- No paper or version is saved that expires before it's ready, and no folder paper without a version. No family is given a name that counts as another's, and no folder paper that of another in its folder. No child, family, paper or account is given a name that counts as invisible.
+- Only a teacher changes the families, the folders, the trips or a list of papers. A parent can only make, correct or withdraw their own family's requests.
+- A request never moves to another family, and a family that has requests, parents or papers in its folder isn't removed.
+- A delivered or withdrawn request isn't edited until it's reopened, so no change to a folder alters it, and a delivered one isn't deleted.
 - A history is never rewritten while its request exists. Only its family and teachers write in it, each from their own account, with the name that it has then and that day's date. A parent's entry is a message, or says that they asked, corrected or withdrew.
-- An entry says that a request was made, corrected, given other papers, delivered, withdrawn, reopened or sent back only in the change that does so, and one about a delivery has its trip's day.
+- An entry says that a request was made, corrected, given other papers, delivered, withdrawn, reopened or sent back only in the change that does so, and one about a delivery has its trip's day. One about a folder paper is on an open request that lists it, in the change to that paper.
 
 ## What's only checked at run time
 
@@ -62,23 +67,25 @@ On every change: that a deleted request's history goes with it, that no two trip
 ## What's only tested
 
 - Which date it is in the village. The claims take that from src/calendar.stet, as the code does.
-- That the server accepts what it should, the preview of a move, and that each change leaves its entry in a history, including what one says about a recheck or a request that was left behind. src/timetable.tests runs generated steps against a plain model of trips and requests, and scenes cover the rest.
+- That the server accepts what it should, the previews of a move and of a change to a folder paper, and that each change leaves its one entry in a history, including what one says about a recheck or a request that was left behind. src/timetable.tests runs generated steps against a plain model of trips, requests and folder papers, and scenes cover the rest.
 - Which messages and withdrawals are on the teacher's desk, and whose names they have there. Which requests are offered as overlooked.
 - Which names count as the same, or as invisible. The rules and the code share `name_key` for that.
 - That the server, when it saves a list of papers, does let off a change that doesn't count. That it lets off no other is proved.
+- That a paper which is moved into the folder keeps its name, its dates and its place.
+- That a request from before there were folders keeps its list. It's converted as it's read, and the rules don't see that.
 - That a teacher can't take another teacher's name.
 - Which trip a request counts as being on, given where it stands. The packing list and its claim share `Outlook.trip` for that.
 - That visitors are refused, that parents are refused the teachers' exports, and that the exports for accounts give nothing away.
-- Everything on the page, including that it records a trip just as the teacher answered, and that it passes the right papers and date when it asks the planner for a preview or for the days of a new trip, and that it shows a half-typed list to no other account.
+- Everything on the page, including that it records a trip just as the teacher answered, and that it passes the right papers and date when it asks the planner for a preview, for the days of a new trip or for the version to carry, that a packing list counts a folder paper once, and that it shows a half-typed list to no other account.
 - Screens that are out of date, people acting at once, lost replies, crashes and restarts.
 
 No native speaker has reviewed the Spanish. The app needs a connection, and sends no mail or text message when a request changes.
 
 ## Reading the code
 
-NOTES.md has the rules and the open questions. Start at share/planner.stet, which finds the trip, and then read src/state.stet, src/access.stet and src/privacy.stet. Most other files in src/ export what the screens in site/src/ call. Each screen keeps its English in a table at its top, and the Spanish is in site/catalogs/es.json.
+NOTES.md has the rules and the open questions. Start at share/papers.stet and share/planner.stet, which finds the trip, and then read src/state.stet, src/access.stet and src/privacy.stet. Most other files in src/ export what the screens in site/src/ call. Each screen keeps its English in a table at its top, and the Spanish is in site/catalogs/es.json.
 
-The page uses Stet's look, icons, avatar, data table, dialogs, menus and toasts. It leaves out the combobox, since a one-room school's families fit in a phone's own select, and tabs, since each screen has its own address. The chart of papers is drawn by hand, as this copy of Stet has no part for charts.
+The page uses Stet's look, icons, avatar, data table, dialogs, menus and toasts. It leaves out the combobox, since a one-room school's families fit in a phone's own select and a folder's papers in a row of buttons, and tabs, since each screen has its own address. The chart of papers is drawn by hand, as this copy of Stet has no part for charts.
 
 ## Putting it online
 Stet's pages are experimental, and `stet doc KNOWN.pages` lists their known bugs.
