@@ -52,10 +52,23 @@ fn settle(
     invariant only_delivers(old db, db, tx, trip)
     invariant leaves_the_rest(old db, db, handed_in)
 
+    spec earlier = db
     if handed_in.has(request_id) {
       deliver(edit db, tx, viewer, request_id, trip)
     } else {
       history.record(edit db, tx, access.request(db, viewer, request_id), :left_behind(trip.day))
+    }
+
+    prove every id: Text {
+      if is_delivery(old db, earlier, id, trip) or is_delivery(earlier, db, id, trip) {
+        is_delivery(old db, db, id, trip)
+      }
+    }
+
+    prove every key: (Text, Int) {
+      if earlier.history.row(key) is not none {
+        history.signed_event(db, key, tx) == history.signed_event(earlier, key, tx)
+      }
     }
   }
 }

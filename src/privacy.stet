@@ -52,9 +52,13 @@ pub fn home_hides_others(a: State, b: State, user: User, now: Now) -> ProofOnly<
   proved require differ_only_in_others(a, b, user)
   claim result
 
-  shows_the_same_requests(a, b, user, timetable.schedule(a, now))
+  (planned, planned_in_b) = (timetable.schedule(a, now), timetable.schedule(b, now))
+  prove identical(planned, planned_in_b)
+  shows_the_same_requests(a, b, user, planned)
   in_a = answer(() => home.mine(user, a, now))
   in_b = answer(() => home.mine(user, b, now))
+  prove (in_a is :sent(_)) == (in_b is :sent(_))
+  prove if in_a is :sent(first) and in_b is :sent(second) { identical(first, second) }
   proof_only(identical(in_a, in_b))
 }
 

@@ -181,6 +181,16 @@ export mutation ask(
       )
   }
 
+  // That follows from the above, but the proofs of the rules are steadier for being told.
+  claim if succeeds {
+    db.requests.row(result)?.owner == family_id
+      and contents(db.requests.row(result)) is some(saved)
+      and saved.stage is :open
+      and saved.listed.is_empty()
+      and saved.waits_from() == calendar.today((old tx).now)
+      and (tx.now, tx.user_id, tx.role) == ((old tx).now, (old tx).user_id, (old tx).role)
+  }
+
   _ = access.family(db, access.viewer(db, user), family_id)
   check_is_visible(details.child)
   id = tx.new_id()

@@ -98,14 +98,16 @@ fn request_ids(db: State, family_id: Str) -> List<Text> {
 fn closes_with_its_papers(before: State, after: State) -> Bool {
   after.requests.all_changes(before.requests, (_, _, now) => {
     request = inside(now) else return true
-    match request.stage {
-      :open => true
-      :withdrawn => listed_papers(after, now) == request.kept
-      :delivered(trip_id) => after.trips.get(trip_id) is some(trip)
+    if request.stage is not :withdrawn { return true }
+    listed_papers(after, now) == request.kept
+  })
+    and after.requests.all_changes(before.requests, (_, _, now) => {
+      request = inside(now) else return true
+      :delivered(trip_id) = request.stage else return true
+      after.trips.get(trip_id) is some(trip)
         and listed_papers(after, now) is some(listed)
         and request.kept == papers.pack(listed, trip.day)
-    }
-  })
+    })
 }
 
 fn folder_in(db: State, family_id: Str) -> Folder {
