@@ -54,6 +54,7 @@ Each has the answer that the app goes by today.
 - Before a change to a folder paper's name or versions is saved, the teacher is shown each open request that would get another trip or reason. That preview, and a move's, name each child and kind.
 - Each open request that lists the paper then gets one history entry, with the paper's name as it's saved. Saving a paper unchanged writes none.
 - On an open request, a teacher can move one of its own papers into the folder, where it keeps its place on the list. That's refused if the folder has a paper of that name. No paper gets into a folder by itself, and a request's own paper may have the name of one that's there.
+- A list of papers offers each folder paper that isn't on it yet, and doesn't suggest typing a usual paper whose name is in the folder.
 - A trip's list gives the dates of the version to carry: of those valid that day, the one that was ready last, or on a tie, added last. A folder paper is shown under each request that needs it, and counts once in the total.
 - If a teacher corrects a request's child or kind, it keeps its papers and its trip.
 - A trip can't be planned for a day that has passed. It can be moved to one only if the teacher says that they already went.
