@@ -3,8 +3,7 @@
 ## Open questions
 Each has the answer that the app goes by today.
 
-- **Does renaming a folder paper give a request "another reason"?** It does, if the request names that paper, so the preview lists it. Other dates for a paper that has to be renewed either way don't, and nor does another trip to aim for.
-- **Is moving a request's own paper into the folder a change of its papers?** It is, for its history and for the rule for latecomers. Its dates stay the same, so that only shows if a trip is then moved to a past day.
+- **When a parent asks for another like a request that has papers, should the new one get its list?** It doesn't, and reads "The teacher has yet to list the papers". The ticket gives parents the button and has the list carry over, but only a teacher lists papers, and only for a child, kind and reason that they saw. Otherwise a parent could change the kind, and be promised a trip with the wrong papers. A teacher who asks for another does get the list.
 
 ## Rules that always hold
 
@@ -39,6 +38,8 @@ Each has the answer that the app goes by today.
 - No change to a folder alters a delivered or withdrawn request. A delivered one keeps each paper's name and the version that was to be carried on its trip, and a withdrawn one keeps its papers as they were. Once reopened, either follows the folder again.
 - A request lists a folder paper at most once. That paper isn't removed while any request lists it, even a closed one.
 - A request never moves to another family, and a family that has requests, parents or papers in its folder isn't removed.
+- Asking for another request like one never changes the request that it starts from, or the folder.
+- That new request is in the same family, and gets its trip or its reason like any other.
 - A request's history is never rewritten, and nobody writes in it under another's name, from another's account or in another role. (README.md says how two accounts can still come to share a name.) It only tells of what happened, and a parent's entry only of what a parent can do.
 - A new entry's signature never changes.
 - No two families have the same name, and nor do two papers in one folder.
@@ -51,11 +52,14 @@ Each has the answer that the app goes by today.
 - A paper is pending on a day if it isn't valid then, and a version has a later ready date. A held request aims for the first coming trip with no paper pending, or failing that, the first such day from today. It waits for each paper that isn't valid then and has a version with no ready date.
 - The days that are suggested for a new trip can be several stretches, and the last may have no end. None are suggested if no version of any of the papers expires.
 - Renewing a folder paper adds a version and keeps the others. A version can be corrected, or removed unless it's the only one. An open request's chart shows each version.
-- Before a change to a folder paper's name or versions is saved, the teacher is shown each open request that would get another trip or reason. That preview, and a move's, name each child and kind.
+- Before a change to a folder paper's name or versions is saved, the teacher is shown each open request that would get another trip or reason. That preview, and a move's, name each child and kind. Renaming a paper gives another reason to a request that names it. Other dates for a paper that has to be renewed either way don't, and nor does another trip to aim for.
 - Each open request that lists the paper then gets one history entry, with the paper's name as it's saved. Saving a paper unchanged writes none.
-- On an open request, a teacher can move one of its own papers into the folder, where it keeps its place on the list. That's refused if the folder has a paper of that name. No paper gets into a folder by itself, and a request's own paper may have the name of one that's there.
+- On an open request, a teacher can move one of its own papers into the folder, where it keeps its place on the list. That's a change of the request's papers, for its history and for the rule for latecomers. It's refused if the folder has a paper of that name. No paper gets into a folder by itself, and a request's own paper may have the name of one that's there.
 - A list of papers offers each folder paper that isn't on it yet, and doesn't suggest typing a usual paper whose name is in the folder.
 - A trip's list gives the dates of the version to carry: of those valid that day, the one that was ready last, or on a tie, added last. A folder paper is shown under each request that needs it, and counts once in the total.
+- Whoever can ask for a family can ask for another like any of its requests, open or closed. The form starts with that one's child, kind and reason. It's refused as any new request is, and also if the first has been deleted.
+- The new request is open and asked for today, and its history only says that it was made. From then on, the two share only their folder papers.
+- If a teacher asks, it gets the first one's list as that is when the form is sent, in the same order. A folder paper is still that paper, as the folder has it now, even if the first is closed. A paper of its own keeps its name, and has no dates. If such a name is invisible, the request is refused until that's corrected.
 - If a teacher corrects a request's child or kind, it keeps its papers and its trip.
 - A trip can't be planned for a day that has passed. It can be moved to one only if the teacher says that they already went.
 - Once a trip's day has passed, and until the teacher records, moves or cancels it, however long that takes, each open request whose papers were valid that day reads "Was to go on…", unless it's a latecomer. Of several such trips, it has the first. It isn't proposed for another trip, and nobody is told to renew its papers. Each later trip's packing list warns of that.
