@@ -105,6 +105,14 @@ pub fn Listing.folder_id(self) -> Text? {
   if @source is :folder(id) { id } else { none }
 }
 
+// The same line for another request, whose own papers have to be got afresh.
+pub fn Listing.afresh(self) -> Listing {
+  match @source {
+    :own(own) => Listing { id: @id, source: :own(OwnPaper { name: own.name }) }
+    :folder(_) => self
+  }
+}
+
 // Returns none if it's a paper that this folder doesn't have.
 pub fn Listing.look_up(self, folder: Folder) -> Paper? {
   claim if result is some(paper) { paper.listing() == self }

@@ -3,7 +3,7 @@
 import calls
 import server/backend { Staff, User }
 import server/private_rows { Private }
-import ../share/papers { Folder, Paper, empty_folder }
+import ../share/papers { Folder, Listing, Paper, empty_folder }
 import ./paperwork { Entry, Request, Stage }
 import ./roles
 import ./state { Family, State, contents }
@@ -95,6 +95,12 @@ pub fn papers(db: State, reader: Viewer, found: Opened) -> List<Paper> {
   if found.request.stage is not :open { return found.request.kept }
   filed = find_folder(db, reader, found.family_id) else panic("its reader opened the request")
   found.request.papers(filed)
+}
+
+// The list that another request like this one starts with. Only a teacher lists papers, and a
+// parent may have asked for something that needs other ones.
+pub fn list_for_another(asker: Viewer, first: Request) -> List<Listing> {
+  if asker.is_teacher { first.listed.map(listing => listing.afresh()) } else { [] }
 }
 
 fn find_request(db: State, reader: Viewer, id: Str) -> Opened? {

@@ -192,9 +192,41 @@ export mutation ask(
   }
 
   _ = access.family(db, access.viewer(db, user), family_id)
+  add(edit db, edit tx, family_id, details, [])
+}
+
+// Asks for another request like the first, which may be closed, in the same family.
+export mutation ask_another(
+  user: User,
+  edit db: State,
+  edit tx: Tx,
+  first_id: Text,
+  details: Details,
+) -> Text {
+  viewer = access.viewer(db, user)
+  first = access.request(db, viewer, first_id)
+  listed = access.list_for_another(viewer, first.request)
+  check_are_named(listed)
+  add(edit db, edit tx, first.family_id, details, listed)
+}
+
+// An invisible name that was saved earlier may stay on its own list, but isn't given to a new one.
+fn check_are_named(listed: [Listing]) {
+  if listed.any(it => it.source is :own(paper) and state.is_invisible(paper.name)) {
+    fail calls.invalid("One of this request's papers has no name. Give it one first.")
+  }
+}
+
+fn add(
+  edit db: State,
+  edit tx: Tx,
+  family_id: Text,
+  details: Details,
+  listed: List<Listing>,
+) -> Text {
   check_is_visible(details.child)
   id = tx.new_id()
-  request = paperwork.Request { details, asked_on: calendar.today(tx.now) }
+  request = paperwork.Request { details, asked_on: calendar.today(tx.now), listed }
   db.requests.insert(id, Private(family_id, request))
   history.record(edit db, tx, Opened { id, family_id, request }, :asked)
   id

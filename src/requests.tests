@@ -175,6 +175,12 @@ test "a paper whose invisible name was saved earlier can stay on its list" {
   expect check_own_papers([paper("\u{3164}", 1)], saved) fails _
 }
 
+test "a paper whose invisible name was saved earlier isn't copied to another request" {
+  check_are_named([paper("Photo", none), village.from_folder("id")])
+  expect check_are_named([paper("Photo", none), paper("\u{ad}", none)]) fails e
+    and e.message == "One of this request's papers has no name. Give it one first."
+}
+
 test "a request is saved once, even if it's sent again after the server is killed" {
   play(() => {
     quispe = with_parent(head_teacher(), "Quispe", "rosa")

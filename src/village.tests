@@ -42,6 +42,10 @@ pub fn ask(asker: TestClient, family_id: Str, child: Str, kind: Kind = :transfer
   asker.send(Server.requests.ask(family_id, Details { child, kind }))
 }
 
+pub fn ask_another(asker: TestClient, first_id: Str, child: Str, kind: Kind = :transfer) -> Text {
+  asker.send(Server.requests.ask_another(first_id, Details { child, kind }))
+}
+
 // Its dates are days in March.
 pub fn paper(name: Str, ready: Int?, expires: Int? = none) -> Listing {
   (ready_on, expires_on) = (ready.map(day => march(day)), expires.map(day => march(day)))

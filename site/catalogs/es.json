@@ -378,6 +378,7 @@
   "text: Name the paper, in up to 80 characters.": "Escriba el nombre del documento, con 80 caracteres como máximo.",
   "text: Notifications": "Avisos",
   "text: OK": "Aceptar",
+  "text: One of this request's papers has no name. Give it one first.": "Un documento de esta solicitud no tiene nombre. Póngale uno primero.",
   "text: Part of it may have been done, so please check.": "Puede que se haya hecho una parte. Revíselo.",
   "text: Part of this form may not have loaded. Continue anyway?": "Puede que parte del formulario no haya cargado. ¿Continuar de todos modos?",
   "text: Please sign in.": "Ingrese a su cuenta.",

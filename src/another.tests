@@ -1,0 +1,217 @@
+// Asking for another request like one. These start from the ticket's scene.
+import calls { Edit, Seen }
+import tasks
+import server/scenarios { TestClient, anonymous, wait }
+import ../share/papers { FolderPaper }
+import ./account { joined }
+import ./deliveries
+import ./folders
+import ./history
+import ./main { play }
+import ./paperwork { Details, Event }
+import ./requests
+import ./trips
+import ./village {
+  ask, ask_another, change_paper, file_paper, from_folder, head_teacher, march, outlook_of, paper,
+  plan_trip, seen_by, set_papers, with_parent,
+}
+
+with scenarios
+
+data Scene {
+  teacher: TestClient,
+  rosa: TestClient,
+  quispe: Text,
+  mothers_id: Text,
+  certificate: Text,
+  transfer: Text,
+  first_trip: Text,
+}
+
+fn set_up() -> Scene {
+  teacher = head_teacher()
+  trips: List<Text> = [5, 18, 30].map(day => plan_trip(teacher, day))
+  quispe = with_parent(teacher, "Quispe", "rosa")
+  mothers_id = file_paper(teacher, quispe.id, "Mother's ID", [(1, 12)])
+  certificate = ask(teacher, quispe.id, "Killa", :study_certificate)
+  transfer = teacher.send(Server.requests.ask(quispe.id, moving("Killa")))
+  set_papers(teacher, certificate, [from_folder(mothers_id)])
+  set_papers(teacher, transfer, [from_folder(mothers_id), paper("Letter", 8, 28)])
+  Scene {
+    teacher,
+    rosa: quispe.parent,
+    quispe: quispe.id,
+    mothers_id,
+    certificate,
+    transfer,
+    first_trip: trips[0],
+  }
+}
+
+fn moving(child: Str) -> Details { Details { child, kind: :transfer, reason: "Moving to Puno" } }
+
+fn Scene.events(self, id: Str) -> List<Event> {
+  @rosa.send(Server.history.of(id)).map(entry => copy entry.event)
+}
+
+// Each paper's name and its versions' dates, and whether it's in the folder.
+fn Scene.papers(self, id: Str) -> List<(FolderPaper, Bool)> {
+  seen_by(@rosa, id).value.papers.map(it => {
+    (FolderPaper { name: it.name, versions: it.versions }, it.folder_id is not none)
+  })
+}
+
+fn in_folder(name: Str, spans: [(Int?, Int?)]) -> (FolderPaper, Bool) {
+  (village.folder_paper(name, spans), true)
+}
+
+fn own(name: Str, ready: Int?, expires: Int?) -> (FolderPaper, Bool) {
+  (village.folder_paper(name, [(ready, expires)]), false)
+}
+
+test "another request has the same list, and then shares only its folder papers" {
+  play(() => {
+    scene = set_up()
+    Scene { teacher, rosa, quispe, mothers_id, transfer, .. } = scene
+    (before, events) = (teacher.send(Server.folders.of(quispe)), scene.events(transfer))
+    the_id = in_folder("Mother's ID", [(1, 12)])
+
+    inti = ask_another(teacher, transfer, "Inti")
+    expect scene.papers(inti) == [the_id, own("Letter", none, none)]
+    expect scene.events(inti) == [:asked] and scene.events(transfer) == events
+    after = teacher.send(Server.folders.of(quispe))
+    expect after.folder == before.folder and after.requests[..2] == before.requests
+
+    set_papers(teacher, inti, [from_folder(mothers_id), paper("Letter", 2, 28)])
+    expect outlook_of(rosa, inti) == :proposed(march(5))
+    expect scene.papers(transfer) == [the_id, own("Letter", 8, 28)]
+
+    teacher.send(Server.requests.delete(seen_by(teacher, transfer)))
+    expect scene.papers(inti) == [the_id, own("Letter", 2, 28)]
+    expect outlook_of(rosa, inti) == :proposed(march(5))
+  })
+}
+
+test "correcting, withdrawing or deleting either request leaves the other as it is" {
+  play(() => {
+    scene = set_up()
+    Scene { teacher, transfer, .. } = scene
+    inti = ask_another(teacher, transfer, "Inti")
+    (changed, other) = each((transfer, inti), (inti, transfer))
+    (before, events) = (seen_by(teacher, other).value, scene.events(other))
+
+    correction = Edit.of(seen_by(teacher, changed).value.details, moving("Sisa"))
+    _ = teacher.send(Server.requests.correct(changed, correction))
+    teacher.send(Server.requests.withdraw(seen_by(teacher, changed)))
+    expect seen_by(teacher, other).value == before
+    teacher.send(Server.requests.delete(seen_by(teacher, changed)))
+    expect seen_by(teacher, other).value == before and scene.events(other) == events
+  })
+}
+
+test "another like a closed request goes by the folder as it is, and not by what that one kept" {
+  play(() => {
+    scene = set_up()
+    Scene { teacher, rosa, quispe, mothers_id, transfer, .. } = scene
+    set_papers(teacher, transfer, [
+      paper("Photo", none, 9),
+      from_folder(mothers_id),
+      paper("Card", 1),
+    ])
+    rosa.send(Server.requests.withdraw(seen_by(rosa, transfer)))
+    change_paper(teacher, quispe, mothers_id, "Rosa's ID", [(1, 12), (14, none)])
+    expect scene.papers(ask_another(teacher, transfer, "Inti")) == [
+      own("Photo", none, none),
+      in_folder("Rosa's ID", [(1, 12), (14, none)]),
+      own("Card", none, none),
+    ]
+  })
+}
+
+test "another like a request that was sent back is on no trip's record" {
+  play(() => {
+    Scene { teacher, certificate, first_trip, .. } = set_up()
+    wait(4 * 24h)
+    load = Seen.of(teacher.send(Server.trips.one(first_trip)))
+    teacher.send(Server.deliveries.record(load, Set.of([certificate])))
+    teacher.send(Server.requests.reopen(seen_by(teacher, certificate), :sent_back))
+    another = seen_by(teacher, ask_another(teacher, certificate, "Inti"))
+    expect another.value.sent_back.is_empty()
+    teacher.send(Server.requests.delete(another))
+  })
+}
+
+test "another request is a latecomer to a past trip that the first was to go on" {
+  play(() => {
+    Scene { teacher, rosa, certificate, .. } = set_up()
+    _ = plan_trip(teacher, 12)
+    wait(5 * 24h)
+    expect outlook_of(rosa, ask_another(teacher, certificate, "Inti")) == :proposed(march(12))
+    expect outlook_of(rosa, certificate) == :unconfirmed(march(5))
+  })
+}
+
+test "a parent's new request has no papers, since only a teacher lists them" {
+  play(() => {
+    Scene { rosa, certificate, transfer, .. } = set_up()
+    another = seen_by(rosa, ask_another(rosa, each(certificate, transfer), "Inti", :other)).value
+    expect another.papers.is_empty() and another.outlook == :unlisted
+    expect another.actions == [:correct, :withdraw]
+  })
+}
+
+test "another isn't made for an invisible name, like a deleted request, or by an outsider" {
+  play(() => {
+    Scene { teacher, rosa, quispe, transfer, .. } = set_up()
+    juan = with_parent(teacher, "Mamani", "juan").parent
+    sisa = rosa.send(Server.requests.ask(quispe, moving("Sisa")))
+    rosa.send(Server.requests.withdraw(seen_by(rosa, sisa)))
+    teacher.send(Server.requests.delete(seen_by(teacher, transfer)))
+    before = teacher.send(Server.requests.list())
+
+    for asker in [copy teacher, copy rosa] {
+      expect ask_another(asker, sisa, "\u{ad}") fails e and e.field == "child"
+    }
+
+    for (asker, id) in [(juan, sisa), (juan, "unknown"), (teacher, transfer), (rosa, transfer)] {
+      expect ask_another(asker, id, "Amaru") fails e
+        and e.kind is :not_found
+        and e.message == "That request can't be found."
+    }
+
+    expect ask_another(joined("mal"), sisa, "Amaru") fails e and e.kind is :forbidden
+    expect ask_another(anonymous(), sisa, "Amaru") fails e and e.kind is :signed_out
+    expect teacher.send(Server.requests.list()) == before
+  })
+}
+
+test "asking for another counts toward a parent's daily limit" {
+  play(() => {
+    Scene { rosa, transfer, .. } = set_up()
+    for _ in 0..200 { _ = ask_another(rosa, transfer, "Inti") }
+    expect ask_another(rosa, transfer, "Inti") fails e and e.message.contains("too many changes")
+  })
+}
+
+test "if the first request and its folder paper go just as another is asked for, no paper is lost" {
+  play(() => {
+    scene = set_up()
+    Scene { teacher, quispe, transfer, .. } = scene
+    card = file_paper(teacher, quispe, "Card", [(1, none)])
+    set_papers(teacher, transfer, [from_folder(card)])
+    asking = Server.requests.ask_another(transfer, moving("Inti"))
+    deleting = Server.requests.delete(seen_by(teacher, transfer))
+    removing = Server.folders.remove(quispe, card, Seen.of(village.filed(teacher, quispe, card)))
+    simulate(only: [], () => {
+      statuses = tasks.map_index(2, i => {
+        if i == 0 { return teacher.post_call(asking).status() }
+        teacher.send(deleting)
+        teacher.post_call(removing).status()
+      })
+
+      expect statuses == [200, 400] or statuses == [404, 200]
+      made = teacher.send(Server.requests.list())[1..].map(it => scene.papers(it.id))
+      expect made == if statuses[0] == 200 { [[in_folder("Card", [(1, none)])]] } else { [] }
+    })
+  })
+}
