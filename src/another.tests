@@ -1,6 +1,7 @@
 // Asking for another request like one. These start from the ticket's scene.
 import calls { Edit, Seen }
 import tasks
+import test_tabs { BrowserTab, css }
 import server/scenarios { TestClient, anonymous, wait }
 import ../share/papers { FolderPaper }
 import ./account { joined }
@@ -15,6 +16,7 @@ import ./village {
   ask, ask_another, change_paper, file_paper, from_folder, head_teacher, march, outlook_of, paper,
   plan_trip, seen_by, set_papers, with_parent,
 }
+import ./people
 
 with scenarios
 
@@ -213,5 +215,176 @@ test "if the first request and its folder paper go just as another is asked for,
       made = teacher.send(Server.requests.list())[1..].map(it => scene.papers(it.id))
       expect made == if statuses[0] == 200 { [[in_folder("Card", [(1, none)])]] } else { [] }
     })
+  })
+}
+
+// ## Through the page
+
+const child_field = "Child's full name"
+const reason_field = "What it's for (optional)"
+const goes_on_the_5th = "Goes on Friday, March 5, 2027"
+
+fn open_form(asker: TestClient, first_id: Str) -> BrowserTab {
+  tab = asker.open_tab("/requests/{first_id}")
+  tab.click("Ask for another like this")
+  tab
+}
+
+// The page's child, its summary and reason, and what it says first.
+fn top_of(tab: BrowserTab) -> List<Text> {
+  tab.texts(css("main h1, main hgroup p, blockquote, .verdict strong"))
+}
+
+fn reading(tab: BrowserTab) -> Text { tab.texts(css(".verdict strong")).join("") }
+
+fn history_on(tab: BrowserTab) -> List<Text> { tab.texts(css(".history p, .history small")) }
+
+test "the form is filled in for the same family, and sending it opens the new request"
+    with test_tabs {
+  play(() => {
+    Scene { teacher, rosa, transfer, .. } = set_up()
+    _ = village.add_family(teacher, "Mamani")
+    tab = open_form(teacher, transfer)
+    expect (tab.value(child_field), tab.value(reason_field)) == ("Killa", "Moving to Puno")
+    expect tab.is_checked("Transfer to another school")
+    expect tab.count(css("select")) == 0
+      and tab.texts(css("dialog form > p, dialog form > small")) == [
+        "For the Quispe family.",
+        "It starts with the same list of papers. Those that aren't in the folder will have no dates.",
+      ]
+
+    tab.type(child_field, "Inti")
+    tab.set_network(each(:ok, :lost_reply(1)))
+    tab.click("Make the request")
+    wait(45s)
+    expect top_of(tab) == [
+      "Inti",
+      "Transfer to another school · Quispe family · asked on March 1, 2027",
+      "Moving to Puno",
+      "Waiting for: Letter",
+    ]
+    expect tab.texts(css(".paper-label strong, .paper-label .badge, .paper-label small")) == [
+      "Mother's ID", "Folder", "Valid from Mar 1, 2027 to Mar 12, 2027",
+      "Letter", "No ready date yet",
+    ]
+    expect not tab.is_visible("Make the request")
+    expect rosa.open_tab("/").texts(css("article h3")) == ["Killa", "Inti", "Killa"]
+
+    tab.back()
+    expect top_of(tab)[0] == "Killa" and reading(tab) == "Renew: Mother's ID"
+    expect not tab.is_visible("Make the request")
+  })
+}
+
+test "another of a different kind shares the first one's folder paper" with test_tabs {
+  play(() => {
+    Scene { teacher, rosa, quispe, mothers_id, certificate, first_trip, .. } = set_up()
+    tab = open_form(teacher, certificate)
+    for target in ["Certificate of enrollment", "Make the request"] { tab.click(target) }
+    expect top_of(tab)[1..]
+      == ["Certificate of enrollment · Quispe family · asked on March 1, 2027", goes_on_the_5th]
+    expect teacher.open_tab("/trips/{first_trip}").texts(css("#packing h2"))
+      == ["To carry: 2 requests and 1 paper"]
+
+    change_paper(teacher, quispe, mothers_id, "Mother's ID", [(1, 4)])
+    for address in [tab.address(), "/requests/{certificate}"] {
+      expect reading(rosa.open_tab(address)) == "Renew: Mother's ID"
+    }
+  })
+}
+
+test "another like a delivered request is asked for today, with no message or delivery"
+    with test_tabs {
+  play(() => {
+    Scene { teacher, rosa, certificate, first_trip, .. } = set_up()
+    rosa.send(Server.history.write(certificate, "Thank you"))
+    wait(4 * 24h)
+    load = Seen.of(teacher.send(Server.trips.one(first_trip)))
+    teacher.send(Server.deliveries.record(load, Set.of([certificate])))
+    wait(24h)
+
+    tab = open_form(teacher, certificate)
+    tab.click("Make the request")
+    expect top_of(tab) == [
+      "Killa",
+      "Certificate of studies · Quispe family · asked on March 6, 2027",
+      "Renew: Mother's ID",
+    ]
+    expect history_on(tab) == ["The request was made.", "Mar 6, 2027 · Teacher: Admin"]
+    expect outlook_of(rosa, certificate) == :delivered(march(5))
+    expect teacher.open_tab("/trips/{first_trip}").texts(css("#packing h2"))
+      == ["Handed in: 1 request"]
+  })
+}
+
+test "a parent asks for another like a request that they withdrew" with test_tabs {
+  play(() => {
+    Scene { rosa, quispe, .. } = set_up()
+    sisa = rosa.send(Server.requests.ask(quispe, moving("Sisa")))
+    rosa.send(Server.requests.withdraw(seen_by(rosa, sisa)))
+    tab = open_form(rosa, sisa)
+    tab.type(child_field, "Amaru")
+    tab.click("Make the request")
+    expect top_of(tab) == [
+      "Amaru",
+      "Transfer to another school · Quispe family · asked on March 1, 2027",
+      "Moving to Puno",
+      "The teacher has yet to list the papers",
+    ]
+    expect history_on(tab) == ["The request was made.", "Mar 1, 2027 · Parent: rosa"]
+    expect outlook_of(rosa, sisa) == :withdrawn
+  })
+}
+
+test "a parent is told that the list won't carry over" with test_tabs {
+  play(() => {
+    Scene { rosa, transfer, .. } = set_up()
+    tab = open_form(rosa, transfer)
+    expect tab.texts(css("dialog form > small")) == ["The teacher will list its papers."]
+    tab.click("Make the request")
+    expect reading(tab) == "The teacher has yet to list the papers"
+  })
+}
+
+test "canceling the form, or sending it with no name, makes nothing" with test_tabs {
+  play(() => {
+    Scene { teacher, transfer, .. } = set_up()
+    before = teacher.send(Server.requests.list())
+    tab = open_form(teacher, transfer)
+    tab.type(child_field, "Inti")
+    for target in ["Cancel", "Ask for another like this"] { tab.click(target) }
+    expect tab.value(child_field) == "Killa"
+
+    tab.type(child_field, each("", " ", "\u{ad}"))
+    tab.click("Make the request")
+    expect tab.attribute(child_field, "aria-invalid") == "true"
+    expect teacher.send(Server.requests.list()) == before
+  })
+}
+
+test "a form that's sent after another teacher has deleted the first request makes nothing"
+    with test_tabs {
+  play(() => {
+    Scene { teacher, certificate, transfer, .. } = set_up()
+    (eva, _) = people.invited("eva", :teacher)
+    tab = open_form(teacher, transfer)
+    eva.send(Server.requests.delete(seen_by(eva, transfer)))
+    tab.click("Make the request")
+    wait(5s)
+    expect tab.is_visible("That request can't be found.")
+    expect teacher.send(Server.requests.list()).map(it => copy it.id) == [certificate]
+  })
+}
+
+test "what's typed in the form stays if the first request is corrected meanwhile" with test_tabs {
+  play(() => {
+    Scene { teacher, transfer, .. } = set_up()
+    tab = open_form(teacher, transfer)
+    tab.type(child_field, "Inti")
+    corrected = Details { child: "Kusi", kind: :other }
+    _ = teacher.send(Server.requests.correct(transfer, Edit.of(moving("Killa"), corrected)))
+    wait(5s)
+    tab.click("Make the request")
+    expect teacher.send(Server.requests.list())[2].details == moving("Inti")
   })
 }

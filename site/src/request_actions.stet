@@ -1,4 +1,5 @@
-// The buttons at the top of a request. The server says which of them this person gets.
+// The buttons at the top of a request. Whoever can see it can ask for another, and the server says
+// which of the rest this person gets.
 import calls
 import messages
 import router
@@ -6,9 +7,10 @@ import time { Date }
 import widgets/dialog
 import ../../src/requests { Reopening, Request }
 import ./form_parts { CancelButton, FormDialog }
-import ./request_forms { DetailsEditor }
+import ./request_forms { AnotherRequestDialog, DetailsEditor }
 
 table Say                  | text: Literal? {
+  ask_another              | `Ask for another like this`
   correct                  | `Correct`
   withdraw                 | `Withdraw`
   withdraw_question        | `Withdraw this request?`
@@ -33,6 +35,7 @@ Say is translated
 
 pub view RequestActions(request: Request, today: Date) {
   live decision = calls.deciding_on(request)
+  var is_asking = false
   var is_correcting = false
   var is_reopening = false
 
@@ -77,10 +80,14 @@ pub view RequestActions(request: Request, today: Date) {
     if request.actions.has(:reopen) {
       <button on.click={await reopen()}>{say(:reopen)}</button>
     }
+    <button on.click={@is_asking = true}>{say(:ask_another)}</button>
     if request.actions.has(:delete) {
       <button class="ghost" on.click={await delete()}>{say(:delete)}</button>
     }
   </div>
+  if @is_asking {
+    <AnotherRequestDialog first={request} on.close={@is_asking = false}/>
+  }
   if @is_correcting {
     <DetailsEditor request={request} on.close={@is_correcting = false}/>
   }

@@ -3,6 +3,7 @@ import editing { Draft }
 import icons { Icon }
 import messages
 import router
+import ../../src/account
 import ../../src/families
 import ../../src/paperwork { Details, Kind }
 import ../../src/requests { Request }
@@ -22,6 +23,9 @@ table Say                | text: Literal? {
   kind                   | `What's needed`
   reason                 | `What it's for (optional)`
   reason_example         | `Such as the new school, or when it's needed by`
+  in_family(name: Text)  | `For the {name} family.`
+  same_papers            | `It starts with the same list of papers. Those that aren't in the folder will have no dates.`
+  teacher_lists          | `The teacher will list its papers.`
   send                   | `Make the request`
   save                   | `Save`
 }
@@ -78,6 +82,35 @@ view FamilyField() {
 
   <div><label>{say(:family)} <FamilySelect choices={@choices else []}/></label></div>
   if @choices?.size == 0 { <a href="/families">{say(:add_family_first)}</a> }
+}
+
+// The form for a new request in the first one's family, filled in like that one.
+pub view AnotherRequestDialog(first: Request, on.close) {
+  live is_teacher = Server.account.is_teacher()
+  var draft = Draft<Details>.blank().preset((edit details) => details.set(first.details))
+
+  <FormDialog title={say(:new_request)} on.close={on.close()}>
+    <form
+      edits={edit @draft}
+      key={first.id}
+      on.submit={
+        id = await Server.requests.ask_another(first.id, form)
+        router.push("/requests/{id}")
+      }
+    >
+      <p>{say(:in_family(first.family))}</p>
+      <DetailsFields draft={edit @draft}/>
+      if @is_teacher is some(is_teacher) and not first.papers.is_empty() {
+        <small class="muted">
+          {say(if is_teacher { :same_papers } else { :teacher_lists })}
+        </small>
+      }
+      <footer>
+        <CancelButton on.click={on.close()}/>
+        <button class="primary">{say(:send)}</button>
+      </footer>
+    </form>
+  </FormDialog>
 }
 
 pub view DetailsEditor(request: Request, on.close) {
