@@ -27,6 +27,7 @@ main section { padding-top: 0; border-top: 0 }
 .columns { --column-width: 22rem }
 .card.stack { gap: 0.75rem }
 .card > .list:last-child > li:last-child { padding-bottom: 0 }
+#folder .card > p { margin-bottom: 0 }
 .cards { display: grid; grid-template-columns: repeat(auto-fill, minmax(min(100%, 20rem), 1fr)); gap: 1rem }
 .cards > * { align-content: start }
 .paper-label { display: grid; overflow-wrap: anywhere }

@@ -486,6 +486,18 @@ test "a family's card leads to its folder and requests, which its parents can on
   })
 }
 
+test "a parent's card for a folder paper has no more room below its text than above it"
+    with test_tabs {
+  play(() => {
+    Scene { rosa, quispe, .. } = set_up()
+    tab = rosa.open_tab("/families/{quispe}")
+    card = tab.bounding_box(css("#folder article"))
+    (first, last) = (tab.bounding_box(css("#folder h3")), tab.bounding_box(css("#folder p")))
+    (above, below) = (first.y - card.y, card.y + card.height - (last.y + last.height))
+    expect (below - above).abs() < 1.0
+  })
+}
+
 test "a list mixes folder papers, each offered once, with papers of its own" with test_tabs {
   play(() => {
     Scene { teacher, rosa, quispe, .. } = set_up()
