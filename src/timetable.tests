@@ -25,11 +25,14 @@ type Step =
   | cancel(trip: Pick)
   | record(trip: Pick, left_behind: Pick)
   | ask(family: Pick)
+  | ask_another(request: Pick, by: Asker)
   | list_papers(request: Pick, ready: Offset, lasts: Lifetime, needs_id: Bool)
   | change_id(family: Pick, change: IdChange)
   | withdraw(request: Pick)
   | reopen(request: Pick, reason: Reopening?)
   | add_overlooked(request: Pick, trip: Pick)
+
+type Asker = teacher | parent | neighbor
 
 type IdChange =
   | renew(ready: Offset, lasts: Lifetime)
@@ -169,6 +172,7 @@ fn School.take_step(edit self, step: Step) {
     :next_day => @start_next_day()
     :plan(offset) => @plan(@today + offset)
     :ask(family) => @add_request(family % 2)
+    :ask_another(request, asker) => @ask_another(request % request_count, asker)
     :list_papers(request, ready, lasts, needs_id) =>
       @list_papers(request % request_count, @today + ready, @today + ready + lasts, needs_id)
     :change_id(family, change) => @change_id(family % 2, change)
@@ -261,6 +265,29 @@ fn School.add_overlooked(edit self, at: Int, trip_at: Int) {
 fn School.add_request(edit self, family: Int) {
   id = ask(@households[family].parent, @households[family].id, "Killa")
   @requests.push(PlainRequest { id, family, asked_on: @today })
+}
+
+// A list whose own papers have no dates.
+const no_valid_day = (1, 0)
+
+fn School.ask_another(edit self, at: Int, asker: Asker) {
+  (first, before) = (copy @requests[at], @snapshot())
+  sender = match asker {
+    :teacher => @teacher
+    :parent => @households[first.family].parent
+    :neighbor => @households[1 - first.family].parent
+  }
+
+  asking = Server.requests.ask_another(first.id, paperwork.Details { child: "Inti", kind: :other })
+  id = sent(sender, asking, asker != :neighbor) else return
+  var another = PlainRequest { id, family: first.family, asked_on: @today }
+  if asker == :teacher and first.valid_days is not none {
+    another.valid_days = no_valid_day
+    another.needs_id = first.needs_id
+  }
+
+  @requests.push(another)
+  expect @snapshot() == before + [Snapshot { standing: @standing(another), events: [:asked] }]
 }
 
 // One paper sets the first day, and another the last.
