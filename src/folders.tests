@@ -691,6 +691,21 @@ test "a paper that's moved into the folder stays on its list, and can be shared"
   })
 }
 
+test "moving a paper into the folder makes its request a latecomer to the days before" {
+  play(() => {
+    scene = set_up()
+    Scene { teacher, rosa, transfer, trips, .. } = scene
+    wait(9 * 24h)
+    is_moved = each(false, true)
+    if is_moved {
+      _ = teacher.send(Server.folders.take_in(seen_by(teacher, transfer), 1))
+    }
+
+    _ = teacher.send(Server.trips.move(village.seen_trip(teacher, trips[1]), march(9), true))
+    expect (outlook_of(rosa, transfer) == :unconfirmed(march(9))) == not is_moved
+  })
+}
+
 test "only a teacher moves a paper, from an open request as they saw it, and under a free name" {
   play(() => {
     Scene { teacher, rosa, quispe, certificate, transfer, .. } = set_up()
