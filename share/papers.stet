@@ -113,6 +113,18 @@ pub fn Listing.afresh(self) -> Listing {
   }
 }
 
+// Whether a list has the same papers in the same order, with no dates on those of its own.
+pub spec fn starts_from(listed: [Listing], first: [Listing]) -> Bool {
+  listed.size == first.size and every i, listing in listed {
+    match (first[i].source, listing.source) {
+      (:folder(was), :folder(now)) => now == was
+      (:own(was), :own(now)) =>
+        now.name == was.name and now.ready_on is none and now.expires_on is none
+      else => false
+    }
+  }
+}
+
 // Returns none if it's a paper that this folder doesn't have.
 pub fn Listing.look_up(self, folder: Folder) -> Paper? {
   claim if result is some(paper) { paper.listing() == self }

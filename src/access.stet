@@ -3,7 +3,7 @@
 import calls
 import server/backend { Staff, User }
 import server/private_rows { Private }
-import ../share/papers { Folder, Listing, Paper, empty_folder }
+import ../share/papers { Folder, Listing, Paper, empty_folder, starts_from }
 import ./paperwork { Entry, Request, Stage }
 import ./roles
 import ./state { Family, State, contents }
@@ -100,6 +100,8 @@ pub fn papers(db: State, reader: Viewer, found: Opened) -> List<Paper> {
 // The list that another request like this one starts with. Only a teacher lists papers, and a
 // parent may have asked for something that needs other ones.
 pub fn list_for_another(asker: Viewer, first: Request) -> List<Listing> {
+  claim if asker.is_teacher { starts_from(result, first.listed) } else { result.size == 0 }
+
   if asker.is_teacher { first.listed.map(listing => listing.afresh()) } else { [] }
 }
 

@@ -181,6 +181,48 @@ pub fn asking_hides_others(
   proof_only(identical(in_a, in_b) and if is_new { differ_only_in_others(a, b, user) })
 }
 
+pub fn asking_another_hides_others(
+  edit a: State,
+  edit b: State,
+  user: User,
+  tx: Tx,
+  first_id: Text,
+  details: Details,
+) -> ProofOnly<Bool> fails nothing {
+  proved require differ_only_in_others(a, b, user)
+  claim result
+
+  in_a = answer_in(
+    tx,
+    (edit own_tx) => requests.ask_another(user, edit a, edit own_tx, first_id, details),
+  )
+  in_b = answer_in(
+    tx,
+    (edit own_tx) => requests.ask_another(user, edit b, edit own_tx, first_id, details),
+  )
+  prove identical(in_a, in_b)
+
+  spec is_new = if in_a is :sent(id) {
+    (old a).history.count_in(:under(id)) == 0 and (old b).history.count_in(:under(id)) == 0
+  }
+
+  prove if in_a is :sent(id) { identical(a.requests.row(id), b.requests.row(id)) }
+  prove if is_new and in_a is :sent(id) {
+    identical(a.history.row((id, 0)), b.history.row((id, 0)))
+  }
+
+  prove if is_new and in_a is :sent(id) {
+    every key: (Text, Int) {
+      if key.0 == id {
+        (old a).history.row(key) is none and (old b).history.row(key) is none
+      }
+    }
+  }
+
+  prove if is_new { differ_only_in_others(a, b, user) }
+  proof_only(identical(in_a, in_b) and if is_new { differ_only_in_others(a, b, user) })
+}
+
 pub fn correcting_hides_others(
   edit a: State,
   edit b: State,

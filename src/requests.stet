@@ -203,9 +203,68 @@ export mutation ask_another(
   first_id: Text,
   details: Details,
 ) -> Text {
+  spec family_id = (old db).requests.row(first_id)?.owner else ""
+  spec first_list = contents((old db).requests.row(first_id))?.listed else []
+  spec today = calendar.today((old tx).now)
+  claim if succeeds {
+    (old db).requests.has(first_id)
+      and (old db).families.row(family_id)?.owner == family_id
+      and (user.role >= 1 or (old db).parents.row(user.id) == family_id)
+      and state.name_key(details.child).size > 0
+  }
+
+  // It adds one open request to the first one's family, asked for today, with one entry.
+  claim if succeeds {
+    (old db).requests.row(result) is none
+      and db.requests.differs_only_at((old db).requests, result)
+      and contents(db.requests.row(result)) is some(made)
+      and identical(made, paperwork.Request { details, asked_on: today, listed: made.listed })
+      and identical(db.requests.row(result), some(Private(family_id, made)))
+      and history.has_recorded(
+        old db,
+        db,
+        old tx,
+        Opened { id: result, family_id, request: made },
+        :asked,
+      )
+  }
+
+  // A teacher's has the first one's list, and a parent's has none.
+  claim if succeeds and contents(db.requests.row(result)) is some(made) {
+    if user.role >= 1 { papers.starts_from(made.listed, first_list) } else { made.listed.size == 0 }
+  }
+
+  // The proofs of the rules need to be told these.
+  claim if succeeds {
+    db.requests.row(result)?.owner == family_id
+      and contents(db.requests.row(result)) is some(saved)
+      and saved.stage is :open
+      and saved.waits_from() == today
+      and papers.look_up(saved.listed, folder_of(db, family_id)) is not none
+      and not papers.repeats_a_folder_paper(saved.listed)
+      and (tx.now, tx.user_id, tx.role) == ((old tx).now, (old tx).user_id, (old tx).role)
+      and every listing in saved.listed {
+        if listing.source is :own(paper) {
+          not state.is_invisible(paper.name) and paper.ready_on is none
+        }
+      }
+  }
+
+  claim if succeeds { history.only_tells_of(old db, db, old tx, result, :asked) }
+
+  // The first request, its history and the folder are never touched.
+  claim identical(db.requests.row(first_id), (old db).requests.row(first_id))
+  claim every place: Int {
+    identical(db.history.row((first_id, place)), (old db).history.row((first_id, place)))
+  }
+
+  claim identical(db.folders, (old db).folders)
+
   viewer = access.viewer(db, user)
   first = access.request(db, viewer, first_id)
+  _ = access.family(db, viewer, first.family_id)
   listed = access.list_for_another(viewer, first.request)
+  check_listings(listed, access.folder(db, viewer, first.family_id))
   check_are_named(listed)
   add(edit db, edit tx, first.family_id, details, listed)
 }
@@ -224,6 +283,23 @@ fn add(
   details: Details,
   listed: List<Listing>,
 ) -> Text {
+  spec asked = paperwork.Request { details, asked_on: calendar.today((old tx).now), listed }
+  claim if succeeds {
+    (old db).requests.row(result) is none
+      and db.requests.differs_only_at((old db).requests, result)
+      and identical(db.requests.row(result), some(Private(family_id, asked)))
+      and identical(contents(db.requests.row(result)), some(asked))
+      and history.has_recorded(
+        old db,
+        db,
+        old tx,
+        Opened { id: result, family_id, request: asked },
+        :asked,
+      )
+  }
+
+  claim if succeeds { history.only_tells_of(old db, db, old tx, result, :asked) }
+
   check_is_visible(details.child)
   id = tx.new_id()
   request = paperwork.Request { details, asked_on: calendar.today(tx.now), listed }
