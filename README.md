@@ -5,6 +5,7 @@ A desk for the head teacher of a one-room Andean school, who carries families' r
 - **Parents** ask, see their own requests' trips and papers and their family's folder, and write to the teacher.
 - **The teacher** enters requests for families that have no account, lists the papers, and plans the trips. Moving a trip first shows whom it would affect. Each trip has a packing list to print, and afterward the teacher says which requests were handed in. A request that the office sends back stays on that trip's record, and the desk tells of each withdrawal by a parent.
 - **Each family has a folder** for the papers that its requests share, which its card under Families leads to. Renewing one adds a version and keeps the others, and first shows whom that would affect. A packing list says which version to carry.
+- **"Ask for another like this",** on any request's page, starts a new one in the same family from its child, kind and reason. A teacher's also gets its list of papers, with no dates on those that aren't in the folder. A parent's waits for the teacher to list them.
 
 ## Starting it
 
@@ -12,7 +13,7 @@ A desk for the head teacher of a one-room Andean school, who carries families' r
 
 That needs Node 22.15 or later. Open http://127.0.0.1:8081, and sign in with those to be the head teacher. Add the families, and plan a trip. A parent makes an account with a code that's mailed to them, which `stet run` prints instead, and you then put them in their family, under Families. A head teacher can make other teachers and head teachers, and any head teacher can demote or disable another.
 
-A school that isn't at UTC−5, as in Bolivia, changes one constant in src/calendar.stet. `stet prove` and `stet test --scripts` check the app.
+A school that isn't at UTC−5, as in Bolivia, changes one constant in src/calendar.stet. `stet prove` and `stet test --scripts` check the app. One test measures a card in Chromium, so without that, add `--skip-without-chromium`.
 
 ## Names
 
@@ -34,6 +35,7 @@ About what people are sent, and what a call changes (src/timetable.stet, and the
 - Each request on a home screen, in a list, on its own page, on its family's or on a trip stands as above, by the trips that are saved at that moment. An open one goes by its family's folder as it is then, and is proposed only for a day on which each folder paper that it lists has a valid version. A closed one is sent with the papers that it kept, whatever the folder has now. Planning, moving or canceling a trip changes that trip as asked, and no other trip and no request. So it rechecks every open request, and leaves the closed ones alone.
 - Changing a folder paper changes no other paper, and no request but the open ones that list it. Of those it only changes the day from which they count as latecomers.
 - A list of papers is saved only if the request's child, kind and reason are those that were sent with it.
+- Asking for another request like one adds one open request to that one's family, asked for today, and one entry, which says that it was made. It changes no other request or history, and no folder. A teacher's has the first one's papers in the same order, with the same folder papers, and the same names but no dates for its own. A parent's has none. It's refused if the first is gone or is another family's. That it's otherwise accepted is only tested.
 - Recording a trip changes no request but those that the server is told were handed in. That it delivers all of those is only tested.
 - A parent's list and home screen have all of their family's requests, and no others, and so does a family's page. The teacher's desk is sent every open request, and a trip's page every request that goes on it or is saved as sent back from it.
 - A delivered request is only reopened with a reason, and is saved as sent back just if that's the reason.
@@ -42,7 +44,7 @@ About what people are sent, and what a call changes (src/timetable.stet, and the
 - These are about the replies that are sent. That a query isn't refused is only tested.
 
 About privacy (src/privacy.stet and src/access.stet):
-- A parent gets the same reply or refusal whatever other families there are, whatever is in those families' folders, requests and histories, and whatever the teacher has noted of how to reach their own. For someone who isn't in a family, that goes for every family. It covers the seven queries and four mutations on requests and folders that a parent can call, and those mutations copy nothing from another family into the parent's own, given that a new request's id is unused.
+- A parent gets the same reply or refusal whatever other families there are, whatever is in those families' folders, requests and histories, and whatever the teacher has noted of how to reach their own. For someone who isn't in a family, that goes for every family. It covers the seven queries and five mutations on requests and folders that a parent can call, and those mutations copy nothing from another family into the parent's own, given that a new request's id is unused.
 - That proof leaves out how long a reply takes, the trips and the accounts' names, the exports for accounts, those for teachers, and the refusal at a parent's daily limit. A new export isn't covered until it's added there.
 - Apart from the rules below, one function alone can look inside a saved family, folder, request or history. It opens a row for a teacher or for that family's parents, and for nobody else.
 
