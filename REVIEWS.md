@@ -1,0 +1,36 @@
+# Reviews
+
+## 2027-01-08, of 76a8d7f
+
+Three bugs, all in how a name or an address is checked or shown. No request was proposed for a wrong trip, no data was lost, and no call gave a parent another family's data.
+
+### What I tried
+- **The built server:** 300 random requests against a separate model, before and after three moves. Another family's parent and a visitor. The same call eight times at once, and three recordings of one trip at once. A kill during writes, and then every call again. Data from before there were folders. The daily limit. With 3,300 requests, the desk opened in about a second.
+- **Chromium:** the preview and the suggested days of 90 held requests against that model, February 30 typed into a date, printing in dark mode, and the teacher's screens at 360 pixels wide.
+- **Scenes:** asking for another while offline, with lost replies, twice, and after a reload or Back. A list that changes while it's being edited. Losing a role or a family with a page open. Invitations from below one's rank. The years 27 and 9999. Odd characters in names, and the gaps that README.md and NOTES.md name.
+
+### Bugs
+Days are in March 2027.
+
+**1. One parent can still act under another's name.**
+- Input: "rosa" and "juan" are parents in one family. Under Your account, Juan changes his name to `rosa` followed by U+FFFC, which draws as nothing. He writes a message on a request, or withdraws it. `rosa` with U+FFF9 works too, and so does U+202E followed by `asor`, which is drawn backward.
+- Right: the change is refused, as "ROSA " is. NOTES.md says that nobody can change their name to one that reads the same as another parent's in their family, and that nobody writes under another's name. These aren't among the ways to share a name that README.md gave.
+- Seen: all three are accepted. In Chromium, each of his messages is signed "Parent: rosa", just as hers is, and a signature never changes. The desk gives that name for the withdrawal too.
+
+**2. On a phone, a stranger's address looks the same as a parent's when the teacher lets them in.**
+- Input: two people join as "Rosa Quispe", with `rosa.quispe.huamani.condori1985@gmail.com` and `rosa.quispe.huamani.condori1985@gmail.example`. The teacher opens Families on a screen that's 360 pixels wide.
+- Right: each address can be read in full. It's all that tells them apart, and the page says "Make sure that the address is really theirs. They'll see all of that family's requests." README.md says that the app works on a phone.
+- Seen: both rows read "Rosa Quispe", "rosa.quispe.huamani.condori1985@gmail…". Accounts and invitations, where roles are given, cuts addresses shorter still. There `maria.mamani.condori@gmail.com` and `maria.mamani.condori@gmail.com.correo.example` both read "maria.mamani.condori@gmail.c…".
+
+**3. A name that can't be seen is still accepted, and doesn't count as the same as another.**
+- Input: a parent asks for a request, or for another like one, with U+FFFC alone as the child's name. U+FFF9 and U+2800 are accepted too. Or, with a family "Quispe" and a folder paper "Mother's ID", the teacher adds each again with U+FFFC at its end.
+- Right: each is refused, as with a soft hyphen. NOTES.md refuses a name of only invisible characters, and says that they don't make a family's or a folder paper's name different.
+- Seen: all are saved. With U+FFFC or U+FFF9, the request's row on the desk has no name and no link that can be seen.
+
+### For the owner to decide
+- **A request can read "Was to go on…" of a trip from before it got its papers.** Trips on the 5th and 12th are unrecorded, and another is planned for the 18th. Inti's only paper was valid from the 1st to the 8th. On the 15th the teacher replaces it with one that's valid all month, and then records the 5th, with Inti's not handed in. It now reads "Was to go on" the 12th, and is missing from the 18th's list. With those two steps in the other order, it gets the 18th. NOTES.md has it both ways: no family reads that of a request that only got its papers after that day, but a change doesn't count if the papers stay valid for the 5th.
+- **Two requests for one child and kind can't be told apart when a trip is recorded.** With two of "Other paperwork" for different reasons, "Back from the office?" asks the same question twice, with no reason or family. Only their order matches the packing list below. "Did you hand in any of these too?" has no such list, and no link. The wrong one can be marked delivered, and asking for another makes such pairs easy to have.
+- **Renewing a request's own paper before its trip is recorded loses the delivery.** A paper is valid from the 1st to the 6th, and its request was to go on the 5th. On the 8th the teacher gives it new dates, from the 7th. The request is proposed for the 18th, and the trip of the 5th neither asks about it nor offers it as overlooked. The earlier dates are kept nowhere. That follows NOTES.md, but it may already have been handed in.
+- **Correcting the child and kind keeps the papers and the trip, even a past one.** On the 6th, Killa's certificate is corrected to Inti's transfer, and that reads "Was to go on" the 5th.
+- **On the day of a recorded trip, a paper that expires that day isn't named for renewal** if no later trip is planned. The family reads "Waiting for a trip to be planned", though no trip that can still be planned would work. It lasts until midnight.
+- **Letters from another alphabet also let a parent sign as another,** as README.md says. "rosa" with a Cyrillic "а" is accepted. So is a second account that joins with the same name, which is what bug 2 relies on.
