@@ -17,45 +17,55 @@ A school that isn't at UTC−5, as in Bolivia, changes one constant in src/calen
 
 ## Names
 
-Each entry in a history keeps its author's role and name. Nobody can change their name to another parent's in their family, nor a teacher to another teacher's. Two accounts can still come to share a name in other ways: by joining or being invited with it, by being put in a family or made a teacher, or by taking a name that someone has given up. Letters from different alphabets that look alike count as different. An entry from before names were kept shows its account's present name.
+Each entry in a history keeps its author's role and name. Nobody can change their name to another parent's in their family, nor a teacher to another teacher's. Two accounts can still come to share a name in other ways: by joining or being invited with it, by being put in a family or made a teacher, or by taking a name that someone has given up. Letters from different alphabets that look alike count as different, and a few characters that can't be seen get past the check (see REVIEWS.md). An entry from before names were kept shows its account's present name.
 
 ## What's proved
 
-The proofs take Stet's store and sign-in on trust, and say nothing of a call that panics.
+The proofs take Stet's store and sign-in on trust. They say what's true of a call that succeeds, and mostly not that it does succeed. They say nothing of a call that panics.
 
-For any papers, trips and date (share/). A request's own paper counts as having one version:
-- A request is proposed only for a trip on which every one of its papers has a version that's ready and unexpired. That's the first such trip from today on, and a request is held back only if there's none.
-- The exception is a request whose papers were valid on the day of a past trip that the teacher has yet to record, and that isn't a latecomer to it. Just those requests read "Was to go on…", with the first such trip.
-- Listing or changing papers never makes a request read "Was to go on…" if it didn't already. If it did, and its papers stay valid for that day, it still reads that, and of the same trip. It never comes to read that of another.
-- Once its papers are listed, a request that's held back always has a reason: a paper to renew, a paper with no date, or no trip. It aims for the first coming trip with no paper pending, or with no such trip, the first such day. It names for renewal just the papers whose versions all expire before then, and waits for just those that aren't valid then and have a version with no ready date.
-- When it suggests days for a new trip, those are exactly the days from today on when all the papers are valid, leaving out today once its trip is recorded. It suggests none only if no day would work, or no version expires. That the stretches are in order, and joined where they touch, is only tested.
-- The version to carry on a day is the valid one that was ready last, or on a tie, the later on the paper's list. That this list stays in the order of adding is only tested.
+Some words that the rules use:
+- A paper is *valid* on a day if it has a version that's ready and unexpired. A request's own paper has one version, and a folder paper may have several.
+- A paper is *pending* on a day if it isn't valid then, and a version will be ready later.
+- A request is a *latecomer* to a trip if it was made, reopened or given other papers after that day.
 
-About what people are sent, and what a call changes (src/timetable.stet, and the claims on each export):
-- Each request on a home screen, in a list, on its own page, on its family's or on a trip stands as above, by the trips that are saved at that moment. An open one goes by its family's folder as it is then, and is proposed only for a day on which each folder paper that it lists has a valid version. A closed one is sent with the papers that it kept, whatever the folder has now. Planning, moving or canceling a trip changes that trip as asked, and no other trip and no request. So it rechecks every open request, and leaves the closed ones alone.
-- Changing a folder paper changes no other paper, and no request but the open ones that list it. Of those it only changes the day from which they count as latecomers.
-- A list of papers is saved only if the request's child, kind and reason are those that were sent with it.
-- Asking for another request like one adds one open request to that one's family, asked for today, and one entry, which says that it was made. It changes no other request or history, and no folder. A teacher's has the first one's papers in the same order, with the same folder papers, and the same names but no dates for its own. A parent's has none. It's refused if the first is gone or is another family's. That it's otherwise accepted is only tested.
+About which trip a request gets, for any papers, trips and date (share/):
+- A request is proposed only for a trip on which all of its papers are valid. That's the first such trip from today on, and a request is held back only if there's none.
+- A request reads "Was to go on…" instead just if its papers were valid for a past trip that's still unrecorded, and it isn't a latecomer to that. Of several such trips, it has the first.
+- Listing or changing papers never makes a request read "Was to go on…" if it didn't already. If it did, and its papers stay valid for that day, it still reads that. The change itself never moves it to another past trip, though recording the first one afterward can (see REVIEWS.md).
+- Once its papers are listed, a request that's held back always has a reason: a paper to renew, a paper with no date, or no trip.
+- A held request aims for the first coming trip with no paper pending, or failing that, the first such day. It names for renewal just the papers whose versions all expire before then. It waits for just those that aren't valid then and have a version with no ready date.
+- The days that are suggested for a new trip are exactly those from today on when all the papers are valid, leaving out today once its trip is recorded. If no version ever expires, none are suggested.
+- The version to carry on a day is the valid one that was ready last, or on a tie, the later on the paper's list.
+
+About what the server sends and changes (src/timetable.stet, and the claims on each export):
+- Every request that's sent to a screen has its trip or its reason as above, by the trips that are saved at that moment. An open one goes by its family's folder as it is then. A closed one has the papers that it kept.
+- Planning, moving or canceling a trip changes that trip as asked, and no other trip and no request. So it rechecks every open request, and leaves the closed ones alone.
+- Changing a folder paper changes no other paper. It changes no request either, except that an open one that lists it may become a latecomer.
+- A teacher's list of papers is refused if the request's child, kind or reason isn't the one that their page had.
+- Asking for another request like one adds one open request to the same family, asked for today, whose history only says that it was made. It changes no other request or history, and no folder. It's refused if the first is gone, or if a parent tries it on another family's.
+- If a teacher asks, that new request has the first one's papers in the same order: the same folder papers, and its own by name, with no dates. If a parent asks, it has none.
 - Recording a trip changes no request but those that the server is told were handed in. That it delivers all of those is only tested.
-- A parent's list and home screen have all of their family's requests, and no others, and so does a family's page. The teacher's desk is sent every open request, and a trip's page every request that goes on it or is saved as sent back from it.
+- A parent's list and home screen have all of their family's requests, and no others, and so does a family's page.
+- A trip's page is sent every request that goes on it or was sent back from it. The teacher's desk is sent every open request, but that each trip's card there has all of its own is only tested.
 - A delivered request is only reopened with a reason, and is saved as sent back just if that's the reason.
-- A history shows each entry with the role and the name that were saved in it, whatever becomes of the account.
-- A change of name never gives someone the name of another parent in their family.
-- These are about the replies that are sent. That a query isn't refused is only tested.
+- An entry that's made ready for a history keeps the role and the name that were saved in it, whatever becomes of the account. That a history is sent those entries, all of them and in order, is only tested.
+- A change of name never gives someone a name that counts as another parent's in their family.
 
 About privacy (src/privacy.stet and src/access.stet):
-- A parent gets the same reply or refusal whatever other families there are, whatever is in those families' folders, requests and histories, and whatever the teacher has noted of how to reach their own. For someone who isn't in a family, that goes for every family. It covers the seven queries and five mutations on requests and folders that a parent can call, and those mutations copy nothing from another family into the parent's own, given that a new request's id is unused.
-- That proof leaves out how long a reply takes, the trips and the accounts' names, the exports for accounts, those for teachers, and the refusal at a parent's daily limit. A new export isn't covered until it's added there.
+- A parent learns nothing of another family from any of the twelve calls that they can make on requests and folders. They get the same reply or refusal whatever other families there are, whatever is in those families' folders, requests and histories, and whatever the teacher has noted of how to reach their own. For someone who isn't in a family, that goes for every family.
+- None of those calls copies anything from another family into the parent's own, given that a new request's id is unused.
+- That proof leaves out how long a reply takes, what the trips and the accounts' names give away, the calls for accounts and for teachers, and the refusal at a parent's daily limit. A new call isn't covered until it's added there.
 - Apart from the rules below, one function alone can look inside a saved family, folder, request or history. It opens a row for a teacher or for that family's parents, and for nobody else.
 
-For every mutation (src/state.stet). Each of these is also checked on every change, and none is skipped:
-- A request is delivered only on a trip that was made, on whose day all of its papers were valid, and not before the day that it was asked for. That day is never backdated or changed.
+About every change that's saved (src/state.stet). The server also checks each of these as it saves:
+- A request is delivered only on a trip that was made, on whose day all of its papers were valid, and not before the day that it was asked for. The day of asking is never backdated or changed.
 - A request that was sent back keeps that trip's day, and the child and kind that were handed in, for good. It isn't deleted, and is only delivered on a later trip.
-- A request that's reopened or given other papers becomes a latecomer to every past trip, and so does an open one when a folder paper that it lists is changed. The one exception is a change where the papers before and after would do for a past trip that could hold it already.
+- A request that's reopened or given other papers becomes a latecomer to every past trip, and so does an open one when a folder paper that it lists is changed. The one exception is when it already reads "Was to go on…", and both the old and the new papers were valid for one past trip that it wasn't a latecomer to.
 - A request only lists papers that are in its own family's folder, each once, and none of those is removed while any request lists it.
 - A request is withdrawn with its papers as they are then, and delivered with each one's name and the version to carry on its trip.
 - A trip isn't recorded before its day, and then never changes.
-- No paper or version is saved that expires before it's ready, and no folder paper without a version. No family is given a name that counts as another's, and no folder paper that of another in its folder. No child, family, paper or account is given a name that counts as invisible.
+- No paper or version is saved that expires before it's ready, and no folder paper without a version.
+- No family is given a name that counts as another's, and no folder paper that of another in its folder. No child, family, paper or account is given a name that counts as invisible.
 - Only a teacher changes the families, the folders, the trips or a list of papers. A parent can only make, correct or withdraw their own family's requests.
 - A request never moves to another family, and a family that has requests, parents or papers in its folder isn't removed.
 - A delivered or withdrawn request isn't edited until it's reopened, so no change to a folder alters it, and a delivered one isn't deleted.
@@ -69,10 +79,13 @@ On every change: that a deleted request's history goes with it, that no two trip
 ## What's only tested
 
 - Which date it is in the village. The claims take that from src/calendar.stet, as the code does.
-- That the server accepts what it should, the previews of a move and of a change to a folder paper, and that each change leaves its one entry in a history, including what one says about a recheck or a request that was left behind. src/timetable.tests runs generated steps against a plain model of trips, requests and folder papers, and scenes cover the rest.
+- That the server accepts what it should, and saves a correction, a list of papers or a folder paper just as it was typed.
+- That only a head teacher gives out roles, and that a parent is put in the family that the teacher chose. The proofs go by the roles and families that are saved.
+- The previews of a move and of a change to a folder paper, and that each change leaves its one entry in a history, including what one says about a recheck or a request that was left behind. src/timetable.tests runs generated steps against a plain model of trips, requests and folder papers, and scenes cover the rest.
 - Which messages and withdrawals are on the teacher's desk, and whose names they have there. Which requests are offered as overlooked.
-- Which names count as the same, or as invisible. The rules and the code share `name_key` for that.
-- That the server, when it saves a list of papers, does let off a change that doesn't count. That it lets off no other is proved.
+- Which names count as the same, or as invisible. The rules and the code share `name_key` for that, and it misses some names that look the same or blank (see REVIEWS.md).
+- That when the server saves a change of papers that are still valid for a request's past trip, the request keeps that very trip. That's proved of the planner, which the server calls. Of the server, it's proved only that no change starts a "Was to go on…".
+- That the suggested days come in order, with stretches joined where they touch, and that a paper's versions stay in the order of adding.
 - That a paper which is moved into the folder keeps its name, its dates and its place.
 - That a request from before there were folders keeps its list. It's converted as it's read, and the rules don't see that.
 - That a teacher can't take another teacher's name.
