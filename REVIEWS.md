@@ -34,3 +34,36 @@ Days are in March 2027.
 - **Correcting the child and kind keeps the papers and the trip, even a past one.** On the 6th, Killa's certificate is corrected to Inti's transfer, and that reads "Was to go on" the 5th.
 - **On the day of a recorded trip, a paper that expires that day isn't named for renewal** if no later trip is planned. The family reads "Waiting for a trip to be planned", though no trip that can still be planned would work. It lasts until midnight.
 - **Letters from another alphabet also let a parent sign as another,** as README.md says. "rosa" with a Cyrillic "а" is accepted. So is a second account that joins with the same name, which is what bug 2 relies on.
+
+## 2027-01-08, of e9035a1
+
+A second look at the same code, so the three bugs above still stand. It found three more, all on the page. No request was proposed for a wrong trip, no data was lost, and no family was shown another's.
+
+### What I tried
+- **Chromium, against the built server:** joining, invitations and mailed links. Both sides' screens in Spanish at 360 pixels wide. Searching and sorting the table of requests. A packing list printed to ten pages. Double taps on buttons that shift. A half-typed date, also after a reload. One dialog's typing, and then another dialog. Another teacher's change under an open list, renewal or choice of family. A move before its preview has come. Far time zones, and Back after signing out.
+- **The built server:** a mail relay that's down until after a restart, with bad addresses among good ones. Old links after a change of password, a new invitation or disabling. A restart with the first head teacher disabled. Data that's cut short, missing, behind a link or in use.
+- **Scenes:** a question left open overnight, a reply that arrives late, withdrawing and deleting after a trip's day, and 3,200 random steps on five screens.
+- **Not tried:** out/backup and the Dockerfile. `stet release` passes, but `stet deploy docker` needs an extra tool that wasn't installed.
+
+### Bugs
+Days are in March 2027.
+
+**1. Changing the language on a mailed link's page breaks the link, and says that it has expired.**
+- Input: the teacher invites Rosa. She opens the link in a browser that's set to English or Quechua, so "Choose a password" is in English. She presses "Español", types a password, and presses "Guardar la contraseña".
+- Right: her password is set. The link is new and unused, and its mail says that it lasts a week.
+- Seen: "Este enlace ya se usó o venció" (it has been used or has expired). "Pedir otro enlace" then sends no mail, and tells her to ask for another invitation if hers has expired. Opening the mail's link again works, but nothing says so. A link for a forgotten password fails in the same way.
+
+**2. A request can be withdrawn on its trip's day with the promise that it won't go.**
+- Input: Killa's request goes on the 2nd. On the 1st, Rosa presses "Withdraw" and puts the phone away without answering. At noon on the 2nd she picks it up, with a good connection, and presses "Withdraw it".
+- Right: she's first told "It may already have been handed in on March 2, 2027". NOTES.md says that from the day of its trip, whoever withdraws a request is warned of that.
+- Seen: the question still says "It won't go on any trip", and the request is withdrawn with no warning.
+
+**3. A list suggests typing a paper that's in the folder, if its capitals or spaces differ.**
+- Input: the folder has "Birth Certificate", and "Report card " with a space at its end, as a phone's keyboard leaves. The teacher presses "List the papers" on a transfer.
+- Right: each is offered only from the folder. NOTES.md says that a list doesn't suggest a usual paper whose name is in the folder, and that capitals and extra spaces don't make a folder paper's name different.
+- Seen: each has two buttons, which for the report card read exactly alike. The suggested one adds a paper with no dates, so the family reads "Waiting for: Birth certificate" while the folder has a valid one. "Move to the folder" is then refused, since the folder "already has a paper with that name".
+
+### For the owner to decide
+- **A reply can take a withdrawal off the desk before the teacher has seen it.** With no signal, the teacher sends "I'll take it on Friday". Rosa has just written "Don't take it" and withdrawn the request. The signal returns ten seconds later, and the reply is saved after both. The desk then has neither her message nor her withdrawal, and only the request's own page shows them. That follows NOTES.md, but a printed list still has the request.
+- **A request that's withdrawn after its trip's day drops out of that trip's record.** It was to go on the 5th, and Rosa withdraws it on the 7th. The desk only says to take it off any printed list. Recording the trip doesn't ask about it or offer it as overlooked, and the trip then reads "No request was handed in". Rosa is warned that it may have gone, but the teacher isn't.
+- **Deleting a request that reads "Was to go on…" has no such warning either,** though withdrawing it does, and a deletion can't be undone.
