@@ -1,7 +1,8 @@
 import test_tabs { open_tab }
-import server/scenarios { anonymous, checkpoint }
-import ./account { joined, mailed_code, sign_in_by_form }
+import server/scenarios { anonymous, checkpoint, wait }
+import ./account { joined, mailed_code, sign_in_by_form, signed_in }
 import ./main { play }
+import ./people
 
 test "a mailed link replaces a forgotten password, and works once" with scenarios, test_tabs {
   play(() => {
@@ -20,5 +21,35 @@ test "a mailed link replaces a forgotten password, and works once" with scenario
     expect tab.is_visible("Sign out")
     expect old_session.send(Server.account.my_name()) fails e and e.kind is :signed_out
     expect anonymous().send(Server.reset.set_password(code, "a-third-password")) fails _
+  })
+}
+
+test "an invitation, and then a link for a forgotten password, outlast a change of language"
+    with scenarios, test_tabs {
+  play(() => {
+    invited_at = checkpoint()
+    signed_in("admin").send(Server.people.invite("Rosa", "rosa@example.com", :parent))
+    invitation: Text = "/reset#{mailed_code("rosa", invited_at)}"
+    tab = open_tab(invitation)
+    tab.click("Español")
+    tab.type("Contraseña", "a-password")
+    tab.click("Guardar la contraseña")
+    expect not tab.screen().contains("Este enlace ya se usó o venció")
+    expect signed_in("rosa").send(Server.account.my_name()) == "Rosa"
+
+    tab.visit(invitation)
+    tab.type("Contraseña", "another-password")
+    tab.click("Guardar la contraseña")
+    expect tab.screen().contains("Este enlace ya se usó o venció")
+
+    wait(11m)  // An address is sent at most one link in ten minutes.
+    forgot_at = checkpoint()
+    anonymous().send(Server.reset.send_link("rosa@example.com"))
+    tab.visit("/reset#{mailed_code("rosa", forgot_at)}")
+    for language in ["English", "Español"] { tab.click(language) }
+    tab.reload()
+    tab.type("Contraseña", "a-third-password")
+    tab.click("Guardar la contraseña")
+    expect anonymous().send(Server.account.sign_in("rosa@example.com", "a-third-password")) succeeds
   })
 }
