@@ -1,4 +1,4 @@
-import test_tabs { open_tab }
+import test_tabs { css, open_tab }
 import server/scenarios { anonymous, checkpoint, wait }
 import ./account { joined, mailed_code, sign_in_by_form, signed_in }
 import ./main { play }
@@ -51,5 +51,58 @@ test "an invitation, and then a link for a forgotten password, outlast a change 
     tab.type("Contraseña", "a-third-password")
     tab.click("Guardar la contraseña")
     expect anonymous().send(Server.account.sign_in("rosa@example.com", "a-third-password")) succeeds
+  })
+}
+
+type Detour = other_language | reload | back | forward | open_again
+
+test "whatever someone does on a mailed link's page, it sets their password, once and in secret" (
+  detours: [Detour; 6],
+  is_invitation: Bool,
+  begins_in_spanish: Bool,
+) with scenarios, test_tabs {
+  set_time_limit(5m)
+  play(() => {
+    if not is_invitation { _ = joined("rosa") }
+    since = checkpoint()
+    if is_invitation {
+      signed_in("admin").send(Server.people.invite("Rosa", "rosa@example.com", :parent))
+    } else {
+      anonymous().send(Server.reset.send_link("rosa@example.com"))
+    }
+
+    (code, tab) = (mailed_code("rosa", since), test_tabs.open_blank_tab())
+    if begins_in_spanish { tab.set_language("es-PE") }
+    tab.visit("/reset#{code}")
+    for detour in detours {
+      match detour {
+        :other_language => tab.click(css("a[lang]"))
+        :reload => tab.reload()
+        :back => {
+          tab.click(css("a[href='/forgot-password']"))
+          tab.back()
+        }
+        :forward => {
+          tab.click(css("a[lang]"))
+          tab.back()
+          tab.forward()
+        }
+        :open_again => tab.visit("/reset#{code}")
+      }
+
+      // A browser sends a server all of an address up to its #.
+      link = tab.attribute(css("a[lang]"), "href") else panic("a link has an address")
+      for address in [tab.address(), link] { expect not address.cut('#').0.contains(code) }
+    }
+
+    tab.type(css("[name=password]"), "her-own-password")
+    tab.click(css("form button"))
+    expect anonymous().send(Server.account.sign_in("rosa@example.com", "her-own-password")) succeeds
+    expect anonymous().send(Server.reset.set_password(code, "another-password")) fails _
+    expect not since.was_logged(code)
+
+    // She isn't then asked for a password again.
+    tab.click(css("a[lang]"))
+    expect tab.count(css("form")) == 0 and not tab.address().contains(code)
   })
 }
