@@ -15,6 +15,7 @@ Each has the answer that the app goes by today.
 - A parent can ask for something for their own family, correct it until its papers are listed, withdraw it until it's delivered, and write messages on it.
 - Only a **teacher** lists papers, plans, moves, cancels and records trips, keeps the families and their folders, and reopens or deletes a request. A teacher sees every request, and can enter one for any family, even one that has no account.
 - The **head teacher** is a teacher who also gives out roles.
+- A mailed link that's unused and unexpired sets the password, in either language, however often that's changed. It works once, and its secret is in no address that the server is sent.
 
 ### Trips and papers
 - A request is proposed for a trip only if every one of its papers is ready and unexpired on that day.
