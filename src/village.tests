@@ -1,5 +1,6 @@
 // Helpers that set the scene for the other tests.
 import calls { Edit, Seen }
+import test_tabs { BrowserTab, css }
 import time { Date }
 import server/scenarios { TestClient }
 import ../share/outlook { Outlook }
@@ -100,3 +101,15 @@ pub fn seen_by(reader: TestClient, id: Str) -> Seen<Request> {
 }
 
 pub fn outlook_of(reader: TestClient, id: Str) -> Outlook { seen_by(reader, id).value.outlook }
+
+// ## Measuring a page, which takes Chromium
+
+pub const phone_width = 360
+
+// Whether all that's inside the matches can be read and reached without scrolling sideways.
+pub fn shows_in_full(tab: BrowserTab, selector: Str) -> Bool {
+  everything = css("{selector}, {selector} :not(option, svg *)")
+  not tab.overflows_horizontally(css("html"))
+    and not tab.overflows_horizontally(everything)
+    and tab.bounding_boxes(everything).all(box => 0.0 <= box.x and box.x + box.width <= F64(phone_width))
+}
