@@ -3,7 +3,7 @@ import server/scenarios { anonymous, becomes_true, checkpoint, wait }
 import ./account { code_mailed_to, joined }
 import ./main { play }
 import ./people { id_of, invited }
-import ./village { add_family, head_teacher, phone_width, shows_in_full, with_parent }
+import ./village { add_family, head_teacher, longest, phone_width, shows_in_full, with_parent }
 import ./reset
 
 with scenarios
@@ -198,5 +198,39 @@ test "on a phone, a stranger's address can be told from a parent's" with test_ta
     expect addresses.all(address => tab.has_text(css(".list"), address))
     expect tab.count(css(".list .badge")) == if is_invited { 3 } else { 0 }
     expect shows_in_full(tab, ".list")
+  })
+}
+
+test "nothing is cut off where someone is let in or given a role, however long it is"
+    with test_tabs {
+  set_time_limit(2m)
+  play(() => {
+    (teacher, has_spaces) = (head_teacher(), each(true, false))
+    family = FamilyDetails { name: longest(60, has_spaces), contact: longest(200, has_spaces) }
+    _ = teacher.send(Server.families.add(family))
+    label = "w".repeat(61)
+    address: Text = "{"w".repeat(64)}@{label}.{label}.{label}.com"
+    teacher.send(Server.people.invite(longest(100, has_spaces), address, :parent))
+
+    tab = teacher.open_tab("/families?lang={each("en", "es")}")
+    tab.resize(phone_width, 800)
+    tab.type(css("#waiting select"), family.name)
+    expect shows_in_full(tab, "main")
+
+    // A select cuts its choice short, and can't be made to wrap in every browser.
+    expect tab.texts(css("#waiting p")).any(text => text.contains(family.name))
+    tab.click(css("#waiting button"))
+    expect tab.texts(css("article small")) == [address] and shows_in_full(tab, "main")
+
+    // Two badges mustn't squeeze an address into a column of a few letters.
+    teacher.send(Server.people.set_disabled(teacher.send(Server.people.list())[1].id, true))
+    tab.visit("/people")
+    expect tab.count(css(".badge")) == 2 and shows_in_full(tab, "main")
+    expect tab.bounding_box(css("small", showing: address)).width > F64(phone_width / 2)
+
+    tab.click(css(".list button[aria-haspopup]"))
+    expect shows_in_full(tab, "[role=menu]")
+    tab.click(css("[role=menuitemradio]:nth-of-type(2)"))
+    expect shows_in_full(tab, "dialog")
   })
 }

@@ -106,6 +106,12 @@ pub fn outlook_of(reader: TestClient, id: Str) -> Outlook { seen_by(reader, id).
 
 pub const phone_width = 360
 
+// The longest text that's allowed, in the widest letters, as one word or as many.
+pub fn longest(size: Int, has_spaces: Bool) -> Text {
+  letters = if has_spaces { "WWWW WWWWW" } else { "W" }
+  Text(letters.repeat(size).first_bytes(size))
+}
+
 // Whether all that's inside the matches can be read and reached without scrolling sideways.
 pub fn shows_in_full(tab: BrowserTab, selector: Str) -> Bool {
   everything = css("{selector}, {selector} :not(option, svg *)")
