@@ -16,6 +16,7 @@ Each has the answer that the app goes by today.
 - Only a **teacher** lists papers, plans, moves, cancels and records trips, keeps the families and their folders, and reopens or deletes a request. A teacher sees every request, and can enter one for any family, even one that has no account.
 - The **head teacher** is a teacher who also gives out roles.
 - A mailed link that's unused and unexpired sets the password, in either language, however often that's changed. It works once, and its secret is in no address that the server is sent.
+- Wherever a teacher lets someone in or gives a role, nothing that they're shown to decide by is cut off, even on a phone that's 360 pixels wide.
 
 ### Trips and papers
 - A request is proposed for a trip only if every one of its papers is ready and unexpired on that day.

@@ -32,10 +32,11 @@ main section { padding-top: 0; border-top: 0 }
 .cards > * { align-content: start }
 .paper-label { display: grid; overflow-wrap: anywhere }
 
-/* A list cuts a long line short, which would hide a paper's dates or a request's kind. */
-.paper-label *, .uncut * { overflow: visible; white-space: normal }
+/* A list cuts a long line short, which would hide a paper's dates or the end of an address. */
+.paper-label *, .uncut * { overflow: visible; white-space: normal; overflow-wrap: anywhere }
 .wraps { flex-wrap: wrap }
 .wraps > * { flex: 1 1 18rem }
+.wraps > .own-line { flex-basis: 100% }
 .as-typed { white-space: pre-line; overflow-wrap: anywhere }
 footer > .apart { margin-inline-end: auto }
 

@@ -117,5 +117,6 @@ pub fn shows_in_full(tab: BrowserTab, selector: Str) -> Bool {
   everything = css("{selector}, {selector} :not(option, svg *)")
   not tab.overflows_horizontally(css("html"))
     and not tab.overflows_horizontally(everything)
-    and tab.bounding_boxes(everything).all(box => 0.0 <= box.x and box.x + box.width <= F64(phone_width))
+    and tab.bounding_boxes(everything)
+      .all(box => 0.0 <= box.x and box.x + box.width <= F64(phone_width))
 }

@@ -75,6 +75,7 @@
   "site/src/families_screen.Say.title: Families": "Familias",
   "site/src/families_screen.Say.waiting: Waiting to be put in a family": "Sin familia asignada",
   "site/src/families_screen.Say.waiting_hint: Make sure that the address is really theirs. They'll see all of that family's requests.": "Confirme que el correo sea de esa persona. Verá todas las solicitudes de la familia.",
+  "site/src/families_screen.Say.would_join: They'll be in the {family} family.": "Quedará en la familia {family}.",
   "site/src/family_forms.Say.add: Add the family": "Agregar la familia",
   "site/src/family_forms.Say.choose: Choose a family": "Elija una familia",
   "site/src/family_forms.Say.contact: How to reach them (optional)": "Cómo ubicarla (opcional)",

@@ -16,6 +16,7 @@ table Say                                     | text: Literal? {
   waiting                                     | `Waiting to be put in a family`
   waiting_hint                                | `Make sure that the address is really theirs. They'll see all of that family's requests.`
   family_of(email: Text)                      | `Family of {email}`
+  would_join(family: Text)                    | `They'll be in the {family} family.`
   let_in                                      | `Let in`
   no_account                                  | `Nobody has an account.`
   change                                      | `Edit`
@@ -68,12 +69,24 @@ pub fn newcomers(everyone: [Person], listed: [Family]) -> List<Person> {
 }
 
 view NewcomerRow(person: Person, choices: List<Family>) {
+  var chosen_id = ""
+
   <li class="wraps">
-    <div><strong>{person.name}</strong><small>{person.email}</small></div>
+    <div class="uncut"><strong>{person.name}</strong><small>{person.email}</small></div>
     <form class="row" on.submit={await Server.families.add_parent(person.id, form)}>
-      <div><FamilySelect choices={choices} aria-label={say(:family_of(person.email))}/></div>
+      <div>
+        <FamilySelect
+          choices={choices}
+          value={edit @chosen_id}
+          aria-label={say(:family_of(person.email))}
+        />
+      </div>
       <button>{say(:let_in)}</button>
     </form>
+    // The select cuts a long name short.
+    if choices.first_where(it => it.id == @chosen_id) is some(chosen) {
+      <div class="uncut own-line"><p>{say(:would_join(chosen.details.name))}</p></div>
+    }
   </li>
 }
 
@@ -89,7 +102,7 @@ view FamilyCard(family: Family, parents: List<Person>) {
 
   <article class="card stack">
     <div class="row">
-      <hgroup><h2>{family.details.name}</h2><p>{family.details.contact}</p></hgroup>
+      <hgroup class="uncut"><h2>{family.details.name}</h2><p>{family.details.contact}</p></hgroup>
       <button class="small end" on.click={@is_editing = true}>{say(:change)}</button>
     </div>
     if parents.is_empty() {
@@ -98,7 +111,7 @@ view FamilyCard(family: Family, parents: List<Person>) {
       <ul class="list">
         for parent in parents {
           <li>
-            <div>{parent.name}<small>{parent.email}</small></div>
+            <div class="uncut">{parent.name}<small>{parent.email}</small></div>
             <button class="ghost small" on.click={await take_out(parent)}>{say(:take_out)}</button>
           </li>
         }

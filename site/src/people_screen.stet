@@ -81,11 +81,15 @@ view InvitationForm(gives_roles: Bool) {
 
 view PersonRow(person: Person, gives_roles: Bool) {
   <li tabindex="-1">
-    <div>
+    <div class="uncut">
       <strong>{person.name}</strong><small>"{role_name(person.role)} · {person.email}"</small>
+      if person.is_invited or person.is_disabled {
+        <div class="row" style.gap="0.5rem">
+          if person.is_invited { <span class="badge">{say(:invited)}</span> }
+          if person.is_disabled { <span class="badge warning">{say(:disabled)}</span> }
+        </div>
+      }
     </div>
-    if person.is_invited { <span class="badge">{say(:invited)}</span> }
-    if person.is_disabled { <span class="badge warning">{say(:disabled)}</span> }
     if person.may_change { <PersonMenu person={person} gives_roles={gives_roles}/> }
   </li>
 }
