@@ -539,3 +539,91 @@ test "a correction doesn't move a request from one past trip to an earlier one" 
     expect teacher.send(Server.trips.one(earlier)).requests.is_empty()
   })
 }
+
+data Renewal { teacher: TestClient, inti: Text, fifth: Text, twelfth: Text, eighteenth: Text }
+
+// Inti's ID is valid from the 1st to `last_day`, and on `changed_on` it's made to last all month.
+// It's then the 15th, and the trips of the 5th and the 12th are still unrecorded.
+fn after_renewing(last_day: Int = 8, changed_on: Int = 15, is_in_folder: Bool = false) -> Renewal {
+  first = head_teacher()
+  quispe = village.add_family(first, "Quispe")
+  (fifth, twelfth, eighteenth) = (plan_trip(first, 5), plan_trip(first, 12), plan_trip(first, 18))
+  (inti, id) =
+    (ask(first, quispe, "Inti"), village.file_paper(first, quispe, "ID", [(1, last_day)]))
+  listed = if is_in_folder { village.from_folder(id) } else { paper("ID", 1, last_day) }
+  set_papers(first, inti, [listed])
+
+  wait((changed_on - 1) * 24h)
+  if is_in_folder {
+    village.change_paper(head_teacher(), quispe, id, "ID", [(1, last_day), (last_day + 1, 31)])
+  } else {
+    set_papers(head_teacher(), inti, [paper("ID", 1, 31)])
+  }
+
+  wait((15 - changed_on) * 24h)
+  teacher = head_teacher()
+  expect outlook_of(teacher, inti) == :unconfirmed(march(5))
+  Renewal { teacher, inti, fifth, twelfth, eighteenth }
+}
+
+test "a renewed request doesn't wait on a later past trip that its old papers had missed"
+    with test_tabs {
+  play(() => {
+    Renewal { teacher, inti, fifth, twelfth, eighteenth } =
+      after_renewing(is_in_folder: each(false, true))
+    if each(true, false) {
+      teacher.send(recording(teacher, fifth, []))
+    } else {
+      _ = teacher.send(Server.trips.cancel(seen_trip(teacher, fifth)))
+    }
+
+    kill()
+    start([])
+    tab = teacher.open_tab("/requests/{inti}")
+    expect tab.texts(css(".verdict strong")) == ["Goes on Thursday, March 18, 2027"]
+    tab.click("Change the papers")
+    expect tab.texts(css("#preview strong")) == ["Goes on Thursday, March 18, 2027"]
+    tab.visit("/trips/{eighteenth}")
+    expect tab.texts(css("#packing h3")) == ["Inti"]
+
+    tab.visit("/trips/{twelfth}")
+    expect tab.count(css("fieldset")) == 0
+    try_to_record(tab)
+    expect tab.texts(css("#overlooked strong")) == ["Inti"]
+    tab.click("Mark as delivered")
+    expect outlook_of(teacher, inti) == :delivered(march(12))
+  })
+}
+
+test "a renewed request only follows its trip to a later past day that its old papers did for" {
+  play(() => {
+    Renewal { teacher, inti, fifth, .. } = after_renewing()
+    (day, expected) = each(
+      (7, outlook.Outlook.unconfirmed(march(7))),
+      (8, outlook.Outlook.unconfirmed(march(8))),
+      (9, outlook.Outlook.proposed(march(18))),
+      (10, outlook.Outlook.proposed(march(18))),
+      (14, outlook.Outlook.proposed(march(18))),
+    )
+    _ = teacher.send(Server.trips.move(seen_trip(teacher, fifth), march(day), true))
+    expect outlook_of(teacher, inti) == expected
+  })
+}
+
+test "a later past trip doesn't get a renewed request by being moved" {
+  play(() => {
+    Renewal { teacher, inti, fifth, twelfth, .. } = after_renewing()
+    _ = teacher.send(Server.trips.move(seen_trip(teacher, twelfth), march(11), true))
+    teacher.send(recording(teacher, fifth, []))
+    expect outlook_of(teacher, inti) == :proposed(march(18))
+  })
+}
+
+test "a renewed request still waits on a later past trip if it had valid papers that day" {
+  play(() => {
+    (last_day, changed_on) = each((8, 12), (14, 15))
+    Renewal { teacher, inti, fifth, .. } = after_renewing(last_day, changed_on)
+    teacher.send(recording(teacher, fifth, []))
+    expect outlook_of(teacher, inti) == :unconfirmed(march(12))
+  })
+}
