@@ -147,6 +147,22 @@ pub fn waits_from_after(
   last_missed.plus_days(1) else panic("its own trip is on a later day")
 }
 
+// Whatever then becomes of the trips, new papers don't get a family told that a request may have gone
+// on a later trip that had already left, and that its old papers wouldn't have done for.
+pub proof fn change_gains_no_later_trip(
+  saved: [Paper],
+  listed: [Paper],
+  waits_from: Date,
+  schedule: Schedule,
+  later: Schedule,
+) {
+  spec told = while_open(listed, waits_from_after(saved, listed, waits_from, schedule), later)
+  claim if listed != saved and told is :unconfirmed(day) and day < schedule.today {
+    while_open(saved, waits_from, schedule) is :unconfirmed(first)
+      and (day < first or can_go(saved, day))
+  }
+}
+
 // Where an open request would stand if its saved papers were replaced by these.
 pub fn if_saved(saved: [Paper], listed: [Paper], waits_from: Date, schedule: Schedule) -> Outlook {
   while_open(listed, waits_from_after(saved, listed, waits_from, schedule), schedule)

@@ -58,6 +58,7 @@ data PlainRequest {
   sent_back_from: List<Int> = [],
   listed_on: Int = 0,
   reopened_on: Int = 0,
+  missed_days: List<Int> = [],
 }
 
 data School {
@@ -73,6 +74,7 @@ data School {
 
 test "the server agrees with a plain model of the school" (
   steps: [Step; 40],
+  begins_with_late_papers: Bool,
   begins_sent_back: Bool,
 ) with scenarios {
   set_time_limit(5m)
@@ -89,6 +91,10 @@ test "the server agrees with a plain model of the school" (
     ]
 
     // The steps seldom get this far by chance.
+    if begins_with_late_papers {
+      opening += [:list_papers(2, 0, 0, false), :next_day, :next_day, :list_papers(2, -2, 4, false)]
+    }
+
     if begins_sent_back { opening += [:record(0, 2), :reopen(0, :sent_back)] }
     for step in opening + steps {
       school.take_step(step)
@@ -135,7 +141,9 @@ fn School.standing(self, request: PlainRequest) -> Standing {
   if request.closed_as is some(closed) { return closed }
   if request.valid_days is none { return :unlisted }
   for trip in @trips.sorted_by(it => it.day) {
-    is_latecomer = request.listed_on > trip.day or request.reopened_on > trip.day
+    is_latecomer = request.listed_on > trip.day
+      or request.reopened_on > trip.day
+      or request.missed_days.has(trip.day)
     if not trip.is_made and @suits(request, trip.day) and not is_latecomer {
       return if trip.day < @today { :unconfirmed(trip.day) } else { :proposed(trip.day) }
     }
@@ -292,7 +300,7 @@ fn School.ask_another(edit self, at: Int, asker: Asker) {
 
 // One paper sets the first day, and another the last.
 fn School.list_papers(edit self, at: Int, first: Int, last: Int, needs_id: Bool) {
-  (request, was) = (copy @requests[at], @standing(@requests[at]))
+  (request, before) = (copy @requests[at], copy self)
   var listed: List<Listing> = [
     Listing { id: 0, source: :own(OwnPaper { name: "Photo", ready_on: date(first) }) },
     Listing {
@@ -308,11 +316,11 @@ fn School.list_papers(edit self, at: Int, first: Int, last: Int, needs_id: Bool)
   _ = sent(@teacher, listing, request.closed_as is none) else return
   @requests[at].valid_days = (first, last)
   @requests[at].needs_id = needs_id
-  if @requests[at] != request { @count_change(at, was) }
+  if @requests[at] != request { @count_change(at, before) }
 }
 
 fn School.change_id(edit self, family: Int, change: IdChange) {
-  (saved, before) = (copy @ids[family], @snapshot())
+  (saved, before, unchanged) = (copy @ids[family], @snapshot(), copy self)
   var changed = copy saved
   match change {
     :renew(ready, lasts) => {
@@ -335,7 +343,7 @@ fn School.change_id(edit self, family: Int, change: IdChange) {
     PlainRequest { needs_id, closed_as, .. } = copy @requests[i]
     added = now.events[before[i].events.size..]
     if changed != saved and @requests[i].family == family and needs_id and closed_as is none {
-      @count_change(i, before[i].standing)
+      @count_change(i, unchanged)
       expect added == [:folder_changed(changed.name)]
     } else {
       expect added.is_empty()
@@ -343,9 +351,13 @@ fn School.change_id(edit self, family: Int, change: IdChange) {
   }
 }
 
-// Call this once a request's papers have changed, with where it stood before.
-fn School.count_change(edit self, at: Int, was: Standing) {
-  if was is :unconfirmed(day) and @suits(@requests[at], day) {
+// Call this once a request's papers have changed, with the school as it was before.
+fn School.count_change(edit self, at: Int, before: School) {
+  if before.standing(before.requests[at]) is :unconfirmed(day) and @suits(@requests[at], day) {
+    for later in day + 1..@today {
+      if not before.suits(before.requests[at], later) { @requests[at].missed_days.push(later) }
+    }
+
     while @standing(@requests[at]) is :unconfirmed(earlier) and earlier < day {
       @requests[at].listed_on = earlier + 1
     }
