@@ -30,8 +30,9 @@ Each has the answer that the app goes by today.
 - Planning, moving or canceling a trip rechecks every request that's still open, and leaves the delivered ones alone.
 - A request is delivered only on a trip that has been made, and on whose day all of its papers were valid. That's never a trip from before the request was made, and a request is never backdated.
 - A request that was sent back stays on that trip's record, so it can't be deleted. It's never delivered on that trip again, or on an earlier one.
-- No family reads "Was to go on…" of a request that only got its papers, or was reopened, after that day.
-- A change of papers never moves a request from one past trip to an earlier one.
+- No family reads "Was to go on…" of a request that was only listed, or was reopened, after that day.
+- No change of papers gets a request a "Was to go on…" for a later trip that had already left, on whose day its old papers weren't valid. Changes that were saved before the app kept those days are the exception.
+- A change of papers never by itself moves a request from one past trip to an earlier one.
 - A list of papers is saved only for the child, kind and reason that the teacher saw.
 - No paper or version can expire before it's ready.
 - The days that are suggested for a new trip are just those on which all of the request's papers would be valid, from today on, or from tomorrow once today's trip is recorded.
@@ -65,7 +66,8 @@ Each has the answer that the app goes by today.
 - If a teacher corrects a request's child or kind, it keeps its papers and its trip.
 - A trip can't be planned for a day that has passed. It can be moved to one only if the teacher says that they already went.
 - Once a trip's day has passed, and until the teacher records, moves or cancels it, however long that takes, each open request whose papers were valid that day reads "Was to go on…", unless it's a latecomer. Of several such trips, it has the first. It isn't proposed for another trip, and nobody is told to renew its papers. Each later trip's packing list warns of that.
-- A request is a latecomer to a trip if it was made or reopened, or its papers were listed or changed, after that day. A change to a folder paper's name or versions is a change of papers for each open request that lists it. It gets the next trip that works, or its reason. A change doesn't count if the request already reads "Was to go on…" and its papers stay valid for that day, except that it becomes a latecomer to each earlier trip that the new papers would do for, and to the days before that. Nor does anything that was done before the app kept these days.
+- A request is a latecomer to a trip if it was made or reopened, or its papers were listed or changed, after that day. A change to a folder paper's name or versions is a change of papers for each open request that lists it. It gets the next trip that works, or its reason. Nothing counts that was done before the app kept these days.
+- A change of papers leaves a request on its past trip if it already reads "Was to go on…" and its papers stay valid for that day. It's then only a latecomer to the days that it already was, to each later day before that of the change on which its old papers weren't valid, and to each earlier trip that would now take it, with the days before that.
 - A trip is recorded only once the teacher has said, of each of its requests, whether it was handed in. No answer is filled in for them.
 - If the office accepts a paper that had expired, the teacher has to correct its dates before that delivery can be recorded. If that makes the request a latecomer, it's added as overlooked.
 - A request that wasn't handed in stays open, and gets the next trip that works. If it was only overlooked, it can be added to the recorded trip later, even as a latecomer, unless it was made after that day.

@@ -62,24 +62,29 @@ spec fn Schedule.is_still_open(self, day: Date) -> Bool {
   @today < day or (@today == day and not @is_today_recorded)
 }
 
-// The request can't have been packed for a trip before `waits_from`.
-pub fn while_open(listed: [Paper], waits_from: Date, schedule: Schedule) -> Outlook {
-  claim is_right(result, listed, waits_from, schedule)
+// The days to which a request is a latecomer. It can't have been packed for a trip on one of them.
+pub data LateDays { before: Date, others: Set<Date> = Set() }
+
+pub fn LateDays.has(self, day: Date) -> Bool { day < @before or @others.has(day) }
+
+pub fn while_open(listed: [Paper], late: LateDays, schedule: Schedule) -> Outlook {
+  claim is_right(result, listed, late, schedule)
 
   // Nobody is told to renew a paper, or to expect another trip, if it may have been handed in.
   claim every day in schedule.trips {
-    if waits_from <= day < schedule.today and can_go(listed, day) { result is :unconfirmed(_) }
+    if day < schedule.today and not late.has(day) and can_go(listed, day) {
+      result is :unconfirmed(_)
+    }
   }
 
   // And nobody is kept waiting on a trip that left before their request could be packed.
-  claim if result is :unconfirmed(day) { waits_from <= day }
+  claim if result is :unconfirmed(day) { late.before <= day and not late.others.has(day) }
 
   if listed.is_empty() { return :unlisted }
 
   // The teacher may be days from a signal. Until they're back, a family mustn't be told to renew a
   // paper that has already been handed in.
-  passed =
-    schedule.trips.filter(day => day < schedule.today and could_have_gone(listed, waits_from, day))
+  passed = trips_before(schedule.today, listed, late, schedule.trips)
   if passed.min() is some(day) { return :unconfirmed(day) }
 
   match planner.plan(listed, schedule.trips, schedule.today) {
@@ -88,45 +93,68 @@ pub fn while_open(listed: [Paper], waits_from: Date, schedule: Schedule) -> Outl
   }
 }
 
+// The trips before `end` that may have carried a request with these papers.
+fn trips_before(end: Date, listed: [Paper], late: LateDays, trips: [Date]) -> List<Date> {
+  claim every day: Date {
+    result.has(day) == (trips.has(day) and day < end and was_packable(listed, late, day))
+  }
+
+  trips.filter(day => day < end and not late.has(day) and can_go(listed, day))
+}
+
 // Whether this is where an open request with these papers stands.
-pub spec fn is_right(told: Outlook, listed: [Paper], waits_from: Date, schedule: Schedule) -> Bool {
+pub spec fn is_right(told: Outlook, listed: [Paper], late: LateDays, schedule: Schedule) -> Bool {
   Schedule { today, trips, .. } = schedule
   match told {
     :unlisted => listed.size == 0
-    :unconfirmed(day) => day < today and planner.is_first_trip(day, listed, trips, waits_from)
-    :proposed(day) => has_no_past_trip(listed, waits_from, schedule)
+    :unconfirmed(day) => day < today
+      and trips.has(day)
+      and was_packable(listed, late, day)
+      and has_no_trip_before(day, listed, late, trips)
+    :proposed(day) => has_no_trip_before(today, listed, late, trips)
       and planner.is_first_trip(day, listed, trips, today)
     :held(holdup) => listed.size > 0
-      and has_no_past_trip(listed, waits_from, schedule)
+      and has_no_trip_before(today, listed, late, trips)
       and planner.has_no_trip(listed, trips, today)
       and planner.explains(holdup, listed, trips, today)
     :delivered(_) | :withdrawn => false
   }
 }
 
-spec fn has_no_past_trip(listed: [Paper], waits_from: Date, schedule: Schedule) -> Bool {
-  every day in schedule.trips {
-    if waits_from <= day < schedule.today { not can_go(listed, day) }
+spec fn has_no_trip_before(end: Date, listed: [Paper], late: LateDays, trips: [Date]) -> Bool {
+  every day in trips {
+    if day < end { not was_packable(listed, late, day) }
   }
 }
 
-// The day from which a request can wait on a past trip, once its saved papers are replaced by
-// these.
-pub fn waits_from_after(
-  saved: [Paper],
-  listed: [Paper],
-  waits_from: Date,
-  schedule: Schedule,
-) -> Date {
-  spec was = while_open(saved, waits_from, schedule)
-  spec stays_valid = was is :unconfirmed(day) and can_go(listed, day)
-  claim if listed == saved { result == waits_from }
-  claim if listed != saved and not stays_valid { result == schedule.today }
+spec fn was_packable(listed: [Paper], late: LateDays, day: Date) -> Bool {
+  late.before <= day and not late.others.has(day) and can_go(listed, day)
+}
 
-  // A change that doesn't count only makes it late for an earlier trip that would now take it.
-  claim if stays_valid and result != waits_from {
-    was is :unconfirmed(day) and waits_from < result <= day and any earlier in schedule.trips {
-      earlier.plus_days(1) == result and can_go(listed, earlier)
+// The days to which a request is a latecomer, once its saved papers are replaced by these.
+pub fn late_after(saved: [Paper], listed: [Paper], late: LateDays, schedule: Schedule) -> LateDays {
+  spec was = while_open(saved, late, schedule)
+  spec stays_valid = was is :unconfirmed(day) and can_go(listed, day)
+  claim if listed == saved { result == late }
+  claim if listed != saved and not stays_valid {
+    result.before == schedule.today and result.others.is_empty()
+  }
+
+  // Of the days before its trip, a change that doesn't count only makes it late up to an earlier
+  // trip that would now take it.
+  claim if stays_valid and result.before != late.before {
+    was is :unconfirmed(day)
+      and late.before < result.before <= day
+      and any earlier in schedule.trips {
+        earlier.plus_days(1) == result.before and was_packable(listed, late, earlier)
+      }
+  }
+
+  // Of the days since, it adds just those on which the old papers weren't valid.
+  claim every other: Date {
+    if listed != saved and stays_valid and was is :unconfirmed(day) {
+      result.others.has(other)
+        == (late.others.has(other) or (day < other < schedule.today and not can_go(saved, other)))
     }
   }
 
@@ -137,35 +165,48 @@ pub fn waits_from_after(
   // Nor does a correction get them told to renew a paper that may have been handed in.
   claim if stays_valid { while_open(listed, result, schedule) == was }
 
-  if listed == saved { return waits_from }
-  :unconfirmed(day) = while_open(saved, waits_from, schedule) else return schedule.today
-  if not can_go(listed, day) { return schedule.today }
+  if listed == saved { return late }
+  from_today = LateDays { before: schedule.today }
+  day = trips_before(schedule.today, saved, late, schedule.trips).min() else return from_today
+  if not can_go(listed, day) { return from_today }
 
   // It goes no further than it has to, since its own trip may yet be moved to an earlier day.
-  missed = schedule.trips.filter(trip => trip < day and could_have_gone(listed, waits_from, trip))
-  last_missed = missed.max() else return waits_from
-  last_missed.plus_days(1) else panic("its own trip is on a later day")
+  before = match trips_before(day, listed, late, schedule.trips).max() {
+    some(missed) => missed.plus_days(1) else panic("its own trip is on a later day")
+    none => late.before
+  }
+
+  // These are days and not trips, since a trip may yet be moved to any of them.
+  LateDays { before, others: late.others.union(lapsed_days(saved, day, schedule.today)) }
 }
 
-// Whatever then becomes of the trips, new papers don't get a family told that a request may have gone
-// on a later trip that had already left, and that its old papers wouldn't have done for.
+// The days from `first` until the one before `end` on which these papers wouldn't do.
+pub fn lapsed_days(listed: [Paper], first: Date, end: Date) -> Set<Date> {
+  claim every day: Date {
+    result.has(day) == (first <= day < end and not can_go(listed, day))
+  }
+
+  Set.of(first.through(end).filter(day => day < end and not can_go(listed, day)))
+}
+
+// Whatever then becomes of the trips, new papers don't get a family told that a request may have
+// gone on a later trip that had already left, and that its old papers wouldn't have done for.
 pub proof fn change_gains_no_later_trip(
   saved: [Paper],
   listed: [Paper],
-  waits_from: Date,
+  late: LateDays,
   schedule: Schedule,
   later: Schedule,
 ) {
-  spec told = while_open(listed, waits_from_after(saved, listed, waits_from, schedule), later)
+  spec told = while_open(listed, late_after(saved, listed, late, schedule), later)
   claim if listed != saved and told is :unconfirmed(day) and day < schedule.today {
-    while_open(saved, waits_from, schedule) is :unconfirmed(first)
-      and (day < first or can_go(saved, day))
+    while_open(saved, late, schedule) is :unconfirmed(first) and (day < first or can_go(saved, day))
   }
 }
 
 // Where an open request would stand if its saved papers were replaced by these.
-pub fn if_saved(saved: [Paper], listed: [Paper], waits_from: Date, schedule: Schedule) -> Outlook {
-  while_open(listed, waits_from_after(saved, listed, waits_from, schedule), schedule)
+pub fn if_saved(saved: [Paper], listed: [Paper], late: LateDays, schedule: Schedule) -> Outlook {
+  while_open(listed, late_after(saved, listed, late, schedule), schedule)
 }
 
 pub fn could_have_gone(listed: [Paper], since: Date, day: Date) -> Bool {

@@ -1,6 +1,7 @@
 import tasks
 import test_tabs { BrowserTab, css, in_row }
 import server/scenarios { TestClient, kill, start, wait }
+import ../share/outlook { Outlook }
 import ./main { play }
 import ./village {
   ask, head_teacher, march, outlook_of, paper, plan_trip, seen_by, seen_trip, set_papers,
@@ -518,11 +519,14 @@ test "a request only stays on a past trip while its papers would have done for i
 test "a trip that's moved to a past day only takes the requests that had papers by then" {
   play(() => {
     Scene { teacher, rosa, trip, killa, inti, .. } = set_up()
+    (last_day, expected) =
+      each((3, Outlook.unconfirmed(march(3))), (2, Outlook.proposed(march(20))))
+    set_papers(teacher, killa, [paper("Health card", 1, last_day)])
     wait(72h)
     set_papers(teacher, killa, [paper("Photo", 1)])
     set_papers(teacher, inti, [paper("Photo", 3)])
     _ = teacher.send(Server.trips.move(seen_trip(teacher, trip), march(3), true))
-    expect outlook_of(rosa, killa) == :unconfirmed(march(3))
+    expect outlook_of(rosa, killa) == expected
     expect outlook_of(rosa, inti) == :proposed(march(20))
   })
 }
@@ -599,11 +603,11 @@ test "a renewed request only follows its trip to a later past day that its old p
   play(() => {
     Renewal { teacher, inti, fifth, .. } = after_renewing()
     (day, expected) = each(
-      (7, outlook.Outlook.unconfirmed(march(7))),
-      (8, outlook.Outlook.unconfirmed(march(8))),
-      (9, outlook.Outlook.proposed(march(18))),
-      (10, outlook.Outlook.proposed(march(18))),
-      (14, outlook.Outlook.proposed(march(18))),
+      (7, Outlook.unconfirmed(march(7))),
+      (8, Outlook.unconfirmed(march(8))),
+      (9, Outlook.proposed(march(18))),
+      (10, Outlook.proposed(march(18))),
+      (14, Outlook.proposed(march(18))),
     )
     _ = teacher.send(Server.trips.move(seen_trip(teacher, fifth), march(day), true))
     expect outlook_of(teacher, inti) == expected

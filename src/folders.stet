@@ -226,7 +226,11 @@ spec fn is_rechecked(before: State, after: State, tx: Tx, change: Change, id: Te
     and after.requests.row(id)?.owner == change.family_id
     and contents(before.requests.row(id)) is some(was)
     and contents(after.requests.row(id)) is some(now)
-    and identical(now, paperwork.Request { ..was, changed_on: now.changed_on })
+    and identical(now, paperwork.Request {
+      ..was,
+      changed_on: now.changed_on,
+      lapsed_on: now.lapsed_on,
+    })
     and paperwork.counts_fairly(
       was,
       now,

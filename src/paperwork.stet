@@ -2,7 +2,7 @@
 // mutation to these.
 import time { Date }
 import server/store
-import ../share/outlook { Schedule }
+import ../share/outlook { LateDays, Schedule }
 import ../share/papers { Folder, Listing, OwnPaper, Paper, PaperName, can_go, look_up }
 
 pub type Kind = transfer | study_certificate | enrollment_certificate | other
@@ -39,10 +39,17 @@ pub data Request {
   // When it was last reopened or given other papers. A change that leaves it waiting on the same
   // past trip doesn't count, and only moves this beyond any earlier trip that would then take it.
   changed_on: Date? = none,
+
+  // The days between that trip and such a change on which the old papers weren't valid.
+  lapsed_on: Set<Date> = Set(),
 }
 
 // It can't have been packed for a trip before this day, so it doesn't wait on one.
 pub fn Request.waits_from(self) -> Date { @changed_on else @asked_on }
+
+pub fn Request.late_days(self) -> LateDays {
+  LateDays { before: @waits_from(), others: @lapsed_on }
+}
 
 // An open request goes by its family's folder as that is now, and a closed one doesn't look at it.
 pub fn Request.papers(self, folder: Folder) -> List<Paper> {
@@ -66,16 +73,20 @@ pub fn Request.with_papers(
   now: Folder,
   schedule: Schedule,
 ) -> Request {
-  claim identical(result, Request { ..self, listed, changed_on: result.changed_on })
+  claim identical(result, Request {
+    ..self,
+    listed,
+    changed_on: result.changed_on,
+    lapsed_on: result.lapsed_on,
+  })
+
   claim if @stage is :open { counts_fairly(self, result, was, now, schedule) }
 
   relisted = Request { ..self, listed }
   (saved, changed) = (@papers(was), relisted.papers(now))
   if changed == saved { return relisted }
-  Request {
-    ..relisted,
-    changed_on: outlook.waits_from_after(saved, changed, @waits_from(), schedule),
-  }
+  late = outlook.late_after(saved, changed, @late_days(), schedule)
+  Request { ..relisted, changed_on: late.before, lapsed_on: late.others }
 }
 
 // ## Requests from before there were folders
@@ -156,7 +167,8 @@ pub fn is_for_a_parent(before: Request?, after: Request?) -> Bool {
 }
 
 // Other papers make an open request count from today, unless both they and the earlier ones would
-// do for a past trip that it waits on. Its family's folder has gone from `was` to `now`.
+// do for the past trip that it waits on. It's then still a latecomer to each day since on which the
+// earlier ones weren't valid. Its family's folder has gone from `was` to `now`.
 pub fn counts_fairly(
   earlier: Request,
   later: Request,
@@ -165,12 +177,13 @@ pub fn counts_fairly(
   schedule: Schedule,
 ) -> Bool {
   (before, after) = (look_up(earlier.listed, was), look_up(later.listed, now))
-  if after == before { return later.waits_from() == earlier.waits_from() }
+  if after == before { return later.late_days() == earlier.late_days() }
   if later.waits_from() == schedule.today { return true }
   (some(saved), some(listed)) = (before, after) else return false
-  earlier.waits_from() <= later.waits_from() and schedule.trips.any(day => {
-    later.waits_from() <= day < schedule.today and can_go(saved, day) and can_go(listed, day)
-  })
+  :unconfirmed(day) = outlook.while_open(saved, earlier.late_days(), schedule) else return false
+  earlier.waits_from() <= later.waits_from() <= day
+    and can_go(listed, day)
+    and later.lapsed_on == earlier.lapsed_on.union(outlook.lapsed_days(saved, day, schedule.today))
 }
 
 // A closed request can only be reopened, or deleted if it was withdrawn.

@@ -3,7 +3,7 @@ import calls { Edit, Seen }
 import time { Date }
 import server/backend { Now, Staff, Tx, User }
 import server/private_rows { Private }
-import ../share/outlook { Outlook, Schedule }
+import ../share/outlook { LateDays, Outlook, Schedule }
 import ../share/papers { Folder, Listing, Paper, is_accepted }
 import ./access { Action, Opened, Viewer }
 import ./calendar
@@ -20,7 +20,7 @@ pub data Request {
   contact: Text,  // blank for a parent, since it's the teacher's own note
   details: Details,
   asked_on: Date,
-  waits_from: Date,
+  late_days: LateDays,
   papers: List<Paper>,
   sent_back: List<SentBack>,
   outlook: Outlook,
@@ -45,7 +45,7 @@ pub fn shown(db: State, viewer: Viewer, found: Opened, planned: Schedule) -> Req
     contact: if viewer.is_teacher { family.contact } else { "" },
     details: found.request.details,
     asked_on: found.request.asked_on,
-    waits_from: found.request.waits_from(),
+    late_days: found.request.late_days(),
     papers: listed,
     sent_back: found.request.sent_back,
     outlook,
@@ -63,7 +63,7 @@ pub spec fn is_current(sent: Request, db: State, planned: Schedule) -> Bool {
     and papers_of(db, sent.id) == sent.papers
     and (saved.stage is :open or sent.papers == saved.kept)
     and if sent.outlook is :proposed(day) { has_valid_versions(db, sent.id, day) }
-    and (sent.waits_from, sent.sent_back) == (saved.waits_from(), saved.sent_back)
+    and (sent.late_days, sent.sent_back) == (saved.late_days(), saved.sent_back)
     and timetable.is_right(sent.outlook, db, saved, sent.papers, planned)
 }
 

@@ -341,6 +341,24 @@ test "a change that doesn't count can't backdate a request, or make it late for 
   })
 }
 
+test "a change that doesn't count makes a request late for just the days its old papers missed" {
+  rule = "a request doesn't wait on a trip from before it got its papers or was reopened"
+
+  // The ID that's saved has no version for the 13th.
+  (days, expected): (List<Int>, Str?) =
+    each(([13], none), ([], some(rule)), ([13, 14], some(rule)), ([12, 13], some(rule)))
+  lapsed_on = Set.of(days.map(day => march(day)))
+  expect expected == broken_rule("teacher", db => {
+    db.trips.put("planned", Trip { day: march(12) })
+    file(edit db, "id", folder_paper("Mother's ID", [(1, none)]))
+    put(edit db, "with id", Request { ..with_id(:open), lapsed_on })
+  })
+
+  // Nothing else gives it such days.
+  marked = Request { ..with_id(:open), lapsed_on: Set.of([march(13)]) }
+  expect breaks(rule, "teacher", db => put(edit db, "with id", marked))
+}
+
 test "a child isn't given a name that can't be seen, but may still have one" {
   rule = "a child isn't given a name that can't be seen"
   expect breaks(rule, "rosa", db => put(edit db, each("new", "unlisted"), unlisted("\u{ad}")))

@@ -100,7 +100,7 @@ fn effect_on(request: Request, id: Str, typed: FolderPaper, schedule: Schedule) 
   })
 
   (was, now) =
-    (request.outlook, outlook.if_saved(request.papers, listed, request.waits_from, schedule))
+    (request.outlook, outlook.if_saved(request.papers, listed, request.late_days, schedule))
   if not outlook.is_news(was, now) { return none }
   Effect {
     request_id: request.id,

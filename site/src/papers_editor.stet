@@ -154,7 +154,7 @@ view PaperFields(edit listing: Draft<Listing>, folder: Folder, number: Int, on.r
 }
 
 view Preview(request: Request, listed: List<Paper>, schedule: Schedule) {
-  live expected = outlook.if_saved(request.papers, listed, request.waits_from, schedule)
+  live expected = outlook.if_saved(request.papers, listed, request.late_days, schedule)
 
   <div class="stack" id="preview" role="status">
     <h3>{say(:if_saved)}</h3>
