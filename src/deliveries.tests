@@ -3,9 +3,10 @@ import test_tabs { BrowserTab, css, in_row }
 import server/scenarios { TestClient, kill, start, wait }
 import ../share/outlook { Outlook }
 import ./main { play }
+import ./paperwork { Details }
 import ./village {
-  ask, head_teacher, march, outlook_of, paper, plan_trip, seen_by, seen_trip, set_papers,
-  with_parent,
+  add_family, ask, head_teacher, march, outlook_of, paper, plan_trip, seen_by, seen_trip,
+  set_papers, with_parent,
 }
 import ./families
 
@@ -133,7 +134,7 @@ test "a request that's made after a trip's day isn't taken to have gone on it" {
   play(() => {
     teacher = set_up().teacher
     wait(48h)
-    id = ask(teacher, village.add_family(teacher, "Mamani"), "Amaru")
+    id = ask(teacher, add_family(teacher, "Mamani"), "Amaru")
     set_papers(teacher, id, [paper("Photo", 1)])
     expect outlook_of(teacher, id) == :proposed(march(20))
   })
@@ -358,6 +359,57 @@ fn take_detour(tab: BrowserTab, detour: Detour) {
   }
 }
 
+// ## Telling requests apart
+
+// Each is a family's id and what it asks for. They're asked for on the 1st and were to go on the
+// 5th, and it's then the 6th. Returns that trip's page, and the requests' ids.
+fn back_with(asked: [(Text, Details)]) -> (BrowserTab, List<Text>) {
+  teacher = head_teacher()
+  trip = plan_trip(teacher, 5)
+  ids = asked.map(((family_id, details)) => teacher.send(Server.requests.ask(family_id, details)))
+  for id in ids { set_papers(teacher, id, [paper("Photo", 1)]) }
+  wait(5 * 24h)
+  (head_teacher().open_tab("/trips/{trip}"), ids)
+}
+
+fn answer_nth(tab: BrowserTab, place: Int, is_handed_in: Bool) {
+  tab.click(css("fieldset:nth-of-type({place + 1}) input[value='{is_handed_in}']"))
+}
+
+test "two requests for one child and kind can be told apart when a trip is recorded"
+    with test_tabs {
+  play(() => {
+    (quispe, mamani) = (add_family(head_teacher(), "Quispe"), add_family(head_teacher(), "Mamani"))
+    killa = Details { child: "Killa", kind: :other }
+    (tab, ids) = back_with([
+      (quispe, Details { ..killa, reason: "Scholarship" }),
+      (quispe, Details { ..killa, reason: "Change of surname" }),
+      (mamani, killa),
+    ])
+    by_quispe = "Quispe family · asked on March 1, 2027"
+    by_mamani = "Mamani family · asked on March 1, 2027"
+    expect tab.texts(css("fieldset legend, fieldset small, fieldset p")) == [
+      "Killa · Other paperwork", by_quispe, "Scholarship",
+      "Killa · Other paperwork", by_quispe, "Change of surname",
+      "Killa · Other paperwork", by_mamani,
+    ]
+
+    for place in 0..3 { answer_nth(tab, place, place == 0) }
+    try_to_record(tab)
+    expect ids.map(id => outlook_of(head_teacher(), id) is :delivered(_)) == [true, false, false]
+    expect tab.texts(css("#overlooked a, #overlooked small, #overlooked li p")) == [
+      "Killa", "Other paperwork", by_quispe, "Change of surname",
+      "Killa", "Other paperwork", by_mamani,
+    ]
+
+    for place in 1..3 {
+      tab.click(css("#overlooked li:nth-child({place}) a"))
+      expect tab.address() == "/requests/{ids[place]}"
+      tab.back()
+    }
+  })
+}
+
 // ## Requests that the office sends back
 
 // Killa's photo never expires. Her request was handed in on the 2nd, and it's now the 3rd.
@@ -427,7 +479,7 @@ test "a trip keeps what was sent back as it was handed in, whatever becomes of t
     Scene { teacher, rosa, trip, killa, .. } = after_handing_in()
     teacher.send(Server.requests.reopen(seen_by(teacher, killa), :sent_back))
     asked = seen_by(teacher, killa).value.details
-    corrected = paperwork.Details { child: "Killa Sisa", kind: :other }
+    corrected = Details { child: "Killa Sisa", kind: :other }
     _ = teacher.send(Server.requests.correct(killa, calls.Edit.of(asked, corrected)))
     rosa.send(Server.requests.withdraw(seen_by(rosa, killa)))
     expect seen_by(teacher, killa).value.actions == [:reopen]
@@ -535,7 +587,7 @@ test "a correction doesn't move a request from one past trip to an earlier one" 
   play(() => {
     teacher = head_teacher()
     (earlier, _) = (plan_trip(teacher, 2), plan_trip(teacher, 5))
-    sisa = ask(teacher, village.add_family(teacher, "Quispe"), "Sisa")
+    sisa = ask(teacher, add_family(teacher, "Quispe"), "Sisa")
     set_papers(teacher, sisa, [paper("Photo", 4, 10)])
     wait(6 * 24h)
     set_papers(teacher, sisa, [paper("Photo", 1, 10)])
@@ -550,7 +602,7 @@ data Renewal { teacher: TestClient, inti: Text, fifth: Text, twelfth: Text, eigh
 // It's then the 15th, and the trips of the 5th and the 12th are still unrecorded.
 fn after_renewing(last_day: Int = 8, changed_on: Int = 15, is_in_folder: Bool = false) -> Renewal {
   first = head_teacher()
-  quispe = village.add_family(first, "Quispe")
+  quispe = add_family(first, "Quispe")
   (fifth, twelfth, eighteenth) = (plan_trip(first, 5), plan_trip(first, 12), plan_trip(first, 18))
   (inti, id) =
     (ask(first, quispe, "Inti"), village.file_paper(first, quispe, "ID", [(1, last_day)]))
