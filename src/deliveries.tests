@@ -5,8 +5,8 @@ import ../share/outlook { Outlook }
 import ./main { play }
 import ./paperwork { Details }
 import ./village {
-  add_family, ask, head_teacher, march, outlook_of, paper, plan_trip, seen_by, seen_trip,
-  set_papers, with_parent,
+  add_family, ask, head_teacher, longest, march, outlook_of, paper, phone_width, plan_trip, seen_by,
+  seen_trip, set_papers, shows_in_full, with_parent,
 }
 import ./families
 
@@ -406,6 +406,56 @@ test "two requests for one child and kind can be told apart when a trip is recor
       tab.click(css("#overlooked li:nth-child({place}) a"))
       expect tab.address() == "/requests/{ids[place]}"
       tab.back()
+    }
+  })
+}
+
+type Difference = child | kind | family | day | reason
+
+test "requests that differ in any one way read differently wherever they can be marked as delivered"
+    with test_tabs {
+  play(() => {
+    teacher = head_teacher()
+    (quispe, mamani) = (add_family(teacher, "Quispe"), add_family(teacher, "Mamani"))
+    first = Details { child: "Killa", kind: :other, reason: "{"For a school. ".repeat(30)}1" }
+    difference = each(Difference.child, :kind, :family, :day, :reason)
+    second = match difference {
+      :child => Details { ..first, child: "Killa Sisa" }
+      :kind => Details { ..first, kind: :transfer }
+      :reason => Details { ..first, reason: first.reason.replace("1", "2") }
+      :family | :day => first
+    }
+
+    set_papers(teacher, teacher.send(Server.requests.ask(quispe, first)), [paper("Photo", 1)])
+    if difference is :day { wait(24h) }
+    (tab, _) = back_with([(if difference is :family { mamani } else { quispe }, second)])
+    if each(true, false) { tab.click("Español") }
+    expect Set.of(tab.texts(css("fieldset"))).size == 2
+
+    leave_all_behind(tab)
+    expect Set.of(tab.texts(css("#overlooked li"))).size == 2
+  })
+}
+
+fn leave_all_behind(tab: BrowserTab) {
+  for place in 0..tab.count(css("fieldset")) { answer_nth(tab, place, false) }
+  for target in ["form.card > button", "dialog button.primary"] { tab.click(css(target)) }
+}
+
+test "nothing is cut off where the teacher says what was handed in, however long it is"
+    with test_tabs {
+  set_time_limit(2m)
+  play(() => {
+    has_spaces = each(true, false)
+    (family, reason) = (longest(60, has_spaces), longest(500, has_spaces))
+    details = Details { child: longest(80, has_spaces), kind: :enrollment_certificate, reason }
+    (tab, _) = back_with([(add_family(head_teacher(), family), details)])
+    tab.resize(phone_width, 800)
+    if each(true, false) { tab.click("Español") }
+    for place in ["fieldset", "#overlooked li"] {
+      expect [details.child, family, reason].all(text => tab.has_text(css(place), text))
+      expect shows_in_full(tab, "main")
+      if place == "fieldset" { leave_all_behind(tab) }
     }
   })
 }
