@@ -16,7 +16,7 @@ Each has the answer that the app goes by today.
 - Only a **teacher** lists papers, plans, moves, cancels and records trips, keeps the families and their folders, and reopens or deletes a request. A teacher sees every request, and can enter one for any family, even one that has no account.
 - The **head teacher** is a teacher who also gives out roles.
 - A mailed link that's unused and unexpired sets the password, in either language, however often that's changed. It works once, and its secret is in no address that the server is sent.
-- Wherever a teacher lets someone in or gives a role, nothing that they're shown to decide by is cut off, even on a phone that's 360 pixels wide.
+- Wherever a teacher lets someone in, gives a role or says what was handed in, nothing that they're shown to decide by is cut off, even on a phone that's 360 pixels wide.
 
 ### Trips and papers
 - A request is proposed for a trip only if every one of its papers is ready and unexpired on that day.
@@ -69,6 +69,7 @@ Each has the answer that the app goes by today.
 - A request is a latecomer to a trip if it was made or reopened, or its papers were listed or changed, after that day. A change to a folder paper's name or versions is a change of papers for each open request that lists it. It gets the next trip that works, or its reason. Nothing counts that was done before the app kept these days.
 - A change of papers leaves a request on its past trip if it already reads "Was to go on…" and its papers stay valid for that day. It's then only a latecomer to the days that it already was, to each later day before that of the change on which its old papers weren't valid, and to each earlier trip that would now take it, with the days before that.
 - A trip is recorded only once the teacher has said, of each of its requests, whether it was handed in. No answer is filled in for them.
+- Each of those questions gives the request's child, kind, family, day of asking and whole reason. So does each row that offers one as overlooked, which also links to it.
 - If the office accepts a paper that had expired, the teacher has to correct its dates before that delivery can be recorded. If that makes the request a latecomer, it's added as overlooked.
 - A request that wasn't handed in stays open, and gets the next trip that works. If it was only overlooked, it can be added to the recorded trip later, even as a latecomer, unless it was made after that day.
 - To reopen a delivered request, the teacher says whether the office sent it back or it was marked by mistake. Neither is chosen for them. A withdrawn request needs no reason.

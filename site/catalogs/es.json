@@ -282,6 +282,7 @@
   "site/src/trip_changes.Say.yes_cancel: Cancel it": "Cancelarlo",
   "site/src/trip_changes.Say.yes_move: Move the trip": "Cambiar el viaje",
   "site/src/trip_report.Say.add: Mark as delivered": "Marcar como entregada",
+  "site/src/trip_report.Say.asked_by: {family} family · asked on {day, date, long}": "Familia {family} · solicitud del {day, date, long}",
   "site/src/trip_report.Say.detail: Once a trip is recorded, it can't be moved or canceled.": "Un viaje registrado ya no se puede cambiar ni cancelar.",
   "site/src/trip_report.Say.handed_in: Handed in": "Se entregó",
   "site/src/trip_report.Say.lead: Say which requests you handed in. The rest will be checked against the next trips. If you didn't go that day, move the trip or cancel it.": "Indique qué solicitudes entregó. Las demás se revisarán para los próximos viajes. Si no viajó ese día, cambie la fecha o cancele el viaje.",

@@ -9,19 +9,20 @@ import ../../src/requests { Request }
 import ../../src/trips { Load }
 import ./request_forms { kind_name }
 
-table Say             | text: Literal? {
-  title               | `Back from the office?`
-  lead                | `Say which requests you handed in. The rest will be checked against the next trips. If you didn't go that day, move the trip or cancel it.`
-  handed_in           | `Handed in`
-  left_behind         | `Not handed in`
-  record              | `Record the trip`
-  recorded            | `The trip was recorded.`
-  overlooked          | `Did you hand in any of these too?`
-  overlooked_lead     | `They're still open, and all of their papers were valid that day.`
-  add                 | `Mark as delivered`
-  question(day: Date) | `Were you at the office on {day, date, long}?`
-  detail              | `Once a trip is recorded, it can't be moved or canceled.`
-  yes_record          | `Yes, record it`
+table Say                           | text: Literal? {
+  title                             | `Back from the office?`
+  lead                              | `Say which requests you handed in. The rest will be checked against the next trips. If you didn't go that day, move the trip or cancel it.`
+  asked_by(family: Text, day: Date) | `{family} family · asked on {day, date, long}`
+  handed_in                         | `Handed in`
+  left_behind                       | `Not handed in`
+  record                            | `Record the trip`
+  recorded                          | `The trip was recorded.`
+  overlooked                        | `Did you hand in any of these too?`
+  overlooked_lead                   | `They're still open, and all of their papers were valid that day.`
+  add                               | `Mark as delivered`
+  question(day: Date)               | `Were you at the office on {day, date, long}?`
+  detail                            | `Once a trip is recorded, it can't be moved or canceled.`
+  yes_record                        | `Yes, record it`
 }
 
 Say is translated
@@ -56,8 +57,9 @@ pub view TripReport(load: Load) {
 }
 
 view AnswerField(request: Request, chosen: Bool?, on.answer: Bool) {
-  <fieldset>
+  <fieldset class="uncut" aria-describedby="about-{request.id}">
     <legend>"{request.details.child} · {kind_name(request.details.kind)}"</legend>
+    <Particulars request={request}/>
     <div class="row" style.column-gap="2rem">
       for is_handed_in in [true, false] key is_handed_in {
         <label>
@@ -74,6 +76,14 @@ view AnswerField(request: Request, chosen: Bool?, on.answer: Bool) {
       }
     </div>
   </fieldset>
+}
+
+// What tells a request from another for the same child and kind.
+view Particulars(request: Request) {
+  <div class="particulars" id="about-{request.id}">
+    <small class="muted">{say(:asked_by(request.family, request.asked_on))}</small>
+    if not request.details.reason.is_blank() { <p class="as-typed">{request.details.reason}</p> }
+  </div>
 }
 
 pub view Overlooked(trip_id: Text) {
@@ -93,8 +103,10 @@ view OverlookedRow(trip_id: Text, request: Request) {
   live decision = calls.deciding_on(request)
 
   <li>
-    <div>
-      <strong>{request.details.child}</strong><small>{kind_name(request.details.kind)}</small>
+    <div class="uncut">
+      <strong><a href="/requests/{request.id}">{request.details.child}</a></strong>
+      <small>{kind_name(request.details.kind)}</small>
+      <Particulars request={request}/>
     </div>
     <button on.click={await Server.deliveries.add_overlooked(trip_id, @decision.seen)}>
       {say(:add)}

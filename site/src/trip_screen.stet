@@ -85,7 +85,7 @@ view PackingList(load: Load) {
 }
 
 view Folder(request: Request, day: Date) {
-  <article class="card stack folder">
+  <article class="card stack folder uncut">
     <hgroup>
       <h3><a href="/requests/{request.id}">{request.details.child}</a></h3>
       <p>{kind_name(request.details.kind)}</p>
