@@ -521,6 +521,38 @@ test "a list mixes folder papers, each offered once, with papers of its own" wit
   })
 }
 
+// Opens the list of a new transfer, in a family whose folder has just these papers.
+fn list_beside(filed_names: [Str], language: Str) -> (BrowserTab, Text) {
+  teacher = head_teacher()
+  quispe = add_family(teacher, "Quispe")
+  for name in filed_names { _ = file_paper(teacher, quispe, name, [(1, none)]) }
+  tab = teacher.open_tab("/requests/{ask(teacher, quispe, "Inti")}?lang={language}")
+  tab.click(css("section > header button"))
+  (tab, quispe)
+}
+
+// The last button is for a paper with no name yet.
+fn suggestions(tab: BrowserTab) -> List<Text> {
+  tab.texts(css(".row[role=group] > button:not([aria-label]):not(:last-child)"))
+}
+
+test "a list doesn't suggest typing a paper that's in the folder with other capitals or spaces"
+    with test_tabs {
+  play(() => {
+    (tab, _) = list_beside(["Birth Certificate", "Report card ", "Old letter of vacancy"], "en")
+    expect tab.texts(css("[aria-label=\"From the family's folder\"] button"))
+      == ["Birth Certificate", "Old letter of vacancy", "Report card"]
+    expect suggestions(tab) == ["Copy of the child's ID", "Letter of vacancy"]
+  })
+}
+
+test "a list in Spanish doesn't suggest typing a paper that's in the folder either" with test_tabs {
+  play(() => {
+    offered = suggestions(list_beside(["PARTIDA  de nacimiento"], "es").0)
+    expect offered.size == 3 and not offered.has("Partida de nacimiento")
+  })
+}
+
 test "a half-typed list says so if one of its papers has left the folder" with test_tabs {
   play(() => {
     Scene { teacher, quispe, certificate, .. } = set_up()
