@@ -553,6 +553,48 @@ test "a list in Spanish doesn't suggest typing a paper that's in the folder eith
   })
 }
 
+type Respelling = capitals | spaces | invisible | accent | another_word
+type Usual = Int where 0 <= it <= 3
+
+fn Respelling.of(self, name: Str) -> Text {
+  match self {
+    :capitals => name.upper_ascii()
+    :spaces => " {name.replace(" ", " \u{a0}")} "
+    :invisible => "\u{200b}{name}\u{ad}"
+    :accent => "{name}\u{301}"
+    :another_word => "Old {name}"
+  }
+}
+
+test "a usual paper is suggested just if the folder would take it as a paper of another name" (
+  usual: Usual,
+  respellings: [Respelling; 2],
+  is_spanish: Bool,
+) with test_tabs {
+  set_time_limit(5m)
+  play(() => {
+    (tab, quispe) = list_beside([], if is_spanish { "es" } else { "en" })
+    (teacher, every_usual) = (head_teacher(), suggestions(tab))
+    name = every_usual[usual]
+    respelled = respellings[1].of(respellings[0].of(name))
+
+    tab.click(css(".row[role=group] > button:last-child"))
+    tab.type(css(".paper-fields > :first-child input"), respelled)
+    beside_typed = suggestions(tab)
+    tab.click(css(".paper-fields > button"))
+
+    _ = file_paper(teacher, quispe, respelled, [(1, none)])
+    wait(5s)
+    beside_filed = suggestions(tab)
+
+    filing = Server.folders.add(quispe, folder_paper(name, [(1, none)]))
+    is_another = teacher.post_call(filing).status() == 200
+    expect is_another == respellings.any(it => it is :accent | :another_word)
+    expect beside_filed == every_usual.filter(it => it != name or is_another)
+    expect beside_typed == beside_filed
+  })
+}
+
 test "a half-typed list says so if one of its papers has left the folder" with test_tabs {
   play(() => {
     Scene { teacher, quispe, certificate, .. } = set_up()
