@@ -58,7 +58,7 @@ Each has the answer that the app goes by today.
 - Before a change to a folder paper's name or versions is saved, the teacher is shown each open request that would get another trip or reason. That preview, and a move's, name each child and kind. Renaming a paper gives another reason to a request that names it. Other dates for a paper that has to be renewed either way don't, and nor does another trip to aim for.
 - Each open request that lists the paper then gets one history entry, with the paper's name as it's saved. Saving a paper unchanged writes none.
 - On an open request, a teacher can move one of its own papers into the folder, where it keeps its place on the list. That's a change of the request's papers, for its history and for the rule for latecomers. It's refused if the folder has a paper of that name. No paper gets into a folder by itself, and a request's own paper may have the name of one that's there.
-- A list of papers offers each folder paper that isn't on it yet, and doesn't suggest typing a usual paper whose name is in the folder.
+- A list of papers offers each folder paper that isn't on it yet, and doesn't suggest typing a usual paper whose name is in the folder or on the list. That's its name in the page's language, compared as a folder's papers are.
 - A trip's list gives the dates of the version to carry: of those valid that day, the one that was ready last, or on a tie, added last. A folder paper is shown under each request that needs it, and counts once in the total.
 - Whoever can ask for a family can ask for another like any of its requests, open or closed. The form starts with that one's child, kind and reason. It's refused as any new request is, and also if the first has been deleted.
 - The new request is open and asked for today, and its history only says that it was made. From then on, the two share only their folder papers.

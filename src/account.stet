@@ -2,6 +2,7 @@
 import calls { Edit }
 import server/backend { Password, Session, Tx, User }
 import ../share/joining { anyone_may_join }
+import ../share/naming { name_key }
 import ./account_mail
 import ./roles { Role }
 import ./state { database, State }
@@ -29,7 +30,7 @@ export mutation change_name(
         and other != user.id
         and db.parents.row(user.id) is some(family_id)
         and db.parents.row(other) == family_id {
-      state.name_key(name_of(db, other)) != state.name_key(result)
+      name_key(name_of(db, other)) != name_key(result)
     }
   }
 
@@ -65,7 +66,7 @@ fn check_is_visible(name: Str, field: Str?) {
 }
 
 fn is_anothers(db: State, user: User, name: Str, account_ids: [Text]) -> Bool {
-  account_ids.any(id => id != user.id and state.name_key(name_of(db, id)) == state.name_key(name))
+  account_ids.any(id => id != user.id and name_key(name_of(db, id)) == name_key(name))
 }
 
 export query is_teacher(user: User) -> Bool { roles.is_teacher(user.role) }

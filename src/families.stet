@@ -2,6 +2,7 @@
 import calls { Edit, Seen }
 import server/backend { Staff, Tx }
 import server/private_rows { Private }
+import ../share/naming { name_key }
 import ./access { Viewer }
 import ./state { State, contents }
 
@@ -61,20 +62,20 @@ fn save(edit db: State, viewer: Viewer, id: Str, details: FamilyDetails) {
 
   claim every other_id: Text {
     if succeeds and other_id != id and contents(db.families.row(other_id)) is some(other) {
-      state.name_key(other.name) != state.name_key(details.name)
+      name_key(other.name) != name_key(details.name)
     }
   }
 
   FamilyDetails { name, contact } = details
-  (new_key, ids) = (state.name_key(name), db.families.all().keys())
+  (new_key, ids) = (name_key(name), db.families.all().keys())
   for i, other in ids {
     invariant every earlier in ids[..i] {
       if earlier != id and contents(db.families.row(earlier)) is some(family) {
-        state.name_key(family.name) != new_key
+        name_key(family.name) != new_key
       }
     }
 
-    if other != id and state.name_key(access.family(db, viewer, other).name) == new_key {
+    if other != id and name_key(access.family(db, viewer, other).name) == new_key {
       fail calls.invalid(
         "Another family has that name. Add a second surname or a place.",
         field: "name",

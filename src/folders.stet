@@ -2,6 +2,7 @@
 import calls { Edit, Seen }
 import server/backend { Now, Staff, Tx, User }
 import server/private_rows { Private }
+import ../share/naming { name_key }
 import ../share/papers { Folder, FolderPaper, Listing }
 import ./access { Opened, Viewer }
 import ./history
@@ -290,8 +291,8 @@ fn check_name(folder: Folder, id: Str, name: Str) {
     fail calls.invalid("Name the paper, in up to 80 characters.", field: "name")
   }
 
-  new_key = state.name_key(name)
-  if folder.any((other_id, other) => other_id != id and state.name_key(other.name) == new_key) {
+  new_key = name_key(name)
+  if folder.any((other_id, other) => other_id != id and name_key(other.name) == new_key) {
     fail calls.invalid("The family's folder already has a paper with that name.", field: "name")
   }
 }

@@ -3,6 +3,7 @@ import calls { Edit, Seen }
 import time { Date }
 import server/backend { Now, Staff, Tx, User }
 import server/private_rows { Private }
+import ../share/naming { name_key }
 import ../share/outlook { LateDays, Outlook, Schedule }
 import ../share/papers { Folder, Listing, Paper, is_accepted }
 import ./access { Action, Opened, Viewer }
@@ -167,7 +168,7 @@ export mutation ask(
   claim succeeds
     == ((old db).families.row(family_id)?.owner == family_id
       and (user.role >= 1 or (old db).parents.row(user.id) == family_id)
-      and state.name_key(details.child).size > 0)
+      and name_key(details.child).size > 0)
   claim if succeeds {
     (old db).requests.row(result) is none
       and db.requests.differs_only_at((old db).requests, result)
@@ -210,7 +211,7 @@ export mutation ask_another(
     (old db).requests.has(first_id)
       and (old db).families.row(family_id)?.owner == family_id
       and (user.role >= 1 or (old db).parents.row(user.id) == family_id)
-      and state.name_key(details.child).size > 0
+      and name_key(details.child).size > 0
   }
 
   // It adds one open request to the first one's family, asked for today, with one entry.

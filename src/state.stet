@@ -2,11 +2,11 @@
 part rules
 
 import time { Date }
-import unicode
 import server/members
 import server/private_rows { Private }
 import server/saved_state
 import server/store
+import ../share/naming { name_key }
 import ../share/outlook { Schedule }
 import ../share/papers { Folder, FolderPaper, Paper, can_go, empty_folder, look_up }
 import ./calendar
@@ -24,17 +24,6 @@ pub type FamilyName = Text
 pub type Contact = Text where it.char_count() <= 200, "Keep this to 200 characters."
 
 pub data Family { name: FamilyName, contact: Contact }
-
-// Names that read the same have the same key, whatever their capitals, spacing or hidden
-// characters.
-pub fn name_key(name: Str) -> Text {
-  var visible = ""
-  for c in name.chars {
-    if not unicode.is_default_ignorable(c) { visible.push_char(c) }
-  }
-
-  unicode.name_key(unicode.words(visible).join(" "))
-}
 
 // This isn't in the names' types, since one that was saved earlier still has to be read.
 pub fn is_invisible(name: Str) -> Bool { name_key(name).is_empty() }

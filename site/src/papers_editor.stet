@@ -5,6 +5,7 @@ import drafts
 import editing { Draft }
 import icons { Icon }
 import messages
+import ../../share/naming { name_key }
 import ../../share/outlook { Schedule }
 import ../../share/papers { Folder, Listing, OwnPaper, Paper, Source, look_up }
 import ../../src/paperwork { Kind }
@@ -53,10 +54,11 @@ pub const draft_name = "papers"
 pub view PapersEditor(request: Request, folder: Folder, schedule: Schedule, on.close) {
   live decision = calls.deciding_on(request.details)
   var draft = Draft.of(request.papers.map(paper => paper.listing()))
+  live filed_keys = folder.map((_, paper) => name_key(paper.name))
+  live typed_keys = @draft.map(listing => name_key(listing.source.own.name.text()))
   live suggestions = usual_papers(request.details.kind)
     .map(paper => say(paper))
-    .filter(name => not @draft.any(listing => listing.source.own.name.text() == name))
-    .filter(name => not folder.any((_, paper) => paper.name == name))
+    .filter(name => not @filed_keys.has(name_key(name)) and not @typed_keys.has(name_key(name)))
   live unlisted = folder_forms.by_name(folder)
     .filter(((id, _)) => not @draft.any(listing => listing.value()?.folder_id() == id))
 
