@@ -63,7 +63,7 @@ spec fn Schedule.is_still_open(self, day: Date) -> Bool {
 }
 
 // The days to which a request is a latecomer. It can't have been packed for a trip on one of them.
-pub data LateDays { before: Date, others: Set<Date> = Set() }
+pub data LateDays { before: Date, others: List<Date> = [] }
 
 pub fn LateDays.has(self, day: Date) -> Bool { day < @before or @others.has(day) }
 
@@ -177,16 +177,17 @@ pub fn late_after(saved: [Paper], listed: [Paper], late: LateDays, schedule: Sch
   }
 
   // These are days and not trips, since a trip may yet be moved to any of them.
-  LateDays { before, others: late.others.union(lapsed_days(saved, day, schedule.today)) }
+  LateDays { before, others: with_lapses(late.others, saved, day, schedule.today) }
 }
 
-// The days from `first` until the one before `end` on which these papers wouldn't do.
-pub fn lapsed_days(listed: [Paper], first: Date, end: Date) -> Set<Date> {
+// Adds each day from `first` until the one before `end` on which these papers wouldn't do.
+pub fn with_lapses(known: [Date], listed: [Paper], first: Date, end: Date) -> List<Date> {
   claim every day: Date {
-    result.has(day) == (first <= day < end and not can_go(listed, day))
+    result.has(day) == (known.has(day) or (first <= day < end and not can_go(listed, day)))
   }
 
-  Set.of(first.through(end).filter(day => day < end and not can_go(listed, day)))
+  lapses = first.through(end).filter(day => day < end and not can_go(listed, day))
+  Set.of(known + lapses).into_list()
 }
 
 // Whatever then becomes of the trips, new papers don't get a family told that a request may have

@@ -136,6 +136,19 @@ export mutation change(
     })
   }
 
+  // A history only hears of a real change, and only if its request is open and lists the paper.
+  claim every key: (Text, Int) {
+    if succeeds and not identical(db.history.row(key), (old db).history.row(key)) {
+      history.signed_event(db, key, old tx) == :folder_changed(result.name)
+        and was_filed.get(id) != result
+        and db.requests.row(key.0)?.owner == family_id
+        and contents((old db).requests.row(key.0))?.stage == :open
+        and contents(db.requests.row(key.0)) is some(request)
+        and request.stage is :open
+        and request.lists(id)
+    }
+  }
+
   family = access.as_family(db, access.teacher(staff), family_id)
   was = access.folder(db, family, family_id)
   saved = find(was, id)

@@ -41,7 +41,7 @@ pub data Request {
   changed_on: Date? = none,
 
   // The days between that trip and such a change on which the old papers weren't valid.
-  lapsed_on: Set<Date> = Set(),
+  lapsed_on: List<Date> = [],
 }
 
 // It can't have been packed for a trip before this day, so it doesn't wait on one.
@@ -178,12 +178,12 @@ pub fn counts_fairly(
 ) -> Bool {
   (before, after) = (look_up(earlier.listed, was), look_up(later.listed, now))
   if after == before { return later.late_days() == earlier.late_days() }
-  if later.waits_from() == schedule.today { return true }
+  if later.waits_from() == schedule.today { return later.lapsed_on.is_empty() }
   (some(saved), some(listed)) = (before, after) else return false
   :unconfirmed(day) = outlook.while_open(saved, earlier.late_days(), schedule) else return false
   earlier.waits_from() <= later.waits_from() <= day
     and can_go(listed, day)
-    and later.lapsed_on == earlier.lapsed_on.union(outlook.lapsed_days(saved, day, schedule.today))
+    and later.lapsed_on == outlook.with_lapses(earlier.lapsed_on, saved, day, schedule.today)
 }
 
 // A closed request can only be reopened, or deleted if it was withdrawn.

@@ -347,15 +347,15 @@ test "a change that doesn't count makes a request late for just the days its old
   // The ID that's saved has no version for the 13th.
   (days, expected): (List<Int>, Str?) =
     each(([13], none), ([], some(rule)), ([13, 14], some(rule)), ([12, 13], some(rule)))
-  lapsed_on = Set.of(days.map(day => march(day)))
+  lapsed_on = days.map(day => march(day))
   expect expected == broken_rule("teacher", db => {
     db.trips.put("planned", Trip { day: march(12) })
     file(edit db, "id", folder_paper("Mother's ID", [(1, none)]))
     put(edit db, "with id", Request { ..with_id(:open), lapsed_on })
   })
 
-  // Nothing else gives it such days.
-  marked = Request { ..with_id(:open), lapsed_on: Set.of([march(13)]) }
+  // It gets no such days while its papers stay the same.
+  marked = Request { ..with_id(:open), lapsed_on: [march(13)] }
   expect breaks(rule, "teacher", db => put(edit db, "with id", marked))
 }
 
