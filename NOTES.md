@@ -1,9 +1,7 @@
 # Notes
 
 ## Open questions
-Each has the answer that the app goes by today.
-
-- **When a parent asks for another like a request that has papers, should the new one get its list?** It doesn't, and reads "The teacher has yet to list the papers". The ticket gives parents the button and has the list carry over, but only a teacher lists papers, and only for a child, kind and reason that they saw. Otherwise a parent could change the kind, and be promised a trip with the wrong papers. A teacher who asks for another does get the list.
+None.
 
 ## Rules that always hold
 
@@ -30,7 +28,7 @@ Each has the answer that the app goes by today.
 - Planning, moving or canceling a trip rechecks every request that's still open, and leaves the delivered ones alone.
 - A request is delivered only on a trip that has been made, and on whose day all of its papers were valid. That's never a trip from before the request was made, and a request is never backdated.
 - A request that was sent back stays on that trip's record, so it can't be deleted. It's never delivered on that trip again, or on an earlier one.
-- No family reads "Was to go on…" of a request that was only listed, or was reopened, after that day.
+- No family reads "Was to go on…" of a request whose papers were first listed after that day, or that was reopened after it.
 - No change of papers gets a request a "Was to go on…" for a later trip that had already left, on whose day its old papers weren't valid. Changes that were saved before the app kept those days are the exception.
 - A change of papers never by itself moves a request from one past trip to an earlier one.
 - A list of papers is saved only for the child, kind and reason that the teacher saw.
@@ -43,9 +41,9 @@ Each has the answer that the app goes by today.
 - A request never moves to another family, and a family that has requests, parents or papers in its folder isn't removed.
 - Asking for another request like one never changes the request that it starts from, or the folder.
 - That new request is in the same family, and gets its trip or its reason like any other.
-- A request's history is never rewritten, and nobody writes in it under another's name, from another's account or in another role. (README.md says how two accounts can still come to share a name.) It only tells of what happened, and a parent's entry only of what a parent can do.
+- A request's history is never rewritten, and each entry has its author's own account, name and role. Two accounts' names can still read the same (README.md, Limits). It only tells of what happened, and a parent's entry only of what a parent can do.
 - A new entry's signature never changes.
-- No two families have the same name, and nor do two papers in one folder.
+- No two families have names that count as the same, and nor do two papers in one folder.
 
 ## Other rules that a user would notice
 - "Today" is the date in Peru, Ecuador and Colombia (UTC−5).
@@ -62,8 +60,9 @@ Each has the answer that the app goes by today.
 - A trip's list gives the dates of the version to carry: of those valid that day, the one that was ready last, or on a tie, added last. A folder paper is shown under each request that needs it, and counts once in the total.
 - Whoever can ask for a family can ask for another like any of its requests, open or closed. The form starts with that one's child, kind and reason. It's refused as any new request is, and also if the first has been deleted.
 - The new request is open and asked for today, and its history only says that it was made. From then on, the two share only their folder papers.
-- If a teacher asks, it gets the first one's list as that is when the form is sent, in the same order. A folder paper is still that paper, as the folder has it now, even if the first is closed. A paper of its own keeps its name, and has no dates. If such a name is invisible, the request is refused until that's corrected.
-- If a teacher corrects a request's child or kind, it keeps its papers and its trip.
+- If a teacher asks, it gets the first one's list as that is when the form is sent, in the same order. A folder paper is still that paper, as the folder has it now, even if the first is closed. A paper of its own keeps its name, and has no dates. If such a name counts as invisible, the request is refused until that's corrected.
+- If a parent asks, it gets no list, and waits for the teacher to make one. They could have changed the kind, and been promised a trip with the wrong papers.
+- If a teacher corrects a request's child or kind, it keeps its papers and its trip, even a past one.
 - A trip can't be planned for a day that has passed. It can be moved to one only if the teacher says that they already went.
 - Once a trip's day has passed, and until the teacher records, moves or cancels it, however long that takes, each open request whose papers were valid that day reads "Was to go on…", unless it's a latecomer. Of several such trips, it has the first. It isn't proposed for another trip, and nobody is told to renew its papers. Each later trip's packing list warns of that.
 - A request is a latecomer to a trip if it was made or reopened, or its papers were listed or changed, after that day. A change to a folder paper's name or versions is a change of papers for each open request that lists it. It gets the next trip that works, or its reason. Nothing counts that was done before the app kept these days.
@@ -71,16 +70,16 @@ Each has the answer that the app goes by today.
 - A trip is recorded only once the teacher has said, of each of its requests, whether it was handed in. No answer is filled in for them.
 - Each of those questions gives the request's child, kind, family, day of asking and whole reason. So does each row that offers one as overlooked, which also links to it.
 - If the office accepts a paper that had expired, the teacher has to correct its dates before that delivery can be recorded. If that makes the request a latecomer, it's added as overlooked.
-- A request that wasn't handed in stays open, and gets the next trip that works. If it was only overlooked, it can be added to the recorded trip later, even as a latecomer, unless it was made after that day.
+- A request that wasn't handed in stays open, and gets the next trip that works. If it was only overlooked, it can be added to the recorded trip later, even as a latecomer. It has to be still open, made by that day, and have papers whose present dates are valid for it.
 - To reopen a delivered request, the teacher says whether the office sent it back or it was marked by mistake. Neither is chosen for them. A withdrawn request needs no reason.
 - If it was sent back, its history says so. Its trip still counts it as handed in, and lists it as "Sent back", with the child and kind that it had then. If it was a mistake, it leaves that trip's list, and is offered there as overlooked.
-- From the day of its trip, whoever withdraws a request is warned that it may already have been handed in.
+- Whoever presses "Withdraw" on or after the day of a request's trip is warned that it may already have been handed in. A question that was opened before that day keeps its words.
 - A teacher can delete a request that isn't delivered and was never sent back, with its history, as when it was entered under the wrong family.
-- Capitals, extra spaces and invisible characters don't make a family's or a folder paper's name different, but accents do.
-- The name of a child, a family, a paper or an account that's new or changed is refused if it has only spaces and invisible characters. One that was saved earlier stays until it's corrected.
+- Capitals, extra spaces and the invisible characters that Unicode says to ignore don't make a family's or a folder paper's name different. Accents do, and so does any other character, even one that draws as nothing.
+- The name of a child, a family, a paper or an account that's new or changed is refused if it has only spaces and those ignored characters. One that was saved earlier stays until it's corrected.
 - A parent can make 200 changes in a day, counting requests, corrections, withdrawals and messages. A teacher has no limit, and there's none on a family's total.
-- An account is in at most one family.
+- An account is in at most one family. While a teacher is choosing it, its whole name is written below the choice.
 - A history's entry is signed "Teacher" or "Parent", as its author was then, followed by the name that they had then. The desk shows that name too. An entry from before names were kept has the name that its account has now.
-- Nobody can change their name to one that reads the same as another parent's in their family, and a teacher can't change theirs to another teacher's. Names are compared as families' are. A teacher who is in a family counts as both, and invited and disabled accounts count too.
+- Nobody can change their name to one that counts as another parent's in their family, and a teacher can't change theirs to another teacher's. Names are compared as families' are. A teacher who is in a family counts as both, and invited and disabled accounts count too.
 - Each of a family's messages stays on the teacher's desk until a teacher writes back on that request, or for 30 days.
-- Each withdrawal by a parent is on the desk, with the child, kind, day and who withdrew. It stays for 30 days, or until a teacher next writes a message on that request, reopens it or deletes it. A teacher's own withdrawal isn't shown.
+- Each withdrawal by a parent is on the desk, with the child, kind, day and who withdrew. It stays for 30 days, or until a teacher's next message on that request is saved, or they reopen or delete it, whether or not they've seen it. A teacher's own withdrawal isn't shown.

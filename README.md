@@ -13,11 +13,23 @@ A desk for the head teacher of a one-room Andean school, who carries families' r
 
 That needs Node 22.15 or later. Open http://127.0.0.1:8081, and sign in with those to be the head teacher. Add the families, and plan a trip. A parent makes an account with a code that's mailed to them, which `stet run` prints instead, and you then put them in their family, under Families. A head teacher can make other teachers and head teachers, and any head teacher can demote or disable another.
 
-A school that isn't at UTC−5, as in Bolivia, changes one constant in src/calendar.stet. `stet prove` and `stet test --scripts` check the app. One test measures a card in Chromium, so without that, add `--skip-without-chromium`.
+A school that isn't at UTC−5, as in Bolivia, changes one constant in src/calendar.stet. `stet prove` and `stet test --scripts` check the app. A few tests measure the page in Chromium, so without that, add `--skip-without-chromium`.
 
-## Names
+## Limits
 
-Each entry in a history keeps its author's role and name. Nobody can change their name to another parent's in their family, nor a teacher to another teacher's. Two accounts can still come to share a name in other ways: by joining or being invited with it, by being put in a family or made a teacher, or by taking a name that someone has given up. Letters from different alphabets that look alike count as different, and a few characters that can't be seen get past the check (see REVIEWS.md). An entry from before names were kept shows its account's present name.
+Names:
+- Each entry in a history keeps its author's role and name, and one from before names were kept shows its account's present name. Nobody can change their name to another parent's in their family, nor a teacher to another teacher's. But two accounts can come to share one by joining or being invited with it, by being put in a family or made a teacher, or by taking one that was given up. So go by the address when you let someone in.
+- Look-alike letters from another alphabet, text that's drawn backward, and a few characters that draw as nothing all make a name count as different. With them, a parent can sign as another, two families or folder papers can read the same, and a name can look blank.
+
+Around a trip that hasn't been recorded yet:
+- Record it before you renew a request's own paper. The new dates replace the old, and if they don't cover that day, the trip neither asks about the request nor offers it as overlooked.
+- A request that's withdrawn after the trip's day is left out of its record too, and the desk doesn't say that it may have been handed in. Deleting one that reads "Was to go on…" gives no such warning either.
+- A "Withdraw" question that's left open into the trip's day still says that the request won't go.
+- Correcting a request's child or kind keeps its papers and its trip, even one that has left.
+
+Elsewhere:
+- Once today's trip is recorded, and if no other is planned, a paper that expires today isn't named for renewal until tomorrow.
+- A teacher's reply takes that request's messages and withdrawal off the desk, even those that came while the reply waited for a signal. They're still on the request's page.
 
 ## What's proved
 
@@ -26,12 +38,13 @@ The proofs take Stet's store and sign-in on trust. They say what's true of a cal
 Some words that the rules use:
 - A paper is *valid* on a day if it has a version that's ready and unexpired. A request's own paper has one version, and a folder paper may have several.
 - A paper is *pending* on a day if it isn't valid then, and a version will be ready later.
-- A request is a *latecomer* to a trip if it was made, reopened or given other papers after that day.
+- A request is a *latecomer* to a trip if it was made, reopened or given other papers after that day. A change that leaves it on its past trip only counts for some days, as below.
 
 About which trip a request gets, for any papers, trips and date (share/):
 - A request is proposed only for a trip on which all of its papers are valid. That's the first such trip from today on, and a request is held back only if there's none.
 - A request reads "Was to go on…" instead just if its papers were valid for a past trip that's still unrecorded, and it isn't a latecomer to that. Of several such trips, it has the first.
-- Listing or changing papers never makes a request read "Was to go on…" if it didn't already. If it did, and its papers stay valid for that day, it still reads that. The change itself never moves it to another past trip, though recording the first one afterward can (see REVIEWS.md).
+- Listing or changing papers never makes a request read "Was to go on…" if it didn't already. If it did, and its papers stay valid for that day, it still reads that. The change itself never moves it to another past trip.
+- Of the days between that trip and the change, it becomes a latecomer to just those on which its old papers weren't valid. So however the trips are then recorded, moved or canceled, it doesn't read "Was to go on…" one of those. Of the earlier days, it only loses those up to a trip that would now take it.
 - Once its papers are listed, a request that's held back always has a reason: a paper to renew, a paper with no date, or no trip.
 - A held request aims for the first coming trip with no paper pending, or failing that, the first such day. It names for renewal just the papers whose versions all expire before then. It waits for just those that aren't valid then and have a version with no ready date.
 - The days that are suggested for a new trip are exactly those from today on when all the papers are valid, leaving out today once its trip is recorded. If no version ever expires, none are suggested.
@@ -60,7 +73,7 @@ About privacy (src/privacy.stet and src/access.stet):
 About every change that's saved (src/state.stet). The server also checks each of these as it saves:
 - A request is delivered only on a trip that was made, on whose day all of its papers were valid, and not before the day that it was asked for. The day of asking is never backdated or changed.
 - A request that was sent back keeps that trip's day, and the child and kind that were handed in, for good. It isn't deleted, and is only delivered on a later trip.
-- A request that's reopened or given other papers becomes a latecomer to every past trip, and so does an open one when a folder paper that it lists is changed. The one exception is when it already reads "Was to go on…", and both the old and the new papers were valid for one past trip that it wasn't a latecomer to.
+- A request that's reopened or given other papers becomes a latecomer to every past trip, and so does an open one when a folder paper that it lists is changed. The one exception is when it already reads "Was to go on…", and the new papers are valid for that trip. It then stays a latecomer to the days that it was, and becomes one to each day since that trip on which the old papers weren't valid.
 - A request only lists papers that are in its own family's folder, each once, and none of those is removed while any request lists it.
 - A request is withdrawn with its papers as they are then, and delivered with each one's name and the version to carry on its trip.
 - A trip isn't recorded before its day, and then never changes.
@@ -83,10 +96,11 @@ On every change: that a deleted request's history goes with it, that no two trip
 - That only a head teacher gives out roles, and that a parent is put in the family that the teacher chose. The proofs go by the roles and families that are saved.
 - The previews of a move and of a change to a folder paper, and that each change leaves its one entry in a history, including what one says about a recheck or a request that was left behind. src/timetable.tests runs generated steps against a plain model of trips, requests and folder papers, and scenes cover the rest.
 - Which messages and withdrawals are on the teacher's desk, and whose names they have there. Which requests are offered as overlooked.
-- Which names count as the same, or as invisible. The rules and the code share `name_key` for that, and it misses some names that look the same or blank (see REVIEWS.md).
-- That when the server saves a change of papers that are still valid for a request's past trip, the request keeps that very trip. That's proved of the planner, which the server calls. Of the server, it's proved only that no change starts a "Was to go on…".
+- Which names count as the same, or as invisible. The rules and the code share `name_key` for that, as does a list of papers for its suggestions.
+- That when the server saves a change of papers that are still valid for a request's past trip, the request keeps that very trip. That's proved of the planner, which the server calls. Of the server, it's proved only that no change starts a "Was to go on…", or gains it a later trip as above.
 - That the suggested days come in order, with stretches joined where they touch, and that a paper's versions stay in the order of adding.
 - That a paper which is moved into the folder keeps its name, its dates and its place.
+- That a mailed link still works after a change of language, and that on a phone nothing is cut off where a teacher lets someone in, gives a role or says what was handed in.
 - That a request from before there were folders keeps its list. It's converted as it's read, and the rules don't see that.
 - That a teacher can't take another teacher's name.
 - Which trip a request counts as being on, given where it stands. The packing list and its claim share `Outlook.trip` for that.
