@@ -10,7 +10,10 @@ import ./paperwork { Details }
 import ./people { invited }
 import ./requests
 import ./trips
-import ./village { ask, head_teacher, paper, plan_trip, seen_by, set_papers, with_parent }
+import ./village {
+  add_family, ask, file_paper, from_folder, head_teacher, paper, plan_trip, record_trip, seen_by,
+  set_papers, with_parent, withdraw,
+}
 import ./folders
 
 // This fails if a user can see or change what's another's, or use what's only for staff. It finds
@@ -59,7 +62,7 @@ test "nothing that one family reads or does tells them of another's request or f
       outsiders: [mamani.parent, joined("mal"), anonymous()],
       () => {
         id = ask(quispe.parent, quispe.id, "Killa")
-        _ = village.file_paper(teacher, quispe.id, "Mother's ID", [(1, 12)])
+        _ = file_paper(teacher, quispe.id, "Mother's ID", [(1, 12)])
         set_papers(teacher, id, [paper("Health card", 1, 15)])
         quispe.parent.post_call(Server.requests.one(id))
       },
@@ -83,7 +86,7 @@ fn set_up_users(name: Str) -> Customer {
   ((clerk, _), (leaver, leaver_id)) =
     (invited("clerk-{name}", :teacher), invited("left-{name}", :teacher))
   unwanted = ask(family.parent, family.id, "Other child of {name}")
-  family.parent.send(Server.requests.withdraw(seen_by(family.parent, unwanted)))
+  withdraw(family.parent, unwanted)
   share_a_paper(admin, family.id, name)
   remove_a_family(admin, name)
   deliver_one(admin, family.id, name)
@@ -107,14 +110,14 @@ fn set_up_users(name: Str) -> Customer {
 
 // The test can't find the steps in this function or the next two by itself.
 fn share_a_paper(teacher: TestClient, family_id: Str, name: Str) {
-  filed = village.file_paper(teacher, family_id, "ID of {name}", [(1, 12)])
+  filed = file_paper(teacher, family_id, "ID of {name}", [(1, 12)])
   id = ask(teacher, family_id, "Youngest child of {name}")
-  set_papers(teacher, id, [village.from_folder(filed), paper("Letter of {name}", 8)])
+  set_papers(teacher, id, [from_folder(filed), paper("Letter of {name}", 8)])
   _ = teacher.send(Server.folders.take_in(seen_by(teacher, id), 1))
 }
 
 fn remove_a_family(teacher: TestClient, name: Str) {
-  id = village.add_family(teacher, "Neighbors of {name}")
+  id = add_family(teacher, "Neighbors of {name}")
   for family in teacher.send(Server.families.list()) {
     if family.id == id { teacher.send(Server.families.remove(Seen.of(family))) }
   }
@@ -126,6 +129,6 @@ fn deliver_one(teacher: TestClient, family_id: Str, name: Str) {
   trip = teacher.send(Server.trips.plan(teacher.send(Server.requests.schedule()).today))
   id = ask(teacher, family_id, "Eldest child of {name}")
   set_papers(teacher, id, [paper("Photo of {name}", 1, 31)])
-  teacher.send(Server.deliveries.record(Seen.of(teacher.send(Server.trips.one(trip))), Set()))
+  record_trip(teacher, trip)
   teacher.send(Server.deliveries.add_overlooked(trip, seen_by(teacher, id)))
 }

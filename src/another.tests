@@ -5,16 +5,15 @@ import test_tabs { BrowserTab, css }
 import server/scenarios { TestClient, anonymous, wait }
 import ../share/papers { FolderPaper }
 import ./account { joined }
-import ./deliveries
 import ./folders
 import ./history
 import ./main { play }
 import ./paperwork { Details, Event }
 import ./requests
-import ./trips
 import ./village {
-  ask, ask_another, change_paper, file_paper, from_folder, head_teacher, march, outlook_of, paper,
-  plan_trip, seen_by, set_papers, with_parent,
+  add_family, ask, ask_another, change_paper, correct, delete, events_of, file_paper, filed,
+  folder_paper, from_folder, goes_on_the_5th, head_teacher, headline_on, march, outlook_of, paper,
+  plan_trip, record_trip, reopen, seen_by, set_papers, with_parent, withdraw,
 }
 import ./people
 
@@ -52,10 +51,6 @@ fn set_up() -> Scene {
 
 fn moving(child: Str) -> Details { Details { child, kind: :transfer, reason: "Moving to Puno" } }
 
-fn Scene.events(self, id: Str) -> List<Event> {
-  @rosa.send(Server.history.of(id)).map(entry => copy entry.event)
-}
-
 // Each paper's name and its versions' dates, and whether it's in the folder.
 fn Scene.papers(self, id: Str) -> List<(FolderPaper, Bool)> {
   seen_by(@rosa, id).value.papers.map(it => {
@@ -64,23 +59,23 @@ fn Scene.papers(self, id: Str) -> List<(FolderPaper, Bool)> {
 }
 
 fn in_folder(name: Str, spans: [(Int?, Int?)]) -> (FolderPaper, Bool) {
-  (village.folder_paper(name, spans), true)
+  (folder_paper(name, spans), true)
 }
 
 fn own(name: Str, ready: Int?, expires: Int?) -> (FolderPaper, Bool) {
-  (village.folder_paper(name, [(ready, expires)]), false)
+  (folder_paper(name, [(ready, expires)]), false)
 }
 
 test "another request has the same list, and then shares only its folder papers" {
   play(() => {
     scene = set_up()
     Scene { teacher, rosa, quispe, mothers_id, transfer, .. } = scene
-    (before, events) = (teacher.send(Server.folders.of(quispe)), scene.events(transfer))
+    (before, events) = (teacher.send(Server.folders.of(quispe)), events_of(scene.rosa, transfer))
     the_id = in_folder("Mother's ID", [(1, 12)])
 
     inti = ask_another(teacher, transfer, "Inti")
     expect scene.papers(inti) == [the_id, own("Letter", none, none)]
-    expect scene.events(inti) == [:asked] and scene.events(transfer) == events
+    expect events_of(scene.rosa, inti) == [:asked] and events_of(scene.rosa, transfer) == events
     after = teacher.send(Server.folders.of(quispe))
     expect after.folder == before.folder and after.requests[..2] == before.requests
 
@@ -88,7 +83,7 @@ test "another request has the same list, and then shares only its folder papers"
     expect outlook_of(rosa, inti) == :proposed(march(5))
     expect scene.papers(transfer) == [the_id, own("Letter", 8, 28)]
 
-    teacher.send(Server.requests.delete(seen_by(teacher, transfer)))
+    delete(teacher, transfer)
     expect scene.papers(inti) == [the_id, own("Letter", 2, 28)]
     expect outlook_of(rosa, inti) == :proposed(march(5))
   })
@@ -100,14 +95,13 @@ test "correcting, withdrawing or deleting either request leaves the other as it 
     Scene { teacher, transfer, .. } = scene
     inti = ask_another(teacher, transfer, "Inti")
     (changed, other) = each((transfer, inti), (inti, transfer))
-    (before, events) = (seen_by(teacher, other).value, scene.events(other))
+    (before, events) = (seen_by(teacher, other).value, events_of(scene.rosa, other))
 
-    correction = Edit.of(seen_by(teacher, changed).value.details, moving("Sisa"))
-    _ = teacher.send(Server.requests.correct(changed, correction))
-    teacher.send(Server.requests.withdraw(seen_by(teacher, changed)))
+    correct(teacher, changed, moving("Sisa"))
+    withdraw(teacher, changed)
     expect seen_by(teacher, other).value == before
-    teacher.send(Server.requests.delete(seen_by(teacher, changed)))
-    expect seen_by(teacher, other).value == before and scene.events(other) == events
+    delete(teacher, changed)
+    expect seen_by(teacher, other).value == before and events_of(scene.rosa, other) == events
   })
 }
 
@@ -120,7 +114,7 @@ test "another like a closed request goes by the folder as it is, and not by what
       from_folder(mothers_id),
       paper("Card", 1),
     ])
-    rosa.send(Server.requests.withdraw(seen_by(rosa, transfer)))
+    withdraw(rosa, transfer)
     change_paper(teacher, quispe, mothers_id, "Rosa's ID", [(1, 12), (14, none)])
     expect scene.papers(ask_another(teacher, transfer, "Inti")) == [
       own("Photo", none, none),
@@ -134,9 +128,8 @@ test "another like a request that was sent back is on no trip's record" {
   play(() => {
     Scene { teacher, certificate, first_trip, .. } = set_up()
     wait(4 * 24h)
-    load = Seen.of(teacher.send(Server.trips.one(first_trip)))
-    teacher.send(Server.deliveries.record(load, Set.of([certificate])))
-    teacher.send(Server.requests.reopen(seen_by(teacher, certificate), :sent_back))
+    record_trip(teacher, first_trip, [certificate])
+    reopen(teacher, certificate, :sent_back)
     another = seen_by(teacher, ask_another(teacher, certificate, "Inti"))
     expect another.value.sent_back.is_empty()
     teacher.send(Server.requests.delete(another))
@@ -167,8 +160,8 @@ test "another isn't made for an invisible name, like a deleted request, or by an
     Scene { teacher, rosa, quispe, transfer, .. } = set_up()
     juan = with_parent(teacher, "Mamani", "juan").parent
     sisa = rosa.send(Server.requests.ask(quispe, moving("Sisa")))
-    rosa.send(Server.requests.withdraw(seen_by(rosa, sisa)))
-    teacher.send(Server.requests.delete(seen_by(teacher, transfer)))
+    withdraw(rosa, sisa)
+    delete(teacher, transfer)
     before = teacher.send(Server.requests.list())
 
     for asker in [copy teacher, copy rosa] {
@@ -203,7 +196,7 @@ test "if the first request and its folder paper go just as another is asked for,
     set_papers(teacher, transfer, [from_folder(card)])
     asking = Server.requests.ask_another(transfer, moving("Inti"))
     deleting = Server.requests.delete(seen_by(teacher, transfer))
-    removing = Server.folders.remove(quispe, card, Seen.of(village.filed(teacher, quispe, card)))
+    removing = Server.folders.remove(quispe, card, Seen.of(filed(teacher, quispe, card)))
     simulate(only: [], () => {
       statuses = tasks.map_index(2, i => {
         if i == 0 { return teacher.post_call(asking).status() }
@@ -222,7 +215,6 @@ test "if the first request and its folder paper go just as another is asked for,
 
 const child_field = "Child's full name"
 const reason_field = "What it's for (optional)"
-const goes_on_the_5th = "Goes on Friday, March 5, 2027"
 
 fn open_form(asker: TestClient, first_id: Str) -> BrowserTab {
   tab = asker.open_tab("/requests/{first_id}")
@@ -235,15 +227,13 @@ fn top_of(tab: BrowserTab) -> List<Text> {
   tab.texts(css("main h1, main hgroup p, blockquote, .verdict strong"))
 }
 
-fn reading(tab: BrowserTab) -> Text { tab.texts(css(".verdict strong")).join("") }
-
 fn history_on(tab: BrowserTab) -> List<Text> { tab.texts(css(".history p, .history small")) }
 
 test "the form is filled in for the same family, and sending it opens the new request"
     with test_tabs {
   play(() => {
     Scene { teacher, rosa, transfer, .. } = set_up()
-    _ = village.add_family(teacher, "Mamani")
+    _ = add_family(teacher, "Mamani")
     tab = open_form(teacher, transfer)
     expect (tab.value(child_field), tab.value(reason_field)) == ("Killa", "Moving to Puno")
     expect tab.is_checked("Transfer to another school")
@@ -271,7 +261,7 @@ test "the form is filled in for the same family, and sending it opens the new re
     expect rosa.open_tab("/").texts(css("article h3")) == ["Killa", "Inti", "Killa"]
 
     tab.back()
-    expect top_of(tab)[0] == "Killa" and reading(tab) == "Renew: Mother's ID"
+    expect top_of(tab)[0] == "Killa" and headline_on(tab) == "Renew: Mother's ID"
     expect not tab.is_visible("Make the request")
   })
 }
@@ -288,7 +278,7 @@ test "another of a different kind shares the first one's folder paper" with test
 
     change_paper(teacher, quispe, mothers_id, "Mother's ID", [(1, 4)])
     for address in [tab.address(), "/requests/{certificate}"] {
-      expect reading(rosa.open_tab(address)) == "Renew: Mother's ID"
+      expect headline_on(rosa.open_tab(address)) == "Renew: Mother's ID"
     }
   })
 }
@@ -299,8 +289,7 @@ test "another like a delivered request is asked for today, with no message or de
     Scene { teacher, rosa, certificate, first_trip, .. } = set_up()
     rosa.send(Server.history.write(certificate, "Thank you"))
     wait(4 * 24h)
-    load = Seen.of(teacher.send(Server.trips.one(first_trip)))
-    teacher.send(Server.deliveries.record(load, Set.of([certificate])))
+    record_trip(teacher, first_trip, [certificate])
     wait(24h)
 
     tab = open_form(teacher, certificate)
@@ -321,7 +310,7 @@ test "a parent asks for another like a request that they withdrew" with test_tab
   play(() => {
     Scene { rosa, quispe, .. } = set_up()
     sisa = rosa.send(Server.requests.ask(quispe, moving("Sisa")))
-    rosa.send(Server.requests.withdraw(seen_by(rosa, sisa)))
+    withdraw(rosa, sisa)
     tab = open_form(rosa, sisa)
     tab.type(child_field, "Amaru")
     tab.click("Make the request")
@@ -342,7 +331,7 @@ test "a parent is told that the list won't carry over" with test_tabs {
     tab = open_form(rosa, transfer)
     expect tab.texts(css("dialog form > small")) == ["The teacher will list its papers."]
     tab.click("Make the request")
-    expect reading(tab) == "The teacher has yet to list the papers"
+    expect headline_on(tab) == "The teacher has yet to list the papers"
   })
 }
 
@@ -368,7 +357,7 @@ test "a form that's sent after another teacher has deleted the first request mak
     Scene { teacher, certificate, transfer, .. } = set_up()
     (eva, _) = people.invited("eva", :teacher)
     tab = open_form(teacher, transfer)
-    eva.send(Server.requests.delete(seen_by(eva, transfer)))
+    delete(eva, transfer)
     tab.click("Make the request")
     wait(5s)
     expect tab.is_visible("That request can't be found.")
@@ -381,8 +370,7 @@ test "what's typed in the form stays if the first request is corrected meanwhile
     Scene { teacher, transfer, .. } = set_up()
     tab = open_form(teacher, transfer)
     tab.type(child_field, "Inti")
-    corrected = Details { child: "Kusi", kind: :other }
-    _ = teacher.send(Server.requests.correct(transfer, Edit.of(moving("Killa"), corrected)))
+    correct(teacher, transfer, Details { child: "Kusi", kind: :other })
     wait(5s)
     tab.click("Make the request")
     expect teacher.send(Server.requests.list())[2].details == moving("Inti")

@@ -5,8 +5,10 @@ import ../share/outlook { Outlook }
 import ./main { play }
 import ./paperwork { Details }
 import ./village {
-  add_family, ask, head_teacher, longest, march, outlook_of, paper, phone_width, plan_trip, seen_by,
-  seen_trip, set_papers, shows_in_full, with_parent,
+  add_family, ask, cancel_trip, change_paper, correct, delete, file_paper, from_folder,
+  head_teacher, longest, march, move_trip, outlook_of, paper, phone_width, plan_trip, record_trip,
+  recording, reopen, seen_by, set_papers, shows_in_full, texts_at, try_to_record, with_parent,
+  withdraw, withdrawing,
 }
 import ./families
 
@@ -30,10 +32,6 @@ fn set_up() -> Scene {
   set_papers(teacher, killa, [paper("Health card", 1, 2)])
   set_papers(teacher, inti, [paper("Photo", 1)])
   Scene { teacher, rosa: quispe.parent, trip, later_trip, killa, inti }
-}
-
-fn recording(teacher: TestClient, trip: Str, handed_in: [Text]) -> calls.ExportCall<()> {
-  Server.deliveries.record(Seen.of(teacher.send(Server.trips.one(trip))), Set.of(handed_in))
 }
 
 test "nobody is told to renew while the teacher is away, and what was left gets the next trip"
@@ -86,7 +84,7 @@ test "a trip that left a day late is moved there, and an expired paper stays hom
     tab.click("Move the trip")
     expect tab.texts(css("#packing h3")) == ["Inti"]
 
-    teacher.send(recording(teacher, trip, [killa]))
+    record_trip(teacher, trip, [killa])
     expect outlook_of(rosa, killa) is :held(_)
     expect teacher.send(Server.deliveries.add_overlooked(trip, seen_by(teacher, killa))) fails e
       and e.message.contains("weren't all ready and valid")
@@ -97,13 +95,13 @@ test "a trip can be recorded from its day on, and only by a teacher" with test_t
   play(() => {
     Scene { teacher, rosa, trip, killa, .. } = set_up()
     expect not teacher.open_tab("/trips/{trip}").is_visible("Record the trip")
-    expect teacher.send(recording(teacher, trip, [killa])) fails e
+    expect record_trip(teacher, trip, [killa]) fails e
       and e.message == "A trip can't be recorded before its day."
     expect teacher.send(Server.deliveries.add_overlooked(trip, seen_by(teacher, killa))) fails e
       and e.message == "Record the trip first."
     wait(24h)
     expect rosa.send(recording(teacher, trip, [killa])) fails e and e.kind is :forbidden
-    teacher.send(recording(teacher, trip, [killa]))
+    record_trip(teacher, trip, [killa])
   })
 }
 
@@ -111,9 +109,9 @@ test "a delivery outlasts later moves and a restart, until the teacher reopens i
   play(() => {
     Scene { teacher, rosa, trip, later_trip, killa, .. } = set_up()
     wait(24h)
-    teacher.send(recording(teacher, trip, [killa]))
-    expect teacher.send(Server.trips.move(seen_trip(teacher, later_trip), march(25))) == 1
-    expect teacher.send(Server.trips.cancel(seen_trip(teacher, trip))) fails e
+    record_trip(teacher, trip, [killa])
+    expect move_trip(teacher, later_trip, 25) == 1
+    expect cancel_trip(teacher, trip) fails e
       and e.message == "That trip has already been recorded as made."
     expect set_papers(teacher, killa, []) fails e
       and e.message == "This request has already been delivered."
@@ -148,9 +146,9 @@ test "of two past trips, a request is on the first, and then on the second if it
     expect outlook_of(rosa, inti) == :unconfirmed(march(2))
     expect teacher.send(Server.trips.one(second)).requests.is_empty()
 
-    teacher.send(recording(teacher, trip, [killa]))
+    record_trip(teacher, trip, [killa])
     expect outlook_of(rosa, inti) == :unconfirmed(march(3))
-    teacher.send(recording(teacher, second, [inti]))
+    record_trip(teacher, second, [inti])
     expect outlook_of(rosa, inti) == :delivered(march(3))
   })
 }
@@ -175,7 +173,7 @@ test "a trip's page warns of each earlier one that's past and still open, and no
     wait((today - 1) * 24h)
     open_days = days.filter(day => day != recorded or day > today)
     for i, day in days {
-      if not open_days.has(day) { teacher.send(recording(teacher, ids[i], [])) }
+      if not open_days.has(day) { record_trip(teacher, ids[i]) }
     }
 
     for i, day in days {
@@ -218,7 +216,7 @@ test "if a parent withdraws just as the teacher records, exactly one of them suc
   play(() => {
     Scene { teacher, rosa, trip, killa, .. } = set_up()
     wait(24h)
-    sent = [recording(teacher, trip, [killa]), Server.requests.withdraw(seen_by(rosa, killa))]
+    sent = [recording(teacher, trip, [killa]), withdrawing(rosa, killa)]
     senders = [copy teacher, copy rosa]
     simulate(only: [], () => {
       saved = tasks.map_index(2, i => senders[i].post_call(sent[i]).status() == 200)
@@ -244,12 +242,6 @@ test "a trip that carried nothing can be recorded too" with test_tabs {
 
 fn answer(tab: BrowserTab, request: Str, is_handed_in: Bool) {
   tab.click(in_row(request, if is_handed_in { "Handed in" } else { "Not handed in" }))
-}
-
-// The page may stop this, and want an answer first.
-fn try_to_record(tab: BrowserTab) {
-  tab.click("Record the trip")
-  if tab.is_visible("Yes, record it") { tab.click("Yes, record it") }
 }
 
 test "a request that was left behind isn't delivered after a look at another screen"
@@ -467,9 +459,9 @@ fn after_handing_in() -> Scene {
   scene = set_up()
   Scene { teacher, trip, killa, inti, .. } = scene
   set_papers(teacher, killa, [paper("Photo", 1)])
-  teacher.send(Server.requests.delete(seen_by(teacher, inti)))
+  delete(teacher, inti)
   wait(24h)
-  teacher.send(recording(teacher, trip, [killa]))
+  record_trip(teacher, trip, [killa])
   wait(24h)
   scene
 }
@@ -481,10 +473,7 @@ fn reopen_by_page(teacher: TestClient, id: Str, reason: Str) {
 }
 
 fn listed_on(teacher: TestClient, trip: Str) -> List<Text> {
-  tab = teacher.open_tab("/trips/{trip}")
-  listed = tab.texts(css("#packing h2, .folder hgroup > *, .folder .badge"))
-  tab.close()
-  listed
+  texts_at(teacher, "/trips/{trip}", "#packing h2, .folder hgroup > *, .folder .badge")
 }
 
 const listed_as_sent_back: List<Text> = [
@@ -509,13 +498,12 @@ test "a request that the office sent back isn't closed again on the same trip" w
     expect listed_on(teacher, trip) == listed_as_sent_back
     expect teacher.send(Server.deliveries.add_overlooked(trip, seen_by(teacher, killa))) fails e
       and e.message.contains("can only go on a later trip")
-    expect teacher.send(Server.requests.delete(seen_by(teacher, killa))) fails e
-      and e.message.contains("stays on its trip's record")
+    expect delete(teacher, killa) fails e and e.message.contains("stays on its trip's record")
 
     for open_tab in [phone, tab] { open_tab.close() }  // or they'd follow changes for 17 days
     wait(17 * 24h)
     back = head_teacher()
-    back.send(recording(back, later_trip, [killa]))
+    record_trip(back, later_trip, [killa])
     expect back.open_tab("/requests/{killa}").is_visible("Delivered on Saturday, March 20, 2027")
     expect listed_on(back, trip) == listed_as_sent_back
     expect listed_on(back, later_trip) == listed_as_sent_back[..3]
@@ -527,11 +515,9 @@ test "a trip keeps what was sent back as it was handed in, whatever becomes of t
     with test_tabs {
   play(() => {
     Scene { teacher, rosa, trip, killa, .. } = after_handing_in()
-    teacher.send(Server.requests.reopen(seen_by(teacher, killa), :sent_back))
-    asked = seen_by(teacher, killa).value.details
-    corrected = Details { child: "Killa Sisa", kind: :other }
-    _ = teacher.send(Server.requests.correct(killa, calls.Edit.of(asked, corrected)))
-    rosa.send(Server.requests.withdraw(seen_by(rosa, killa)))
+    reopen(teacher, killa, :sent_back)
+    correct(teacher, killa, Details { child: "Killa Sisa", kind: :other })
+    withdraw(rosa, killa)
     expect seen_by(teacher, killa).value.actions == [:reopen]
     kill()
     start([])
@@ -583,10 +569,10 @@ test "a request that got its papers after a trip's day isn't said to have gone o
   play(() => {
     Scene { teacher, rosa, trip, killa, inti, .. } = set_up()
     set_papers(teacher, killa, [])
-    rosa.send(Server.requests.withdraw(seen_by(rosa, inti)))
+    withdraw(rosa, inti)
     wait(72h)
     set_papers(teacher, killa, [paper("ID", 1, 10)])
-    teacher.send(Server.requests.reopen(seen_by(teacher, inti), none))
+    reopen(teacher, inti)
     expect rosa.open_tab("/").texts(css("article h3, .verdict strong"))
       == ["Killa", "Renew: ID", "Inti", "Goes on Saturday, March 20, 2027"]
 
@@ -627,7 +613,7 @@ test "a trip that's moved to a past day only takes the requests that had papers 
     wait(72h)
     set_papers(teacher, killa, [paper("Photo", 1)])
     set_papers(teacher, inti, [paper("Photo", 3)])
-    _ = teacher.send(Server.trips.move(seen_trip(teacher, trip), march(3), true))
+    _ = move_trip(teacher, trip, 3, has_gone: true)
     expect outlook_of(rosa, killa) == expected
     expect outlook_of(rosa, inti) == :proposed(march(20))
   })
@@ -654,14 +640,13 @@ fn after_renewing(last_day: Int = 8, changed_on: Int = 15, is_in_folder: Bool = 
   first = head_teacher()
   quispe = add_family(first, "Quispe")
   (fifth, twelfth, eighteenth) = (plan_trip(first, 5), plan_trip(first, 12), plan_trip(first, 18))
-  (inti, id) =
-    (ask(first, quispe, "Inti"), village.file_paper(first, quispe, "ID", [(1, last_day)]))
-  listed = if is_in_folder { village.from_folder(id) } else { paper("ID", 1, last_day) }
+  (inti, id) = (ask(first, quispe, "Inti"), file_paper(first, quispe, "ID", [(1, last_day)]))
+  listed = if is_in_folder { from_folder(id) } else { paper("ID", 1, last_day) }
   set_papers(first, inti, [listed])
 
   wait((changed_on - 1) * 24h)
   if is_in_folder {
-    village.change_paper(head_teacher(), quispe, id, "ID", [(1, last_day), (last_day + 1, 31)])
+    change_paper(head_teacher(), quispe, id, "ID", [(1, last_day), (last_day + 1, 31)])
   } else {
     set_papers(head_teacher(), inti, [paper("ID", 1, 31)])
   }
@@ -677,11 +662,7 @@ test "a renewed request doesn't wait on a later past trip that its old papers ha
   play(() => {
     Renewal { teacher, inti, fifth, twelfth, eighteenth } =
       after_renewing(is_in_folder: each(false, true))
-    if each(true, false) {
-      teacher.send(recording(teacher, fifth, []))
-    } else {
-      _ = teacher.send(Server.trips.cancel(seen_trip(teacher, fifth)))
-    }
+    if each(true, false) { record_trip(teacher, fifth) } else { cancel_trip(teacher, fifth) }
 
     kill()
     start([])
@@ -711,7 +692,7 @@ test "a renewed request only follows its trip to a later past day that its old p
       (10, Outlook.proposed(march(18))),
       (14, Outlook.proposed(march(18))),
     )
-    _ = teacher.send(Server.trips.move(seen_trip(teacher, fifth), march(day), true))
+    _ = move_trip(teacher, fifth, day, has_gone: true)
     expect outlook_of(teacher, inti) == expected
   })
 }
@@ -719,8 +700,8 @@ test "a renewed request only follows its trip to a later past day that its old p
 test "a later past trip doesn't get a renewed request by being moved" {
   play(() => {
     Renewal { teacher, inti, fifth, twelfth, .. } = after_renewing()
-    _ = teacher.send(Server.trips.move(seen_trip(teacher, twelfth), march(11), true))
-    teacher.send(recording(teacher, fifth, []))
+    _ = move_trip(teacher, twelfth, 11, has_gone: true)
+    record_trip(teacher, fifth)
     expect outlook_of(teacher, inti) == :proposed(march(18))
   })
 }
@@ -729,7 +710,7 @@ test "a renewed request still waits on a later past trip if it had valid papers 
   play(() => {
     (last_day, changed_on) = each((8, 12), (14, 15))
     Renewal { teacher, inti, fifth, .. } = after_renewing(last_day, changed_on)
-    teacher.send(recording(teacher, fifth, []))
+    record_trip(teacher, fifth)
     expect outlook_of(teacher, inti) == :unconfirmed(march(12))
   })
 }

@@ -3,7 +3,10 @@ import server/scenarios { anonymous, becomes_true, checkpoint, wait }
 import ./account { code_mailed_to, joined }
 import ./main { play }
 import ./people { id_of, invited }
-import ./village { add_family, head_teacher, longest, phone_width, shows_in_full, with_parent }
+import ./village {
+  add_family, ask, head_teacher, longest, paper, phone_width, plan_trip, set_papers, shows_in_full,
+  with_parent,
+}
 import ./reset
 
 with scenarios
@@ -140,8 +143,8 @@ test "the teacher's note of how to reach a family isn't sent to its parents" wit
     saved = FamilyDetails { name: "Quispe" }
     noted = FamilyDetails { ..saved, contact: "Staying at her sister's" }
     _ = teacher.send(Server.families.change(quispe.id, Edit.of(saved, noted)))
-    (id, trip) = (village.ask(teacher, quispe.id, "Killa"), village.plan_trip(teacher, 10))
-    village.set_papers(teacher, id, [village.paper("Photo", 1)])
+    (id, trip) = (ask(teacher, quispe.id, "Killa"), plan_trip(teacher, 10))
+    set_papers(teacher, id, [paper("Photo", 1)])
 
     expect teacher.open_tab("/trips/{trip}").has_text(css("#packing"), noted.contact)
     phone = quispe.parent.open_tab(each("/", "/requests/{id}"))

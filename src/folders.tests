@@ -3,17 +3,15 @@ import tasks
 import test_tabs { BrowserTab, css, in_row }
 import server/scenarios { TestClient, anonymous, kill, start, wait }
 import ./account { joined }
-import ./deliveries
 import ./families
-import ./history
 import ./main { play }
 import ./requests
-import ./trips
 import ./village {
-  add_family, ask, change_paper, file_paper, filed, folder_paper, from_folder, head_teacher, march,
-  outlook_of, paper, plan_trip, seen_by, set_papers, with_parent,
+  add_family, ask, cancel_trip, change_paper, delete, events_of, file_paper, filed, folder_paper,
+  from_folder, goes_on_the_18th, goes_on_the_5th, head_teacher, headline_of, listing, march,
+  move_trip, outlook_of, paper, plan_trip, record_trip, reopen, seen_by, set_papers, texts_at,
+  with_parent, withdraw, withdrawing,
 }
-import ./paperwork
 
 with scenarios
 
@@ -47,21 +45,11 @@ fn set_up() -> Scene {
   }
 }
 
-// What a request's own page says first.
-fn reading(reader: TestClient, id: Str) -> Text {
-  tab = reader.open_tab("/requests/{id}")
-  headline = tab.texts(css(".verdict strong")).join("")
-  tab.close()
-  headline
-}
-
-const goes_on_the_5th = "Goes on Friday, March 5, 2027"
-
 test "requests that share a folder paper each go by it" with test_tabs {
   play(() => {
     Scene { rosa, certificate, transfer, .. } = set_up()
-    expect reading(rosa, certificate) == goes_on_the_5th
-    expect reading(rosa, transfer) == "Renew: Mother's ID"
+    expect headline_of(rosa, certificate) == goes_on_the_5th
+    expect headline_of(rosa, transfer) == "Renew: Mother's ID"
   })
 }
 
@@ -87,9 +75,9 @@ test "a folder paper isn't removed while any request lists it, even a closed one
       Server.folders.remove(quispe, mothers_id, Seen.of(filed(teacher, quispe, mothers_id)))
     set_papers(teacher, certificate, [])
     expect teacher.send(removing) fails e and e.message.contains("while a request lists it")
-    teacher.send(Server.requests.withdraw(seen_by(teacher, transfer)))
+    withdraw(teacher, transfer)
     expect teacher.send(removing) fails e and e.message.contains("while a request lists it")
-    teacher.send(Server.requests.delete(seen_by(teacher, transfer)))
+    delete(teacher, transfer)
     teacher.send(removing)
   })
 }
@@ -186,26 +174,17 @@ fn Scene.set_versions(self, spans: [(Int?, Int?)]) {
 
 fn Scene.renew(self) { @set_versions([(1, 12), (14, none)]) }
 
-fn Scene.move_first_trip(self, day: Int) {
-  _ = @teacher.send(Server.trips.move(village.seen_trip(@teacher, @trips[0]), march(day)))
-}
-
-fn Scene.events(self, id: Str) -> List<paperwork.Event> {
-  @rosa.send(Server.history.of(id)).map(entry => copy entry.event)
-}
-
 const old_version = "Valid from Mar 1, 2027 to Mar 12, 2027"
 const new_version = "Valid from Mar 14, 2027, and doesn't expire"
 const letter = "Valid from Mar 8, 2027 to Mar 28, 2027"
-const goes_on_the_18th = "Goes on Thursday, March 18, 2027"
 
 test "a trip's list has the version that suits its day" with test_tabs {
   play(() => {
     scene = set_up()
     scene.renew()
-    scene.move_first_trip(13)
+    _ = move_trip(scene.teacher, scene.trips[0], 13)
     expect packing_list(scene.teacher, scene.trips[1]) == both_with(new_version)
-    scene.move_first_trip(12)
+    _ = move_trip(scene.teacher, scene.trips[0], 12)
     expect packing_list(scene.teacher, scene.trips[0]) == both_with(old_version)
     scene.set_versions([(1, 12), (10, none)])
     expect packing_list(scene.teacher, scene.trips[0])
@@ -239,7 +218,7 @@ test "a request aims past a gap between versions, and is offered the days on bot
       stretches,
     ]
 
-    _ = scene.teacher.send(Server.trips.cancel(village.seen_trip(scene.teacher, scene.trips[2])))
+    cancel_trip(scene.teacher, scene.trips[2])
     wait(5s)
     expect tab.texts(css(".verdict strong, .verdict p")) == [
       "Waiting for a trip to be planned",
@@ -262,11 +241,11 @@ test "a version with no dates is waited for, until it's removed" with test_tabs 
   play(() => {
     scene = set_up()
     scene.set_versions([(1, 12), (none, none)])
-    expect reading(scene.rosa, scene.transfer) == "Waiting for: Mother's ID"
+    expect headline_of(scene.rosa, scene.transfer) == "Waiting for: Mother's ID"
     expect outlook_of(scene.rosa, scene.transfer) is :held(holdup) and holdup.to_renew.is_empty()
-    expect reading(scene.rosa, scene.certificate) == goes_on_the_5th
+    expect headline_of(scene.rosa, scene.certificate) == goes_on_the_5th
     scene.set_versions([(1, 12)])
-    expect reading(scene.rosa, scene.transfer) == "Renew: Mother's ID"
+    expect headline_of(scene.rosa, scene.transfer) == "Renew: Mother's ID"
   })
 }
 
@@ -276,8 +255,9 @@ test "a request that's held either way is affected by a move that gives it a pap
     scene.set_versions([(1, 12), (none, none)])
     set_papers(scene.teacher, scene.transfer, [from_folder(scene.mothers_id), paper("Photo", none)])
     for (day, expected) in [(12, 0), (13, 1)] {
-      scene.move_first_trip(day)
-      expect scene.events(scene.transfer).count(event => event is :rechecked(_)) == expected
+      _ = move_trip(scene.teacher, scene.trips[0], day)
+      expect events_of(scene.rosa, scene.transfer).count(event => event is :rechecked(_))
+        == expected
     }
   })
 }
@@ -290,10 +270,9 @@ test "closed requests keep their papers whatever the folder does, until they're 
     is_renewed = each(false, true)
     if is_renewed { scene.renew() }
     wait(4 * 24h)
-    load = Seen.of(teacher.send(Server.trips.one(trips[0])))
-    teacher.send(Server.deliveries.record(load, Set.of([certificate])))
-    rosa.send(Server.requests.withdraw(seen_by(rosa, transfer)))
-    histories = (scene.events(certificate), scene.events(transfer))
+    record_trip(teacher, trips[0], [certificate])
+    withdraw(rosa, transfer)
+    histories = (events_of(scene.rosa, certificate), events_of(scene.rosa, transfer))
 
     wait(24h)
     change_paper(teacher, quispe, mothers_id, "Rosa's ID", [(1, 4)])
@@ -309,14 +288,14 @@ test "closed requests keep their papers whatever the folder does, until they're 
       }
 
     expect packing_list(teacher, trips[0]) == ["Handed in: 1 request", "Mother's ID", old_version]
-    expect (scene.events(certificate), scene.events(transfer)) == histories
+    expect (events_of(scene.rosa, certificate), events_of(scene.rosa, transfer)) == histories
     removing =
       Server.folders.remove(quispe, mothers_id, Seen.of(filed(teacher, quispe, mothers_id)))
     expect teacher.send(removing) fails e and e.message.contains("even a closed one")
 
-    teacher.send(Server.requests.reopen(seen_by(teacher, certificate), :sent_back))
-    teacher.send(Server.requests.reopen(seen_by(teacher, transfer), none))
-    for id in [certificate, transfer] { expect reading(rosa, id) == "Renew: Rosa's ID" }
+    reopen(teacher, certificate, :sent_back)
+    reopen(teacher, transfer)
+    for id in [certificate, transfer] { expect headline_of(rosa, id) == "Renew: Rosa's ID" }
   })
 }
 
@@ -351,10 +330,10 @@ test "saving a paper as it is, or with its versions in another order, changes no
     scene = set_up()
     Scene { teacher, quispe, mothers_id, transfer, .. } = scene
     scene.renew()
-    (saved, events) = (filed(teacher, quispe, mothers_id), scene.events(transfer))
+    (saved, events) = (filed(teacher, quispe, mothers_id), events_of(scene.rosa, transfer))
     typed = FolderPaper { ..saved, versions: each(saved.versions, saved.versions.reversed()) }
     expect teacher.send(Server.folders.change(quispe, mothers_id, Edit.of(saved, typed))) == saved
-    expect scene.events(transfer) == events
+    expect events_of(scene.rosa, transfer) == events
   })
 }
 
@@ -362,11 +341,11 @@ test "if a paper is removed just as it's listed, exactly one of those is saved" 
   play(() => {
     Scene { teacher, quispe, certificate, .. } = set_up()
     card = file_paper(teacher, quispe, "Card", [(1, none)])
-    listing = village.listing(seen_by(teacher, certificate).value, [from_folder(card)])
+    relisting = listing(seen_by(teacher, certificate).value, [from_folder(card)])
     removing = Server.folders.remove(quispe, card, Seen.of(filed(teacher, quispe, card)))
     simulate(only: [], () => {
       saved = tasks.map_index(2, i => {
-        (if i == 0 { teacher.post_call(listing) } else { teacher.post_call(removing) }).status()
+        (if i == 0 { teacher.post_call(relisting) } else { teacher.post_call(removing) }).status()
           == 200
       })
 
@@ -388,17 +367,17 @@ test "of two renewals and a withdrawal at once, the request ends as one of them 
       ])))
     })
 
-    withdrawing = Server.requests.withdraw(seen_by(rosa, transfer))
+    withdrawal = withdrawing(rosa, transfer)
     simulate(only: [], () => {
       is_saved = tasks.map_index(3, i => {
-        (if i < 2 { teacher.post_call(renewals[i]) } else { rosa.post_call(withdrawing) }).status()
+        (if i < 2 { teacher.post_call(renewals[i]) } else { rosa.post_call(withdrawal) }).status()
           == 200
       })
 
       expect is_saved[0] != is_saved[1]
       expect seen_by(rosa, transfer).value.papers[0].versions
         == if is_saved[2] { saved.versions } else { filed(rosa, quispe, mothers_id).versions }
-      expect scene.events(transfer)[2..]
+      expect events_of(scene.rosa, transfer)[2..]
         == [if is_saved[2] { :withdrawn } else { :folder_changed(saved.name) }]
     })
   })
@@ -419,7 +398,7 @@ test "a renewal and its entries are saved once, even if the server crashes or it
     _ = simulate(() => same_call.post_call(renewing))
     expect same_call.send(renewing) == renewed
     for id in [certificate, transfer] {
-      expect scene.events(id)[2..] == [:folder_changed("Mother's ID")]
+      expect events_of(scene.rosa, id)[2..] == [:folder_changed("Mother's ID")]
     }
   })
 }
@@ -431,7 +410,7 @@ fn fill(tab: BrowserTab, version: Int, ready: Int?, expires: Int? = none) {
   for i, typed in [ready, expires] {
     day = typed else continue
     field = css("[aria-label='Version {version}'] > div:nth-of-type({i + 1}) input")
-    tab.type(field, "{village.march(day)}")
+    tab.type(field, "{march(day)}")
   }
 }
 
@@ -612,10 +591,7 @@ test "a half-typed list says so if one of its papers has left the folder" with t
 }
 
 fn packing_list(teacher: TestClient, trip: Str) -> List<Text> {
-  tab = teacher.open_tab("/trips/{trip}")
-  listed = tab.texts(css("#packing h2, #packing li strong, #packing li small"))
-  tab.close()
-  listed
+  texts_at(teacher, "/trips/{trip}", "#packing h2, #packing li strong, #packing li small")
 }
 
 test "a folder paper counts once on a trip, and papers that only share its name count apart"
@@ -656,7 +632,7 @@ test "a renewal shows whom it affects, and then the family sees both versions" w
     fill(tab, 2, 14)
     expect preview_on(tab)
       == ["1 request would change:", killas_transfer, "Renew: Mother's ID", goes_on_the_18th]
-    expect reading(rosa, transfer) == "Renew: Mother's ID"
+    expect headline_of(rosa, transfer) == "Renew: Mother's ID"
 
     tab.set_network(:lost_reply(1))
     tab.click("Save the paper")
@@ -681,7 +657,7 @@ test "a preview lists other trips and reasons, but not other dates or closed req
   play(() => {
     scene = set_up()
     Scene { teacher, quispe, certificate, .. } = scene
-    teacher.send(Server.requests.withdraw(seen_by(teacher, certificate)))
+    withdraw(teacher, certificate)
     tab = teacher.open_tab("/families/{quispe}")
     tab.click("Correct Mother's ID")
     fill(tab, 1, none, 4)
@@ -716,7 +692,7 @@ test "after a trip's day, a preview goes by the rule for latecomers" with test_t
     fill(tab, 1, 1)
     expect preview_on(tab) == ["No request would change."]
     tab.click("Save the paper")
-    expect reading(rosa, certificate) == "Renew: Mother's ID"
+    expect headline_of(rosa, certificate) == "Renew: Mother's ID"
   })
 }
 
@@ -751,17 +727,17 @@ test "a paper that's moved into the folder stays on its list, and can be shared"
     tab.click("Move to the folder: Letter")
     expect tab.texts(css(".verdict strong, .chart strong"))
       == ["Renew: Mother's ID", "Mother's ID", "Letter"]
-    expect scene.events(transfer)[2..] == [:papers_changed]
+    expect events_of(scene.rosa, transfer)[2..] == [:papers_changed]
     tab.click("The family's folder")
     expect folder_on(tab) == ["Letter", letter, "Mother's ID", old_version]
 
     letter_id = seen_by(rosa, transfer).value.papers[1].folder_id else panic("it wasn't moved")
     inti = ask(teacher, quispe, "Inti")
     set_papers(teacher, inti, [from_folder(letter_id)])
-    expect reading(rosa, inti) == goes_on_the_18th
+    expect headline_of(rosa, inti) == goes_on_the_18th
     change_paper(teacher, quispe, letter_id, "Letter", [(8, 17)])
-    expect reading(rosa, inti) == "Renew: Letter"
-    expect reading(rosa, transfer) == "Renew: Mother's ID and Letter"
+    expect headline_of(rosa, inti) == "Renew: Letter"
+    expect headline_of(rosa, transfer) == "Renew: Mother's ID and Letter"
   })
 }
 
@@ -775,7 +751,7 @@ test "moving a paper into the folder makes its request a latecomer to the days b
       _ = teacher.send(Server.folders.take_in(seen_by(teacher, transfer), 1))
     }
 
-    _ = teacher.send(Server.trips.move(village.seen_trip(teacher, trips[1]), march(9), true))
+    _ = move_trip(teacher, trips[1], 9, has_gone: true)
     expect (outlook_of(rosa, transfer) == :unconfirmed(march(9))) == not is_moved
   })
 }
@@ -787,7 +763,7 @@ test "only a teacher moves a paper, from an open request as they saw it, and und
     set_papers(teacher, certificate, [paper("mother's id", 1)])
     withdrawn = ask(teacher, quispe, "Inti")
     set_papers(teacher, withdrawn, [paper("Photo", 1)])
-    teacher.send(Server.requests.withdraw(seen_by(teacher, withdrawn)))
+    withdraw(teacher, withdrawn)
     before = teacher.send(Server.folders.of(quispe))
 
     for (seen, listing_id, refusal) in [

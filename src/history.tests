@@ -6,8 +6,9 @@ import ./account { joined }
 import ./main { play }
 import ./paperwork { Details }
 import ./people { id_of, invited }
-import ./village { ask, head_teacher, paper, seen_by, set_papers, with_parent }
-import ./requests
+import ./village {
+  ask, correct, head_teacher, march, paper, seen_by, set_papers, with_parent, withdraw,
+}
 import ./families
 import ./home
 
@@ -52,12 +53,7 @@ test "another family can't read a history or write in it" {
 
 test "erasing one request's history leaves the others'" {
   var db = State {}
-  entry = paperwork.Entry {
-    day: village.march(1),
-    author_id: "rosa",
-    is_by_teacher: false,
-    event: :asked,
-  }
+  entry = paperwork.Entry { day: march(1), author_id: "rosa", is_by_teacher: false, event: :asked }
 
   for request_id in ["killa", "inti"] {
     for place in 0..3 {
@@ -139,7 +135,7 @@ test "an entry keeps the name that its author had then, on the desk too" with te
     Couple { family_id, juan, .. } = couple(teacher)
     id = ask(juan, family_id, "Killa")
     juan.send(Server.history.write(id, "We're staying."))
-    juan.send(Server.requests.withdraw(seen_by(juan, id)))
+    withdraw(juan, id)
     rename(juan, "Juan Carlos")
     juan.send(Server.history.write(id, "Thank you."))
 
@@ -158,12 +154,7 @@ test "an entry keeps the name that its author had then, on the desk too" with te
 test "an entry from before names were kept has its account's name" {
   var db = State {}
   db.names.insert("rosa", "Rosa")
-  entry = paperwork.Entry {
-    day: village.march(1),
-    author_id: "rosa",
-    is_by_teacher: false,
-    event: :asked,
-  }
+  entry = paperwork.Entry { day: march(1), author_id: "rosa", is_by_teacher: false, event: :asked }
 
   expect shown(db, entry).author == "Rosa"
 }
@@ -250,14 +241,12 @@ test "if two parents take one name at once, just one of them gets it" {
 type Change = ask | write | correct | withdraw
 
 fn make(change: Change, author: TestClient, family_id: Str, request_id: Str) {
-  seen = seen_by(author, request_id)
-  corrected = Details { ..seen.value.details, kind: :other }
+  details = seen_by(author, request_id).value.details
   match change {
     :ask => _ = ask(author, family_id, "Killa")
     :write => author.send(Server.history.write(request_id, "Hello"))
-    :correct =>
-      _ = author.send(Server.requests.correct(request_id, Edit.of(seen.value.details, corrected)))
-    :withdraw => author.send(Server.requests.withdraw(seen))
+    :correct => correct(author, request_id, Details { ..details, kind: :other })
+    :withdraw => withdraw(author, request_id)
   }
 }
 

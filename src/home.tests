@@ -6,7 +6,8 @@ import ./families
 import ./main { play }
 import ./people { id_of }
 import ./village {
-  add_family, ask, head_teacher, paper, plan_trip, seen_by, set_papers, with_parent,
+  add_family, ask, delete, head_teacher, paper, plan_trip, reopen, set_papers, texts_at,
+  with_parent, withdraw,
 }
 
 with scenarios, test_tabs
@@ -162,7 +163,7 @@ test "the desk has each open request once, on its trip or with what it needs" {
     set_papers(teacher, ids[2], [paper("Card", 1, 15), paper("Receipt", 12, 19)])
     set_papers(teacher, ids[3], [paper("Photo", 20)])
     set_papers(teacher, ids[4], [paper("Photo", 1)])
-    teacher.send(Server.requests.withdraw(seen_by(teacher, ids[5])))
+    withdraw(teacher, ids[5])
     _ = joined("rosa")
     wait(7 * 24h)
 
@@ -248,15 +249,8 @@ test "the desk has just the messages that are unanswered and recent" (steps: [Ta
 
 // ## Withdrawals
 
-fn withdraw(member: TestClient, id: Str) {
-  member.send(Server.requests.withdraw(seen_by(member, id)))
-}
-
 fn withdrawals_on_the_desk(teacher: TestClient) -> List<Text> {
-  tab = teacher.open_tab("/")
-  shown = tab.texts(css("#withdrawals a, #withdrawals li p, #withdrawals small"))
-  tab.close()
-  shown
+  texts_at(teacher, "/", "#withdrawals a, #withdrawals li p, #withdrawals small")
 }
 
 type Sequel = answer | reopening | silence
@@ -275,7 +269,7 @@ test "the desk shows a parent's withdrawal for 30 days, or until a teacher has s
     wait(48h)
     match each(Sequel.answer, Sequel.reopening, Sequel.silence) {
       :answer => teacher.send(Server.history.write(killa, "I won't take it, then."))
-      :reopening => teacher.send(Server.requests.reopen(seen_by(teacher, killa), none))
+      :reopening => reopen(teacher, killa)
       :silence => {
         wait(27 * 24h)
         expect withdrawals_on_the_desk(head_teacher()) == expected
@@ -331,11 +325,11 @@ test "the desk has just the withdrawals by parents that are recent and not seen 
               if by_teacher { request.withdrawn_on = none }
             }
             :reopens => if not request.is_open {
-              teacher.send(Server.requests.reopen(seen_by(teacher, request.id), none))
+              reopen(teacher, request.id)
               request = Followed { id: request.id, child: request.child }
             }
             :deletes => {
-              teacher.send(Server.requests.delete(seen_by(teacher, request.id)))
+              delete(teacher, request.id)
               request = Followed {
                 id: ask(teacher, quispe.id, request.child),
                 child: request.child,

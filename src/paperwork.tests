@@ -6,7 +6,7 @@ import ./account { sign_in_by_form }
 import ./main { play }
 import ./people { invited }
 import ./village {
-  add_family, ask, head_teacher, march, outlook_of, paper, plan_trip, seen_by, set_papers,
+  add_family, ask, correct, head_teacher, march, outlook_of, paper, plan_trip, seen_by, set_papers,
   with_parent,
 }
 import ./requests
@@ -290,10 +290,6 @@ test "papers are saved just when the teacher has had the chance to see what's as
     if corrected != asked { tab.click("Save the papers") }
     expect seen_by(teacher, id).value.papers.map(it => Text(it.name)) == ["Letter of vacancy"]
   })
-}
-
-fn correct(parent: TestClient, id: Str, details: Details) {
-  _ = parent.send(Server.requests.correct(id, Edit.of(seen_by(parent, id).value.details, details)))
 }
 
 test "a request from before there were folders keeps its list, whether it's open or closed" {

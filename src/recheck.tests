@@ -2,13 +2,12 @@ import calls { Seen }
 import tasks
 import test_tabs { css }
 import server/scenarios { TestClient, becomes_true }
-import ./deliveries
 import ./main { play }
 import ./requests
 import ./trips
 import ./village {
-  ask, head_teacher, march, outlook_of, paper, plan_trip, seen_by, seen_trip, set_papers,
-  with_parent,
+  add_family, ask, head_teacher, march, move_trip, outlook_of, paper, plan_trip, record_trip,
+  seen_trip, set_papers, with_parent, withdraw,
 }
 
 with scenarios
@@ -27,7 +26,7 @@ fn set_up() -> Scene {
   set_papers(teacher, ids[2], [paper("Receipt", 12, 20)])
   set_papers(teacher, ids[3], [paper("Letter", 22)])
   set_papers(teacher, ids[4], [paper("Photo", 1)])
-  teacher.send(Server.requests.withdraw(seen_by(teacher, ids[4])))
+  withdraw(teacher, ids[4])
   Scene { teacher, rosa: quispe.parent, trip, killa: ids[0] }
 }
 
@@ -73,8 +72,7 @@ test "moving a trip shows who it affects, and then tells their family" with test
 test "the preview of a move onto another trip's day says so, and lists nothing" with test_tabs {
   play(() => {
     Scene { teacher, trip, .. } = set_up()
-    today = teacher.send(Server.trips.one(plan_trip(teacher, 1)))
-    teacher.send(Server.deliveries.record(Seen.of(today), Set()))
+    record_trip(teacher, plan_trip(teacher, 1))
     tab = teacher.open_tab("/trips/{trip}")
     tab.click("Move")
     tab.type("New day", each("2027-03-25", "2027-03-01"))
@@ -153,10 +151,9 @@ test "a family is told when a new trip works for it" {
 test "a request that's held either way is only affected if it has other papers to renew" {
   play(() => {
     teacher = head_teacher()
-    (id, trip) =
-      (ask(teacher, village.add_family(teacher, "Quispe"), "Killa"), plan_trip(teacher, 10))
+    (id, trip) = (ask(teacher, add_family(teacher, "Quispe"), "Killa"), plan_trip(teacher, 10))
     set_papers(teacher, id, [paper("Card", 1, 5), paper("Receipt", 1, 15)])
-    expect teacher.send(Server.trips.move(seen_trip(teacher, trip), march(15))) == 0
-    expect teacher.send(Server.trips.move(seen_trip(teacher, trip), march(16))) == 1
+    expect move_trip(teacher, trip, 15) == 0
+    expect move_trip(teacher, trip, 16) == 1
   })
 }

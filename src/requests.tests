@@ -5,7 +5,8 @@ import ./account { joined }
 import ./main { play }
 import ./people { id_of }
 import ./village {
-  ask, head_teacher, march, outlook_of, paper, plan_trip, seen_by, set_papers, with_parent,
+  add_family, ask, delete, from_folder, head_teacher, listing, march, outlook_of, paper, plan_trip,
+  reopen, seen_by, set_papers, with_parent, withdraw,
 }
 import ./families { FamilyDetails }
 
@@ -65,7 +66,7 @@ test "a parent is refused whatever they aren't offered" {
     (rosa, id) = (quispe.parent, ask(quispe.parent, quispe.id, "Killa"))
     expect seen_by(rosa, id).value.actions == [:correct, :withdraw]
     expect set_papers(rosa, id, [paper("Photo", 1)]) fails e and e.kind is :forbidden
-    expect rosa.send(Server.requests.delete(seen_by(rosa, id))) fails e and e.kind is :forbidden
+    expect delete(rosa, id) fails e and e.kind is :forbidden
 
     set_papers(teacher, id, [paper("Photo", 1)])
     seen = seen_by(rosa, id)
@@ -76,8 +77,7 @@ test "a parent is refused whatever they aren't offered" {
 
     rosa.send(Server.requests.withdraw(seen))
     expect seen_by(rosa, id).value.actions.is_empty()
-    expect rosa.send(Server.requests.reopen(seen_by(rosa, id), none)) fails e
-      and e.kind is :forbidden
+    expect reopen(rosa, id) fails e and e.kind is :forbidden
     expect set_papers(teacher, id, []) fails e and e.message == "This request has been withdrawn."
   })
 }
@@ -85,7 +85,7 @@ test "a parent is refused whatever they aren't offered" {
 test "a request isn't withdrawn or deleted from a screen that's out of date" {
   play(() => {
     teacher = head_teacher()
-    id = ask(teacher, village.add_family(teacher, "Quispe"), "Killa")
+    id = ask(teacher, add_family(teacher, "Quispe"), "Killa")
     as_it_was = seen_by(teacher, id)
     set_papers(teacher, id, [paper("Photo", 1)])
     expect teacher.send(Server.requests.withdraw(as_it_was)) fails e
@@ -97,10 +97,10 @@ test "a request isn't withdrawn or deleted from a screen that's out of date" {
 test "a list of papers that makes no sense is refused" {
   play(() => {
     teacher = head_teacher()
-    id = ask(teacher, village.add_family(teacher, "Quispe"), "Killa")
+    id = ask(teacher, add_family(teacher, "Quispe"), "Killa")
     expect set_papers(teacher, id, [paper("Photo", 10, 9)]) fails e
       and e.message == "A paper can't expire before it's ready."
-    twice = village.listing(seen_by(teacher, id).value, [paper("Photo", 1), paper("Photo", 1)])
+    twice = listing(seen_by(teacher, id).value, [paper("Photo", 1), paper("Photo", 1)])
     expect teacher.send(twice) fails e and e.message == "The same paper is on the list twice."
   })
 }
@@ -142,7 +142,7 @@ test "a new or corrected name is taken just if some of it can be seen" {
 test "a family, a paper or an account isn't given a name that can't be seen" {
   play(() => {
     teacher = head_teacher()
-    quispe = village.add_family(teacher, "Quispe")
+    quispe = add_family(teacher, "Quispe")
     id = ask(teacher, quispe, "Killa")
     set_papers(teacher, id, [paper("Photo", 1)])
     unseen: Text = each("\u{ad}", "\u{200b} \u{3164}")
@@ -176,7 +176,7 @@ test "a paper whose invisible name was saved earlier can stay on its list" {
 }
 
 test "a paper whose invisible name was saved earlier isn't copied to another request" {
-  check_are_named([paper("Photo", none), village.from_folder("id")])
+  check_are_named([paper("Photo", none), from_folder("id")])
   expect check_are_named([paper("Photo", none), paper("\u{ad}", none)]) fails e
     and e.message == "One of this request's papers has no name. Give it one first."
 }
@@ -215,14 +215,11 @@ test "a request isn't made for a child whose name is invisible" with test_tabs {
 test "the teacher finds any request in the table, newest first" with test_tabs {
   play(() => {
     teacher = head_teacher()
-    (quispe, mamani) =
-      (village.add_family(teacher, "Quispe"), village.add_family(teacher, "Mamani"))
+    (quispe, mamani) = (add_family(teacher, "Quispe"), add_family(teacher, "Mamani"))
     _ = plan_trip(teacher, 10)
     set_papers(teacher, ask(teacher, quispe, "Killa", :other), [paper("Photo", 1)])
     wait(24h)
-    teacher.send(
-      Server.requests.withdraw(seen_by(teacher, ask(teacher, mamani, "Túpac", :study_certificate)))
-    )
+    withdraw(teacher, ask(teacher, mamani, "Túpac", :study_certificate))
 
     tab = teacher.open_tab("/requests")
     expect tab.texts(css("tbody td")) == [

@@ -7,11 +7,13 @@ import ../share/papers { FolderPaper, Listing, OwnPaper, Version }
 import ./account { signed_in }
 import ./deliveries
 import ./folders
-import ./history
 import ./main { play }
 import ./requests { Reopening }
 import ./trips
-import ./village { Household, ask, head_teacher, march, seen_by, seen_trip, with_parent }
+import ./village {
+  Household, ask, events_of, head_teacher, listing, march, recording, seen_by, seen_trip,
+  with_parent, withdrawing,
+}
 
 // Days from today. They're close together, so that they often tie.
 type Offset = Int where -2 <= it <= 4
@@ -251,10 +253,10 @@ fn School.cancel(edit self, at: Int) {
 // The teacher ticks every request but one, even those that the trip doesn't carry.
 fn School.record(edit self, at: Int, left_behind: Int) {
   trip = copy @trips[at]
-  var ticked = Set.of(@requests.map(request => copy request.id))
-  if @requests.get(left_behind) is some(request) { ticked.swap_remove(request.id) }
-  recording = Server.deliveries.record(Seen.of(@teacher.send(Server.trips.one(trip.id))), ticked)
-  sent(@teacher, recording, not trip.is_made and trip.day <= @today) else return
+  var ticked = @requests.map(request => copy request.id)
+  if left_behind < ticked.size { _ = ticked.remove(left_behind) }
+  is_allowed = not trip.is_made and trip.day <= @today
+  sent(@teacher, recording(@teacher, trip.id, ticked), is_allowed) else return
   for i, request in copy @requests {
     if i != left_behind and @standing(request).trip() == date(trip.day) { @deliver(i, trip.day) }
   }
@@ -312,8 +314,8 @@ fn School.list_papers(edit self, at: Int, first: Int, last: Int, needs_id: Bool)
     listed.push(Listing { id: 2, source: :folder(@paper_ids[request.family]) })
   }
 
-  listing = village.listing(seen_by(@teacher, request.id).value, listed)
-  _ = sent(@teacher, listing, request.closed_as is none) else return
+  relisting = listing(seen_by(@teacher, request.id).value, listed)
+  _ = sent(@teacher, relisting, request.closed_as is none) else return
   @requests[at].valid_days = (first, last)
   @requests[at].needs_id = needs_id
   if @requests[at] != request { @count_change(at, before) }
@@ -369,8 +371,7 @@ fn School.count_change(edit self, at: Int, before: School) {
 fn School.withdraw(edit self, at: Int) {
   request = copy @requests[at]
   parent = @households[request.family].parent
-  withdrawing = Server.requests.withdraw(seen_by(parent, request.id))
-  sent(parent, withdrawing, request.closed_as is none) else return
+  sent(parent, withdrawing(parent, request.id), request.closed_as is none) else return
   @requests[at].closed_as = :withdrawn
   @requests[at].kept_id = @ids[request.family]
 }
@@ -430,7 +431,7 @@ data Snapshot { standing: Standing, events: List<paperwork.Event> }
 fn School.snapshot(self) -> List<Snapshot> {
   @requests.map(request => Snapshot {
     standing: @standing(request),
-    events: @teacher.send(Server.history.of(request.id)).map(entry => copy entry.event),
+    events: events_of(@teacher, request.id),
   })
 }
 

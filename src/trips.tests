@@ -1,10 +1,10 @@
 import test_tabs { css }
 import server/scenarios { TestClient, wait }
 import ./account { joined }
-import ./deliveries
 import ./main { play }
 import ./village {
-  ask, head_teacher, march, outlook_of, paper, plan_trip, seen_trip, set_papers, with_parent,
+  add_family, ask, cancel_trip, head_teacher, march, outlook_of, paper, plan_trip, record_trip,
+  set_papers, texts_at, with_parent,
 }
 
 test "the teacher plans trips, which are listed by their days" with scenarios, test_tabs {
@@ -44,13 +44,8 @@ test "a parent can't plan a trip" with scenarios {
 
 // ## The days that are suggested for a new trip
 
-fn record_a_trip(teacher: TestClient, day: Int) {
-  load = teacher.send(Server.trips.one(plan_trip(teacher, day)))
-  teacher.send(Server.deliveries.record(Seen.of(load), Set()))
-}
-
 fn suggestions(reader: TestClient, path: Str) -> List<Text> {
-  reader.open_tab(path).texts(css(".verdict p")).filter(it => it.contains("would work"))
+  texts_at(reader, path, ".verdict p").filter(it => it.contains("would work"))
 }
 
 fn suggesting(days: Str) -> List<Text> { ["{days} would work with the papers as they are."] }
@@ -60,7 +55,7 @@ test "today isn't suggested once its trip is recorded" with scenarios, test_tabs
     teacher = head_teacher()
     quispe = with_parent(teacher, "Quispe", "rosa")
     _ = plan_trip(teacher, 20)
-    record_a_trip(teacher, 1)
+    record_trip(teacher, plan_trip(teacher, 1))
     (expires, expected) = each(
       (10, suggesting("A trip between March 2, 2027 and March 10, 2027")),
       (2, suggesting("Only a trip on March 2, 2027")),
@@ -80,10 +75,10 @@ test "the days suggested are just those on which a trip can be planned that take
     recorded = each(0, 1, 2)
     for day in [1, 2] {
       if day == 2 { wait(24h) }
-      if day == recorded { record_a_trip(teacher, day) }
+      if day == recorded { record_trip(teacher, plan_trip(teacher, day)) }
     }
 
-    id = ask(teacher, village.add_family(teacher, "Quispe"), "Killa")
+    id = ask(teacher, add_family(teacher, "Quispe"), "Killa")
     (ready, expires) = each((1, 1), (1, 2), (1, 3), (2, 4), (3, 3), (3, 4))
     set_papers(teacher, id, [paper("ID", ready, expires)])
     suggested = suggestions(teacher, "/requests/{id}")
@@ -92,7 +87,7 @@ test "the days suggested are just those on which a trip can be planned that take
     for day in 1..=5 {
       trip = plan_trip(teacher, day) catch _ { continue }
       if outlook_of(teacher, id) == :proposed(march(day)) { working.push(day) }
-      _ = teacher.send(Server.trips.cancel(seen_trip(teacher, trip)))
+      cancel_trip(teacher, trip)
     }
 
     expect suggested == match working {

@@ -1,22 +1,26 @@
 // Helpers that set the scene for the other tests.
-import calls { Edit, Seen }
+import calls { Edit, ExportCall, Seen }
 import test_tabs { BrowserTab, css }
 import time { Date }
 import server/scenarios { TestClient }
 import ../share/outlook { Outlook }
 import ../share/papers { FolderPaper, Listing, OwnPaper, Version }
 import ./account { joined, signed_in }
+import ./deliveries
 import ./families { FamilyDetails }
 import ./folders
-import ./paperwork { Details, Kind }
+import ./history
+import ./paperwork { Details, Event, Kind }
 import ./people { id_of }
-import ./requests { Request }
+import ./requests { Reopening, Request }
 import ./trips { Trip }
 
 // Every scene starts on March 1, 2027.
 pub fn march(day: Int) -> Date { Date.of(2027, 3, day) else panic("March has no such day") }
 
 pub fn head_teacher() -> TestClient { signed_in("admin") }
+
+// ## Trips
 
 pub fn plan_trip(teacher: TestClient, day: Int) -> Text {
   teacher.send(Server.trips.plan(march(day)))
@@ -25,6 +29,26 @@ pub fn plan_trip(teacher: TestClient, day: Int) -> Text {
 pub fn seen_trip(teacher: TestClient, id: Str) -> Seen<Trip> {
   Seen.of(teacher.send(Server.trips.one(id)).trip)
 }
+
+// Returns how many requests were affected.
+pub fn move_trip(teacher: TestClient, id: Str, day: Int, has_gone: Bool = false) -> Int {
+  teacher.send(Server.trips.move(seen_trip(teacher, id), march(day), has_gone))
+}
+
+pub fn cancel_trip(teacher: TestClient, id: Str) {
+  _ = teacher.send(Server.trips.cancel(seen_trip(teacher, id)))
+}
+
+pub fn record_trip(teacher: TestClient, id: Str, handed_in: [Text] = []) {
+  teacher.send(recording(teacher, id, handed_in))
+}
+
+// A helper whose name ends in "ing" only makes the call, for a test that sends it in its own way.
+pub fn recording(teacher: TestClient, id: Str, handed_in: [Text]) -> ExportCall<()> {
+  Server.deliveries.record(Seen.of(teacher.send(Server.trips.one(id))), Set.of(handed_in))
+}
+
+// ## Families
 
 pub fn add_family(teacher: TestClient, name: Str) -> Text {
   teacher.send(Server.families.add(FamilyDetails { name }))
@@ -39,6 +63,8 @@ pub fn with_parent(teacher: TestClient, family: Str, name: Str) -> Household {
   Household { id, parent }
 }
 
+// ## Requests
+
 pub fn ask(asker: TestClient, family_id: Str, child: Str, kind: Kind = :transfer) -> Text {
   asker.send(Server.requests.ask(family_id, Details { child, kind }))
 }
@@ -46,6 +72,36 @@ pub fn ask(asker: TestClient, family_id: Str, child: Str, kind: Kind = :transfer
 pub fn ask_another(asker: TestClient, first_id: Str, child: Str, kind: Kind = :transfer) -> Text {
   asker.send(Server.requests.ask_another(first_id, Details { child, kind }))
 }
+
+pub fn seen_by(reader: TestClient, id: Str) -> Seen<Request> {
+  Seen.of(reader.send(Server.requests.one(id)))
+}
+
+pub fn outlook_of(reader: TestClient, id: Str) -> Outlook { seen_by(reader, id).value.outlook }
+
+pub fn events_of(reader: TestClient, id: Str) -> List<Event> {
+  reader.send(Server.history.of(id)).map(entry => copy entry.event)
+}
+
+pub fn correct(member: TestClient, id: Str, details: Details) {
+  _ = member.send(Server.requests.correct(id, Edit.of(seen_by(member, id).value.details, details)))
+}
+
+pub fn withdraw(member: TestClient, id: Str) { member.send(withdrawing(member, id)) }
+
+pub fn withdrawing(member: TestClient, id: Str) -> ExportCall<()> {
+  Server.requests.withdraw(seen_by(member, id))
+}
+
+pub fn reopen(member: TestClient, id: Str, reason: Reopening? = none) {
+  member.send(Server.requests.reopen(seen_by(member, id), reason))
+}
+
+pub fn delete(member: TestClient, id: Str) {
+  member.send(Server.requests.delete(seen_by(member, id)))
+}
+
+// ## Papers
 
 // Its dates are days in March.
 pub fn paper(name: Str, ready: Int?, expires: Int? = none) -> Listing {
@@ -91,16 +147,36 @@ pub fn set_papers(teacher: TestClient, id: Str, take listed: List<Listing>) {
   _ = teacher.send(listing(seen_by(teacher, id).value, listed))
 }
 
-pub fn listing(request: Request, listed: List<Listing>) -> calls.ExportCall<List<Listing>> {
+pub fn listing(request: Request, listed: List<Listing>) -> ExportCall<List<Listing>> {
   saved = request.papers.map(it => it.listing())
   Server.requests.list_papers(request.id, Seen.of(request.details), Edit.of(saved, listed))
 }
 
-pub fn seen_by(reader: TestClient, id: Str) -> Seen<Request> {
-  Seen.of(reader.send(Server.requests.one(id)))
+// ## Reading a page
+
+// Opens a page just to read it. A tab that's left open follows every change, which slows a wait.
+pub fn texts_at(reader: TestClient, path: Str, selector: Str) -> List<Text> {
+  tab = reader.open_tab(path)
+  texts = tab.texts(css(selector))
+  tab.close()
+  texts
 }
 
-pub fn outlook_of(reader: TestClient, id: Str) -> Outlook { seen_by(reader, id).value.outlook }
+// What a request's page says first, such as "Renew: ID".
+pub fn headline_of(reader: TestClient, id: Str) -> Text {
+  texts_at(reader, "/requests/{id}", ".verdict strong").join("")
+}
+
+pub fn headline_on(tab: BrowserTab) -> Text { tab.texts(css(".verdict strong")).join("") }
+
+pub const goes_on_the_5th = "Goes on Friday, March 5, 2027"
+pub const goes_on_the_18th = "Goes on Thursday, March 18, 2027"
+
+// The page may stop this, and want an answer first.
+pub fn try_to_record(tab: BrowserTab) {
+  tab.click("Record the trip")
+  if tab.is_visible("Yes, record it") { tab.click("Yes, record it") }
+}
 
 // ## Measuring a page, which takes Chromium
 
