@@ -1,4 +1,4 @@
-// Asking for another request like one. These start from the ticket's scene.
+// Asking for another request like one. These start from the scene in quispes.tests.
 import calls { Edit, Seen }
 import tasks
 import test_tabs { BrowserTab, css }
@@ -9,51 +9,20 @@ import ./folders
 import ./history
 import ./main { play }
 import ./paperwork { Details, Event }
+import ./people
+import ./quispes { Quispes, moving, set_up }
 import ./requests
 import ./village {
-  add_family, ask, ask_another, change_paper, correct, delete, events_of, file_paper, filed,
-  folder_paper, from_folder, goes_on_the_5th, head_teacher, headline_on, march, outlook_of, paper,
-  plan_trip, record_trip, reopen, seen_by, set_papers, with_parent, withdraw,
+  add_family, ask_another, change_paper, correct, delete, events_of, file_paper, filed,
+  folder_paper, from_folder, goes_on_the_5th, headline_on, march, outlook_of, paper, plan_trip,
+  record_trip, reopen, seen_by, set_papers, with_parent, withdraw,
 }
-import ./people
 
 with scenarios
 
-data Scene {
-  teacher: TestClient,
-  rosa: TestClient,
-  quispe: Text,
-  mothers_id: Text,
-  certificate: Text,
-  transfer: Text,
-  first_trip: Text,
-}
-
-fn set_up() -> Scene {
-  teacher = head_teacher()
-  trips: List<Text> = [5, 18, 30].map(day => plan_trip(teacher, day))
-  quispe = with_parent(teacher, "Quispe", "rosa")
-  mothers_id = file_paper(teacher, quispe.id, "Mother's ID", [(1, 12)])
-  certificate = ask(teacher, quispe.id, "Killa", :study_certificate)
-  transfer = teacher.send(Server.requests.ask(quispe.id, moving("Killa")))
-  set_papers(teacher, certificate, [from_folder(mothers_id)])
-  set_papers(teacher, transfer, [from_folder(mothers_id), paper("Letter", 8, 28)])
-  Scene {
-    teacher,
-    rosa: quispe.parent,
-    quispe: quispe.id,
-    mothers_id,
-    certificate,
-    transfer,
-    first_trip: trips[0],
-  }
-}
-
-fn moving(child: Str) -> Details { Details { child, kind: :transfer, reason: "Moving to Puno" } }
-
 // Each paper's name and its versions' dates, and whether it's in the folder.
-fn Scene.papers(self, id: Str) -> List<(FolderPaper, Bool)> {
-  seen_by(@rosa, id).value.papers.map(it => {
+fn papers_of(reader: TestClient, id: Str) -> List<(FolderPaper, Bool)> {
+  seen_by(reader, id).value.papers.map(it => {
     (FolderPaper { name: it.name, versions: it.versions }, it.folder_id is not none)
   })
 }
@@ -68,47 +37,44 @@ fn own(name: Str, ready: Int?, expires: Int?) -> (FolderPaper, Bool) {
 
 test "another request has the same list, and then shares only its folder papers" {
   play(() => {
-    scene = set_up()
-    Scene { teacher, rosa, quispe, mothers_id, transfer, .. } = scene
-    (before, events) = (teacher.send(Server.folders.of(quispe)), events_of(scene.rosa, transfer))
+    Quispes { teacher, rosa, quispe, mothers_id, transfer, .. } = set_up()
+    (before, events) = (teacher.send(Server.folders.of(quispe)), events_of(rosa, transfer))
     the_id = in_folder("Mother's ID", [(1, 12)])
 
     inti = ask_another(teacher, transfer, "Inti")
-    expect scene.papers(inti) == [the_id, own("Letter", none, none)]
-    expect events_of(scene.rosa, inti) == [:asked] and events_of(scene.rosa, transfer) == events
+    expect papers_of(rosa, inti) == [the_id, own("Letter", none, none)]
+    expect events_of(rosa, inti) == [:asked] and events_of(rosa, transfer) == events
     after = teacher.send(Server.folders.of(quispe))
     expect after.folder == before.folder and after.requests[..2] == before.requests
 
     set_papers(teacher, inti, [from_folder(mothers_id), paper("Letter", 2, 28)])
     expect outlook_of(rosa, inti) == :proposed(march(5))
-    expect scene.papers(transfer) == [the_id, own("Letter", 8, 28)]
+    expect papers_of(rosa, transfer) == [the_id, own("Letter", 8, 28)]
 
     delete(teacher, transfer)
-    expect scene.papers(inti) == [the_id, own("Letter", 2, 28)]
+    expect papers_of(rosa, inti) == [the_id, own("Letter", 2, 28)]
     expect outlook_of(rosa, inti) == :proposed(march(5))
   })
 }
 
 test "correcting, withdrawing or deleting either request leaves the other as it is" {
   play(() => {
-    scene = set_up()
-    Scene { teacher, transfer, .. } = scene
+    Quispes { teacher, rosa, transfer, .. } = set_up()
     inti = ask_another(teacher, transfer, "Inti")
     (changed, other) = each((transfer, inti), (inti, transfer))
-    (before, events) = (seen_by(teacher, other).value, events_of(scene.rosa, other))
+    (before, events) = (seen_by(teacher, other).value, events_of(rosa, other))
 
     correct(teacher, changed, moving("Sisa"))
     withdraw(teacher, changed)
     expect seen_by(teacher, other).value == before
     delete(teacher, changed)
-    expect seen_by(teacher, other).value == before and events_of(scene.rosa, other) == events
+    expect seen_by(teacher, other).value == before and events_of(rosa, other) == events
   })
 }
 
 test "another like a closed request goes by the folder as it is, and not by what that one kept" {
   play(() => {
-    scene = set_up()
-    Scene { teacher, rosa, quispe, mothers_id, transfer, .. } = scene
+    Quispes { teacher, rosa, quispe, mothers_id, transfer, .. } = set_up()
     set_papers(teacher, transfer, [
       paper("Photo", none, 9),
       from_folder(mothers_id),
@@ -116,7 +82,7 @@ test "another like a closed request goes by the folder as it is, and not by what
     ])
     withdraw(rosa, transfer)
     change_paper(teacher, quispe, mothers_id, "Rosa's ID", [(1, 12), (14, none)])
-    expect scene.papers(ask_another(teacher, transfer, "Inti")) == [
+    expect papers_of(rosa, ask_another(teacher, transfer, "Inti")) == [
       own("Photo", none, none),
       in_folder("Rosa's ID", [(1, 12), (14, none)]),
       own("Card", none, none),
@@ -126,9 +92,9 @@ test "another like a closed request goes by the folder as it is, and not by what
 
 test "another like a request that was sent back is on no trip's record" {
   play(() => {
-    Scene { teacher, certificate, first_trip, .. } = set_up()
+    Quispes { teacher, certificate, trips, .. } = set_up()
     wait(4 * 24h)
-    record_trip(teacher, first_trip, [certificate])
+    record_trip(teacher, trips[0], [certificate])
     reopen(teacher, certificate, :sent_back)
     another = seen_by(teacher, ask_another(teacher, certificate, "Inti"))
     expect another.value.sent_back.is_empty()
@@ -138,7 +104,7 @@ test "another like a request that was sent back is on no trip's record" {
 
 test "another request is a latecomer to a past trip that the first was to go on" {
   play(() => {
-    Scene { teacher, rosa, certificate, .. } = set_up()
+    Quispes { teacher, rosa, certificate, .. } = set_up()
     _ = plan_trip(teacher, 12)
     wait(5 * 24h)
     expect outlook_of(rosa, ask_another(teacher, certificate, "Inti")) == :proposed(march(12))
@@ -148,7 +114,7 @@ test "another request is a latecomer to a past trip that the first was to go on"
 
 test "a parent's new request has no papers, since only a teacher lists them" {
   play(() => {
-    Scene { rosa, certificate, transfer, .. } = set_up()
+    Quispes { rosa, certificate, transfer, .. } = set_up()
     another = seen_by(rosa, ask_another(rosa, each(certificate, transfer), "Inti", :other)).value
     expect another.papers.is_empty() and another.outlook == :unlisted
     expect another.actions == [:correct, :withdraw]
@@ -157,7 +123,7 @@ test "a parent's new request has no papers, since only a teacher lists them" {
 
 test "another isn't made for an invisible name, like a deleted request, or by an outsider" {
   play(() => {
-    Scene { teacher, rosa, quispe, transfer, .. } = set_up()
+    Quispes { teacher, rosa, quispe, transfer, .. } = set_up()
     juan = with_parent(teacher, "Mamani", "juan").parent
     sisa = rosa.send(Server.requests.ask(quispe, moving("Sisa")))
     withdraw(rosa, sisa)
@@ -182,7 +148,7 @@ test "another isn't made for an invisible name, like a deleted request, or by an
 
 test "asking for another counts toward a parent's daily limit" {
   play(() => {
-    Scene { rosa, transfer, .. } = set_up()
+    Quispes { rosa, transfer, .. } = set_up()
     for _ in 0..200 { _ = ask_another(rosa, transfer, "Inti") }
     expect ask_another(rosa, transfer, "Inti") fails e and e.message.contains("too many changes")
   })
@@ -190,8 +156,7 @@ test "asking for another counts toward a parent's daily limit" {
 
 test "if the first request and its folder paper go just as another is asked for, no paper is lost" {
   play(() => {
-    scene = set_up()
-    Scene { teacher, quispe, transfer, .. } = scene
+    Quispes { teacher, rosa, quispe, transfer, .. } = set_up()
     card = file_paper(teacher, quispe, "Card", [(1, none)])
     set_papers(teacher, transfer, [from_folder(card)])
     asking = Server.requests.ask_another(transfer, moving("Inti"))
@@ -205,7 +170,7 @@ test "if the first request and its folder paper go just as another is asked for,
       })
 
       expect statuses == [200, 400] or statuses == [404, 200]
-      made = teacher.send(Server.requests.list())[1..].map(it => scene.papers(it.id))
+      made = teacher.send(Server.requests.list())[1..].map(it => papers_of(rosa, it.id))
       expect made == if statuses[0] == 200 { [[in_folder("Card", [(1, none)])]] } else { [] }
     })
   })
@@ -232,7 +197,7 @@ fn history_on(tab: BrowserTab) -> List<Text> { tab.texts(css(".history p, .histo
 test "the form is filled in for the same family, and sending it opens the new request"
     with test_tabs {
   play(() => {
-    Scene { teacher, rosa, transfer, .. } = set_up()
+    Quispes { teacher, rosa, transfer, .. } = set_up()
     _ = add_family(teacher, "Mamani")
     tab = open_form(teacher, transfer)
     expect (tab.value(child_field), tab.value(reason_field)) == ("Killa", "Moving to Puno")
@@ -268,12 +233,12 @@ test "the form is filled in for the same family, and sending it opens the new re
 
 test "another of a different kind shares the first one's folder paper" with test_tabs {
   play(() => {
-    Scene { teacher, rosa, quispe, mothers_id, certificate, first_trip, .. } = set_up()
+    Quispes { teacher, rosa, quispe, mothers_id, certificate, trips, .. } = set_up()
     tab = open_form(teacher, certificate)
     for target in ["Certificate of enrollment", "Make the request"] { tab.click(target) }
     expect top_of(tab)[1..]
       == ["Certificate of enrollment · Quispe family · asked on March 1, 2027", goes_on_the_5th]
-    expect teacher.open_tab("/trips/{first_trip}").texts(css("#packing h2"))
+    expect teacher.open_tab("/trips/{trips[0]}").texts(css("#packing h2"))
       == ["To carry: 2 requests and 1 paper"]
 
     change_paper(teacher, quispe, mothers_id, "Mother's ID", [(1, 4)])
@@ -286,10 +251,10 @@ test "another of a different kind shares the first one's folder paper" with test
 test "another like a delivered request is asked for today, with no message or delivery"
     with test_tabs {
   play(() => {
-    Scene { teacher, rosa, certificate, first_trip, .. } = set_up()
+    Quispes { teacher, rosa, certificate, trips, .. } = set_up()
     rosa.send(Server.history.write(certificate, "Thank you"))
     wait(4 * 24h)
-    record_trip(teacher, first_trip, [certificate])
+    record_trip(teacher, trips[0], [certificate])
     wait(24h)
 
     tab = open_form(teacher, certificate)
@@ -301,14 +266,14 @@ test "another like a delivered request is asked for today, with no message or de
     ]
     expect history_on(tab) == ["The request was made.", "Mar 6, 2027 · Teacher: Admin"]
     expect outlook_of(rosa, certificate) == :delivered(march(5))
-    expect teacher.open_tab("/trips/{first_trip}").texts(css("#packing h2"))
+    expect teacher.open_tab("/trips/{trips[0]}").texts(css("#packing h2"))
       == ["Handed in: 1 request"]
   })
 }
 
 test "a parent asks for another like a request that they withdrew" with test_tabs {
   play(() => {
-    Scene { rosa, quispe, .. } = set_up()
+    Quispes { rosa, quispe, .. } = set_up()
     sisa = rosa.send(Server.requests.ask(quispe, moving("Sisa")))
     withdraw(rosa, sisa)
     tab = open_form(rosa, sisa)
@@ -327,7 +292,7 @@ test "a parent asks for another like a request that they withdrew" with test_tab
 
 test "a parent is told that the list won't carry over" with test_tabs {
   play(() => {
-    Scene { rosa, transfer, .. } = set_up()
+    Quispes { rosa, transfer, .. } = set_up()
     tab = open_form(rosa, transfer)
     expect tab.texts(css("dialog form > small")) == ["The teacher will list its papers."]
     tab.click("Make the request")
@@ -337,7 +302,7 @@ test "a parent is told that the list won't carry over" with test_tabs {
 
 test "canceling the form, or sending it with no name, makes nothing" with test_tabs {
   play(() => {
-    Scene { teacher, transfer, .. } = set_up()
+    Quispes { teacher, transfer, .. } = set_up()
     before = teacher.send(Server.requests.list())
     tab = open_form(teacher, transfer)
     tab.type(child_field, "Inti")
@@ -354,7 +319,7 @@ test "canceling the form, or sending it with no name, makes nothing" with test_t
 test "a form that's sent after another teacher has deleted the first request makes nothing"
     with test_tabs {
   play(() => {
-    Scene { teacher, certificate, transfer, .. } = set_up()
+    Quispes { teacher, certificate, transfer, .. } = set_up()
     (eva, _) = people.invited("eva", :teacher)
     tab = open_form(teacher, transfer)
     delete(eva, transfer)
@@ -367,7 +332,7 @@ test "a form that's sent after another teacher has deleted the first request mak
 
 test "what's typed in the form stays if the first request is corrected meanwhile" with test_tabs {
   play(() => {
-    Scene { teacher, transfer, .. } = set_up()
+    Quispes { teacher, transfer, .. } = set_up()
     tab = open_form(teacher, transfer)
     tab.type(child_field, "Inti")
     correct(teacher, transfer, Details { child: "Kusi", kind: :other })

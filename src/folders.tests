@@ -1,10 +1,11 @@
-// The families' folders. Most of these start from the ticket's scene.
+// The families' folders. Most of these start from the scene in quispes.tests.
 import tasks
 import test_tabs { BrowserTab, css, in_row }
 import server/scenarios { TestClient, anonymous, kill, start, wait }
 import ./account { joined }
 import ./families
 import ./main { play }
+import ./quispes { Quispes, set_up }
 import ./requests
 import ./village {
   add_family, ask, cancel_trip, change_paper, delete, events_of, file_paper, filed, folder_paper,
@@ -15,39 +16,9 @@ import ./village {
 
 with scenarios
 
-data Scene {
-  teacher: TestClient,
-  rosa: TestClient,
-  quispe: Text,
-  mothers_id: Text,
-  certificate: Text,
-  transfer: Text,
-  trips: List<Text>,  // on the 5th, the 18th and the 30th
-}
-
-fn set_up() -> Scene {
-  teacher = head_teacher()
-  trips: List<Text> = [5, 18, 30].map(day => plan_trip(teacher, day))
-  quispe = with_parent(teacher, "Quispe", "rosa")
-  mothers_id = file_paper(teacher, quispe.id, "Mother's ID", [(1, 12)])
-  certificate = ask(teacher, quispe.id, "Killa", :study_certificate)
-  transfer = ask(teacher, quispe.id, "Killa", :transfer)
-  set_papers(teacher, certificate, [from_folder(mothers_id)])
-  set_papers(teacher, transfer, [from_folder(mothers_id), paper("Letter", 8, 28)])
-  Scene {
-    teacher,
-    rosa: quispe.parent,
-    quispe: quispe.id,
-    mothers_id,
-    certificate,
-    transfer,
-    trips,
-  }
-}
-
 test "requests that share a folder paper each go by it" with test_tabs {
   play(() => {
-    Scene { rosa, certificate, transfer, .. } = set_up()
+    Quispes { rosa, certificate, transfer, .. } = set_up()
     expect headline_of(rosa, certificate) == goes_on_the_5th
     expect headline_of(rosa, transfer) == "Renew: Mother's ID"
   })
@@ -55,7 +26,7 @@ test "requests that share a folder paper each go by it" with test_tabs {
 
 test "a folder paper isn't listed twice, or on another family's request" {
   play(() => {
-    Scene { teacher, mothers_id, transfer, .. } = set_up()
+    Quispes { teacher, mothers_id, transfer, .. } = set_up()
     mamani = add_family(teacher, "Mamani")
     _ = file_paper(teacher, mamani, "Mother's ID", [(1, 12)])
     amaru = ask(teacher, mamani, "Amaru")
@@ -70,7 +41,7 @@ test "a folder paper isn't listed twice, or on another family's request" {
 
 test "a folder paper isn't removed while any request lists it, even a closed one" {
   play(() => {
-    Scene { teacher, quispe, mothers_id, certificate, transfer, .. } = set_up()
+    Quispes { teacher, quispe, mothers_id, certificate, transfer, .. } = set_up()
     removing =
       Server.folders.remove(quispe, mothers_id, Seen.of(filed(teacher, quispe, mothers_id)))
     set_papers(teacher, certificate, [])
@@ -84,7 +55,7 @@ test "a folder paper isn't removed while any request lists it, even a closed one
 
 test "names differ within a folder, though another family may use one" {
   play(() => {
-    Scene { teacher, quispe, .. } = set_up()
+    Quispes { teacher, quispe, .. } = set_up()
     before = teacher.send(Server.folders.of(quispe))
     name: Text = each(" MOTHER'S ID ", "Mother's  I\u{ad}D")
     expect file_paper(teacher, quispe, name, [(1, none)]) fails e
@@ -99,7 +70,7 @@ test "names differ within a folder, though another family may use one" {
 
 test "a folder paper that makes no sense is refused" {
   play(() => {
-    Scene { teacher, quispe, mothers_id, .. } = set_up()
+    Quispes { teacher, quispe, mothers_id, .. } = set_up()
     before = teacher.send(Server.folders.of(quispe))
     twice = folder_paper("Card", [(1, 2)]).versions
     (paper, refusal) = each(
@@ -122,7 +93,7 @@ test "a folder paper that makes no sense is refused" {
 
 test "parents read their own folder, and nobody but a teacher changes it" {
   play(() => {
-    Scene { teacher, rosa, quispe, mothers_id, transfer, .. } = set_up()
+    Quispes { teacher, rosa, quispe, mothers_id, transfer, .. } = set_up()
     mamani = with_parent(teacher, "Mamani", "juan")
     _ = ask(teacher, mamani.id, "Amaru")
     before = rosa.send(Server.folders.of(quispe))
@@ -167,12 +138,6 @@ test "a family that has only a folder paper isn't removed until that is" {
 }
 
 // ## Changes
-
-fn Scene.set_versions(self, spans: [(Int?, Int?)]) {
-  change_paper(@teacher, @quispe, @mothers_id, "Mother's ID", spans)
-}
-
-fn Scene.renew(self) { @set_versions([(1, 12), (14, none)]) }
 
 const old_version = "Valid from Mar 1, 2027 to Mar 12, 2027"
 const new_version = "Valid from Mar 14, 2027, and doesn't expire"
@@ -266,7 +231,7 @@ test "closed requests keep their papers whatever the folder does, until they're 
     with test_tabs {
   play(() => {
     scene = set_up()
-    Scene { teacher, rosa, quispe, mothers_id, certificate, transfer, trips } = scene
+    Quispes { teacher, rosa, quispe, mothers_id, certificate, transfer, trips } = scene
     is_renewed = each(false, true)
     if is_renewed { scene.renew() }
     wait(4 * 24h)
@@ -302,7 +267,7 @@ test "closed requests keep their papers whatever the folder does, until they're 
 test "a change to a folder paper neither takes a request off a past trip nor puts it on one" {
   play(() => {
     scene = set_up()
-    Scene { teacher, rosa, quispe, certificate, .. } = scene
+    Quispes { teacher, rosa, quispe, certificate, .. } = scene
     fathers_id = file_paper(teacher, quispe, "Father's ID", [(6, none)])
     inti = ask(teacher, quispe, "Inti")
     set_papers(teacher, inti, [from_folder(fathers_id)])
@@ -328,7 +293,7 @@ test "a change to a folder paper doesn't move a request to an earlier past trip"
 test "saving a paper as it is, or with its versions in another order, changes nothing" {
   play(() => {
     scene = set_up()
-    Scene { teacher, quispe, mothers_id, transfer, .. } = scene
+    Quispes { teacher, quispe, mothers_id, transfer, .. } = scene
     scene.renew()
     (saved, events) = (filed(teacher, quispe, mothers_id), events_of(scene.rosa, transfer))
     typed = FolderPaper { ..saved, versions: each(saved.versions, saved.versions.reversed()) }
@@ -339,7 +304,7 @@ test "saving a paper as it is, or with its versions in another order, changes no
 
 test "if a paper is removed just as it's listed, exactly one of those is saved" {
   play(() => {
-    Scene { teacher, quispe, certificate, .. } = set_up()
+    Quispes { teacher, quispe, certificate, .. } = set_up()
     card = file_paper(teacher, quispe, "Card", [(1, none)])
     relisting = listing(seen_by(teacher, certificate).value, [from_folder(card)])
     removing = Server.folders.remove(quispe, card, Seen.of(filed(teacher, quispe, card)))
@@ -358,7 +323,7 @@ test "if a paper is removed just as it's listed, exactly one of those is saved" 
 test "of two renewals and a withdrawal at once, the request ends as one of them left it" {
   play(() => {
     scene = set_up()
-    Scene { teacher, rosa, quispe, mothers_id, transfer, .. } = scene
+    Quispes { teacher, rosa, quispe, mothers_id, transfer, .. } = scene
     saved = filed(teacher, quispe, mothers_id)
     renewals = [14, 15].map(day => {
       Server.folders.change(quispe, mothers_id, Edit.of(saved, folder_paper(saved.name, [
@@ -387,7 +352,7 @@ test "a renewal and its entries are saved once, even if the server crashes or it
   set_time_limit(120s)
   play(() => {
     scene = set_up()
-    Scene { teacher, quispe, mothers_id, certificate, transfer, .. } = scene
+    Quispes { teacher, quispe, mothers_id, certificate, transfer, .. } = scene
     renewed = folder_paper("Mother's ID", [(1, 12), (14, none)])
     renewing = Server.folders.change(
       quispe,
@@ -421,7 +386,7 @@ fn folder_on(tab: BrowserTab) -> List<Text> {
 test "a family's card leads to its folder and requests, which its parents can only read"
     with test_tabs {
   play(() => {
-    Scene { teacher, rosa, .. } = set_up()
+    Quispes { teacher, rosa, .. } = set_up()
     _ = ask(teacher, add_family(teacher, "Mamani"), "Amaru")
     tab = teacher.open_tab("/families")
     tab.click(in_row("Quispe", "Folder and requests"))
@@ -468,7 +433,7 @@ test "a family's card leads to its folder and requests, which its parents can on
 test "a parent's card for a folder paper has no more room below its text than above it"
     with test_tabs {
   play(() => {
-    Scene { rosa, quispe, .. } = set_up()
+    Quispes { rosa, quispe, .. } = set_up()
     tab = rosa.open_tab("/families/{quispe}")
     card = tab.bounding_box(css("#folder article"))
     (first, last) = (tab.bounding_box(css("#folder h3")), tab.bounding_box(css("#folder p")))
@@ -479,7 +444,7 @@ test "a parent's card for a folder paper has no more room below its text than ab
 
 test "a list mixes folder papers, each offered once, with papers of its own" with test_tabs {
   play(() => {
-    Scene { teacher, rosa, quispe, .. } = set_up()
+    Quispes { teacher, rosa, quispe, .. } = set_up()
     _ = file_paper(teacher, add_family(teacher, "Mamani"), "Father's ID", [(1, none)])
     id = ask(teacher, quispe, "Inti")
     tab = teacher.open_tab("/requests/{id}")
@@ -576,7 +541,7 @@ test "a usual paper is suggested just if the folder would take it as a paper of 
 
 test "a half-typed list says so if one of its papers has left the folder" with test_tabs {
   play(() => {
-    Scene { teacher, quispe, certificate, .. } = set_up()
+    Quispes { teacher, quispe, certificate, .. } = set_up()
     card = file_paper(teacher, quispe, "Card", [(1, none)])
     tab = teacher.open_tab("/requests/{certificate}")
     for target in ["Change the papers", "Card, from the folder"] { tab.click(target) }
@@ -597,7 +562,7 @@ fn packing_list(teacher: TestClient, trip: Str) -> List<Text> {
 test "a folder paper counts once on a trip, and papers that only share its name count apart"
     with test_tabs {
   play(() => {
-    Scene { teacher, quispe, mothers_id, trips, .. } = set_up()
+    Quispes { teacher, quispe, mothers_id, trips, .. } = set_up()
     mamani = add_family(teacher, "Mamani")
     namesake = file_paper(teacher, mamani, "Mother's ID", [(6, 9), (2, 5), (1, 30)])
     set_papers(teacher, ask(teacher, quispe, "Inti"), [
@@ -626,7 +591,7 @@ const killas_transfer = "Killa · Transfer to another school"
 test "a renewal shows whom it affects, and then the family sees both versions" with test_tabs {
   play(() => {
     scene = set_up()
-    Scene { teacher, rosa, quispe, certificate, transfer, .. } = scene
+    Quispes { teacher, rosa, quispe, certificate, transfer, .. } = scene
     tab = teacher.open_tab("/families/{quispe}")
     tab.click("Renew Mother's ID")
     fill(tab, 2, 14)
@@ -656,7 +621,7 @@ test "a preview lists other trips and reasons, but not other dates or closed req
     with test_tabs {
   play(() => {
     scene = set_up()
-    Scene { teacher, quispe, certificate, .. } = scene
+    Quispes { teacher, quispe, certificate, .. } = scene
     withdraw(teacher, certificate)
     tab = teacher.open_tab("/families/{quispe}")
     tab.click("Correct Mother's ID")
@@ -678,7 +643,7 @@ test "a preview lists other trips and reasons, but not other dates or closed req
 
 test "after a trip's day, a preview goes by the rule for latecomers" with test_tabs {
   play(() => {
-    Scene { teacher, rosa, quispe, certificate, .. } = set_up()
+    Quispes { teacher, rosa, quispe, certificate, .. } = set_up()
     wait(6 * 24h)
     tab = teacher.open_tab("/families/{quispe}")
     tab.click("Correct Mother's ID")
@@ -699,7 +664,7 @@ test "after a trip's day, a preview goes by the rule for latecomers" with test_t
 test "two devices that each renew a paper keep both versions, in the order they were saved"
     with test_tabs {
   play(() => {
-    Scene { teacher, quispe, mothers_id, .. } = set_up()
+    Quispes { teacher, quispe, mothers_id, .. } = set_up()
     path: Text = "/families/{quispe}"
     (laptop, phone) = (teacher.open_tab(path), teacher.open_tab(path, browser: "phone"))
     for i, tab in [copy laptop, copy phone] {
@@ -720,7 +685,7 @@ test "two devices that each renew a paper keep both versions, in the order they 
 test "a paper that's moved into the folder stays on its list, and can be shared" with test_tabs {
   play(() => {
     scene = set_up()
-    Scene { teacher, rosa, quispe, transfer, .. } = scene
+    Quispes { teacher, rosa, quispe, transfer, .. } = scene
     expect rosa.open_tab("/requests/{transfer}").count(css(".chart button")) == 0
     tab = teacher.open_tab("/requests/{transfer}")
     expect tab.count(css(".chart button")) == 1
@@ -744,7 +709,7 @@ test "a paper that's moved into the folder stays on its list, and can be shared"
 test "moving a paper into the folder makes its request a latecomer to the days before" {
   play(() => {
     scene = set_up()
-    Scene { teacher, rosa, transfer, trips, .. } = scene
+    Quispes { teacher, rosa, transfer, trips, .. } = scene
     wait(9 * 24h)
     is_moved = each(false, true)
     if is_moved {
@@ -758,7 +723,7 @@ test "moving a paper into the folder makes its request a latecomer to the days b
 
 test "only a teacher moves a paper, from an open request as they saw it, and under a free name" {
   play(() => {
-    Scene { teacher, rosa, quispe, certificate, transfer, .. } = set_up()
+    Quispes { teacher, rosa, quispe, certificate, transfer, .. } = set_up()
     out_of_date = seen_by(teacher, certificate)
     set_papers(teacher, certificate, [paper("mother's id", 1)])
     withdrawn = ask(teacher, quispe, "Inti")
