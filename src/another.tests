@@ -13,9 +13,9 @@ import ./people
 import ./quispes { Quispes, moving, set_up }
 import ./requests
 import ./village {
-  add_family, ask_another, change_paper, correct, delete, events_of, file_paper, filed,
-  folder_paper, from_folder, goes_on_the_5th, headline_on, march, outlook_of, paper, plan_trip,
-  record_trip, reopen, seen_by, set_papers, with_parent, withdraw,
+  add_family, ask, ask_another, change_paper, correct, delete, events_of, file_paper, filed,
+  folder_paper, from_folder, goes_on_the_5th, head_teacher, headline_on, march, outlook_of, paper,
+  plan_trip, record_trip, reopen, seen_by, set_papers, texts_at, with_parent, withdraw,
 }
 
 with scenarios
@@ -339,5 +339,26 @@ test "what's typed in the form stays if the first request is corrected meanwhile
     wait(5s)
     tab.click("Make the request")
     expect teacher.send(Server.requests.list())[2].details == moving("Inti")
+  })
+}
+
+test "what a parent's new request starts with goes by their role as they ask" with test_tabs {
+  play(() => {
+    teacher = head_teacher()
+    quispe = with_parent(teacher, "Quispe", "rosa")
+    (rosa, rosa_id) = (quispe.parent, people.id_of(teacher, "rosa"))
+    killa = ask(teacher, quispe.id, "Killa")
+    set_papers(teacher, killa, [paper("Photo", 1)])
+    _ = ask(teacher, add_family(teacher, "Mamani"), "Amaru")
+
+    teacher.send(Server.people.set_role(rosa_id, :teacher))
+    expect texts_at(rosa, "/", "main h1, #unplaced a") == ["The teacher's desk", "Amaru", "Killa"]
+    inti = ask_another(rosa, killa, "Inti")
+    expect papers_of(rosa, inti) == [own("Photo", none, none)]
+
+    teacher.send(Server.people.set_role(rosa_id, :parent))
+    expect papers_of(rosa, ask_another(rosa, killa, "Sisa")).is_empty()
+    expect texts_at(rosa, "/", "article h3").sorted() == ["Inti", "Killa", "Sisa"]
+    expect history_on(rosa.open_tab("/requests/{inti}"))[1] == "Mar 1, 2027 · Teacher: rosa"
   })
 }

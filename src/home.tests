@@ -103,6 +103,24 @@ test "a family reads what each of its requests needs, and nothing of another's" 
   })
 }
 
+test "a family's page has each request's status, and the desk has those without a trip" {
+  play(() => {
+    teacher = head_teacher()
+    (quispe, _) = (add_family(teacher, "Quispe"), plan_trip(teacher, 5))
+    ids = ["Killa", "Inti", "Sisa"].map(child => ask(teacher, quispe, child))
+    set_papers(teacher, ids[0], [paper("Photo", 1)])
+    set_papers(teacher, ids[1], [paper("Letter", none, 20)])
+    set_papers(teacher, ids[2], [paper("Receipt", 10)])
+    wait(5 * 24h)
+    expect texts_at(teacher, "/families/{quispe}", "#requests a, #requests .badge")
+      == ["Sisa", "Needs a trip", "Inti", "Waiting for a paper", "Killa", "To be confirmed"]
+    expect texts_at(teacher, "/", "#unplaced h2, #unplaced a")
+      == ["Not on a trip yet", "Sisa", "Inti"]
+    expect texts_at(teacher, "/requests/{ids[1]}", ".paper-label small")
+      == ["No ready date yet, and expires on Mar 20, 2027"]
+  })
+}
+
 test "a paper runs out at midnight in the village, on a page that was left open" {
   play(() => {
     teacher = head_teacher()

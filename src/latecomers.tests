@@ -2,12 +2,15 @@
 // start from the scene in deliveries.tests.
 import test_tabs { css, in_row }
 import server/scenarios { TestClient, kill, start, wait }
-import ../share/outlook { Outlook }
+import ../share/outlook { LateDays, Outlook }
 import ./deliveries { Scene, set_up }
+import ./folders
 import ./main { play }
+import ./paperwork { Details }
 import ./village {
-  add_family, ask, cancel_trip, change_paper, file_paper, from_folder, head_teacher, march,
-  move_trip, outlook_of, paper, plan_trip, record_trip, reopen, set_papers, try_to_record, withdraw,
+  add_family, ask, cancel_trip, change_paper, correct, file_paper, from_folder, goes_on_the_18th,
+  head_teacher, headline_of, march, move_trip, outlook_of, paper, plan_trip, record_trip, reopen,
+  seen_by, set_papers, texts_at, try_to_record, withdraw,
 }
 import ./trips
 
@@ -89,12 +92,13 @@ fn after_renewing(last_day: Int = 8, changed_on: Int = 15, is_in_folder: Bool = 
   first = head_teacher()
   quispe = add_family(first, "Quispe")
   (fifth, twelfth, eighteenth) = (plan_trip(first, 5), plan_trip(first, 12), plan_trip(first, 18))
-  (inti, id) = (ask(first, quispe, "Inti"), file_paper(first, quispe, "ID", [(1, last_day)]))
-  listed = if is_in_folder { from_folder(id) } else { paper("ID", 1, last_day) }
+  inti = ask(first, quispe, "Inti")
+  filed_id = if is_in_folder { file_paper(first, quispe, "ID", [(1, last_day)]) } else { none }
+  listed = if filed_id is some(id) { from_folder(id) } else { paper("ID", 1, last_day) }
   set_papers(first, inti, [listed])
 
   wait((changed_on - 1) * 24h)
-  if is_in_folder {
+  if filed_id is some(id) {
     change_paper(head_teacher(), quispe, id, "ID", [(1, last_day), (last_day + 1, 31)])
   } else {
     set_papers(head_teacher(), inti, [paper("ID", 1, 31)])
@@ -161,5 +165,66 @@ test "a renewed request still waits on a later past trip if it had valid papers 
     Renewal { teacher, inti, fifth, .. } = after_renewing(last_day, changed_on)
     record_trip(teacher, fifth)
     expect outlook_of(teacher, inti) == :unconfirmed(march(12))
+  })
+}
+
+fn overlooked_on(teacher: TestClient, trip: Str) -> List<Text> {
+  texts_at(teacher, "/trips/{trip}", "#overlooked strong")
+}
+
+fn questions_on(teacher: TestClient, trip: Str) -> List<Text> {
+  texts_at(teacher, "/trips/{trip}", "fieldset legend")
+}
+
+const was_to_go_on_the_5th = "Was to go on Friday, March 5, 2027"
+
+test "a renewed request that's withdrawn and reopened is a latecomer to every past trip"
+    with test_tabs {
+  play(() => {
+    Renewal { teacher, inti, fifth, twelfth, .. } = after_renewing()
+    withdraw(teacher, inti)
+    reopen(teacher, inti)
+    expect headline_of(teacher, inti) == goes_on_the_18th
+    expect seen_by(teacher, inti).value.late_days
+      == LateDays { before: march(15), others: march(9).through(march(14)) }
+
+    for trip in [fifth, twelfth] { expect questions_on(teacher, trip).is_empty() }
+    for trip in [fifth, twelfth] { record_trip(teacher, trip) }
+    for trip in [fifth, twelfth] { expect overlooked_on(teacher, trip) == ["Inti"] }
+  })
+}
+
+test "a renewed request keeps its late days through a correction and a move to the folder"
+    with test_tabs {
+  play(() => {
+    Renewal { teacher, inti, fifth, .. } = after_renewing()
+    correct(teacher, inti, Details { child: "Killa", kind: :study_certificate })
+    expect headline_of(teacher, inti) == was_to_go_on_the_5th
+    _ = teacher.send(Server.folders.take_in(seen_by(teacher, inti), 0))
+    expect headline_of(teacher, inti) == was_to_go_on_the_5th
+    record_trip(teacher, fifth)
+    expect headline_of(teacher, inti) == goes_on_the_18th
+  })
+}
+
+test "a renewal takes a request off its past trip if it overwrites the dates, and not if it adds some"
+    with test_tabs {
+  play(() => {
+    teacher = head_teacher()
+    (quispe, fifth, _) =
+      (add_family(teacher, "Quispe"), plan_trip(teacher, 5), plan_trip(teacher, 18))
+    (inti, killa) = (ask(teacher, quispe, "Inti"), ask(teacher, quispe, "Killa"))
+    id = file_paper(teacher, quispe, "ID", [(1, 6)])
+    set_papers(teacher, inti, [paper("ID", 1, 6)])
+    set_papers(teacher, killa, [from_folder(id)])
+
+    wait(7 * 24h)
+    set_papers(teacher, inti, [paper("ID", 7, 31)])
+    change_paper(teacher, quispe, id, "ID", [(1, 6), (7, 31)])
+    expect headline_of(teacher, inti) == goes_on_the_18th
+    expect headline_of(teacher, killa) == was_to_go_on_the_5th
+    expect questions_on(teacher, fifth) == ["Killa · Transfer to another school"]
+    record_trip(teacher, fifth, [killa])
+    expect overlooked_on(teacher, fifth).is_empty()
   })
 }

@@ -5,8 +5,8 @@ import ./account { joined }
 import ./main { play }
 import ./people { id_of }
 import ./village {
-  add_family, ask, delete, from_folder, head_teacher, listing, march, outlook_of, paper, plan_trip,
-  reopen, seen_by, set_papers, with_parent, withdraw,
+  add_family, ask, correct, delete, from_folder, head_teacher, listing, march, move_trip,
+  outlook_of, paper, plan_trip, record_trip, reopen, seen_by, set_papers, with_parent, withdraw,
 }
 import ./families { FamilyDetails }
 
@@ -102,6 +102,26 @@ test "a list of papers that makes no sense is refused" {
       and e.message == "A paper can't expire before it's ready."
     twice = listing(seen_by(teacher, id).value, [paper("Photo", 1), paper("Photo", 1)])
     expect teacher.send(twice) fails e and e.message == "The same paper is on the list twice."
+  })
+}
+
+test "a refusal says just what's wrong" {
+  play(() => {
+    teacher = head_teacher()
+    quispe = with_parent(teacher, "Quispe", "rosa")
+    (id, trip) = (ask(teacher, quispe.id, "Killa"), plan_trip(teacher, 1))
+    set_papers(teacher, id, [paper("Photo", 1)])
+    expect add_family(teacher, "\u{ad}") fails e
+      and e.message == "Enter surnames of up to 60 characters."
+      and e.field == "name"
+    expect correct(quispe.parent, id, Details { child: "Inti", kind: :other }) fails e
+      and e.message == "Its papers are listed, so ask the teacher."
+    expect move_trip(teacher, trip, 1) fails e and e.message == "Choose another day."
+
+    record_trip(teacher, trip, [id])
+    expect reopen(teacher, id) fails e and e.message == "Say why it's being reopened."
+    reopen(teacher, id, :sent_back)
+    expect delete(teacher, id) fails e and e.message == "This request stays on its trip's record."
   })
 }
 

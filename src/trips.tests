@@ -3,8 +3,8 @@ import server/scenarios { TestClient, wait }
 import ./account { joined }
 import ./main { play }
 import ./village {
-  add_family, ask, cancel_trip, head_teacher, march, outlook_of, paper, plan_trip, record_trip,
-  set_papers, texts_at, with_parent,
+  add_family, ask, cancel_trip, head_teacher, headline_of, march, outlook_of, paper, plan_trip,
+  record_trip, set_papers, texts_at, with_parent,
 }
 
 test "the teacher plans trips, which are listed by their days" with scenarios, test_tabs {
@@ -65,6 +65,19 @@ test "today isn't suggested once its trip is recorded" with scenarios, test_tabs
     set_papers(teacher, id, [paper("ID", 1, expires)])
     expect suggestions(teacher, "/requests/{id}") == expected
     expect suggestions(quispe.parent, "/") == expected
+  })
+}
+
+test "a paper that expires on the day of the last recorded trip is named for renewal the next day"
+    with scenarios, test_tabs {
+  play(() => {
+    teacher = head_teacher()
+    record_trip(teacher, plan_trip(teacher, 1))
+    id = ask(teacher, add_family(teacher, "Quispe"), "Killa")
+    set_papers(teacher, id, [paper("ID", 1, 1)])
+    expect headline_of(teacher, id) == "Waiting for a trip to be planned"
+    wait(24h)
+    expect headline_of(teacher, id) == "Renew: ID"
   })
 }
 
