@@ -115,7 +115,7 @@ export mutation change(
         and request.lists_a_changed_paper(was_filed, folder_of(db, family_id)) {
       contents((old db).requests.row(request_id)) is some(earlier)
         and earlier.stage is :open
-        and paperwork.counts_fairly(
+        and paperwork.has_right_late_days(
           earlier,
           request,
           was_filed,
@@ -240,12 +240,8 @@ spec fn is_rechecked(before: State, after: State, tx: Tx, change: Change, id: Te
     and after.requests.row(id)?.owner == change.family_id
     and contents(before.requests.row(id)) is some(was)
     and contents(after.requests.row(id)) is some(now)
-    and identical(now, paperwork.Request {
-      ..was,
-      changed_on: now.changed_on,
-      lapsed_on: now.lapsed_on,
-    })
-    and paperwork.counts_fairly(
+    and identical(now, paperwork.Request { ..was, late_days: now.late_days })
+    and paperwork.has_right_late_days(
       was,
       now,
       change.was,

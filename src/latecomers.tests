@@ -2,7 +2,8 @@
 // start from the scene in deliveries.tests.
 import test_tabs { css, in_row }
 import server/scenarios { TestClient, kill, start, wait }
-import ../share/outlook { LateDays, Outlook }
+import ../share/latecomers { LateDays }
+import ../share/outlook { Outlook }
 import ./deliveries { Scene, set_up }
 import ./folders
 import ./main { play }

@@ -1,8 +1,11 @@
 // A family's request as it's saved, and the ways in which one may change. `State.rules` holds every
 // mutation to these.
+part older_requests
+
 import time { Date }
 import server/store
-import ../share/outlook { LateDays, Schedule }
+import ../share/latecomers { LateDays }
+import ../share/outlook { Schedule }
 import ../share/papers { Folder, Listing, OwnPaper, Paper, PaperName, can_go, look_up }
 
 pub type Kind = transfer | study_certificate | enrollment_certificate | other
@@ -35,20 +38,11 @@ pub data Request {
   stage: Stage = :open,
   kept: List<Paper> = [],  // its papers as they were when it was closed, or none while it's open
   sent_back: List<SentBack> = [],
-
-  // When it was last reopened or given other papers. A change that leaves it waiting on the same
-  // past trip doesn't count, and only moves this beyond any earlier trip that would then take it.
-  changed_on: Date? = none,
-
-  // The days between that trip and such a change on which the old papers weren't valid.
-  lapsed_on: List<Date> = [],
+  late_days: LateDays,
 }
 
-// It can't have been packed for a trip before this day, so it doesn't wait on one.
-pub fn Request.waits_from(self) -> Date { @changed_on else @asked_on }
-
-pub fn Request.late_days(self) -> LateDays {
-  LateDays { before: @waits_from(), others: @lapsed_on }
+pub fn Request.new(details: Details, today: Date, listed: List<Listing>) -> Request {
+  Request { details, asked_on: today, listed, late_days: LateDays { before: today } }
 }
 
 // An open request goes by its family's folder as that is now, and a closed one doesn't look at it.
@@ -61,69 +55,29 @@ pub fn Request.lists(self, folder_id: Str) -> Bool {
   @listed.any(it => it.folder_id() == folder_id)
 }
 
-pub fn Request.lists_a_changed_paper(self, was: Folder, now: Folder) -> Bool {
-  @listed.any(it => it.source is :folder(id) and was.has(id) and now.get(id) != was.get(id))
+pub fn Request.lists_a_changed_paper(self, old_folder: Folder, new_folder: Folder) -> Bool {
+  @listed.any(it => {
+    it.source is :folder(id) and old_folder.has(id) and new_folder.get(id) != old_folder.get(id)
+  })
 }
 
-// The request once it has this list, and its family's folder has gone from `was` to `now`.
+// The request once it has this list. Its family's folder may have changed at the same time.
 pub fn Request.with_papers(
   self,
   listed: List<Listing>,
-  was: Folder,
-  now: Folder,
+  old_folder: Folder,
+  new_folder: Folder,
   schedule: Schedule,
 ) -> Request {
-  claim identical(result, Request {
-    ..self,
-    listed,
-    changed_on: result.changed_on,
-    lapsed_on: result.lapsed_on,
-  })
-
-  claim if @stage is :open { counts_fairly(self, result, was, now, schedule) }
+  claim identical(result, Request { ..self, listed, late_days: result.late_days })
+  claim if @stage is :open {
+    has_right_late_days(self, result, old_folder, new_folder, schedule)
+  }
 
   relisted = Request { ..self, listed }
-  (saved, changed) = (@papers(was), relisted.papers(now))
-  if changed == saved { return relisted }
-  late = outlook.late_after(saved, changed, @late_days(), schedule)
-  Request { ..relisted, changed_on: late.before, lapsed_on: late.others }
+  (saved, changed) = (@papers(old_folder), relisted.papers(new_folder))
+  Request { ..relisted, late_days: latecomers.after_change(saved, changed, @late_days, schedule) }
 }
-
-// ## Requests from before there were folders
-
-pub Request is store.Row {
-  version = 2
-
-  fn upgrade(take old: RequestV1) -> Request {
-    listed = old.papers.map(paper => {
-      own = OwnPaper { name: paper.name, ready_on: paper.ready_on, expires_on: paper.expires_on }
-      Listing { id: paper.id, source: :own(own) }
-    })
-
-    Request {
-      details: old.details,
-      asked_on: old.asked_on,
-      listed,
-      stage: old.stage,
-      kept: if old.stage is :open { [] } else { listed.filter_map(it => it.look_up(Map())) },
-      sent_back: old.sent_back,
-      changed_on: old.changed_on,
-    }
-  }
-}
-
-data RequestV1 {
-  details: Details,
-  asked_on: Date,
-  papers: List<PaperV1> = [],
-  stage: Stage = :open,
-  sent_back: List<SentBack> = [],
-  changed_on: Date? = none,
-}
-
-pub RequestV1 is store.Row
-
-data PaperV1 { key id: Int, name: PaperName, ready_on: Date? = none, expires_on: Date? = none }
 
 // ## Histories
 
@@ -166,24 +120,27 @@ pub fn is_for_a_parent(before: Request?, after: Request?) -> Bool {
     and (now.details == was.details or was.listed.is_empty())
 }
 
-// Other papers make an open request count from today, unless both they and the earlier ones would
-// do for the past trip that it waits on. It's then still a latecomer to each day since on which the
-// earlier ones weren't valid. Its family's folder has gone from `was` to `now`.
-pub fn counts_fairly(
+// Whether an open request has the late days that share/latecomers.stet calls for, after a change
+// that may have given it other papers.
+pub fn has_right_late_days(
   earlier: Request,
   later: Request,
-  was: Folder,
-  now: Folder,
+  old_folder: Folder,
+  new_folder: Folder,
   schedule: Schedule,
 ) -> Bool {
-  (before, after) = (look_up(earlier.listed, was), look_up(later.listed, now))
-  if after == before { return later.late_days() == earlier.late_days() }
-  if later.waits_from() == schedule.today { return later.lapsed_on.is_empty() }
-  (some(saved), some(listed)) = (before, after) else return false
-  :unconfirmed(day) = outlook.while_open(saved, earlier.late_days(), schedule) else return false
-  earlier.waits_from() <= later.waits_from() <= day
+  (old_papers, new_papers) =
+    (look_up(earlier.listed, old_folder), look_up(later.listed, new_folder))
+  (was, late) = (earlier.late_days, later.late_days)
+  if new_papers == old_papers { return late == was }
+  if late.before == schedule.today { return late.others.is_empty() }
+
+  // Otherwise it has to be a change that keeps the request's trip.
+  (some(saved), some(listed)) = (old_papers, new_papers) else return false
+  :unconfirmed(day) = outlook.while_open(saved, was, schedule) else return false
+  was.before <= late.before <= day
     and can_go(listed, day)
-    and later.lapsed_on == outlook.with_lapses(earlier.lapsed_on, saved, day, schedule.today)
+    and late.others == latecomers.with_invalid_days(was.others, saved, day, schedule.today)
 }
 
 // A closed request can only be reopened, or deleted if it was withdrawn.
@@ -196,7 +153,7 @@ pub fn respects_closing(before: Request?, after: Request?) -> Bool {
       stage: :open,
       kept: [],
       sent_back: now.sent_back,
-      changed_on: now.changed_on,
+      late_days: LateDays { ..was.late_days, before: now.late_days.before },
     }
 }
 

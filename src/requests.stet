@@ -3,8 +3,9 @@ import calls { Edit, Seen }
 import time { Date }
 import server/backend { Now, Staff, Tx, User }
 import server/private_rows { Private }
+import ../share/latecomers { LateDays }
 import ../share/naming { name_key }
-import ../share/outlook { LateDays, Outlook, Schedule }
+import ../share/outlook { Outlook, Schedule }
 import ../share/papers { Folder, Listing, Paper, is_accepted }
 import ./access { Action, Opened, Viewer }
 import ./calendar
@@ -46,7 +47,7 @@ pub fn shown(db: State, viewer: Viewer, found: Opened, planned: Schedule) -> Req
     contact: if viewer.is_teacher { family.contact } else { "" },
     details: found.request.details,
     asked_on: found.request.asked_on,
-    late_days: found.request.late_days(),
+    late_days: found.request.late_days,
     papers: listed,
     sent_back: found.request.sent_back,
     outlook,
@@ -64,7 +65,7 @@ pub spec fn is_current(sent: Request, db: State, planned: Schedule) -> Bool {
     and papers_of(db, sent.id) == sent.papers
     and (saved.stage is :open or sent.papers == saved.kept)
     and if sent.outlook is :proposed(day) { has_valid_versions(db, sent.id, day) }
-    and (sent.late_days, sent.sent_back) == (saved.late_days(), saved.sent_back)
+    and (sent.late_days, sent.sent_back) == (saved.late_days, saved.sent_back)
     and timetable.is_right(sent.outlook, db, saved, sent.papers, planned)
 }
 
@@ -164,7 +165,7 @@ export mutation ask(
   family_id: Text,
   details: Details,
 ) -> Text {
-  spec asked = paperwork.Request { details, asked_on: calendar.today((old tx).now) }
+  spec asked = paperwork.Request(details, calendar.today((old tx).now), [])
   claim succeeds
     == ((old db).families.row(family_id)?.owner == family_id
       and (user.role >= 1 or (old db).parents.row(user.id) == family_id)
@@ -188,7 +189,7 @@ export mutation ask(
       and contents(db.requests.row(result)) is some(saved)
       and saved.stage is :open
       and saved.listed.is_empty()
-      and saved.waits_from() == calendar.today((old tx).now)
+      and saved.late_days.before == calendar.today((old tx).now)
       and (tx.now, tx.user_id, tx.role) == ((old tx).now, (old tx).user_id, (old tx).role)
   }
 
@@ -219,7 +220,7 @@ export mutation ask_another(
     (old db).requests.row(result) is none
       and db.requests.differs_only_at((old db).requests, result)
       and contents(db.requests.row(result)) is some(made)
-      and identical(made, paperwork.Request { details, asked_on: today, listed: made.listed })
+      and identical(made, paperwork.Request(details, today, made.listed))
       and identical(db.requests.row(result), some(Private(family_id, made)))
       and history.has_recorded(
         old db,
@@ -240,7 +241,7 @@ export mutation ask_another(
     db.requests.row(result)?.owner == family_id
       and contents(db.requests.row(result)) is some(saved)
       and saved.stage is :open
-      and saved.waits_from() == today
+      and saved.late_days.before == today
       and papers.look_up(saved.listed, folder_of(db, family_id)) is not none
       and not papers.repeats_a_folder_paper(saved.listed)
       and (tx.now, tx.user_id, tx.role) == ((old tx).now, (old tx).user_id, (old tx).role)
@@ -284,7 +285,7 @@ fn add(
   details: Details,
   listed: List<Listing>,
 ) -> Text {
-  spec asked = paperwork.Request { details, asked_on: calendar.today((old tx).now), listed }
+  spec asked = paperwork.Request(details, calendar.today((old tx).now), listed)
   claim if succeeds {
     (old db).requests.row(result) is none
       and db.requests.differs_only_at((old db).requests, result)
@@ -303,7 +304,7 @@ fn add(
 
   check_is_visible(details.child)
   id = tx.new_id()
-  request = paperwork.Request { details, asked_on: calendar.today(tx.now), listed }
+  request = paperwork.Request(details, calendar.today(tx.now), listed)
   db.requests.insert(id, Private(family_id, request))
   history.record(edit db, tx, Opened { id, family_id, request }, :asked)
   id
@@ -362,12 +363,12 @@ export mutation list_papers(
       )
   }
 
-  // Other papers make it count from today, unless both lists would do for a trip that it waits on.
+  // It follows the rule for latecomers.
   claim if succeeds {
     contents((old db).requests.row(id)) is some(was)
       and contents(db.requests.row(id)) is some(now)
       and (old db).requests.row(id) is some(row)
-      and paperwork.counts_fairly(
+      and paperwork.has_right_late_days(
         was,
         now,
         folder_of(db, row.owner),
@@ -477,7 +478,7 @@ export mutation reopen(
         stage: :open,
         kept: [],
         sent_back: now.sent_back,
-        changed_on: calendar.today((old tx).now),
+        late_days: LateDays { before: calendar.today((old tx).now), others: was.late_days.others },
       })
       and (reason is not none) == (was.stage is :delivered(_))
       and (reason == :sent_back) == (now.sent_back != was.sent_back)
@@ -499,7 +500,8 @@ export mutation reopen(
 
   found.request.stage = :open
   found.request.kept = []
-  found.request.changed_on = calendar.today(tx.now)
+  found.request.late_days =
+    latecomers.after_reopening(found.request.late_days, calendar.today(tx.now))
   save(edit db, tx, found, event)
 }
 

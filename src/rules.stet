@@ -177,33 +177,32 @@ fn dates_requests(before: State, after: State, today: Date) -> Bool {
   })
 }
 
-// Reopening a request makes it count from today. So, with one exception, does a change to its list
-// or to a folder paper that's on it.
-fn dates_latecomers(before: State, after: State, schedule: Schedule) -> Bool {
+// A request is tested if it has changed, or if a folder paper that it lists has.
+fn marks_latecomers(before: State, after: State, schedule: Schedule) -> Bool {
   after.requests.all_changes(
     before.requests,
-    (id, _, _) => is_dated_fairly(before, after, id, schedule),
+    (id, _, _) => marks_late_days(before, after, id, schedule),
   )
     and after.folders.all_changes(before.folders, (family_id, _, _) => {
       (earlier, folder) = (folder_in(before, family_id), folder_in(after, family_id))
       request_ids(after, family_id).all(id => {
         inside(after.requests.get(id))?.lists_a_changed_paper(earlier, folder) != true
-          or is_dated_fairly(before, after, id, schedule)
+          or marks_late_days(before, after, id, schedule)
       })
     })
 }
 
-fn is_dated_fairly(before: State, after: State, id: Str, schedule: Schedule) -> Bool {
+fn marks_late_days(before: State, after: State, id: Str, schedule: Schedule) -> Bool {
   row = after.requests.get(id)
   (some(family_id), some(request)) = (row?.owner, inside(row)) else return true
-  earlier = inside(before.requests.get(id)) else return request.waits_from() == schedule.today
+  earlier = inside(before.requests.get(id)) else return request.late_days.before == schedule.today
   if earlier.stage is not :open {
-    return request.waits_from()
-      == if request.stage is :open { schedule.today } else { earlier.waits_from() }
+    return request.late_days.before
+      == if request.stage is :open { schedule.today } else { earlier.late_days.before }
   }
 
-  (was, now) = (folder_in(before, family_id), folder_in(after, family_id))
-  paperwork.counts_fairly(earlier, request, was, now, schedule)
+  (old_folder, new_folder) = (folder_in(before, family_id), folder_in(after, family_id))
+  paperwork.has_right_late_days(earlier, request, old_folder, new_folder, schedule)
 }
 
 fn names_children_visibly(before: State, after: State) -> Bool {

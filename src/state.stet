@@ -241,7 +241,7 @@ pub State is saved_state.Stored {
 
     kept_latecomers = tx.keeps_rule(
       "a request doesn't wait on a trip from before it got its papers or was reopened",
-      dates_latecomers(before, after, timetable.schedule(after, tx.now)),
+      marks_latecomers(before, after, timetable.schedule(after, tx.now)),
     )
     proved require kept_latecomers
 

@@ -1,5 +1,6 @@
 // These tests break each rule on purpose. The mutations never do, so nothing else would notice if
 // one were weakened.
+import ../share/latecomers { LateDays }
 import ./paperwork { Stage }
 import ./village { folder_paper, from_folder, march, paper }
 
@@ -54,6 +55,7 @@ fn transfer(stage: Stage, child: Str = "Killa") -> Request {
     listed: [paper("Photo", 5, 25)],
     stage,
     kept: if stage is :open { [] } else { look_up([paper("Photo", 5, 25)], Map()) else never },
+    late_days: late_before(1),
   }
 }
 
@@ -65,9 +67,7 @@ fn sent_back(stage: Stage, day: Int = 10, child: Str = "Killa") -> Request {
 }
 
 // It was made today.
-fn unlisted(child: Str) -> Request {
-  Request { ..transfer(:open, child), asked_on: march(15), listed: [] }
-}
+fn unlisted(child: Str) -> Request { Request(Details { child, kind: :transfer }, march(15), []) }
 
 // It lists the folder's paper alone.
 fn with_id(stage: Stage, kept_spans: [(Int?, Int?)] = []) -> Request {
@@ -81,7 +81,9 @@ fn with_id(stage: Stage, kept_spans: [(Int?, Int?)] = []) -> Request {
   Request { ..transfer(stage), listed: [from_folder("id")], kept }
 }
 
-fn changed_today(request: Request) -> Request { Request { ..request, changed_on: march(15) } }
+fn late_before(day: Int) -> LateDays { LateDays { before: march(day) } }
+
+fn changed_today(request: Request) -> Request { Request { ..request, late_days: late_before(15) } }
 
 fn put(edit db: State, id: Str, request: Request) {
   db.requests.put(id, Private("quispe", request))
@@ -260,7 +262,7 @@ test "a deleted request's history goes with it" {
 
 test "a request isn't delivered on a trip from before it was made" {
   rule = "a request isn't delivered on a trip from before it was made"
-  delivered = Request { ..transfer(:delivered("planned")), asked_on: march(15) }
+  delivered = changed_today(Request { ..transfer(:delivered("planned")), asked_on: march(15) })
   (day, expected) = each((14, some(rule)), (15, none))
   expect expected == broken_rule("teacher", db => {
     db.trips.put("planned", Trip { day: march(day), is_made: true })
@@ -314,7 +316,7 @@ test "a request doesn't wait on a trip from before it got its papers or was reop
   )
   expect breaks(rule, "teacher", db => put(edit db, "open", changed_today(transfer(:open))))
 
-  backdated = Request { ..unlisted("Inti"), changed_on: march(14) }
+  backdated = Request { ..unlisted("Inti"), late_days: late_before(14) }
   expect breaks(rule, "teacher", db => put(edit db, "new", backdated))
 }
 
@@ -331,31 +333,35 @@ test "other papers only leave a request waiting if both lists would do for a pas
   })
 }
 
-test "a change that doesn't count can't backdate a request, or make it late for its own trip" {
+test "a change that keeps a request's trip can't backdate it, or make it late for that trip" {
   rule = "a request doesn't wait on a trip from before it got its papers or was reopened"
   (offset, expected) = each((-1, some(rule)), (0, none), (11, none), (12, some(rule)))
-  changed_on = march(1).plus_days(offset)
+  late_days = LateDays { before: march(1).plus_days(offset) else never }
   expect expected == broken_rule("teacher", db => {
     db.trips.put("planned", Trip { day: march(12) })
-    put(edit db, "open", Request { ..transfer(:open), listed: [paper("Foto", 1)], changed_on })
+    put(edit db, "open", Request { ..transfer(:open), listed: [paper("Foto", 1)], late_days })
   })
 }
 
-test "a change that doesn't count makes a request late for just the days its old papers missed" {
+test "a change that keeps a request's trip adds just the late days that its old papers missed" {
   rule = "a request doesn't wait on a trip from before it got its papers or was reopened"
 
   // The ID that's saved has no version for the 13th.
   (days, expected): (List<Int>, Str?) =
     each(([13], none), ([], some(rule)), ([13, 14], some(rule)), ([12, 13], some(rule)))
-  lapsed_on = days.map(day => march(day))
+  late_days = LateDays { before: march(1), others: days.map(day => march(day)) }
   expect expected == broken_rule("teacher", db => {
     db.trips.put("planned", Trip { day: march(12) })
     file(edit db, "id", folder_paper("Mother's ID", [(1, none)]))
-    put(edit db, "with id", Request { ..with_id(:open), lapsed_on })
+    put(edit db, "with id", Request { ..with_id(:open), late_days })
   })
 
   // It gets no such days while its papers stay the same.
-  marked = Request { ..with_id(:open), lapsed_on: [march(13)] }
+  marked = Request {
+    ..with_id(:open),
+    late_days: LateDays { ..late_before(1), others: [march(13)] },
+  }
+
   expect breaks(rule, "teacher", db => put(edit db, "with id", marked))
 }
 

@@ -30,7 +30,7 @@ pub fn outlook_of(db: State, request: Request, papers: [Paper], planned: Schedul
   claim is_right(result, db, request, papers, planned)
 
   match request.stage {
-    :open => outlook.while_open(papers, request.late_days(), planned)
+    :open => outlook.while_open(papers, request.late_days, planned)
     :delivered(trip_id) => :delivered(day_made(db, trip_id))
     :withdrawn => :withdrawn
   }
@@ -49,7 +49,7 @@ pub spec fn is_right(
   planned: Schedule,
 ) -> Bool {
   match request.stage {
-    :open => outlook.is_right(told, papers, request.late_days(), planned)
+    :open => outlook.is_right(told, papers, request.late_days, planned)
     :delivered(trip_id) => told is :delivered(day) and db.trips.row(trip_id)?.day == day
     :withdrawn => told is :withdrawn
   }

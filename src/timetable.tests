@@ -318,7 +318,7 @@ fn School.list_papers(edit self, at: Int, first: Int, last: Int, needs_id: Bool)
   _ = sent(@teacher, relisting, request.closed_as is none) else return
   @requests[at].valid_days = (first, last)
   @requests[at].needs_id = needs_id
-  if @requests[at] != request { @count_change(at, before) }
+  if @requests[at] != request { @note_other_papers(at, before) }
 }
 
 fn School.change_id(edit self, family: Int, change: IdChange) {
@@ -345,7 +345,7 @@ fn School.change_id(edit self, family: Int, change: IdChange) {
     PlainRequest { needs_id, closed_as, .. } = copy @requests[i]
     added = now.events[before[i].events.size..]
     if changed != saved and @requests[i].family == family and needs_id and closed_as is none {
-      @count_change(i, unchanged)
+      @note_other_papers(i, unchanged)
       expect added == [:folder_changed(changed.name)]
     } else {
       expect added.is_empty()
@@ -354,7 +354,7 @@ fn School.change_id(edit self, family: Int, change: IdChange) {
 }
 
 // Call this once a request's papers have changed, with the school as it was before.
-fn School.count_change(edit self, at: Int, before: School) {
+fn School.note_other_papers(edit self, at: Int, before: School) {
   if before.standing(before.requests[at]) is :unconfirmed(day) and @suits(@requests[at], day) {
     for later in day + 1..@today {
       if not before.suits(before.requests[at], later) { @requests[at].missed_days.push(later) }
