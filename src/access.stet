@@ -5,7 +5,7 @@ import server/backend { Staff, User }
 import server/private_rows { Private }
 import ../share/papers { Folder, Listing, Paper, empty_folder, starts_from }
 import ./paperwork { Entry, Request, Stage }
-import ./roles
+import ./roles { is_staff }
 import ./state { Family, State, contents }
 
 // A teacher, or a parent in one family. Only this module can make one, so a query can't ask as
@@ -15,10 +15,10 @@ pub check Viewer { pub readonly is_teacher: Bool, pub readonly family_id: Text? 
 // Returns none for someone whom the teacher hasn't put in a family.
 pub fn find_viewer(db: State, user: User) -> Viewer? {
   claim if result is some(found) {
-    found.is_teacher == (user.role >= 1) and found.family_id == db.parents.row(user.id)
+    found.is_teacher == is_staff(user.role) and found.family_id == db.parents.row(user.id)
   }
 
-  claim (result is none) == (user.role < 1 and db.parents.row(user.id) is none)
+  claim (result is none) == (not is_staff(user.role) and db.parents.row(user.id) is none)
 
   (is_teacher, family_id) = (roles.is_teacher(user.role), db.parents.get(user.id))
   if is_teacher or family_id is not none { Viewer { is_teacher, family_id } } else { none }
@@ -42,6 +42,10 @@ pub fn open<T>(reader: Viewer, stored: Private<T>) -> read T? {
 
 pub spec fn Viewer.may_see(self, db: State, request_id: Text) -> Bool {
   db.requests.row(request_id) is some(row) and (@is_teacher or @family_id == row.owner)
+}
+
+pub spec fn may_see_family(db: State, user: User, family_id: Text) -> Bool {
+  is_staff(user.role) or db.parents.row(user.id) == family_id
 }
 
 // Another family gets the same answer as one that doesn't exist.

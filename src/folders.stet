@@ -16,7 +16,7 @@ pub data FamilyFile { name: Text, folder: Folder, requests: List<Request>, may_c
 
 export query of(user: User, db: State, now: Now, family_id: Text) -> FamilyFile {
   claim if succeeds {
-    (user.role >= 1 or db.parents.row(user.id) == family_id)
+    access.may_see_family(db, user, family_id)
       and identical(result.folder, state.folder_of(db, family_id))
       and requests.are_current(result.requests, db, now)
   }

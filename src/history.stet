@@ -6,7 +6,7 @@ import ./access { Opened, Viewer }
 import ./account
 import ./calendar
 import ./paperwork { Details, Event, Kind, MessageText }
-import ./roles
+import ./roles { is_staff }
 import ./state { State, contents }
 
 pub data Entry { day: Date, author: Text, is_by_teacher: Bool, event: Event }
@@ -116,7 +116,7 @@ pub spec fn has_recorded(before: State, after: State, tx: Tx, about: Opened, eve
     day: calendar.today(tx.now),
     author_id: tx.user_id,
     author_name: account.name_of(before, tx.user_id),
-    is_by_teacher: tx.role >= 1,
+    is_by_teacher: is_staff(tx.role),
     event,
   }
 

@@ -5,6 +5,7 @@ import ../share/outlook { Schedule }
 import ./access
 import ./history { Unanswered, Withdrawal }
 import ./requests { Request, are_current }
+import ./roles { is_staff }
 import ./state { State, contents }
 import ./timetable
 import ./trips { Load }
@@ -24,9 +25,9 @@ pub type Home = newcomer | parent(Household) | teacher(Desk)
 export query mine(user: User, db: State, now: Now) -> Home {
   claim if succeeds {
     match result {
-      :newcomer => user.role < 1 and db.parents.row(user.id) is none
-      :parent(household) => user.role < 1 and db.parents.row(user.id) == household.id
-      :teacher(_) => user.role >= 1
+      :newcomer => not is_staff(user.role) and db.parents.row(user.id) is none
+      :parent(household) => not is_staff(user.role) and db.parents.row(user.id) == household.id
+      :teacher(_) => is_staff(user.role)
     }
   }
 

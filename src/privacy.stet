@@ -10,6 +10,7 @@ import ./history
 import ./home
 import ./paperwork { Details, MessageText }
 import ./requests { Request }
+import ./roles { is_staff }
 import ./state { State, contents }
 import ./timetable
 
@@ -17,7 +18,7 @@ import ./timetable
 // folder, requests and histories, or not exist. For someone who isn't in a family, that's every
 // family.
 pub spec fn differ_only_in_others(a: State, b: State, user: User) -> Bool {
-  user.role < 1
+  not is_staff(user.role)
     and identical(a.trips, b.trips)
     and identical(a.names, b.names)
     and a.parents.row(user.id) == b.parents.row(user.id)

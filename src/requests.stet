@@ -14,6 +14,7 @@ import ./access { Action, Opened, Viewer }
 import ./calendar
 import ./history
 import ./paperwork { Details, Event, SentBack }
+import ./roles { is_staff }
 import ./state { State, contents, folder_of, papers_of }
 import ./timetable
 

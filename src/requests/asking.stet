@@ -12,7 +12,7 @@ export mutation ask(
   spec asked = paperwork.Request(details, calendar.today((old tx).now), [])
   claim succeeds
     == ((old db).families.row(family_id)?.owner == family_id
-      and (user.role >= 1 or (old db).parents.row(user.id) == family_id)
+      and access.may_see_family(old db, user, family_id)
       and name_key(details.child).size > 0)
   claim if succeeds {
     (old db).requests.row(result) is none
@@ -55,7 +55,7 @@ export mutation ask_another(
   claim if succeeds {
     (old db).requests.has(first_id)
       and (old db).families.row(family_id)?.owner == family_id
-      and (user.role >= 1 or (old db).parents.row(user.id) == family_id)
+      and access.may_see_family(old db, user, family_id)
       and name_key(details.child).size > 0
   }
 
@@ -77,7 +77,11 @@ export mutation ask_another(
 
   // A teacher's has the first one's list, and a parent's has none.
   claim if succeeds and contents(db.requests.row(result)) is some(made) {
-    if user.role >= 1 { papers.starts_from(made.listed, first_list) } else { made.listed.size == 0 }
+    if is_staff(user.role) {
+      papers.starts_from(made.listed, first_list)
+    } else {
+      made.listed.size == 0
+    }
   }
 
   // The proofs of the rules need to be told these.

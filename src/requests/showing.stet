@@ -77,8 +77,7 @@ pub spec fn are_current(sent: [Request], db: State, now: Moment) -> Bool {
 // Whether these are all of the user's family's requests and no others. A teacher has everyone's.
 pub spec fn are_just_theirs(sent: [Request], db: State, user: User) -> Bool {
   every id: Text {
-    is_theirs =
-      db.requests.row(id) is some(row) and (user.role >= 1 or db.parents.row(user.id) == row.owner)
+    is_theirs = db.requests.row(id) is some(row) and access.may_see_family(db, user, row.owner)
     is_theirs == any request in sent { request.id == id }
   }
 }
