@@ -41,10 +41,6 @@ pub data Request {
   late_days: LateDays,
 }
 
-pub fn Request.new(details: Details, today: Date, listed: List<Listing>) -> Request {
-  Request { details, asked_on: today, listed, late_days: LateDays { before: today } }
-}
-
 // An open request goes by its family's folder as that is now, and a closed one doesn't look at it.
 pub fn Request.papers(self, folder: Folder) -> List<Paper> {
   if @stage is not :open { return @kept }

@@ -158,28 +158,10 @@ pub fn asking_hides_others(
 
   in_a = answer_in(tx, (edit own_tx) => requests.ask(user, edit a, edit own_tx, family_id, details))
   in_b = answer_in(tx, (edit own_tx) => requests.ask(user, edit b, edit own_tx, family_id, details))
-  prove identical(in_a, in_b)
-
-  // A new id has no history, but a proof starts from any rows at all.
-  spec is_new = if in_a is :sent(id) {
-    (old a).history.count_in(:under(id)) == 0 and (old b).history.count_in(:under(id)) == 0
-  }
-
-  prove if in_a is :sent(id) { identical(a.requests.row(id), b.requests.row(id)) }
-  prove if is_new and in_a is :sent(id) {
-    identical(a.history.row((id, 0)), b.history.row((id, 0)))
-  }
-
-  prove if is_new and in_a is :sent(id) {
-    every key: (Text, Int) {
-      if key.0 == id {
-        (old a).history.row(key) is none and (old b).history.row(key) is none
-      }
-    }
-  }
-
-  prove if is_new { differ_only_in_others(a, b, user) }
-  proof_only(identical(in_a, in_b) and if is_new { differ_only_in_others(a, b, user) })
+  proof adds_the_same_request(old a, old b, a, b, user, tx, details, in_a)
+  proof_only(
+    identical(in_a, in_b) and if is_unused(old a, old b, in_a) { differ_only_in_others(a, b, user) }
+  )
 }
 
 pub fn asking_another_hides_others(
@@ -201,27 +183,17 @@ pub fn asking_another_hides_others(
     tx,
     (edit own_tx) => requests.ask_another(user, edit b, edit own_tx, first_id, details),
   )
-  prove identical(in_a, in_b)
+  proof adds_the_same_request(old a, old b, a, b, user, tx, details, in_a)
+  proof_only(
+    identical(in_a, in_b) and if is_unused(old a, old b, in_a) { differ_only_in_others(a, b, user) }
+  )
+}
 
-  spec is_new = if in_a is :sent(id) {
-    (old a).history.count_in(:under(id)) == 0 and (old b).history.count_in(:under(id)) == 0
+// A new id has no history, but a proof starts from any rows at all.
+spec fn is_unused<E>(a: State, b: State, reply: Answer<Text, E>) -> Bool {
+  if reply is :sent(id) {
+    a.history.count_in(:under(id)) == 0 and b.history.count_in(:under(id)) == 0
   }
-
-  prove if in_a is :sent(id) { identical(a.requests.row(id), b.requests.row(id)) }
-  prove if is_new and in_a is :sent(id) {
-    identical(a.history.row((id, 0)), b.history.row((id, 0)))
-  }
-
-  prove if is_new and in_a is :sent(id) {
-    every key: (Text, Int) {
-      if key.0 == id {
-        (old a).history.row(key) is none and (old b).history.row(key) is none
-      }
-    }
-  }
-
-  prove if is_new { differ_only_in_others(a, b, user) }
-  proof_only(identical(in_a, in_b) and if is_new { differ_only_in_others(a, b, user) })
 }
 
 pub fn correcting_hides_others(
@@ -354,6 +326,32 @@ proof fn finds_the_same_history(a: State, b: State, own: Text, id: Text) {
   prove every key in in_a { in_b.has(key) }
   prove every key in in_b { in_a.has(key) }
   same_members_sorted(in_a, in_b, (p, q) => p < q)
+}
+
+// Either both States gained the same request in the parent's own family, or neither changed.
+proof fn adds_the_same_request<E>(
+  old_a: State,
+  old_b: State,
+  a: State,
+  b: State,
+  user: User,
+  tx: Tx,
+  details: Details,
+  reply: Answer<Text, E>,
+) {
+  require differ_only_in_others(old_a, old_b, user)
+  require every (before, after) in [(old_a, a), (old_b, b)] {
+    identical(after, State { ..before, requests: after.requests, history: after.history })
+  }
+
+  require not is_unused(old_a, old_b, reply) or match reply {
+    :sent(id) => old_a.parents.row(user.id) is some(own)
+      and requests.has_asked(old_a, a, tx, id, own, details, [])
+      and requests.has_asked(old_b, b, tx, id, own, details, [])
+    :refused(_) => differ_only_in_others(a, b, user)
+  }
+
+  claim if is_unused(old_a, old_b, reply) { differ_only_in_others(a, b, user) }
 }
 
 // A new entry takes the same place in both.

@@ -67,7 +67,9 @@ fn sent_back(stage: Stage, day: Int = 10, child: Str = "Killa") -> Request {
 }
 
 // It was made today.
-fn unlisted(child: Str) -> Request { Request(Details { child, kind: :transfer }, march(15), []) }
+fn unlisted(child: Str) -> Request {
+  changed_today(Request { ..transfer(:open, child), asked_on: march(15), listed: [] })
+}
 
 // It lists the folder's paper alone.
 fn with_id(stage: Stage, kept_spans: [(Int?, Int?)] = []) -> Request {

@@ -9,32 +9,13 @@ export mutation ask(
   family_id: Text,
   details: Details,
 ) -> Text {
-  spec asked = paperwork.Request(details, calendar.today((old tx).now), [])
-  claim succeeds
-    == ((old db).families.row(family_id)?.owner == family_id
-      and access.may_see_family(old db, user, family_id)
-      and name_key(details.child).size > 0)
+  claim succeeds == may_ask(old db, user, family_id, details)
   claim if succeeds {
-    (old db).requests.row(result) is none
-      and db.requests.differs_only_at((old db).requests, result)
-      and identical(db.requests.row(result), some(Private(family_id, asked)))
-      and history.has_recorded(
-        old db,
-        db,
-        old tx,
-        Opened { id: result, family_id, request: asked },
-        :asked,
-      )
+    has_asked(old db, db, old tx, result, family_id, details, [])
   }
 
-  // That follows from the above, but the proofs of the rules are steadier for being told.
   claim if succeeds {
-    db.requests.row(result)?.owner == family_id
-      and contents(db.requests.row(result)) is some(saved)
-      and saved.stage is :open
-      and saved.listed.is_empty()
-      and saved.late_days.before == calendar.today((old tx).now)
-      and (tx.now, tx.user_id, tx.role) == ((old tx).now, (old tx).user_id, (old tx).role)
+    helps_prove_the_rules(old db, db, old tx, tx, result, family_id)
   }
 
   _ = access.family(db, access.viewer(db, user), family_id)
@@ -51,56 +32,20 @@ export mutation ask_another(
 ) -> Text {
   spec family_id = (old db).requests.row(first_id)?.owner else ""
   spec first_list = contents((old db).requests.row(first_id))?.listed else []
-  spec today = calendar.today((old tx).now)
   claim if succeeds {
-    (old db).requests.has(first_id)
-      and (old db).families.row(family_id)?.owner == family_id
-      and access.may_see_family(old db, user, family_id)
-      and name_key(details.child).size > 0
-  }
-
-  // It adds one open request to the first one's family, asked for today, with one entry.
-  claim if succeeds {
-    (old db).requests.row(result) is none
-      and db.requests.differs_only_at((old db).requests, result)
-      and contents(db.requests.row(result)) is some(made)
-      and identical(made, paperwork.Request(details, today, made.listed))
-      and identical(db.requests.row(result), some(Private(family_id, made)))
-      and history.has_recorded(
-        old db,
-        db,
-        old tx,
-        Opened { id: result, family_id, request: made },
-        :asked,
-      )
+    (old db).requests.has(first_id) and may_ask(old db, user, family_id, details)
   }
 
   // A teacher's has the first one's list, and a parent's has none.
-  claim if succeeds and contents(db.requests.row(result)) is some(made) {
-    if is_staff(user.role) {
-      papers.starts_from(made.listed, first_list)
-    } else {
-      made.listed.size == 0
-    }
-  }
-
-  // The proofs of the rules need to be told these.
   claim if succeeds {
-    db.requests.row(result)?.owner == family_id
-      and contents(db.requests.row(result)) is some(saved)
-      and saved.stage is :open
-      and saved.late_days.before == today
-      and papers.look_up(saved.listed, folder_of(db, family_id)) is not none
-      and not papers.repeats_a_folder_paper(saved.listed)
-      and (tx.now, tx.user_id, tx.role) == ((old tx).now, (old tx).user_id, (old tx).role)
-      and every listing in saved.listed {
-        if listing.source is :own(paper) {
-          not state.is_invisible(paper.name) and paper.ready_on is none
-        }
+    contents(db.requests.row(result))?.listed is some(listed)
+      and has_asked(old db, db, old tx, result, family_id, details, listed)
+      and if is_staff(user.role) {
+        papers.starts_from(listed, first_list)
+      } else {
+        listed.size == 0
       }
   }
-
-  claim if succeeds { history.only_tells_of(old db, db, old tx, result, :asked) }
 
   // The first request, its history and the folder are never touched.
   claim identical(db.requests.row(first_id), (old db).requests.row(first_id))
@@ -109,6 +54,9 @@ export mutation ask_another(
   }
 
   claim identical(db.folders, (old db).folders)
+  claim if succeeds {
+    helps_prove_the_rules(old db, db, old tx, tx, result, family_id)
+  }
 
   viewer = access.viewer(db, user)
   first = access.request(db, viewer, first_id)
@@ -133,29 +81,81 @@ fn add(
   details: Details,
   listed: List<Listing>,
 ) -> Text {
-  spec asked = paperwork.Request(details, calendar.today((old tx).now), listed)
   claim if succeeds {
-    (old db).requests.row(result) is none
-      and db.requests.differs_only_at((old db).requests, result)
-      and identical(db.requests.row(result), some(Private(family_id, asked)))
-      and identical(contents(db.requests.row(result)), some(asked))
-      and history.has_recorded(
-        old db,
-        db,
-        old tx,
-        Opened { id: result, family_id, request: asked },
-        :asked,
-      )
+    has_asked(old db, db, old tx, result, family_id, details, listed)
   }
 
   claim if succeeds { history.only_tells_of(old db, db, old tx, result, :asked) }
 
   check_is_visible(details.child)
-  id = tx.new_id()
-  request = paperwork.Request(details, calendar.today(tx.now), listed)
+  (id, today) = (tx.new_id(), calendar.today(tx.now))
+  request = paperwork.Request {
+    details,
+    asked_on: today,
+    listed,
+    late_days: LateDays { before: today },
+  }
+
   db.requests.insert(id, Private(family_id, request))
   history.record(edit db, tx, Opened { id, family_id, request }, :asked)
   id
+}
+
+spec fn may_ask(db: State, user: User, family_id: Text, details: Details) -> Bool {
+  db.families.row(family_id)?.owner == family_id
+    and access.may_see_family(db, user, family_id)
+    and name_key(details.child).size > 0
+}
+
+// All that making a request saves. That's one open request under an unused id, asked for today, and
+// one entry that says so.
+pub spec fn has_asked(
+  before: State,
+  after: State,
+  tx: Tx,
+  id: Text,
+  family_id: Text,
+  details: Details,
+  listed: List<Listing>,
+) -> Bool {
+  today = calendar.today(tx.now)
+  request = paperwork.Request {
+    details,
+    asked_on: today,
+    listed,
+    late_days: LateDays { before: today },
+  }
+
+  before.requests.row(id) is none
+    and after.requests.differs_only_at(before.requests, id)
+    and identical(after.requests.row(id), some(Private(family_id, request)))
+    and identical(contents(after.requests.row(id)), some(request))
+    and history.has_recorded(before, after, tx, Opened { id, family_id, request }, :asked)
+}
+
+// These are hints for the prover, which needs them spelled out to show that asking keeps
+// `State.rules`. They promise nothing that those rules and `has_asked` don't.
+spec fn helps_prove_the_rules(
+  before: State,
+  after: State,
+  old_tx: Tx,
+  tx: Tx,
+  id: Text,
+  family_id: Text,
+) -> Bool {
+  (tx.now, tx.user_id, tx.role) == (old_tx.now, old_tx.user_id, old_tx.role)
+    and history.only_tells_of(before, after, old_tx, id, :asked)
+    and after.requests.row(id)?.owner == family_id
+    and contents(after.requests.row(id)) is some(saved)
+    and saved.stage is :open
+    and saved.late_days.before == calendar.today(old_tx.now)
+    and papers.look_up(saved.listed, folder_of(after, family_id)) is not none
+    and not papers.repeats_a_folder_paper(saved.listed)
+    and every listing in saved.listed {
+      if listing.source is :own(paper) {
+        not state.is_invisible(paper.name) and paper.ready_on is none
+      }
+    }
 }
 
 export mutation correct(
