@@ -4,9 +4,9 @@ import calls
 import server/backend { Staff, User }
 import server/private_rows { Private }
 import ../share/papers { Folder, Listing, Paper, empty_folder, starts_from }
-import ./paperwork { Entry, Request, Stage }
+import ./paperwork { SavedEntry, SavedRequest, Stage }
 import ./roles { is_staff }
-import ./state { Family, State, contents }
+import ./state { SavedFamily, State, contents }
 
 // A teacher, or a parent in one family. Only this module can make one, so a query can't ask as
 // someone else.
@@ -49,7 +49,7 @@ pub spec fn may_see_family(db: State, user: User, family_id: Text) -> Bool {
 }
 
 // Another family gets the same answer as one that doesn't exist.
-pub fn family(db: State, reader: Viewer, id: Str) -> Family {
+pub fn family(db: State, reader: Viewer, id: Str) -> SavedFamily {
   if db.families.get(id) is some(stored)
       and stored.owner == id
       and open(reader, stored) is some(found) {
@@ -85,7 +85,7 @@ fn find_folder(db: State, reader: Viewer, family_id: Str) -> Folder? {
 }
 
 // A request that has been taken out of its private row.
-pub data Opened { id: Text, family_id: Text, request: Request }
+pub data Opened { id: Text, family_id: Text, request: SavedRequest }
 
 pub spec fn Opened.is_saved_in(self, db: State) -> Bool {
   db.requests.row(@id)?.owner == @family_id
@@ -103,7 +103,7 @@ pub fn papers(db: State, reader: Viewer, found: Opened) -> List<Paper> {
 
 // The list that another request like this one starts with. Only a teacher lists papers, and a
 // parent may have asked for something that needs other ones.
-pub fn list_for_another(asker: Viewer, first: Request) -> List<Listing> {
+pub fn list_for_another(asker: Viewer, first: SavedRequest) -> List<Listing> {
   claim if asker.is_teacher { starts_from(result, first.listed) } else { result.size == 0 }
 
   if asker.is_teacher { first.listed.map(listing => listing.afresh()) } else { [] }
@@ -148,11 +148,11 @@ pub fn request_ids(db: State, reader: Viewer) -> List<Text> {
   db.requests.all_with_key(it => it.family, family_id).keys()
 }
 
-pub fn history(db: State, reader: Viewer, request_id: Str) -> List<Entry> {
+pub fn history(db: State, reader: Viewer, request_id: Str) -> List<SavedEntry> {
   history_rows(db, request_id).filter_map(((_, stored)) => copy open(reader, stored))
 }
 
-pub fn history_rows(db: State, request_id: Str) -> List<((Text, Int), Private<Entry>)> {
+pub fn history_rows(db: State, request_id: Str) -> List<((Text, Int), Private<SavedEntry>)> {
   claim every (key, row) in result {
     key.0 == request_id and identical(db.history.row(key), some(row))
   }
@@ -183,7 +183,7 @@ pub fn request_to(db: State, reader: Viewer, id: Str, action: Action) -> Opened 
 }
 
 // What NOTES.md lets each person do to a request that they can see.
-pub spec fn Viewer.may(self, action: Action, saved: Request) -> Bool {
+pub spec fn Viewer.may(self, action: Action, saved: SavedRequest) -> Bool {
   match action {
     :correct => saved.stage is :open and (@is_teacher or saved.listed.size == 0)
     :withdraw => saved.stage is :open
@@ -194,7 +194,7 @@ pub spec fn Viewer.may(self, action: Action, saved: Request) -> Bool {
 }
 
 // The page is sent these answers too, so it only offers what the server would allow.
-pub fn refusal(reader: Viewer, saved: Request, action: Action) -> Str? {
+pub fn refusal(reader: Viewer, saved: SavedRequest, action: Action) -> Str? {
   claim (result is none) == reader.may(action, saved)
 
   refusals(

@@ -5,9 +5,9 @@ import ../share/outlook { could_have_gone }
 import ../share/papers
 import ./access { Viewer }
 import ./history
-import ./paperwork { is_after_sending_back }
+import ./paperwork { SavedRequest, is_after_sending_back }
 import ./requests { Request }
-import ./state { State, contents }
+import ./state { SavedTrip, State, contents }
 import ./timetable
 import ./trips { Load, Trip }
 
@@ -33,7 +33,7 @@ export mutation record(
   load = Load(trip, requests.all_shown(db, viewer, schedule))
   seen.check_unchanged(load)
 
-  db.trips.put(trip.id, state.Trip { day: trip.day, is_made: true })
+  db.trips.put(trip.id, SavedTrip { day: trip.day, is_made: true })
   settle(edit db, tx, viewer, trip, load.requests.map(request => copy request.id), handed_in)
 }
 
@@ -159,7 +159,7 @@ spec fn is_delivery(before: State, after: State, id: Text, trip: Trip) -> Bool {
     and papers.look_up(was.listed, state.folder_of(before, row.owner)) is some(listed)
     and contents(after.requests.row(id)) is some(now)
     and now.kept == papers.pack(listed, trip.day)
-    and identical(now, paperwork.Request { ..was, stage: :delivered(trip.id), kept: now.kept })
+    and identical(now, SavedRequest { ..was, stage: :delivered(trip.id), kept: now.kept })
     and could_have_gone(listed, was.asked_on, trip.day)
     and is_after_sending_back(was.sent_back, trip.day)
 }

@@ -4,7 +4,7 @@ import server/backend { Staff, Tx }
 import server/private_rows { Private }
 import ../share/naming { name_key }
 import ./access { Viewer }
-import ./state { State, contents }
+import ./state { SavedFamily, State, contents }
 
 pub type FamilyName = state.FamilyName
 pub type Contact = state.Contact
@@ -83,7 +83,7 @@ fn save(edit db: State, viewer: Viewer, id: Str, details: FamilyDetails) {
     }
   }
 
-  db.families.put(id, Private(id, state.Family { name, contact }))
+  db.families.put(id, Private(id, SavedFamily { name, contact }))
 }
 
 export mutation remove(staff: Staff, edit db: State, seen: Seen<Family>) {

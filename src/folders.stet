@@ -6,7 +6,7 @@ import ../share/naming { name_key }
 import ../share/papers { Folder, FolderPaper, Listing }
 import ./access { Opened, Viewer }
 import ./history
-import ./paperwork
+import ./paperwork { SavedRequest }
 import ./requests { Request }
 import ./state { SavedFolder, State, contents, folder_of }
 import ./timetable
@@ -171,7 +171,7 @@ export mutation change(
 // One paper has changed in a family's folder.
 data Change { family_id: Text, id: Text, name: papers.PaperName, was: Folder, now: Folder }
 
-fn Change.affects(self, request: paperwork.Request) -> Bool {
+fn Change.affects(self, request: SavedRequest) -> Bool {
   request.stage is :open and request.lists(@id)
 }
 
@@ -240,7 +240,7 @@ spec fn is_rechecked(before: State, after: State, tx: Tx, change: Change, id: Te
     and after.requests.row(id)?.owner == change.family_id
     and contents(before.requests.row(id)) is some(was)
     and contents(after.requests.row(id)) is some(now)
-    and identical(now, paperwork.Request { ..was, late_days: now.late_days })
+    and identical(now, SavedRequest { ..was, late_days: now.late_days })
     and paperwork.has_right_late_days(
       was,
       now,

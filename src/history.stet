@@ -5,13 +5,13 @@ import server/private_rows { Private }
 import ./access { Opened, Viewer }
 import ./account
 import ./calendar
-import ./paperwork { Details, Event, Kind, MessageText }
+import ./paperwork { Details, Event, Kind, MessageText, SavedEntry }
 import ./roles { is_staff }
 import ./state { State, contents }
 
 pub data Entry { day: Date, author: Text, is_by_teacher: Bool, event: Event }
 
-pub fn shown(db: State, saved: paperwork.Entry) -> Entry {
+pub fn shown(db: State, saved: SavedEntry) -> Entry {
   // No change to any account can alter a signature.
   claim result.is_by_teacher == saved.is_by_teacher
   claim if saved.author_name is some(name) { result.author == name }
@@ -24,7 +24,7 @@ pub fn shown(db: State, saved: paperwork.Entry) -> Entry {
   }
 }
 
-fn author_of(db: State, entry: paperwork.Entry) -> Text {
+fn author_of(db: State, entry: SavedEntry) -> Text {
   entry.author_name else account.name_of(db, entry.author_id)
 }
 
@@ -52,11 +52,11 @@ pub data Unanswered { request_id: Text, child: Text, day: Date, author: Text, te
 // A "thank you" needs no answer, so nothing stays on the desk for ever.
 const days_on_the_desk = 30
 
-fn is_recent(entry: paperwork.Entry, today: Date) -> Bool {
+fn is_recent(entry: SavedEntry, today: Date) -> Bool {
   today.day_number() - entry.day.day_number() < days_on_the_desk
 }
 
-fn is_reply(entry: paperwork.Entry) -> Bool { entry.is_by_teacher and entry.event is :message(_) }
+fn is_reply(entry: SavedEntry) -> Bool { entry.is_by_teacher and entry.event is :message(_) }
 
 // The families' recent messages that no teacher has written back to, oldest first.
 pub fn unanswered(db: State, viewer: Viewer, today: Date) -> List<Unanswered> {
@@ -98,7 +98,7 @@ pub fn withdrawals(db: State, viewer: Viewer, today: Date) -> List<Withdrawal> {
 pub fn record(edit db: State, tx: Tx, about: Opened, event: Event) {
   claim has_recorded(old db, db, tx, about, event)
 
-  entry = paperwork.Entry {
+  entry = SavedEntry {
     day: calendar.today(tx.now),
     author_id: tx.user_id,
     author_name: account.name_of(db, tx.user_id),
@@ -112,7 +112,7 @@ pub fn record(edit db: State, tx: Tx, about: Opened, event: Event) {
 // Whether the histories are as they were, but for this one entry at the end of the request's.
 pub spec fn has_recorded(before: State, after: State, tx: Tx, about: Opened, event: Event) -> Bool {
   key = (about.id, before.history.count_in(:under(about.id)))
-  entry = paperwork.Entry {
+  entry = SavedEntry {
     day: calendar.today(tx.now),
     author_id: tx.user_id,
     author_name: account.name_of(before, tx.user_id),

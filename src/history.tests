@@ -53,7 +53,7 @@ test "another family can't read a history or write in it" {
 
 test "erasing one request's history leaves the others'" {
   var db = State {}
-  entry = paperwork.Entry { day: march(1), author_id: "rosa", is_by_teacher: false, event: :asked }
+  entry = SavedEntry { day: march(1), author_id: "rosa", is_by_teacher: false, event: :asked }
 
   for request_id in ["killa", "inti"] {
     for place in 0..3 {
@@ -154,7 +154,7 @@ test "an entry keeps the name that its author had then, on the desk too" with te
 test "an entry from before names were kept has its account's name" {
   var db = State {}
   db.names.insert("rosa", "Rosa")
-  entry = paperwork.Entry { day: march(1), author_id: "rosa", is_by_teacher: false, event: :asked }
+  entry = SavedEntry { day: march(1), author_id: "rosa", is_by_teacher: false, event: :asked }
 
   expect shown(db, entry).author == "Rosa"
 }

@@ -1,11 +1,11 @@
 // Requests as earlier releases saved them. Each is converted as it's read.
 part of paperwork
 
-pub Request is store.Row {
+pub SavedRequest is store.Row {
   version = 3
 
-  fn upgrade(take old: RequestV2) -> Request {
-    Request {
+  fn upgrade(take old: RequestV2) -> SavedRequest {
+    SavedRequest {
       details: old.details,
       asked_on: old.asked_on,
       listed: old.listed,

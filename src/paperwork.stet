@@ -31,7 +31,7 @@ pub fn is_after_sending_back(sent_back: [SentBack], day: Date) -> Bool {
 }
 
 // A request's trip isn't saved. It's worked out at each reading, so it can't fall out of date.
-pub data Request {
+pub data SavedRequest {
   details: Details,
   asked_on: Date,
   listed: List<Listing> = [],
@@ -42,37 +42,40 @@ pub data Request {
 }
 
 // An open request goes by its family's folder as that is now, and a closed one doesn't look at it.
-pub fn Request.papers(self, folder: Folder) -> List<Paper> {
+pub fn SavedRequest.papers(self, folder: Folder) -> List<Paper> {
   if @stage is not :open { return @kept }
   look_up(@listed, folder) else panic("a paper stays in its folder while a request lists it")
 }
 
-pub fn Request.lists(self, folder_id: Str) -> Bool {
+pub fn SavedRequest.lists(self, folder_id: Str) -> Bool {
   @listed.any(it => it.folder_id() == folder_id)
 }
 
-pub fn Request.lists_a_changed_paper(self, old_folder: Folder, new_folder: Folder) -> Bool {
+pub fn SavedRequest.lists_a_changed_paper(self, old_folder: Folder, new_folder: Folder) -> Bool {
   @listed.any(it => {
     it.source is :folder(id) and old_folder.has(id) and new_folder.get(id) != old_folder.get(id)
   })
 }
 
 // The request once it has this list. Its family's folder may have changed at the same time.
-pub fn Request.with_papers(
+pub fn SavedRequest.with_papers(
   self,
   listed: List<Listing>,
   old_folder: Folder,
   new_folder: Folder,
   schedule: Schedule,
-) -> Request {
-  claim identical(result, Request { ..self, listed, late_days: result.late_days })
+) -> SavedRequest {
+  claim identical(result, SavedRequest { ..self, listed, late_days: result.late_days })
   claim if @stage is :open {
     has_right_late_days(self, result, old_folder, new_folder, schedule)
   }
 
-  relisted = Request { ..self, listed }
+  relisted = SavedRequest { ..self, listed }
   (saved, changed) = (@papers(old_folder), relisted.papers(new_folder))
-  Request { ..relisted, late_days: latecomers.after_change(saved, changed, @late_days, schedule) }
+  SavedRequest {
+    ..relisted,
+    late_days: latecomers.after_change(saved, changed, @late_days, schedule),
+  }
 }
 
 // ## Histories
@@ -94,7 +97,7 @@ pub type Event =
   | folder_changed(paper: PaperName)
 
 // One line of a request's history.
-pub data Entry {
+pub data SavedEntry {
   day: Date,
   author_id: Text,
   author_name: Text? = none,  // as it was then, or none in an entry from before names were kept
@@ -106,7 +109,7 @@ pub data Entry {
 
 // A parent may ask, correct what they asked until its papers are listed, and withdraw it. In this
 // and the next, a request is none before it's added and after it's deleted.
-pub fn is_for_a_parent(before: Request?, after: Request?) -> Bool {
+pub fn is_for_a_parent(before: SavedRequest?, after: SavedRequest?) -> Bool {
   now = after else return false
   was = before else return now.listed.is_empty() and now.stage is :open
   was.stage is :open
@@ -119,8 +122,8 @@ pub fn is_for_a_parent(before: Request?, after: Request?) -> Bool {
 // Whether an open request has the late days that share/latecomers.stet calls for, after a change
 // that may have given it other papers.
 pub fn has_right_late_days(
-  earlier: Request,
-  later: Request,
+  earlier: SavedRequest,
+  later: SavedRequest,
   old_folder: Folder,
   new_folder: Folder,
   schedule: Schedule,
@@ -140,11 +143,11 @@ pub fn has_right_late_days(
 }
 
 // A closed request can only be reopened, or deleted if it was withdrawn.
-pub fn respects_closing(before: Request?, after: Request?) -> Bool {
+pub fn respects_closing(before: SavedRequest?, after: SavedRequest?) -> Bool {
   was = before else return true
   now = after else return was.stage is not :delivered(_)
   was.stage is :open
-    or now == Request {
+    or now == SavedRequest {
       ..was,
       stage: :open,
       kept: [],
@@ -154,7 +157,12 @@ pub fn respects_closing(before: Request?, after: Request?) -> Bool {
 }
 
 // Whether a change to a request bears out what's written in its history.
-pub fn happened(event: Event, before: Request?, now: Request, delivered_on: Date?) -> Bool {
+pub fn happened(
+  event: Event,
+  before: SavedRequest?,
+  now: SavedRequest,
+  delivered_on: Date?,
+) -> Bool {
   was = before else return event is :asked
   match event {
     :asked => false

@@ -10,7 +10,7 @@ test "a request from before there were folders keeps its list, whether it's open
     changed_on: march(3),
   }
 
-  request = Request.upgrade(RequestV2.upgrade(saved))
+  request = SavedRequest.upgrade(RequestV2.upgrade(saved))
   version = papers.Version { id: 0, ready_on: march(2), expires_on: march(9) }
   expect request.papers(Map()) == [Paper { id: 7, name: "Photo", versions: [version] }]
   expect (request.stage, request.late_days) == (saved.stage, LateDays { before: march(3) })
@@ -26,12 +26,13 @@ test "a request whose late days were saved as two fields keeps them, and all els
     sent_back: [SentBack { trip_day: march(2), child: "Kila", kind: :other }],
   }
 
-  request = Request.upgrade(saved)
+  request = SavedRequest.upgrade(saved)
   expect (request.details, request.asked_on, request.listed, request.stage)
     == (saved.details, saved.asked_on, saved.listed, saved.stage)
   expect (request.kept, request.sent_back) == (saved.kept, saved.sent_back)
   expect request.late_days == LateDays { before: march(1) }
 
   changed = RequestV2 { ..saved, changed_on: march(3), lapsed_on: [march(9)] }
-  expect Request.upgrade(changed).late_days == LateDays { before: march(3), others: [march(9)] }
+  expect SavedRequest.upgrade(changed).late_days
+    == LateDays { before: march(3), others: [march(9)] }
 }

@@ -13,7 +13,7 @@ import ../share/papers { Folder, Listing, Paper, is_accepted }
 import ./access { Action, Opened, Viewer }
 import ./calendar
 import ./history
-import ./paperwork { Details, Event, SentBack }
+import ./paperwork { Details, Event, SavedRequest, SentBack }
 import ./roles { is_staff }
 import ./state { State, contents, folder_of, papers_of }
 import ./timetable
@@ -51,7 +51,7 @@ pub fn save(edit db: State, tx: Tx, changed: Opened, event: Event) {
 }
 
 // Whether this request is now as given, and in the same family, while the rest are as they were.
-pub spec fn has_saved(before: State, after: State, id: Text, request: paperwork.Request) -> Bool {
+pub spec fn has_saved(before: State, after: State, id: Text, request: SavedRequest) -> Bool {
   after.requests.differs_only_at(before.requests, id)
     and after.requests.row(id)?.owner == before.requests.row(id)?.owner
     and identical(contents(after.requests.row(id)), some(request))

@@ -115,7 +115,7 @@ fn folder_in(db: State, family_id: Str) -> Folder {
 }
 
 // What a request's list comes to, by its own family's folder in this State.
-fn listed_papers(db: State, row: Private<Request>?) -> List<Paper>? {
+fn listed_papers(db: State, row: Private<SavedRequest>?) -> List<Paper>? {
   look_up(try inside(row)?.listed, folder_in(db, try row?.owner))
 }
 

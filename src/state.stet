@@ -1,4 +1,5 @@
-// What the server saves, and the rules that every change has to follow.
+// What the server saves, and the rules that every change has to follow. A row's type has "Saved" in
+// its name, and the plain name is for what a screen is sent.
 part rules
 
 import time { Date }
@@ -10,7 +11,7 @@ import ../share/naming { name_key }
 import ../share/outlook { Schedule }
 import ../share/papers { Folder, FolderPaper, Paper, can_go, empty_folder, look_up }
 import ./calendar
-import ./paperwork { Details, Entry, Event, Request, SentBack }
+import ./paperwork { Details, SavedEntry, Event, SavedRequest, SentBack }
 import ./roles { Role }
 import ./timetable
 
@@ -23,7 +24,7 @@ pub type FamilyName = Text
 
 pub type Contact = Text where it.char_count() <= 200, "Keep this to 200 characters."
 
-pub data Family { name: FamilyName, contact: Contact }
+pub data SavedFamily { name: FamilyName, contact: Contact }
 
 // This isn't in the names' types, since one that was saved earlier still has to be read.
 pub fn is_invisible(name: Str) -> Bool { name_key(name).is_empty() }
@@ -37,32 +38,33 @@ pub ParentIndexes is store.Indexes<Text, Text> {
 pub data SavedFolder { papers: Folder }
 
 // A trip to the district office. It's planned until the teacher records that it was made.
-pub data Trip { day: Date, is_made: Bool = false }
+pub data SavedTrip { day: Date, is_made: Bool = false }
 
 pub data TripIndexes { day: store.Index<Date> }
 
-pub TripIndexes is store.Indexes<Text, Trip> {
-  fn add_keys(edit self, _id: Text, trip: Trip) { @day.add_unique(trip.day) }
+pub TripIndexes is store.Indexes<Text, SavedTrip> {
+  fn add_keys(edit self, _id: Text, trip: SavedTrip) { @day.add_unique(trip.day) }
 }
 
 pub data RequestIndexes { family: store.Index<Text> }
 
-pub RequestIndexes is store.Indexes<Text, Private<Request>> {
-  fn add_keys(edit self, _id: Text, request: Private<Request>) { @family.add(request.owner) }
+pub RequestIndexes is store.Indexes<Text, Private<SavedRequest>> {
+  fn add_keys(edit self, _id: Text, request: Private<SavedRequest>) { @family.add(request.owner) }
 }
 
 // The owner of each private row is a family's id.
 pub type State {
   pub names: store.Table<Text, UserName> = store.Table(),  // by account id
-  pub families: store.Table<Text, Private<Family>> = store.Table(),
+  pub families: store.Table<Text, Private<SavedFamily>> = store.Table(),
 
   // The id of each parent's family, by their account's id.
   pub parents: store.Table<Text, Text, store.InMemory, ParentIndexes> = store.Table(),
-  pub trips: store.Table<Text, Trip, store.InMemory, TripIndexes> = store.Table(),
-  pub requests: store.Table<Text, Private<Request>, store.InMemory, RequestIndexes> = store.Table(),
+  pub trips: store.Table<Text, SavedTrip, store.InMemory, TripIndexes> = store.Table(),
+  pub requests: store.Table<Text, Private<SavedRequest>, store.InMemory, RequestIndexes> =
+    store.Table(),
 
   // By the id of a request, and the place in its history.
-  pub history: store.Table<(Text, Int), Private<Entry>> = store.Table(),
+  pub history: store.Table<(Text, Int), Private<SavedEntry>> = store.Table(),
 
   // By the id of a family. One whose folder is empty has no row.
   pub folders: store.Table<Text, Private<SavedFolder>> = store.Table(),

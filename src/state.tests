@@ -11,23 +11,23 @@ fn sample_state() -> State {
   for id in ["rosa", "juan", "teacher"] { db.names.insert(id, id) }
   db.parents.insert("rosa", "quispe")
   db.parents.insert("juan", "mamani")
-  db.trips.insert("planned", Trip { day: march(20) })
-  db.trips.insert("made", Trip { day: march(10), is_made: true })
+  db.trips.insert("planned", SavedTrip { day: march(20) })
+  db.trips.insert("made", SavedTrip { day: march(10), is_made: true })
   put(edit db, "unlisted", unlisted("Killa"))
   put(edit db, "open", transfer(:open))
   put(edit db, "delivered", transfer(:delivered("made")))
   put(edit db, "withdrawn", transfer(:withdrawn))
   put(edit db, "sent back", sent_back(:open))
   put(edit db, "nameless", transfer(:open, "\u{ad}"))
-  put(edit db, "nameless paper", Request { ..transfer(:open), listed: [paper("\u{ad}", 5)] })
+  put(edit db, "nameless paper", SavedRequest { ..transfer(:open), listed: [paper("\u{ad}", 5)] })
   file(edit db, "id", folder_paper("Mother's ID", [(1, 12), (14, none)]))
   put(edit db, "with id", with_id(:open))
   db.history.insert(("open", 0), entry("quispe", "rosa"))
   db
 }
 
-fn entry(owner: Str, author_id: Str, is_by_teacher: Bool = false) -> Private<Entry> {
-  Private(owner, Entry {
+fn entry(owner: Str, author_id: Str, is_by_teacher: Bool = false) -> Private<SavedEntry> {
+  Private(owner, SavedEntry {
     day: march(15),
     author_id,
     author_name: author_id,
@@ -37,7 +37,7 @@ fn entry(owner: Str, author_id: Str, is_by_teacher: Bool = false) -> Private<Ent
 }
 
 fn note(edit db: State, id: Str, author_id: Str, event: Event, day: Int = 15) {
-  written = Entry {
+  written = SavedEntry {
     day: march(day),
     author_id,
     author_name: author_id,
@@ -48,8 +48,8 @@ fn note(edit db: State, id: Str, author_id: Str, event: Event, day: Int = 15) {
   db.history.put((id, db.history.count_under(id)), Private("quispe", written))
 }
 
-fn transfer(stage: Stage, child: Str = "Killa") -> Request {
-  Request {
+fn transfer(stage: Stage, child: Str = "Killa") -> SavedRequest {
+  SavedRequest {
     details: Details { child, kind: :transfer },
     asked_on: march(1),
     listed: [paper("Photo", 5, 25)],
@@ -59,20 +59,20 @@ fn transfer(stage: Stage, child: Str = "Killa") -> Request {
   }
 }
 
-fn sent_back(stage: Stage, day: Int = 10, child: Str = "Killa") -> Request {
-  Request {
+fn sent_back(stage: Stage, day: Int = 10, child: Str = "Killa") -> SavedRequest {
+  SavedRequest {
     ..transfer(stage),
     sent_back: [SentBack { trip_day: march(day), child, kind: :transfer }],
   }
 }
 
 // It was made today.
-fn unlisted(child: Str) -> Request {
-  changed_today(Request { ..transfer(:open, child), asked_on: march(15), listed: [] })
+fn unlisted(child: Str) -> SavedRequest {
+  changed_today(SavedRequest { ..transfer(:open, child), asked_on: march(15), listed: [] })
 }
 
 // It lists the folder's paper alone.
-fn with_id(stage: Stage, kept_spans: [(Int?, Int?)] = []) -> Request {
+fn with_id(stage: Stage, kept_spans: [(Int?, Int?)] = []) -> SavedRequest {
   FolderPaper { name, versions } = folder_paper("Mother's ID", kept_spans)
   kept: List<Paper> = if stage is :open {
     []
@@ -80,14 +80,16 @@ fn with_id(stage: Stage, kept_spans: [(Int?, Int?)] = []) -> Request {
     [Paper { id: 0, name, versions, folder_id: "id" }]
   }
 
-  Request { ..transfer(stage), listed: [from_folder("id")], kept }
+  SavedRequest { ..transfer(stage), listed: [from_folder("id")], kept }
 }
 
 fn late_before(day: Int) -> LateDays { LateDays { before: march(day) } }
 
-fn changed_today(request: Request) -> Request { Request { ..request, late_days: late_before(15) } }
+fn changed_today(request: SavedRequest) -> SavedRequest {
+  SavedRequest { ..request, late_days: late_before(15) }
+}
 
-fn put(edit db: State, id: Str, request: Request) {
+fn put(edit db: State, id: Str, request: SavedRequest) {
   db.requests.put(id, Private("quispe", request))
 }
 
@@ -97,7 +99,7 @@ fn file(edit db: State, id: Str, paper: FolderPaper) {
   db.folders.put("quispe", Private("quispe", SavedFolder { papers: folder }))
 }
 
-fn family(id: Str) -> Private<Family> { Private(id, Family { name: id, contact: "" }) }
+fn family(id: Str) -> Private<SavedFamily> { Private(id, SavedFamily { name: id, contact: "" }) }
 
 // Returns the rule that stops this person from making this edit to the sample, on March 15.
 fn broken_rule(user_id: Str, make_edit: fn(edit State)) -> Text? {
@@ -127,8 +129,11 @@ test "only a teacher sets another's name" {
 
 test "only a teacher changes the trips" {
   rule = "only a teacher changes the families and the trips"
-  expect is_allowed("teacher", db => db.trips.put("planned", Trip { day: march(21) }))
-  expect breaks(rule, "rosa", db => db.trips.put(each("planned", "new"), Trip { day: march(21) }))
+  expect is_allowed("teacher", db => db.trips.put("planned", SavedTrip { day: march(21) }))
+  expect breaks(rule, "rosa", db => db.trips.put(each("planned", "new"), SavedTrip {
+    day: march(21),
+  }))
+
   expect breaks(rule, "rosa", db => db.trips.remove("planned"))
 }
 
@@ -213,7 +218,7 @@ test "only its family and teachers write in a history, as themselves" {
 
 test "a new entry has the name that its author has then" {
   rule = "only its family and teachers write in a history, as themselves"
-  written = Entry {
+  written = SavedEntry {
     day: march(15),
     author_id: "rosa",
     author_name: each(none, some("juan")),
@@ -226,17 +231,20 @@ test "a new entry has the name that its author has then" {
 
 test "a trip is recorded once its day has come, and for good" {
   rule = "a trip is recorded once its day has come, and for good"
-  expect is_allowed("teacher", db => db.trips.put("planned", Trip {
+  expect is_allowed("teacher", db => db.trips.put("planned", SavedTrip {
     day: march(15),
     is_made: true,
   }))
 
-  expect breaks(rule, "teacher", db => db.trips.put("planned", Trip {
+  expect breaks(rule, "teacher", db => db.trips.put("planned", SavedTrip {
     day: march(16),
     is_made: true,
   }))
 
-  expect breaks(rule, "teacher", db => db.trips.put("made", Trip { day: march(9), is_made: true }))
+  expect breaks(rule, "teacher", db => db.trips.put("made", SavedTrip {
+    day: march(9),
+    is_made: true,
+  }))
 
   expect breaks(rule, "teacher", db => db.trips.remove("made"))
 }
@@ -250,10 +258,13 @@ test "a request is delivered with valid papers, on a trip that was made" {
     "teacher",
     db => put(edit db, "open", transfer(:delivered(each("planned", "unknown")))),
   )
-  expect breaks(rule, "teacher", db => put(edit db, "open", Request { ..delivered, listed: [] }))
+  expect breaks(rule, "teacher", db => put(edit db, "open", SavedRequest {
+    ..delivered,
+    listed: [],
+  }))
 
   bad_paper = each(paper("Expired", 1, 9), paper("Late", 11), paper("Undated", none))
-  spoiled = Request { ..delivered, listed: [paper("Photo", 1), bad_paper] }
+  spoiled = SavedRequest { ..delivered, listed: [paper("Photo", 1), bad_paper] }
   expect breaks(rule, "teacher", db => put(edit db, "open", spoiled))
 }
 
@@ -264,10 +275,10 @@ test "a deleted request's history goes with it" {
 
 test "a request isn't delivered on a trip from before it was made" {
   rule = "a request isn't delivered on a trip from before it was made"
-  delivered = changed_today(Request { ..transfer(:delivered("planned")), asked_on: march(15) })
+  delivered = changed_today(SavedRequest { ..transfer(:delivered("planned")), asked_on: march(15) })
   (day, expected) = each((14, some(rule)), (15, none))
   expect expected == broken_rule("teacher", db => {
-    db.trips.put("planned", Trip { day: march(day), is_made: true })
+    db.trips.put("planned", SavedTrip { day: march(day), is_made: true })
     put(edit db, "unlisted", delivered)
   })
 }
@@ -295,7 +306,7 @@ test "a request that was sent back is only delivered on a later trip" {
 
   (day, expected) = each((9, some(rule)), (11, none))
   expect expected == broken_rule("teacher", db => {
-    db.trips.put("planned", Trip { day: march(day), is_made: true })
+    db.trips.put("planned", SavedTrip { day: march(day), is_made: true })
     put(edit db, "sent back", sent_back(:delivered("planned")))
   })
 }
@@ -305,7 +316,7 @@ test "a request has the day on which it was made" {
   expect is_allowed("teacher", db => put(edit db, "new", unlisted("Inti")))
   expect breaks(rule, "teacher", db => put(edit db, "open", unlisted("Inti")))
 
-  misdated = Request { ..unlisted("Inti"), asked_on: march(each(14, 16)) }
+  misdated = SavedRequest { ..unlisted("Inti"), asked_on: march(each(14, 16)) }
   expect breaks(rule, each("rosa", "teacher"), db => put(edit db, "new", misdated))
 }
 
@@ -318,7 +329,7 @@ test "a request doesn't wait on a trip from before it got its papers or was reop
   )
   expect breaks(rule, "teacher", db => put(edit db, "open", changed_today(transfer(:open))))
 
-  backdated = Request { ..unlisted("Inti"), late_days: late_before(14) }
+  backdated = SavedRequest { ..unlisted("Inti"), late_days: late_before(14) }
   expect breaks(rule, "teacher", db => put(edit db, "new", backdated))
 }
 
@@ -328,9 +339,9 @@ test "other papers only leave a request waiting if both lists would do for a pas
   // The photo that's saved is valid from the 5th, and today is the 15th.
   (trip_day, ready, expected) =
     each((12, 12, none), (12, 13, some(rule)), (4, 1, some(rule)), (15, 1, some(rule)))
-  relisted = Request { ..transfer(:open), listed: [paper("Foto", ready)] }
+  relisted = SavedRequest { ..transfer(:open), listed: [paper("Foto", ready)] }
   expect expected == broken_rule("teacher", db => {
-    db.trips.put("planned", Trip { day: march(trip_day) })
+    db.trips.put("planned", SavedTrip { day: march(trip_day) })
     put(edit db, "open", relisted)
   })
 }
@@ -340,8 +351,8 @@ test "a change that keeps a request's trip can't backdate it, or make it late fo
   (offset, expected) = each((-1, some(rule)), (0, none), (11, none), (12, some(rule)))
   late_days = LateDays { before: march(1).plus_days(offset) else never }
   expect expected == broken_rule("teacher", db => {
-    db.trips.put("planned", Trip { day: march(12) })
-    put(edit db, "open", Request { ..transfer(:open), listed: [paper("Foto", 1)], late_days })
+    db.trips.put("planned", SavedTrip { day: march(12) })
+    put(edit db, "open", SavedRequest { ..transfer(:open), listed: [paper("Foto", 1)], late_days })
   })
 }
 
@@ -353,13 +364,13 @@ test "a change that keeps a request's trip adds just the late days that its old 
     each(([13], none), ([], some(rule)), ([13, 14], some(rule)), ([12, 13], some(rule)))
   late_days = LateDays { before: march(1), others: days.map(day => march(day)) }
   expect expected == broken_rule("teacher", db => {
-    db.trips.put("planned", Trip { day: march(12) })
+    db.trips.put("planned", SavedTrip { day: march(12) })
     file(edit db, "id", folder_paper("Mother's ID", [(1, none)]))
-    put(edit db, "with id", Request { ..with_id(:open), late_days })
+    put(edit db, "with id", SavedRequest { ..with_id(:open), late_days })
   })
 
   // It gets no such days while its papers stay the same.
-  marked = Request {
+  marked = SavedRequest {
     ..with_id(:open),
     late_days: LateDays { ..late_before(1), others: [march(13)] },
   }
@@ -375,11 +386,11 @@ test "a child isn't given a name that can't be seen, but may still have one" {
 
 test "a family, a paper or an account isn't given a name that can't be seen, but may keep one" {
   rule = "a family, a paper or an account isn't given a name that can't be seen"
-  unseen = Family { name: "\u{ad}", contact: "" }
+  unseen = SavedFamily { name: "\u{ad}", contact: "" }
   expect breaks(rule, "teacher", db => db.families.put("quispe", Private("quispe", unseen)))
   expect breaks(rule, "rosa", db => db.names.put("rosa", "\u{ad}"))
 
-  relisted = changed_today(Request { ..transfer(:open), listed: [paper("\u{ad}", 1)] })
+  relisted = changed_today(SavedRequest { ..transfer(:open), listed: [paper("\u{ad}", 1)] })
   expect breaks(rule, "teacher", db => put(edit db, "open", relisted))
   expect is_allowed("teacher", db => put(edit db, "nameless paper", relisted))
 }
@@ -387,7 +398,7 @@ test "a family, a paper or an account isn't given a name that can't be seen, but
 test "a paper doesn't expire before it's ready" {
   rule = "a paper doesn't expire before it's ready"
   (ready, expected) = each((some(10), some(rule)), (some(9), none), (none, none))
-  listed = Request { ..transfer(:open), listed: [paper("Photo", 1), paper("Card", ready, 9)] }
+  listed = SavedRequest { ..transfer(:open), listed: [paper("Photo", 1), paper("Card", ready, 9)] }
   expect broken_rule("teacher", db => put(edit db, "open", changed_today(listed))) == expected
 }
 
@@ -413,7 +424,7 @@ test "an entry is allowed along with the change that it tells of, and not withou
     (
       "teacher",
       "open",
-      changed_today(Request { ..transfer(:open), listed: [] }),
+      changed_today(SavedRequest { ..transfer(:open), listed: [] }),
       Event.papers_changed,
     ),
     ("teacher", "open", transfer(:delivered("made")), Event.delivered(march(10))),
@@ -446,7 +457,7 @@ test "an entry doesn't have the wrong day, or repeat an earlier change" {
 
 test "no two families have the same name" {
   rule = "no two families have the same name"
-  named = Family { name: each("quispe", " QUISPE "), contact: "By the bridge" }
+  named = SavedFamily { name: each("quispe", " QUISPE "), contact: "By the bridge" }
   expect is_allowed("teacher", db => db.families.put("quispe", Private("quispe", named)))
 
   id = each("new", "mamani")
@@ -508,11 +519,11 @@ test "every folder belongs to its family" {
 
 test "a request only lists papers that are in its own family's folder, each once" {
   rule = "a request only lists papers that are in its own family's folder, each once"
-  listing = Request { ..unlisted("Inti"), listed: [from_folder("id")] }
+  listing = SavedRequest { ..unlisted("Inti"), listed: [from_folder("id")] }
   expect is_allowed("teacher", db => put(edit db, "new", listing))
   expect breaks(rule, "teacher", db => db.requests.put("new", Private("mamani", listing)))
 
-  twice = Request { ..listing, listed: listing.listed + listing.listed }
+  twice = SavedRequest { ..listing, listed: listing.listed + listing.listed }
   expect breaks(rule, "teacher", db => put(edit db, "new", twice))
   expect breaks(rule, "teacher", db => db.folders.remove("quispe"))
   expect is_allowed("teacher", db => {
@@ -524,7 +535,7 @@ test "a request only lists papers that are in its own family's folder, each once
 test "a request is closed with its papers as they are then" {
   rule = "a request is closed with its papers as they are then"
   both: List<(Int?, Int?)> = [(1, 12), (14, none)]
-  (closed, expected) = each<(Request, Str?)>(
+  (closed, expected) = each<(SavedRequest, Str?)>(
     (with_id(:withdrawn, both), none),
     (with_id(:withdrawn, both[..1]), some(rule)),
     (with_id(:delivered("made"), both), some(rule)),

@@ -3,7 +3,7 @@ import time { Date }
 import ../share/outlook { Outlook, Schedule }
 import ../share/papers { Paper }
 import ./calendar
-import ./paperwork { Request }
+import ./paperwork { SavedRequest }
 import ./state { State, contents }
 
 pub fn schedule(db: State, now: Moment) -> Schedule {
@@ -26,7 +26,7 @@ pub spec fn is_planned(db: State, day: Date) -> Bool {
   any (_, trip) in db.trips.entries() { trip.day == day and not trip.is_made }
 }
 
-pub fn outlook_of(db: State, request: Request, papers: [Paper], planned: Schedule) -> Outlook {
+pub fn outlook_of(db: State, request: SavedRequest, papers: [Paper], planned: Schedule) -> Outlook {
   claim is_right(result, db, request, papers, planned)
 
   match request.stage {
@@ -44,7 +44,7 @@ pub fn day_made(db: State, trip_id: Str) -> Date {
 pub spec fn is_right(
   told: Outlook,
   db: State,
-  request: Request,
+  request: SavedRequest,
   papers: [Paper],
   planned: Schedule,
 ) -> Bool {

@@ -7,12 +7,12 @@ import ./access
 import ./paperwork { Kind }
 import ./recheck { Effect }
 import ./requests { Request }
-import ./state { State, contents }
+import ./state { SavedTrip, State, contents }
 import ./timetable
 
 pub data Trip { key id: Text, day: Date, is_made: Bool }
 
-fn Trip.new(id: Str, saved: state.Trip) -> Trip {
+fn Trip.new(id: Str, saved: SavedTrip) -> Trip {
   Trip { id, day: saved.day, is_made: saved.is_made }
 }
 
@@ -98,7 +98,7 @@ export mutation plan(staff: Staff, edit db: State, edit tx: Tx, day: Date) -> Te
 
   check_is_free(db, day)
   id = tx.new_id()
-  db.trips.insert(id, state.Trip { day })
+  db.trips.insert(id, SavedTrip { day })
   _ = recheck.tell_families(edit db, tx, access.teacher(staff), before)
   id
 }
@@ -132,7 +132,7 @@ export mutation move(
   }
 
   check_is_free(db, day)
-  db.trips.put(trip.id, state.Trip { day })
+  db.trips.put(trip.id, SavedTrip { day })
   recheck.tell_families(edit db, tx, access.teacher(staff), before)
 }
 
@@ -146,7 +146,7 @@ export mutation cancel(staff: Staff, edit db: State, edit tx: Tx, seen: Seen<Tri
 
 // Whether this trip is now on that day, or gone, and no other trip and no request has changed.
 spec fn has_replanned(before: State, after: State, id: Text, new_day: Date?) -> Bool {
-  after.trips.row(id) == new_day.map(day => state.Trip { day, is_made: false })
+  after.trips.row(id) == new_day.map(day => SavedTrip { day, is_made: false })
     and after.trips.differs_only_at(before.trips, id)
     and identical(after.requests, before.requests)
 }

@@ -89,12 +89,7 @@ fn add(
 
   check_is_visible(details.child)
   (id, today) = (tx.new_id(), calendar.today(tx.now))
-  request = paperwork.Request {
-    details,
-    asked_on: today,
-    listed,
-    late_days: LateDays { before: today },
-  }
+  request = SavedRequest { details, asked_on: today, listed, late_days: LateDays { before: today } }
 
   db.requests.insert(id, Private(family_id, request))
   history.record(edit db, tx, Opened { id, family_id, request }, :asked)
@@ -119,12 +114,7 @@ pub spec fn has_asked(
   listed: List<Listing>,
 ) -> Bool {
   today = calendar.today(tx.now)
-  request = paperwork.Request {
-    details,
-    asked_on: today,
-    listed,
-    late_days: LateDays { before: today },
-  }
+  request = SavedRequest { details, asked_on: today, listed, late_days: LateDays { before: today } }
 
   before.requests.row(id) is none
     and after.requests.differs_only_at(before.requests, id)
@@ -167,7 +157,7 @@ export mutation correct(
 ) -> Details {
   claim if succeeds {
     contents((old db).requests.row(id)) is some(was)
-      and has_saved(old db, db, id, paperwork.Request { ..was, details: result })
+      and has_saved(old db, db, id, SavedRequest { ..was, details: result })
   }
 
   var found = access.request_to(db, access.viewer(db, user), id, :correct)

@@ -5,7 +5,7 @@ export mutation withdraw(user: User, edit db: State, edit tx: Tx, seen: Seen<Req
   claim if succeeds {
     contents((old db).requests.row(seen.value.id)) is some(was)
       and papers_of(old db, seen.value.id) is some(kept)
-      and has_saved(old db, db, seen.value.id, paperwork.Request { ..was, stage: :withdrawn, kept })
+      and has_saved(old db, db, seen.value.id, SavedRequest { ..was, stage: :withdrawn, kept })
   }
 
   viewer = access.viewer(db, user)
@@ -29,7 +29,7 @@ export mutation reopen(
   claim if succeeds {
     contents((old db).requests.row(id)) is some(was)
       and contents(db.requests.row(id)) is some(now)
-      and has_saved(old db, db, id, paperwork.Request {
+      and has_saved(old db, db, id, SavedRequest {
         ..was,
         stage: :open,
         kept: [],
