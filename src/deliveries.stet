@@ -153,13 +153,13 @@ spec fn is_report(before: State, after: State, tx: Tx, key: (Text, Int), trip: T
 // Whether this request went from being open to being delivered on this trip, with valid papers.
 spec fn is_delivery(before: State, after: State, id: Text, trip: Trip) -> Bool {
   before.requests.row(id)?.owner == after.requests.row(id)?.owner
-    and contents(before.requests.row(id)) is some(was)
-    and was.stage is :open
+    and contents(before.requests.row(id)) is some(earlier)
+    and earlier.stage is :open
     and before.requests.row(id) is some(row)
-    and papers.look_up(was.listed, state.folder_of(before, row.owner)) is some(listed)
-    and contents(after.requests.row(id)) is some(now)
-    and now.kept == papers.pack(listed, trip.day)
-    and identical(now, SavedRequest { ..was, stage: :delivered(trip.id), kept: now.kept })
-    and could_have_gone(listed, was.asked_on, trip.day)
-    and is_after_sending_back(was.sent_back, trip.day)
+    and papers.look_up(earlier.listed, state.folder_of(before, row.owner)) is some(listed)
+    and contents(after.requests.row(id)) is some(later)
+    and later.kept == papers.pack(listed, trip.day)
+    and identical(later, SavedRequest { ..earlier, stage: :delivered(trip.id), kept: later.kept })
+    and could_have_gone(listed, earlier.asked_on, trip.day)
+    and is_after_sending_back(earlier.sent_back, trip.day)
 }

@@ -72,8 +72,8 @@ export mutation take_in(
       and has_filed(old db, db, row.owner, result, folder_of(db, row.owner).get(result))
       and db.requests.differs_only_at((old db).requests, request_id)
       and db.requests.row(request_id)?.owner == row.owner
-      and contents(db.requests.row(request_id)) is some(now)
-      and contents(some(row))?.listed != now.listed
+      and contents(db.requests.row(request_id)) is some(later)
+      and contents(some(row))?.listed != later.listed
       and history.only_tells_of(old db, db, old tx, request_id, :papers_changed)
   }
 
@@ -84,13 +84,13 @@ export mutation take_in(
   :own(own) =
     copy listed[place].source else fail calls.invalid("That paper is already in the folder.")
 
-  was = access.folder(db, viewer, found.family_id)
+  old_folder = access.folder(db, viewer, found.family_id)
   paper = FolderPaper { name: own.name, versions: [own.version()] }
   id = tx.new_id()
   file_new(edit db, viewer, found.family_id, id, paper)
   listed[place] = Listing { id: listing_id, source: :folder(id) }
-  now = access.folder(db, viewer, found.family_id)
-  requests.relist(edit db, tx, found, listed, was, now)
+  new_folder = access.folder(db, viewer, found.family_id)
+  requests.relist(edit db, tx, found, listed, old_folder, new_folder)
   id
 }
 
@@ -127,12 +127,12 @@ export mutation change(
 
   // It changes nothing else in those requests, and no other request, so none that's closed.
   claim if succeeds {
-    only_rechecks(old db, db, old tx, Change {
+    only_updates(old db, db, old tx, PaperChange {
       family_id,
       id,
       name: result.name,
-      was: was_filed,
-      now: folder_of(db, family_id),
+      old_folder: was_filed,
+      new_folder: folder_of(db, family_id),
     })
   }
 
@@ -150,46 +150,53 @@ export mutation change(
   }
 
   family = access.as_family(db, access.teacher(staff), family_id)
-  was = access.folder(db, family, family_id)
-  saved = find(was, id)
+  old_folder = access.folder(db, family, family_id)
+  saved = find(old_folder, id)
   paper = in_order_added(typed.over(saved), saved)
   if paper == saved { return paper }
 
   file(edit db, family, family_id, id, paper)
-  change = Change {
+  change = PaperChange {
     family_id,
     id,
     name: paper.name,
-    was,
-    now: access.folder(db, family, family_id),
+    old_folder,
+    new_folder: access.folder(db, family, family_id),
   }
 
-  recheck(edit db, tx, access.requests(db, family), change)
+  update_requests(edit db, tx, access.requests(db, family), change)
   paper
 }
 
 // One paper has changed in a family's folder.
-data Change { family_id: Text, id: Text, name: papers.PaperName, was: Folder, now: Folder }
+data PaperChange {
+  family_id: Text,
+  id: Text,
+  name: papers.PaperName,
+  old_folder: Folder,
+  new_folder: Folder,
+}
 
-fn Change.affects(self, request: SavedRequest) -> Bool {
+fn PaperChange.affects(self, request: SavedRequest) -> Bool {
   request.stage is :open and request.lists(@id)
 }
 
-spec fn Change.affects_saved(self, db: State, id: Text) -> Bool {
+spec fn PaperChange.affects_saved(self, db: State, id: Text) -> Bool {
   db.requests.row(id)?.owner == @family_id
     and contents(db.requests.row(id)) is some(saved)
     and saved.stage is :open
     and any listing in saved.listed { listing.source == :folder(@id) }
 }
 
-fn recheck(edit db: State, tx: Tx, theirs: [Opened], change: Change) {
+// Gives each request that the change affects its late days, and an entry in its history.
+fn update_requests(edit db: State, tx: Tx, theirs: [Opened], change: PaperChange) {
   proved require every found in theirs {
     found.is_saved_in(db) and found.family_id == change.family_id
   }
 
-  claim only_rechecks(old db, db, tx, change) and only_notes(old db, db, tx, change)
+  claim only_updates(old db, db, tx, change) and only_notes(old db, db, tx, change)
   claim every found in theirs {
-    if change.affects(found.request) { is_rechecked(old db, db, tx, change, found.id) }
+    if change.affects(found.request) { is_updated(old db, db, tx, change, found.id) }
   }
 
   schedule = timetable.schedule(db, tx.now)
@@ -198,15 +205,17 @@ fn recheck(edit db: State, tx: Tx, theirs: [Opened], change: Change) {
       db.requests.row(id)?.owner == (old db).requests.row(id)?.owner
     }
 
-    invariant only_rechecks(old db, db, tx, change)
+    invariant only_updates(old db, db, tx, change)
     invariant only_notes(old db, db, tx, change)
     invariant every done in theirs[..at] {
-      if change.affects(done.request) { is_rechecked(old db, db, tx, change, done.id) }
+      if change.affects(done.request) { is_updated(old db, db, tx, change, done.id) }
     }
 
     if not change.affects(found.request) { continue }
     prove change.affects_saved(old db, found.id)
-    request = found.request.with_papers(found.request.listed, change.was, change.now, schedule)
+    request = found.request.with_papers(
+      found.request.listed, change.old_folder, change.new_folder, schedule,
+    )
     spec earlier = db
     requests.save(edit db, tx, Opened { ..found, request }, :folder_changed(change.name))
     prove every key: (Text, Int) {
@@ -215,18 +224,18 @@ fn recheck(edit db: State, tx: Tx, theirs: [Opened], change: Change) {
       }
     }
 
-    prove is_rechecked(old db, db, tx, change, found.id)
+    prove is_updated(old db, db, tx, change, found.id)
   }
 }
 
-spec fn only_rechecks(before: State, after: State, tx: Tx, change: Change) -> Bool {
+spec fn only_updates(before: State, after: State, tx: Tx, change: PaperChange) -> Bool {
   every id: Text {
     identical(after.requests.row(id), before.requests.row(id))
-      or is_rechecked(before, after, tx, change, id)
+      or is_updated(before, after, tx, change, id)
   }
 }
 
-spec fn only_notes(before: State, after: State, tx: Tx, change: Change) -> Bool {
+spec fn only_notes(before: State, after: State, tx: Tx, change: PaperChange) -> Bool {
   every key: (Text, Int) {
     identical(after.history.row(key), before.history.row(key))
       or (before.history.row(key) is none
@@ -235,17 +244,17 @@ spec fn only_notes(before: State, after: State, tx: Tx, change: Change) -> Bool 
   }
 }
 
-spec fn is_rechecked(before: State, after: State, tx: Tx, change: Change, id: Text) -> Bool {
+spec fn is_updated(before: State, after: State, tx: Tx, change: PaperChange, id: Text) -> Bool {
   change.affects_saved(before, id)
     and after.requests.row(id)?.owner == change.family_id
-    and contents(before.requests.row(id)) is some(was)
-    and contents(after.requests.row(id)) is some(now)
-    and identical(now, SavedRequest { ..was, late_days: now.late_days })
+    and contents(before.requests.row(id)) is some(earlier)
+    and contents(after.requests.row(id)) is some(later)
+    and identical(later, SavedRequest { ..earlier, late_days: later.late_days })
     and paperwork.has_right_late_days(
-      was,
-      now,
-      change.was,
-      change.now,
+      earlier,
+      later,
+      change.old_folder,
+      change.new_folder,
       timetable.schedule(before, tx.now),
     )
 }

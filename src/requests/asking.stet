@@ -156,8 +156,8 @@ export mutation correct(
   typed: Edit<Details>,
 ) -> Details {
   claim if succeeds {
-    contents((old db).requests.row(id)) is some(was)
-      and has_saved(old db, db, id, SavedRequest { ..was, details: result })
+    contents((old db).requests.row(id)) is some(earlier)
+      and has_saved(old db, db, id, SavedRequest { ..earlier, details: result })
   }
 
   var found = access.request_to(db, access.viewer(db, user), id, :correct)

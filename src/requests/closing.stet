@@ -3,9 +3,9 @@ part of requests
 
 export mutation withdraw(user: User, edit db: State, edit tx: Tx, seen: Seen<Request>) {
   claim if succeeds {
-    contents((old db).requests.row(seen.value.id)) is some(was)
+    contents((old db).requests.row(seen.value.id)) is some(earlier)
       and papers_of(old db, seen.value.id) is some(kept)
-      and has_saved(old db, db, seen.value.id, SavedRequest { ..was, stage: :withdrawn, kept })
+      and has_saved(old db, db, seen.value.id, SavedRequest { ..earlier, stage: :withdrawn, kept })
   }
 
   viewer = access.viewer(db, user)
@@ -27,17 +27,17 @@ export mutation reopen(
 ) {
   spec id = seen.value.id
   claim if succeeds {
-    contents((old db).requests.row(id)) is some(was)
-      and contents(db.requests.row(id)) is some(now)
+    contents((old db).requests.row(id)) is some(earlier)
+      and contents(db.requests.row(id)) is some(later)
       and has_saved(old db, db, id, SavedRequest {
-        ..was,
+        ..earlier,
         stage: :open,
         kept: [],
-        sent_back: now.sent_back,
-        late_days: LateDays { before: calendar.today((old tx).now), others: was.late_days.others },
+        sent_back: later.sent_back,
+        late_days: LateDays { ..earlier.late_days, before: calendar.today((old tx).now) },
       })
-      and (reason is not none) == (was.stage is :delivered(_))
-      and (reason == :sent_back) == (now.sent_back != was.sent_back)
+      and (reason is not none) == (earlier.stage is :delivered(_))
+      and (reason == :sent_back) == (later.sent_back != earlier.sent_back)
   }
 
   var found = decided_on(db, access.teacher(staff), tx.now, seen, :reopen)

@@ -13,25 +13,25 @@ export mutation list_papers(
 ) -> List<Listing> {
   spec planned = timetable.schedule(old db, (old tx).now)
   claim if succeeds {
-    contents((old db).requests.row(id)) is some(was)
-      and was.details == asked.value
+    contents((old db).requests.row(id)) is some(earlier)
+      and earlier.details == asked.value
       and (old db).requests.row(id) is some(row)
       and has_saved(
         old db,
         db,
         id,
-        was.with_papers(result, folder_of(db, row.owner), folder_of(db, row.owner), planned),
+        earlier.with_papers(result, folder_of(db, row.owner), folder_of(db, row.owner), planned),
       )
   }
 
   // It follows the rule for latecomers.
   claim if succeeds {
-    contents((old db).requests.row(id)) is some(was)
-      and contents(db.requests.row(id)) is some(now)
+    contents((old db).requests.row(id)) is some(earlier)
+      and contents(db.requests.row(id)) is some(later)
       and (old db).requests.row(id) is some(row)
       and paperwork.has_right_late_days(
-        was,
-        now,
+        earlier,
+        later,
         folder_of(db, row.owner),
         folder_of(db, row.owner),
         planned,
@@ -57,18 +57,19 @@ export mutation list_papers(
   listed
 }
 
-// Gives an open request this list. Its family's folder has gone from `was` to `now` in this change.
+// Gives an open request this list. Its family's folder may have changed at the same time.
 pub fn relist(
   edit db: State,
   tx: Tx,
   found: Opened,
   listed: List<Listing>,
-  was: Folder,
-  now: Folder,
+  old_folder: Folder,
+  new_folder: Folder,
 ) {
-  check_listings(listed, now)
+  check_listings(listed, new_folder)
   check_own_papers(listed, found.request.listed)
-  request = found.request.with_papers(listed, was, now, timetable.schedule(db, tx.now))
+  schedule = timetable.schedule(db, tx.now)
+  request = found.request.with_papers(listed, old_folder, new_folder, schedule)
   if listed != found.request.listed {
     save(edit db, tx, Opened { ..found, request }, :papers_changed)
   }
