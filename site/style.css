@@ -54,5 +54,5 @@ fieldset[name=code] { display: contents }
 
 @media print {
   .screen-only { display: none }
-  .folder { break-inside: avoid }
+  .request-card { break-inside: avoid }
 }

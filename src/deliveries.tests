@@ -471,7 +471,7 @@ fn reopen_by_page(teacher: TestClient, id: Str, reason: Str) {
 }
 
 fn listed_on(teacher: TestClient, trip: Str) -> List<Text> {
-  texts_at(teacher, "/trips/{trip}", "#packing h2, .folder hgroup > *, .folder .badge")
+  texts_at(teacher, "/trips/{trip}", "#packing h2, .request-card hgroup > *, .request-card .badge")
 }
 
 const listed_as_sent_back: List<Text> = [

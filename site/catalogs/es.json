@@ -160,26 +160,26 @@
   "site/src/paper_list.Say.in_folder: Folder": "Carpeta",
   "site/src/paper_list.Say.undated: No ready date yet": "Todavía sin fecha",
   "site/src/paper_list.Say.undated_until: No ready date yet, and expires on {last, date, medium}": "Todavía sin fecha, y vence el {last, date, medium}",
-  "site/src/papers_editor.Say.add: Add a paper": "Agregar un documento",
-  "site/src/papers_editor.Say.add_filed: {name}, from the folder": "{name}, de la carpeta",
-  "site/src/papers_editor.Say.another: Another paper": "Otro documento",
-  "site/src/papers_editor.Say.birth_certificate: Birth certificate": "Partida de nacimiento",
-  "site/src/papers_editor.Say.child_id: Copy of the child's ID": "Copia del DNI del estudiante",
-  "site/src/papers_editor.Say.expires_on: Expires on": "Vence el",
-  "site/src/papers_editor.Say.gone: This paper is no longer in the family's folder.": "Este documento ya no está en la carpeta de la familia.",
-  "site/src/papers_editor.Say.hint: Leave “Ready on” blank until you know it, and “Expires on” blank if the paper never expires. A paper is still good on the day that it expires.": "Deje «Listo el» en blanco hasta saber la fecha, y «Vence el» si el documento no vence. Un documento todavía vale el día en que vence.",
-  "site/src/papers_editor.Say.if_saved: If you save this list": "Si guarda esta lista",
-  "site/src/papers_editor.Say.in_folder: From the family's folder": "De la carpeta de la familia",
-  "site/src/papers_editor.Say.numbered: Paper {number}": "Documento {number}",
-  "site/src/papers_editor.Say.paper: Paper": "Documento",
-  "site/src/papers_editor.Say.parent_id: Copy of a parent's ID": "Copia del DNI del apoderado",
-  "site/src/papers_editor.Say.photo: Photo": "Foto",
-  "site/src/papers_editor.Say.ready_on: Ready on": "Listo el",
-  "site/src/papers_editor.Say.receipt: Fee receipt": "Recibo de pago",
-  "site/src/papers_editor.Say.remove: Remove paper {number}": "Quitar el documento {number}",
-  "site/src/papers_editor.Say.report_card: Report card": "Libreta de notas",
-  "site/src/papers_editor.Say.save: Save the papers": "Guardar la lista",
-  "site/src/papers_editor.Say.vacancy_letter: Letter of vacancy": "Constancia de vacante",
+  "site/src/paper_list_editor.Say.add: Add a paper": "Agregar un documento",
+  "site/src/paper_list_editor.Say.add_filed: {name}, from the folder": "{name}, de la carpeta",
+  "site/src/paper_list_editor.Say.another: Another paper": "Otro documento",
+  "site/src/paper_list_editor.Say.birth_certificate: Birth certificate": "Partida de nacimiento",
+  "site/src/paper_list_editor.Say.child_id: Copy of the child's ID": "Copia del DNI del estudiante",
+  "site/src/paper_list_editor.Say.expires_on: Expires on": "Vence el",
+  "site/src/paper_list_editor.Say.gone: This paper is no longer in the family's folder.": "Este documento ya no está en la carpeta de la familia.",
+  "site/src/paper_list_editor.Say.hint: Leave “Ready on” blank until you know it, and “Expires on” blank if the paper never expires. A paper is still good on the day that it expires.": "Deje «Listo el» en blanco hasta saber la fecha, y «Vence el» si el documento no vence. Un documento todavía vale el día en que vence.",
+  "site/src/paper_list_editor.Say.if_saved: If you save this list": "Si guarda esta lista",
+  "site/src/paper_list_editor.Say.in_folder: From the family's folder": "De la carpeta de la familia",
+  "site/src/paper_list_editor.Say.numbered: Paper {number}": "Documento {number}",
+  "site/src/paper_list_editor.Say.paper: Paper": "Documento",
+  "site/src/paper_list_editor.Say.parent_id: Copy of a parent's ID": "Copia del DNI del apoderado",
+  "site/src/paper_list_editor.Say.photo: Photo": "Foto",
+  "site/src/paper_list_editor.Say.ready_on: Ready on": "Listo el",
+  "site/src/paper_list_editor.Say.receipt: Fee receipt": "Recibo de pago",
+  "site/src/paper_list_editor.Say.remove: Remove paper {number}": "Quitar el documento {number}",
+  "site/src/paper_list_editor.Say.report_card: Report card": "Libreta de notas",
+  "site/src/paper_list_editor.Say.save: Save the papers": "Guardar la lista",
+  "site/src/paper_list_editor.Say.vacancy_letter: Letter of vacancy": "Constancia de vacante",
   "site/src/people_screen.Say.accounts: Accounts": "Cuentas",
   "site/src/people_screen.Say.change: Change {email}": "Modificar {email}",
   "site/src/people_screen.Say.disable: Disable": "Desactivar",

@@ -7,7 +7,7 @@ import ../../share/outlook { Schedule }
 import ../../share/papers { FolderPaper }
 import ../../src/folders { FamilyFile }
 import ../../src/requests { Request }
-import ./folder_forms { NewPaperDialog, PaperEditor }
+import ./folder_forms { NewFolderPaperDialog, FolderPaperEditor }
 import ./layout { Shell }
 import ./paper_list { Dates }
 import ./request_forms { kind_name }
@@ -50,7 +50,7 @@ view FamilyScreen(id: Text) at "/families/{id}" in Shell {
     }
   </header>
   if @is_adding {
-    <NewPaperDialog family_id={id} on.close={@is_adding = false}/>
+    <NewFolderPaperDialog family_id={id} on.close={@is_adding = false}/>
   }
   <div class="columns">
     <section id="folder">
@@ -124,7 +124,7 @@ view PaperCard(
       </div>
     }
     if @editing is not none {
-      <PaperEditor
+      <FolderPaperEditor
         family_id={family_id}
         id={id}
         paper={paper}

@@ -28,7 +28,7 @@ table Say               | text: Literal? {
 
 Say is translated
 
-pub view NewPaperDialog(family_id: Text, on.close) {
+pub view NewFolderPaperDialog(family_id: Text, on.close) {
   var draft = Draft<FolderPaper>.blank().preset((edit new) => new.versions.add().id.set(0))
 
   <FormDialog title={say(:new_paper)} on.close={on.close()}>
@@ -40,7 +40,7 @@ pub view NewPaperDialog(family_id: Text, on.close) {
         on.close()
       }
     >
-      <PaperFields draft={edit @draft}/>
+      <FolderPaperFields draft={edit @draft}/>
       <footer>
         <CancelButton on.click={on.close()}/>
         <button class="primary">{say(:add)}</button>
@@ -50,7 +50,7 @@ pub view NewPaperDialog(family_id: Text, on.close) {
 }
 
 // A renewal begins with a blank version after the others. `requests` are those that list the paper.
-pub view PaperEditor(
+pub view FolderPaperEditor(
   family_id: Text,
   id: Text,
   paper: FolderPaper,
@@ -75,7 +75,7 @@ pub view PaperEditor(
         on.close()
       }
     >
-      <PaperFields draft={edit @draft}/>
+      <FolderPaperFields draft={edit @draft}/>
       <div id="effects" role="status">
         if @draft.value() is some(typed) and not typed.versions.any(it => it.is_backward()) {
           <EffectList effects={requests.filter_map(it => effect_on(it, id, typed, schedule))}/>
@@ -111,7 +111,7 @@ fn effect_on(request: Request, id: Str, typed: FolderPaper, schedule: Schedule) 
   }
 }
 
-view PaperFields(edit draft: Draft<FolderPaper>) {
+view FolderPaperFields(edit draft: Draft<FolderPaper>) {
   <Field label={say(:name)} value={edit @draft.name} required/>
   <small class="muted">{say(:hint)}</small>
   for i, _version in @draft.versions {

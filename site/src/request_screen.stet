@@ -12,7 +12,7 @@ import ./history_section { HistorySection }
 import ./layout { Shell }
 import ./paper_chart { PaperChart }
 import ./paper_list { PaperList }
-import ./papers_editor { PapersEditor }
+import ./paper_list_editor { PaperListEditor }
 import ./request_actions { RequestActions }
 import ./request_forms { kind_name }
 import ./verdict { Verdict }
@@ -54,7 +54,7 @@ view RequestScreen(id: Text) at "/requests/{id}" in Shell {
 view Papers(request: Request, folder: Folder, schedule: Schedule) {
   live decision = calls.deciding_on(request)
   live is_unlisted = request.papers.is_empty()
-  var is_editing = request.actions.has(:list_papers) and drafts.exists(papers_editor.draft_name)
+  var is_editing = request.actions.has(:list_papers) and drafts.exists(paper_list_editor.draft_name)
 
   <section>
     <header>
@@ -67,7 +67,7 @@ view Papers(request: Request, folder: Folder, schedule: Schedule) {
       }
     </header>
     if @is_editing {
-      <PapersEditor
+      <PaperListEditor
         request={request}
         folder={folder}
         schedule={schedule}

@@ -77,15 +77,15 @@ view PackingList(load: Load) {
         {say(if load.trip.is_made { :handed_in(@count) } else { :to_carry(@count, @paper_count) })}
       </h2>
       <div class="cards">
-        for request in load.requests { <Folder request={request} day={load.trip.day}/> }
-        for request in load.sent_back { <ReturnedFolder request={request}/> }
+        for request in load.requests { <PackedCard request={request} day={load.trip.day}/> }
+        for request in load.sent_back { <ReturnedCard request={request}/> }
       </div>
     </section>
   }
 }
 
-view Folder(request: Request, day: Date) {
-  <article class="card stack folder uncut">
+view PackedCard(request: Request, day: Date) {
+  <article class="card stack request-card uncut">
     <hgroup>
       <h3><a href="/requests/{request.id}">{request.details.child}</a></h3>
       <p>{kind_name(request.details.kind)}</p>
@@ -108,8 +108,8 @@ view Folder(request: Request, day: Date) {
 }
 
 // Its papers aren't shown, since they may have been renewed for a later trip.
-view ReturnedFolder(request: Returned) {
-  <article class="card stack folder">
+view ReturnedCard(request: Returned) {
+  <article class="card stack request-card">
     <hgroup>
       <h3><a href="/requests/{request.request_id}">{request.child}</a></h3>
       <p>{kind_name(request.kind)}</p>

@@ -51,7 +51,7 @@ table usual_papers(kind: Kind) -> List<Say> {
 // The device keeps the list under this name and its screen's path, until it's saved or canceled.
 pub const draft_name = "papers"
 
-pub view PapersEditor(request: Request, folder: Folder, schedule: Schedule, on.close) {
+pub view PaperListEditor(request: Request, folder: Folder, schedule: Schedule, on.close) {
   live decision = calls.deciding_on(request.details)
   var draft = Draft.of(request.papers.map(paper => paper.listing()))
   live filed_keys = folder.map((_, paper) => name_key(paper.name))
@@ -83,7 +83,7 @@ pub view PapersEditor(request: Request, folder: Folder, schedule: Schedule, on.c
   >
     <p class="muted">{say(:hint)}</p>
     for i, _listing in @draft {
-      <PaperFields
+      <ListingFields
         listing={edit @draft[i]}
         folder={folder}
         number={i + 1}
@@ -133,7 +133,7 @@ pub view PapersEditor(request: Request, folder: Folder, schedule: Schedule, on.c
   </form>
 }
 
-view PaperFields(edit listing: Draft<Listing>, folder: Folder, number: Int, on.remove) {
+view ListingFields(edit listing: Draft<Listing>, folder: Folder, number: Int, on.remove) {
   <div class="paper-fields" role="group" aria-label={say(:numbered(number))}>
     if @listing.source.own.is_on() {
       <Field label={say(:paper)} value={edit @listing.source.own.name} required/>
