@@ -2,7 +2,7 @@
 import calls { Edit }
 import server/backend { Password, Session, Tx, User }
 import ../share/joining { anyone_may_join }
-import ../share/naming { name_key }
+import ../share/naming { check_visible, name_key }
 import ./account_mail
 import ./roles { Role }
 import ./state { database, State }
@@ -55,14 +55,8 @@ export mutation change_name(
 }
 
 pub fn save_name(edit db: State, user_id: Str, name: UserName, field: Str? = none) {
-  if db.names.get(user_id) != name { check_is_visible(name, field) }
+  if db.names.get(user_id) != name { check_visible<UserName>(name, field) }
   db.names.put(user_id, name)
-}
-
-fn check_is_visible(name: Str, field: Str?) {
-  if state.is_invisible(name) {
-    fail calls.invalid("Enter a name of up to 100 characters.", field)
-  }
 }
 
 fn is_anothers(db: State, user: User, name: Str, account_ids: [Text]) -> Bool {
@@ -86,7 +80,7 @@ export mutation join(
   safe to repeat
 
   if not anyone_may_join { fail calls.forbidden("You need an invitation to join.") }
-  check_is_visible(name, field: "name")
+  check_visible<UserName>(name, field: "name")
   account_mail.check_can_send()
   backend.sign_up_with_code(edit session, email, password, code, database, (draft, user) => {
     draft.state.names.insert(user.id, name)

@@ -2,7 +2,7 @@
 import calls { Edit, Seen }
 import server/backend { Staff, Tx }
 import server/private_rows { Private }
-import ../share/naming { name_key }
+import ../share/naming { check_visible, name_key }
 import ./access { Viewer }
 import ./state { SavedFamily, State, contents }
 
@@ -26,7 +26,7 @@ export query list(staff: Staff, db: State) -> List<Family> {
 }
 
 export mutation add(staff: Staff, edit db: State, edit tx: Tx, details: FamilyDetails) -> Text {
-  check_is_visible(details.name)
+  check_visible<FamilyName>(details.name, field: "name")
   id = tx.new_id()
   save(edit db, access.teacher(staff), id, details)
   id
@@ -41,15 +41,9 @@ export mutation change(
   viewer = access.teacher(staff)
   saved = shown(db, viewer, id).details
   details = typed.over(saved)
-  if details.name != saved.name { check_is_visible(details.name) }
+  if details.name != saved.name { check_visible<FamilyName>(details.name, field: "name") }
   save(edit db, viewer, id, details)
   details
-}
-
-fn check_is_visible(name: Str) {
-  if state.is_invisible(name) {
-    fail calls.invalid("Enter surnames of up to 60 characters.", field: "name")
-  }
 }
 
 // The teacher picks a family by its name, so two with one name would soon see each other's

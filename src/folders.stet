@@ -2,8 +2,8 @@
 import calls { Edit, Seen }
 import server/backend { Now, Staff, Tx, User }
 import server/private_rows { Private }
-import ../share/naming { name_key }
-import ../share/papers { Folder, FolderPaper, Listing }
+import ../share/naming { check_visible, name_key }
+import ../share/papers { Folder, FolderPaper, Listing, PaperName }
 import ./access { Opened, Viewer }
 import ./history
 import ./paperwork { SavedRequest }
@@ -172,7 +172,7 @@ export mutation change(
 data PaperChange {
   family_id: Text,
   id: Text,
-  name: papers.PaperName,
+  name: PaperName,
   old_folder: Folder,
   new_folder: Folder,
 }
@@ -298,17 +298,14 @@ fn file(edit db: State, viewer: Viewer, family_id: Str, id: Str, paper: FolderPa
 
   _ = access.family(db, viewer, family_id)
   var folder = access.folder(db, viewer, family_id)
-  check_name(folder, id, paper.name)
+  check_visible<PaperName>(paper.name, field: "name")
+  check_name_is_free(folder, id, paper.name)
   check_versions(paper.versions)
   folder[id] = paper
   db.folders.put(family_id, Private(family_id, SavedFolder { papers: folder }))
 }
 
-fn check_name(folder: Folder, id: Str, name: Str) {
-  if state.is_invisible(name) {
-    fail calls.invalid("Name the paper, in up to 80 characters.", field: "name")
-  }
-
+fn check_name_is_free(folder: Folder, id: Str, name: Str) {
   new_key = name_key(name)
   if folder.any((other_id, other) => other_id != id and name_key(other.name) == new_key) {
     fail calls.invalid("The family's folder already has a paper with that name.", field: "name")

@@ -7,13 +7,13 @@ import time { Date }
 import server/backend { Now, Staff, Tx, User }
 import server/private_rows { Private }
 import ../share/latecomers { LateDays }
-import ../share/naming { name_key }
+import ../share/naming { check_visible, is_invisible, name_key }
 import ../share/outlook { Outlook, Schedule }
-import ../share/papers { Folder, Listing, Paper, is_accepted }
+import ../share/papers { Folder, Listing, Paper, PaperName, is_accepted }
 import ./access { Action, Opened, Viewer }
 import ./calendar
 import ./history
-import ./paperwork { Details, Event, SavedRequest, SentBack }
+import ./paperwork { ChildName, Details, Event, SavedRequest, SentBack }
 import ./roles { is_staff }
 import ./state { State, contents, folder_of, papers_of }
 import ./timetable

@@ -196,8 +196,8 @@ test "a paper whose invisible name was saved earlier can stay on its list" {
 }
 
 test "a paper whose invisible name was saved earlier isn't copied to another request" {
-  check_are_named([paper("Photo", none), from_folder("id")])
-  expect check_are_named([paper("Photo", none), paper("\u{ad}", none)]) fails e
+  check_can_be_copied([paper("Photo", none), from_folder("id")])
+  expect check_can_be_copied([paper("Photo", none), paper("\u{ad}", none)]) fails e
     and e.message == "One of this request's papers has no name. Give it one first."
 }
 
@@ -229,6 +229,16 @@ test "a request isn't made for a child whose name is invisible" with test_tabs {
     tab.type("Child's full name", "Ñusta")
     tab.click("Make the request")
     expect teacher.open_tab("/").texts(css("#unplaced a")) == ["Ñusta"]
+  })
+}
+
+test "an invisible name is refused in Spanish too" with test_tabs {
+  play(() => {
+    tab = head_teacher().open_tab("/families?lang=es")
+    tab.click(css("main > header button"))
+    tab.type(css("dialog input[required]"), "\u{ad}")
+    tab.click(css("dialog button.primary"))
+    expect tab.is_visible("Escriba los apellidos, con 60 caracteres como máximo.")
   })
 }
 

@@ -7,7 +7,7 @@ import server/members
 import server/private_rows { Private }
 import server/saved_state
 import server/store
-import ../share/naming { name_key }
+import ../share/naming { is_invisible, name_key }
 import ../share/outlook { Schedule }
 import ../share/papers { Folder, FolderPaper, Paper, can_go, empty_folder, look_up }
 import ./calendar
@@ -25,9 +25,6 @@ pub type FamilyName = Text
 pub type Contact = Text where it.char_count() <= 200, "Keep this to 200 characters."
 
 pub data SavedFamily { name: FamilyName, contact: Contact }
-
-// This isn't in the names' types, since one that was saved earlier still has to be read.
-pub fn is_invisible(name: Str) -> Bool { name_key(name).is_empty() }
 
 pub data ParentIndexes { family: store.Index<Text> }
 

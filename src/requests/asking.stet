@@ -63,13 +63,13 @@ export mutation ask_another(
   _ = access.family(db, viewer, first.family_id)
   listed = access.list_for_another(viewer, first.request)
   check_listings(listed, access.folder(db, viewer, first.family_id))
-  check_are_named(listed)
+  check_can_be_copied(listed)
   add(edit db, edit tx, first.family_id, details, listed)
 }
 
 // An invisible name that was saved earlier may stay on its own list, but isn't given to a new one.
-fn check_are_named(listed: [Listing]) {
-  if listed.any(it => it.source is :own(paper) and state.is_invisible(paper.name)) {
+fn check_can_be_copied(listed: [Listing]) {
+  if listed.any(it => it.source is :own(paper) and is_invisible(paper.name)) {
     fail calls.invalid("One of this request's papers has no name. Give it one first.")
   }
 }
@@ -87,7 +87,7 @@ fn add(
 
   claim if succeeds { history.only_tells_of(old db, db, old tx, result, :asked) }
 
-  check_is_visible(details.child)
+  check_visible<ChildName>(details.child, field: "child")
   (id, today) = (tx.new_id(), calendar.today(tx.now))
   request = SavedRequest { details, asked_on: today, listed, late_days: LateDays { before: today } }
 
@@ -142,9 +142,7 @@ spec fn helps_prove_the_rules(
     and papers.look_up(saved.listed, folder_of(after, family_id)) is not none
     and not papers.repeats_a_folder_paper(saved.listed)
     and every listing in saved.listed {
-      if listing.source is :own(paper) {
-        not state.is_invisible(paper.name) and paper.ready_on is none
-      }
+      if listing.source is :own(paper) { not is_invisible(paper.name) and paper.ready_on is none }
     }
 }
 
@@ -162,18 +160,14 @@ export mutation correct(
 
   var found = access.request_to(db, access.viewer(db, user), id, :correct)
   details = typed.over(found.request.details)
-  if details.child != found.request.details.child { check_is_visible(details.child) }
+  if details.child != found.request.details.child {
+    check_visible<ChildName>(details.child, field: "child")
+  }
+
   if details != found.request.details {
     found.request.details = details
     save(edit db, tx, found, :corrected)
   }
 
   details
-}
-
-// A child's name is the only link to a request.
-fn check_is_visible(child: Str) {
-  if state.is_invisible(child) {
-    fail calls.invalid("Enter the child's name, in up to 80 characters.", field: "child")
-  }
 }

@@ -89,7 +89,7 @@ fn check_listings(listed: [Listing], folder: Folder) {
 fn check_own_papers(listed: [Listing], saved: [Listing]) {
   claim every listing in listed {
     if succeeds and listing.source is :own(paper) {
-      (not state.is_invisible(paper.name) or papers.has_own_paper(saved, listing.id, paper.name))
+      (not is_invisible(paper.name) or papers.has_own_paper(saved, listing.id, paper.name))
         and if paper.ready_on is some(first) and paper.expires_on is some(last) { first <= last }
     }
   }
@@ -97,8 +97,8 @@ fn check_own_papers(listed: [Listing], saved: [Listing]) {
   for i, listing in listed {
     :own(paper) = listing.source else continue
     fields: Text = "typed[{i}].source.own"
-    if state.is_invisible(paper.name) and not papers.has_own_paper(saved, listing.id, paper.name) {
-      fail calls.invalid("Name the paper, in up to 80 characters.", field: "{fields}.name")
+    check_visible<PaperName>(paper.name, field: "{fields}.name") catch refusal {
+      if not papers.has_own_paper(saved, listing.id, paper.name) { fail refusal }
     }
 
     if paper.version().is_backward() {
