@@ -221,20 +221,20 @@
   "site/src/request_forms.Say.add_family_first: Add a family first": "Primero agregue una familia",
   "site/src/request_forms.Say.child: Child's full name": "Nombre completo del estudiante",
   "site/src/request_forms.Say.correct_request: Correct the request": "Corregir la solicitud",
-  "site/src/request_forms.Say.enrollment_certificate: Certificate of enrollment": "Constancia de matrícula",
   "site/src/request_forms.Say.family: Family": "Familia",
   "site/src/request_forms.Say.in_family: For the {name} family.": "Para la familia {name}.",
   "site/src/request_forms.Say.kind: What's needed": "Trámite",
   "site/src/request_forms.Say.new_request: New request": "Nueva solicitud",
-  "site/src/request_forms.Say.other: Other paperwork": "Otro trámite",
   "site/src/request_forms.Say.reason: What it's for (optional)": "Para qué es (opcional)",
   "site/src/request_forms.Say.reason_example: Such as the new school, or when it's needed by": "Por ejemplo, la nueva escuela o para cuándo se necesita",
   "site/src/request_forms.Say.same_papers: It starts with the same list of papers. Those that aren't in the folder will have no dates.": "Empieza con la misma lista de documentos. Los que no están en la carpeta quedarán sin fechas.",
   "site/src/request_forms.Say.save: Save": "Guardar",
   "site/src/request_forms.Say.send: Make the request": "Hacer la solicitud",
-  "site/src/request_forms.Say.study_certificate: Certificate of studies": "Certificado de estudios",
   "site/src/request_forms.Say.teacher_lists: The teacher will list its papers.": "Su docente hará la lista de documentos.",
-  "site/src/request_forms.Say.transfer: Transfer to another school": "Traslado a otra escuela",
+  "site/src/request_labels.Say.enrollment_certificate: Certificate of enrollment": "Constancia de matrícula",
+  "site/src/request_labels.Say.other: Other paperwork": "Otro trámite",
+  "site/src/request_labels.Say.study_certificate: Certificate of studies": "Certificado de estudios",
+  "site/src/request_labels.Say.transfer: Transfer to another school": "Traslado a otra escuela",
   "site/src/request_screen.Say.change_papers: Change the papers": "Modificar la lista",
   "site/src/request_screen.Say.folder: The family's folder": "Carpeta de la familia",
   "site/src/request_screen.Say.list_papers: List the papers": "Anotar los documentos",

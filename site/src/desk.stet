@@ -11,7 +11,8 @@ import ../../src/requests { Request }
 import ../../src/trips { Load }
 import ./families_screen { newcomers }
 import ./leaf { Leaf }
-import ./request_forms { NewRequestButton, kind_name }
+import ./request_forms { NewRequestButton }
+import ./request_labels { RequestLabel, RequestLink, kind_name }
 import ./verdict { StatusBadge, headline, status_of }
 
 table Say                         | text: Literal? {
@@ -94,8 +95,7 @@ view Unplaced(open: List<Request>) {
       for request in @unplaced {
         <li>
           <div>
-            <strong><a href="/requests/{request.id}">{request.details.child}</a></strong>
-            <small>{kind_name(request.details.kind)}</small>
+            <RequestLabel id={request.id} details={request.details}/>
             if request.outlook is :held(_) { <p>{headline(request.outlook)}</p> }
           </div>
           <StatusBadge status={status_of(request.outlook)}/>
@@ -112,7 +112,7 @@ view Messages(unanswered: List<Unanswered>) {
       for i, message in unanswered key i {
         <li>
           <div>
-            <strong><a href="/requests/{message.request_id}">{message.child}</a></strong>
+            <strong><RequestLink id={message.request_id} child={message.child}/></strong>
             <p class="as-typed">{message.text}</p>
             <small>"{locale.date(message.day)} · {message.author}"</small>
           </div>
@@ -129,7 +129,7 @@ view Withdrawals(withdrawals: List<Withdrawal>) {
       for withdrawal in withdrawals {
         <li>
           <div>
-            <strong><a href="/requests/{withdrawal.request_id}">{withdrawal.child}</a></strong>
+            <strong><RequestLink id={withdrawal.request_id} child={withdrawal.child}/></strong>
             <p>{kind_name(withdrawal.kind)}</p>
             <small>"{locale.date(withdrawal.day)} · {withdrawal.author}"</small>
           </div>
@@ -155,7 +155,7 @@ view TripCard(load: Load, today: Date) {
         for request in load.requests {
           <li>
             <div>
-              <a href="/requests/{request.id}">{request.details.child}</a>
+              <RequestLink id={request.id} child={request.details.child}/>
               <small>{kind_name(request.details.kind)}</small>
             </div>
           </li>

@@ -1,7 +1,7 @@
 // The requests that a change would give another trip or reason, shown before it's saved.
 import messages
 import ../../src/recheck { Effect }
-import ./request_forms { kind_name }
+import ./request_labels { child_and_kind }
 import ./verdict { status_of, summary }
 
 table Say                  | text: Literal? {
@@ -16,7 +16,7 @@ pub view EffectList(effects: List<Effect>) {
     for effect in effects {
       <li>
         <div class="uncut">
-          <strong>"{effect.child} · {kind_name(effect.kind)}"</strong>
+          <strong>{child_and_kind(effect.child, effect.kind)}</strong>
           <small><del>{summary(effect.was)}</del></small>
           <span class={status_of(effect.now).tone}>{summary(effect.now)}</span>
         </div>

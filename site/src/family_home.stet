@@ -6,7 +6,8 @@ import ../../share/outlook { Schedule }
 import ../../src/home { Household }
 import ../../src/requests { Request }
 import ./leaf { Leaf }
-import ./request_forms { NewRequestButton, kind_name }
+import ./request_forms { NewRequestButton }
+import ./request_labels { kind_name }
 import ./verdict { Verdict, status_of }
 
 table Say           | text: Literal? {

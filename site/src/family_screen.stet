@@ -10,7 +10,7 @@ import ../../src/requests { Request }
 import ./folder_forms { NewFolderPaperDialog, FolderPaperEditor }
 import ./layout { Shell }
 import ./paper_list { Dates }
-import ./request_forms { kind_name }
+import ./request_labels { RequestLabel }
 import ./verdict { StatusBadge, headline, status_of }
 
 table Say                     | text: Literal? {
@@ -140,8 +140,7 @@ view PaperCard(
 view RequestRow(request: Request) {
   <li>
     <div>
-      <strong><a href="/requests/{request.id}">{request.details.child}</a></strong>
-      <small>{kind_name(request.details.kind)}</small>
+      <RequestLabel id={request.id} details={request.details}/>
       <p>{headline(request.outlook)}</p>
     </div>
     <StatusBadge status={status_of(request.outlook)}/>

@@ -9,12 +9,9 @@ import ../../src/paperwork { Details, Kind }
 import ../../src/requests { Request }
 import ./family_forms { FamilySelect }
 import ./form_parts { CancelButton, Field, FormDialog }
+import ./request_labels { kind_name }
 
 table Say                | text: Literal? {
-  transfer               | `Transfer to another school`
-  study_certificate      | `Certificate of studies`
-  enrollment_certificate | `Certificate of enrollment`
-  other                  | `Other paperwork`
   new_request            | `New request`
   correct_request        | `Correct the request`
   family                 | `Family`
@@ -31,13 +28,6 @@ table Say                | text: Literal? {
 }
 
 Say is translated
-
-pub table kind_name(kind: Kind) -> Text {
-  :transfer               => say(:transfer)
-  :study_certificate      => say(:study_certificate)
-  :enrollment_certificate => say(:enrollment_certificate)
-  :other                  => say(:other)
-}
 
 // A parent asks for their own family. A teacher has none, and chooses one.
 pub view NewRequestButton(own_family: Text? = none) {

@@ -14,7 +14,7 @@ import ./paper_chart { PaperChart }
 import ./paper_list { PaperList }
 import ./paper_list_editor { PaperListEditor }
 import ./request_actions { RequestActions }
-import ./request_forms { kind_name }
+import ./request_labels { kind_name }
 import ./verdict { Verdict }
 
 table Say                                      | text: Literal? {

@@ -6,7 +6,7 @@ import time { Date }
 import extra/data_table { DataTable, FilterOption }
 import ../../src/requests { Request }
 import ./layout { Shell }
-import ./request_forms { kind_name }
+import ./request_labels { kind_name }
 import ./verdict { Status, StatusBadge, status_of }
 
 table Say     | text: Literal? {

@@ -7,7 +7,7 @@ import widgets/toasts
 import ../../src/deliveries
 import ../../src/requests { Request }
 import ../../src/trips { Load }
-import ./request_forms { kind_name }
+import ./request_labels { RequestLabel, child_and_kind }
 
 table Say                           | text: Literal? {
   title                             | `Back from the office?`
@@ -58,7 +58,7 @@ pub view TripReport(load: Load) {
 
 view AnswerField(request: Request, chosen: Bool?, on.answer: Bool) {
   <fieldset class="uncut" aria-describedby="about-{request.id}">
-    <legend>"{request.details.child} · {kind_name(request.details.kind)}"</legend>
+    <legend>{child_and_kind(request.details.child, request.details.kind)}</legend>
     <Particulars request={request}/>
     <div class="row" style.column-gap="2rem">
       for is_handed_in in [true, false] key is_handed_in {
@@ -104,8 +104,7 @@ view OverlookedRow(trip_id: Text, request: Request) {
 
   <li>
     <div class="uncut">
-      <strong><a href="/requests/{request.id}">{request.details.child}</a></strong>
-      <small>{kind_name(request.details.kind)}</small>
+      <RequestLabel id={request.id} details={request.details}/>
       <Particulars request={request}/>
     </div>
     <button on.click={await Server.deliveries.add_overlooked(trip_id, @decision.seen)}>

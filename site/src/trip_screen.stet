@@ -10,7 +10,7 @@ import ../../src/requests { Request }
 import ../../src/trips { Load, Returned }
 import ./layout { Shell }
 import ./paper_list { PaperLabel }
-import ./request_forms { kind_name }
+import ./request_labels { RequestHeading }
 import ./trip_changes { TripChanges }
 import ./trip_report { Overlooked, TripReport }
 
@@ -86,10 +86,7 @@ view PackingList(load: Load) {
 
 view PackedCard(request: Request, day: Date) {
   <article class="card stack request-card uncut">
-    <hgroup>
-      <h3><a href="/requests/{request.id}">{request.details.child}</a></h3>
-      <p>{kind_name(request.details.kind)}</p>
-    </hgroup>
+    <RequestHeading id={request.id} child={request.details.child} kind={request.details.kind}/>
     if not request.details.reason.is_blank() { <p class="as-typed">{request.details.reason}</p> }
     <ul class="list">
       for paper in request.papers {
@@ -110,10 +107,7 @@ view PackedCard(request: Request, day: Date) {
 // Its papers aren't shown, since they may have been renewed for a later trip.
 view ReturnedCard(request: Returned) {
   <article class="card stack request-card">
-    <hgroup>
-      <h3><a href="/requests/{request.request_id}">{request.child}</a></h3>
-      <p>{kind_name(request.kind)}</p>
-    </hgroup>
+    <RequestHeading id={request.request_id} child={request.child} kind={request.kind}/>
     <div><span class="badge warning">{say(:sent_back)}</span></div>
   </article>
 }
