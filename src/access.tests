@@ -2,11 +2,12 @@ import calls { Edit, Seen }
 import server/access_test { Customer }
 import server/scenarios { TestClient, anonymous, wait }
 import server/two_worlds
+import ../share/details { Details }
 import ./account { joined, signed_in }
 import ./deliveries
 import ./families
+import ./folders
 import ./main { play }
-import ./paperwork { Details }
 import ./people { invited }
 import ./requests
 import ./trips
@@ -14,7 +15,6 @@ import ./village {
   add_family, ask, file_paper, from_folder, head_teacher, paper, plan_trip, record_trip, seen_by,
   set_papers, with_parent, withdraw,
 }
-import ./folders
 
 // This fails if a user can see or change what's another's, or use what's only for staff. It finds
 // each export by itself.

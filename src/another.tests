@@ -3,12 +3,12 @@ import calls { Edit, Seen }
 import tasks
 import test_tabs { BrowserTab, css }
 import server/scenarios { TestClient, anonymous, wait }
+import ../share/details { Details }
 import ../share/papers { FolderPaper }
 import ./account { joined }
 import ./folders
 import ./history
 import ./main { play }
-import ./paperwork { Details, Event }
 import ./people
 import ./quispes { Quispes, moving, set_up }
 import ./requests

@@ -1,14 +1,14 @@
 import tasks
 import test_tabs { BrowserTab, css, in_row }
 import server/scenarios { TestClient, kill, start, wait }
+import ../share/details { Details }
+import ./families
 import ./main { play }
-import ./paperwork { Details }
 import ./village {
   add_family, ask, cancel_trip, correct, delete, head_teacher, longest, march, move_trip,
   outlook_of, paper, phone_width, plan_trip, record_trip, recording, reopen, seen_by, set_papers,
   shows_in_full, texts_at, try_to_record, with_parent, withdraw, withdrawing,
 }
-import ./families
 
 with scenarios
 

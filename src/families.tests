@@ -3,11 +3,11 @@ import server/scenarios { anonymous, becomes_true, checkpoint, wait }
 import ./account { code_mailed_to, joined }
 import ./main { play }
 import ./people { id_of, invited }
+import ./reset
 import ./village {
   add_family, ask, head_teacher, longest, paper, phone_width, plan_trip, set_papers, shows_in_full,
   with_parent,
 }
-import ./reset
 
 with scenarios
 

@@ -2,10 +2,11 @@
 import time { Date }
 import server/backend { Tx, User }
 import server/private_rows { Private }
+import ../share/details { Details, Kind }
 import ./access { Opened, Viewer }
 import ./account
 import ./calendar
-import ./paperwork { Details, Event, Kind, MessageText, SavedEntry }
+import ./paperwork { Event, MessageText, SavedEntry }
 import ./roles { is_staff }
 import ./state { State, contents }
 

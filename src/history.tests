@@ -2,15 +2,15 @@ import calls { Edit }
 import tasks
 import test_tabs { BrowserTab, css }
 import server/scenarios { TestClient, wait }
+import ../share/details { Details }
 import ./account { joined }
+import ./families
+import ./home
 import ./main { play }
-import ./paperwork { Details }
 import ./people { id_of, invited }
 import ./village {
   ask, correct, head_teacher, march, paper, seen_by, set_papers, with_parent, withdraw,
 }
-import ./families
-import ./home
 
 with scenarios
 

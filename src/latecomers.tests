@@ -2,18 +2,18 @@
 // start from the scene in deliveries.tests.
 import test_tabs { css, in_row }
 import server/scenarios { TestClient, kill, start, wait }
+import ../share/details { Details }
 import ../share/latecomers { LateDays }
 import ../share/outlook { Outlook }
 import ./deliveries { Scene, set_up }
 import ./folders
 import ./main { play }
-import ./paperwork { Details }
+import ./trips
 import ./village {
   add_family, ask, cancel_trip, change_paper, correct, file_paper, from_folder, goes_on_the_18th,
   head_teacher, headline_of, march, move_trip, outlook_of, paper, plan_trip, record_trip, reopen,
   seen_by, set_papers, texts_at, try_to_record, withdraw,
 }
-import ./trips
 
 with scenarios
 

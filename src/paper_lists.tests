@@ -1,9 +1,9 @@
 // Listing a request's papers, through the page.
 import test_tabs { BrowserTab, css }
 import server/scenarios { wait }
+import ../share/details { Details, Kind }
 import ./account { sign_in_by_form }
 import ./main { play }
-import ./paperwork { Details, Kind }
 import ./people { invited }
 import ./requests
 import ./village {

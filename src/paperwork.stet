@@ -4,20 +4,10 @@ part older_requests
 
 import time { Date }
 import server/store
+import ../share/details { ChildName, Details, Kind }
 import ../share/latecomers { LateDays }
 import ../share/outlook { Schedule }
 import ../share/papers { Folder, Listing, OwnPaper, Paper, PaperName, can_go, look_up }
-
-pub type Kind = transfer | study_certificate | enrollment_certificate | other
-
-pub type ChildName = Text
-  where not it.is_blank() and it.char_count() <= 80,
-    "Enter the child's name, in up to 80 characters."
-
-pub type Reason = Text where it.char_count() <= 500, "Keep this to 500 characters."
-
-// What's being asked for.
-pub data Details { child: ChildName, kind: Kind, reason: Reason = "" }
 
 pub type Stage = open | delivered(trip_id: Text) | withdrawn
 

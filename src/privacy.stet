@@ -3,12 +3,13 @@
 // the answers are the same. Nothing runs them. Add one for each new export that a parent can call.
 import calls { Edit, Seen }
 import server/backend { Now, Tx, User }
+import ../share/details { Details }
 import ../share/outlook { Schedule }
 import ./access { history_rows, request_ids }
 import ./folders
 import ./history
 import ./home
-import ./paperwork { Details, MessageText }
+import ./paperwork { MessageText }
 import ./requests { Request }
 import ./roles { is_staff }
 import ./state { State, contents }

@@ -1,6 +1,6 @@
 // A scene that the tests of folders and of asking for another both start from.
 import server/scenarios { TestClient }
-import ./paperwork { Details }
+import ../share/details { Details }
 import ./requests
 import ./village {
   ask, change_paper, file_paper, from_folder, head_teacher, paper, plan_trip, set_papers,

@@ -1,13 +1,11 @@
 // What a change to the trips does to the requests.
 import server/backend { Tx }
+import ../share/effect { Effect }
 import ../share/outlook { Outlook, Schedule, is_news }
 import ./access { Opened, Viewer }
 import ./history
-import ./paperwork { Kind }
 import ./state { State, contents }
 import ./timetable
-
-pub data Effect { key request_id: Text, child: Text, kind: Kind, was: Outlook, now: Outlook }
 
 // Lists the requests that get another trip, or other papers to renew or wait for.
 pub fn effects(db: State, viewer: Viewer, before: Schedule, after: Schedule) -> List<Effect> {
@@ -20,7 +18,7 @@ pub fn effects(db: State, viewer: Viewer, before: Schedule, after: Schedule) -> 
 
   claim every effect in result {
     contents(db.requests.row(effect.request_id))?.stage == :open
-      and effect.is_true(db, before, after)
+      and is_true(effect, db, before, after)
   }
 
   every_request =
@@ -37,7 +35,7 @@ fn effect_on(
 ) -> Effect {
   claim result.request_id == found.id
   claim if found.is_saved_in(db) {
-    result.is_true(db, before, after)
+    is_true(result, db, before, after)
       and result.was.trip() == timetable.trip_of(db, found.id, before)
       and result.now.trip() == timetable.trip_of(db, found.id, after)
   }
@@ -45,22 +43,21 @@ fn effect_on(
   claim if found.request.stage is not :open { result.was == result.now }
 
   papers = access.papers(db, viewer, found)
-  Effect {
-    request_id: found.id,
-    child: found.request.details.child,
-    kind: found.request.details.kind,
+  Effect(
+    found.id,
+    found.request.details,
     was: timetable.outlook_of(db, found.request, papers, before),
     now: timetable.outlook_of(db, found.request, papers, after),
-  }
+  )
 }
 
-spec fn Effect.is_true(self, db: State, before: Schedule, after: Schedule) -> Bool {
+spec fn is_true(effect: Effect, db: State, before: Schedule, after: Schedule) -> Bool {
   opaque
 
-  contents(db.requests.row(@request_id)) is some(saved)
-    and state.papers_of(db, @request_id) is some(papers)
-    and timetable.is_right(@was, db, saved, papers, before)
-    and timetable.is_right(@now, db, saved, papers, after)
+  contents(db.requests.row(effect.request_id)) is some(saved)
+    and state.papers_of(db, effect.request_id) is some(papers)
+    and timetable.is_right(effect.was, db, saved, papers, before)
+    and timetable.is_right(effect.now, db, saved, papers, after)
 }
 
 // Call this once the trips have changed. It writes in the history of each request that's affected,

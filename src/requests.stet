@@ -6,6 +6,7 @@ import calls { Edit, Seen }
 import time { Date }
 import server/backend { Now, Staff, Tx, User }
 import server/private_rows { Private }
+import ../share/details { ChildName, Details }
 import ../share/latecomers { LateDays }
 import ../share/naming { check_visible, is_invisible, name_key }
 import ../share/outlook { Outlook, Schedule }
@@ -13,7 +14,7 @@ import ../share/papers { Folder, Listing, Paper, PaperName, is_accepted }
 import ./access { Action, Opened, Viewer }
 import ./calendar
 import ./history
-import ./paperwork { ChildName, Details, Event, SavedRequest, SentBack }
+import ./paperwork { Event, SavedRequest, SentBack }
 import ./roles { is_staff }
 import ./state { State, contents, folder_of, papers_of }
 import ./timetable

@@ -2,13 +2,13 @@
 import test_tabs { css }
 import server/scenarios { anonymous, kill, start, wait }
 import ./account { joined }
+import ./families { FamilyDetails }
 import ./main { play }
 import ./people { id_of }
 import ./village {
   add_family, ask, correct, delete, from_folder, head_teacher, listing, march, move_trip,
   outlook_of, paper, plan_trip, record_trip, reopen, seen_by, set_papers, with_parent, withdraw,
 }
-import ./families { FamilyDetails }
 
 with scenarios
 
@@ -148,7 +148,7 @@ test "a new or corrected name is taken just if some of it can be seen" {
     for i, first in pieces {
       for j, second in pieces {
         // A name that's plainly blank doesn't fit the type, so it can't be sent from here.
-        child = paperwork.ChildName.of("{first}{second}") else continue
+        child = ChildName.of("{first}{second}") else continue
         named = Details { child, kind: :transfer }
         change = Edit.of(seen_by(sender, id).value.details, named)
         expected = if max(i, j) >= 8 { 200 } else { 400 }

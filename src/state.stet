@@ -7,11 +7,12 @@ import server/members
 import server/private_rows { Private }
 import server/saved_state
 import server/store
+import ../share/details { Details }
 import ../share/naming { is_invisible, name_key }
 import ../share/outlook { Schedule }
 import ../share/papers { Folder, FolderPaper, Paper, can_go, empty_folder, look_up }
 import ./calendar
-import ./paperwork { Details, SavedEntry, Event, SavedRequest, SentBack }
+import ./paperwork { Event, SavedEntry, SavedRequest, SentBack }
 import ./roles { Role }
 import ./timetable
 

@@ -3,6 +3,7 @@
 // person is then told. The model shares no code with the planner, and its days count from March 1.
 import calls { Edit, Seen }
 import server/scenarios { TestClient, wait }
+import ../share/details { Details }
 import ../share/papers { FolderPaper, Listing, OwnPaper, Version }
 import ./account { signed_in }
 import ./deliveries
@@ -288,7 +289,7 @@ fn School.ask_another(edit self, at: Int, asker: Asker) {
     :neighbor => @households[1 - first.family].parent
   }
 
-  asking = Server.requests.ask_another(first.id, paperwork.Details { child: "Inti", kind: :other })
+  asking = Server.requests.ask_another(first.id, Details { child: "Inti", kind: :other })
   id = sent(sender, asking, asker != :neighbor) else return
   var another = PlainRequest { id, family: first.family, asked_on: @today }
   if asker == :teacher and first.valid_days is not none {

@@ -2,10 +2,11 @@
 import calls { Seen }
 import time { Date }
 import server/backend { Now, Staff, Tx }
+import ../share/details { Kind }
+import ../share/effect { Effect }
 import ../share/outlook { Schedule }
 import ./access
-import ./paperwork { Kind }
-import ./recheck { Effect }
+import ./recheck
 import ./requests { Request }
 import ./state { SavedTrip, State, contents }
 import ./timetable

@@ -3,6 +3,7 @@ import calls { Edit, ExportCall, Seen }
 import test_tabs { BrowserTab, css }
 import time { Date }
 import server/scenarios { TestClient }
+import ../share/details { Details, Kind }
 import ../share/outlook { Outlook }
 import ../share/papers { FolderPaper, Listing, OwnPaper, Version }
 import ./account { joined, signed_in }
@@ -10,7 +11,7 @@ import ./deliveries
 import ./families { FamilyDetails }
 import ./folders
 import ./history
-import ./paperwork { Details, Event, Kind }
+import ./paperwork { Event }
 import ./people { id_of }
 import ./requests { Reopening, Request }
 import ./trips { Trip }

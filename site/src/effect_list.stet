@@ -1,6 +1,6 @@
 // The requests that a change would give another trip or reason, shown before it's saved.
 import messages
-import ../../src/recheck { Effect }
+import ../../share/effect { Effect }
 import ./request_labels { child_and_kind }
 import ./verdict { status_of, summary }
 

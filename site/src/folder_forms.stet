@@ -3,10 +3,10 @@ import editing { Draft }
 import icons { Icon }
 import locale
 import messages
+import ../../share/effect { Effect }
 import ../../share/outlook { Schedule }
 import ../../share/papers { Folder, FolderPaper, Paper, Version }
 import ../../src/folders
-import ../../src/recheck { Effect }
 import ../../src/requests { Request }
 import ./effect_list { EffectList }
 import ./form_parts { CancelButton, Field, FormDialog }
@@ -102,13 +102,7 @@ fn effect_on(request: Request, id: Str, typed: FolderPaper, schedule: Schedule) 
   (was, now) =
     (request.outlook, outlook.if_saved(request.papers, listed, request.late_days, schedule))
   if not outlook.is_news(was, now) { return none }
-  Effect {
-    request_id: request.id,
-    child: request.details.child,
-    kind: request.details.kind,
-    was,
-    now,
-  }
+  Effect(request.id, request.details, was, now)
 }
 
 view FolderPaperFields(edit draft: Draft<FolderPaper>) {

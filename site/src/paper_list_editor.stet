@@ -5,10 +5,10 @@ import drafts
 import editing { Draft }
 import icons { Icon }
 import messages
+import ../../share/details { Kind }
 import ../../share/naming { name_key }
 import ../../share/outlook { Schedule }
 import ../../share/papers { Folder, Listing, OwnPaper, Paper, Source, look_up }
-import ../../src/paperwork { Kind }
 import ../../src/requests { Request }
 import ./folder_forms
 import ./form_parts { CancelButton, Field }

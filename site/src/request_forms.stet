@@ -3,28 +3,28 @@ import editing { Draft }
 import icons { Icon }
 import messages
 import router
+import ../../share/details { Details, Kind }
 import ../../src/account
 import ../../src/families
-import ../../src/paperwork { Details, Kind }
 import ../../src/requests { Request }
 import ./family_forms { FamilySelect }
 import ./form_parts { CancelButton, Field, FormDialog }
 import ./request_labels { kind_name }
 
-table Say                | text: Literal? {
-  new_request            | `New request`
-  correct_request        | `Correct the request`
-  family                 | `Family`
-  add_family_first       | `Add a family first`
-  child                  | `Child's full name`
-  kind                   | `What's needed`
-  reason                 | `What it's for (optional)`
-  reason_example         | `Such as the new school, or when it's needed by`
-  in_family(name: Text)  | `For the {name} family.`
-  same_papers            | `It starts with the same list of papers. Those that aren't in the folder will have no dates.`
-  teacher_lists          | `The teacher will list its papers.`
-  send                   | `Make the request`
-  save                   | `Save`
+table Say               | text: Literal? {
+  new_request           | `New request`
+  correct_request       | `Correct the request`
+  family                | `Family`
+  add_family_first      | `Add a family first`
+  child                 | `Child's full name`
+  kind                  | `What's needed`
+  reason                | `What it's for (optional)`
+  reason_example        | `Such as the new school, or when it's needed by`
+  in_family(name: Text) | `For the {name} family.`
+  same_papers           | `It starts with the same list of papers. Those that aren't in the folder will have no dates.`
+  teacher_lists         | `The teacher will list its papers.`
+  send                  | `Make the request`
+  save                  | `Save`
 }
 
 Say is translated

@@ -1,6 +1,6 @@
 // How a request is named wherever it's listed, which is by its child and its kind.
 import messages
-import ../../src/paperwork { Details, Kind }
+import ../../share/details { Details, Kind }
 
 table Say                | text: Literal? {
   transfer               | `Transfer to another school`
