@@ -9,7 +9,7 @@ import ../../share/papers { Folder, FolderPaper, Paper, Version }
 import ../../src/folders
 import ../../src/requests { Request }
 import ./effect_list { EffectList }
-import ./form_parts { CancelButton, Field, FormDialog }
+import ./form_parts { CancelButton, Field, FormDialog, new_row_id }
 
 table Say               | text: Literal? {
   new_paper             | `A new paper for the folder`
@@ -59,7 +59,7 @@ pub view FolderPaperEditor(
   schedule: Schedule,
   on.close,
 ) {
-  var new_id = Random.below(1 << 50)
+  var new_id = new_row_id()
   var draft =
     Draft.of(paper).preset((edit new) => if is_renewal { new.versions.add().id.set(@new_id) })
 
@@ -117,11 +117,7 @@ view FolderPaperFields(edit draft: Draft<FolderPaper>) {
     />
   }
   <div>
-    <button
-      type="button"
-      class="small"
-      on.click={@draft.versions.add().id.set(Random.below(1 << 50))}
-    >
+    <button type="button" class="small" on.click={@draft.versions.add().id.set(new_row_id())}>
       <Icon name={icons.plus}/>{say(:another)}
     </button>
   </div>

@@ -20,3 +20,7 @@ pub view FormDialog(title: Str, on.close, children: view()) {
     <div class="stack"><h2>{title}</h2>children()</div>
   </dialog.AlertDialog>
 }
+
+// The id for a row that's added to a form's list. Two devices' edits are merged by these, so
+// counting up would give two new rows the same one. A JSON number holds it exactly.
+pub fn new_row_id() -> Int { Random.below(1 << 50) }

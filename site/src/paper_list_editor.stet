@@ -11,7 +11,7 @@ import ../../share/outlook { Schedule }
 import ../../share/papers { Folder, Listing, OwnPaper, Paper, Source, look_up }
 import ../../src/requests { Request }
 import ./folder_forms
-import ./form_parts { CancelButton, Field }
+import ./form_parts { CancelButton, Field, new_row_id }
 import ./paper_list { PaperLabel }
 import ./verdict { Verdict }
 
@@ -68,9 +68,7 @@ pub view PaperListEditor(request: Request, folder: Folder, schedule: Schedule, o
     editing.enter(edit @draft[@draft.size - 1].source.own.name, name)
   }
 
-  fn add_listing(source: Source) {
-    @draft.add().set(Listing { id: Random.below(1 << 50), source })
-  }
+  fn add_listing(source: Source) { @draft.add().set(Listing { id: new_row_id(), source }) }
 
   <form
     class="card"
