@@ -87,9 +87,9 @@ test "a correction doesn't move a request from one past trip to an earlier one" 
 
 data Renewal { teacher: TestClient, inti: Text, fifth: Text, twelfth: Text, eighteenth: Text }
 
-// Inti's ID is valid from the 1st to `last_day`, and on `changed_on` it's made to last all month.
+// Inti's ID is valid from the 1st to `last_day`, and on `renewed_on` it's made to last all month.
 // It's then the 15th, and the trips of the 5th and the 12th are still unrecorded.
-fn after_renewing(last_day: Int = 8, changed_on: Int = 15, is_in_folder: Bool = false) -> Renewal {
+fn after_renewing(last_day: Int = 8, renewed_on: Int = 15, is_in_folder: Bool = false) -> Renewal {
   first = head_teacher()
   quispe = add_family(first, "Quispe")
   (fifth, twelfth, eighteenth) = (plan_trip(first, 5), plan_trip(first, 12), plan_trip(first, 18))
@@ -98,14 +98,14 @@ fn after_renewing(last_day: Int = 8, changed_on: Int = 15, is_in_folder: Bool = 
   listed = if filed_id is some(id) { from_folder(id) } else { paper("ID", 1, last_day) }
   set_papers(first, inti, [listed])
 
-  wait((changed_on - 1) * 24h)
+  wait((renewed_on - 1) * 24h)
   if filed_id is some(id) {
     change_paper(head_teacher(), quispe, id, "ID", [(1, last_day), (last_day + 1, 31)])
   } else {
     set_papers(head_teacher(), inti, [paper("ID", 1, 31)])
   }
 
-  wait((15 - changed_on) * 24h)
+  wait((15 - renewed_on) * 24h)
   teacher = head_teacher()
   expect outlook_of(teacher, inti) == :unconfirmed(march(5))
   Renewal { teacher, inti, fifth, twelfth, eighteenth }
@@ -162,8 +162,8 @@ test "a later past trip doesn't get a renewed request by being moved" {
 
 test "a renewed request still waits on a later past trip if it had valid papers that day" {
   play(() => {
-    (last_day, changed_on) = each((8, 12), (14, 15))
-    Renewal { teacher, inti, fifth, .. } = after_renewing(last_day, changed_on)
+    (last_day, renewed_on) = each((8, 12), (14, 15))
+    Renewal { teacher, inti, fifth, .. } = after_renewing(last_day, renewed_on)
     record_trip(teacher, fifth)
     expect outlook_of(teacher, inti) == :unconfirmed(march(12))
   })

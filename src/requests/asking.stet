@@ -124,7 +124,7 @@ pub spec fn has_asked(
 }
 
 // These are hints for the prover, which needs them spelled out to show that asking keeps
-// `State.rules`. They promise nothing that those rules and `has_asked` don't.
+// `State.rules`. None of them is a rule of its own.
 spec fn helps_prove_the_rules(
   before: State,
   after: State,
